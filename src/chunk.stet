@@ -1,0 +1,164 @@
+// One chunk of a list of positions, in whichever of three codings is smallest.
+//
+// The skip table holds each chunk's Frame, and the coding follows from that. The frame has the last
+// position, so the chunk only stores the others, as distances from the frame's base:
+//
+//   run         Nothing. The chunk has one position, or every one that its frame allows.
+//   bitmap      A mark, which is a 1 bit, at each distance.
+//   elias_fano  The low bits of each distance, side by side. Then a mark for each, with as many
+//               0 bits before it in all as the distance's remaining high bits count.
+import ./bits
+
+// A list can't hold more items than this, so no shelf has more words.
+pub const position_limit = 1 << 48
+
+// A jump scans the marks of one chunk, so this bounds its work.
+pub const max_size = 512
+
+pub type Position = Int where 0 <= it < position_limit
+pub type ChunkSize = Int where 1 <= it <= max_size
+
+// A chunk has `size` positions, from `base` on, and the largest is `last`.
+pub data Frame { base: Position, last: Position, size: ChunkSize } where size <= last - base + 1
+
+// The bytes aren't what an index holds.
+pub data Damaged {}
+
+type Coding = run | bitmap | elias_fano
+
+type Shape { coding: Coding, low_width: bits.Width, low_bits: Size, mark_bits: Size }
+
+inline fn Frame.shape(self) -> Shape {
+  stored = @size - 1
+  span = @last - @base
+  if stored == 0 or stored == span {
+    return Shape { coding: :run, low_width: 0, low_bits: 0, mark_bits: 0 }
+  }
+
+  // This is log2(span / stored), rounded down, without a division.
+  estimate = bits.width_of(span) - bits.width_of(stored)
+  low_width = estimate - Int((span >> estimate) < stored)
+  low_bits = stored * low_width
+  mark_bits = stored + ((span - 1) >> low_width)
+  if span <= low_bits + mark_bits {
+    Shape { coding: :bitmap, low_width: 0, low_bits: 0, mark_bits: span }
+  } else {
+    Shape { coding: :elias_fano, low_width, low_bits, mark_bits }
+  }
+}
+
+// Returns the number of bits that the chunk takes.
+pub inline fn Frame.bit_size(self) -> Size {
+  shape = @shape()
+  shape.low_bits + shape.mark_bits
+}
+
+// Writes the frame's rising positions at a bit offset, where the bytes are still 0.
+pub fn write(edit bytes: [u8], at: Size, frame: Frame, positions: [Position]) {
+  require positions.size == frame.size
+
+  shape = frame.shape()
+  if shape.coding is :run { return }
+  for index, position in positions[..frame.size - 1] {
+    distance = position - frame.base
+    if shape.coding is :bitmap {
+      bits.put(edit bytes, at + distance, 1)
+    } else {
+      bits.put(edit bytes, at + index * shape.low_width, distance & ((1 << shape.low_width) - 1))
+      bits.put(edit bytes, at + shape.low_bits + (distance >> shape.low_width) + index, 1)
+    }
+  }
+}
+
+// Moves forward through a chunk without unpacking it.
+pub type Reader {
+  pub readonly frame: Frame,
+  pub readonly position: Position,
+  pub readonly index: Int,  // how many of the chunk's positions are before this one
+  shape: Shape,
+  start: Size,    // the chunk's bit offset
+  scanned: Size,  // how many bits of the marks are behind the reader
+}
+
+// Returns a reader at the chunk's first position that's at or beyond the target.
+pub fn open(bytes: [u8], start: Size, frame: Frame, target: Int) -> Reader fails Damaged {
+  require target <= frame.last
+
+  var reader = Reader {
+    frame,
+    position: frame.base,
+    index: -1,
+    shape: frame.shape(),
+    start,
+    scanned: 0,
+  }
+
+  reader.jump(bytes, max(target, frame.base))
+  reader
+}
+
+// Moves to the next position.
+pub inline fn Reader.step(edit self, bytes: [u8]) fails Damaged {
+  require @position < @frame.last
+
+  previous = @position
+  @read_next(bytes)
+  if @position <= previous { fail Damaged {} }
+}
+
+// Moves to the first position that's at or beyond the target.
+pub fn Reader.jump(edit self, bytes: [u8], target: Position) fails Damaged {
+  require @position <= target <= @frame.last, @index < 0 or @position < target
+
+  distance = target - @frame.base
+  marks = @start + @shape.low_bits
+  if target == @frame.last or @frame.size == 1 {
+    @index = @frame.size - 2
+  } else {
+    match @shape.coding {
+      :run => @index = distance - 1
+      :bitmap => {
+        @index += bits.count_ones(bytes, marks + @scanned, marks + distance)
+        @scanned = distance
+      }
+      :elias_fano => {
+        // Every mark before the zero that completes the target's high bits is too small.
+        high = distance >> @shape.low_width
+        zeros_left = high - (@scanned - (@index + 1))
+        if zeros_left > 0 {
+          end = marks + @shape.mark_bits
+          zero = bits.find_zero(bytes, marks + @scanned, end, zeros_left - 1) else fail Damaged {}
+          @scanned = zero + 1 - marks
+          @index = @scanned - high - 1
+        }
+      }
+    }
+  }
+
+  @read_next(bytes)
+  while @position < target { @step(bytes) }
+}
+
+inline fn Reader.read_next(edit self, bytes: [u8]) fails Damaged {
+  @index += 1
+  if @index >= @frame.size { fail Damaged {} }
+  if @index == @frame.size - 1 {
+    @position = @frame.last
+    return
+  }
+
+  var distance = @index
+  if @shape.coding is not :run {
+    marks = @start + @shape.low_bits
+    mark = bits.find_one(bytes, marks + @scanned, marks + @shape.mark_bits) else fail Damaged {}
+    @scanned = mark + 1 - marks
+    distance = mark - marks
+    if @shape.coding is :elias_fano {
+      low = bits.get(bytes, @start + @index * @shape.low_width, @shape.low_width)
+      distance = ((distance - @index) << @shape.low_width) | low
+    }
+  }
+
+  if distance >= @frame.last - @frame.base { fail Damaged {} }
+  @position = @frame.base + distance
+}
