@@ -1,0 +1,211 @@
+// The positions of one word, as a partitioned Elias-Fano list.
+//
+//   varint      how many positions there are, which is at least one
+//   varint      how many chunks they're cut into
+//   skip table  for each chunk: its last position, how many positions there are up to its end, and
+//               its bit offset among the chunks. A list of one chunk only needs the first
+//   chunks      as chunk.stet codes them, with no padding between
+//
+// The table's fields have fixed widths, so a jump can search it in place. The widths depend on the
+// `universe`, which is the number of words on the shelf, and isn't stored in each list.
+import leb128
+import ./bits
+import ./chunk { Damaged, Frame, Position, position_limit }
+import ./partition
+
+pub type Count = Int where 0 <= it <= position_limit
+
+// A cursor's position once it has passed the last one. It's beyond every real position.
+pub const finished = position_limit
+
+type Table {
+  universe: Count,
+  count: Count,
+  chunks: Count,
+  last_width: bits.Width,
+  rank_width: bits.Width,
+  offset_width: bits.Width,
+}
+
+fn Table.new(universe: Count, count: Count, chunks: Count) -> Table {
+  last_width = bits.width_of(universe)
+  if chunks == 1 {
+    return Table { universe, count, chunks, last_width, rank_width: 0, offset_width: 0 }
+  }
+
+  // No chunk takes as many as 2^6 bits for each position.
+  rank_width = bits.width_of(count)
+  Table { universe, count, chunks, last_width, rank_width, offset_width: rank_width + 6 }
+}
+
+inline fn Table.entry_bits(self) -> u8 { u8(@last_width + @rank_width + @offset_width) }
+
+// These return the bit offsets of an entry's fields.
+inline fn Table.last_at(self, index: Count) -> Size { index * @entry_bits() }
+inline fn Table.rank_at(self, index: Count) -> Size { @last_at(index) + @last_width }
+inline fn Table.offset_at(self, index: Count) -> Size { @rank_at(index) + @rank_width }
+
+inline fn Table.bit_size(self) -> Size { @last_at(@chunks) }
+
+// Compresses rising positions, which are all below `universe`. It reads the list back, and panics
+// rather than return one that's wrong.
+pub fn encode(positions: [Position], universe: Count) -> List<u8> {
+  require not positions.is_empty()
+
+  split_table = Table.new(universe, positions.size, chunks: 2)
+  ends = partition.chunk_ends(positions, split_table.entry_bits())
+  table = Table.new(universe, positions.size, ends.size)
+  frames = List.filled_by(ends.size, index => {
+    partition.frame(positions, if index == 0 { 0 } else { ends[index - 1] }, ends[index])
+  })
+
+  var bytes = List<u8>()
+  leb128.put(edit bytes, u64(positions.size))
+  leb128.put(edit bytes, u64(ends.size))
+  header_size = bytes.size
+  body_size = (table.bit_size() + frames.sum(frame => frame.bit_size())).ceil_div(8)
+  bytes.grow_by(body_size + bits.padding, 0)
+
+  edit body = bytes[header_size..]
+  var offset: Size = 0
+  for index, frame in frames {
+    end = ends[index]
+    bits.put(edit body, table.last_at(index), frame.last)
+    if table.chunks > 1 {
+      bits.put(edit body, table.rank_at(index), end)
+      bits.put(edit body, table.offset_at(index), offset)
+    }
+
+    chunk.write(edit body, table.bit_size() + offset, frame, positions[end - frame.size..end])
+    offset += frame.bit_size()
+  }
+
+  bytes.truncate(header_size + body_size)
+  is_intact = decodes_to(bytes, universe, positions) catch _ { false }
+  if not is_intact { panic("a list didn't decode to the positions that went in") }
+  bytes
+}
+
+fn decodes_to(bytes: [u8], universe: Count, positions: [Position]) -> Bool fails Damaged {
+  var cursor = open(bytes, universe)
+  for position in positions {
+    if cursor.position != position { return false }
+    cursor.next()
+  }
+
+  cursor.position == finished
+}
+
+// Moves forward through a list while it stays compressed. It's small, and cheap to copy.
+pub type Cursor {
+  pub readonly position: Count,
+  body: [u8],
+  table: Table,
+  chunk_index: Count,
+  chunk_rank: Count,  // how many positions are in earlier chunks
+  reader: chunk.Reader,
+}
+
+// Returns a cursor at the list's first position.
+pub fn open(bytes: [u8], universe: Count) -> Cursor fails Damaged {
+  var at = 0
+  count = read_count(bytes, edit at)
+  chunks = read_count(bytes, edit at)
+  if not (1 <= chunks <= count <= universe) { fail Damaged {} }
+  table = Table.new(universe, count, chunks)
+  body = bytes[at..]
+  if table.bit_size() > body.size * 8 { fail Damaged {} }
+
+  (chunk_rank, reader) = open_chunk(body, table, 0, target: 0)
+  Cursor { position: reader.position, body, table, chunk_index: 0, chunk_rank, reader }
+}
+
+fn read_count(bytes: [u8], edit at: Int) -> Count fails Damaged {
+  number = leb128.read(bytes, edit at) else fail Damaged {}
+  if number > position_limit { fail Damaged {} }
+  Int(number)
+}
+
+// Returns how many positions the whole list has.
+pub fn Cursor.count(self) -> Count { @table.count }
+
+// Returns how many of the list's positions are behind the cursor.
+pub fn Cursor.rank(self) -> Int {
+  if @position == finished { @count() } else { @chunk_rank + @reader.index }
+}
+
+// Moves to the next position, or to `finished`.
+pub inline fn Cursor.next(edit self) fails Damaged {
+  if @position < @reader.frame.last {
+    @reader.step(@body)
+    @position = @reader.position
+  } else {
+    @seek(@position + 1)
+  }
+}
+
+// Moves to the first position that's at or beyond the target, or to `finished`. It never goes back.
+pub fn Cursor.seek(edit self, target: Int) fails Damaged {
+  if target <= @position or @position == finished { return }
+  if target <= @reader.frame.last {
+    @reader.jump(@body, target)
+  } else {
+    @chunk_index = @find_chunk(target)
+    if @chunk_index == @table.chunks {
+      @position = finished
+      return
+    }
+
+    (@chunk_rank, @reader) = open_chunk(@body, @table, @chunk_index, target)
+  }
+
+  @position = @reader.position
+}
+
+// Returns the first later chunk that reaches the target, or the number of chunks if none does. Its
+// strides double and then halve, so a short jump only reads a few entries.
+fn Cursor.find_chunk(self, target: Int) -> Count {
+  var low = @chunk_index + 1, high = low, stride = 1
+  while high < @table.chunks and @last_of(high) < target {
+    low = high + 1
+    high = min(high + stride, @table.chunks)
+    stride *= 2
+  }
+
+  while low < high {
+    middle = (low + high) / 2
+    if @last_of(middle) < target { low = middle + 1 } else { high = middle }
+  }
+
+  low
+}
+
+inline fn Cursor.last_of(self, index: Count) -> Size {
+  bits.get(@body, @table.last_at(index), @table.last_width)
+}
+
+// Returns the number of positions before a chunk, and a reader at the target in that chunk.
+fn open_chunk(body: [u8], table: Table, index: Count, target: Int) -> (Count, chunk.Reader)
+    fails Damaged {
+  var base = 0, start_rank = 0
+  if index > 0 {
+    base = bits.get(body, table.last_at(index - 1), table.last_width) + 1
+    start_rank = bits.get(body, table.rank_at(index - 1), table.rank_width)
+  }
+
+  last = bits.get(body, table.last_at(index), table.last_width)
+  if last >= table.universe or last < target { fail Damaged {} }
+  end_rank = if table.chunks == 1 {
+    table.count
+  } else {
+    bits.get(body, table.rank_at(index), table.rank_width)
+  }
+
+  size = chunk.ChunkSize.of(end_rank - start_rank) else fail Damaged {}
+  if size > last - base + 1 or end_rank > table.count { fail Damaged {} }
+
+  frame = Frame { base, last, size }
+  start = table.bit_size() + bits.get(body, table.offset_at(index), table.offset_width)
+  if start + frame.bit_size() > body.size * 8 { fail Damaged {} }
+  (start_rank, chunk.open(body, start, frame, target))
+}
