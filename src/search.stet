@@ -1,0 +1,83 @@
+// Finds matches by leaping through lists that stay compressed.
+//
+// Positions count words across the whole shelf, so the books lie end to end, and a search has to
+// know where each one ends.
+import ./chunk { Damaged }
+import ./postings { Count, Cursor, finished }
+
+// For each book in turn, the position after its last word. An empty book repeats the one before.
+pub type BookEnds = List<Count> where it.is_sorted()
+
+// The positions of a match's first and last words, and the number of the book that has them.
+pub data Match { book: Size, first: Count, last: Count }
+
+pub trait Search {
+  // Returns the next match in reading order.
+  next(edit self) -> Match? fails Damaged
+
+  // Returns the number of matches, and uses them up.
+  count(edit self) -> Int fails Damaged
+}
+
+fn book_at(ends: BookEnds, position: Count) -> Size {
+  book = ends.partition_point(end => end <= position)
+  if book == ends.size { panic("a list has a position beyond the shelf") }
+  book
+}
+
+// Words that follow one another.
+pub type Phrase {
+  book_ends: BookEnds,
+  terms: List<Term>,  // rarest first
+  start: Count,       // no match that's left begins before this
+}
+
+type Term { offset: Size, cursor: Cursor }
+
+// Takes a cursor for each word of the phrase. A word that's repeated needs one each time.
+pub fn phrase(words: [Cursor], book_ends: BookEnds) -> Phrase {
+  require not words.is_empty()
+
+  var terms = List<Term>()
+  for offset, cursor in words { terms.push(Term { offset, cursor }) }
+  terms.sort_by(term => term.cursor.count())
+  Phrase { book_ends, terms, start: 0 }
+}
+
+pub Phrase is Search {
+  fn next(edit self) -> Match? fails Damaged {
+    loop {
+      first = try align(edit @terms, @start)
+      last = first + @terms.size - 1
+      book = book_at(@book_ends, first)
+      if last < @book_ends[book] {
+        @start = first + 1
+        return Match { book, first, last }
+      }
+
+      @start = @book_ends[book]
+    }
+  }
+
+  fn count(edit self) -> Int fails Damaged {
+    var total = 0
+    while @next() is not none { total += 1 }
+    total
+  }
+}
+
+// Returns the first place at or beyond `from` where each term is at its offset. The rarest term
+// proposes a place, and one that overshoots it sends the rarest leaping on.
+fn align(edit terms: [Term], from: Count) -> Count? fails Damaged {
+  var start = from, index = 0
+  while index < terms.size {
+    edit term = terms[index]
+    term.cursor.seek(start + term.offset)
+    if term.cursor.position == finished { return none }
+    proposed = term.cursor.position - term.offset
+    index = if index == 0 or proposed == start { index + 1 } else { 0 }
+    start = proposed
+  }
+
+  start
+}

@@ -1,0 +1,105 @@
+import random
+import ./chunk
+
+// With so few words, phrases often repeat one, and matches often overlap or meet a book's end.
+type Word = sea | ship | whale
+type Book = List<Word>
+type Query = List<Word> where 1 <= it.size <= 4
+
+// Each word's list, unless the shelf doesn't have the word.
+data Shelf { lists: Map<Word, List<u8>>, ends: BookEnds, size: Count }
+
+fn shelf_of(books: [Book]) -> Shelf {
+  var positions = Map<Word, List<chunk.Position>>(), ends = List<Count>(), size = 0
+  for book in books {
+    for word in book {
+      positions.get_or_insert(word, []).push(size)
+      size += 1
+    }
+
+    ends.push(size)
+  }
+
+  Shelf {
+    lists: Map.of_pairs(positions.map((word, at) => (word, postings.encode(at, size)))),
+    ends,
+    size,
+  }
+}
+
+fn Shelf.cursor(self, word: Word) -> Cursor { postings.open(@lists[word], @size) }
+
+// Runs a search both ways, and expects the count to agree with the list.
+fn matches_of<S: Search + Copy>(search: S) -> List<Match> {
+  var listing = copy search, counting = copy search, matches = List<Match>()
+  while listing.next() is some(found) { matches.push(found) }
+  expect listing.next() is none
+  expect counting.count() == matches.size
+  matches
+}
+
+fn find_phrase(books: [Book], query: Query) -> List<Match> {
+  shelf = shelf_of(books)
+  if not query.all(word => shelf.lists.has(word)) { return [] }
+  var cursors = List<Cursor>()
+  for word in query { cursors.push(shelf.cursor(word)) }
+  matches_of(phrase(cursors, shelf.ends))
+}
+
+// The model reads each book by itself, word by word.
+fn read_for_phrase(books: [Book], query: Query) -> List<Match> {
+  var matches = List<Match>(), before = 0
+  for book, text in books {
+    for at in 0..=text.size - query.size {
+      if text[at..at + query.size] == query {
+        matches.push(Match { book, first: before + at, last: before + at + query.size - 1 })
+      }
+    }
+
+    before += text.size
+  }
+
+  matches
+}
+
+// Books that are long enough to have many chunks, in which the words' shares keep changing.
+fn long_books(seed: u32) -> List<Book> {
+  var rng = random.new(seed), books = List<Book>()
+  for _ in 0..5 {
+    var book = List<Word>()
+    for _ in 0..rng.below(6) {
+      rarity = 1 << rng.below(9)
+      for _ in 0..rng.below(300) {
+        book.push(
+          if rng.below(rarity) > 0 { :sea } else if rng.below(4) > 0 { :ship } else { :whale }
+        )
+      }
+    }
+
+    books.push(book)
+  }
+
+  books
+}
+
+fn spans(matches: [Match]) -> List<(Int, Int)> { matches.map(found => (found.first, found.last)) }
+
+test "matches of a phrase that repeats a word may overlap" {
+  expect spans(find_phrase([[:sea, :sea, :sea, :ship]], [:sea, :sea])) == [(0, 1), (1, 2)]
+  expect spans(find_phrase([[:sea, :ship, :sea, :ship, :sea]], [:sea, :ship, :sea]))
+    == [(0, 2), (2, 4)]
+}
+
+test "a phrase doesn't run into the next book, even past an empty one" {
+  expect find_phrase([[:sea], [], [:ship, :sea, :ship]], [:sea, :ship])
+    == [Match { book: 2, first: 2, last: 3 }]
+}
+
+test "a phrase is found wherever reading finds it" (books: List<Book>, query: Query) {
+  expect find_phrase(books, query) == read_for_phrase(books, query)
+}
+
+test "a phrase is found in long books wherever reading finds it" (seed: u32, query: Query) {
+  books = long_books(seed)
+  expect find_phrase(books, query) == read_for_phrase(books, query)
+}
