@@ -81,3 +81,76 @@ fn align(edit terms: [Term], from: Count) -> Count? fails Damaged {
 
   start
 }
+
+// Pairs of two words, in either order, whose positions differ by at most `within`.
+//
+// Whichever list is behind leaps to just short of the other. So the rarer word sets the pace, and
+// the commoner one is only read around it.
+pub type Near {
+  book_ends: BookEnds,
+  within: Count,
+  behind: Cursor,
+  ahead: Cursor,
+  pairs: Pairs?,  // those that are being listed
+}
+
+// The matches that begin at one word. Their last words run from `partner` up to `end`.
+type Pairs { book: Size, first: Count, partner: Cursor, end: Count }
+
+// The two words may be the same. An occurrence is then paired with the others, and not with itself.
+pub fn near(one: Cursor, other: Cursor, within: Count, book_ends: BookEnds) -> Near {
+  Near { book_ends, within, behind: one, ahead: other, pairs: none }
+}
+
+pub Near is Search {
+  fn next(edit self) -> Match? fails Damaged {
+    loop {
+      if edit @pairs is some(pairs) and pairs.partner.position < pairs.end {
+        last = pairs.partner.position
+        pairs.partner.next()
+        return Match { book: pairs.book, first: pairs.first, last }
+      }
+
+      @pairs = try @next_pairs()
+    }
+  }
+
+  // There can be far more pairs than words, so this counts each word's pairs with one jump.
+  fn count(edit self) -> Int fails Damaged {
+    var total = 0
+    loop {
+      if edit @pairs is some(pairs) {
+        before = pairs.partner.rank()
+        pairs.partner.seek(pairs.end)
+        total += pairs.partner.rank() - before
+      }
+
+      @pairs = @next_pairs() else return total
+    }
+  }
+}
+
+fn Near.next_pairs(edit self) -> Pairs? fails Damaged {
+  loop {
+    if @behind.position > @ahead.position { swap(edit @behind, edit @ahead) }
+
+    // Two cursors only meet if they're on the same word.
+    if @behind.position == @ahead.position { @ahead.next() }
+    if @ahead.position == finished { return none }
+
+    first = @behind.position
+    if @ahead.position - first > @within {
+      @behind.seek(@ahead.position - @within)
+      continue
+    }
+
+    book = book_at(@book_ends, first)
+    book_end = @book_ends[book]
+    if @ahead.position < book_end {
+      @behind.next()
+      return Pairs { book, first, partner: @ahead, end: min(first + @within + 1, book_end) }
+    }
+
+    @behind.seek(book_end)
+  }
+}

@@ -103,3 +103,64 @@ test "a phrase is found in long books wherever reading finds it" (seed: u32, que
   books = long_books(seed)
   expect find_phrase(books, query) == read_for_phrase(books, query)
 }
+
+fn find_near(books: [Book], one: Word, other: Word, within: Count) -> List<Match> {
+  shelf = shelf_of(books)
+  if not shelf.lists.has(one) or not shelf.lists.has(other) { return [] }
+  matches_of(near(shelf.cursor(one), shelf.cursor(other), within, shelf.ends))
+}
+
+fn read_for_near(books: [Book], one: Word, other: Word, within: Count) -> List<Match> {
+  var matches = List<Match>(), before = 0
+  for book, text in books {
+    for first in 0..text.size {
+      for last in first + 1..min(first + within + 1, text.size) {
+        pair = (text[first], text[last])
+        if pair == (one, other) or pair == (other, one) {
+          matches.push(Match { book, first: before + first, last: before + last })
+        }
+      }
+    }
+
+    before += text.size
+  }
+
+  matches
+}
+
+test "nearby words pair up in either order, up to the distance and no further" {
+  book: Book = [:sea, :sea, :whale, :ship, :sea]
+  expect spans(find_near([book], :ship, :sea, 2)) == [(1, 3), (3, 4)]
+  expect spans(find_near([book], :ship, :sea, 3)) == [(0, 3), (1, 3), (3, 4)]
+  expect find_near([book], :ship, :sea, 0) == []
+}
+
+test "a word is near its other occurrences, and not near itself" {
+  expect spans(find_near([[:sea, :sea, :sea]], :sea, :sea, 5)) == [(0, 1), (0, 2), (1, 2)]
+  expect find_near([[:sea]], :sea, :sea, 5) == []
+}
+
+test "words in different books are never near, at any distance" {
+  expect find_near([[:sea], [], [:ship], [:sea]], :sea, :ship, each(1, finished)) == []
+}
+
+type Distance = Int where 0 <= it <= 12
+
+test "nearby words are found wherever reading finds them" (
+  books: List<Book>,
+  one: Word,
+  other: Word,
+  within: Distance,
+) {
+  expect find_near(books, one, other, within) == read_for_near(books, one, other, within)
+}
+
+test "nearby words are found in long books wherever reading finds them" (
+  seed: u32,
+  one: Word,
+  other: Word,
+  within: Distance,
+) {
+  books = long_books(seed)
+  expect find_near(books, one, other, within) == read_for_near(books, one, other, within)
+}
