@@ -1,0 +1,83 @@
+// A file that's checked from end to end before any of it is used.
+//
+//   8 bytes  the signature, whose last byte is the format's version
+//   ...      the contents
+//   8 bytes  the CRC-64 of all that's before it, as xz computes it
+import cores
+import crc
+import io
+import ./chunk { Damaged }
+
+// The first byte can't begin UTF-8 text, so an index is never taken for a book, or a book for one.
+const family: [u8; 7] = [0x89, 'C', 'O', 'N', 'C', 'R', 'D']
+const version: u8 = 1
+const signature_size = 8
+const checksum_size = 8
+
+const xz_crc = crc.Crc64.of(0xc96c_5795_d787_0f42)
+
+// Each core checks a segment at a time, through a buffer that stays in its cache.
+const segment_size = 4 << 20
+const buffer_size = 128 << 10
+
+pub type Foreign = not_an_index | other_version
+
+// Some bytes of the file.
+pub data Extent { at: Size, size: Size }
+
+// Returns the start of a file, to which the caller adds the contents.
+pub fn begin() -> List<u8> { concat([family, [version]]) }
+
+pub fn finish(edit bytes: List<u8>) { bytes.put_le64(crc.crc64(0, bytes)) }
+
+// Whether the file begins as an index of any version does.
+pub fn has_signature(file: io.File) -> Bool {
+  file.read_exact(0, family.size) is some(start) and start == family
+}
+
+// An open file whose checksum was right. Its contents end at `end`.
+pub type File { file: io.File, pub readonly end: Size }
+
+pub fn open(path: Path) -> File {
+  file = io.open(path)
+  if not has_signature(file) { fail Foreign.not_an_index }
+  end = file.size() - checksum_size
+  if end < signature_size { fail Damaged {} }
+
+  stored = file.read_exact(end, checksum_size) else fail Damaged {}
+  if stored.load_le64(0) != checksum(file, end, segment_size) { fail Damaged {} }
+
+  signature = file.read_exact(0, signature_size) else fail Damaged {}
+  if signature[family.size] != version { fail Foreign.other_version }
+  File { file, end }
+}
+
+pub fn File.read(self, extent: Extent) -> List<u8> {
+  if extent.at + extent.size > @end { fail Damaged {} }
+  @file.read_exact(extent.at, extent.size) else fail Damaged {}
+}
+
+// Returns the CRC-64 of the file's first `size` bytes.
+fn checksum(file: io.File, size: Size, stride: Size) -> u64 {
+  segments = List.filled_by(size.ceil_div(stride), index => {
+    Extent { at: index * stride, size: min(stride, size - index * stride) }
+  })
+
+  var total = u64(0)
+  for index, sum in cores.map(segments, segment => segment_checksum(file, segment)) {
+    total = xz_crc.combine(total, sum, segments[index].size)
+  }
+
+  total
+}
+
+fn segment_checksum(file: io.File, segment: Extent) -> u64 {
+  var buffer = List.filled(min(buffer_size, segment.size), u8(0)), sum = u64(0)
+  for done in 0..segment.size by buffer_size {
+    size = min(buffer_size, segment.size - done)
+    if file.read_at(segment.at + done, edit buffer[..size]) < size { fail Damaged {} }
+    sum = crc.crc64(sum, buffer[..size])
+  }
+
+  sum
+}
