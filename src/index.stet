@@ -8,12 +8,13 @@
 //   8 bytes     where the catalog is
 import bytes { Bytes }
 import ./chunk { Damaged }
-import ./inversion { Inversion }
+import ./inversion { Inversion, Landmark, landmark_spacing }
 import ./postings { Count }
 import ./sealed { Extent }
 import ./search { BookEnds }
 
 const group_size = 64
+const landmark_size = 16
 const trailer_size = 8
 
 pub data Book { name: Text, word_count: Count, line_count: Size, text: Extent, landmarks: Extent }
@@ -106,4 +107,32 @@ pub fn Index.list(self, word: Str) -> List<u8>? {
   }
 
   none
+}
+
+// Some of a book's text. It begins on `line`, and its first word is the book's `first_word`.
+pub data Excerpt { text: Text, first_word: Count, line: Size }
+
+// Returns the text between the landmarks around the words `from..to`, counted within the book.
+pub fn Index.excerpt(self, book: Book, from: Count, to: Count) -> Excerpt {
+  require from < to <= book.word_count
+
+  first = from / landmark_spacing
+  start = @landmark(book, first)
+  end = @landmark(book, to.ceil_div(landmark_spacing))
+  size = Size.of(end.offset - start.offset) else fail Damaged {}
+  text = @read_within(book.text, start.offset, size).into_text() else fail Damaged {}
+  Excerpt { text, first_word: first * landmark_spacing, line: start.line }
+}
+
+fn Index.landmark(self, book: Book, number: Count) -> Landmark {
+  entry = @read_within(book.landmarks, number * landmark_size, landmark_size)
+  offset = Size.of(entry.load_le64(0)) else fail Damaged {}
+  line = Size.of(entry.load_le64(8)) else fail Damaged {}
+  Landmark { offset, line }
+}
+
+fn Index.read_within(self, part: Extent, offset: Size, size: Size) -> List<u8> {
+  if offset + size > part.size { fail Damaged {} }
+  at = Size.of(part.at + offset) else fail Damaged {}
+  @file.read(Extent { at, size })
 }
