@@ -2,22 +2,45 @@
 import cli
 import io
 import system
+import ./chunk
+import ./index
 import ./indexing
+import ./query { Query }
+import ./sealed
 
 // Indexes a shelf of novels, and finds phrases and nearby words in it.
 type Command =
   | index(books: Books, Indexing)  // index text files, and the .txt files in folders
+  | phrase(index: cli.File, words: Words, Showing)  // find words that follow one another
+  | near(index: cli.File, word: Text, other: Text, Nearness)  // find two words close together
 
 type Books = List<cli.File> where it.size > 0
+type Words = List<Text> where it.size > 0
+type Positive = Int where it >= 1
 
 data Indexing {
   out: cli.File,  // where to save the index
 }
 
+data Showing {
+  count: Bool,       // print only the number of matches
+  limit: Positive?,  // show only the first N matches
+  width: u16 = 32,   // columns of context on each side
+} where not count or limit is none, "--count and --limit can't be used together"
+
+data Nearness {
+  within: Positive = 5,  // how far apart the words may be, where neighbors are 1 apart
+  showing: Showing,
+}
+
 Command is cli.Cli
 Indexing is cli.Cli { out as "-o --out INDEX" }
+Showing is cli.Cli { count as "-c --count", limit as "-n --limit N" }
+Nearness is cli.Cli { within as "-w --within N" }
 
+const exit_no_match: u8 = 1
 const exit_trouble: u8 = 2
+const exit_bad_index: u8 = 3
 
 fn main() -> u8 {
   command = cli.read<Command>("concord") catch e { return cli.report(e) }
@@ -27,6 +50,8 @@ fn main() -> u8 {
       indexing.Refusal(:would_overwrite(name)) =>
         complain(exit_trouble, "{name}: it isn't an index, so it won't be overwritten")
       indexing.Refusal(:no_books(name)) => complain(exit_trouble, "{name}: it has no .txt files")
+      query.Invalid(:no_words) => complain(exit_trouble, "the phrase has no words in it")
+      query.Invalid(:not_one_word(text)) => complain(exit_trouble, "\"{text}\" isn't a single word")
     }
   }
 }
@@ -38,6 +63,31 @@ fn run(command: Command) -> u8 {
       Console.print(summary.report())
       0
     }
+    :phrase(file, words, showing) => ask(file, query.phrase(words.join(" ")), showing)
+    :near(file, word, other, options) =>
+      ask(file, query.near(word, other, options.within), options.showing)
+  }
+}
+
+fn ask(file: cli.File, question: Query, showing: Showing) -> u8 {
+  output: query.Output = if showing.count {
+    :count
+  } else {
+    :passages(showing.limit, showing.width)
+  }
+
+  outcome = question.answer(index.open(file.path()), output) catch e {
+    return match e {
+      chunk.Damaged(_) => complain(exit_bad_index, "{file.text()}: the index is damaged")
+      sealed.Foreign(reason) => complain(exit_bad_index, "{file.text()}: {reason.message}")
+      io.Error(error) => complain(exit_trouble, error.unquoted())
+    }
+  }
+
+  match outcome {
+    :found => 0
+    :not_found => complain(exit_no_match, "no matches")
+    :absent_word(word) => complain(exit_no_match, "no matches: no book has the word \"{word}\"")
   }
 }
 

@@ -1,6 +1,7 @@
 // These tests run the real main on a simulated machine.
 import server/scenarios {
-  CommandResult, check_all_or_nothing, read_file, read_file_bytes, run_command, write_file,
+  CommandResult, check_all_or_nothing, check_concurrent, read_file, read_file_bytes, run_command,
+  write_file,
 }
 
 const voyage =
@@ -65,5 +66,100 @@ test "whatever fails, the index is the old one or the new one" with scenarios {
   with_books(() => {
     expect run_command("index shelf/a.txt -o i").exit_code == 0
     check_all_or_nothing("index shelf -o i")
+  })
+}
+
+fn with_index(scene: fn()) {
+  with_books(() => {
+    expect run_command("index shelf -o i").exit_code == 0
+    scene()
+  })
+}
+
+fn printed(lines: [Str]) -> CommandResult { CommandResult { stdout: lines.join("\n") + "\n" } }
+
+test "a phrase is shown in context, whatever its case and punctuation" with scenarios {
+  with_index(() => {
+    expect run_command("phrase i THE Grey --width 12") == printed([
+      "shelf/a.txt:1       …ied Mara. “[The grey], grey sea.…",
+      "shelf/more/b.TXT:1  … ship left [the grey] harbor.",
+    ])
+    expect run_command("phrase i ship-answered --width 4")
+      == printed(["shelf/a.txt:2       …No [ship answered] he…"])
+    expect run_command("phrase i grey grey sea --width 0")
+      == printed(["shelf/a.txt:1       [grey, grey sea]"])
+  })
+}
+
+test "nearby words are shown in reading order" with scenarios {
+  with_index(() => {
+    expect run_command("near i grey ship --width 0") == printed([
+      "shelf/a.txt:1       [grey, grey sea.” No ship]",
+      "shelf/a.txt:2       [grey sea.” No ship]",
+      "shelf/more/b.TXT:1  [Ship after ship left the grey]",
+      "shelf/more/b.TXT:1  [ship left the grey]",
+    ])
+    expect run_command("near i ship ship -w 2 --width 0")
+      == printed(["shelf/more/b.TXT:1  [Ship after ship]"])
+  })
+}
+
+test "matches can be counted or limited" with scenarios {
+  with_index(() => {
+    expect run_command("phrase i the --count") == printed(["4"])
+    expect run_command("near i grey ship -c -w 3") == printed(["2"])
+    expect run_command("near i grey ship -c -w {Int.max_value()}") == printed(["4"])
+    expect run_command("phrase i sea -n 1 --width 0") == printed(["shelf/a.txt:1       [sea]"])
+  })
+}
+
+test "a search that finds nothing exits with 1, as one across two books does" with scenarios {
+  with_index(() => {
+    nothing = CommandResult { exit_code: 1, stderr: "concord: no matches\n" }
+    expect run_command("phrase i last ship") == nothing
+    expect run_command("near i last after -w 100") == nothing
+    expect run_command("phrase i last ship -c") == CommandResult { ..nothing, stdout: "0\n" }
+    expect run_command("phrase i the Kraken -c") == CommandResult {
+      exit_code: 1,
+      stdout: "0\n",
+      stderr: "concord: no matches: no book has the word \"kraken\"\n",
+    }
+  })
+}
+
+test "a query that makes no sense exits with 2" with scenarios {
+  with_index(() => {
+    expect run_command("phrase i ...") == trouble("the phrase has no words in it")
+    expect run_command("near i grey-sea ship") == trouble("\"grey-sea\" isn't a single word")
+    expect run_command("phrase gone sea") == trouble("gone: no such file or folder")
+    for wrong in ["phrase i", "near i sea", "near i sea ship -w 0", "phrase i sea -c -n 1"] {
+      result = run_command(wrong)
+      expect result.exit_code == 2 and result.stdout == ""
+    }
+  })
+}
+
+test "a damaged index is refused, even if the query wouldn't read the damage" with scenarios {
+  with_index(() => {
+    var file = read_file_bytes("i") else panic("it was just saved")
+    file[file.find_bytes("harbor.") else panic("an index has the text")] = 'H'
+    write_file("i", file)
+    refusal = CommandResult { exit_code: 3, stderr: "concord: i: the index is damaged\n" }
+    expect run_command("phrase i mara") == refusal
+    expect run_command("near i kraken sea -c") == refusal
+    expect run_command("phrase shelf/a.txt mara") == CommandResult {
+      exit_code: 3,
+      stderr: "concord: shelf/a.txt: it isn't an index, or its start is damaged\n",
+    }
+  })
+}
+
+test "a query during indexing sees the old index or the new one" with scenarios {
+  with_index(() => {
+    check_concurrent(
+      "index shelf/a.txt -o i",
+      each("phrase i ship", "index shelf/more -o i"),
+      reads: ["phrase i ship"],
+    )
   })
 }

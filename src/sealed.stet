@@ -20,7 +20,10 @@ const xz_crc = crc.Crc64.of(0xc96c_5795_d787_0f42)
 const segment_size = 4 << 20
 const buffer_size = 128 << 10
 
-pub type Foreign = not_an_index | other_version
+pub table Foreign | message: Str {
+  not_an_index    | "it isn't an index, or its start is damaged"
+  other_version   | "another version of concord made this index"
+}
 
 // Some bytes of the file.
 pub data Extent { at: Size, size: Size }

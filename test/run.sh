@@ -29,5 +29,15 @@ expect_exit 0 index shelf/*.txt -o shelf.idx
 expect_exit 2 index -o shelf/*.txt
 expect_text shelf/a.txt 'The grey sea'
 
+expect_exit 0 phrase shelf.idx 'sea, and' --width 9
+expect_text out 'shelf/a.txt:1  The grey [sea and] the last'
+expect_exit 0 near shelf.idx sea ship --width 0
+expect_text out 'shelf/b.txt:1  [ship on the sea]'
+expect_exit 1 phrase shelf.idx last ship
+
+printf x >> shelf.idx
+expect_exit 3 phrase shelf.idx sea
+expect_text err damaged
+
 expect_exit 0 --help
 expect_text out usage

@@ -1,0 +1,85 @@
+// Runs a search on an index, and prints what it finds.
+import io
+import ./index { Index }
+import ./passage
+import ./postings { Cursor }
+import ./search { Search }
+import ./words
+
+pub type Query = phrase(keys: List<Text>) | near(one: Text, other: Text, within: Int)
+
+// The user's words can't be searched for.
+pub type Invalid = no_words | not_one_word(Text)
+
+pub type Output = count | passages(limit: Int?, context_columns: u16)
+
+pub type Outcome = found | not_found | absent_word(Text)
+
+pub fn phrase(text: Str) -> Query {
+  keys = words.keys(text)
+  if keys.is_empty() { fail Invalid.no_words }
+  :phrase(keys)
+}
+
+pub fn near(one: Str, other: Str, within: Int) -> Query {
+  :near(only_key(one), only_key(other), within)
+}
+
+fn only_key(text: Str) -> Text {
+  [key] = words.keys(text) else fail Invalid.not_one_word(text)
+  key
+}
+
+pub fn Query.answer(self, shelf: Index, output: Output) -> Outcome {
+  keys: List<Text> = match self {
+    :phrase(all) => all
+    :near(one, other, _) => [one, other]
+  }
+
+  // A word that's repeated is read once, and its cursors share the bytes.
+  var lists = Map<Text, List<u8>>()
+  for key in keys {
+    if lists.has(key) { continue }
+    lists[key] = shelf.list(key) else {
+      if output is :count { Console.print("0") }
+      return :absent_word(key)
+    }
+  }
+
+  var cursors = List<Cursor>()
+  for key in keys { cursors.push(postings.open(lists[key], shelf.word_count)) }
+
+  total = match self {
+    :phrase(_) => print(search.phrase(cursors, shelf.book_ends), shelf, output)
+    :near(_, _, within) => {
+      // No two words are further apart than the shelf is long.
+      reach = min(within, shelf.word_count)
+      print(search.near(cursors[0], cursors[1], reach, shelf.book_ends), shelf, output)
+    }
+  }
+
+  if total > 0 { :found } else { :not_found }
+}
+
+// Returns the number of matches that were counted or shown.
+fn print<S: Search>(take matches: S, shelf: Index, output: Output) -> Int {
+  match output {
+    :count => {
+      total = matches.count()
+      Console.print("{total}")
+      total
+    }
+    :passages(limit, context_columns) => {
+      layout = passage.layout(shelf, context_columns)
+      var shown = 0
+      io.with_stdout(add => {
+        while limit != shown and matches.next() is some(found) {
+          add(layout.show(shelf, found))
+          shown += 1
+        }
+      })
+
+      shown
+    }
+  }
+}
