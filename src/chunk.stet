@@ -83,6 +83,7 @@ pub type Reader {
 // Returns a reader at the chunk's first position that's at or beyond the target.
 pub fn open(bytes: [u8], start: Size, frame: Frame, target: Int) -> Reader fails Damaged {
   require target <= frame.last
+  claim if succeeds { result.position >= target }
 
   var reader = Reader {
     frame,
@@ -100,15 +101,17 @@ pub fn open(bytes: [u8], start: Size, frame: Frame, target: Int) -> Reader fails
 // Moves to the next position.
 pub inline fn Reader.step(edit self, bytes: [u8]) fails Damaged {
   require @position < @frame.last
+  claim @position >= old @position
+  claim if succeeds { @position > old @position }
 
-  previous = @position
-  @read_next(bytes)
-  if @position <= previous { fail Damaged {} }
+  @read_next(bytes, at_least: @position + 1)
 }
 
 // Moves to the first position that's at or beyond the target.
 pub fn Reader.jump(edit self, bytes: [u8], target: Position) fails Damaged {
   require @position <= target <= @frame.last, @index < 0 or @position < target
+  claim @position >= old @position
+  claim if succeeds { @position >= target }
 
   distance = target - @frame.base
   marks = @start + @shape.low_bits
@@ -135,11 +138,11 @@ pub fn Reader.jump(edit self, bytes: [u8], target: Position) fails Damaged {
     }
   }
 
-  @read_next(bytes)
+  @read_next(bytes, at_least: @position)
   while @position < target { @step(bytes) }
 }
 
-inline fn Reader.read_next(edit self, bytes: [u8]) fails Damaged {
+inline fn Reader.read_next(edit self, bytes: [u8], at_least: Int) fails Damaged {
   @index += 1
   if @index >= @frame.size { fail Damaged {} }
   if @index == @frame.size - 1 {
@@ -159,6 +162,7 @@ inline fn Reader.read_next(edit self, bytes: [u8]) fails Damaged {
     }
   }
 
-  if distance >= @frame.last - @frame.base { fail Damaged {} }
-  @position = @frame.base + distance
+  position = @frame.base + distance
+  if position < at_least or position >= @frame.last { fail Damaged {} }
+  @position = position
 }

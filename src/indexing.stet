@@ -17,6 +17,8 @@ pub data Summary {
 
 // Each source is a book, or a folder with books in it.
 pub fn build(sources: [Path], out: Path) -> Summary {
+  claim before io.save(path, _, _) { may_replace(path) returned true }
+
   if not may_replace(out) { fail Refusal.would_overwrite(out.display()) }
 
   var names = List<Text>(), texts = List<Text>()

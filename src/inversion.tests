@@ -1,8 +1,8 @@
 fn Inversion.positions(self) -> List<(Text, List<Int>)> {
   @entries.map(entry => {
     var cursor = postings.open(entry.list, @word_count), positions = List<Int>()
-    while cursor.position != postings.finished {
-      positions.push(cursor.position)
+    while cursor.position() != postings.finished {
+      positions.push(cursor.position())
       cursor.next()
     }
 

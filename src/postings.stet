@@ -89,20 +89,19 @@ pub fn encode(positions: [Position], universe: Count) -> List<u8> {
 fn decodes_to(bytes: [u8], universe: Count, positions: [Position]) -> Bool fails Damaged {
   var cursor = open(bytes, universe)
   for position in positions {
-    if cursor.position != position { return false }
+    if cursor.position() != position { return false }
     cursor.next()
   }
 
-  cursor.position == finished
+  cursor.position() == finished
 }
 
 // Moves forward through a list while it stays compressed. It's small, and cheap to copy.
 pub type Cursor {
-  pub readonly position: Count,
   body: [u8],
   table: Table,
-  chunk_index: Count,
-  chunk_rank: Count,  // how many positions are in earlier chunks
+  chunk_index: Count,  // the number of chunks, once it has finished
+  chunk_rank: Count,   // how many positions are in earlier chunks
   reader: chunk.Reader,
 }
 
@@ -117,7 +116,7 @@ pub fn open(bytes: [u8], universe: Count) -> Cursor fails Damaged {
   if table.bit_size() > body.size * 8 { fail Damaged {} }
 
   (chunk_rank, reader) = open_chunk(body, table, 0, target: 0)
-  Cursor { position: reader.position, body, table, chunk_index: 0, chunk_rank, reader }
+  Cursor { body, table, chunk_index: 0, chunk_rank, reader }
 }
 
 fn read_count(bytes: [u8], edit at: Int) -> Count fails Damaged {
@@ -126,40 +125,45 @@ fn read_count(bytes: [u8], edit at: Int) -> Count fails Damaged {
   Int(number)
 }
 
+pub inline fn Cursor.position(self) -> Count {
+  if @chunk_index >= @table.chunks { finished } else { @reader.position }
+}
+
 // Returns how many positions the whole list has.
 pub fn Cursor.count(self) -> Count { @table.count }
 
 // Returns how many of the list's positions are behind the cursor.
 pub fn Cursor.rank(self) -> Int {
-  if @position == finished { @count() } else { @chunk_rank + @reader.index }
+  if @position() == finished { @count() } else { @chunk_rank + @reader.index }
 }
 
 // Moves to the next position, or to `finished`.
 pub inline fn Cursor.next(edit self) fails Damaged {
-  if @position < @reader.frame.last {
-    @reader.step(@body)
-    @position = @reader.position
-  } else {
-    @seek(@position + 1)
+  claim @position() >= (old self).position()
+  claim if succeeds {
+    @position() > (old self).position() or @position() == finished
   }
+
+  if @position() < @reader.frame.last { @reader.step(@body) } else { @seek(@position() + 1) }
 }
 
 // Moves to the first position that's at or beyond the target, or to `finished`. It never goes back.
 pub fn Cursor.seek(edit self, target: Int) fails Damaged {
-  if target <= @position or @position == finished { return }
+  claim @position() >= (old self).position()
+  claim if succeeds { @position() >= target or @position() == finished }
+
+  if target <= @position() or @position() == finished { return }
   if target <= @reader.frame.last {
     @reader.jump(@body, target)
-  } else {
-    @chunk_index = @find_chunk(target)
-    if @chunk_index == @table.chunks {
-      @position = finished
-      return
-    }
-
-    (@chunk_rank, @reader) = open_chunk(@body, @table, @chunk_index, target)
+    return
   }
 
-  @position = @reader.position
+  index = @find_chunk(target)
+  if index < @table.chunks {
+    (@chunk_rank, @reader) = open_chunk(@body, @table, index, target)
+  }
+
+  @chunk_index = index
 }
 
 // Returns the first later chunk that reaches the target, or the number of chunks if none does. Its
@@ -187,6 +191,8 @@ inline fn Cursor.last_of(self, index: Count) -> Size {
 // Returns the number of positions before a chunk, and a reader at the target in that chunk.
 fn open_chunk(body: [u8], table: Table, index: Count, target: Int) -> (Count, chunk.Reader)
     fails Damaged {
+  claim if succeeds { result.1.position >= target }
+
   var base = 0, start_rank = 0
   if index > 0 {
     base = bits.get(body, table.last_at(index - 1), table.last_width) + 1

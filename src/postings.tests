@@ -18,9 +18,9 @@ fn positions_of(stretches: [Stretch], seed: u32) -> List<Position> {
 
 fn decode(bytes: [u8], universe: Count) -> List<Position> {
   var cursor = open(bytes, universe), positions = List<Position>()
-  while cursor.position != finished {
+  while cursor.position() != finished {
     expect cursor.rank() == positions.size
-    positions.push(cursor.position)
+    positions.push(cursor.position())
     cursor.next()
   }
 
@@ -65,7 +65,7 @@ test "a jump lands on the first position at or beyond its target" (
         rank = min(rank + 1, positions.size)
       }
 
-      expect (cursor.position, cursor.rank()) == (positions.get(rank) else finished, rank)
+      expect (cursor.position(), cursor.rank()) == (positions.get(rank) else finished, rank)
     }
   }
 }
@@ -77,7 +77,7 @@ test "a list of many chunks can be entered at each of them" {
   for rank, position in positions {
     var cursor = open(bytes, 40_000_000)
     cursor.seek(position)
-    expect (cursor.position, cursor.rank()) == (position, rank)
+    expect (cursor.position(), cursor.rank()) == (position, rank)
   }
 }
 
@@ -103,15 +103,15 @@ test "a changed list is refused or still rises, and never panics" (seed: u32, at
   bytes[Int(at) % bytes.size] = byte
   for stride in [1, 7, 900] {
     var cursor = open(bytes, 1 << 15) catch _ { return }
-    while cursor.position != finished {
-      target = cursor.position + stride
+    while cursor.position() != finished {
+      target = cursor.position() + stride
       if stride == 1 {
         cursor.next() catch _ { break }
       } else {
         cursor.seek(target) catch _ { break }
       }
 
-      expect cursor.position >= target
+      expect cursor.position() >= target
     }
   }
 }

@@ -19,7 +19,23 @@ pub trait Search {
   count(edit self) -> Int fails Damaged
 }
 
+// Whether no book ends between the two positions.
+spec fn is_unbroken(ends: [Count], first: Int, last: Int) -> Bool {
+  every end in ends { end <= first or last < end }
+}
+
+// Whether the match lies in the book that it names.
+spec fn is_in_its_book(ends: [Count], found: Match) -> Bool {
+  found.book < ends.size
+    and found.first <= found.last < ends[found.book]
+    and (found.book == 0 or ends[found.book - 1] <= found.first)
+}
+
 fn book_at(ends: BookEnds, position: Count) -> Size {
+  claim result < ends.size and position < ends[result]
+  claim result == 0 or ends[result - 1] <= position
+  claim is_unbroken(ends, position, ends[result] - 1)
+
   book = ends.partition_point(end => end <= position)
   if book == ends.size { panic("a list has a position beyond the shelf") }
   book
@@ -31,6 +47,7 @@ pub type Phrase {
   terms: List<Term>,  // rarest first
   start: Count,       // no match that's left begins before this
 }
+  claim @terms.size > 0
 
 type Term { offset: Size, cursor: Cursor }
 
@@ -46,6 +63,13 @@ pub fn phrase(words: [Cursor], book_ends: BookEnds) -> Phrase {
 
 pub Phrase is Search {
   fn next(edit self) -> Match? fails Damaged {
+    claim @book_ends == old @book_ends
+    claim if succeeds and result is some(found) {
+      is_in_its_book(@book_ends, found)
+        and is_unbroken(@book_ends, found.first, found.last)
+        and found.last - found.first + 1 == @terms.size
+    }
+
     loop {
       first = try align(edit @terms, @start)
       last = first + @terms.size - 1
@@ -73,8 +97,8 @@ fn align(edit terms: [Term], from: Count) -> Count? fails Damaged {
   while index < terms.size {
     edit term = terms[index]
     term.cursor.seek(start + term.offset)
-    if term.cursor.position == finished { return none }
-    proposed = term.cursor.position - term.offset
+    if term.cursor.position() == finished { return none }
+    proposed = term.cursor.position() - term.offset
     index = if index == 0 or proposed == start { index + 1 } else { 0 }
     start = proposed
   }
@@ -93,9 +117,19 @@ pub type Near {
   ahead: Cursor,
   pairs: Pairs?,  // those that are being listed
 }
+  claim if @pairs is some(pairs) { are_sound(pairs, @book_ends, @within) }
 
 // The matches that begin at one word. Their last words run from `partner` up to `end`.
 type Pairs { book: Size, first: Count, partner: Cursor, end: Count }
+
+spec fn are_sound(pairs: Pairs, ends: [Count], within: Count) -> Bool {
+  pairs.first < pairs.partner.position()
+    and pairs.end <= pairs.first + within + 1
+    and is_unbroken(ends, pairs.first, pairs.end - 1)
+    and pairs.book < ends.size
+    and pairs.end <= ends[pairs.book]
+    and (pairs.book == 0 or ends[pairs.book - 1] <= pairs.first)
+}
 
 // The two words may be the same. An occurrence is then paired with the others, and not with itself.
 pub fn near(one: Cursor, other: Cursor, within: Count, book_ends: BookEnds) -> Near {
@@ -104,9 +138,16 @@ pub fn near(one: Cursor, other: Cursor, within: Count, book_ends: BookEnds) -> N
 
 pub Near is Search {
   fn next(edit self) -> Match? fails Damaged {
+    claim @book_ends == old @book_ends and @within == old @within
+    claim if succeeds and result is some(found) {
+      is_in_its_book(@book_ends, found)
+        and is_unbroken(@book_ends, found.first, found.last)
+        and 1 <= found.last - found.first <= @within
+    }
+
     loop {
-      if edit @pairs is some(pairs) and pairs.partner.position < pairs.end {
-        last = pairs.partner.position
+      if edit @pairs is some(pairs) and pairs.partner.position() < pairs.end {
+        last = pairs.partner.position()
         pairs.partner.next()
         return Match { book: pairs.book, first: pairs.first, last }
       }
@@ -131,22 +172,25 @@ pub Near is Search {
 }
 
 fn Near.next_pairs(edit self) -> Pairs? fails Damaged {
+  claim @book_ends == old @book_ends and @within == old @within
+  claim if succeeds and result is some(pairs) { are_sound(pairs, @book_ends, @within) }
+
   loop {
-    if @behind.position > @ahead.position { swap(edit @behind, edit @ahead) }
+    if @behind.position() > @ahead.position() { swap(edit @behind, edit @ahead) }
 
     // Two cursors only meet if they're on the same word.
-    if @behind.position == @ahead.position { @ahead.next() }
-    if @ahead.position == finished { return none }
+    if @behind.position() == @ahead.position() { @ahead.next() }
+    if @ahead.position() == finished { return none }
 
-    first = @behind.position
-    if @ahead.position - first > @within {
-      @behind.seek(@ahead.position - @within)
+    first = @behind.position()
+    if @ahead.position() - first > @within {
+      @behind.seek(@ahead.position() - @within)
       continue
     }
 
     book = book_at(@book_ends, first)
     book_end = @book_ends[book]
-    if @ahead.position < book_end {
+    if @ahead.position() < book_end {
       @behind.next()
       return Pairs { book, first, partner: @ahead, end: min(first + @within + 1, book_end) }
     }
