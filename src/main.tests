@@ -163,3 +163,85 @@ test "a query during indexing sees the old index or the new one" with scenarios 
     )
   })
 }
+
+// Different spellings share a word, and `key` is what a reader would call it.
+table Spelling | text: Str     | key: Str {
+  sea          | "sea"         | "sea"
+  loud_sea     | "SEA"         | "sea"
+  cafe         | "Café"        | "café"
+  split_cafe   | "cafe\u{301}" | "café"
+  cant         | "can’t"       | "can’t"
+}
+
+table Gap    | text: Str | flat: Str {
+  space      | " "       | " "
+  dash       | "—"       | "—"
+  line_break | ".\r\n"   | ". "
+}
+
+type Novel = List<(Spelling, Gap)>
+type Novels = List<Novel> where 1 <= it.size <= 3
+type Sought = List<Spelling> where 1 <= it.size <= 3
+
+// Reads each novel word by word, and prints the spans that `is_match` accepts.
+fn read_through(novels: Novels, is_match: fn([(Spelling, Gap)]) -> Bool) -> List<Text> {
+  var lines = List<Text>()
+  for number, novel in novels {
+    for first in 0..novel.size {
+      for last in first..novel.size {
+        if not is_match(novel[first..last + 1]) { continue }
+        line = 1 + novel[..first].count(((_, gap)) => gap is :line_break)
+        inner = novel[first..last].map(((word, gap)) => "{word.text}{gap.flat}").join("")
+        lines.push("s/{number}.txt:{line} [{inner}{novel[last].0.text}]")
+      }
+    }
+  }
+
+  lines
+}
+
+// Returns the lines that a command prints, without their padding.
+fn unpadded(command: Str) -> List<Text> {
+  result = run_command("{command} --width 0")
+  expect result.exit_code == if result.stdout.is_empty() { 1 } else { 0 }
+  result.stdout.lines().map(line => line.words().list().join(" "))
+}
+
+test "the commands print what reading the books finds" (novels: Novels, sought: Sought)
+    with scenarios {
+  with_books(() => {
+    for number, novel in novels {
+      write_file("s/{number}.txt", novel.map(((word, gap)) => "{word.text}{gap.text}").join(""))
+    }
+
+    expect run_command("index s -o i").exit_code == 0
+    typed = sought.map(word => word.text).join(" ")
+    expect unpadded("phrase i {typed}") == read_through(novels, span => {
+      span.map(((word, _)) => word.key) == sought.map(word => word.key)
+    })
+
+    (one, other) = (sought[0], sought[sought.size - 1])
+    expect unpadded("near i {one.text} {other.text} -w 3") == read_through(novels, span => {
+      ends = (span[0].0.key, span[span.size - 1].0.key)
+      2 <= span.size <= 4 and (ends == (one.key, other.key) or ends == (other.key, one.key))
+    })
+  })
+}
+
+// Such a file may give wrong answers, since nothing can tell it from a real one.
+test "an index that's forged to pass its checksum never causes a panic" with scenarios {
+  set_time_limit(120s)
+  with_index(() => {
+    good = read_file_bytes("i") else panic("it was just saved")
+    flipped_bits = each(u8(1), 0x80)
+    for at in 0..good.size - 8 {
+      var forged = copy good[..good.size - 8]
+      forged[at] ^= flipped_bits
+      sealed.finish(edit forged)
+      write_file("i", forged)
+      expect run_command(
+        if at % 2 == 0 { "phrase i the grey" } else { "near i the grey" }
+      ).exit_code is 0 | 1 | 3
+    }
+  })
+}
