@@ -60,7 +60,7 @@ fn run(command: Command) -> u8 {
   match command {
     :index(books, options) => {
       summary = indexing.build(books.map(book => book.path()), options.out.path())
-      Console.print(summary.report())
+      io.write_stdout("{summary.report()}\n")
       0
     }
     :phrase(file, words, showing) => ask(file, query.phrase(words.join(" ")), showing)

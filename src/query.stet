@@ -41,7 +41,7 @@ pub fn Query.answer(self, shelf: Index, output: Output) -> Outcome {
   for key in keys {
     if lists.has(key) { continue }
     lists[key] = shelf.list(key) else {
-      if output is :count { Console.print("0") }
+      if output is :count { io.write_stdout("0\n") }
       return :absent_word(key)
     }
   }
@@ -66,7 +66,7 @@ fn print<S: Search>(take matches: S, shelf: Index, output: Output) -> Int {
   match output {
     :count => {
       total = matches.count()
-      Console.print("{total}")
+      io.write_stdout("{total}\n")
       total
     }
     :passages(limit, context_columns) => {

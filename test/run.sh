@@ -35,6 +35,12 @@ expect_exit 0 near shelf.idx sea ship --width 0
 expect_text out 'shelf/b.txt:1  [ship on the sea]'
 expect_exit 1 phrase shelf.idx last ship
 
+if [ -w /dev/full ]; then
+  code=0
+  "$PROGRAM" phrase shelf.idx sea --count > /dev/full 2> err || code=$?
+  [ "$code" = 2 ] || { echo "lost output gave exit code $code"; exit 1; }
+fi
+
 printf x >> shelf.idx
 expect_exit 3 phrase shelf.idx sea
 expect_text err damaged
