@@ -7,6 +7,7 @@ test spaced_keys {
   "a well-known _fact_\r\nin 1851" => "a well known fact in 1851"
   "'Tis the dogs' day, isn't it'"  => "tis the dogs day isn't it"
   "“Don’t”—o’clock’"               => "don't o'clock"
+  "chapter Ⅳ, page ٤٢"             => "chapter ⅳ page ٤٢"
   "a''b"                           => "a b"
   "\u{feff}Война и МИР"            => "война и мир"
   "CAFÉ cafe\u{301} cafe"          => "café café cafe"
