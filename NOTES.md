@@ -14,3 +14,19 @@
 4. A damaged index is refused, wherever the damage is. It never gives me an answer.
 5. The passage that I'm shown is the one that matched, with the right book and line.
 6. Indexing never destroys a book, and never leaves me half an index.
+
+## Other rules
+- "Ahab's" is a different word from "Ahab", and "café" from "cafe". Straight and curly apostrophes
+  are the same, and soft hyphens are ignored.
+- A script that's written without spaces isn't split into words, so each run of its letters is one.
+- A word that's searched for near itself pairs with its other occurrences, once for each pair.
+- Each of `near`'s two operands has to be one word, so `well-known` is refused.
+- `--count` prints 0 when nothing matches, and can't be used with `--limit`.
+- Books are in the order that they were given, and a folder's are sorted by name. One that's given
+  twice is indexed twice.
+- Indexing saves nothing if a book can't be read or isn't UTF-8, if a folder has no .txt files, or
+  if one of a folder's books is a link that leads out of it.
+- An index whose first seven bytes are damaged looks like any other file, so it has to be removed
+  by hand before a new one can take its name.
+- Lines are counted by line feeds. A passage shows each run of white space as one space, and each
+  control character as U+FFFD.
