@@ -9,9 +9,12 @@ pub type Width = Int where 0 <= it <= window
 // Returns the number of bits that it takes to write `n`, which is none for 0.
 pub inline fn width_of(n: Size) -> Int { u64(n).bit_width() }
 
+// Returns a number whose lowest `width` bits are 1.
+pub inline fn mask(width: Width) -> u64 { (u64(1) << width) - 1 }
+
 // Reads a number. Bits past the end are 0.
 pub inline fn get(bytes: [u8], at: Size, width: Width) -> Size {
-  Int(low_bits.peek_at(bytes, at) & ((u64(1) << width) - 1))
+  Int(low_bits.peek_at(bytes, at) & mask(width))
 }
 
 // Writes a number of at most `window` bits over bits that are still 0. The bytes need `padding`
@@ -21,6 +24,27 @@ pub inline fn put(edit bytes: [u8], at: Size, n: Size) {
 }
 
 pub const padding = 8
+
+// Writes numbers one after another, and overwrites the `padding` that follows them with 0s. It's
+// faster than `put`, since it never loads what it has just stored.
+pub type Writer { byte_at: Size, waiting: u64, waiting_bits: Int where 0 <= it < 8 }
+
+pub inline fn Writer.at(bytes: [u8], at: Size) -> Writer {
+  Writer { byte_at: at / 8, waiting: u64(bytes[at / 8]) & mask(at % 8), waiting_bits: at % 8 }
+}
+
+// Returns the offset of the next bit.
+pub inline fn Writer.offset(self) -> Size { @byte_at * 8 + @waiting_bits }
+
+// The number has to fit its width.
+pub inline fn Writer.put(edit self, edit bytes: [u8], n: u64, width: Width) {
+  word = @waiting | (n <<% @waiting_bits)
+  filled = @waiting_bits + width
+  bytes.store_le64(@byte_at, word)
+  @byte_at += filled >> 3
+  @waiting = word >> (filled & 56)
+  @waiting_bits = filled & 7
+}
 
 // Returns the offset of the first 1 in `from..to`.
 pub inline fn find_one(bytes: [u8], from: Size, to: Size) -> Size? {
@@ -39,7 +63,7 @@ pub inline fn find_zero(bytes: [u8], from: Size, to: Size, skipped: Size) -> Siz
   var at = from, left = skipped
   while at < to {
     width = min(window, to - at)
-    zeros = ~u64(get(bytes, at, width)) & ((u64(1) << width) - 1)
+    zeros = ~u64(get(bytes, at, width)) & mask(width)
     if zeros.count_ones() > left { return at + select(zeros, left) }
     left -= zeros.count_ones()
     at += width

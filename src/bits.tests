@@ -34,3 +34,20 @@ test "the scans cross several windows" {
   expect find_zero(List.filled(30, u8(255)) + [0b1101_1011], 3, 248, 1) == 245
   expect count_ones(List.filled(30, u8(255)), 3, 239) == 236
 }
+
+type Field = (u64, Width)
+
+test "a writer's numbers read back, and the bits before them stay" (
+  start: u8,
+  fields: List<Field>,
+) {
+  var bytes = List.filled(32 + 7 * fields.size + padding, u8(255))
+  var writer = Writer.at(bytes, start), at: Size = start
+  for (n, width) in fields { writer.put(edit bytes, n & mask(width), width) }
+  for (n, width) in fields {
+    expect u64(get(bytes, at, width)) == n & mask(width)
+    at += width
+  }
+
+  expect writer.offset() == at and count_ones(bytes, 0, start) == start
+}

@@ -53,21 +53,79 @@ pub inline fn Frame.bit_size(self) -> Size {
   shape.low_bits + shape.mark_bits
 }
 
-// Writes the frame's rising positions at a bit offset, where the bytes are still 0.
-pub fn write(edit bytes: [u8], at: Size, frame: Frame, positions: [Position]) {
+// Returns the `bit_size` of a frame with this span that stores this many positions, in steps that a
+// vector's lanes can take. Nothing overflows if the span is from `stored` up to 2^29.
+pub inline fn narrow_bit_size(span: i32, stored: i32) -> i32 {
+  // A float's exponent is its logarithm. Rounding may leave this estimate 1 too high.
+  estimate = (i32.wrap(F32(span).bits() -% F32(stored).bits()) >> 23) & 31
+  low_width = (estimate -% i32((span >> estimate) < stored)) & 31
+  elias_fano = (stored *% low_width) +% stored +% ((span -% 1) >> low_width)
+  if (stored == 0) | (stored == span) { 0 } else { min(span, elias_fano) }
+}
+
+// Writes the frame's rising positions at a bit offset, after which all the bytes are still 0.
+pub inline fn write(edit bytes: [u8], at: Size, frame: Frame, positions: [Position]) {
   require positions.size == frame.size
 
   shape = frame.shape()
   if shape.coding is :run { return }
-  for index, position in positions[..frame.size - 1] {
-    distance = position - frame.base
-    if shape.coding is :bitmap {
-      bits.put(edit bytes, at + distance, 1)
-    } else {
-      bits.put(edit bytes, at + index * shape.low_width, distance & ((1 << shape.low_width) - 1))
-      bits.put(edit bytes, at + shape.low_bits + (distance >> shape.low_width) + index, 1)
+  (stored, base, low_width) = (positions[..frame.size - 1], frame.base, shape.low_width)
+  if low_width > 0 {
+    var lows = bits.Writer.at(bytes, at)
+    for position in stored {
+      lows.put(edit bytes, u64.wrap(position - base) & bits.mask(low_width), low_width)
     }
   }
+
+  // The word of marks that's being filled stays in a register, and is stored after each mark.
+  spacing = Int(shape.coding is :elias_fano)
+  var marks: Size = at + shape.low_bits
+  var word_at = marks / 64 * 8, word = bytes.load_le64(word_at)
+  for position in stored {
+    mark = marks + ((position - base) >> low_width)
+    byte_at = (mark >> 6) * 8
+    word = (word & (u64(0) -% u64(byte_at == word_at))) | (u64(1) << (mark & 63))
+    bytes.store_le64(byte_at, word)
+    word_at = byte_at
+    marks += spacing
+  }
+}
+
+// Whether the chunk at a bit offset decodes to just these positions. The bytes need their padding.
+pub fn holds(bytes: [u8], at: Size, frame: Frame, positions: [Position]) -> Bool {
+  if positions.size != frame.size or positions[frame.size - 1] != frame.last { return false }
+  shape = frame.shape()
+  (stored, base, low_width) = (positions[..frame.size - 1], frame.base, shape.low_width)
+  if shape.coding is :run {
+    for index, position in stored {
+      if position != base + index { return false }
+    }
+
+    return true
+  }
+
+  // The marks that have been passed are taken off `zeros`, except in a bitmap.
+  spacing = Int(shape.coding is :elias_fano)
+  var scanned: Size = 0, marks = u64(0), zeros = 0, low_at: Size = at
+  for index, position in stored {
+    while marks == 0 {
+      if scanned >= shape.mark_bits { return false }
+      width = min(bits.window, shape.mark_bits - scanned)
+      marks = u64(bits.get(bytes, at + shape.low_bits + scanned, width))
+      zeros = scanned - index * spacing
+      scanned += width
+    }
+
+    low = (bytes.load_le64(low_at >> 3) >> (low_at & 7)) & bits.mask(low_width)
+    distance = (u64.wrap(zeros + marks.trailing_zeros()) <<% low_width) | low
+    if distance != u64.wrap(position - base) { return false }
+    marks &= marks - 1
+    zeros -= spacing
+    low_at += low_width
+  }
+
+  marks_at = at + shape.low_bits
+  marks == 0 and bits.find_one(bytes, marks_at + scanned, marks_at + shape.mark_bits) is none
 }
 
 // Moves forward through a chunk without unpacking it.

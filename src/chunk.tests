@@ -34,6 +34,8 @@ fn check(base: Position, positions: [Position], targets: [Position]) {
   bytes[0] |= 0b111
   for at in 3 + frame.bit_size()..bytes.size * 8 { bytes[at / 8] |= u8(1) << (at % 8) }
 
+  expect holds(bytes, 3, frame, positions)
+
   var reader = open(bytes, 3, frame, 0)
   for index, position in positions {
     expect (reader.index, reader.position) == (index, position)
@@ -93,4 +95,18 @@ test "the largest chunk, and the largest positions" {
 
 test "marks that are missing are refused" {
   expect open([0, 0], 0, Frame { base: 100, last: 130, size: 4 }, each(0, 120)) fails Damaged {}
+}
+
+// The spans are on each side of where the low bits get wider, and where a float rounds them.
+test "a lane works out the same size as a frame does" {
+  for stored in 0..max_size {
+    for shift in 0..29 {
+      for nudge in [-33, -2, -1, 0, 1, 2, stored / 2] {
+        span = (max(stored, 1) << shift) + nudge
+        if not (stored <= span <= 1 << 29) { continue }
+        frame = Frame { base: 0, last: span, size: stored + 1 }
+        expect narrow_bit_size(i32(span), i32(stored)) == frame.bit_size()
+      }
+    }
+  }
 }

@@ -1,3 +1,5 @@
+import random
+
 const entry = 50
 
 fn from_gaps(gaps: [Int]) -> List<Position> {
@@ -50,4 +52,27 @@ test "no other choice of cuts on the grid is smaller" (stretches: [Stretch; 6]) 
   })
 
   expect costs.min() == cost(positions, chunk_ends(positions, entry))
+}
+
+type GapBits = Int where 0 <= it <= 21
+
+test "the lanes choose the same cuts as the plain search" (
+  stretches: List<(u8, GapBits)>,
+  seed: u32,
+  entry_bits: u8,
+) {
+  var rng = random.new(seed), gaps = List<Int>()
+  for (size, gap_bits) in stretches.first_items(12) {
+    for _ in 0..size { gaps.push(1 + rng.below(1 << gap_bits)) }
+  }
+
+  positions = from_gaps(gaps)
+  expect chunk_ends(positions, entry_bits) == plain_chunk_ends(positions, entry_bits)
+}
+
+test "lists that end on either side of what a lane can hold" {
+  last = narrow_limit + each(-1, 0)
+  step = each(1, 3, 500_000)
+  positions: List<Position> = List.filled_by(1025, i => last - (1024 - i) * step)
+  expect chunk_ends(positions, entry) == plain_chunk_ends(positions, entry)
 }

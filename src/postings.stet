@@ -47,9 +47,15 @@ inline fn Table.offset_at(self, index: Count) -> Size { @rank_at(index) + @rank_
 
 inline fn Table.bit_size(self) -> Size { @last_at(@chunks) }
 
-// Compresses rising positions, which are all below `universe`. It reads the list back, and panics
-// rather than return one that's wrong.
+// Compresses rising positions, which are all below `universe`.
 pub fn encode(positions: [Position], universe: Count) -> List<u8> {
+  var bytes = List<u8>()
+  append(edit bytes, positions, universe)
+  bytes
+}
+
+// Does so at the end of `out`. It reads the list back, and panics rather than leave a wrong one.
+pub fn append(edit out: List<u8>, positions: [Position], universe: Count) {
   require not positions.is_empty()
 
   split_table = Table.new(universe, positions.size, chunks: 2)
@@ -59,14 +65,14 @@ pub fn encode(positions: [Position], universe: Count) -> List<u8> {
     partition.frame(positions, if index == 0 { 0 } else { ends[index - 1] }, ends[index])
   })
 
-  var bytes = List<u8>()
-  leb128.put(edit bytes, u64(positions.size))
-  leb128.put(edit bytes, u64(ends.size))
-  header_size = bytes.size
+  start = out.size
+  leb128.put(edit out, u64(positions.size))
+  leb128.put(edit out, u64(ends.size))
+  body_start = out.size
   body_size = (table.bit_size() + frames.sum(frame => frame.bit_size())).ceil_div(8)
-  bytes.grow_by(body_size + bits.padding, 0)
+  out.grow_by(body_size + bits.padding, 0)
 
-  edit body = bytes[header_size..]
+  edit body = out[body_start..]
   var offset: Size = 0
   for index, frame in frames {
     end = ends[index]
@@ -80,20 +86,27 @@ pub fn encode(positions: [Position], universe: Count) -> List<u8> {
     offset += frame.bit_size()
   }
 
-  bytes.truncate(header_size + body_size)
-  is_intact = decodes_to(bytes, universe, positions) catch _ { false }
+  is_intact = decodes_to(out[start..], universe, positions) catch _ { false }
   if not is_intact { panic("a list didn't decode to the positions that went in") }
-  bytes
+  out.truncate(body_start + body_size)
 }
 
-fn decodes_to(bytes: [u8], universe: Count, positions: [Position]) -> Bool fails Damaged {
-  var cursor = open(bytes, universe)
-  for position in positions {
-    if cursor.position() != position { return false }
-    cursor.next()
+// The list is followed by `bits.padding`.
+fn decodes_to(padded: [u8], universe: Count, positions: [Position]) -> Bool fails Damaged {
+  (table, body_start) = read_header(padded[..padded.size - bits.padding], universe)
+  body = padded[body_start..]
+  var rank: Size = 0
+  for index in 0..table.chunks {
+    place = find_place(body[..body.size - bits.padding], table, index)
+    expected = positions.slice(rank, rank + place.frame.size) else return false
+    if place.rank != rank or not chunk.holds(body, place.start, place.frame, expected) {
+      return false
+    }
+
+    rank += expected.size
   }
 
-  cursor.position() == finished
+  rank == positions.size and rank == table.count
 }
 
 // Moves forward through a list while it stays compressed. It's small, and cheap to copy.
@@ -107,16 +120,21 @@ pub type Cursor {
 
 // Returns a cursor at the list's first position.
 pub fn open(bytes: [u8], universe: Count) -> Cursor fails Damaged {
+  (table, body_start) = read_header(bytes, universe)
+  body = bytes[body_start..]
+  (chunk_rank, reader) = open_chunk(body, table, 0, target: 0)
+  Cursor { body, table, chunk_index: 0, chunk_rank, reader }
+}
+
+// Returns a list's table, and the byte at which that begins.
+fn read_header(bytes: [u8], universe: Count) -> (Table, Size) fails Damaged {
   var at = 0
   count = read_count(bytes, edit at)
   chunks = read_count(bytes, edit at)
   if not (1 <= chunks <= count <= universe) { fail Damaged {} }
   table = Table.new(universe, count, chunks)
-  body = bytes[at..]
-  if table.bit_size() > body.size * 8 { fail Damaged {} }
-
-  (chunk_rank, reader) = open_chunk(body, table, 0, target: 0)
-  Cursor { body, table, chunk_index: 0, chunk_rank, reader }
+  if table.bit_size() > (bytes.size - at) * 8 { fail Damaged {} }
+  (table, at)
 }
 
 fn read_count(bytes: [u8], edit at: Int) -> Count fails Damaged {
@@ -193,6 +211,15 @@ fn open_chunk(body: [u8], table: Table, index: Count, target: Int) -> (Count, ch
     fails Damaged {
   claim if succeeds { result.1.position >= target }
 
+  place = find_place(body, table, index)
+  if place.frame.last < target { fail Damaged {} }
+  (place.rank, chunk.open(body, place.start, place.frame, target))
+}
+
+// What the skip table says of a chunk: how many positions come before it, and its bit offset.
+data Place { rank: Count, start: Size, frame: Frame }
+
+inline fn find_place(body: [u8], table: Table, index: Count) -> Place fails Damaged {
   var base = 0, start_rank = 0
   if index > 0 {
     base = bits.get(body, table.last_at(index - 1), table.last_width) + 1
@@ -200,7 +227,7 @@ fn open_chunk(body: [u8], table: Table, index: Count, target: Int) -> (Count, ch
   }
 
   last = bits.get(body, table.last_at(index), table.last_width)
-  if last >= table.universe or last < target { fail Damaged {} }
+  if last >= table.universe { fail Damaged {} }
   end_rank = if table.chunks == 1 {
     table.count
   } else {
@@ -213,5 +240,5 @@ fn open_chunk(body: [u8], table: Table, index: Count, target: Int) -> (Count, ch
   frame = Frame { base, last, size }
   start = table.bit_size() + bits.get(body, table.offset_at(index), table.offset_width)
   if start + frame.bit_size() > body.size * 8 { fail Damaged {} }
-  (start_rank, chunk.open(body, start, frame, target))
+  Place { rank: start_rank, start, frame }
 }

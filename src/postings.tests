@@ -120,3 +120,28 @@ test "a list that's cut short is refused" {
   bytes = encode(List.filled_by(600, i => i * i), 360_000)
   for size in 0..bytes.size { expect decode(bytes[..size], 360_000) fails Damaged {} }
 }
+
+test "reading back notices any changed bit, and any changed position" {
+  gaps = List.filled(20, 300) + List.filled(60, 2) + List.filled(90, 1) + List.filled(20, 37)
+  positions: List<Position> = List.filled_by(gaps.size, last => gaps[..last + 1].sum())
+  good = encode(positions, 1 << 15) + List.filled(bits.padding, u8(0))
+  expect decodes_to(good, 1 << 15, positions)
+
+  // A chunk that takes no room has an offset that's never used, and the last byte has spare bits.
+  for bit in 0..(good.size - bits.padding - 1) * 8 {
+    var bad = copy good
+    bad[bit / 8] ^= u8(1) << (bit % 8)
+    if (decodes_to(bad, 1 << 15, positions) catch _ { false }) {
+      expect decode(bad, 1 << 15) == positions
+    }
+  }
+
+  for index in 0..positions.size {
+    var other = copy positions
+    other[index] += 1
+    expect not decodes_to(good, 1 << 15, other)
+  }
+
+  expect not decodes_to(good, 1 << 15, positions[..positions.size - 1])
+  expect not decodes_to(good, 1 << 15, positions + [9999])
+}
