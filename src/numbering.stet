@@ -1,0 +1,150 @@
+// Gives each different piece of text a number, counting from 0 in the order that they're first met.
+//
+// It's a hash table whose slots hold short pieces whole, so a lookup reads one cache line. Pieces
+// come in batches, so that the slots of a whole batch are fetched from memory side by side.
+import hint
+import xxh
+
+const short_size = 12
+const batch_size = 128
+
+// A short piece is its own key, inverted and then padded with 0s. Any other has its hash, whose
+// lowest byte is made 1. UTF-8 has no 0xff or 0xfe, so neither can be mistaken for something else.
+data Key { head: u64, tail: u32 }
+
+// A free slot's head is 0.
+data Slot { head: u64, tail: u32, number: u32 }
+
+const free = Slot { head: 0, tail: 0, number: 0 }
+
+// For each size, the bits of a key that a short piece fills.
+const key_masks: List<Key> = List.filled_by(short_size + 1, size => Key {
+  head: if size >= 8 { u64.max_value() } else { (u64(1) << (8 * size)) - 1 },
+  tail: u32((u64(1) << (8 * max(size - 8, 0))) - 1),
+})
+
+// Pieces of UTF-8, end to end. Each runs from one bound to the next.
+pub type Pieces { pub readonly bytes: List<u8>, pub readonly bounds: List<Size> }
+
+pub fn Pieces.new() -> Pieces { Pieces { bytes: [], bounds: [0] } }
+
+pub inline fn Pieces.count(self) -> Size { @bounds.size - 1 }
+
+pub inline fn Pieces.get(self, number: Int) -> [u8] { @bytes[@bounds[number]..@bounds[number + 1]] }
+
+pub inline fn Pieces.push(edit self, piece: [u8]) {
+  @bytes.extend(piece)
+  @bounds.push(@bytes.size)
+}
+
+pub type Numbering {
+  pub readonly pieces: Pieces,
+  slots: List<Slot>,  // a power of two, and at most half full
+  seed: u64,
+}
+
+// The seed keeps a book from being written to fill one part of the table, and changes no number.
+// It has room for `expected` pieces before it has to grow.
+pub fn Numbering.new(seed: u64, expected: Size) -> Numbering {
+  slots = List.filled(2 << u64(expected + batch_size).bit_width(), free)
+  Numbering { pieces: Pieces.new(), slots, seed }
+}
+
+pub fn Numbering.into_pieces(take self) -> Pieces { take @pieces }
+
+// Returns the number of each of the pieces.
+pub fn Numbering.number_all(edit self, pieces: Pieces) -> List<u32> {
+  var numbers = List.filled(pieces.count(), u32(0))
+  @number(pieces.bytes, pieces.bounds, 1, edit numbers)
+  numbers
+}
+
+// Sets `numbers[i]` to that of the text from `edges[i * stride]` up to the edge after that one.
+pub inline fn Numbering.number(
+  edit self,
+  text: [u8],
+  edges: [Size],
+  stride: Size,
+  edit numbers: [u32],
+) {
+  var keys = [Key { head: 0, tail: 0 }; batch_size], homes = [0; batch_size]
+  for first in 0..numbers.size by batch_size {
+    if 2 * (@pieces.count() + batch_size) > @slots.size { @grow() }
+    edit batch = numbers[first..min(first + batch_size, numbers.size)]
+    spans = edges[first * stride..]
+    (seed, last_slot) = (@seed, @slots.size - 1)
+    for i in 0..batch.size {
+      keys[i] = key_of(text, spans[i * stride], spans[i * stride + 1], seed)
+      homes[i] = scatter(keys[i], seed) & last_slot
+      @slots.prefetch(homes[i])
+    }
+
+    for i in 0..batch.size {
+      (key, slot) = (keys[i], @slots[homes[i]])
+      batch[i] = if (slot.head == key.head) & (slot.tail == key.tail) & key.is_whole() {
+        slot.number
+      } else {
+        @find_or_add(text[spans[i * stride]..spans[i * stride + 1]], key, homes[i])
+      }
+    }
+  }
+}
+
+inline fn Key.is_whole(self) -> Bool { u8.wrap(@head) != 1 }
+
+inline fn key_of(text: [u8], start: Size, end: Size, seed: u64) -> Key {
+  size = end - start
+  if not (1 <= size <= short_size and start + short_size <= text.size) {
+    return unusual_key(text[start..end], seed)
+  }
+
+  mask = key_masks[size]
+  Key { head: ~text.load_le64(start) & mask.head, tail: ~text.load_le32(start + 8) & mask.tail }
+}
+
+// The piece is empty or long, or too near the end of its text to be loaded with what follows.
+fn unusual_key(piece: [u8], seed: u64) -> Key {
+  hint.no_inline()
+  if not (1 <= piece.size <= short_size) {
+    return Key { head: (xxh.xxh64(piece, seed) <<% 8) | 1, tail: 0 }
+  }
+
+  var padded = [u8(0xff); short_size]
+  padded[..piece.size].copy_from(piece)
+  Key { head: ~padded.load_le64(0), tail: ~padded.load_le32(8) }
+}
+
+inline fn scatter(key: Key, seed: u64) -> Size {
+  (a, b) = (key.head ^ seed, (u64(key.tail) ^ seed.rotate_left(32)) ^ 0x9e37_79b9_7f4a_7c15)
+  Int((a.mul_high(b) ^ (a *% b)) >> 16)
+}
+
+inline fn Numbering.find_or_add(edit self, piece: [u8], key: Key, home: Int) -> u32 {
+  var at = home
+  while @slots[at].head != 0 {
+    slot = @slots[at]
+    if slot.head == key.head and slot.tail == key.tail {
+      if key.is_whole() or @pieces.get(slot.number) == piece { return slot.number }
+    }
+
+    at = (at + 1) & (@slots.size - 1)
+  }
+
+  number = u32(@pieces.count())
+  @pieces.push(piece)
+  @slots[at] = Slot { head: key.head, tail: key.tail, number }
+  number
+}
+
+// The earliest pieces tend to be the commonest, so they get the first choice of slots.
+fn Numbering.grow(edit self) {
+  size = 2 * @slots.size
+  @slots = []
+  @slots = List.filled(size, free)
+  for number in 0..@pieces.count() {
+    key = key_of(@pieces.bytes, @pieces.bounds[number], @pieces.bounds[number + 1], @seed)
+    var at = scatter(key, @seed) & (size - 1)
+    while @slots[at].head != 0 { at = (at + 1) & (size - 1) }
+    @slots[at] = Slot { head: key.head, tail: key.tail, number: u32(number) }
+  }
+}
