@@ -5,6 +5,7 @@
 // "don't" is one word. Everything else, hyphens included, separates words.
 //
 // An index records where words fall, so a change to these rules needs a new format version.
+import masks
 import unicode
 
 // Where a word is in its text, in bytes.
@@ -41,6 +42,119 @@ pub fn next(text: Str, from: Size) -> Word? {
   }
 
   Word { start, end }
+}
+
+// Finds the same words as `next` does, 64 bytes at a time.
+pub type Finder {
+  text: Str,
+  at: Size,           // where the next block begins
+  is_in_word: Bool,   // whether the byte before it is part of a word
+  spilled: u64,       // its first bytes, if they finish a character that's part of a word
+  edges: List<Size>,  // where a word ended, and then where each later one starts and ends
+  found: Size,        // how many of those there are
+}
+
+const block_size = 64
+const lookahead = 2
+const edges_in_batch = 1024
+
+pub fn Finder.new(text: Str) -> Finder {
+  edges = List<Size>.filled(min(text.size, edges_in_batch) + 2 * block_size, 0)
+  Finder { text, at: 0, is_in_word: false, spilled: 0, edges, found: 1 }
+}
+
+// Finds the next batch of words, or returns false if the text has ended.
+pub fn Finder.advance(edit self) -> Bool {
+  if @at > @text.size { return false }
+  kept = 2 - @found % 2
+  @edges.copy_items(@found - kept, 0, kept)
+  @found = kept
+  @find_edges()
+  true
+}
+
+// Returns where the word before the batch ends, or 0, and then where its words start and end.
+pub fn Finder.batch(self) -> [Size] { @edges[..@found - (1 - @found % 2)] }
+
+simd fn Finder.find_edges(edit self) {
+  text = @text
+  var at = @at, found = @found, is_in_word = @is_in_word, spilled = @spilled
+  while found < edges_in_batch and at <= text.size {
+    var inside = u64(0), doubtful = u64(0)
+    if text.bytes.slice(at, at + block_size + lookahead) is some(block) {
+      (inside, doubtful) = sort_bytes(block)
+    } else {
+      var padded = [u8(' '); block_size + lookahead]
+      padded[..text.size - at].copy_from(text.bytes[at..])
+      (inside, doubtful) = sort_bytes(padded)
+    }
+
+    inside |= replace(edit spilled, 0)
+    while doubtful != 0 {
+      lane = doubtful.trailing_zeros()
+      doubtful &= doubtful - 1
+      follows_word = (((inside <<% 1) | u64(is_in_word)) >> lane) & 1 == 1
+      bytes = (u64(1) << size_in_word(text, at + lane, follows_word)) - 1
+      inside |= bytes <<% lane
+      spilled = (bytes >> 1) >> (63 - lane)
+    }
+
+    changes = inside ^ ((inside <<% 1) | u64(is_in_word))
+    list_bits(changes, at, edit @edges[found..found + block_size])
+    found += changes.count_ones()
+    is_in_word = inside >> 63 == 1
+    at += block_size
+  }
+
+  (@at, @found, @is_in_word, @spilled) = (at, found, is_in_word, spilled)
+}
+
+// Returns a bit for each ASCII letter or digit, and one for each character that has to be looked
+// up. The dashes and quotes from U+2010 to U+2027 needn't be, apart from the apostrophe.
+inline fn sort_bytes(block: [u8]) -> (u64, u64) {
+  require block.size == block_size + lookahead
+
+  letters = masks.bitmask_x64(k => ((block[k] | 0x20) -% 'a' < 26) | (block[k] -% '0' < 10))
+  others = masks.bitmask_x64(k => (block[k] >= 0xc0) | (block[k] == '\''))
+  punctuation = masks.bitmask_x64(k => {
+    (block[k] == 0xe2)
+      & (block[k + 1] == 0x80)
+      & (block[k + 2] -% 0x90 < 0x18)
+      & (block[k + 2] != 0x99)
+  })
+
+  (letters, others & ~punctuation)
+}
+
+// Returns the size of the character at a byte if it's part of a word, and otherwise 0.
+inline fn size_in_word(text: Str, at: Size, follows_word: Bool) -> Size {
+  (role, size) = role_at(text, at)
+  is_inside = match role {
+    :letter => true
+    :accent => follows_word
+    :joiner => follows_word and at + size < text.size and role_at(text, at + size).0 is :letter
+    :separator => false
+  }
+
+  if is_inside { size } else { 0 }
+}
+
+// Writes the offset of each set bit, followed by some that mean nothing. Prose seldom has more than
+// `usual` in a block, and writing that many costs less than a branch on how many it has.
+inline fn list_bits(set: u64, base: Size, edit offsets: [Size]) {
+  require offsets.size == block_size
+
+  usual = 28
+  var left = set
+  for index in 0..usual {
+    offsets[index] = base + left.trailing_zeros()
+    left &= left -% 1
+  }
+
+  for index in usual..set.count_ones() {
+    offsets[index] = base + left.trailing_zeros()
+    left &= left -% 1
+  }
 }
 
 // Returns the form in which a word is indexed and looked up. It ignores case, how an accent was

@@ -38,3 +38,41 @@ table Piece  | text: Str {
 test "any text has only words that aren't empty" (text: Text) {
   expect keys(text).all(word => not word.is_empty())
 }
+
+fn edges_one_by_one(text: Str) -> List<Size> {
+  var edges: List<Size> = [0]
+  while next(text, edges[edges.size - 1]) is some(word) { edges.extend([word.start, word.end]) }
+  edges
+}
+
+fn edges_in_batches(text: Str) -> List<Size> {
+  var finder = Finder.new(text), edges: List<Size> = [0]
+  while finder.advance() {
+    batch = finder.batch()
+    expect batch.size % 2 == 1 and batch[0] == edges.last()
+    edges.extend(batch[1..])
+  }
+
+  edges
+}
+
+test "batches have the same words, wherever a block ends" (pieces: List<Piece>, text: Text) {
+  for shift in block_size - 8..=block_size {
+    shifted = "a".repeat(shift) + pieces.map(piece => piece.text).join("") + text
+    expect edges_in_batches(shifted) == edges_one_by_one(shifted)
+  }
+}
+
+test "batches have the same words in a long text" {
+  text =
+    each("", " ", "a ", "Ω’a—b\u{301}𝒜 ", "“Don’t,” I said. ", "abcdefghijk").repeat(each(32, 1501))
+  expect edges_in_batches(text) == edges_one_by_one(text)
+}
+
+test "batches treat each character as `next` does" {
+  for code in 0..0x3100 {
+    c = Char.of(u32(code)) else continue
+    text = "a{c}b {c} a{c}"
+    expect edges_in_batches(text) == edges_one_by_one(text)
+  }
+}

@@ -1,0 +1,141 @@
+// Turns a run of books into tokens. A token is a word as it's spelled, and the gap before it.
+//
+// Each core scans its own run, and numbers the spellings and the gaps in the order that it meets
+// them. vocabulary.stet then joins those numberings.
+import hint
+import ./numbering { Numbering, Pieces }
+import ./words
+
+pub data Token { spelling: u32, gap: u32 }
+
+// A token is packed into 32 bits, with its gap in the lowest. One that doesn't fit is kept aside.
+const gap_bits = 11
+const aside: u32 = (1 << gap_bits) - 1
+
+// Nearly every gap is this one, so it's never looked up.
+const space = 0
+
+// A book's tokens are `first..end` in its scan, and its text ends with one more gap.
+pub data Book { first: Size, end: Size, last_gap: u32, text_size: Size }
+
+// The different spellings or gaps, and how often each was met.
+pub data Tally { pieces: Pieces, counts: List<Size> }
+
+pub data Scan { books: List<Book>, tokens: Tokens, spellings: Tally, gaps: Tally }
+
+pub data Tokens { packed: List<u32>, aside: List<Aside> }
+pub data Aside { index: Size, token: Token }
+
+pub inline fn Tokens.get(self, index: Size) -> Token { unpack(@packed[index], index, @aside) }
+
+pub inline fn unpack(packed: u32, index: Size, kept: [Aside]) -> Token {
+  if packed & aside == aside {
+    hint.cold_path()
+    return kept[kept.partition_point(each => each.index < index)].token
+  }
+
+  Token { spelling: packed >> gap_bits, gap: packed & aside }
+}
+
+pub type Scanner { books: List<Book>, tokens: Tokens, spellings: Counter, gaps: Counter }
+
+type Counter { numbering: Numbering, counts: List<Size> }
+
+// The books' total size is only a guess, which saves growing the tables.
+pub fn Scanner.new(seed: u64, text_size: Size) -> Scanner {
+  var packed = List<u32>()
+  packed.reserve(text_size / 4)
+
+  // By Heaps' law, a vocabulary grows as the square root of its text.
+  spellings = Counter { numbering: Numbering.new(seed, 32 * text_size.isqrt()), counts: [] }
+  var gaps = Counter { numbering: Numbering.new(seed, 0), counts: [] }
+  _ = gaps.count_one(" ")
+  gaps.counts[space] = 0
+  Scanner { books: [], tokens: Tokens { packed, aside: [] }, spellings, gaps }
+}
+
+pub fn Scanner.add(edit self, text: Str) {
+  first = @tokens.packed.size
+  var finder = words.Finder.new(text)
+  var batch = Batch { spellings: [], gaps: [], odd: [], places: [] }
+  var end: Size = 0
+  while finder.advance() {
+    edges = finder.batch()
+    @add_batch(text, edges, edit batch)
+    end = edges[edges.size - 1]
+  }
+
+  last_gap = @gaps.count_one(text.bytes[end..])
+  @books.push(Book { first, end: @tokens.packed.size, last_gap, text_size: text.size })
+}
+
+pub fn Scanner.finish(take self) -> Scan {
+  Scanner { books, tokens, spellings, gaps } = take self
+  Scan { books, tokens, spellings: spellings.into_tally(), gaps: gaps.into_tally() }
+}
+
+// Scratch space. `odd` has the edges of the gaps that aren't one space, and `places` their words.
+data Batch { spellings: List<u32>, gaps: List<u32>, odd: List<Size>, places: List<u32> }
+
+simd fn Scanner.add_batch(edit self, text: [u8], edges: [Size], edit batch: Batch) {
+  size = edges.size / 2
+  batch.spellings.grow_to(size, 0)
+  batch.gaps.grow_to(size, 0)
+  batch.odd.grow_to(2 * size, 0)
+  batch.places.grow_to(size, 0)
+
+  edit spellings = batch.spellings[..size]
+  @spellings.count(text, edges[1..], edit spellings)
+
+  odd_count = find_odd_gaps(text, edges, edit batch.odd, edit batch.places[..size])
+  edit gaps = batch.gaps[..odd_count]
+  @gaps.count(text, batch.odd, edit gaps)
+  @gaps.counts[space] += size - odd_count
+
+  first = @tokens.packed.size
+  @tokens.packed.grow_by(size, 0)
+  edit packed = @tokens.packed[first..]
+  for index, spelling in spellings { packed[index] = spelling <<% gap_bits }
+  for index, gap in gaps { packed[batch.places[index]] |= gap & aside }
+
+  if @spellings.counts.size > 1 << (32 - gap_bits) or @gaps.counts.size > aside {
+    var tokens = spellings.map(spelling => Token { spelling, gap: space })
+    for index, gap in gaps { tokens[batch.places[index]].gap = gap }
+    for index, token in tokens {
+      if token.spelling >> (32 - gap_bits) > 0 or token.gap >= aside {
+        packed[index] = aside
+        @tokens.aside.push(Aside { index: first + index, token })
+      }
+    }
+  }
+}
+
+// Lists the gaps that aren't one space, without a branch for each, and returns how many there are.
+inline fn find_odd_gaps(text: [u8], edges: [Size], edit odd: [Size], edit places: [u32]) -> Size {
+  var count: Size = 0
+  for index in 0..places.size {
+    (start, end) = (edges[2 * index], edges[2 * index + 1])
+    (odd[2 * count], odd[2 * count + 1], places[count]) = (start, end, u32.wrap(index))
+    count += Int((end - start != 1) | (text[start] != ' '))
+  }
+
+  count
+}
+
+// Numbers and counts the pieces that run from each even edge to the next edge.
+inline fn Counter.count(edit self, text: [u8], edges: [Size], edit numbers: [u32]) {
+  @numbering.number(text, edges, 2, edit numbers)
+  @counts.grow_to(@numbering.pieces.count(), 0)
+  for number in numbers { @counts[number] += 1 }
+}
+
+fn Counter.count_one(edit self, piece: [u8]) -> u32 {
+  var number = [u32(0)]
+  @count(piece, [0, piece.size], edit number)
+  number[0]
+}
+
+fn Counter.into_tally(take self) -> Tally {
+  Counter { numbering, counts } = take self
+  Tally { pieces: numbering.into_pieces(), counts }
+}
