@@ -1,0 +1,156 @@
+// Turns the scans' tokens into a compressed list of positions for each word.
+//
+// Sending each position straight to its word would miss the cache nearly every time. So the words
+// are divided into a few hundred shards, and each stretch of tokens is sorted by shard where it
+// lies. A shard's positions can then be gathered, sorted by word and compressed inside the cache.
+import parallel
+import ./chunk { Position }
+import ./postings { Count }
+import ./scanning { Aside, Tokens }
+
+// A sorted token has its word's place in the shard, above its own place in the stretch.
+const place_bits = 16
+const place_mask: u32 = (1 << place_bits) - 1
+
+// Tests pass smaller limits.
+pub data Limits {
+  stretch_size: Int where 1 <= it <= 1 << place_bits = 1 << place_bits,
+  shard_words: Int where 1 <= it <= 1 << place_bits = 1 << place_bits,
+  least_shard_size: Size = 1 << 14,
+}
+
+const usual_shards = 256
+
+// The words `first..end`, which have `size` positions between them.
+pub data Shard { first: Size, end: Size, size: Size }
+
+// Where each shard's tokens begin in a stretch, and where the last one's end.
+type Bounds = List<u32>
+
+data Sorted { tokens: List<u32>, stretches: List<Bounds> }
+
+pub type Sharding {
+  pub readonly shards: List<Shard>,
+  counts: List<Size>,  // for each word
+  routes: List<u32>,   // for each word, its shard above its place in that
+  runs: List<Sorted>,
+  universe: Count,
+  stretch_size: Size,
+}
+
+// Takes the number of times that each word occurs.
+pub fn Sharding.new(take counts: List<Size>, limits: Limits = Limits {}) -> Sharding {
+  universe = counts.sum()
+  most = max(universe / usual_shards, limits.least_shard_size)
+  var shards = List<Shard>(), routes = List<u32>()
+  routes.reserve_exact(counts.size)
+  for word, count in counts {
+    fits = shards.last() is some(last)
+      and last.size + count <= most
+      and word - last.first < limits.shard_words
+    if not fits { shards.push(Shard { first: word, end: word, size: 0 }) }
+
+    edit shard = shards[shards.size - 1]
+    routes.push(u32(((shards.size - 1) << place_bits) | (word - shard.first)))
+    shard.end += 1
+    shard.size += count
+  }
+
+  Sharding { shards, counts, routes, runs: [], universe, stretch_size: limits.stretch_size }
+}
+
+// Adds the next scan's tokens, given the word of each of its spellings.
+pub fn Sharding.add(edit self, take tokens: Tokens, take words: List<u32>) {
+  for edit word in words { word = @routes[word] }
+  Tokens { packed, aside } = take tokens
+  var sorted = packed
+  (size, shard_count) = (@stretch_size, @shards.size)
+  bounds = List.filled_by(sorted.size.ceil_div(size) + 1, index => min(index * size, sorted.size))
+  stretches = parallel.map_parts(edit sorted, bounds, (index, edit stretch) => {
+    sort_stretch(edit stretch, index * size, aside, words, shard_count)
+  })
+
+  @runs.push(Sorted { tokens: sorted, stretches })
+}
+
+fn sort_stretch(
+  edit tokens: [u32],
+  first: Size,
+  aside: [Aside],
+  routes: [u32],
+  shard_count: Size,
+) -> Bounds {
+  // Each shard's end begins at its start, and advances as it's filled.
+  var ends = List.filled(shard_count + 2, u32(0)), routed = List.filled(tokens.size, u32(0))
+  for index, packed in tokens {
+    route = routes[scanning.unpack(packed, first + index, aside).spelling]
+    routed[index] = route
+    ends[Int(route >> place_bits) + 2] += 1
+  }
+
+  for shard in 2..ends.size { ends[shard] += ends[shard - 1] }
+  for index, route in routed {
+    edit end = ends[Int(route >> place_bits) + 1]
+    tokens[end] = (route <<% place_bits) | u32.wrap(index)
+    end += 1
+  }
+
+  ends.truncate(shard_count + 1)
+  ends
+}
+
+// The lists of some words, end to end, and the size of each.
+pub data Lists { bytes: List<u8>, sizes: List<Size> }
+
+// Compresses one shard's lists, once every scan has been added.
+pub fn Sharding.encode(self, number: Size) -> Lists {
+  shard = @shards[number]
+  counts = @counts[shard.first..shard.end]
+  var ends = List<Size>(), start: Size = 0
+  for count in counts {
+    ends.push(start)
+    start += count
+  }
+
+  var positions = List<Position>.filled(shard.size, 0), before: Size = 0
+  for run in @runs {
+    for index, bounds in run.stretches {
+      first = index * @stretch_size
+      if run.stretches.get(index + 1) is some(next) {
+        run.tokens.prefetch(first + @stretch_size + next[number])
+      }
+
+      tokens = run.tokens[first + bounds[number]..first + bounds[number + 1]]
+      gather(tokens, before + first, edit ends, edit positions)
+    }
+
+    before += run.tokens.size
+  }
+
+  var lists = Lists { bytes: [], sizes: [] }, next: Size = 0
+  lists.bytes.reserve(2 * shard.size)
+  for index, count in counts {
+    if ends[index] != next + count { panic("a word's tokens weren't counted right") }
+    size_before = lists.bytes.size
+    postings.append(edit lists.bytes, positions[next..next + count], @universe)
+    lists.sizes.push(lists.bytes.size - size_before)
+    next += count
+  }
+
+  lists
+}
+
+inline fn gather(tokens: [u32], base: Size, edit ends: [Size], edit positions: [Position]) {
+  if ends.size == 1 {
+    edit own = positions[ends[0]..ends[0] + tokens.size]
+    for index, token in tokens { own[index] = base + (token & place_mask) }
+    ends[0] += tokens.size
+    return
+  }
+
+  for token in tokens {
+    edit end = ends[token >> place_bits]
+    positions[end] = base + (token & place_mask)
+    end += 1
+  }
+}
