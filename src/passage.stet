@@ -1,6 +1,7 @@
 // Shows a match in its context, on one line, with the matches lined up under each other.
 import unicode
 import ./chunk { Damaged }
+import ./flat { one_line }
 import ./index { Excerpt, Index }
 import ./search { Match }
 import ./words
@@ -57,21 +58,4 @@ fn locate(excerpt: Excerpt, first: Int, last: Int, spare: Int) -> Passage {
     matched: text[start..end],
     after: text[end..after_end],
   }
-}
-
-// Makes each run of white space one space, and keeps a book from sending commands to a terminal.
-fn one_line(text: Str) -> Text {
-  var shown = "", is_after_space = false
-  for c in text.chars {
-    if c is '\u{feff}' { continue }  // a byte-order mark
-    if not c.is_space() {
-      shown.push_char(if c.is_unsafe_to_print() { '\u{fffd}' } else { c })
-    } else if not is_after_space {
-      shown.push(' ')
-    }
-
-    is_after_space = c.is_space()
-  }
-
-  shown
 }

@@ -60,6 +60,11 @@ pub fn File.read(self, extent: Extent) -> List<u8> {
   @file.read_exact(extent.at, extent.size) else fail Damaged {}
 }
 
+// Fills the buffer with the bytes from `at` on.
+pub fn File.read_into(self, at: Int, edit buffer: [u8]) {
+  if at > @end - buffer.size or @file.read_at(at, edit buffer) < buffer.size { fail Damaged {} }
+}
+
 // Returns the CRC-64 of the file's first `size` bytes.
 fn checksum(file: io.File, size: Size, stride: Size) -> u64 {
   segments = List.filled_by(size.ceil_div(stride), index => {

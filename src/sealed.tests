@@ -2,7 +2,7 @@ import system { FakeDisk }
 
 with Fs, Disk, FileInfo, FileControl = FakeDisk.new()
 
-fn sealing(contents: [u8]) -> List<u8> {
+pub fn sealing(contents: [u8]) -> List<u8> {
   var bytes = begin()
   bytes.extend(contents)
   finish(edit bytes)

@@ -1,0 +1,48 @@
+import system { FakeDisk }
+
+with Fs, Disk, FileInfo, FileControl = FakeDisk.new()
+
+fn ranking_of(counted: [(Text, u8)]) -> Ranking {
+  var pieces = Pieces.new()
+  for (text, _) in counted { pieces.push(text) }
+  rank(pieces, counted.map(((_, count)) => Size(count)), number => counted[number].0.count("\n"))
+}
+
+test "commoner pieces are in earlier buckets, and a bucket is sorted by shape" {
+  ranking = ranking_of([("sea", 5), ("a", 4), ("unused", 0), ("the", 9), ("ship", 1), ("o", 1)])
+  expect ranking.bytes == "theaseaoship".bytes and ranking.count == 5
+  expect ranking.ranks == [2, 1, 0, 0, 4, 3]
+  expect [u32(0), 1, 2, 3, 6, 7].list().map(bucket_of) == [0, 1, 1, 2, 2, 3]
+}
+
+test "each piece reads back, however many are loaded" (drawn: List<(Text, u8)>, loaded: u8) {
+  counted = drawn.first_items(8).list() + [("", 3), ("ab", 1), ("cd", 1), ("a".repeat(17), 200)]
+  ranking = ranking_of(counted)
+  Fs.files["a"] = sealed.sealing(ranking.bytes)
+  file = sealed.open("a")
+  var lexicon = open(file, Layout { at: 8, runs: ranking.runs })
+  lexicon.load(file, loaded % 16)
+  for number, (text, count) in counted {
+    if count == 0 { continue }
+    piece = lexicon.find(ranking.ranks[number])
+    var out: List<u8> = ['>']
+    lexicon.append(file, piece, edit out)
+    expect out == ">{text}".bytes
+    expect piece.shape.line_feeds == text.count("\n")
+    expect piece.shape.columns == flat.simple_columns(text)
+  }
+
+  expect lexicon.find(ranking.count) fails Damaged {}
+}
+
+test "runs that don't fit in the file are refused" {
+  Fs.files["a"] = sealed.sealing("abcd")
+  run = each(
+    Run { count: 5, shape: Shape { size: 1, columns: 1, line_feeds: 0 } },
+    Run { count: 1, shape: Shape { size: 1, columns: 2, line_feeds: 0 } },
+    Run { count: 1 << 31, shape: Shape { size: 1 << 55, columns: 0, line_feeds: 0 } },
+    Run { count: 1 << 31, shape: Shape { size: 0, columns: 0, line_feeds: 0 } },
+  )
+
+  expect open(sealed.open("a"), Layout { at: 8, runs: [run] }) fails Damaged {}
+}
