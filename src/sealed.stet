@@ -65,6 +65,28 @@ pub fn File.read_into(self, at: Int, edit buffer: [u8]) {
   if at > @end - buffer.size or @file.read_at(at, edit buffer) < buffer.size { fail Damaged {} }
 }
 
+// A buffer with part of a file in it. At least `window_padding` bytes of no meaning follow that.
+pub type Window { pub readonly bytes: List<u8>, held: Extent }
+
+const window_padding = 16
+
+pub fn Window.new() -> Window { Window { bytes: [], held: Extent { at: 0, size: 0 } } }
+
+// Returns where the extent is among the window's bytes. If it has to be read, so are up to `ahead`
+// more bytes.
+pub fn Window.load(edit self, file: File, extent: Extent, ahead: Size) -> Size {
+  if extent.at + extent.size > file.end { fail Damaged {} }
+  if extent.at < @held.at or extent.at + extent.size > @held.at + @held.size {
+    size = min(extent.size + ahead, file.end - extent.at)
+    @held = Extent { at: 0, size: 0 }
+    @bytes.grow_to(size + window_padding, 0)
+    file.read_into(extent.at, edit @bytes[..size])
+    @held = Extent { at: extent.at, size }
+  }
+
+  extent.at - @held.at
+}
+
 // Returns the CRC-64 of the file's first `size` bytes.
 fn checksum(file: io.File, size: Size, stride: Size) -> u64 {
   segments = List.filled_by(size.ceil_div(stride), index => {
