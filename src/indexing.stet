@@ -1,6 +1,6 @@
 // Reads a shelf of books, and saves their index.
 import io
-import ./index
+import ./old_index
 import ./inversion
 import ./sealed
 
@@ -30,7 +30,7 @@ pub fn build(sources: [Path], out: Path) -> Summary {
   }
 
   inverted = inversion.invert(texts)
-  file = index.encode(names, texts, inverted)
+  file = old_index.encode(names, texts, inverted)
   io.save(out, file)
   Summary {
     books: texts.size,

@@ -1,7 +1,7 @@
 // Runs a search on an index, and prints what it finds.
 import io
-import ./index { Index }
-import ./passage
+import ./old_index { Index }
+import ./old_passage
 import ./postings { Cursor }
 import ./search { Search }
 import ./words
@@ -70,7 +70,7 @@ fn print<S: Search>(take matches: S, shelf: Index, output: Output) -> Int {
       total
     }
     :passages(limit, context_columns) => {
-      layout = passage.layout(shelf, context_columns)
+      layout = old_passage.layout(shelf, context_columns)
       var shown = 0
       io.with_stdout(add => {
         while limit != shown and matches.next() is some(found) {

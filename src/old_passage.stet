@@ -2,7 +2,7 @@
 import unicode
 import ./chunk { Damaged }
 import ./flat { one_line }
-import ./index { Excerpt, Index }
+import ./old_index { Excerpt, Index }
 import ./search { Match }
 import ./words
 

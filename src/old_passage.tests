@@ -4,8 +4,8 @@ import ./inversion
 with Fs, Disk, FileInfo, FileControl = FakeDisk.new()
 
 fn saved(names: [Text], texts: [Text]) -> Index {
-  Fs.files["shelf"] = index.encode(names, texts, inversion.invert(texts))
-  index.open("shelf")
+  Fs.files["shelf"] = old_index.encode(names, texts, inversion.invert(texts))
+  old_index.open("shelf")
 }
 
 fn shown(text: Text, first: Size, last: Size, columns: u16) -> Text {
