@@ -15,7 +15,6 @@ import ./search { BookEnds }
 
 const group_size = 64
 const landmark_size = 16
-const trailer_size = 8
 
 pub data Book { name: Text, word_count: Count, line_count: Size, text: Extent, landmarks: Extent }
 
@@ -78,11 +77,7 @@ pub type Index {
 
 pub fn open(path: Path) -> Index {
   file = sealed.open(path)
-  trailer_at = file.end - trailer_size
-  at = Size.of(file.read(Extent { at: trailer_at, size: trailer_size }).load_le64(0))
-    else fail Damaged {}
-  size = Size.of(trailer_at - at) else fail Damaged {}
-  catalog = bytes.try_decode<Catalog>(file.read(Extent { at, size })) else fail Damaged {}
+  catalog = bytes.try_decode<Catalog>(file.read_catalog()) else fail Damaged {}
 
   var book_ends = List<Count>(), word_count: Count = 0
   for book in catalog.books {

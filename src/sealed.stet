@@ -2,16 +2,21 @@
 //
 //   8 bytes  the signature, whose last byte is the format's version
 //   ...      the contents
+//   ...      a catalog of the contents
+//   8 bytes  where the catalog is
 //   8 bytes  the CRC-64 of all that's before it, as xz computes it
 import cores
 import crc
+import file_changes
 import io
 import ./chunk { Damaged }
 
 // The first byte can't begin UTF-8 text, so an index is never taken for a book, or a book for one.
 const family: [u8; 7] = [0x89, 'C', 'O', 'N', 'C', 'R', 'D']
-const version: u8 = 1
+pub const first_version: u8 = 1
+const version: u8 = 2
 const signature_size = 8
+const trailer_size = 8
 const checksum_size = 8
 
 const xz_crc = crc.Crc64.of(0xc96c_5795_d787_0f42)
@@ -29,9 +34,40 @@ pub table Foreign | message: Str {
 pub data Extent { at: Size, size: Size }
 
 // Returns the start of a file, to which the caller adds the contents.
-pub fn begin() -> List<u8> { concat([family, [version]]) }
+pub fn begin() -> List<u8> { concat([family, [first_version]]) }
 
 pub fn finish(edit bytes: List<u8>) { bytes.put_le64(crc.crc64(0, bytes)) }
+
+pub type Destination = file(file_changes.Writer) | memory(List<u8>)
+
+// Writes a sealed file a part at a time.
+pub type Writer { destination: Destination, pub readonly size: Size = 0, checksum: u64 = 0 }
+
+pub fn Writer.new(take destination: Destination) -> Writer {
+  var writer = Writer { destination }
+  writer.add(concat([family, [version]]))
+  writer
+}
+
+// Returns where the part begins.
+pub fn Writer.add(edit self, part: [u8]) -> ignorable Size {
+  match edit @destination {
+    :file(file) => file.add(part)
+    :memory(bytes) => bytes.extend(part)
+  }
+
+  @checksum = crc.crc64(@checksum, part)
+  @size += part.size
+  @size - part.size
+}
+
+pub fn Writer.finish(edit self, catalog: [u8]) {
+  at = @add(catalog)
+  @add(u64(at).le_bytes())
+  @add(@checksum.le_bytes())
+}
+
+pub fn Writer.into_destination(take self) -> Destination { take @destination }
 
 // Whether the file begins as an index of any version does.
 pub fn has_signature(file: io.File) -> Bool {
@@ -39,7 +75,7 @@ pub fn has_signature(file: io.File) -> Bool {
 }
 
 // An open file whose checksum was right. Its contents end at `end`.
-pub type File { file: io.File, pub readonly end: Size }
+pub type File { file: io.File, pub readonly end: Size, pub readonly version: u8 }
 
 pub fn open(path: Path) -> File {
   file = io.open(path)
@@ -51,13 +87,20 @@ pub fn open(path: Path) -> File {
   if stored.load_le64(0) != checksum(file, end, segment_size) { fail Damaged {} }
 
   signature = file.read_exact(0, signature_size) else fail Damaged {}
-  if signature[family.size] != version { fail Foreign.other_version }
-  File { file, end }
+  if not (first_version <= signature[family.size] <= version) { fail Foreign.other_version }
+  File { file, end, version: signature[family.size] }
 }
 
 pub fn File.read(self, extent: Extent) -> List<u8> {
   if extent.at + extent.size > @end { fail Damaged {} }
   @file.read_exact(extent.at, extent.size) else fail Damaged {}
+}
+
+pub fn File.read_catalog(self) -> List<u8> {
+  trailer_at = @end - trailer_size
+  trailer = @read(Extent { at: trailer_at, size: trailer_size })
+  at = Size.of(trailer.load_le64(0)) else fail Damaged {}
+  @read(Extent { at, size: Size.of(trailer_at - at) else fail Damaged {} })
 }
 
 // Fills the buffer with the bytes from `at` on.

@@ -1,0 +1,166 @@
+// Writes the index that index.stet describes, from the scans of a shelf.
+//
+// The cores make transcripts and lists, and each is written as soon as its turn comes.
+import bytes
+import cores
+import parallel
+import ./dictionary
+import ./flat
+import ./index { Book, Catalog }
+import ./lexicon { Ranking }
+import ./numbering { Pieces }
+import ./scanning { Scan, Tally }
+import ./sealed { Writer }
+import ./sharding { Sharding }
+import ./transcript { Encoder, Gap, Meanings, Spelling }
+import ./vocabulary { Vocabulary }
+
+pub data Summary {
+  books: Size,
+  words: Size,
+  distinct_words: Size,
+  text_bytes: Int,
+  list_bytes: Int,
+  file_bytes: Size,
+}
+
+// The names are those of the scans' books, in order. The seed changes nothing that's written.
+pub fn write(
+  take out: Writer,
+  names: [Text],
+  take scans: List<Scan>,
+  seed: u64,
+) -> (Writer, Summary) {
+  joined = vocabulary.join(scans, seed)
+  (text_plan, word_plan) = parallel.both_complete(() => plan_text(joined), () => plan_words(joined))
+
+  text_at = out.size
+  gaps = lexicon.Layout { at: out.add(text_plan.gaps.bytes), runs: text_plan.gaps.runs }
+  forms = lexicon.Layout { at: out.add(text_plan.forms.bytes), runs: text_plan.forms.runs }
+  (after_text, books, symbols) = write_transcripts(out, names, scans, joined, text_plan)
+
+  lists_at = after_text.size
+  var sharding = Sharding.new(word_plan.words.map(word => word.count))
+  var number = 0
+  for scan in take scans {
+    spellings = joined.renumberings[number].spellings
+    sharding.add(
+      scan.tokens,
+      spellings.map(each => word_plan.word_of_key[joined.spellings[each].key]),
+    )
+    number += 1
+  }
+
+  var (finishing, list_sizes) = write_lists(after_text, sharding)
+  entries = word_plan.words.map(word => {
+    dictionary.Entry { home: word.home, form: text_plan.forms.ranks[word.form] }
+  })
+
+  (headings, layout) = dictionary.encode(entries, list_sizes, lists_at)
+  lists_end = finishing.add(headings)
+  finishing.finish(bytes.encode(Catalog { books, gaps, forms, symbols, dictionary: layout }))
+  summary = Summary {
+    books: books.size,
+    words: books.sum(book => book.text.word_count),
+    distinct_words: entries.size,
+    text_bytes: lists_at - text_at,
+    list_bytes: lists_end - lists_at,
+    file_bytes: finishing.size,
+  }
+
+  (finishing, summary)
+}
+
+data TextPlan { gaps: Ranking, line_feeds: List<Size>, forms: Ranking }
+
+fn plan_text(joined: Vocabulary) -> TextPlan {
+  var flattened = Pieces.new(), line_feeds = List<Size>()
+  for number in 0..joined.gaps.pieces.count() {
+    gap = joined.gaps.pieces.get(number).utf8() else panic("a gap was cut inside a character")
+    flattened.push(flat.one_line(gap))
+    line_feeds.push(gap.count("\n"))
+  }
+
+  TextPlan {
+    gaps: lexicon.rank(flattened, joined.gaps.counts, number => line_feeds[number]),
+    forms: lexicon.rank(joined.forms.pieces, joined.forms.counts, _ => 0),
+    line_feeds,
+  }
+}
+
+// The words are in the order of their lists.
+data WordPlan { words: List<Word>, word_of_key: List<u32> }
+data Word { home: dictionary.Home, key: u32, form: u32, count: Size }
+
+fn plan_words(joined: Vocabulary) -> WordPlan {
+  groups = dictionary.group_count(joined.words.size)
+  var words = joined.words.map(word => {
+    home = dictionary.home(joined.forms.pieces.get(word.key), groups)
+    Word { home, key: word.key, form: word.form, count: word.count }
+  })
+
+  words.sort_by_int(word => word.home.group)
+  var word_of_key = List.filled(joined.forms.pieces.count(), u32(0))
+  for number, word in words { word_of_key[word.key] = u32(number) }
+  WordPlan { words, word_of_key }
+}
+
+fn meanings_of(
+  renumbering: vocabulary.Renumbering,
+  joined: Vocabulary,
+  plan: TextPlan,
+) -> Meanings {
+  Meanings {
+    spellings: renumbering.spellings.map(number => {
+      spelling = joined.spellings[number]
+      Spelling.new(plan.forms.ranks[spelling.form], spelling.is_capital)
+    }),
+    gaps: renumbering.gaps.map(number => Gap.new(plan.gaps.ranks[number], plan.line_feeds[number])),
+  }
+}
+
+fn write_transcripts(
+  take out: Writer,
+  names: [Text],
+  scans: [Scan],
+  joined: Vocabulary,
+  plan: TextPlan,
+) -> (Writer, List<Book>, List<transcript.Symbol>) {
+  meanings = parallel.map(joined.renumberings, each => meanings_of(each, joined, plan))
+  samples = parallel.filled_by(scans.size, run => {
+    transcript.sample(scans[run].books, scans[run].tokens, meanings[run])
+  })
+
+  encoder = Encoder.new(samples, plan.forms.count, plan.gaps.count)
+  var jobs = List<(Size, scanning.Book)>()
+  for run, scan in scans {
+    for book in scan.books { jobs.push((run, book)) }
+  }
+
+  (written, books) = cores.fold(
+    jobs,
+    :in_order,
+    (out, List<Book>()),
+    ((run, book)) => encoder.encode(book, scans[run].tokens, meanings[run]),
+    (edit so_far, take done) => {
+      at = so_far.0.add(done.1)
+      so_far.1.push(Book { name: names[so_far.1.size], at, text: done.0 })
+    },
+  )
+
+  (written, books, encoder.symbols)
+}
+
+// Returns the size of each list too.
+fn write_lists(take out: Writer, sharding: Sharding) -> (Writer, List<Size>) {
+  cores.fold(
+    List.filled_by(sharding.shards.size, number => number),
+    :in_order,
+    (out, List<Size>()),
+    number => sharding.encode(number),
+    (edit so_far, take lists) => {
+      so_far.0.add(lists.bytes)
+      so_far.1.extend(lists.sizes)
+    },
+  )
+}
