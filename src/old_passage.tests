@@ -10,7 +10,7 @@ fn saved(names: [Text], texts: [Text]) -> Index {
 
 fn shown(text: Text, first: Size, last: Size, columns: u16) -> Text {
   shelf = saved(["a"], [text])
-  layout(shelf, columns).show(shelf, Match { book: 0, first, last })
+  show(layout_of(shelf, columns), shelf, Match { book: 0, first, last })
 }
 
 test shown {
@@ -24,9 +24,9 @@ test shown {
 
 test "labels are padded to the widest, and context stops at a book's edges" {
   shelf = saved(["long name", "b"], ["one two", "three" + "\n".repeat(9)])
-  expect layout(shelf, 8).show(shelf, Match { book: 0, first: 1, last: 1 })
+  expect show(layout_of(shelf, 8), shelf, Match { book: 0, first: 1, last: 1 })
     == "long name:1      one [two]\n"
-  expect layout(shelf, 8).show(shelf, Match { book: 1, first: 2, last: 2 })
+  expect show(layout_of(shelf, 8), shelf, Match { book: 1, first: 2, last: 2 })
     == "b:1                  [three]\n"
 }
 
@@ -37,14 +37,14 @@ test "every match is shown with its own words and line, on either side of a land
   numbered = List.filled_by(size, n => "w{n.zero_pad(3)}")
   text = numbered.chunks(7).map(line => line.join(" ")).join("\n")
   shelf = saved(["a", "b"], ["an earlier book", text])
-  plan = layout(shelf, 11)
+  plan = layout_of(shelf, 11)
   flat = numbered.join(" ")
   for first in 0..=size - length {
     (start, end) = (first * 5, (first + length) * 5 - 1)
     before = if start > 11 { "…{flat[start - 10..start]}" } else { flat[..start].pad_start(11) }
     after = if flat.size - end > 11 { "{flat[end..end + 10]}…" } else { "{flat[end..]}" }
     place = "b:{first / 7 + 1}".pad_end(4)
-    expect plan.show(shelf, Match { book: 1, first: 3 + first, last: 2 + first + length })
+    expect show(plan, shelf, Match { book: 1, first: 3 + first, last: 2 + first + length })
       == "{place}  {before}[{flat[start..end]}]{after}\n"
   }
 }

@@ -70,11 +70,11 @@ fn print<S: Search>(take matches: S, shelf: Index, output: Output) -> Int {
       total
     }
     :passages(limit, context_columns) => {
-      layout = old_passage.layout(shelf, context_columns)
+      layout = old_passage.layout_of(shelf, context_columns)
       var shown = 0
       io.with_stdout(add => {
         while limit != shown and matches.next() is some(found) {
-          add(layout.show(shelf, found))
+          add(old_passage.show(layout, shelf, found))
           shown += 1
         }
       })
