@@ -10,7 +10,7 @@ import ./index { Book, Catalog }
 import ./lexicon { Ranking }
 import ./numbering { Pieces }
 import ./scanning { Scan, Tally }
-import ./sealed { Writer }
+import ./sealed { Destination, Writer }
 import ./sharding { Sharding }
 import ./transcript { Encoder, Gap, Meanings, Spelling }
 import ./vocabulary { Vocabulary }
@@ -24,13 +24,26 @@ pub data Summary {
   file_bytes: Size,
 }
 
+pub fn Summary.report(self) -> Text {
+  // A plain list would take 32 bits for each position, or 64 on a shelf too large for those.
+  plain_bytes = @words * if @words <= 1 << 32 { 4 } else { 8 }
+  bits_each = if @words == 0 { 0.0 } else { F64(@list_bytes) * 8.0 / F64(@words) }
+  """
+    books  {@books.with_commas()}
+    words  {@words.with_commas()} ({@distinct_words.with_commas()} different)
+    lists  {@list_bytes.with_commas()} bytes ({bits_each.to_fixed(1)} bits a position; plain integers would take {plain_bytes.with_commas()} bytes)
+    file   {@file_bytes.with_commas()} bytes ({@text_bytes.with_commas()} of them the books' text)
+    """
+}
+
 // The names are those of the scans' books, in order. The seed changes nothing that's written.
 pub fn write(
-  take out: Writer,
+  take destination: Destination,
   names: [Text],
   take scans: List<Scan>,
   seed: u64,
-) -> (Writer, Summary) {
+) -> (Destination, Summary) {
+  var out = Writer.new(destination)
   joined = vocabulary.join(scans, seed)
   (text_plan, word_plan) = parallel.both_complete(() => plan_text(joined), () => plan_words(joined))
 
@@ -68,7 +81,7 @@ pub fn write(
     file_bytes: finishing.size,
   }
 
-  (finishing, summary)
+  (finishing.into_destination(), summary)
 }
 
 data TextPlan { gaps: Ranking, line_feeds: List<Size>, forms: Ranking }

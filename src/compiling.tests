@@ -6,8 +6,8 @@ with Fs, Disk, FileInfo, FileControl = FakeDisk.new()
 // Each list of texts is one scan's.
 pub fn compiled(names: [Text], runs: [List<Text>], seed: u64 = 1) -> (List<u8>, Summary) {
   scans = runs.map(texts => scanning.scan_of(texts))
-  (writer, summary) = write(Writer.new(:memory([])), names, scans, seed)
-  :memory(file) = writer.into_destination() else panic("it began in memory")
+  (written, summary) = write(:memory([]), names, scans, seed)
+  :memory(file) = written else panic("it began in memory")
   (file, summary)
 }
 

@@ -1,45 +1,45 @@
 // Reads a shelf of books, and saves their index.
+import cores
+import file_changes
 import io
-import ./old_index
-import ./inversion
+import ./compiling { Summary }
+import ./scanning { Scan, Scanner }
 import ./sealed
 
 pub type Refusal = would_overwrite(Text) | no_books(Text)
 
-pub data Summary {
-  books: Size,
-  words: Size,
-  distinct_words: Size,
-  text_bytes: Int,
-  list_bytes: Int,
-  file_bytes: Size,
-}
+// The size is none unless it's an ordinary file.
+data Book { path: Path, size: Size? }
 
 // Each source is a book, or a folder with books in it.
 pub fn build(sources: [Path], out: Path) -> Summary {
-  claim before io.save(path, _, _) { may_replace(path) returned true }
+  tested claim before io.save(path, _, _) { may_replace(path) returned true }
+  tested claim before file_changes.save_by_writer(path, _, _) { may_replace(path) returned true }
 
   if not may_replace(out) { fail Refusal.would_overwrite(out.display()) }
 
-  var names = List<Text>(), texts = List<Text>()
-  for source in sources {
-    for book in books_in(source) {
-      texts.push(io.read_text(book))
-      names.push(book.display())
-    }
+  books = list_books(sources)
+  seed = Random.bytes(8).load_le64(0)
+  var scans = scan_books(books, seed)
+  names = books.map(book => book.path.display())
+
+  // Only `io.save` can write to a device, such as /dev/null.
+  if io.stat(out) is some(existing) and existing.kind is not :file {
+    (written, summary) = compiling.write(:memory([]), names, scans, seed)
+    :memory(file) = written else panic("a destination changed its kind")
+    io.save(out, file)
+    return summary
   }
 
-  inverted = inversion.invert(texts)
-  file = old_index.encode(names, texts, inverted)
-  io.save(out, file)
-  Summary {
-    books: texts.size,
-    words: inverted.word_count,
-    distinct_words: inverted.entries.size,
-    text_bytes: texts.sum(text => text.size),
-    list_bytes: inverted.entries.sum(entry => entry.list.size),
-    file_bytes: file.size,
-  }
+  var saved: Summary? = none
+  file_changes.save_by_writer(out, (edit writer) => {
+    (written, summary) = compiling.write(:file(writer.take()), names, scans.take(), seed)
+    :file(file) = take written else panic("a destination changed its kind")
+    writer = file
+    saved = summary
+  })
+
+  saved else panic("an index was saved without being written")
 }
 
 // Only an index or an empty file is replaced. Otherwise a slip such as `-o novels/*.txt` would
@@ -49,24 +49,85 @@ fn may_replace(out: Path) -> Bool {
   existing.size == 0 or sealed.has_signature(io.open(out))
 }
 
-fn books_in(source: Path) -> List<Path> {
-  if not (io.stat(source) is some(stat) and stat.kind is :folder) { return [source] }
+fn list_books(sources: [Path]) -> List<Book> {
+  var books = List<Book>()
+  for source in sources {
+    books.append(books_in(source) catch e {
+      // Trouble with an earlier book is reported first.
+      for book in books { _ = io.read_text(book.path) }
+      fail e
+    })
+  }
+
+  books
+}
+
+fn books_in(source: Path) -> List<Book> {
+  stat = io.stat(source)
+  if not (stat is some(found) and found.kind is :folder) { return [Book.new(source, stat)] }
   books = io
     .walk(source, enter: _ => true)
     .filter(entry => entry.stat.kind is not :folder and entry.name.ends_with_no_case_ascii(".txt"))
-    .map(entry => entry.path)
+    .map(entry => Book.new(entry.path, entry.stat))
   if books.is_empty() { fail Refusal.no_books(source.display()) }
   books
 }
 
-pub fn Summary.report(self) -> Text {
-  // A plain list would take 32 bits for each position, or 64 on a shelf too large for those.
-  plain_bytes = @words * if @words <= 1 << 32 { 4 } else { 8 }
-  bits_each = if @words == 0 { 0.0 } else { F64(@list_bytes) * 8.0 / F64(@words) }
-  """
-    books  {@books.with_commas()}
-    words  {@words.with_commas()} ({@distinct_words.with_commas()} different)
-    lists  {@list_bytes.with_commas()} bytes ({bits_each.to_fixed(1)} bits a position; plain integers would take {plain_bytes.with_commas()} bytes)
-    file   {@file_bytes.with_commas()} bytes ({@text_bytes.with_commas()} of them the books' text)
-    """
+fn Book.new(path: Path, stat: io.Stat?) -> Book {
+  Book {
+    path,
+    size: if stat is some(found) and found.kind is :file { Size.of(found.size) } else { none },
+  }
+}
+
+// Each scan has its own vocabulary to be joined, so more or smaller ones than these don't pay.
+const most_scans = 16
+const least_scan_size = 256 << 10
+
+// A failure is passed on as a value, so that it doesn't cancel the reading of an earlier book.
+type Scanned = done(Scan) | failed(io.Error)
+
+fn scan_books(books: [Book], seed: u64) -> List<Scan> {
+  // Pipes are read in their order, since they might be the same one, or be fed by one program.
+  total = if books.all(book => book.size is not none) { size_of(books) } else { 0 }
+  wanted = min(total / least_scan_size, most_scans)
+  runs = divide(books, if wanted > 1 { min(wanted, cores.count()) } else { 1 })
+  results = cores.map(runs, run => {
+    var scanner = Scanner.new(seed, size_of(run))
+    for book in run {
+      scanner.add(io.read_text(book.path) catch e { return Scanned.failed(e) })
+    }
+
+    Scanned.done(scanner.finish())
+  })
+
+  var scans = List<Scan>()
+  for result in take results {
+    match take result {
+      :done(scan) => scans.push(scan)
+      :failed(error) => fail error
+    }
+  }
+
+  scans
+}
+
+fn size_of(books: [Book]) -> Size { books.sum(book => book.size else 0) }
+
+// Cuts the books into at most this many runs, of about the same size.
+fn divide(books: [Book], count: Int) -> List<[Book]> {
+  share = size_of(books) / count + 1
+  var runs = List<[Book]>(), start: Size = 0, before = 0
+  for at, book in books {
+    size = book.size else 0
+    if at > start and before + size / 2 >= (runs.size + 1) * share {
+      runs.push(books[start..at])
+      start = at
+    }
+
+    before += size
+  }
+
+  runs.push(books[start..])
+  runs
 }

@@ -3,7 +3,6 @@ import cli
 import io
 import system
 import ./chunk
-import ./old_index
 import ./indexing
 import ./query { Query }
 import ./sealed
@@ -76,7 +75,7 @@ fn ask(file: cli.File, question: Query, showing: Showing) -> u8 {
     :passages(showing.limit, showing.width)
   }
 
-  outcome = question.answer(old_index.open(file.path()), output) catch e {
+  outcome = question.answer(sealed.open(file.path()), output) catch e {
     return match e {
       chunk.Damaged(_) => complain(exit_bad_index, "{file.text()}: the index is damaged")
       sealed.Foreign(reason) => complain(exit_bad_index, "{file.text()}: {reason.message}")

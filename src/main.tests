@@ -31,7 +31,7 @@ test "a folder's .txt files are indexed, and the sizes are reported" with scenar
         books  2
         words  22 (14 different)
         lists  47 bytes (17.1 bits a position; plain integers would take 88 bytes)
-        file   {size} bytes ({voyage.size + harbor.size} of them the books' text)
+        file   {size} bytes (106 of them the books' text)
 
         """,
     }
@@ -142,7 +142,7 @@ test "a query that makes no sense exits with 2" with scenarios {
 test "a damaged index is refused, even if the query wouldn't read the damage" with scenarios {
   with_index(() => {
     var file = read_file_bytes("i") else panic("it was just saved")
-    file[file.find_bytes("harbor.") else panic("an index has the text")] = 'H'
+    file[file.find_bytes("harbor") else panic("an index has the text")] = 'H'
     write_file("i", file)
     refusal = CommandResult { exit_code: 3, stderr: "concord: i: the index is damaged\n" }
     expect run_command("phrase i mara") == refusal

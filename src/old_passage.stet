@@ -2,21 +2,31 @@
 import ./chunk { Damaged }
 import ./layout { Layout, Passage }
 import ./old_index { Excerpt, Index }
+import ./postings { Count }
+import ./sealed
 import ./search { Match }
 import ./words
 
-pub fn layout_of(shelf: Index, context_columns: u16) -> Layout {
-  widths = shelf.books.map(book => layout.label_columns(book.name, book.line_count))
-  Layout { label_columns: widths.max() else 0, context_columns }
-}
-
-pub fn show(plan: Layout, shelf: Index, found: Match) -> Text {
-  book = shelf.books[found.book]
-  book_start = shelf.book_ends[found.book] - book.word_count
-  (first, last) = (found.first - book_start, found.last - book_start)
+// Returns a line for each match.
+pub fn show(
+  file: sealed.File,
+  index: Index,
+  book_ends: [Count],
+  plan: Layout,
+  matches: [Match],
+) -> List<u8> {
+  var out = List<u8>()
   spare = plan.spare_words()
-  excerpt = shelf.excerpt(book, max(first - spare, 0), min(last + 1 + spare, book.word_count))
-  plan.show(book.name, locate(excerpt, first, last, spare))
+  for found in matches {
+    book = index.books[found.book]
+    book_start = book_ends[found.book] - book.word_count
+    (first, last) = (found.first - book_start, found.last - book_start)
+    excerpt =
+      old_index.excerpt(file, book, max(first - spare, 0), min(last + 1 + spare, book.word_count))
+    out.extend(plan.show(book.name, locate(excerpt, first, last, spare)))
+  }
+
+  out
 }
 
 // Finds the book's words `first..=last` in the excerpt, with up to `spare` more on each side.

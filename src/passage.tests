@@ -1,38 +1,35 @@
 import random
 import system { FakeDisk }
 import ./compiling
-import ./inversion
-import ./old_index
-import ./old_passage
 import ./sealed
+import ./shelf
 
 with Fs, Disk, FileInfo, FileControl = FakeDisk.new()
 
 // Expects the same lines as the first format gives, which cuts them from the books' own text.
-fn check(texts: [Text], columns: u16, loaded: Size, matches_in: fn(Count) -> List<(Int, Int)>) {
+fn check(
+  texts: [Text],
+  columns: u16,
+  expected_words: Size,
+  matches_in: fn(Count) -> List<(Int, Int)>,
+) {
   names =
     List.filled_by(texts.size, number => ["a", "日本\t語", "café"][number % 3].repeat(number + 1))
-  Fs.files["old"] = old_index.encode(names, texts, inversion.invert(texts))
-  Fs.files["new"] = compiling.compiled(names, [texts.list()]).0
-  plain = old_index.open("old")
-  plan = old_passage.layout_of(plain, columns)
+  (plain_file, plain) = shelf.saved(1, names, texts)
+  var (file, fast) = shelf.saved(2, names, texts)
+  fast.expect_words(file, expected_words)
 
-  var matches = List<Match>()
+  var matches = List<Match>(), start = 0
   for book, end in plain.book_ends {
-    size = plain.books[book].word_count
-    for (first, last) in matches_in(size) {
-      matches.push(Match { book, first: end - size + first, last: end - size + last })
+    for (first, last) in matches_in(end - start) {
+      matches.push(Match { book, first: start + first, last: start + last })
     }
+
+    start = end
   }
 
-  file = sealed.open("new")
-  var shelf = index.open(file)
-  shelf.gaps.load(file, loaded)
-  shelf.forms.load(file, loaded)
-  decoder = Decoder.new(shelf.symbols, shelf.forms, shelf.gaps)
-  source = Source { file, index: shelf, decoder, book_ends: plain.book_ends, layout: plan }
-  expect show(source, matches).utf8_lossy().lines()
-    == matches.map(found => old_passage.show(plan, plain, found)).join("").lines()
+  expect fast.show(file, matches, columns).utf8_lossy().lines()
+    == plain.show(plain_file, matches, columns).utf8_lossy().lines()
 }
 
 fn every_word(size: Count) -> List<(Int, Int)> { List.filled_by(size, at => (at, at)) }
@@ -85,11 +82,11 @@ type Columns = u16 where it <= 40
 test "each word is shown as it's cut from its book" (seed: u32, columns: Columns, loaded: u8) {
   var rng = random.new(seed)
   texts = List.filled_by(3, _ => made_up_text(edit rng, rng.below(50), 1 << rng.below(8)))
-  check(texts, columns, loaded % 32, every_word)
+  check(texts, columns, loaded % 7, every_word)
 }
 
 test "any text is shown as it's cut from its book" (texts: List<Text>, columns: Columns) {
-  check(texts, columns, 9, every_word)
+  check(texts, columns, 2, every_word)
 }
 
 test "matches that are long, far apart or inside one another" {
@@ -112,10 +109,5 @@ test "a lexicon that's forged to hold a control character isn't shown" {
   sealed.finish(edit forged)
   Fs.files["new"] = forged
   file = sealed.open("new")
-  shelf = index.open(file)
-  decoder = Decoder.new(shelf.symbols, shelf.forms, shelf.gaps)
-  ends: List<Count> = [4]
-  plan = Layout { label_columns: 3, context_columns: 0 }
-  source = Source { file, index: shelf, decoder, book_ends: ends, layout: plan }
-  expect show(source, [Match { book: 0, first: 1, last: 2 }]) fails Damaged {}
+  expect shelf.open(file).show(file, [Match { book: 0, first: 1, last: 2 }], 0) fails Damaged {}
 }

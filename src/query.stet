@@ -1,9 +1,9 @@
 // Runs a search on an index, and prints what it finds.
 import io
-import ./old_index { Index }
-import ./old_passage
 import ./postings { Cursor }
-import ./search { Search }
+import ./sealed
+import ./search { Match, Search }
+import ./shelf { Shelf }
 import ./words
 
 pub type Query = phrase(keys: List<Text>) | near(one: Text, other: Text, within: Int)
@@ -30,7 +30,8 @@ fn only_key(text: Str) -> Text {
   key
 }
 
-pub fn Query.answer(self, shelf: Index, output: Output) -> Outcome {
+pub fn Query.answer(self, file: sealed.File, output: Output) -> Outcome {
+  var opened = shelf.open(file)
   keys: List<Text> = match self {
     :phrase(all) => all
     :near(one, other, _) => [one, other]
@@ -40,29 +41,32 @@ pub fn Query.answer(self, shelf: Index, output: Output) -> Outcome {
   var lists = Map<Text, List<u8>>()
   for key in keys {
     if lists.has(key) { continue }
-    lists[key] = shelf.list(key) else {
+    lists[key] = opened.list(file, key) else {
       if output is :count { io.write_stdout("0\n") }
       return :absent_word(key)
     }
   }
 
   var cursors = List<Cursor>()
-  for key in keys { cursors.push(postings.open(lists[key], shelf.word_count)) }
+  for key in keys { cursors.push(postings.open(lists[key], opened.word_count)) }
 
   total = match self {
-    :phrase(_) => print(search.phrase(cursors, shelf.book_ends), shelf, output)
+    :phrase(_) => print(search.phrase(cursors, opened.book_ends), file, edit opened, output)
     :near(_, _, within) => {
       // No two words are further apart than the shelf is long.
-      reach = min(within, shelf.word_count)
-      print(search.near(cursors[0], cursors[1], reach, shelf.book_ends), shelf, output)
+      reach = min(within, opened.word_count)
+      print(search.near(cursors[0], cursors[1], reach, opened.book_ends), file, edit opened, output)
     }
   }
 
   if total > 0 { :found } else { :not_found }
 }
 
+// Matches are shown in batches of about this many words.
+const batch_words = 16_384
+
 // Returns the number of matches that were counted or shown.
-fn print<S: Search>(take matches: S, shelf: Index, output: Output) -> Int {
+fn print<S: Search>(take matches: S, file: sealed.File, edit opened: Shelf, output: Output) -> Int {
   match output {
     :count => {
       total = matches.count()
@@ -70,14 +74,22 @@ fn print<S: Search>(take matches: S, shelf: Index, output: Output) -> Int {
       total
     }
     :passages(limit, context_columns) => {
-      layout = old_passage.layout_of(shelf, context_columns)
-      var shown = 0
-      io.with_stdout(add => {
-        while limit != shown and matches.next() is some(found) {
-          add(old_passage.show(layout, shelf, found))
-          shown += 1
+      var shown = 0, batch = List<Match>()
+      io.with_stdout(
+        add => loop {
+          var size = 0
+          batch.clear()
+          while size < batch_words and limit != shown and matches.next() is some(found) {
+            batch.push(found)
+            size += found.last - found.first + 1 + Int(context_columns) / 2
+            shown += 1
+          }
+
+          if batch.is_empty() { break }
+          opened.expect_words(file, if size < batch_words { size } else { 1 << 32 })
+          add(opened.show(file, batch, context_columns))
         }
-      })
+      )
 
       shown
     }

@@ -33,11 +33,6 @@ pub table Foreign | message: Str {
 // Some bytes of the file.
 pub data Extent { at: Size, size: Size }
 
-// Returns the start of a file, to which the caller adds the contents.
-pub fn begin() -> List<u8> { concat([family, [first_version]]) }
-
-pub fn finish(edit bytes: List<u8>) { bytes.put_le64(crc.crc64(0, bytes)) }
-
 pub type Destination = file(file_changes.Writer) | memory(List<u8>)
 
 // Writes a sealed file a part at a time.

@@ -2,6 +2,11 @@ import system { FakeDisk }
 
 with Fs, Disk, FileInfo, FileControl = FakeDisk.new()
 
+// Returns the start of a file, to which the caller adds the contents.
+pub fn begin() -> List<u8> { concat([family, [first_version]]) }
+
+pub fn finish(edit bytes: List<u8>) { bytes.put_le64(crc.crc64(0, bytes)) }
+
 pub fn sealing(contents: [u8]) -> List<u8> {
   var bytes = begin()
   bytes.extend(contents)

@@ -1,0 +1,81 @@
+// What a query needs from an index, whichever format it has.
+import ./chunk { Damaged }
+import ./index
+import ./layout { Layout }
+import ./old_index
+import ./old_passage
+import ./passage
+import ./postings { Count }
+import ./replay { Decoder }
+import ./sealed
+import ./search { BookEnds, Match }
+
+pub type Shelf {
+  pub readonly book_ends: BookEnds,
+  pub readonly word_count: Count,
+  label_columns: Int,
+  format: Format,
+}
+
+type Format = first(old_index.Index) | second(index.Index, Decoder)
+
+pub fn open(file: sealed.File) -> Shelf {
+  var book_ends = List<Count>(), word_count: Count = 0, label_columns = 0
+  format = open_format(file)
+  format.each_book((name, words, lines) => {
+    word_count = Count.of(word_count + words) else fail Damaged {}
+    book_ends.push(word_count)
+    label_columns = max(label_columns, layout.label_columns(name, lines))
+  })
+
+  Shelf { book_ends, word_count, label_columns, format }
+}
+
+fn open_format(file: sealed.File) -> Format {
+  if file.version == sealed.first_version { return :first(old_index.open(file)) }
+  opened = index.open(file)
+  decoder = Decoder.new(opened.symbols, opened.forms, opened.gaps)
+  :second(opened, decoder)
+}
+
+// Passes each book's name, and how many words and lines it has.
+fn Format.each_book<E>(self, f: fn(Str, Count, Size) fails E) {
+  match self {
+    :first(opened) => for book in opened.books { f(book.name, book.word_count, book.line_count) }
+    :second(opened, _) => for book in opened.books {
+      f(book.name, book.text.word_count, book.text.line_count)
+    }
+  }
+}
+
+// Returns a word's list, still compressed, or none if no book has it. The word has to be a key.
+pub fn Shelf.list(self, file: sealed.File, word: Str) -> List<u8>? {
+  match @format {
+    :first(opened) => opened.list(file, word)
+    :second(opened, _) => opened.list(file, word)
+  }
+}
+
+// By Zipf's law, loading this many more pieces for each word shown saves as much as it costs.
+const pieces_for_word = 5
+
+// Gets ready to show about this many words. It only makes that faster.
+pub fn Shelf.expect_words(edit self, file: sealed.File, words: Size) {
+  if edit @format is :second(opened, _) {
+    wanted = min(words, Int(u32.max_value())) * pieces_for_word
+    opened.gaps.load(file, wanted)
+    opened.forms.load(file, wanted)
+  }
+}
+
+// Returns a line for each match. They're in reading order.
+pub fn Shelf.show(self, file: sealed.File, matches: [Match], context_columns: u16) -> List<u8> {
+  plan = Layout { label_columns: @label_columns, context_columns }
+  match @format {
+    :first(opened) => old_passage.show(file, opened, @book_ends, plan, matches)
+    :second(opened, decoder) => {
+      source = passage.Source { file, index: opened, decoder, book_ends: @book_ends, layout: plan }
+      passage.show(source, matches)
+    }
+  }
+}

@@ -1,0 +1,75 @@
+import io
+import system { FakeDisk }
+import ./compiling
+
+with Fs, Disk, FileInfo, FileControl = FakeDisk.new()
+
+// Saves the books in one of the formats, and opens them.
+pub fn saved(version: Int, names: [Text], texts: [Text]) -> (sealed.File, Shelf) {
+  io.save(
+    "./{version}.idx",
+    if version == 1 {
+      old_index.encode(names, texts)
+    } else {
+      compiling.compiled(names, [texts.list()]).0
+    },
+  )
+
+  file = sealed.open("./{version}.idx")
+  opened = open(file)
+  (file, opened)
+}
+
+test "the books' ends are worked out" {
+  (_, opened) = saved(each(1, 2), ["a", "b", "c"], ["one\ntwo three", "", "four"])
+  expect opened.book_ends == [3, 3, 4] and opened.word_count == 4
+}
+
+test "a sealed file that has no catalog is refused" {
+  var file = concat([sealed.begin()[..7], [each(u8(1), 2)]])
+  file.grow_by(each(0, 7, 8, 20), each(u8(0), 255))
+  sealed.finish(edit file)
+  Fs.files["shelf"] = file
+  expect open(sealed.open("shelf")) fails Damaged {}
+}
+
+fn line_of(opened: (sealed.File, Shelf), found: Match, columns: u16) -> Text {
+  opened.1.show(opened.0, [found], columns).utf8_lossy()
+}
+
+fn shown(text: Text, first: Size, last: Size, columns: u16) -> Text {
+  line_of(saved(each(1, 2), ["a"], [text]), Match { book: 0, first, last }, columns)
+}
+
+test shown {
+  "“Go!”\n", 0, 0, 4                          => "a:1     “[Go]!”\n"
+  "one two\r\n\r\n  three four five", 1, 2, 6 => "a:1    one [two three] four…\n"
+  "a b c d e f g h i", 4, 4, 4                => "a:1  … d [e] f …\n"
+  "a\nb\nc", 2, 2, 0                          => "a:3  [c]\n"
+  "日本 語 x", 1, 1, 6                        => "a:1   日本 [語] x\n"
+  "\u{feff}a\u{1b}[2Jb\tc", 1, 1, 5           => "a:1    a\u{fffd}[[2Jb] c\n"
+}
+
+test "labels are padded to the widest, and context stops at a book's edges" {
+  shelf = saved(each(1, 2), ["long name", "b"], ["one two", "three" + "\n".repeat(9)])
+  expect line_of(shelf, Match { book: 0, first: 1, last: 1 }, 8) == "long name:1      one [two]\n"
+  expect line_of(shelf, Match { book: 1, first: 2, last: 2 }, 8) == "b:1                  [three]\n"
+}
+
+// Each word is four columns and gives its own number, and there are seven to a line.
+test "every match is shown with its own words and line, on either side of a landmark" {
+  size = each(127, 128, 129, 256, 300)
+  length = each(1, 3, 130)
+  numbered = List.filled_by(size, n => "w{n.zero_pad(3)}")
+  text = numbered.chunks(7).map(line => line.join(" ")).join("\n")
+  shelf = saved(each(1, 2), ["a", "b"], ["an earlier book", text])
+  flat = numbered.join(" ")
+  for first in 0..=size - length {
+    (start, end) = (first * 5, (first + length) * 5 - 1)
+    before = if start > 11 { "…{flat[start - 10..start]}" } else { flat[..start].pad_start(11) }
+    after = if flat.size - end > 11 { "{flat[end..end + 10]}…" } else { "{flat[end..]}" }
+    place = "b:{first / 7 + 1}".pad_end(4)
+    expect line_of(shelf, Match { book: 1, first: 3 + first, last: 2 + first + length }, 11)
+      == "{place}  {before}[{flat[start..end]}]{after}\n"
+  }
+}
