@@ -1,8 +1,9 @@
 // Runs a search on an index, and prints what it finds.
+import cores
 import io
 import ./postings { Cursor }
 import ./sealed
-import ./search { Match, Search }
+import ./search { Match, Range, Search }
 import ./shelf { Shelf }
 import ./words
 
@@ -30,68 +31,167 @@ fn only_key(text: Str) -> Text {
   key
 }
 
-pub fn Query.answer(self, file: sealed.File, output: Output) -> Outcome {
-  var opened = shelf.open(file)
-  keys: List<Text> = match self {
+// A query with its words' lists. A word that's repeated is read once, and its cursors share the
+// bytes.
+type Plan { query: Query, shelf: Shelf, lists: Map<Text, List<u8>> }
+
+fn Query.keys(self) -> List<Text> {
+  match self {
     :phrase(all) => all
     :near(one, other, _) => [one, other]
   }
+}
 
-  // A word that's repeated is read once, and its cursors share the bytes.
-  var lists = Map<Text, List<u8>>()
-  for key in keys {
-    if lists.has(key) { continue }
-    lists[key] = opened.list(file, key) else {
+pub fn Query.answer(self, file: sealed.File, output: Output, pace: Pace = Pace {}) -> Outcome {
+  var plan = Plan { query: self, shelf: shelf.open(file), lists: Map() }
+  for key in @keys() {
+    if plan.lists.has(key) { continue }
+    plan.lists[key] = plan.shelf.list(file, key) else {
       if output is :count { io.write_stdout("0\n") }
       return :absent_word(key)
     }
   }
 
-  var cursors = List<Cursor>()
-  for key in keys { cursors.push(postings.open(lists[key], opened.word_count)) }
-
-  total = match self {
-    :phrase(_) => print(search.phrase(cursors, opened.book_ends), file, edit opened, output)
-    :near(_, _, within) => {
-      // No two words are further apart than the shelf is long.
-      reach = min(within, opened.word_count)
-      print(search.near(cursors[0], cursors[1], reach, opened.book_ends), file, edit opened, output)
+  is_found = match output {
+    :count => {
+      total = plan.count(pace)
+      io.write_stdout("{total}\n")
+      total > 0
+    }
+    :passages(limit, columns) => {
+      var listing = Listing { columns, left: limit, batch_words: pace.first_batch_words }
+      first_lines = plan.begin_listing(file, edit listing, pace)
+      print(first_lines)
+      plan.finish_listing(file, listing, pace)
+      not first_lines.is_empty()
     }
   }
 
-  if total > 0 { :found } else { :not_found }
+  if is_found { :found } else { :not_found }
 }
 
-// Matches are shown in batches of about this many words.
-const batch_words = 16_384
+// How the work is divided among the cores. It changes no answer, and tests pass smaller numbers.
+pub data Pace {
+  positions_in_job: Positive = 8192,  // of the rarest word, in a count
+  first_batch_words: Positive = 6000,
+  most_batch_words: Positive = 32_768,
+}
 
-// Returns the number of matches that were counted or shown.
-fn print<S: Search>(take matches: S, file: sealed.File, edit opened: Shelf, output: Output) -> Int {
-  match output {
-    :count => {
-      total = matches.count()
-      io.write_stdout("{total}\n")
-      total
-    }
-    :passages(limit, context_columns) => {
-      var shown = 0, batch = List<Match>()
-      io.with_stdout(
-        add => loop {
-          var size = 0
-          batch.clear()
-          while size < batch_words and limit != shown and matches.next() is some(found) {
-            batch.push(found)
-            size += found.last - found.first + 1 + Int(context_columns) / 2
-            shown += 1
-          }
+type Positive = Size where it >= 1
 
-          if batch.is_empty() { break }
-          opened.expect_words(file, if size < batch_words { size } else { 1 << 32 })
-          add(opened.show(file, batch, context_columns))
-        }
-      )
+fn Plan.cursors(self) -> List<Cursor> {
+  var cursors = List<Cursor>()
+  for key in @query.keys() { cursors.push(postings.open(@lists[key], @shelf.word_count)) }
+  cursors
+}
 
-      shown
-    }
+// No two words are further apart than the shelf is long.
+fn Plan.near(self, within: Int, range: Range) -> search.Near {
+  cursors = @cursors()
+  search.near(cursors[0], cursors[1], min(within, @shelf.word_count), @shelf.book_ends, range)
+}
+
+fn Plan.phrase(self, range: Range) -> search.Phrase {
+  search.phrase(@cursors(), @shelf.book_ends, range)
+}
+
+const most_count_jobs = 64
+
+fn Plan.count(self, pace: Pace) -> Int {
+  counts = @cursors().map(cursor => cursor.count())
+  if counts is [only] { return only }
+
+  jobs = min((counts.min() else 0) / pace.positions_in_job + 1, most_count_jobs)
+  if jobs == 1 { return @count_in(search.everywhere) }
+  size = @shelf.word_count
+  ranges =
+    List.filled_by(jobs, job => Range { from: size * job / jobs, until: size * (job + 1) / jobs })
+  cores.map(ranges, range => @count_in(range)).sum()
+}
+
+fn Plan.count_in(self, range: Range) -> Int {
+  match @query {
+    :phrase(_) => @phrase(range).count()
+    :near(_, _, within) => @near(within, range).count()
   }
+}
+
+// How far a listing has got. It holds no cursors, so it can pass from core to core.
+type Listing {
+  columns: u16,
+  left: Int?,  // how many more matches may be shown
+  batch_words: Size,
+  latest: Match? = none,
+  is_finished: Bool = false,
+}
+
+// Returns the first lines, and loads as much of the index as the rest seem likely to need.
+fn Plan.begin_listing(edit self, file: sealed.File, edit listing: Listing, pace: Pace) -> List<u8> {
+  matches = @next_batch(edit listing, pace) else return []
+  var batches = 1
+  if not listing.is_finished and listing.latest is some(latest) {
+    batches = @shelf.word_count / (latest.first + 1)
+    if listing.left is some(left) { batches = min(batches - 1, left / matches.size) + 1 }
+  }
+
+  size = matches.sum(found => listing.words_shown(found))
+  @shelf.expect_words(file, min(batches, 1 << 20) * min(size, 1 << 20))
+  @shelf.show(file, matches, listing.columns)
+}
+
+// Each core in turn finds a batch of matches. They all lay out theirs at once, and print in order.
+fn Plan.finish_listing(self, file: sealed.File, take listing: Listing, pace: Pace) {
+  if listing.is_finished { return }
+  columns = listing.columns
+  _ = cores.fold_stream(
+    listing,
+    (edit progress) => @next_batch(edit progress, pace),
+    :in_order,
+    0,
+    (take matches) => @shelf.show(file, matches, columns),
+    (edit _, take lines) => print(lines),
+  )
+}
+
+fn print(lines: [u8]) { io.with_stdout(add => add(lines)) }
+
+fn Plan.next_batch(self, edit listing: Listing, pace: Pace) -> List<Match>? {
+  if listing.is_finished { return none }
+  range = Range { ..search.everywhere, from: listing.latest?.first else 0 }
+  matches = match @query {
+    :phrase(_) => listing.gather(@phrase(range))
+    :near(_, _, within) => listing.gather(@near(within, range))
+  }
+
+  // Small batches share a short listing evenly, and large ones make a long one cheaper.
+  listing.batch_words = min(listing.batch_words + listing.batch_words / 16, pace.most_batch_words)
+  if matches.is_empty() { none } else { matches }
+}
+
+// The search begins at the first word of the latest match, so it finds that one again.
+fn Listing.gather<S: Search>(edit self, take finder: S) -> List<Match> {
+  var matches = List<Match>(), size = 0
+  while size < @batch_words and not @is_finished {
+    found = finder.next() else {
+      @is_finished = true
+      break
+    }
+
+    if @latest is some(latest) and found.first == latest.first and found.last <= latest.last {
+      continue
+    }
+
+    matches.push(found)
+    size += @words_shown(found)
+    @latest = found
+    @left = @left.map(left => left - 1)
+    @is_finished = @left == 0
+  }
+
+  matches
+}
+
+// A word and its gap take about five columns.
+inline fn Listing.words_shown(self, found: Match) -> Int {
+  found.last - found.first + 1 + Int(@columns) * 2 / 5
 }

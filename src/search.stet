@@ -11,6 +11,11 @@ pub type BookEnds = List<Count> where it.is_sorted()
 // The positions of a match's first and last words, and the number of the book that has them.
 pub data Match { book: Size, first: Count, last: Count }
 
+// A search finds the matches that begin in `from..until`.
+pub data Range { from: Count, until: Count }
+
+pub const everywhere = Range { from: 0, until: finished }
+
 pub trait Search {
   // Returns the next match in reading order.
   next(edit self) -> Match? fails Damaged
@@ -32,9 +37,9 @@ spec fn is_in_its_book(ends: [Count], found: Match) -> Bool {
 }
 
 fn book_at(ends: BookEnds, position: Count) -> Size {
-  claim result < ends.size and position < ends[result]
-  claim result == 0 or ends[result - 1] <= position
-  claim is_unbroken(ends, position, ends[result] - 1)
+  tested claim result < ends.size and position < ends[result]
+  tested claim result == 0 or ends[result - 1] <= position
+  tested claim is_unbroken(ends, position, ends[result] - 1)
 
   book = ends.partition_point(end => end <= position)
   if book == ends.size { panic("a list has a position beyond the shelf") }
@@ -46,32 +51,33 @@ pub type Phrase {
   book_ends: BookEnds,
   terms: List<Term>,  // rarest first
   start: Count,       // no match that's left begins before this
+  until: Count,
 }
   claim @terms.size > 0
 
 type Term { offset: Size, cursor: Cursor }
 
 // Takes a cursor for each word of the phrase. A word that's repeated needs one each time.
-pub fn phrase(words: [Cursor], book_ends: BookEnds) -> Phrase {
+pub fn phrase(words: [Cursor], book_ends: BookEnds, range: Range = everywhere) -> Phrase {
   require not words.is_empty()
 
   var terms = List<Term>()
   for offset, cursor in words { terms.push(Term { offset, cursor }) }
   terms.sort_by(term => term.cursor.count())
-  Phrase { book_ends, terms, start: 0 }
+  Phrase { book_ends, terms, start: range.from, until: range.until }
 }
 
 pub Phrase is Search {
   fn next(edit self) -> Match? fails Damaged {
-    claim @book_ends == old @book_ends
-    claim if succeeds and result is some(found) {
+    tested claim @book_ends == old @book_ends
+    tested claim if succeeds and result is some(found) {
       is_in_its_book(@book_ends, found)
         and is_unbroken(@book_ends, found.first, found.last)
         and found.last - found.first + 1 == @terms.size
     }
 
     loop {
-      first = try align(edit @terms, @start)
+      first = try align(edit @terms, @start, @until)
       last = first + @terms.size - 1
       book = book_at(@book_ends, first)
       if last < @book_ends[book] {
@@ -90,15 +96,16 @@ pub Phrase is Search {
   }
 }
 
-// Returns the first place at or beyond `from` where each term is at its offset. The rarest term
+// Returns the first place in `from..until` where each term is at its offset. The rarest term
 // proposes a place, and one that overshoots it sends the rarest leaping on.
-fn align(edit terms: [Term], from: Count) -> Count? fails Damaged {
+fn align(edit terms: [Term], from: Count, until: Count) -> Count? fails Damaged {
   var start = from, index = 0
   while index < terms.size {
     edit term = terms[index]
     term.cursor.seek(start + term.offset)
     if term.cursor.position() == finished { return none }
     proposed = term.cursor.position() - term.offset
+    if proposed >= until { return none }
     index = if index == 0 or proposed == start { index + 1 } else { 0 }
     start = proposed
   }
@@ -113,6 +120,7 @@ fn align(edit terms: [Term], from: Count) -> Count? fails Damaged {
 pub type Near {
   book_ends: BookEnds,
   within: Count,
+  until: Count,
   behind: Cursor,
   ahead: Cursor,
   pairs: Pairs?,  // those that are being listed
@@ -132,14 +140,22 @@ spec fn are_sound(pairs: Pairs, ends: [Count], within: Count) -> Bool {
 }
 
 // The two words may be the same. An occurrence is then paired with the others, and not with itself.
-pub fn near(one: Cursor, other: Cursor, within: Count, book_ends: BookEnds) -> Near {
-  Near { book_ends, within, behind: one, ahead: other, pairs: none }
+pub fn near(
+  take one: Cursor,
+  take other: Cursor,
+  within: Count,
+  book_ends: BookEnds,
+  range: Range = everywhere,
+) -> Near fails Damaged {
+  one.seek(range.from)
+  other.seek(range.from)
+  Near { book_ends, within, until: range.until, behind: one, ahead: other, pairs: none }
 }
 
 pub Near is Search {
   fn next(edit self) -> Match? fails Damaged {
-    claim @book_ends == old @book_ends and @within == old @within
-    claim if succeeds and result is some(found) {
+    tested claim @book_ends == old @book_ends and @within == old @within
+    tested claim if succeeds and result is some(found) {
       is_in_its_book(@book_ends, found)
         and is_unbroken(@book_ends, found.first, found.last)
         and 1 <= found.last - found.first <= @within
@@ -172,15 +188,15 @@ pub Near is Search {
 }
 
 fn Near.next_pairs(edit self) -> Pairs? fails Damaged {
-  claim @book_ends == old @book_ends and @within == old @within
-  claim if succeeds and result is some(pairs) { are_sound(pairs, @book_ends, @within) }
+  tested claim @book_ends == old @book_ends and @within == old @within
+  tested claim if succeeds and result is some(pairs) { are_sound(pairs, @book_ends, @within) }
 
   loop {
     if @behind.position() > @ahead.position() { swap(edit @behind, edit @ahead) }
 
     // Two cursors only meet if they're on the same word.
     if @behind.position() == @ahead.position() { @ahead.next() }
-    if @ahead.position() == finished { return none }
+    if @ahead.position() == finished or @behind.position() >= @until { return none }
 
     first = @behind.position()
     if @ahead.position() - first > @within {

@@ -164,3 +164,26 @@ test "nearby words are found in long books wherever reading finds them" (
   books = long_books(seed)
   expect find_near(books, one, other, within) == read_for_near(books, one, other, within)
 }
+
+test "a search of a range finds just the matches that begin in it" (
+  seed: u32,
+  query: Query,
+  within: Distance,
+  from: u16,
+  size: u16,
+) {
+  books = long_books(seed)
+  shelf = shelf_of(books)
+  if not query.all(word => shelf.lists.has(word)) { return }
+  range = Range { from: from % 2000, until: Int(from % 2000) + size % 2000 }
+  var cursors = List<Cursor>()
+  for word in query { cursors.push(shelf.cursor(word)) }
+
+  expect matches_of(phrase(cursors, shelf.ends, range))
+    == read_for_phrase(books, query).filter(found => range.from <= found.first < range.until)
+
+  last = query.size - 1
+  expect matches_of(near(cursors[0], cursors[last], within, shelf.ends, range))
+    == read_for_near(books, query[0], query[last], within)
+      .filter(found => range.from <= found.first < range.until)
+}
