@@ -75,7 +75,7 @@ fn ask(file: cli.File, question: Query, showing: Showing) -> u8 {
     :passages(showing.limit, showing.width)
   }
 
-  outcome = question.answer(sealed.open(file.path()), output) catch e {
+  outcome = question.answer(file.path(), output) catch e {
     return match e {
       chunk.Damaged(_) => complain(exit_bad_index, "{file.text()}: the index is damaged")
       sealed.Foreign(reason) => complain(exit_bad_index, "{file.text()}: {reason.message}")

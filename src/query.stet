@@ -42,25 +42,17 @@ fn Query.keys(self) -> List<Text> {
   }
 }
 
-pub fn Query.answer(self, file: sealed.File, output: Output, pace: Pace = Pace {}) -> Outcome {
-  var plan = Plan { query: self, shelf: shelf.open(file), lists: Map() }
-  for key in @keys() {
-    if plan.lists.has(key) { continue }
-    plan.lists[key] = plan.shelf.list(file, key) else {
+// Nothing is printed until the whole index has been checked.
+pub fn Query.answer(self, index: Path, output: Output, pace: Pace = Pace {}) -> Outcome {
+  (file, start) = sealed.open_while(index, file => @begin(file, output, pace), pace.bytes_in_job)
+  is_found = match take start {
+    :absent_word(word) => {
       if output is :count { io.write_stdout("0\n") }
-      return :absent_word(key)
+      return :absent_word(word)
     }
-  }
-
-  is_found = match output {
-    :count => {
-      total = plan.count(pace)
-      io.write_stdout("{total}\n")
-      total > 0
-    }
-    :passages(limit, columns) => {
-      var listing = Listing { columns, left: limit, batch_words: pace.first_batch_words }
-      first_lines = plan.begin_listing(file, edit listing, pace)
+    :counted(total) => print_count(total)
+    :counting(plan, ranges) => print_count(cores.map(ranges, range => plan.count_in(range)).sum())
+    :listing(plan, listing, first_lines) => {
       print(first_lines)
       plan.finish_listing(file, listing, pace)
       not first_lines.is_empty()
@@ -70,8 +62,29 @@ pub fn Query.answer(self, file: sealed.File, output: Output, pace: Pace = Pace {
   if is_found { :found } else { :not_found }
 }
 
+// What one core gets done while the others check the index. For most queries it's all the work.
+type Start =
+  | absent_word(Text)
+  | counted(Int)
+  | counting(Plan, List<Range>)
+  | listing(Plan, Listing, first_lines: List<u8>)
+
+fn Query.begin(self, file: sealed.File, output: Output, pace: Pace) -> Start {
+  var plan = Plan { query: self, shelf: shelf.open(file), lists: Map() }
+  for key in @keys() {
+    if plan.lists.has(key) { continue }
+    plan.lists[key] = plan.shelf.list(file, key) else return :absent_word(key)
+  }
+
+  :passages(limit, columns) = output else return plan.begin_count(pace)
+  var listing = Listing { columns, left: limit, batch_words: pace.first_batch_words }
+  first_lines = plan.begin_listing(file, edit listing, pace)
+  :listing(plan, listing, first_lines)
+}
+
 // How the work is divided among the cores. It changes no answer, and tests pass smaller numbers.
 pub data Pace {
+  bytes_in_job: Positive = 1 << 20,   // in the check
   positions_in_job: Positive = 8192,  // of the rarest word, in a count
   first_batch_words: Positive = 6000,
   most_batch_words: Positive = 32_768,
@@ -97,16 +110,23 @@ fn Plan.phrase(self, range: Range) -> search.Phrase {
 
 const most_count_jobs = 64
 
-fn Plan.count(self, pace: Pace) -> Int {
+fn Plan.begin_count(take self, pace: Pace) -> Start {
   counts = @cursors().map(cursor => cursor.count())
-  if counts is [only] { return only }
+  if counts is [only] { return :counted(only) }
 
   jobs = min((counts.min() else 0) / pace.positions_in_job + 1, most_count_jobs)
-  if jobs == 1 { return @count_in(search.everywhere) }
+  if jobs == 1 { return :counted(@count_in(search.everywhere)) }
   size = @shelf.word_count
-  ranges =
-    List.filled_by(jobs, job => Range { from: size * job / jobs, until: size * (job + 1) / jobs })
-  cores.map(ranges, range => @count_in(range)).sum()
+  :counting(self, List.filled_by(jobs, job => Range {
+    from: size * job / jobs,
+    until: size * (job + 1) / jobs,
+  }))
+}
+
+// Returns whether there were any matches.
+fn print_count(total: Int) -> Bool {
+  io.write_stdout("{total}\n")
+  total > 0
 }
 
 fn Plan.count_in(self, range: Range) -> Int {

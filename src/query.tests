@@ -1,13 +1,12 @@
 import random
 import system { FakeDisk, FakeStdout }
+import ./chunk
 
 with Fs, Disk, FileInfo, FileControl = FakeDisk.new()
 
 fn printed(question: Query, output: Output, pace: Pace) -> (Outcome, List<u8>) {
   var stdout = FakeStdout.new()
-  outcome = with Stdout, Console = edit stdout {
-    question.answer(sealed.open("2.idx"), output, pace)
-  }
+  outcome = with Stdout, Console = edit stdout { question.answer("2.idx", output, pace) }
 
   (outcome, stdout.out)
 }
@@ -20,10 +19,40 @@ test "dividing the work changes no answer" (seed: u32, small: Small, limit: Smal
   _ = shelf.saved(2, ["a", "b", "c"], texts)
 
   whole = Pace { positions_in_job: 1 << 30, first_batch_words: 1 << 30, most_batch_words: 1 << 30 }
-  divided = Pace { positions_in_job: small, first_batch_words: small, most_batch_words: small + 2 }
+  divided = Pace {
+    bytes_in_job: 8 * small,
+    positions_in_job: small,
+    first_batch_words: small,
+    most_batch_words: small + 2,
+  }
+
   for question in [phrase("w0"), phrase("w1 w1"), near("w0", "w1", 6), near("w2", "w2", 9)] {
     for output in [Output.count, :passages(limit, 4)] {
       expect printed(question, output, divided) == printed(question, output, whole)
+    }
+  }
+}
+
+// The check is divided here, so the query begins on bytes that haven't been checked yet.
+test "damage anywhere is refused, and nothing is printed" {
+  set_time_limit(120s)
+  text = "“The sea!” cried Mara. “The grey,\ngrey sea.” No ship\n\nanswered the last. ".repeat(9)
+  _ = shelf.saved(2, ["a", "b"], [text, "the grey sea"])
+  good = io.read("2.idx")
+  flipped_bits = each(u8(1), 0x10, 0x80, 0xff)
+  for at in 8..good.size {
+    var bad = good
+    bad[at] ^= flipped_bits
+    Fs.files["2.idx"] = bad
+    for question in [phrase("the grey"), near("sea", "the", 9)] {
+      var stdout = FakeStdout.new()
+      with Stdout, Console = edit stdout {
+        expect question.answer("2.idx", :passages(none, 8), Pace {
+          bytes_in_job: 200,
+        }) fails chunk.Damaged {}
+      }
+
+      expect stdout.out.is_empty()
     }
   }
 }

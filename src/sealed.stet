@@ -1,4 +1,4 @@
-// A file that's checked from end to end before any of it is used.
+// A file that's checked from end to end before anything that's read from it is let out.
 //
 //   8 bytes  the signature, whose last byte is the format's version
 //   ...      the contents
@@ -22,8 +22,7 @@ const checksum_size = 8
 const xz_crc = crc.Crc64.of(0xc96c_5795_d787_0f42)
 
 // Each core checks a segment at a time, through a buffer that stays in its cache.
-const segment_size = 4 << 20
-const buffer_size = 128 << 10
+const buffer_size = 64 << 10
 
 pub table Foreign | message: Str {
   not_an_index    | "it isn't an index, or its start is damaged"
@@ -69,22 +68,52 @@ pub fn has_signature(file: io.File) -> Bool {
   file.read_exact(0, family.size) is some(start) and start == family
 }
 
-// An open file whose checksum was right. Its contents end at `end`.
+// An open file, whose contents end at `end`.
 pub type File { file: io.File, pub readonly end: Size, pub readonly version: u8 }
 
-pub fn open(path: Path) -> File {
-  file = io.open(path)
-  if not has_signature(file) { fail Foreign.not_an_index }
-  end = file.size() - checksum_size
+// Returns the file and what `begin` made of it, but only if the checksum is right. One core runs
+// `begin` while the others check, so it can meet any bytes at all, and must do nothing but read.
+pub fn open_while<R: Copy + Owned>(
+  path: Path,
+  begin: concurrent fn(File) -> R fails Damaged | io.Error,
+  segment_size: Size,
+) -> (File, R) {
+  opened = io.open(path)
+  if not has_signature(opened) { fail Foreign.not_an_index }
+  end = opened.size() - checksum_size
   if end < signature_size { fail Damaged {} }
+  stored = opened.read_exact(end, checksum_size) else fail Damaged {}
+  signature = opened.read_exact(0, signature_size) else fail Damaged {}
+  file = File { file: opened, end, version: signature[family.size] }
 
-  stored = file.read_exact(end, checksum_size) else fail Damaged {}
-  if stored.load_le64(0) != checksum(file, end, segment_size) { fail Damaged {} }
+  // A small file takes less time than starting the other cores.
+  is_known = first_version <= file.version <= version
+  var jobs: List<Job> = if is_known and end > segment_size { [:begin] } else { [] }
+  for at in 0..end by segment_size {
+    jobs.push(:check(Extent { at, size: min(segment_size, end - at) }))
+  }
 
-  signature = file.read_exact(0, signature_size) else fail Damaged {}
-  if not (first_version <= signature[family.size] <= version) { fail Foreign.other_version }
-  File { file, end, version: signature[family.size] }
+  results = cores.map(jobs, job => match job {
+    :begin => Done<R>.begun(begin(file))
+    :check(segment) => Done<R>.checked(segment_checksum(file.file, segment), segment.size)
+  })
+
+  var checksum = u64(0), begun: R? = none
+  for result in take results {
+    match take result {
+      :begun(value) => begun = some(value)
+      :checked(sum, size) => checksum = xz_crc.combine(checksum, sum, size)
+    }
+  }
+
+  if checksum != stored.load_le64(0) { fail Damaged {} }
+  if not is_known { fail Foreign.other_version }
+  value = begun.take() else begin(file)
+  (file, value)
 }
+
+type Job = begin | check(Extent)
+type Done<R> = begun(R) | checked(u64, Size)
 
 pub fn File.read(self, extent: Extent) -> List<u8> {
   if extent.at + extent.size > @end { fail Damaged {} }
@@ -123,20 +152,6 @@ pub fn Window.load(edit self, file: File, extent: Extent, ahead: Size) -> Size {
   }
 
   extent.at - @held.at
-}
-
-// Returns the CRC-64 of the file's first `size` bytes.
-fn checksum(file: io.File, size: Size, stride: Size) -> u64 {
-  segments = List.filled_by(size.ceil_div(stride), index => {
-    Extent { at: index * stride, size: min(stride, size - index * stride) }
-  })
-
-  var total = u64(0)
-  for index, sum in cores.map(segments, segment => segment_checksum(file, segment)) {
-    total = xz_crc.combine(total, sum, segments[index].size)
-  }
-
-  total
 }
 
 fn segment_checksum(file: io.File, segment: Extent) -> u64 {

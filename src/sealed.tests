@@ -7,6 +7,8 @@ pub fn begin() -> List<u8> { concat([family, [first_version]]) }
 
 pub fn finish(edit bytes: List<u8>) { bytes.put_le64(crc.crc64(0, bytes)) }
 
+pub fn open(path: Path) -> File { open_while(path, _ => true, 1 << 20).0 }
+
 pub fn sealing(contents: [u8]) -> List<u8> {
   var bytes = begin()
   bytes.extend(contents)
@@ -59,8 +61,15 @@ test "a sound file of another version isn't called damaged" {
 }
 
 test "a checksum that's taken in segments covers every byte" {
-  bytes = List.filled_by(2 * buffer_size + 5, at => u8(at % 251))
-  Fs.files["a"] = bytes
-  stride = each(50_000, buffer_size, buffer_size + 1, segment_size)
-  expect checksum(io.open("a"), bytes.size, stride) == crc.crc64(0, bytes)
+  good = sealing(List.filled_by(2 * buffer_size + 5, at => u8(at % 251)))
+  stride = each(50_000, buffer_size, buffer_size + 1, 1 << 20)
+  Fs.files["a"] = good
+  expect open_while("a", file => file.read(Extent { at: 9, size: 2 }), stride).1 == [1, 2]
+
+  for at in [8, 49_999, 50_000, buffer_size - 1, buffer_size, 2 * buffer_size, good.size - 9] {
+    var bad = good
+    bad[at] ^= 1
+    Fs.files["a"] = bad
+    expect open_while("a", file => file.end, stride) fails Damaged {}
+  }
 }
