@@ -32,6 +32,9 @@ pub fn simple_columns(text: [u8]) -> Size {
   columns
 }
 
+// No simple character takes more bytes than this.
+pub const most_simple_size = 3
+
 const printable_ascii = ascii_set_where(c => c is ' '..='~')
 
 // These are Latin, Greek and Cyrillic, and the usual punctuation.

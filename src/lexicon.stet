@@ -13,6 +13,10 @@ import ./sealed { Extent }
 // before it was flattened.
 pub data Shape { size: Size, columns: Size, line_feeds: Size }
 
+fn Shape.is_possible(self) -> Bool {
+  @columns == 0 or @columns <= @size <= flat.most_simple_size * @columns
+}
+
 pub data Run { count: u32, shape: Shape }
 pub data Layout { at: Size, runs: List<Run> }
 
@@ -69,92 +73,127 @@ fn Shape.likeness(self) -> Int {
   ((@size & 0xff) << 8) | (((@size - @columns) & 0x1f) << 3) | (@line_feeds & 7)
 }
 
-// A run's first rank, and the offset of its first piece in the lexicon.
-data Start { rank: u32, at: Size, shape: Shape }
+// A run's ranks, and the offset of its first piece in the lexicon.
+data Span { first: u32, end: u32, at: Size, shape: Shape }
 
 // Where a piece is in the lexicon.
 pub data Piece { at: Size, shape: Shape }
+
+// A piece of up to this size is copied as one block.
+pub const block_size = 32
+
+type SmallSize = u8 where it <= block_size
+
+// A piece that's simple and fits in a block. Any other has no columns here.
+pub data Small { at: Int where -(1 << 40) <= it <= 1 << 56, size: SmallSize, columns: SmallSize }
+
+// A run of those, where `at` is the offset that rank 0 would have.
+data SmallSpan { end: u32, origin: Small }
 
 // Touching a page of memory costs as much as several small reads. So only the commonest pieces are
 // loaded, as many as the caller expects to pay, and the rest are read when they're needed.
 pub type Lexicon {
   pub readonly count: u32,
-  extent: Extent,
-  starts: List<Start>,
-  loaded: List<u8>,        // the first pieces, and then `padding`
-  loaded_runs: List<u16>,  // the run of each
+  at: Size,
+  spans: List<Span>,
+  small_spans: List<SmallSpan>,
+  hints: List<u32>,  // for each slot, the run of its first rank
+  loaded: List<u8>,  // the first pieces, with a block of padding on each side
 }
 
-// A piece of up to this size is copied as one block.
-const padding = 16
+// The first ranks have a slot each, and later ones share.
+const own_slots = 1024
+const ranks_in_slot = 64
+
+inline fn slot_of(rank: u32) -> Int { min(Int(rank), own_slots + Int(rank) / ranks_in_slot) }
 
 pub fn open(file: sealed.File, layout: Layout) -> Lexicon fails Damaged {
-  var starts = List<Start>(), count: u32 = 0, size: Size = 0
-  starts.reserve_exact(layout.runs.size)
+  var spans = List<Span>(), hints = List<u32>(), count: u32 = 0, size: Size = 0
+  spans.reserve_exact(layout.runs.size)
   for run in layout.runs {
-    if run.shape.columns > run.shape.size { fail Damaged {} }
-    starts.push(Start { rank: count, at: size, shape: run.shape })
-    count = count.checked_add(run.count) else fail Damaged {}
+    end = count.checked_add(run.count) else fail Damaged {}
     bytes = run.shape.size.checked_mul(run.count) else fail Damaged {}
-    if bytes > file.end - layout.at - size { fail Damaged {} }
-    size += bytes
+
+    // Only a few gaps are empty, so a file can't hold more pieces than it has bytes.
+    if end > file.end or bytes > file.end - layout.at - size { fail Damaged {} }
+    if run.count == 0 or not run.shape.is_possible() { fail Damaged {} }
+    hints.grow_to(slot_of(end - 1) + 1, u32(spans.size))
+    spans.push(Span { first: count, end, at: size, shape: run.shape })
+    (count, size) = (end, size + bytes)
   }
 
-  // Only a few gaps are empty, so a file can't hold more pieces than it has bytes.
-  if count > file.end { fail Damaged {} }
-  Lexicon { count, extent: Extent { at: layout.at, size }, starts, loaded: [], loaded_runs: [] }
+  Lexicon { count, at: layout.at, spans, small_spans: spans.map(small_span), hints, loaded: [] }
+}
+
+fn small_span(span: Span) -> SmallSpan {
+  origin = if SmallSize.of(span.shape.size) is some(size) {
+    Small { at: span.at - Int(span.first) * size, size, columns: u8(span.shape.columns) }
+  } else {
+    Small { at: 0, size: 0, columns: 0 }
+  }
+
+  SmallSpan { end: span.end, origin }
 }
 
 // Loads the pieces whose ranks are below `wanted`.
 pub fn Lexicon.load(edit self, file: sealed.File, wanted: Size) {
-  most = @starts.get(Int(u16.max_value()) + 1)?.rank else @count
-  count = min(wanted, most)
-  if count <= @loaded_runs.size { return }
-
-  last = @search(u32(count - 1))
+  count = min(wanted, @count)
+  if count == 0 { return }
+  last = @find(u32(count - 1))
   size = last.at + last.shape.size
-  @loaded = List.filled(size + padding, u8(0))
-  file.read_into(@extent.at, edit @loaded[..size])
-
-  @loaded_runs.clear()
-  @loaded_runs.reserve_exact(count)
-  for run, start in @starts {
-    if start.rank >= count { break }
-    @loaded_runs.grow_to(min(@starts.get(run + 1)?.rank else @count, count), u16(run))
-  }
+  @loaded = List.filled(size + 2 * block_size, u8(0))
+  file.read_into(@at, edit @loaded[block_size..block_size + size])
 }
 
-pub inline fn Lexicon.find(self, rank: u32) -> Piece fails Damaged {
-  if @loaded_runs.get(rank) is some(run) { @starts[run].piece(rank) } else { @search(rank) }
+pub fn Lexicon.find(self, rank: u32) -> Piece fails Damaged {
+  span = @spans[@run_of(rank)]
+  Piece { at: span.at + Int(rank - span.first) * span.shape.size, shape: span.shape }
 }
 
-fn Lexicon.search(self, rank: u32) -> Piece fails Damaged {
+pub inline fn Lexicon.find_small(self, rank: u32) -> Small fails Damaged {
+  origin = @small_spans[@run_of(rank)].origin
+  Small { ..origin, at: origin.at + Int(rank) * origin.size }
+}
+
+inline fn Lexicon.run_of(self, rank: u32) -> Int fails Damaged {
   if rank >= @count { fail Damaged {} }
-  @starts[@starts.partition_point(start => start.rank <= rank) - 1].piece(rank)
-}
-
-inline fn Start.piece(self, rank: u32) -> Piece {
-  Piece { at: @at + Int(rank - @rank) * @shape.size, shape: @shape }
+  var run = Int(@hints[slot_of(rank)])
+  while @small_spans[run].end <= rank { run += 1 }
+  run
 }
 
 // Adds a piece's text to `out`.
-pub inline fn Lexicon.append(self, file: sealed.File, piece: Piece, edit out: List<u8>) {
+pub fn Lexicon.append(self, file: sealed.File, piece: Piece, edit out: List<u8>) {
   (start, size) = (out.size, piece.shape.size)
-  if size <= padding and piece.at + size + padding <= @loaded.size {
-    out.extend(@loaded[piece.at..piece.at + padding])
-    out.truncate(start + size)
+  if piece.at + size + 2 * block_size <= @loaded.size {
+    out.extend(@loaded[block_size + piece.at..block_size + piece.at + size])
   } else {
-    @append_slowly(file, piece, edit out)
+    out.grow_by(size, 0)
+    file.read_into(@at + piece.at, edit out[start..])
   }
 }
 
-fn Lexicon.append_slowly(self, file: sealed.File, piece: Piece, edit out: List<u8>) {
-  hint.no_inline()
-  (start, size) = (out.size, piece.shape.size)
-  if piece.at + size + padding <= @loaded.size {
-    out.extend(@loaded[piece.at..piece.at + size])
+// Puts a piece's text at the start of a block, and anything in the rest.
+pub inline fn Lexicon.put_first(self, file: sealed.File, piece: Small, edit block: [u8]) {
+  require block.size == block_size
+
+  if piece.at + piece.size + 2 * block_size <= @loaded.size {
+    block.copy_from(@loaded[block_size + piece.at..2 * block_size + piece.at])
   } else {
-    out.grow_by(size, 0)
-    file.read_into(@extent.at + piece.at, edit out[start..])
+    hint.cold_path()
+    file.read_into(@at + piece.at, edit block[..piece.size])
+  }
+}
+
+// Puts it at the block's end.
+pub inline fn Lexicon.put_last(self, file: sealed.File, piece: Small, edit block: [u8]) {
+  require block.size == block_size
+
+  end = piece.at + piece.size
+  if end + 2 * block_size <= @loaded.size {
+    block.copy_from(@loaded[end..end + block_size])
+  } else {
+    hint.cold_path()
+    file.read_into(@at + piece.at, edit block[block_size - piece.size..])
   }
 }

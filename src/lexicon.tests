@@ -16,7 +16,8 @@ test "commoner pieces are in earlier buckets, and a bucket is sorted by shape" {
 }
 
 test "each piece reads back, however many are loaded" (drawn: List<(Text, u8)>, loaded: u8) {
-  counted = drawn.first_items(8).list() + [("", 3), ("ab", 1), ("cd", 1), ("a".repeat(17), 200)]
+  counted = drawn.first_items(8).list()
+    + [("", 3), ("ab", 1), ("cd", 1), ("é".repeat(16), 9), ("a".repeat(33), 200)]
   ranking = ranking_of(counted)
   Fs.files["a"] = sealed.sealing(ranking.bytes)
   file = sealed.open("a")
@@ -30,6 +31,15 @@ test "each piece reads back, however many are loaded" (drawn: List<(Text, u8)>, 
     expect out == ">{text}".bytes
     expect piece.shape.line_feeds == text.count("\n")
     expect piece.shape.columns == flat.simple_columns(text)
+
+    small = lexicon.find_small(ranking.ranks[number])
+    expect small.columns == if text.size <= block_size { piece.shape.columns } else { 0 }
+    if small.columns == 0 { continue }
+    var block = [u8(0); block_size]
+    lexicon.put_first(file, small, edit block)
+    expect block[..small.size] == text.bytes
+    lexicon.put_last(file, small, edit block)
+    expect block[block_size - small.size..] == text.bytes
   }
 
   expect lexicon.find(ranking.count) fails Damaged {}
@@ -40,9 +50,21 @@ test "runs that don't fit in the file are refused" {
   run = each(
     Run { count: 5, shape: Shape { size: 1, columns: 1, line_feeds: 0 } },
     Run { count: 1, shape: Shape { size: 1, columns: 2, line_feeds: 0 } },
+    Run { count: 1, shape: Shape { size: 4, columns: 1, line_feeds: 0 } },
     Run { count: 1 << 31, shape: Shape { size: 1 << 55, columns: 0, line_feeds: 0 } },
     Run { count: 1 << 31, shape: Shape { size: 0, columns: 0, line_feeds: 0 } },
   )
 
   expect open(sealed.open("a"), Layout { at: 8, runs: [run] }) fails Damaged {}
+}
+
+test "ranks that share a slot are told apart" {
+  counted = List.filled_by(5000, n => ("{n}{"é".repeat(n % 7)}{"a".repeat(n % 40)}", u8(1)))
+  ranking = ranking_of(counted)
+  Fs.files["a"] = sealed.sealing(ranking.bytes)
+  lexicon = open(sealed.open("a"), Layout { at: 8, runs: ranking.runs })
+  for number, (text, _) in counted {
+    piece = lexicon.find(ranking.ranks[number])
+    expect ranking.bytes[piece.at..piece.at + piece.shape.size] == text.bytes
+  }
 }

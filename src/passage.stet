@@ -8,7 +8,7 @@ import ./chunk { Damaged }
 import ./flat
 import ./index { Book, Index }
 import ./layout { Layout, Passage }
-import ./lexicon { Lexicon, Piece }
+import ./lexicon { Small, block_size }
 import ./postings { Count }
 import ./replay { Decoder, Reader, Token }
 import ./search { Match }
@@ -30,52 +30,77 @@ pub data Source {
   layout: Layout,
 }
 
+// The lines so far are `bytes[..size]`. The side before a match is put together in `before`.
+type Page { bytes: List<u8>, size: Size, before: List<u8>, reader: Reader }
+
 // Returns a line for each match. They're in reading order.
 pub fn show(source: Source, matches: [Match]) -> List<u8> {
-  var out = List<u8>(), reader = Reader.new(), rest = matches
-  out.reserve(
-    matches.size * (source.layout.label_columns + 2 * Int(source.layout.context_columns) + 32)
-  )
+  var page = Page {
+    bytes: [],
+    size: 0,
+    before: List.filled(side_size(source.layout), u8(0)),
+    reader: Reader.new(),
+  }
+
+  columns = source.layout.label_columns + 2 * Int(source.layout.context_columns)
+  page.bytes.reserve(matches.size * (columns + block_size) + page_step)
+
+  var rest = matches
   while rest.first() is some(found) {
     size = rest.find_where(other => other.book != found.book) else rest.size
-    show_in_book(source, found.book, rest[..size], edit reader, edit out)
+    page.show_in_book(source, found.book, rest[..size])
     rest = rest[size..]
   }
 
+  page.bytes.truncate(page.size)
+
   // The lexicons were flattened when they were made, but a forged one needn't have been.
-  if not flat.are_safe_lines(out, matches.size) { fail Damaged {} }
-  out
+  if not flat.are_safe_lines(page.bytes, matches.size) { fail Damaged {} }
+  take page.bytes
 }
 
-fn show_in_book(
-  source: Source,
-  number: Size,
-  matches: [Match],
-  edit reader: Reader,
-  edit out: List<u8>,
-) {
+// A side is overfull by a gap and a word at most.
+inline fn side_size(plan: Layout) -> Size {
+  flat.most_simple_size * Int(plan.context_columns) + 2 * block_size
+}
+
+const page_step = 2048
+
+inline fn Page.make_room(edit self, size: Int) {
+  if @size + size > @bytes.size { @bytes.grow_to(@size + size + page_step, 0) }
+}
+
+fn Page.show_in_book(edit self, source: Source, number: Size, matches: [Match]) {
   book = source.index.books[number]
   (size, spare) = (book.text.word_count, source.layout.spare_words())
   start = source.book_ends[number] - size
-  label = "{flat.one_line(book.name)}:"
-  label_room = source.layout.label_columns - (layout.label_columns(book.name, 0) - 1)
-
+  label = Label.new(book.name, source.layout)
   var loaded_to = 0
   for at, found in matches {
     (first, last) = (found.first - start, found.last - start)
     (from, to) = (max(first - spare, 0), min(last + 1 + spare, size))
     if to > loaded_to {
       loaded_to = min(cluster_end(matches[at..]) - start + 1 + spare, size)
-      reader.load(source.file, book.at, book.text, from, loaded_to)
+      @reader.load(source.file, book.at, book.text, from, loaded_to)
     }
 
-    reader.read(source.decoder, source.index.gaps, from, to)
-    context = Context { tokens: reader.tokens_in(from, to), first: first - from, last: last - from }
-    line_start = out.size
-    append_label(label, context.tokens[context.first].line, label_room, edit out)
-    if not append_simply(source, context, edit out) {
-      out.truncate(line_start)
-      out.extend(show_plainly(source, book, context))
+    @reader.read(source.decoder, source.index.gaps, from, to)
+    @make_room(label.size() + 2 * side_size(source.layout) + (last - first + 2) * 2 * block_size)
+    context = Context {
+      tokens: @reader.tokens_in(from, to),
+      first: first - from,
+      last: last - from,
+    }
+
+    label.put(context.tokens[context.first].line, edit @bytes[@size..])
+    label_end = @size + label.size()
+    if put_simply(source, context, edit @before, edit @bytes[label_end..]) is some(line_size) {
+      @size = label_end + line_size
+    } else {
+      line = show_plainly(source, book, context)
+      @make_room(line.size)
+      @bytes[@size..@size + line.size].copy_from(line)
+      @size += line.size
     }
   }
 }
@@ -94,99 +119,140 @@ fn cluster_end(matches: [Match]) -> Count {
 // A match is `tokens[first..=last]`. Each side has the layout's spare words, unless the book ends.
 data Context { tokens: [Token], first: Size, last: Size }
 
-inline fn append_label(label: Str, line: Int, room: Int, edit out: List<u8>) {
-  out.extend(label)
-  start = out.size
-  out.extend_number(line, 10)
-  out.grow_by(max(room - (out.size - start), 0) + 2, ' ')
+// A book's name and a colon, and then spaces up to the passage. A line's number goes over those.
+type Label { bytes: List<u8>, number_at: Size }
+
+const margin = 2
+
+fn Label.new(name: Str, plan: Layout) -> Label {
+  var bytes = concat([flat.one_line(name), ":"])
+  number_at = bytes.size
+  bytes.grow_by(plan.label_columns - (layout.label_columns(name, 0) - 1) + margin, ' ')
+  Label { bytes, number_at }
 }
 
-// Returns false, and leaves an unfinished line, if the passage isn't a simple one.
-inline fn append_simply(source: Source, context: Context, edit out: List<u8>) -> Bool {
+inline fn Label.size(self) -> Size { @bytes.size }
+
+// No line's number is above the book's count of lines, for which the layout left room.
+inline fn Label.put(self, line: Int, edit out: [u8]) fails Damaged {
+  out[..@bytes.size].copy_from(@bytes)
+  var left = u64(line), at = @number_at + layout.digits(line)
+  if at + margin > @bytes.size { fail Damaged {} }
+  while at > @number_at {
+    at -= 1
+    out[at] = '0' + u8(left % 10)
+    left /= 10
+  }
+}
+
+// Writes the rest of a line and returns its size, or returns none if the passage isn't simple.
+fn put_simply(source: Source, context: Context, edit before: [u8], edit out: [u8]) -> Size? {
   Context { tokens, first, last } = context
-  (file, gaps, forms) = (source.file, source.index.gaps, source.index.forms)
   room = Int(source.layout.context_columns)
 
   // An ellipsis takes one of the columns, if there are any.
-  kept = max(room - 1, 0)
-  if room > 0 { out.extend(ellipsis) }
+  (kept, ellipsis_size) = if room > 0 { (room - 1, ellipsis.size) } else { (0, 0) }
+  out[..ellipsis.size].copy_from(ellipsis)
 
-  // Go back until the side is overfull. Each step takes a gap, and the word before that.
-  var from = first, columns = 0
+  (start, before_columns) = try put_before(source, tokens[..first + 1], room, edit before)
+  side = before[start + size_of_first(before[start..], before_columns - kept, before_columns)..]
+  var at: Size = ellipsis_size + side.size
+  out[ellipsis_size..at].copy_from(side)
+  out[at] = '['
+
+  initial = source.index.forms.find_small(tokens[first].form)
+  if initial.columns == 0 { return none }
+  put_form(source, initial, tokens[first].is_capital, edit out[at + 1..at + 1 + block_size])
+  at += 1 + initial.size
+  for token in tokens[first + 1..last + 1] { _ = try put_token(source, token, edit out, edit at) }
+  out[at] = ']'
+  at += 1
+
+  after_start = at
+  var next = last + 1, columns = 0
   while columns <= room {
-    if from == 0 { return false }
-    gap_columns = gaps.find(tokens[from].gap).shape.columns
-    form_columns = forms.find(tokens[from - 1].form).shape.columns
-    if (gap_columns == 0) | (form_columns == 0) { return false }
-    columns += gap_columns + form_columns
-    from -= 1
+    columns += try put_token(source, try tokens.get(next), edit out, edit at)
+    next += 1
   }
 
-  start = out.size
-  for at in from..first {
-    append_form(file, forms, tokens[at], edit out)
-    gaps.append(file, gaps.find(tokens[at + 1].gap), edit out)
+  at = after_start + size_of_first(out[after_start..at], kept, columns)
+  out[at..at + ellipsis.size].copy_from(ellipsis)
+  out[at + ellipsis_size] = '\n'
+  at + ellipsis_size + 1
+}
+
+// Fills `out` from its end with what comes before the last token's word, until that's too wide.
+// Returns where it begins, and its columns.
+inline fn put_before(source: Source, tokens: [Token], room: Int, edit out: [u8]) -> (Size, Int)? {
+  (file, gaps, forms) = (source.file, source.index.gaps, source.index.forms)
+  var at = out.size, columns = 0
+  for next in reverse 1..tokens.size {
+    (gap, form) = (gaps.find_small(tokens[next].gap), forms.find_small(tokens[next - 1].form))
+    if (gap.columns == 0) | (form.columns == 0) { return none }
+    gaps.put_last(file, gap, edit out[at - block_size..at])
+    at -= gap.size
+    forms.put_last(file, form, edit out[at - block_size..at])
+    at -= form.size
+    out[at] = vocabulary.first_byte(out[at], tokens[next - 1].is_capital)
+    columns += Int(gap.columns) + form.columns
+    if columns > room { return (at, columns) }
   }
 
-  out.remove_range(start, start + size_of_first(out[start..], columns - kept, columns))
-  out.push('[')
-  append_words(source, tokens[first..last + 1], edit out)
-  out.push(']')
+  none
+}
 
-  after_start = out.size
-  var to = last
-  columns = 0
-  while columns <= room {
-    to += 1
-    token = tokens.get(to) else return false
-    gap = gaps.find(token.gap)
-    gaps.append(file, gap, edit out)
-    form_columns = append_form(file, forms, token, edit out)
-    if (gap.shape.columns == 0) | (form_columns == 0) { return false }
-    columns += gap.shape.columns + form_columns
-  }
+// Writes a gap and its word. Returns their columns, or none if they aren't simple.
+inline fn put_token(source: Source, token: Token, edit out: [u8], edit at: Size) -> Int? {
+  (gap, form) = (source.index.gaps.find_small(token.gap), source.index.forms.find_small(token.form))
+  if (gap.columns == 0) | (form.columns == 0) { return none }
+  source.index.gaps.put_first(source.file, gap, edit out[at..at + block_size])
+  at += gap.size
+  put_form(source, form, token.is_capital, edit out[at..at + block_size])
+  at += form.size
+  Int(gap.columns) + form.columns
+}
 
-  out.truncate(after_start + size_of_first(out[after_start..], kept, columns))
-  if room > 0 { out.extend(ellipsis) }
-  out.push('\n')
-  true
+inline fn put_form(source: Source, form: Small, is_capital: Bool, edit block: [u8]) {
+  source.index.forms.put_first(source.file, form, edit block)
+  block[0] = vocabulary.first_byte(block[0], is_capital)
 }
 
 // Returns the size of the first `count` characters of some text that has `columns` of them.
 inline fn size_of_first(text: [u8], count: Int, columns: Int) -> Size {
   if text.size == columns { return count }
-  var left = count
-  for at, byte in text {
-    left -= Int(byte & 0xc0 != 0x80)
-    if left < 0 { return at }
+
+  // It starts from the nearer end.
+  if count <= columns - count {
+    var left = count
+    for at, byte in text {
+      left -= Int(byte & 0xc0 != 0x80)
+      if left < 0 { return at }
+    }
+
+    return text.size
   }
 
-  text.size
-}
+  var extra = columns - count, end = text.size
+  while extra > 0 and end > 0 {
+    end -= 1
+    extra -= Int(text[end] & 0xc0 != 0x80)
+  }
 
-// Returns the word's columns, or 0 if it isn't simple.
-inline fn append_form(
-  file: sealed.File,
-  forms: Lexicon,
-  token: Token,
-  edit out: List<u8>,
-) -> ignorable Size {
-  (start, piece) = (out.size, forms.find(token.form))
-  forms.append(file, piece, edit out)
-  edit initial = out.get(start) else fail Damaged {}
-  initial = vocabulary.first_byte(initial, token.is_capital)
-  piece.shape.columns
+  end
 }
 
 // Adds the words, and the gaps between them.
-inline fn append_words(source: Source, tokens: [Token], edit out: List<u8>) {
+fn append_words(source: Source, tokens: [Token], edit out: List<u8>) {
   for at, token in tokens {
     if at > 0 { append_gap(source, token.gap, edit out) }
-    append_form(source.file, source.index.forms, token, edit out)
+    start = out.size
+    source.index.forms.append(source.file, source.index.forms.find(token.form), edit out)
+    edit initial = out.get(start) else fail Damaged {}
+    initial = vocabulary.first_byte(initial, token.is_capital)
   }
 }
 
-inline fn append_gap(source: Source, gap: u32, edit out: List<u8>) {
+fn append_gap(source: Source, gap: u32, edit out: List<u8>) {
   source.index.gaps.append(source.file, source.index.gaps.find(gap), edit out)
 }
 

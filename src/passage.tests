@@ -36,6 +36,7 @@ fn every_word(size: Count) -> List<(Int, Int)> { List.filled_by(size, at => (at,
 
 const simple_words = [
   "a", "A", "the", "The", "sea", "Mara’s", "café", "Café", "Война", "incomprehensibilities",
+  "достопримечательности", "ḁḁḁḁḁḁḁḁḁḁ",
 ]
 
 const simple_gaps = [" ", " ", " ", "\n", ", ", ".”\r\n\r\n  “", "—", "\u{1b}", " \u{feff} "]

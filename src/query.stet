@@ -84,9 +84,10 @@ fn Query.begin(self, file: sealed.File, output: Output, pace: Pace) -> Start {
 
 // How the work is divided among the cores. It changes no answer, and tests pass smaller numbers.
 pub data Pace {
-  bytes_in_job: Positive = 1 << 20,   // in the check
-  positions_in_job: Positive = 8192,  // of the rarest word, in a count
-  first_batch_words: Positive = 6000,
+  bytes_in_job: Positive = 1 << 20,    // in the check
+  positions_in_job: Positive = 8192,   // of the rarest word, in a count
+  first_batch_words: Positive = 9000,  // as many as one core shows during the check
+  least_batch_words: Positive = 1000,
   most_batch_words: Positive = 32_768,
 }
 
@@ -141,6 +142,7 @@ type Listing {
   columns: u16,
   left: Int?,  // how many more matches may be shown
   batch_words: Size,
+  words: Int = 0,  // about how many it has shown
   latest: Match? = none,
   is_finished: Bool = false,
 }
@@ -154,8 +156,7 @@ fn Plan.begin_listing(edit self, file: sealed.File, edit listing: Listing, pace:
     if listing.left is some(left) { batches = min(batches - 1, left / matches.size) + 1 }
   }
 
-  size = matches.sum(found => listing.words_shown(found))
-  @shelf.expect_words(file, min(batches, 1 << 20) * min(size, 1 << 20))
+  @shelf.expect_words(file, min(batches, 1 << 20) * min(listing.words, 1 << 20))
   @shelf.show(file, matches, listing.columns)
 }
 
@@ -184,7 +185,7 @@ fn Plan.next_batch(self, edit listing: Listing, pace: Pace) -> List<Match>? {
   }
 
   // Small batches share a short listing evenly, and large ones make a long one cheaper.
-  listing.batch_words = min(listing.batch_words + listing.batch_words / 16, pace.most_batch_words)
+  listing.batch_words = min(pace.least_batch_words + listing.words / 32, pace.most_batch_words)
   if matches.is_empty() { none } else { matches }
 }
 
@@ -208,6 +209,7 @@ fn Listing.gather<S: Search>(edit self, take finder: S) -> List<Match> {
     @is_finished = @left == 0
   }
 
+  @words += size
   matches
 }
 

@@ -23,6 +23,7 @@ test "dividing the work changes no answer" (seed: u32, small: Small, limit: Smal
     bytes_in_job: 8 * small,
     positions_in_job: small,
     first_batch_words: small,
+    least_batch_words: small,
     most_batch_words: small + 2,
   }
 

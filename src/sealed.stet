@@ -95,7 +95,7 @@ pub fn open_while<R: Copy + Owned>(
 
   results = cores.map(jobs, job => match job {
     :begin => Done<R>.begun(begin(file))
-    :check(segment) => Done<R>.checked(segment_checksum(file.file, segment), segment.size)
+    :check(segment) => Done<R>.checked(segment_checksum(file, segment), segment.size)
   })
 
   var checksum = u64(0), begun: R? = none
@@ -127,9 +127,18 @@ pub fn File.read_catalog(self) -> List<u8> {
   @read(Extent { at, size: Size.of(trailer_at - at) else fail Damaged {} })
 }
 
-// Fills the buffer with the bytes from `at` on.
+// Fills the buffer with the bytes from `at` on. It blocks the core, which has nothing else to do,
+// since the timer that lets `io.File.read_at` wait costs as much as a small read.
 pub fn File.read_into(self, at: Int, edit buffer: [u8]) {
-  if at > @end - buffer.size or @file.read_at(at, edit buffer) < buffer.size { fail Damaged {} }
+  if not (0 <= at <= @end - buffer.size) { fail Damaged {} }
+  var filled: Size = 0
+  while filled < buffer.size {
+    match Disk.read_at(@file.handle, at + filled, edit buffer[filled..]) {
+      :ok(0) => fail Damaged {}
+      :ok(size) => filled += size
+      :failed(reason) => fail @file.error(reason)
+    }
+  }
 }
 
 // A buffer with part of a file in it. At least `window_padding` bytes of no meaning follow that.
@@ -154,11 +163,11 @@ pub fn Window.load(edit self, file: File, extent: Extent, ahead: Size) -> Size {
   extent.at - @held.at
 }
 
-fn segment_checksum(file: io.File, segment: Extent) -> u64 {
+fn segment_checksum(file: File, segment: Extent) -> u64 {
   var buffer = List.filled(min(buffer_size, segment.size), u8(0)), sum = u64(0)
   for done in 0..segment.size by buffer_size {
     size = min(buffer_size, segment.size - done)
-    if file.read_at(segment.at + done, edit buffer[..size]) < size { fail Damaged {} }
+    file.read_into(segment.at + done, edit buffer[..size])
     sum = crc.crc64(sum, buffer[..size])
   }
 
