@@ -4,12 +4,13 @@
 import bytes
 import cores
 import parallel
+import tasks
 import ./dictionary
 import ./flat
 import ./index { Book, Catalog }
 import ./lexicon { Ranking }
 import ./numbering { Pieces }
-import ./scanning { Scan, Tally }
+import ./scanning { Scan, Tally, Tokens }
 import ./sealed { Destination, Writer }
 import ./sharding { Sharding }
 import ./transcript { Encoder, Gap, Meanings, Spelling }
@@ -36,15 +37,21 @@ pub fn Summary.report(self) -> Text {
     """
 }
 
-// The names are those of the scans' books, in order. The seed changes nothing that's written.
+// The names are those of the scans' books, in order.
 pub fn write(
   take destination: Destination,
   names: [Text],
-  take scans: List<Scan>,
-  seed: u64,
+  take scanned: List<Scan>,
 ) -> (Destination, Summary) {
   var out = Writer.new(destination)
-  joined = vocabulary.join(scans, seed)
+  var scans = List<Run>(), spellings = List<Tally>(), gap_tallies = List<Tally>()
+  for scan in take scanned {
+    scans.push(Run { books: take scan.books, tokens: take scan.tokens })
+    spellings.push(take scan.spellings)
+    gap_tallies.push(take scan.gaps)
+  }
+
+  joined = vocabulary.join(spellings, gap_tallies)
   (text_plan, word_plan) = parallel.both_complete(() => plan_text(joined), () => plan_words(joined))
 
   text_at = out.size
@@ -53,18 +60,18 @@ pub fn write(
   (after_text, books, symbols) = write_transcripts(out, names, scans, joined, text_plan)
 
   lists_at = after_text.size
-  var sharding = Sharding.new(word_plan.words.map(word => word.count))
-  var number = 0
-  for scan in take scans {
-    spellings = joined.renumberings[number].spellings
-    sharding.add(
-      scan.tokens,
-      spellings.map(each => word_plan.word_of_key[joined.spellings[each].key]),
-    )
-    number += 1
-  }
 
-  var (finishing, list_sizes) = write_lists(after_text, sharding)
+  // The disk takes the text while the cores sort, which leaves less for the last sync to wait for.
+  var chores: List<Chore> = [:syncing(after_text), :sorting(scans)]
+  tasks.each(edit chores, (_, edit chore) => match edit chore {
+    :syncing(writer) => writer.sync_early()
+    :sorting(runs) => chore = :sorted(shard(runs.take(), joined, word_plan))
+    :sorted(_) => {}
+  })
+
+  :sorted(sharding) = chores.remove(1) else panic("the tokens weren't sorted")
+  :syncing(synced) = chores.remove(0) else panic("the writer was lost")
+  var (finishing, list_sizes) = write_lists(synced, sharding)
   entries = word_plan.words.map(word => {
     dictionary.Entry { home: word.home, form: text_plan.forms.ranks[word.form] }
   })
@@ -83,6 +90,11 @@ pub fn write(
 
   (finishing.into_destination(), summary)
 }
+
+// What's left of a scan once its tallies have been joined.
+data Run { books: List<scanning.Book>, tokens: Tokens }
+
+type Chore = syncing(Writer) | sorting(List<Run>) | sorted(Sharding)
 
 data TextPlan { gaps: Ranking, line_feeds: List<Size>, forms: Ranking }
 
@@ -135,7 +147,7 @@ fn meanings_of(
 fn write_transcripts(
   take out: Writer,
   names: [Text],
-  scans: [Scan],
+  scans: [Run],
   joined: Vocabulary,
   plan: TextPlan,
 ) -> (Writer, List<Book>, List<transcript.Symbol>) {
@@ -162,6 +174,16 @@ fn write_transcripts(
   )
 
   (written, books, encoder.symbols)
+}
+
+fn shard(take scans: List<Run>, joined: Vocabulary, plan: WordPlan) -> Sharding {
+  var sharding = Sharding.new(plan.words.map(word => word.count))
+  var words = parallel.map(joined.renumberings, renumbering => {
+    renumbering.spellings.map(number => plan.word_of_key[joined.spellings[number].key])
+  })
+
+  for run, edit scan in scans { sharding.add(scan.tokens.take(), words[run].take()) }
+  sharding
 }
 
 // Returns the size of each list too.

@@ -5,8 +5,8 @@ with Fs, Disk, FileInfo, FileControl = FakeDisk.new()
 
 // Each list of texts is one scan's.
 pub fn compiled(names: [Text], runs: [List<Text>], seed: u64 = 1) -> (List<u8>, Summary) {
-  scans = runs.map(texts => scanning.scan_of(texts))
-  (written, summary) = write(:memory([]), names, scans, seed)
+  scans = runs.map(texts => scanning.scan_of(texts, seed))
+  (written, summary) = write(:memory([]), names, scans)
   :memory(file) = written else panic("it began in memory")
   (file, summary)
 }

@@ -19,13 +19,12 @@ pub fn build(sources: [Path], out: Path) -> Summary {
   if not may_replace(out) { fail Refusal.would_overwrite(out.display()) }
 
   books = list_books(sources)
-  seed = Random.bytes(8).load_le64(0)
-  var scans = scan_books(books, seed)
+  var scans = scan_books(books, seed: Random.bytes(8).load_le64(0))
   names = books.map(book => book.path.display())
 
   // Only `io.save` can write to a device, such as /dev/null.
   if io.stat(out) is some(existing) and existing.kind is not :file {
-    (written, summary) = compiling.write(:memory([]), names, scans, seed)
+    (written, summary) = compiling.write(:memory([]), names, scans)
     :memory(file) = written else panic("a destination changed its kind")
     io.save(out, file)
     return summary
@@ -33,7 +32,7 @@ pub fn build(sources: [Path], out: Path) -> Summary {
 
   var saved: Summary? = none
   file_changes.save_by_writer(out, (edit writer) => {
-    (written, summary) = compiling.write(:file(writer.take()), names, scans.take(), seed)
+    (written, summary) = compiling.write(:file(writer.take()), names, scans.take())
     :file(file) = take written else panic("a destination changed its kind")
     writer = file
     saved = summary

@@ -4,6 +4,7 @@
 // same in the text, so their order is free. They're sorted into runs of one shape, and the catalog
 // lists the runs. The pieces can then lie end to end, with no table of where each begins.
 import hint
+import parallel
 import ./chunk { Damaged }
 import ./flat
 import ./numbering { Pieces }
@@ -26,7 +27,7 @@ pub inline fn bucket_start(bucket: Int) -> Int { (1 << bucket) - 1 }
 // `ranks` has each piece's, though one that's never used is left out of the lexicon.
 pub data Ranking { ranks: List<u32>, count: u32, bytes: List<u8>, runs: List<Run> }
 
-pub fn rank(pieces: Pieces, counts: [Size], line_feeds: fn(u32) -> Size) -> Ranking {
+pub fn rank(pieces: Pieces, counts: [Size], line_feeds: pure fn(u32) -> Size) -> Ranking {
   var order = List<Entry>()
   order.reserve_exact(counts.size)
   for number, count in counts {
@@ -34,7 +35,7 @@ pub fn rank(pieces: Pieces, counts: [Size], line_feeds: fn(u32) -> Size) -> Rank
   }
 
   order.sort_by_int(entry => entry.key)
-  shape_of = List.filled_by(counts.size, number => {
+  shape_of = parallel.filled_by(counts.size, number => {
     piece = pieces.get(number)
     Shape {
       size: piece.size,

@@ -3,6 +3,7 @@
 // It's a hash table whose slots hold short pieces whole, so a lookup reads one cache line. Pieces
 // come in batches, so that the slots of a whole batch are fetched from memory side by side.
 import hint
+import parallel
 import xxh
 
 const short_size = 12
@@ -39,7 +40,7 @@ pub inline fn Pieces.push(edit self, piece: [u8]) {
 
 pub type Numbering {
   pub readonly pieces: Pieces,
-  slots: List<Slot>,  // a power of two, and at most half full
+  slots: List<Slot>,  // a power of two, and at most three quarters full
   seed: u64,
 }
 
@@ -52,12 +53,52 @@ pub fn Numbering.new(seed: u64, expected: Size) -> Numbering {
 
 pub fn Numbering.into_pieces(take self) -> Pieces { take @pieces }
 
-// Returns the number of each of the pieces.
+// Returns the number of each of the pieces. The cores look up those that have been met.
 pub fn Numbering.number_all(edit self, pieces: Pieces) -> List<u32> {
   var numbers = List.filled(pieces.count(), u32(0))
-  @number(pieces.bytes, pieces.bounds, 1, edit numbers)
+  bounds =
+    List.filled_by(numbers.size.ceil_div(job_size) + 1, job => min(job * job_size, numbers.size))
+  unmet = parallel.map_parts(edit numbers, bounds, (job, edit part) => {
+    @find_all(pieces, job * job_size, edit part)
+  })
+
+  for (indexes, new_pieces) in unmet {
+    var added = List.filled(indexes.size, u32(0))
+    @number(new_pieces.bytes, new_pieces.bounds, 1, edit added)
+    for at, index in indexes { numbers[index] = added[at] }
+  }
+
   numbers
 }
+
+const job_size = 4096
+
+// Looks up the pieces from `first` on, and returns those that are new, with their indexes.
+fn Numbering.find_all(
+  self,
+  pieces: Pieces,
+  first: Size,
+  edit numbers: [u32],
+) -> (List<Size>, Pieces) {
+  keys = List.filled_by(numbers.size, at => {
+    key_of(pieces.bytes, pieces.bounds[first + at], pieces.bounds[first + at + 1], @seed)
+  })
+
+  var indexes = List<Size>(), new_pieces = Pieces.new()
+  for at, key in keys {
+    if keys.get(at + 16) is some(later) { @slots.prefetch(@home_of(later)) }
+    slot = @slots[@find_slot(pieces.get(first + at), key, @home_of(key))]
+    numbers[at] = slot.number
+    if slot.head == 0 {
+      indexes.push(first + at)
+      new_pieces.push(pieces.get(first + at))
+    }
+  }
+
+  (indexes, new_pieces)
+}
+
+inline fn Numbering.home_of(self, key: Key) -> Int { scatter(key, @seed) & (@slots.size - 1) }
 
 // Sets `numbers[i]` to that of the text from `edges[i * stride]` up to the edge after that one.
 pub inline fn Numbering.number(
@@ -69,7 +110,7 @@ pub inline fn Numbering.number(
 ) {
   var keys = [Key { head: 0, tail: 0 }; batch_size], homes = [0; batch_size]
   for first in 0..numbers.size by batch_size {
-    if 2 * (@pieces.count() + batch_size) > @slots.size { @grow() }
+    if 4 * (@pieces.count() + batch_size) > 3 * @slots.size { @grow() }
     edit batch = numbers[first..min(first + batch_size, numbers.size)]
     spans = edges[first * stride..]
     (seed, last_slot) = (@seed, @slots.size - 1)
@@ -119,16 +160,24 @@ inline fn scatter(key: Key, seed: u64) -> Size {
   Int((a.mul_high(b) ^ (a *% b)) >> 16)
 }
 
-inline fn Numbering.find_or_add(edit self, piece: [u8], key: Key, home: Int) -> u32 {
+// Returns the piece's slot, or the free one that it would take.
+inline fn Numbering.find_slot(self, piece: [u8], key: Key, home: Int) -> Int {
   var at = home
   while @slots[at].head != 0 {
     slot = @slots[at]
     if slot.head == key.head and slot.tail == key.tail {
-      if key.is_whole() or @pieces.get(slot.number) == piece { return slot.number }
+      if key.is_whole() or @pieces.get(slot.number) == piece { break }
     }
 
     at = (at + 1) & (@slots.size - 1)
   }
+
+  at
+}
+
+inline fn Numbering.find_or_add(edit self, piece: [u8], key: Key, home: Int) -> u32 {
+  at = @find_slot(piece, key, home)
+  if @slots[at].head != 0 { return @slots[at].number }
 
   number = u32(@pieces.count())
   @pieces.push(piece)
@@ -143,7 +192,7 @@ fn Numbering.grow(edit self) {
   @slots = List.filled(size, free)
   for number in 0..@pieces.count() {
     key = key_of(@pieces.bytes, @pieces.bounds[number], @pieces.bounds[number + 1], @seed)
-    var at = scatter(key, @seed) & (size - 1)
+    var at = @home_of(key)
     while @slots[at].head != 0 { at = (at + 1) & (size - 1) }
     @slots[at] = Slot { head: key.head, tail: key.tail, number: u32(number) }
   }

@@ -23,7 +23,7 @@ fn made_up_text(edit rng: random.Rng, size: Int) -> Text {
 // Returns a lexicon whose ranks are the pieces' numbers. Only its shapes are used.
 fn lexicon_of(file: sealed.File, tally: scanning.Tally) -> Lexicon {
   runs = List.filled_by(tally.counts.size, number => {
-    line_feeds = tally.pieces.get(number).count(byte => byte == '\n')
+    line_feeds = tally.piece(number).count(byte => byte == '\n')
     lexicon.Run { count: 1, shape: lexicon.Shape { size: 0, columns: 0, line_feeds } }
   })
 

@@ -3,7 +3,7 @@
 // Each core scans its own run, and numbers the spellings and the gaps in the order that it meets
 // them. vocabulary.stet then joins those numberings.
 import hint
-import ./numbering { Numbering, Pieces }
+import ./numbering { Numbering }
 import ./words
 
 pub data Token { spelling: u32, gap: u32 }
@@ -19,12 +19,16 @@ const space = 0
 pub data Book { first: Size, end: Size, last_gap: u32, text_size: Size }
 
 // The different spellings or gaps, and how often each was met.
-pub data Tally { pieces: Pieces, counts: List<Size> }
+pub data Tally { numbering: Numbering, counts: List<Size> }
+
+pub inline fn Tally.piece(self, number: Int) -> [u8] { @numbering.pieces.get(number) }
 
 pub data Scan { books: List<Book>, tokens: Tokens, spellings: Tally, gaps: Tally }
 
 pub data Tokens { packed: List<u32>, aside: List<Aside> }
 pub data Aside { index: Size, token: Token }
+
+pub fn Tokens.take(edit self) -> Tokens { Tokens { packed: @packed.take(), aside: @aside.take() } }
 
 pub inline fn Tokens.get(self, index: Size) -> Token { unpack(@packed[index], index, @aside) }
 
@@ -37,9 +41,7 @@ pub inline fn unpack(packed: u32, index: Size, kept: [Aside]) -> Token {
   Token { spelling: packed >> gap_bits, gap: packed & aside }
 }
 
-pub type Scanner { books: List<Book>, tokens: Tokens, spellings: Counter, gaps: Counter }
-
-type Counter { numbering: Numbering, counts: List<Size> }
+pub type Scanner { books: List<Book>, tokens: Tokens, spellings: Numbering, gaps: Tally }
 
 // The books' total size is only a guess, which saves growing the tables.
 pub fn Scanner.new(seed: u64, text_size: Size) -> Scanner {
@@ -47,8 +49,8 @@ pub fn Scanner.new(seed: u64, text_size: Size) -> Scanner {
   packed.reserve(text_size / 4)
 
   // By Heaps' law, a vocabulary grows as the square root of its text.
-  spellings = Counter { numbering: Numbering.new(seed, 32 * text_size.isqrt()), counts: [] }
-  var gaps = Counter { numbering: Numbering.new(seed, 0), counts: [] }
+  spellings = Numbering.new(seed, 32 * text_size.isqrt())
+  var gaps = Tally { numbering: Numbering.new(seed, 0), counts: [] }
   _ = gaps.count_one(" ")
   gaps.counts[space] = 0
   Scanner { books: [], tokens: Tokens { packed, aside: [] }, spellings, gaps }
@@ -71,7 +73,12 @@ pub fn Scanner.add(edit self, text: Str) {
 
 pub fn Scanner.finish(take self) -> Scan {
   Scanner { books, tokens, spellings, gaps } = take self
-  Scan { books, tokens, spellings: spellings.into_tally(), gaps: gaps.into_tally() }
+
+  // Counting as they're met would be slower, since the table would push the counts out of the
+  // cache.
+  var counts = List<Size>.filled(spellings.pieces.count(), 0)
+  for index, packed in tokens.packed { counts[unpack(packed, index, tokens.aside).spelling] += 1 }
+  Scan { books, tokens, spellings: Tally { numbering: spellings, counts }, gaps }
 }
 
 // Scratch space. `odd` has the edges of the gaps that aren't one space, and `places` their words.
@@ -85,7 +92,7 @@ simd fn Scanner.add_batch(edit self, text: [u8], edges: [Size], edit batch: Batc
   batch.places.grow_to(size, 0)
 
   edit spellings = batch.spellings[..size]
-  @spellings.count(text, edges[1..], edit spellings)
+  @spellings.number(text, edges[1..], 2, edit spellings)
 
   odd_count = find_odd_gaps(text, edges, edit batch.odd, edit batch.places[..size])
   edit gaps = batch.gaps[..odd_count]
@@ -98,7 +105,7 @@ simd fn Scanner.add_batch(edit self, text: [u8], edges: [Size], edit batch: Batc
   for index, spelling in spellings { packed[index] = spelling <<% gap_bits }
   for index, gap in gaps { packed[batch.places[index]] |= gap & aside }
 
-  if @spellings.counts.size > 1 << (32 - gap_bits) or @gaps.counts.size > aside {
+  if @spellings.pieces.count() > 1 << (32 - gap_bits) or @gaps.counts.size > aside {
     var tokens = spellings.map(spelling => Token { spelling, gap: space })
     for index, gap in gaps { tokens[batch.places[index]].gap = gap }
     for index, token in tokens {
@@ -123,19 +130,14 @@ inline fn find_odd_gaps(text: [u8], edges: [Size], edit odd: [Size], edit places
 }
 
 // Numbers and counts the pieces that run from each even edge to the next edge.
-inline fn Counter.count(edit self, text: [u8], edges: [Size], edit numbers: [u32]) {
+inline fn Tally.count(edit self, text: [u8], edges: [Size], edit numbers: [u32]) {
   @numbering.number(text, edges, 2, edit numbers)
   @counts.grow_to(@numbering.pieces.count(), 0)
   for number in numbers { @counts[number] += 1 }
 }
 
-fn Counter.count_one(edit self, piece: [u8]) -> u32 {
+fn Tally.count_one(edit self, piece: [u8]) -> u32 {
   var number = [u32(0)]
   @count(piece, [0, piece.size], edit number)
   number[0]
-}
-
-fn Counter.into_tally(take self) -> Tally {
-  Counter { numbering, counts } = take self
-  Tally { pieces: numbering.into_pieces(), counts }
 }

@@ -1,5 +1,5 @@
-pub fn scan_of(texts: [Text]) -> Scan {
-  var scanner = Scanner.new(seed: 1, text_size: 0)
+pub fn scan_of(texts: [Text], seed: u64 = 1) -> Scan {
+  var scanner = Scanner.new(seed, text_size: 0)
   for text in texts { scanner.add(text) }
   scanner.finish()
 }
@@ -13,18 +13,18 @@ fn check(texts: [Text]) {
     var text = List<u8>()
     for index in book.first..book.end {
       token = scan.tokens.get(index)
-      start = text.size + scan.gaps.pieces.get(token.gap).size
-      spelling = scan.spellings.pieces.get(token.spelling)
+      start = text.size + scan.gaps.piece(token.gap).size
+      spelling = scan.spellings.piece(token.spelling)
       expect words.next(texts[number], text.size)
         == words.Word { start, end: start + spelling.size }
-      text.extend(scan.gaps.pieces.get(token.gap))
+      text.extend(scan.gaps.piece(token.gap))
       text.extend(spelling)
       spellings_left[token.spelling] -= 1
       gaps_left[token.gap] -= 1
     }
 
     expect words.next(texts[number], text.size) is none
-    text.extend(scan.gaps.pieces.get(book.last_gap))
+    text.extend(scan.gaps.piece(book.last_gap))
     gaps_left[book.last_gap] -= 1
     expect text == texts[number].bytes
   }

@@ -55,6 +55,14 @@ pub fn Writer.add(edit self, part: [u8]) -> ignorable Size {
   @size - part.size
 }
 
+// Less than this isn't worth a sync of its own.
+const least_early_sync = 4 << 20
+
+// Waits until what's been written so far is on the disk, if that's much.
+pub fn Writer.sync_early(edit self) {
+  if @size >= least_early_sync and edit @destination is :file(file) { file.sync() }
+}
+
 pub fn Writer.finish(edit self, catalog: [u8]) {
   at = @add(catalog)
   @add(u64(at).le_bytes())

@@ -8,7 +8,7 @@ fn check(runs: [List<Text>], limits: Limits) {
   var positions = Map<List<u8>, List<Position>>(), universe = 0
   for scan in scans {
     for index in 0..scan.tokens.packed.size {
-      spelling = scan.spellings.pieces.get(scan.tokens.get(index).spelling)
+      spelling = scan.spellings.piece(scan.tokens.get(index).spelling)
       positions.get_or_insert(copy spelling, []).push(universe)
       universe += 1
     }
@@ -17,7 +17,7 @@ fn check(runs: [List<Text>], limits: Limits) {
   spellings = positions.keys()
   var sharding = Sharding.new(positions.map((_, places) => places.size), limits)
   for scan in scans {
-    pieces = scan.spellings.pieces
+    pieces = scan.spellings.numbering.pieces
     sharding.add(scan.tokens, List.filled_by(pieces.count(), number => {
       u32(spellings.find_where(each => each == pieces.get(number)) else panic("it was met"))
     }))

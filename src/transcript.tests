@@ -3,7 +3,7 @@ pub fn meanings_of(scan: scanning.Scan) -> Meanings {
   Meanings {
     spellings: List.filled_by(scan.spellings.counts.size, n => Spelling.new(u32(n), n % 2 == 1)),
     gaps: List.filled_by(scan.gaps.counts.size, n => {
-      Gap.new(u32(n), scan.gaps.pieces.get(n).count(byte => byte == '\n'))
+      Gap.new(u32(n), scan.gaps.piece(n).count(byte => byte == '\n'))
     }),
   }
 }

@@ -1,5 +1,6 @@
 fn vocabulary_of(runs: [List<Text>]) -> Vocabulary {
-  join(runs.map(texts => scanning.scan_of(texts)), seed: 3)
+  scans = runs.map(texts => scanning.scan_of(texts))
+  join(scans.map(scan => scan.spellings), scans.map(scan => scan.gaps))
 }
 
 fn Vocabulary.text(self, number: u32) -> Text { @forms.pieces.get(number).utf8_lossy() }
