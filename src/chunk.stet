@@ -7,6 +7,7 @@
 //   bitmap      A mark, which is a 1 bit, at each distance.
 //   elias_fano  The low bits of each distance, side by side. Then a mark for each, with as many
 //               0 bits before it in all as the distance's remaining high bits count.
+import hint
 import ./bits
 
 // A list can't hold more items than this, so no shelf has more words.
@@ -64,9 +65,10 @@ pub inline fn narrow_bit_size(span: i32, stored: i32) -> i32 {
 }
 
 // Writes the frame's rising positions at a bit offset, after which all the bytes are still 0.
-pub inline fn write(edit bytes: [u8], at: Size, frame: Frame, positions: [Position]) {
+pub fn write(edit bytes: [u8], at: Size, frame: Frame, positions: [Position]) {
   require positions.size == frame.size
 
+  hint.no_inline()
   shape = frame.shape()
   if shape.coding is :run { return }
   (stored, base, low_width) = (positions[..frame.size - 1], frame.base, shape.low_width)
@@ -93,6 +95,7 @@ pub inline fn write(edit bytes: [u8], at: Size, frame: Frame, positions: [Positi
 
 // Whether the chunk at a bit offset decodes to just these positions. The bytes need their padding.
 pub fn holds(bytes: [u8], at: Size, frame: Frame, positions: [Position]) -> Bool {
+  hint.no_inline()
   if positions.size != frame.size or positions[frame.size - 1] != frame.last { return false }
   shape = frame.shape()
   (stored, base, low_width) = (positions[..frame.size - 1], frame.base, shape.low_width)
@@ -104,28 +107,55 @@ pub fn holds(bytes: [u8], at: Size, frame: Frame, positions: [Position]) -> Bool
     return true
   }
 
-  // The marks that have been passed are taken off `zeros`, except in a bitmap.
   spacing = Int(shape.coding is :elias_fano)
-  var scanned: Size = 0, marks = u64(0), zeros = 0, low_at: Size = at
-  for index, position in stored {
-    while marks == 0 {
-      if scanned >= shape.mark_bits { return false }
-      width = min(bits.window, shape.mark_bits - scanned)
-      marks = u64(bits.get(bytes, at + shape.low_bits + scanned, width))
-      zeros = scanned - index * spacing
-      scanned += width
+  var index: Size = 0
+  for scanned in 0..shape.mark_bits by bits.window {
+    marks =
+      bits.get(bytes, at + shape.low_bits + scanned, min(bits.window, shape.mark_bits - scanned))
+    marked = stored.slice(index, index + marks.count_ones()) else return false
+    zeros = scanned - index * spacing
+    if not are_marked(
+      marked,
+      base,
+      u64(marks),
+      zeros,
+      spacing,
+      bytes,
+      at + index * low_width,
+      low_width,
+    ) {
+      return false
     }
 
-    low = (bytes.load_le64(low_at >> 3) >> (low_at & 7)) & bits.mask(low_width)
-    distance = (u64.wrap(zeros + marks.trailing_zeros()) <<% low_width) | low
-    if distance != u64.wrap(position - base) { return false }
-    marks &= marks - 1
-    zeros -= spacing
-    low_at += low_width
+    index += marked.size
   }
 
-  marks_at = at + shape.low_bits
-  marks == 0 and bits.find_one(bytes, marks_at + scanned, marks_at + shape.mark_bits) is none
+  index == stored.size
+}
+
+// Whether a window of marks, and the low bits from `low_at` on, give these positions. `zeros` is
+// what the marks before the window add to the high bits.
+inline fn are_marked(
+  positions: [Position],
+  base: Position,
+  marks: u64,
+  zeros: Int,
+  spacing: Int,
+  bytes: [u8],
+  low_at: Size,
+  low_width: bits.Width,
+) -> Bool {
+  var left = marks, high = u64.wrap(zeros), at = low_at, differences = u64(0)
+  for position in positions {
+    low = (bytes.load_le64(at >> 3) >> (at & 7)) & bits.mask(low_width)
+    distance = ((high +% u64(left.trailing_zeros())) <<% low_width) | low
+    differences |= distance ^ u64.wrap(position - base)
+    left &= left -% 1
+    high -%= u64.wrap(spacing)
+    at += low_width
+  }
+
+  differences == 0
 }
 
 // Moves forward through a chunk without unpacking it.

@@ -18,12 +18,6 @@ data Slot { head: u64, tail: u32, number: u32 }
 
 const free = Slot { head: 0, tail: 0, number: 0 }
 
-// For each size, the bits of a key that a short piece fills.
-const key_masks: List<Key> = List.filled_by(short_size + 1, size => Key {
-  head: if size >= 8 { u64.max_value() } else { (u64(1) << (8 * size)) - 1 },
-  tail: u32((u64(1) << (8 * max(size - 8, 0))) - 1),
-})
-
 // Pieces of UTF-8, end to end. Each runs from one bound to the next.
 pub type Pieces { pub readonly bytes: List<u8>, pub readonly bounds: List<Size> }
 
@@ -101,6 +95,7 @@ fn Numbering.find_all(
 inline fn Numbering.home_of(self, key: Key) -> Int { scatter(key, @seed) & (@slots.size - 1) }
 
 // Sets `numbers[i]` to that of the text from `edges[i * stride]` up to the edge after that one.
+// The edges rise.
 pub inline fn Numbering.number(
   edit self,
   text: [u8],
@@ -108,27 +103,90 @@ pub inline fn Numbering.number(
   stride: Size,
   edit numbers: [u32],
 ) {
-  var keys = [Key { head: 0, tail: 0 }; batch_size], homes = [0; batch_size]
+  var batch = Batch {}
   for first in 0..numbers.size by batch_size {
     if 4 * (@pieces.count() + batch_size) > 3 * @slots.size { @grow() }
-    edit batch = numbers[first..min(first + batch_size, numbers.size)]
-    spans = edges[first * stride..]
-    (seed, last_slot) = (@seed, @slots.size - 1)
-    for i in 0..batch.size {
-      keys[i] = key_of(text, spans[i * stride], spans[i * stride + 1], seed)
-      homes[i] = scatter(keys[i], seed) & last_slot
-      @slots.prefetch(homes[i])
+    edit found = numbers[first..min(first + batch_size, numbers.size)]
+    spans = edges[first * stride..(first + found.size - 1) * stride + 2]
+    if spans[spans.size - 2] + short_size <= text.size {
+      batch.load(text, spans, stride, found.size)
+    } else {
+      batch.sizes.fill(0)
     }
 
-    for i in 0..batch.size {
-      (key, slot) = (keys[i], @slots[homes[i]])
-      batch[i] = if (slot.head == key.head) & (slot.tail == key.tail) & key.is_whole() {
-        slot.number
+    batch.make_keys(@seed, @slots.size)
+    misses = batch.try_homes(@slots, edit found)
+    for i in batch.missed[..misses] {
+      (start, end) = (spans[Int(i) * stride], spans[Int(i) * stride + 1])
+      key = if batch.heads[i] == no_key.head {
+        key_of(text, start, end, @seed)
       } else {
-        @find_or_add(text[spans[i * stride]..spans[i * stride + 1]], key, homes[i])
+        Key { head: batch.heads[i], tail: batch.tails[i] }
       }
+
+      found[i] = @find_or_add(text[start..end], key, @home_of(key))
     }
   }
+}
+
+// The steps are taken a column at a time, so that most are vector code and none has to branch.
+type Batch {
+  heads: [u64; batch_size] = [0; batch_size],
+  tails: [u32; batch_size] = [0; batch_size],
+  sizes: [Size; batch_size] = [0; batch_size],
+  homes: [Size; batch_size] = [0; batch_size],
+  missed: [u8; batch_size] = [0; batch_size],
+}
+
+// No slot has this, so it sends a piece the slow way.
+const no_key = Key { head: 1, tail: 1 }
+
+inline fn Batch.load(edit self, text: [u8], spans: [Size], stride: Size, count: Size) {
+  require count <= batch_size
+
+  for i in 0..count {
+    start = spans[i * stride]
+    bytes = text[start..start + short_size]
+    (@heads[i], @tails[i]) = (bytes.load_le64(0), bytes.load_le32(8))
+    @sizes[i] = spans[i * stride + 1] - start
+  }
+}
+
+simd fn Batch.make_keys(edit self, seed: u64, slot_count: Size) {
+  for i in 0..batch_size {
+    size = @sizes[i]
+    is_short = (size >= 1) & (size <= short_size)
+    key = short_key(@heads[i], @tails[i], size)
+    @heads[i] = if is_short { key.head } else { no_key.head }
+    @tails[i] = if is_short { key.tail } else { no_key.tail }
+    @homes[i] = scatter(key, seed) & (slot_count - 1)
+  }
+}
+
+// Numbers the pieces that are in the first slot that they try, and returns how many weren't.
+fn Batch.try_homes(edit self, slots: [Slot], edit numbers: [u32]) -> Size {
+  require numbers.size <= batch_size
+
+  hint.no_inline()
+  for home in @homes { slots.prefetch(home) }
+  var misses: Size = 0
+  for i, edit number in numbers {
+    slot = slots[@homes[i]]
+    number = slot.number
+    @missed[misses] = u8(i)
+    misses += Int(((slot.head ^ @heads[i]) | u64(slot.tail ^ @tails[i])) != 0)
+  }
+
+  // The search for one of those may go on into the next line of the cache.
+  for i in @missed[..misses] { slots.prefetch(@homes[i] + 3) }
+  misses
+}
+
+// Takes the 12 bytes that begin with a short piece. For any other size the key means nothing.
+inline fn short_key(head: u64, tail: u32, size: Size) -> Key {
+  head_mask = if size >= 8 { u64.max_value() } else { (u64(1) << (8 * (size & 7))) - 1 }
+  tail_mask = if size >= 8 { (u64(1) << (8 * (size & 7))) - 1 } else { 0 }
+  Key { head: ~head & head_mask, tail: ~tail & u32.wrap(tail_mask) }
 }
 
 inline fn Key.is_whole(self) -> Bool { u8.wrap(@head) != 1 }
@@ -139,8 +197,7 @@ inline fn key_of(text: [u8], start: Size, end: Size, seed: u64) -> Key {
     return unusual_key(text[start..end], seed)
   }
 
-  mask = key_masks[size]
-  Key { head: ~text.load_le64(start) & mask.head, tail: ~text.load_le32(start + 8) & mask.tail }
+  short_key(text.load_le64(start), text.load_le32(start + 8), size)
 }
 
 // The piece is empty or long, or too near the end of its text to be loaded with what follows.
@@ -156,8 +213,9 @@ fn unusual_key(piece: [u8], seed: u64) -> Key {
 }
 
 inline fn scatter(key: Key, seed: u64) -> Size {
-  (a, b) = (key.head ^ seed, (u64(key.tail) ^ seed.rotate_left(32)) ^ 0x9e37_79b9_7f4a_7c15)
-  Int((a.mul_high(b) ^ (a *% b)) >> 16)
+  mixed = (key.head ^ seed) *% 0x9e37_79b9_7f4a_7c15
+  spread = ((mixed ^ (mixed >> 32)) +% key.tail) *% 0xd6e8_feb8_6659_fd93
+  Int((spread ^ (spread >> 32)) >> 8)
 }
 
 // Returns the piece's slot, or the free one that it would take.

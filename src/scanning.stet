@@ -41,6 +41,12 @@ pub inline fn unpack(packed: u32, index: Size, kept: [Aside]) -> Token {
   Token { spelling: packed >> gap_bits, gap: packed & aside }
 }
 
+// Starts to fetch the item that a later token will need from a table with one for each spelling.
+pub inline fn fetch_ahead<T>(packed: [u32], index: Size, items: [T]) {
+  packed.prefetch(index + 512)
+  if packed.get(index + 48) is some(later) { items.prefetch(later >> gap_bits) }
+}
+
 pub type Scanner { books: List<Book>, tokens: Tokens, spellings: Numbering, gaps: Tally }
 
 // The books' total size is only a guess, which saves growing the tables.
@@ -77,7 +83,11 @@ pub fn Scanner.finish(take self) -> Scan {
   // Counting as they're met would be slower, since the table would push the counts out of the
   // cache.
   var counts = List<Size>.filled(spellings.pieces.count(), 0)
-  for index, packed in tokens.packed { counts[unpack(packed, index, tokens.aside).spelling] += 1 }
+  for index, packed in tokens.packed {
+    fetch_ahead(tokens.packed, index, counts)
+    counts[unpack(packed, index, tokens.aside).spelling] += 1
+  }
+
   Scan { books, tokens, spellings: Tally { numbering: spellings, counts }, gaps }
 }
 
@@ -118,12 +128,19 @@ simd fn Scanner.add_batch(edit self, text: [u8], edges: [Size], edit batch: Batc
 }
 
 // Lists the gaps that aren't one space, without a branch for each, and returns how many there are.
-inline fn find_odd_gaps(text: [u8], edges: [Size], edit odd: [Size], edit places: [u32]) -> Size {
+fn find_odd_gaps(text: [u8], edges: [Size], edit odd: [Size], edit places: [u32]) -> Size {
+  require edges.size > 2 * places.size
+
+  hint.no_inline()
   var count: Size = 0
   for index in 0..places.size {
-    (start, end) = (edges[2 * index], edges[2 * index + 1])
-    (odd[2 * count], odd[2 * count + 1], places[count]) = (start, end, u32.wrap(index))
-    count += Int((end - start != 1) | (text[start] != ' '))
+    start = edges[2 * index]
+    places[count] = u32.wrap(index)
+    count += Int(((edges[2 * index + 1] - start - 1) | Int(text[start] ^ ' ')) != 0)
+  }
+
+  for at, index in places[..count] {
+    odd[2 * at..2 * at + 2].copy_from(edges[2 * Int(index)..2 * Int(index) + 2])
   }
 
   count

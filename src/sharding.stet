@@ -3,6 +3,7 @@
 // Sending each position straight to its word would miss the cache nearly every time. So the words
 // are divided into a few hundred shards, and each stretch of tokens is sorted by shard where it
 // lies. A shard's positions can then be gathered, sorted by word and compressed inside the cache.
+import hint
 import parallel
 import ./chunk { Position }
 import ./postings { Count }
@@ -73,7 +74,7 @@ pub fn Sharding.add(edit self, take tokens: Tokens, take words: List<u32>) {
   @runs.push(Sorted { tokens: sorted, stretches })
 }
 
-fn sort_stretch(
+simd fn sort_stretch(
   edit tokens: [u32],
   first: Size,
   aside: [Aside],
@@ -83,6 +84,7 @@ fn sort_stretch(
   // Each shard's end begins at its start, and advances as it's filled.
   var ends = List.filled(shard_count + 2, u32(0)), routed = List.filled(tokens.size, u32(0))
   for index, packed in tokens {
+    scanning.fetch_ahead(tokens, index, routes)
     route = routes[scanning.unpack(packed, first + index, aside).spelling]
     routed[index] = route
     ends[Int(route >> place_bits) + 2] += 1
@@ -98,6 +100,11 @@ fn sort_stretch(
   ends.truncate(shard_count + 1)
   ends
 }
+
+// A shard has only a little of each stretch, so the processor wouldn't fetch it ahead by itself.
+const stretches_ahead = 2
+const most_prefetched: u32 = 512
+const tokens_in_line = 16
 
 // The lists of some words, end to end, and the size of each.
 pub data Lists { bytes: List<u8>, sizes: List<Size> }
@@ -116,8 +123,10 @@ pub fn Sharding.encode(self, number: Size) -> Lists {
   for run in @runs {
     for index, bounds in run.stretches {
       first = index * @stretch_size
-      if run.stretches.get(index + 1) is some(next) {
-        run.tokens.prefetch(first + @stretch_size + next[number])
+      if run.stretches.get(index + stretches_ahead) is some(later) {
+        later_first = first + stretches_ahead * @stretch_size
+        end = min(later[number + 1], later[number] + most_prefetched)
+        for at in later[number]..end by tokens_in_line { run.tokens.prefetch(later_first + at) }
       }
 
       tokens = run.tokens[first + bounds[number]..first + bounds[number + 1]]
@@ -140,7 +149,8 @@ pub fn Sharding.encode(self, number: Size) -> Lists {
   lists
 }
 
-inline fn gather(tokens: [u32], base: Size, edit ends: [Size], edit positions: [Position]) {
+fn gather(tokens: [u32], base: Position, edit ends: [Size], edit positions: [Position]) {
+  hint.no_inline()
   if ends.size == 1 {
     edit own = positions[ends[0]..ends[0] + tokens.size]
     for index, token in tokens { own[index] = base + (token & place_mask) }

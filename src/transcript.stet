@@ -6,6 +6,7 @@
 //   each landmark  the bit offset of every 128th token, and the line that its gap begins on
 //
 // This module writes one, and replay.stet reads it.
+import hint
 import ./bits
 import ./lexicon
 import ./postings { Count }
@@ -148,19 +149,11 @@ pub fn Encoder.encode(
   var bytes = List.filled(bits.padding, u8(0)), landmarks = List<(Size, Size)>()
   bytes.reserve(2 * (book.end - book.first) + landmark_spacing * most_token_bytes)
   var writer = bits.Writer.at(bytes, 0), line: Size = 1
-  cells = @cells[..cell_count]
   for start in book.first..book.end by landmark_spacing {
     landmarks.push((writer.offset(), line))
     bytes.grow_to(writer.offset() / 8 + landmark_spacing * most_token_bytes + bits.padding, 0)
-    edit room = bytes[..]
-    for index in start..min(start + landmark_spacing, book.end) {
-      token = tokens.get(index)
-      (gap, spelling) = (meanings.gaps[token.gap], meanings.spellings[token.spelling])
-      cell = cells[cell_of(gap, spelling)]
-      writer.put(edit room, u64(cell.code) | (u64(spelling.place) << cell.length), cell.width)
-      if cell.needs_gap { writer.put(edit room, gap.rank, @gap_width) }
-      line += gap.line_feeds
-    }
+    end = min(start + landmark_spacing, book.end)
+    line += @put_tokens(tokens, start, end, meanings, edit writer, edit bytes)
   }
 
   last_gap = meanings.gaps[book.last_gap]
@@ -173,6 +166,38 @@ pub fn Encoder.encode(
 
   append_landmarks(edit bytes, transcript, landmarks)
   (transcript, bytes)
+}
+
+// Writes the tokens `start..end`, and returns how many line feeds they have.
+fn Encoder.put_tokens(
+  self,
+  tokens: Tokens,
+  start: Size,
+  end: Size,
+  meanings: Meanings,
+  edit writer: bits.Writer,
+  edit bytes: [u8],
+) -> Int {
+  hint.no_inline()
+  (cells, gaps, spellings) = (@cells[..cell_count], meanings.gaps[..], meanings.spellings[..])
+  var own_writer = writer, line_feeds = 0
+  rest = tokens.packed[start..]
+  for index, packed in rest[..end - start] {
+    scanning.fetch_ahead(rest, index, spellings)
+    token = scanning.unpack(packed, start + index, tokens.aside)
+    (gap, spelling) = (gaps[token.gap], spellings[token.spelling])
+    cell = cells[cell_of(gap, spelling)]
+    own_writer.put(edit bytes, u64(cell.code) | (u64(spelling.place) << cell.length), cell.width)
+    if cell.needs_gap {
+      hint.cold_path()
+      own_writer.put(edit bytes, gap.rank, @gap_width)
+    }
+
+    line_feeds += gap.line_feeds
+  }
+
+  writer = own_writer
+  line_feeds
 }
 
 fn append_landmarks(edit bytes: List<u8>, transcript: Transcript, landmarks: [(Size, Size)]) {
