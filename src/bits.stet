@@ -79,17 +79,29 @@ pub inline fn count_ones(bytes: [u8], from: Size, to: Size) -> Int {
   ones
 }
 
-// Returns the offset of the 1 that has `skipped` others below it, by halving the word.
+const each_byte: u64 = 0x0101_0101_0101_0101
+
+// For each byte, the offsets of its 1s, four bits to each.
+const offsets_in_byte: List<u32> = List.filled_by(256, byte => {
+  var offsets = u32(0)
+  for bit in reverse 0..8 {
+    if (byte >> bit) & 1 == 1 { offsets = (offsets << 4) | u32(bit) }
+  }
+
+  offsets
+})
+
+// Returns the offset of the 1 that has `skipped` others below it. It counts in all bytes at once.
 inline fn select(word: u64, skipped: Size) -> Int {
   require skipped < word.count_ones()
 
-  var at = 0, left: Int = skipped
-  for half in [32, 16, 8, 4, 2, 1] {
-    below = ((word >> at) & ((u64(1) << half) - 1)).count_ones()
-    is_above = Int(left >= below)
-    left -= below * is_above
-    at += half * is_above
-  }
+  in_pairs = word -% ((word >> 1) & (each_byte * 0x55))
+  in_nibbles = (in_pairs & (each_byte * 0x33)) +% ((in_pairs >> 2) & (each_byte * 0x33))
+  totals = ((in_nibbles +% (in_nibbles >> 4)) & (each_byte * 0x0f)) *% each_byte
 
-  at
+  // A byte keeps its top bit if the total up to its end is no more than `skipped`.
+  passed = (((u64(skipped) *% each_byte) | (each_byte * 0x80)) -% totals) & (each_byte * 0x80)
+  at = 8 * passed.count_ones()
+  left = skipped - Int(u8.wrap((totals <<% 8) >> at))
+  at + Int((offsets_in_byte[u8.wrap(word >> at)] >> (4 * left)) & 7)
 }

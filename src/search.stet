@@ -121,6 +121,7 @@ pub type Near {
   book_ends: BookEnds,
   within: Count,
   until: Count,
+  is_one_word: Bool,
   behind: Cursor,
   ahead: Cursor,
   pairs: Pairs?,  // those that are being listed
@@ -147,9 +148,18 @@ pub fn near(
   book_ends: BookEnds,
   range: Range = everywhere,
 ) -> Near fails Damaged {
+  is_one_word = one.position() == other.position()
   one.seek(range.from)
   other.seek(range.from)
-  Near { book_ends, within, until: range.until, behind: one, ahead: other, pairs: none }
+  Near {
+    book_ends,
+    within,
+    until: range.until,
+    is_one_word,
+    behind: one,
+    ahead: other,
+    pairs: none,
+  }
 }
 
 pub Near is Search {
@@ -172,19 +182,58 @@ pub Near is Search {
     }
   }
 
-  // There can be far more pairs than words, so this counts each word's pairs with one jump.
+  // There can be far more pairs than words, so this counts each word's pairs with two jumps.
   fn count(edit self) -> Int fails Damaged {
     var total = 0
-    loop {
-      if edit @pairs is some(pairs) {
-        before = pairs.partner.rank()
-        pairs.partner.seek(pairs.end)
-        total += pairs.partner.rank() - before
-      }
+    if edit @pairs is some(pairs) {
+      before = pairs.partner.rank()
+      pairs.partner.seek(pairs.end)
+      total = pairs.partner.rank() - before
+    }
 
-      @pairs = @next_pairs() else return total
+    // The rarer word leads. Of two cursors on one word, the earlier does.
+    is_ahead_leading = if @is_one_word {
+      @ahead.position() < @behind.position()
+    } else {
+      @ahead.count() < @behind.count()
+    }
+
+    if is_ahead_leading { swap(edit @behind, edit @ahead) }
+    total += @count_around(@behind, @ahead)
+    @ahead.seek(finished)
+    @behind.seek(finished)
+    total
+  }
+}
+
+// For each of the leader's positions, `low` and `high` move to either side of its partners.
+fn Near.count_around(self, take leader: Cursor, take low: Cursor) -> Int fails Damaged {
+  var high = copy low, range_end = copy low, total = 0, book_start = 0, book_end = 0
+  range_end.seek(@until)
+  while leader.position() != finished {
+    at = leader.position()
+    if at >= book_end {
+      book = book_at(@book_ends, at)
+      (book_start, book_end) = (@book_ends.get(book - 1) else 0, @book_ends[book])
+    }
+
+    // Beyond the range, a word only ends pairs that began inside it.
+    start = if @is_one_word { at + 1 } else { max(at - @within, book_start) }
+    end = if at < @until { min(at + @within + 1, book_end) } else { @until }
+    if at >= @until and start >= end { break }
+
+    low.seek(start)
+    if low.position() < end {
+      high.seek(end)
+      total += (if at < @until { high.rank() } else { range_end.rank() }) - low.rank()
+      leader.next()
+    } else {
+      // Nothing is near, so leap to just short of the other word.
+      leader.seek(max(at + 1, low.position() - @within))
     }
   }
+
+  total
 }
 
 fn Near.next_pairs(edit self) -> Pairs? fails Damaged {

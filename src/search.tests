@@ -34,7 +34,15 @@ fn matches_of<S: Search + Copy>(search: S) -> List<Match> {
   var listing = copy search, counting = copy search, matches = List<Match>()
   while listing.next() is some(found) { matches.push(found) }
   expect listing.next() is none
-  expect counting.count() == matches.size
+  expect counting.count() == matches.size and counting.next() is none
+
+  // A count takes over from wherever a listing has got to.
+  for listed in 1..=min(matches.size, 3) {
+    var rest = copy search
+    for _ in 0..listed { _ = rest.next() }
+    expect rest.count() == matches.size - listed
+  }
+
   matches
 }
 
