@@ -88,7 +88,7 @@ pub data Pace {
   positions_in_job: Positive = 8192,   // of the rarest word, in a count
   first_batch_words: Positive = 9000,  // as many as one core shows during the check
   least_batch_words: Positive = 1000,
-  most_batch_words: Positive = 32_768,
+  most_batch_words: Positive = 12_000,
 }
 
 type Positive = Size where it >= 1

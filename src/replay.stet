@@ -84,7 +84,10 @@ pub fn Reader.load(
   require from < to <= book.word_count
 
   (offset_width, line_width) = (book.offset_width(), book.line_width())
-  if at > file.end or offset_width > bits.window or line_width > bits.window { fail Damaged {} }
+
+  // Each token takes a bit or more, so the file's size bounds the memory that reading it takes.
+  if book.word_count > book.bit_size or at + book.bit_size / 8 > file.end { fail Damaged {} }
+  if offset_width > bits.window or line_width > bits.window { fail Damaged {} }
 
   // The landmark after the last token says where the part ends, if the book has one there.
   (first, last) = (from / landmark_spacing, to.ceil_div(landmark_spacing))

@@ -8,8 +8,10 @@ import ./words
 
 pub data Token { spelling: u32, gap: u32 }
 
-// A token is packed into 32 bits, with its gap in the lowest. One that doesn't fit is kept aside.
+// A token is packed into 32 bits, with its gap in the lowest. One that doesn't fit is kept aside,
+// and its spelling's bits have the lowest bits of its place there.
 const gap_bits = 11
+const spelling_limit = 1 << (32 - gap_bits)
 const aside: u32 = (1 << gap_bits) - 1
 
 // Nearly every gap is this one, so it's never looked up.
@@ -35,7 +37,9 @@ pub inline fn Tokens.get(self, index: Size) -> Token { unpack(@packed[index], in
 pub inline fn unpack(packed: u32, index: Size, kept: [Aside]) -> Token {
   if packed & aside == aside {
     hint.cold_path()
-    return kept[kept.partition_point(each => each.index < index)].token
+    var place = Int(packed >> gap_bits)
+    while kept[place].index != index { place += spelling_limit }
+    return kept[place].token
   }
 
   Token { spelling: packed >> gap_bits, gap: packed & aside }
@@ -115,12 +119,12 @@ simd fn Scanner.add_batch(edit self, text: [u8], edges: [Size], edit batch: Batc
   for index, spelling in spellings { packed[index] = spelling <<% gap_bits }
   for index, gap in gaps { packed[batch.places[index]] |= gap & aside }
 
-  if @spellings.pieces.count() > 1 << (32 - gap_bits) or @gaps.counts.size > aside {
+  if @spellings.pieces.count() > spelling_limit or @gaps.counts.size > aside {
     var tokens = spellings.map(spelling => Token { spelling, gap: space })
     for index, gap in gaps { tokens[batch.places[index]].gap = gap }
     for index, token in tokens {
-      if token.spelling >> (32 - gap_bits) > 0 or token.gap >= aside {
-        packed[index] = aside
+      if token.spelling >= spelling_limit or token.gap >= aside {
+        packed[index] = u32((@tokens.aside.size % spelling_limit) << gap_bits) | aside
         @tokens.aside.push(Aside { index: first + index, token })
       }
     }
