@@ -3,6 +3,7 @@ import server/scenarios {
   CommandResult, check_all_or_nothing, check_concurrent, read_file, read_file_bytes, run_command,
   write_file,
 }
+import ./old_index
 
 const voyage =
   "“The sea!” cried Mara. “The grey,\ngrey sea.” No ship\n\nanswered her but the last\n"
@@ -45,6 +46,7 @@ test "a book that can't be read stops the indexing, and nothing is saved" with s
     expect run_command("index shelf gone.txt -o i") == trouble("gone.txt: no such file or folder")
     expect run_command("index latin.txt -o i") == trouble("latin.txt: it isn't UTF-8 text")
     expect run_command("index art -o i") == trouble("art: it has no .txt files")
+    expect run_command("index latin.txt art -o i") == trouble("latin.txt: it isn't UTF-8 text")
     expect read_file_bytes("i") is none
   })
 }
@@ -164,6 +166,32 @@ test "a query during indexing sees the old index or the new one" with scenarios 
   })
 }
 
+// This was written by concord before it had a second format.
+const first_format: [u8] = embed "../test/first_format.idx"
+const samples = embed "../sample/"
+
+test "an index of the first format gives the same answers as a new one" with scenarios {
+  with_books(() => {
+    for (name, text) in samples { write_file("sample/{name}", text) }
+    write_file("old", first_format)
+    expect run_command("index sample -o new").exit_code == 0
+    expect run_command("phrase old no no -c") == printed(["2"])
+    for (command, operands) in [
+      ("phrase", "the"),
+      ("phrase", "ship’s log"),
+      ("near", "the a -w 9"),
+    ] {
+      for options in ["", "--count", "--width 9", "--width 300"] {
+        expect run_command("{command} new {operands} {options}")
+          == run_command("{command} old {operands} {options}")
+      }
+    }
+
+    expect run_command("index sample -o old").exit_code == 0
+    expect read_file_bytes("old") == read_file_bytes("new")
+  })
+}
+
 // Different spellings share a word, and `key` is what a reader would call it.
 table Spelling | text: Str     | key: Str {
   sea          | "sea"         | "sea"
@@ -232,7 +260,12 @@ test "the commands print what reading the books finds" (novels: Novels, sought: 
 test "an index that's forged to pass its checksum never causes a panic" with scenarios {
   set_time_limit(120s)
   with_index(() => {
-    good = read_file_bytes("i") else panic("it was just saved")
+    good = if each(true, false) {
+      read_file_bytes("i") else panic("it was just saved")
+    } else {
+      old_index.encode(["a", "b"], [voyage, harbor])
+    }
+
     flipped_bits = each(u8(1), 0x80)
     for at in 0..good.size - 8 {
       var forged = copy good[..good.size - 8]

@@ -26,6 +26,9 @@ expect_exit 0 index shelf -o shelf.idx
 expect_text out 'words  10 (7 different)'
 expect_exit 0 index shelf/*.txt -o shelf.idx
 
+expect_exit 0 index shelf -o /dev/null
+expect_text out 'words  10 (7 different)'
+
 expect_exit 2 index -o shelf/*.txt
 expect_text shelf/a.txt 'The grey sea'
 
@@ -40,6 +43,12 @@ if [ -w /dev/full ]; then
   "$PROGRAM" phrase shelf.idx sea --count > /dev/full 2> err || code=$?
   [ "$code" = 2 ] || { echo "lost output gave exit code $code"; exit 1; }
 fi
+
+# Only the first two million spellings fit in a packed token.
+seq 2200000 > numbers.txt
+expect_exit 0 index numbers.txt -o numbers.idx
+expect_exit 0 phrase numbers.idx 2097152 2097153 --width 9
+expect_text out 'numbers.txt:2097152  …2097151 [2097152 2097153] 2097154…'
 
 printf x >> shelf.idx
 expect_exit 3 phrase shelf.idx sea

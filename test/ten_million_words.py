@@ -1,6 +1,7 @@
 #!/usr/bin/env python3
 """Indexes made-up novels of ten million words, and checks the built program's answers, sizes and
 times. The expected answers come from reading the words one by one, and share no code with it."""
+import filecmp
 import itertools
 import os
 import random
@@ -106,6 +107,16 @@ assert result.returncode == 0 and "words  10,000,000" in result.stdout, result.s
 assert seconds < MAX_INDEX_SECONDS
 list_bytes = int(re.search(r"lists  ([\d,]+)", result.stdout)[1].replace(",", ""))
 assert list_bytes < 0.45 * 4 * BOOKS * WORDS_IN_BOOK
+
+# The cores divide the books between them, which changes neither the index nor which trouble is told.
+subprocess.run([PROGRAM, "index", "shelf", "-o", "j"], env={"STET_CORES": "1"}, capture_output=True)
+assert filecmp.cmp("i", "j", shallow=False)
+for name in "early.txt", "late.txt":
+    with open(name, "wb") as file:
+        file.write(b"\xff")
+result, _ = run("index", *list(books)[:9], "early.txt", *list(books)[9:12], "late.txt",
+                *list(books)[12:40], "-o", "j")
+assert result.stderr == "concord: early.txt: it isn't UTF-8 text\n"
 
 first_book, second_book = books["shelf/000.txt"], books["shelf/001.txt"]
 hero = next(word for word in second_book if word.endswith("é"))
