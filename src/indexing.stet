@@ -13,8 +13,8 @@ data Book { path: Path, size: Size? }
 
 // Each source is a book, or a folder with books in it.
 pub fn build(sources: [Path], out: Path) -> Summary {
-  tested claim before io.save(path, _, _) { may_replace(path) returned true }
-  tested claim before file_changes.save_by_writer(path, _, _) { may_replace(path) returned true }
+  claim before io.save(path, _, _) { may_replace(path) returned true }
+  claim before file_changes.save_by_writer(path, _, _) { may_replace(path) returned true }
 
   if not may_replace(out) { fail Refusal.would_overwrite(out.display()) }
 

@@ -37,9 +37,9 @@ spec fn is_in_its_book(ends: [Count], found: Match) -> Bool {
 }
 
 fn book_at(ends: BookEnds, position: Count) -> Size {
-  tested claim result < ends.size and position < ends[result]
-  tested claim result == 0 or ends[result - 1] <= position
-  tested claim is_unbroken(ends, position, ends[result] - 1)
+  claim result < ends.size and position < ends[result]
+  claim result == 0 or ends[result - 1] <= position
+  claim is_unbroken(ends, position, ends[result] - 1)
 
   book = ends.partition_point(end => end <= position)
   if book == ends.size { panic("a list has a position beyond the shelf") }
@@ -69,8 +69,8 @@ pub fn phrase(words: [Cursor], book_ends: BookEnds, range: Range = everywhere) -
 
 pub Phrase is Search {
   fn next(edit self) -> Match? fails Damaged {
-    tested claim @book_ends == old @book_ends
-    tested claim if succeeds and result is some(found) {
+    claim @book_ends == old @book_ends
+    claim if succeeds and result is some(found) {
       is_in_its_book(@book_ends, found)
         and is_unbroken(@book_ends, found.first, found.last)
         and found.last - found.first + 1 == @terms.size
@@ -164,8 +164,8 @@ pub fn near(
 
 pub Near is Search {
   fn next(edit self) -> Match? fails Damaged {
-    tested claim @book_ends == old @book_ends and @within == old @within
-    tested claim if succeeds and result is some(found) {
+    claim @book_ends == old @book_ends and @within == old @within
+    claim if succeeds and result is some(found) {
       is_in_its_book(@book_ends, found)
         and is_unbroken(@book_ends, found.first, found.last)
         and 1 <= found.last - found.first <= @within
@@ -237,8 +237,8 @@ fn Near.count_around(self, take leader: Cursor, take low: Cursor) -> Int fails D
 }
 
 fn Near.next_pairs(edit self) -> Pairs? fails Damaged {
-  tested claim @book_ends == old @book_ends and @within == old @within
-  tested claim if succeeds and result is some(pairs) { are_sound(pairs, @book_ends, @within) }
+  claim @book_ends == old @book_ends and @within == old @within
+  claim if succeeds and result is some(pairs) { are_sound(pairs, @book_ends, @within) }
 
   loop {
     if @behind.position() > @ahead.position() { swap(edit @behind, edit @ahead) }
