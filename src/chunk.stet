@@ -7,7 +7,6 @@
 //   bitmap      A mark, which is a 1 bit, at each distance.
 //   elias_fano  The low bits of each distance, side by side. Then a mark for each, with as many
 //               0 bits before it in all as the distance's remaining high bits count.
-import hint
 import ./bits
 
 // A list can't hold more items than this, so no shelf has more words.
@@ -68,7 +67,6 @@ pub inline fn narrow_bit_size(span: i32, stored: i32) -> i32 {
 pub fn write(edit bytes: [u8], at: Size, frame: Frame, positions: [Position]) {
   require positions.size == frame.size
 
-  hint.no_inline()
   shape = frame.shape()
   if shape.coding is :run { return }
   (stored, base, low_width) = (positions[..frame.size - 1], frame.base, shape.low_width)
@@ -95,7 +93,6 @@ pub fn write(edit bytes: [u8], at: Size, frame: Frame, positions: [Position]) {
 
 // Whether the chunk at a bit offset decodes to just these positions. The bytes need their padding.
 pub fn holds(bytes: [u8], at: Size, frame: Frame, positions: [Position]) -> Bool {
-  hint.no_inline()
   if positions.size != frame.size or positions[frame.size - 1] != frame.last { return false }
   shape = frame.shape()
   (stored, base, low_width) = (positions[..frame.size - 1], frame.base, shape.low_width)

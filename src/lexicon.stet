@@ -3,7 +3,6 @@
 // Commoner pieces have lower ranks. Bucket b has the 2^b ranks from 2^b - 1 on, which all cost the
 // same in the text, so their order is free. They're sorted into runs of one shape, and the catalog
 // lists the runs. The pieces can then lie end to end, with no table of where each begins.
-import hint
 import parallel
 import ./chunk { Damaged }
 import ./flat
@@ -181,7 +180,6 @@ pub inline fn Lexicon.put_first(self, file: sealed.File, piece: Small, edit bloc
   if piece.at + piece.size + 2 * block_size <= @loaded.size {
     block.copy_from(@loaded[block_size + piece.at..2 * block_size + piece.at])
   } else {
-    hint.cold_path()
     file.read_into(@at + piece.at, edit block[..piece.size])
   }
 }
@@ -194,7 +192,6 @@ pub inline fn Lexicon.put_last(self, file: sealed.File, piece: Small, edit block
   if end + 2 * block_size <= @loaded.size {
     block.copy_from(@loaded[end..end + block_size])
   } else {
-    hint.cold_path()
     file.read_into(@at + piece.at, edit block[block_size - piece.size..])
   }
 }

@@ -2,7 +2,6 @@
 //
 // It's a hash table whose slots hold short pieces whole, so a lookup reads one cache line. Pieces
 // come in batches, so that the slots of a whole batch are fetched from memory side by side.
-import hint
 import parallel
 import xxh
 
@@ -167,7 +166,6 @@ simd fn Batch.make_keys(edit self, seed: u64, slot_count: Size) {
 fn Batch.try_homes(edit self, slots: [Slot], edit numbers: [u32]) -> Size {
   require numbers.size <= batch_size
 
-  hint.no_inline()
   for home in @homes { slots.prefetch(home) }
   var misses: Size = 0
   for i, edit number in numbers {
@@ -202,7 +200,6 @@ inline fn key_of(text: [u8], start: Size, end: Size, seed: u64) -> Key {
 
 // The piece is empty or long, or too near the end of its text to be loaded with what follows.
 fn unusual_key(piece: [u8], seed: u64) -> Key {
-  hint.no_inline()
   if not (1 <= piece.size <= short_size) {
     return Key { head: (xxh.xxh64(piece, seed) <<% 8) | 1, tail: 0 }
   }

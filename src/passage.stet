@@ -3,7 +3,6 @@
 // Nearly every passage is made of simple characters, and has more than enough on each side. Its
 // pieces are copied straight to the output, and cut by counting. Any other goes through
 // layout.stet.
-import hint
 import ./chunk { Damaged }
 import ./flat
 import ./index { Book, Index }
@@ -257,7 +256,6 @@ fn append_gap(source: Source, gap: u32, edit out: List<u8>) {
 }
 
 fn show_plainly(source: Source, book: Book, context: Context) -> Text {
-  hint.no_inline()
   Context { tokens, first, last } = context
   spare = source.layout.spare_words()
   var before = List<u8>(), matched = List<u8>(), after = List<u8>()

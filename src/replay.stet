@@ -1,5 +1,4 @@
 // Reads tokens from the transcripts that transcript.stet writes.
-import hint
 import cursor/low_bits
 import ./bits
 import ./chunk { Damaged }
@@ -207,7 +206,6 @@ inline fn Decoder.read_any_gap(
   gaps: Lexicon,
   edit line: Int,
 ) -> u32 fails Damaged {
-  hint.cold_path()
   meaning = @meanings.get(entry.symbol) else fail Damaged {}
   stream.drop(meaning.width)
   stream.refill(bytes)

@@ -2,7 +2,6 @@
 //
 // Each core scans its own run, and numbers the spellings and the gaps in the order that it meets
 // them. vocabulary.stet then joins those numberings.
-import hint
 import ./numbering { Numbering }
 import ./words
 
@@ -36,7 +35,6 @@ pub inline fn Tokens.get(self, index: Size) -> Token { unpack(@packed[index], in
 
 pub inline fn unpack(packed: u32, index: Size, kept: [Aside]) -> Token {
   if packed & aside == aside {
-    hint.cold_path()
     var place = Int(packed >> gap_bits)
     while kept[place].index != index { place += spelling_limit }
     return kept[place].token
@@ -135,7 +133,6 @@ simd fn Scanner.add_batch(edit self, text: [u8], edges: [Size], edit batch: Batc
 fn find_odd_gaps(text: [u8], edges: [Size], edit odd: [Size], edit places: [u32]) -> Size {
   require edges.size > 2 * places.size
 
-  hint.no_inline()
   var count: Size = 0
   for index in 0..places.size {
     start = edges[2 * index]

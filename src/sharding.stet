@@ -3,7 +3,6 @@
 // Sending each position straight to its word would miss the cache nearly every time. So the words
 // are divided into a few hundred shards, and each stretch of tokens is sorted by shard where it
 // lies. A shard's positions can then be gathered, sorted by word and compressed inside the cache.
-import hint
 import parallel
 import ./chunk { Position }
 import ./postings { Count }
@@ -150,7 +149,6 @@ pub fn Sharding.encode(self, number: Size) -> Lists {
 }
 
 fn gather(tokens: [u32], base: Position, edit ends: [Size], edit positions: [Position]) {
-  hint.no_inline()
   if ends.size == 1 {
     edit own = positions[ends[0]..ends[0] + tokens.size]
     for index, token in tokens { own[index] = base + (token & place_mask) }

@@ -6,7 +6,6 @@
 //   each landmark  the bit offset of every 128th token, and the line that its gap begins on
 //
 // This module writes one, and replay.stet reads it.
-import hint
 import ./bits
 import ./lexicon
 import ./postings { Count }
@@ -178,7 +177,6 @@ fn Encoder.put_tokens(
   edit writer: bits.Writer,
   edit bytes: [u8],
 ) -> Int {
-  hint.no_inline()
   (cells, gaps, spellings) = (@cells[..cell_count], meanings.gaps[..], meanings.spellings[..])
   var own_writer = writer, line_feeds = 0
   rest = tokens.packed[start..]
@@ -188,10 +186,7 @@ fn Encoder.put_tokens(
     (gap, spelling) = (gaps[token.gap], spellings[token.spelling])
     cell = cells[cell_of(gap, spelling)]
     own_writer.put(edit bytes, u64(cell.code) | (u64(spelling.place) << cell.length), cell.width)
-    if cell.needs_gap {
-      hint.cold_path()
-      own_writer.put(edit bytes, gap.rank, @gap_width)
-    }
+    if cell.needs_gap { own_writer.put(edit bytes, gap.rank, @gap_width) }
 
     line_feeds += gap.line_feeds
   }
