@@ -47,14 +47,8 @@ inline fn Table.offset_at(self, index: Count) -> Size { @rank_at(index) + @rank_
 
 inline fn Table.bit_size(self) -> Size { @last_at(@chunks) }
 
-// Compresses rising positions, which are all below `universe`.
-pub fn encode(positions: [Position], universe: Count) -> List<u8> {
-  var bytes = List<u8>()
-  append(edit bytes, positions, universe)
-  bytes
-}
-
-// Does so at the end of `out`. It reads the list back, and panics rather than leave a wrong one.
+// Compresses rising positions, which are all below `universe`, at the end of `out`. It reads the
+// list back, and panics rather than leave a wrong one.
 pub fn append(edit out: List<u8>, positions: [Position], universe: Count) {
   require not positions.is_empty()
 

@@ -16,6 +16,12 @@ fn positions_of(stretches: [Stretch], seed: u32) -> List<Position> {
   positions
 }
 
+pub fn encode(positions: [Position], universe: Count) -> List<u8> {
+  var bytes = List<u8>()
+  append(edit bytes, positions, universe)
+  bytes
+}
+
 fn decode(bytes: [u8], universe: Count) -> List<Position> {
   var cursor = open(bytes, universe), positions = List<Position>()
   while cursor.position() != finished {
