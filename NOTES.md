@@ -28,5 +28,8 @@
   if one of a folder's books is a link that leads out of it.
 - An index whose first seven bytes are damaged looks like any other file, so it has to be removed
   by hand before a new one can take its name.
+- An index of the first format can still be searched. A new one has the second, which an older
+  concord refuses as another version's.
+- The summary's figure for the books' text is the room that it takes in the index, compressed.
 - Lines are counted by line feeds. A passage shows each run of white space as one space, and each
   control character as U+FFFD.
