@@ -1,5 +1,7 @@
 // Reads and writes bits at any offset in a run of bytes, lowest bit first.
-import cursor/low_bits
+import cursor/low_bits { bit_at, number_at }
+
+part proofs/bits
 
 // One unaligned 64-bit load holds this many bits, wherever in a byte they start.
 pub const window = 56
@@ -12,8 +14,20 @@ pub inline fn width_of(n: Size) -> Int { u64(n).bit_width() }
 // Returns a number whose lowest `width` bits are 1.
 pub inline fn mask(width: Width) -> u64 { (u64(1) << width) - 1 }
 
+// The number of 1s before an offset.
+pub spec fn ones_before(bytes: [u8], at: Int) -> Int {
+  opaque
+
+  decreases at
+
+  if at <= 0 { 0 } else { ones_before(bytes, at - 1) + bit_at(bytes, at - 1) }
+}
+
 // Reads a number. Bits past the end are 0.
 pub inline fn get(bytes: [u8], at: Size, width: Width) -> Size {
+  claim result == number_at(bytes, at, width)
+
+  proof low_bits.buffer_has_number(low_bits.peek_at(bytes, at), bytes, at, 64 - (at & 7), width)
   Int(low_bits.peek_at(bytes, at) & mask(width))
 }
 
@@ -48,9 +62,24 @@ pub inline fn Writer.put(edit self, edit bytes: [u8], n: u64, width: Width) {
 
 // Returns the offset of the first 1 in `from..to`.
 pub inline fn find_one(bytes: [u8], from: Size, to: Size) -> Size? {
+  claim if result is some(one) {
+    from <= one < to
+      and ones_before(bytes, one) == ones_before(bytes, from)
+      and ones_before(bytes, one + 1) == ones_before(bytes, from) + 1
+  } else {
+    ones_before(bytes, to) <= ones_before(bytes, from)
+  }
+
   var at = from
   while at < to {
+    invariant from <= at and ones_before(bytes, at) == ones_before(bytes, from)
+
     word = get(bytes, at, min(window, to - at))
+    proof word_has_ones(bytes, at, min(window, to - at), u64(word))
+    proof if word != 0 {
+      word_has_first_one(bytes, at, min(window, to - at), u64(word))
+    }
+
     if word != 0 { return at + word.trailing_zeros() }
     at += min(window, to - at)
   }
@@ -60,11 +89,28 @@ pub inline fn find_one(bytes: [u8], from: Size, to: Size) -> Size? {
 
 // Returns the offset of the 0 in `from..to` that has `skipped` others before it.
 pub inline fn find_zero(bytes: [u8], from: Size, to: Size, skipped: Size) -> Size? {
+  claim if result is some(zero) {
+    from <= zero < to
+      and zero - from == skipped + ones_before(bytes, zero) - ones_before(bytes, from)
+      and ones_before(bytes, zero + 1) == ones_before(bytes, zero)
+  } else {
+    to - from <= skipped + ones_before(bytes, to) - ones_before(bytes, from)
+  }
+
   var at = from, left = skipped
   while at < to {
+    invariant from <= at <= max(from, to) and left >= 0
+    invariant at - from == skipped - left + ones_before(bytes, at) - ones_before(bytes, from)
+
     width = min(window, to - at)
     zeros = ~u64(get(bytes, at, width)) & mask(width)
-    if zeros.count_ones() > left { return at + select(zeros, left) }
+    proof word_has_zeros(bytes, at, width, zeros)
+    if zeros.count_ones() > left {
+      offset = select(zeros, left)
+      proof word_has_selected_zero(bytes, at, width, zeros, left, offset)
+      return at + offset
+    }
+
     left -= zeros.count_ones()
     at += width
   }
@@ -74,8 +120,17 @@ pub inline fn find_zero(bytes: [u8], from: Size, to: Size, skipped: Size) -> Siz
 
 // Returns the number of 1s in `from..to`.
 pub inline fn count_ones(bytes: [u8], from: Size, to: Size) -> Int {
+  claim if from <= to { result == ones_before(bytes, to) - ones_before(bytes, from) }
+
   var ones = 0
-  for at in from..to by window { ones += get(bytes, at, min(window, to - at)).count_ones() }
+  for at in from..to by window {
+    invariant ones == ones_before(bytes, at) - ones_before(bytes, from)
+
+    word = get(bytes, at, min(window, to - at))
+    proof word_has_ones(bytes, at, min(window, to - at), u64(word))
+    ones += word.count_ones()
+  }
+
   ones
 }
 
@@ -91,17 +146,73 @@ const offsets_in_byte: List<u32> = List.filled_by(256, byte => {
   offsets
 })
 
+// The number of 1s in a word's lowest bits.
+spec fn ones_below(word: u64, size: Int) -> Int { (word & low_bits.low_mask(size)).count_ones() }
+
+// Whether the bit at an offset is a 1 that has `skipped` others below it.
+spec fn is_selected(word: u64, skipped: Int, offset: Int) -> Bool {
+  opaque
+  0 <= offset < 64 and ones_below(word, offset) == skipped and (word >> offset) & 1 == 1
+}
+
 // Returns the offset of the 1 that has `skipped` others below it. It counts in all bytes at once.
 inline fn select(word: u64, skipped: Size) -> Int {
   require skipped < word.count_ones()
+  claim is_selected(word, skipped, result)
+
+  totals = running_totals(word)
+  passed = bytes_passed(totals, skipped)
+  at = 8 * passed
+  left = skipped - Int(u8.wrap((totals <<% 8) >> at))
+  prove left == skipped - ones_below(word, at) by { cases passed }
+  prove left < u8.wrap(word >> at).count_ones() by {
+    counts_split(word, passed, 8)
+    cases passed
+  }
+
+  offset = select_in_byte(u8.wrap(word >> at), left)
+  proof counts_split(word, passed, offset)
+  at + offset
+}
+
+// Returns a word whose bytes have the number of 1s up to the end of each of this word's.
+inline fn running_totals(word: u64) -> u64 {
+  claim every k in 0..8 { byte_of(result, k) == ones_below(word, 8 * k + 8) }
 
   in_pairs = word -% ((word >> 1) & (each_byte * 0x55))
   in_nibbles = (in_pairs & (each_byte * 0x33)) +% ((in_pairs >> 2) & (each_byte * 0x33))
-  totals = ((in_nibbles +% (in_nibbles >> 4)) & (each_byte * 0x0f)) *% each_byte
+  in_bytes = (in_nibbles +% (in_nibbles >> 4)) & (each_byte * 0x0f)
+  prove every k in 0..8 {
+    byte_of(in_bytes, k) == u8.wrap(word >> (8 * k)).count_ones()
+  } by bits
 
-  // A byte keeps its top bit if the total up to its end is no more than `skipped`.
+  proof product_adds_up(in_bytes)
+  prove every k in 0..8 {
+    ones_below(word, 8 * k + 8) == ones_below(word, 8 * k) + byte_of(in_bytes, k)
+  } by {
+    counts_split(word, k, 8)
+  }
+
+  in_bytes *% each_byte
+}
+
+// Returns how many of the running totals are no more than `skipped`.
+inline fn bytes_passed(totals: u64, skipped: Size) -> Int {
+  proved require every k in 1..8 { byte_of(totals, k - 1) <= byte_of(totals, k) }
+  proved require skipped < byte_of(totals, 7) <= 64
+  claim 0 <= result < 8 and skipped < byte_of(totals, result)
+  claim result == 0 or byte_of(totals, result - 1) <= skipped
+
+  // A byte keeps its top bit if its total is no more than `skipped`.
   passed = (((u64(skipped) *% each_byte) | (each_byte * 0x80)) -% totals) & (each_byte * 0x80)
-  at = 8 * passed.count_ones()
-  left = skipped - Int(u8.wrap((totals <<% 8) >> at))
-  at + Int((offsets_in_byte[u8.wrap(word >> at)] >> (4 * left)) & 7)
+  prove every k in 0..8 { byte_of(totals, k) <= 64 }
+  proof top_bits_compare(totals, skipped, passed)
+  passed.count_ones()
+}
+
+inline fn select_in_byte(byte: u8, skipped: Int) -> Int {
+  proved require 0 <= skipped < byte.count_ones()
+  claim result < 8 and is_selected(byte, skipped, result)
+
+  Int((offsets_in_byte[byte] >> (4 * skipped)) & 7)
 }

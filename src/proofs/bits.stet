@@ -1,0 +1,124 @@
+// Ties the counting that's done on a word to the bits that it was loaded from.
+part of bits
+
+pub proof fn ones_rise(bytes: [u8], from: Int, to: Int) {
+  require from <= to
+  decreases to - from
+
+  about ones_before(bytes, from), ones_before(bytes, to)
+  claim 0 <= ones_before(bytes, to) - ones_before(bytes, from) <= to - from
+
+  unfold ones_before(bytes, to)
+  unfold ones_before(bytes, from)
+  if from < to { ones_rise(bytes, from, to - 1) }
+}
+
+proof fn halving_drops_a_bit(word: u64) {
+  claim word.count_ones() == Int(word & 1) + (word >> 1).count_ones() by bits
+}
+
+pub proof fn word_has_ones(bytes: [u8], at: Int, width: Int, word: u64) {
+  require 0 <= at, 0 <= width <= window, word == number_at(bytes, at, width)
+  decreases width
+  claim word.count_ones() == ones_before(bytes, at + width) - ones_before(bytes, at)
+
+  if width > 0 {
+    unfold ones_before(bytes, at + 1)
+    halving_drops_a_bit(word)
+    word_has_ones(bytes, at + 1, width - 1, word >> 1)
+  }
+}
+
+pub proof fn start_has_ones(bytes: [u8], at: Int, width: Int, word: u64, size: Int) {
+  require 0 <= at, 0 <= size <= width <= window, word == number_at(bytes, at, width)
+  claim ones_below(word, size) == ones_before(bytes, at + size) - ones_before(bytes, at)
+
+  low_bits.number_is_in_word(bytes, at, 0, width)
+  low_bits.number_is_in_word(bytes, at, 0, size)
+  word_has_ones(bytes, at, size, word & low_bits.low_mask(size))
+}
+
+proof fn word_has_first_one(bytes: [u8], at: Int, width: Int, word: u64) {
+  require 0 <= at, 0 <= width <= window, word == number_at(bytes, at, width), word != 0
+  claim word.trailing_zeros() < width
+  claim ones_before(bytes, at + word.trailing_zeros()) == ones_before(bytes, at)
+  claim ones_before(bytes, at + word.trailing_zeros() + 1) == ones_before(bytes, at) + 1
+
+  low_bits.number_is_in_word(bytes, at, 0, width)
+  prove word.trailing_zeros() < width
+  prove ones_below(word, word.trailing_zeros()) == 0 by bits
+  prove ones_below(word, word.trailing_zeros() + 1) == 1 by bits
+  start_has_ones(bytes, at, width, word, word.trailing_zeros())
+  start_has_ones(bytes, at, width, word, word.trailing_zeros() + 1)
+}
+
+proof fn zeros_are_the_rest(word: u64, width: Width) {
+  claim (~word & mask(width)).count_ones() == width - (word & mask(width)).count_ones() by bits
+}
+
+proof fn word_has_zeros(bytes: [u8], at: Int, width: Width, zeros: u64) {
+  require 0 <= at, zeros == ~u64(number_at(bytes, at, width)) & mask(width)
+  claim zeros.count_ones() == width - (ones_before(bytes, at + width) - ones_before(bytes, at))
+
+  start_has_ones(bytes, at, width, u64(number_at(bytes, at, width)), width)
+  zeros_are_the_rest(u64(number_at(bytes, at, width)), width)
+}
+
+proof fn word_has_selected_zero(
+  bytes: [u8],
+  at: Int,
+  width: Width,
+  zeros: u64,
+  skipped: Int,
+  offset: Int,
+) {
+  require 0 <= at, zeros == ~u64(number_at(bytes, at, width)) & mask(width)
+  require is_selected(zeros, skipped, offset)
+  claim 0 <= offset < width
+  claim offset == skipped + ones_before(bytes, at + offset) - ones_before(bytes, at)
+  claim ones_before(bytes, at + offset + 1) == ones_before(bytes, at + offset)
+
+  word = u64(number_at(bytes, at, width))
+  unfold is_selected(zeros, skipped, offset)
+  selected_zero(word, width, offset)
+  start_has_ones(bytes, at, width, word, offset)
+  start_has_ones(bytes, at, width, word, offset + 1)
+}
+
+proof fn selected_zero(word: u64, width: Width, offset: Int) {
+  require 0 <= offset < 64, ((~word & mask(width)) >> offset) & 1 == 1
+  claim offset < width by bits
+  claim ones_below(~word & mask(width), offset) == offset - ones_below(word, offset) by bits
+  claim ones_below(word, offset + 1) == ones_below(word, offset) by bits
+}
+
+proof fn counts_split(word: u64, bytes: Int, size: Int) {
+  require 0 <= bytes < 8, 0 <= size <= 8
+  claim ones_below(word, 8 * bytes + size)
+    == ones_below(word, 8 * bytes) + ones_below(u8.wrap(word >> (8 * bytes)), size) by bits
+  claim if size < 8 {
+    (word >> (8 * bytes + size)) & 1 == (u64(u8.wrap(word >> (8 * bytes))) >> size) & 1
+  } by bits
+
+  claim ones_below(u8.wrap(word >> (8 * bytes)), 8)
+    == u8.wrap(word >> (8 * bytes)).count_ones() by bits
+}
+
+proof fn product_adds_up(counts: u64) {
+  require every k in 0..8 { byte_of(counts, k) <= 8 }
+  claim byte_of(counts *% each_byte, 0) == byte_of(counts, 0)
+  claim every k in 1..8 {
+    byte_of(counts *% each_byte, k) == Int(byte_of(counts *% each_byte, k - 1)) + byte_of(counts, k)
+  }
+}
+
+proof fn top_bits_compare(totals: u64, skipped: Int, passed: u64) {
+  require 0 <= skipped < 64, every k in 0..8 { byte_of(totals, k) <= 64 }
+  require passed
+    == (((u64(skipped) *% each_byte) | (each_byte * 0x80)) -% totals) & (each_byte * 0x80)
+  claim every k in 0..8 {
+    has_bit(passed, 8 * k + 7) == (byte_of(totals, k) <= skipped)
+  } by bits
+
+  claim passed.count_ones() == range_list(0, 8).count(k => has_bit(passed, 8 * k + 7)) by bits
+}
