@@ -23,6 +23,20 @@ pub spec fn ones_before(bytes: [u8], at: Int) -> Int {
   if at <= 0 { 0 } else { ones_before(bytes, at - 1) + bit_at(bytes, at - 1) }
 }
 
+// The offset of the first 1 from `from` on that has `rank` others before it in all.
+spec fn one_from(bytes: [u8], from: Int, rank: Int) -> Int {
+  decreases 8 * bytes.size - from
+
+  is_found = from >= 8 * bytes.size or ones_before(bytes, from + 1) > rank
+  if is_found { from } else { one_from(bytes, from + 1, rank) }
+}
+
+// The offset of the 1 that has `rank` others before it.
+pub spec fn one_at(bytes: [u8], rank: Int) -> Int {
+  opaque
+  one_from(bytes, 0, rank)
+}
+
 // Reads a number. Bits past the end are 0.
 pub inline fn get(bytes: [u8], at: Size, width: Width) -> Size {
   claim result == number_at(bytes, at, width)

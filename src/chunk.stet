@@ -7,7 +7,10 @@
 //   bitmap      A mark, which is a 1 bit, at each distance.
 //   elias_fano  The low bits of each distance, side by side. Then a mark for each, with as many
 //               0 bits before it in all as the distance's remaining high bits count.
-import ./bits
+import cursor/low_bits { number_at }
+import ./bits { ones_before }
+
+part proofs/chunk
 
 // A list can't hold more items than this, so no shelf has more words.
 pub const position_limit = 1 << 48
@@ -28,7 +31,23 @@ type Coding = run | bitmap | elias_fano
 
 type Shape { coding: Coding, low_width: bits.Width, low_bits: Size, mark_bits: Size }
 
+// Whether a shape has just the room that a frame's positions need.
+spec fn Shape.suits(self, frame: Frame) -> Bool {
+  stored = frame.size - 1
+  span = frame.last - frame.base
+  match @coding {
+    :run => (stored == 0 or stored == span) and @low_bits == 0 and @mark_bits == 0
+    :bitmap => stored > 0 and @low_width == 0 and @low_bits == 0 and @mark_bits == span
+    :elias_fano => stored > 0
+      and @low_width <= 48
+      and @low_bits == stored * @low_width
+      and @mark_bits == stored + ((span - 1) >> @low_width)
+  }
+}
+
 inline fn Frame.shape(self) -> Shape {
+  claim result.suits(self)
+
   stored = @size - 1
   span = @last - @base
   if stored == 0 or stored == span {
@@ -61,6 +80,43 @@ pub inline fn narrow_bit_size(span: i32, stored: i32) -> i32 {
   low_width = (estimate -% i32((span >> estimate) < stored)) & 31
   elias_fano = (stored *% low_width) +% stored +% ((span -% 1) >> low_width)
   if (stored == 0) | (stored == span) { 0 } else { min(span, elias_fano) }
+}
+
+// The format at the top of this file, for claims: the chunk's position that has this index.
+pub spec fn position_at(bytes: [u8], start: Int, frame: Frame, index: Int) -> Int {
+  opaque
+
+  shape = frame.shape()
+  marks = start + shape.low_bits
+  mark = bits.one_at(bytes, ones_before(bytes, marks) + index) - marks
+  low = number_at(bytes, start + index * shape.low_width, shape.low_width)
+  if index == frame.size - 1 { return frame.last }
+  match shape.coding {
+    :run => frame.base + index
+    :bitmap => frame.base + mark
+    :elias_fano => frame.base + ((mark - index) << shape.low_width) + low
+  }
+}
+
+// Whether the chunk has a mark for each position that it stores, and no others.
+pub spec fn has_its_marks(bytes: [u8], start: Int, frame: Frame) -> Bool {
+  shape = frame.shape()
+  marks = start + shape.low_bits
+  shape.coding is :run
+    or ones_before(bytes, marks + shape.mark_bits) == ones_before(bytes, marks) + frame.size - 1
+}
+
+// Whether the chunk has its marks, and its positions rise from its base.
+pub spec fn is_sound(bytes: [u8], start: Int, frame: Frame) -> Bool {
+  opaque
+
+  has_its_marks(bytes, start, frame)
+    and position_at(bytes, start, frame, 0) >= frame.base
+    and every j in 0..frame.size {
+      every i in 0..j {
+        position_at(bytes, start, frame, i) < position_at(bytes, start, frame, j)
+      }
+    }
 }
 
 // Writes the frame's rising positions at a bit offset, after which all the bytes are still 0.
@@ -159,23 +215,64 @@ inline fn are_marked(
 pub type Reader {
   pub readonly frame: Frame,
   pub readonly position: Position,
-  pub readonly index: Int,  // how many of the chunk's positions are before this one
+  pub readonly index: Int,   // how many of the chunk's positions are before this one
+  pub readonly start: Size,  // the chunk's bit offset
   shape: Shape,
-  start: Size,    // the chunk's bit offset
   scanned: Size,  // how many bits of the marks are behind the reader
 }
+  claim @shape == @frame.shape()
+
+// The reader's chunk's position that has this index.
+spec fn Reader.at(self, bytes: [u8], index: Int) -> Int {
+  position_at(bytes, @start, @frame, index)
+}
+
+// Whether the chunk is sound, and the next mark is that of the position after `index`.
+spec fn Reader.can_read_next(self, bytes: [u8]) -> Bool {
+  marks = @start + @shape.low_bits
+  is_sound(bytes, @start, @frame)
+    and -1 <= @index < @frame.size - 1
+    and (@index == @frame.size - 2
+      or @shape.coding is :run
+      or ones_before(bytes, marks + @scanned) == ones_before(bytes, marks) + @index + 1)
+}
+
+// Whether the chunk is sound, and the reader is at its position that has the reader's index.
+pub spec fn Reader.is_in_step(self, bytes: [u8]) -> Bool {
+  opaque
+
+  marks = @start + @shape.low_bits
+  is_sound(bytes, @start, @frame)
+    and 0 <= @index < @frame.size
+    and @position == @at(bytes, @index)
+    and (@index == @frame.size - 1
+      or @shape.coding is :run
+      or ones_before(bytes, marks + @scanned) == ones_before(bytes, marks) + @index + 1
+        and ones_before(bytes, marks + @scanned - 1) == ones_before(bytes, marks) + @index)
+}
+
+// Whether the reader is in step, and has passed no position that's at or beyond the target.
+pub spec fn Reader.skipped_nothing(self, bytes: [u8], target: Int) -> Bool {
+  @is_in_step(bytes) and (@index == 0 or @at(bytes, @index - 1) < target)
+}
+
+spec fn Reader.is_new(self) -> Bool { @index == -1 and @scanned == 0 and @position == @frame.base }
 
 // Returns a reader at the chunk's first position that's at or beyond the target.
 pub fn open(bytes: [u8], start: Size, frame: Frame, target: Int) -> Reader fails Damaged {
   require target <= frame.last
-  claim if succeeds { result.position >= target }
+  claim if succeeds {
+    result.position >= target and result.start == start and result.frame == frame
+  }
+
+  claim if is_sound(bytes, start, frame) { succeeds and result.skipped_nothing(bytes, target) }
 
   var reader = Reader {
     frame,
     position: frame.base,
     index: -1,
-    shape: frame.shape(),
     start,
+    shape: frame.shape(),
     scanned: 0,
   }
 
@@ -186,49 +283,88 @@ pub fn open(bytes: [u8], start: Size, frame: Frame, target: Int) -> Reader fails
 // Moves to the next position.
 pub inline fn Reader.step(edit self, bytes: [u8]) fails Damaged {
   require @position < @frame.last
-  claim @position >= old @position
+  claim @position >= old @position and @start == old @start and @frame == old @frame
   claim if succeeds { @position > old @position }
+  claim if (old self).is_in_step(bytes) {
+    succeeds and @is_in_step(bytes) and @index == old @index + 1
+  }
 
   @read_next(bytes, at_least: @position + 1)
 }
 
 // Moves to the first position that's at or beyond the target.
 pub fn Reader.jump(edit self, bytes: [u8], target: Position) fails Damaged {
+  spec is_ready =
+    (old self).is_in_step(bytes) or (old self).is_new() and is_sound(bytes, old @start, old @frame)
   require @position <= target <= @frame.last, @index < 0 or @position < target
-  claim @position >= old @position
+  claim @position >= old @position and @start == old @start and @frame == old @frame
   claim if succeeds { @position >= target }
+  claim if is_ready { succeeds and @skipped_nothing(bytes, target) }
+
+  @skip_toward(bytes, target)
+  @read_next(bytes, at_least: @position)
+  while @position < target {
+    invariant if is_ready { @skipped_nothing(bytes, target) }
+
+    @step(bytes)
+  }
+}
+
+// Passes the positions that can be seen to be short of the target without reading their low bits.
+inline fn Reader.skip_toward(edit self, bytes: [u8], target: Position) fails Damaged {
+  spec is_ready =
+    (old self).is_in_step(bytes) or (old self).is_new() and is_sound(bytes, old @start, old @frame)
+  proved require @position <= target <= @frame.last, @index < 0 or @position < target
+  claim @position == old @position and @start == old @start and @frame == old @frame
+  claim if is_ready { succeeds and @can_read_next(bytes) and @index >= old @index }
+  claim if is_ready and @index >= 0 { @at(bytes, @index) < target }
 
   distance = target - @frame.base
   marks = @start + @shape.low_bits
+  proof if is_ready { has_room_to_skip(self, bytes, target) }
   if target == @frame.last or @frame.size == 1 {
     @index = @frame.size - 2
-  } else {
-    match @shape.coding {
-      :run => @index = distance - 1
-      :bitmap => {
-        @index += bits.count_ones(bytes, marks + @scanned, marks + distance)
-        @scanned = distance
-      }
-      :elias_fano => {
-        // Every mark before the zero that completes the target's high bits is too small.
-        high = distance >> @shape.low_width
-        zeros_left = high - (@scanned - (@index + 1))
-        if zeros_left > 0 {
-          end = marks + @shape.mark_bits
-          zero = bits.find_zero(bytes, marks + @scanned, end, zeros_left - 1) else fail Damaged {}
-          @scanned = zero + 1 - marks
-          @index = @scanned - high - 1
+    return
+  }
+
+  match @shape.coding {
+    :run => @index = distance - 1
+    :bitmap => {
+      @index += bits.count_ones(bytes, marks + @scanned, marks + distance)
+      @scanned = distance
+    }
+    :elias_fano => {
+      // Every mark before the zero that completes the target's high bits is too small.
+      high = distance >> @shape.low_width
+      zeros_left = high - (@scanned - (@index + 1))
+      if zeros_left > 0 {
+        end = marks + @shape.mark_bits
+        zero = bits.find_zero(bytes, marks + @scanned, end, zeros_left - 1) else fail Damaged {}
+        @scanned = zero + 1 - marks
+        @index = @scanned - high - 1
+        proof if is_ready and @index >= 0 {
+          is_short(bytes, @start, @frame, @index, zero, distance)
         }
       }
     }
   }
 
-  @read_next(bytes, at_least: @position)
-  while @position < target { @step(bytes) }
+  proof if is_ready and @index >= 0 and @index < @frame.size - 1 {
+    read_as(bytes, @start, @frame, @index)
+  }
 }
 
 inline fn Reader.read_next(edit self, bytes: [u8], at_least: Int) fails Damaged {
+  spec is_ready = (old self).can_read_next(bytes)
+  claim @start == old @start and @frame == old @frame
+  claim @position == old @position or @position >= min(at_least, @frame.last)
+  claim if succeeds { @position >= min(at_least, @frame.last) }
+  claim if is_ready and (old self).at(bytes, old @index + 1) >= at_least {
+    succeeds and @is_in_step(bytes) and @index == old @index + 1
+  }
+
   @index += 1
+  proof if is_ready { read_as(bytes, @start, @frame, @index) }
   if @index >= @frame.size { fail Damaged {} }
   if @index == @frame.size - 1 {
     @position = @frame.last
@@ -239,15 +375,21 @@ inline fn Reader.read_next(edit self, bytes: [u8], at_least: Int) fails Damaged 
   if @shape.coding is not :run {
     marks = @start + @shape.low_bits
     mark = bits.find_one(bytes, marks + @scanned, marks + @shape.mark_bits) else fail Damaged {}
+    prove if is_ready {
+      mark == bits.one_at(bytes, ones_before(bytes, marks) + @index)
+    }
+
     @scanned = mark + 1 - marks
     distance = mark - marks
     if @shape.coding is :elias_fano {
       low = bits.get(bytes, @start + @index * @shape.low_width, @shape.low_width)
+      proof if is_ready { low_bits_add(distance - @index, low, @shape.low_width) }
       distance = ((distance - @index) << @shape.low_width) | low
     }
   }
 
   position = @frame.base + distance
+  prove if is_ready { position == @at(bytes, @index) }
   if position < at_least or position >= @frame.last { fail Damaged {} }
   @position = position
 }

@@ -13,6 +13,39 @@ pub proof fn ones_rise(bytes: [u8], from: Int, to: Int) {
   if from < to { ones_rise(bytes, from, to - 1) }
 }
 
+proof fn no_ones_past_the_end(bytes: [u8], at: Int) {
+  require at >= 8 * bytes.size
+  decreases at
+  claim ones_before(bytes, at) == ones_before(bytes, 8 * bytes.size)
+
+  unfold ones_before(bytes, at)
+  if at > 8 * bytes.size { no_ones_past_the_end(bytes, at - 1) }
+}
+
+proof fn one_is_found_from(bytes: [u8], from: Int, rank: Int) {
+  require ones_before(bytes, from) <= rank < ones_before(bytes, 8 * bytes.size)
+  decreases 8 * bytes.size - from
+  claim ones_before(bytes, one_from(bytes, from, rank)) == rank
+  claim ones_before(bytes, one_from(bytes, from, rank) + 1) == rank + 1
+
+  if from < 8 * bytes.size and ones_before(bytes, from + 1) <= rank {
+    one_is_found_from(bytes, from + 1, rank)
+  }
+}
+
+pub proof fn one_is_found(bytes: [u8], rank: Int, from: Int, to: Int) {
+  require ones_before(bytes, from) <= rank < ones_before(bytes, to)
+  claim from <= one_at(bytes, rank) < to
+  claim ones_before(bytes, one_at(bytes, rank)) == rank
+  claim ones_before(bytes, one_at(bytes, rank) + 1) == rank + 1
+
+  unfold one_at(bytes, rank)
+  unfold ones_before(bytes, 0)
+  prove ones_before(bytes, from) >= 0 by { unfold ones_before(bytes, from) }
+  if to >= 8 * bytes.size { no_ones_past_the_end(bytes, to) }
+  one_is_found_from(bytes, 0, rank)
+}
+
 proof fn halving_drops_a_bit(word: u64) {
   claim word.count_ones() == Int(word & 1) + (word >> 1).count_ones() by bits
 }

@@ -1,0 +1,110 @@
+// Lemmas for the claims in chunk.stet.
+part of chunk
+
+// Says where a position's mark is, and what the position is made of.
+proof fn read_as(bytes: [u8], start: Int, frame: Frame, index: Int) {
+  spec shape = frame.shape()
+  spec marks = start + shape.low_bits
+  spec rank = ones_before(bytes, marks) + index
+  spec mark = bits.one_at(bytes, rank)
+  spec position = position_at(bytes, start, frame, index)
+
+  require is_sound(bytes, start, frame), 0 <= index < frame.size
+
+  claim has_its_marks(bytes, start, frame)
+  claim frame.base <= position <= frame.last, (position == frame.last) == (index == frame.size - 1)
+  claim if index < frame.size - 1 {
+    match shape.coding {
+      :run => position == frame.base + index
+      :bitmap => position == frame.base + mark - marks
+      :elias_fano => position
+        == frame.base
+          + ((mark - marks - index) << shape.low_width)
+          + number_at(bytes, start + index * shape.low_width, shape.low_width)
+    }
+  }
+
+  claim if index < frame.size - 1 and shape.coding is not :run {
+    marks + index <= mark < marks + shape.mark_bits
+      and ones_before(bytes, mark) == rank
+      and ones_before(bytes, mark + 1) == rank + 1
+  }
+
+  unfold is_sound(bytes, start, frame)
+  unfold position_at(bytes, start, frame, index)
+  unfold position_at(bytes, start, frame, frame.size - 1)
+  if index < frame.size - 1 and shape.coding is not :run {
+    bits.one_is_found(bytes, rank, marks, marks + shape.mark_bits)
+  }
+}
+
+pub proof fn positions_rise(bytes: [u8], start: Int, frame: Frame, i: Int, j: Int) {
+  require is_sound(bytes, start, frame), 0 <= i < j < frame.size
+
+  about position_at(bytes, start, frame, i), position_at(bytes, start, frame, j)
+  claim position_at(bytes, start, frame, i) < position_at(bytes, start, frame, j)
+
+  unfold is_sound(bytes, start, frame)
+}
+
+proof fn low_bits_add(high: Int, low: Int, width: Int) {
+  require 0 <= high, 0 <= width <= 48, 0 <= low < 1 << width
+  claim (high << width) | low == (high << width) + low
+}
+
+proof fn has_room_to_skip(reader: Reader, bytes: [u8], target: Int) {
+  spec marks = reader.start + reader.shape.low_bits
+  spec distance = target - reader.frame.base
+
+  require reader.is_in_step(bytes)
+    or reader.is_new() and is_sound(bytes, reader.start, reader.frame)
+  require reader.position <= target <= reader.frame.last,
+    reader.index < 0 or reader.position < target
+
+  claim reader.can_read_next(bytes) and has_its_marks(bytes, reader.start, reader.frame)
+  claim reader.at(bytes, reader.frame.size - 1) == reader.frame.last
+  claim if reader.index >= 0 { reader.at(bytes, reader.index) == reader.position }
+  claim reader.index < 0 or reader.shape.coding is not :run or reader.index < distance
+  claim if reader.shape.coding is not :run {
+    ones_before(bytes, marks + reader.scanned) == ones_before(bytes, marks) + reader.index + 1
+      and reader.scanned <= reader.shape.mark_bits
+  }
+
+  claim if reader.shape.coding is :bitmap { reader.scanned <= distance }
+  claim if target < reader.frame.last {
+    distance >> reader.shape.low_width
+      <= (reader.frame.last - reader.frame.base - 1) >> reader.shape.low_width
+  }
+
+  unfold reader.is_in_step(bytes)
+  read_as(bytes, reader.start, reader.frame, reader.frame.size - 1)
+  read_as(bytes, reader.start, reader.frame, max(reader.index, 0))
+}
+
+// A position is short of a distance if its mark is before the zero that completes the distance's
+// high bits.
+proof fn is_short(bytes: [u8], start: Int, frame: Frame, index: Int, zero: Int, distance: Int) {
+  spec shape = frame.shape()
+  spec marks = start + shape.low_bits
+
+  require is_sound(bytes, start, frame), shape.coding is :elias_fano, 0 <= index < frame.size - 1
+  require ones_before(bytes, zero) == ones_before(bytes, marks) + index + 1
+  require 0 <= distance, zero - marks - index == distance >> shape.low_width
+
+  claim position_at(bytes, start, frame, index) < frame.base + distance
+
+  read_as(bytes, start, frame, index)
+  high = bits.one_at(bytes, ones_before(bytes, marks) + index) - marks - index
+  prove high < distance >> shape.low_width
+  high_bits_decide(
+    high,
+    number_at(bytes, start + index * shape.low_width, shape.low_width),
+    shape.low_width,
+    distance,
+  )
+}
+
+proof fn high_bits_decide(high: Int, low: Int, width: Int, distance: Int) {
+  require 0 <= width <= 48, 0 <= distance, 0 <= low < 1 << width, 0 <= high < distance >> width
+  claim (high << width) + low < distance
+}
