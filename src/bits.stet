@@ -164,9 +164,16 @@ const offsets_in_byte: List<u32> = List.filled_by(256, byte => {
 spec fn ones_below(word: u64, size: Int) -> Int { (word & low_bits.low_mask(size)).count_ones() }
 
 // Whether the bit at an offset is a 1 that has `skipped` others below it.
-spec fn is_selected(word: u64, skipped: Int, offset: Int) -> Bool {
+pub spec fn is_selected(word: u64, skipped: Int, offset: Int) -> Bool {
   opaque
   0 <= offset < 64 and ones_below(word, offset) == skipped and (word >> offset) & 1 == 1
+}
+
+// A word without its lowest 1s.
+pub spec fn cleared(word: u64, ones: Int) -> u64 {
+  decreases ones
+
+  if ones <= 0 { word } else { cleared(word, ones - 1) & (cleared(word, ones - 1) -% 1) }
 }
 
 // Returns the offset of the 1 that has `skipped` others below it. It counts in all bytes at once.

@@ -147,24 +147,48 @@ pub fn write(edit bytes: [u8], at: Size, frame: Frame, positions: [Position]) {
   }
 }
 
+pub spec fn unpadded(bytes: [u8]) -> [u8] { bytes[..max(bytes.size - bits.padding, 0)] }
+
+// Whether the chunk has its marks, and the format gives just these positions.
+pub spec fn decodes_to(bytes: [u8], start: Int, frame: Frame, positions: [Int]) -> Bool {
+  positions.size == frame.size
+    and has_its_marks(bytes, start, frame)
+    and every index, position in positions { position == position_at(bytes, start, frame, index) }
+}
+
 // Whether the chunk at a bit offset decodes to just these positions. The bytes need their padding.
 pub fn holds(bytes: [u8], at: Size, frame: Frame, positions: [Position]) -> Bool {
+  spec list = unpadded(bytes)
+  proved require at + frame.bit_size() <= 8 * list.size
+  claim if result { decodes_to(list, at, frame, positions) }
+
   if positions.size != frame.size or positions[frame.size - 1] != frame.last { return false }
   shape = frame.shape()
   (stored, base, low_width) = (positions[..frame.size - 1], frame.base, shape.low_width)
+  proof { unfold position_at(list, at, frame, frame.size - 1) }
   if shape.coding is :run {
     for index, position in stored {
+      invariant every i in 0..index { stored[i] == position_at(list, at, frame, i) }
+
       if position != base + index { return false }
+      proof { unfold position_at(list, at, frame, index) }
     }
 
     return true
   }
 
   spacing = Int(shape.coding is :elias_fano)
+  marks_at = at + shape.low_bits
   var index: Size = 0
   for scanned in 0..shape.mark_bits by bits.window {
-    marks =
-      bits.get(bytes, at + shape.low_bits + scanned, min(bits.window, shape.mark_bits - scanned))
+    invariant index <= stored.size
+    invariant every i in 0..index { stored[i] == position_at(list, at, frame, i) }
+    invariant ones_before(list, marks_at + scanned) == ones_before(list, marks_at) + index
+
+    width = min(bits.window, shape.mark_bits - scanned)
+    marks = bits.get(bytes, marks_at + scanned, width)
+    proof low_bits.slice_has_same_number(bytes, 0, list.size, marks_at + scanned, width)
+    proof bits.word_has_ones(list, marks_at + scanned, width, u64(marks))
     marked = stored.slice(index, index + marks.count_ones()) else return false
     zeros = scanned - index * spacing
     if not are_marked(
@@ -180,7 +204,20 @@ pub fn holds(bytes: [u8], at: Size, frame: Frame, positions: [Position]) -> Bool
       return false
     }
 
+    prove every k in 0..marked.size {
+      stored[index + k] == position_at(list, at, frame, index + k)
+    } by {
+      marked_as_read(bytes, at, frame, scanned, width, u64(marks), index, k, marked[k])
+    }
+
+    prove every i in index..index + marked.size {
+      stored[i] == position_at(list, at, frame, i)
+    } by {
+      prove stored[i] == stored[index + (i - index)]
+    }
+
     index += marked.size
+    prove ones_before(list, marks_at + scanned + width) == ones_before(list, marks_at) + index
   }
 
   index == stored.size
@@ -198,10 +235,29 @@ inline fn are_marked(
   low_at: Size,
   low_width: bits.Width,
 ) -> Bool {
+  proved require 0 <= spacing <= 1
+  claim if result {
+    every k, position in positions {
+      u64.wrap(position - base) == distance_of(marks, zeros, spacing, bytes, low_at, low_width, k)
+    }
+  }
+
   var left = marks, high = u64.wrap(zeros), at = low_at, differences = u64(0)
-  for position in positions {
+  for index, position in positions {
+    invariant left == bits.cleared(marks, index) and at == low_at + index * low_width
+    invariant high == u64.wrap(zeros - index * spacing)
+    invariant if differences == 0 {
+      every k in 0..index {
+        u64.wrap(positions[k] - base)
+          == distance_of(marks, zeros, spacing, bytes, low_at, low_width, k)
+      }
+    }
+
     low = (bytes.load_le64(at >> 3) >> (at & 7)) & bits.mask(low_width)
+    proof load_is_number(bytes, at, low_width)
     distance = ((high +% u64(left.trailing_zeros())) <<% low_width) | low
+    prove distance == distance_of(marks, zeros, spacing, bytes, low_at, low_width, index)
+    proof no_difference(differences, distance, u64.wrap(position - base))
     differences |= distance ^ u64.wrap(position - base)
     left &= left -% 1
     high -%= u64.wrap(spacing)

@@ -13,6 +13,8 @@ import ./bits
 import ./chunk { Damaged, Frame, Position, position_limit }
 import ./partition
 
+part proofs/postings
+
 pub type Count = Int where 0 <= it <= position_limit
 
 // A cursor's position once it has passed the last one. It's beyond every real position.
@@ -47,10 +49,80 @@ inline fn Table.offset_at(self, index: Count) -> Size { @rank_at(index) + @rank_
 
 inline fn Table.bit_size(self) -> Size { @last_at(@chunks) }
 
+pub spec fn is_rising(positions: [Int]) -> Bool {
+  opaque
+
+  (every position in positions { position >= 0 }) and every j in 0..positions.size {
+    every i in 0..j { positions[i] < positions[j] }
+  }
+}
+
+// What the skip table says of a chunk, if it's one that can be read.
+spec fn place_of(body: [u8], table: Table, index: Int) -> Place? {
+  opaque
+
+  if not (0 <= index < table.chunks) { return none }
+  find_place(body, table, index) catch _ { none }
+}
+
+// Whether a chunk decodes to its own share of the list's positions.
+spec fn has_chunk(body: [u8], table: Table, index: Int, positions: [Int]) -> Bool {
+  opaque
+
+  place = place_of(body, table, index) else return false
+  end = place.rank + place.frame.size
+  end <= positions.size
+    and (index < table.chunks - 1 or end == positions.size)
+    and chunk.decodes_to(body, place.start, place.frame, positions[place.rank..end])
+}
+
+// Whether a list's table and chunks have just these positions, and they rise.
+spec fn has_positions(body: [u8], table: Table, positions: [Int]) -> Bool {
+  opaque
+
+  is_rising(positions)
+    and positions.size == table.count
+    and table.chunks >= 1
+    and every index in 0..table.chunks { has_chunk(body, table, index, positions) }
+}
+
+// The positions in a list's first chunks.
+spec fn unpacked(body: [u8], table: Table, chunks: Int) -> [Int] {
+  decreases chunks
+
+  if chunks <= 0 { return [] }
+  place = place_of(body, table, chunks - 1) else return []
+  unpacked(body, table, chunks - 1)
+    + range_list(0, place.frame.size).map(i => chunk.position_at(body, place.start, place.frame, i))
+}
+
+// A list's positions, as the format defines them. No query unpacks a list, but claims do.
+pub spec fn positions_in(bytes: [u8], universe: Count) -> [Int] {
+  opaque
+
+  (table, body_start) = read_header(bytes, universe) catch _ { return [] }
+  unpacked(bytes[body_start..], table, table.chunks)
+}
+
+// Whether a list is well formed, as each one that `append` makes of rising positions is.
+pub spec fn is_sound(bytes: [u8], universe: Count) -> Bool {
+  opaque
+
+  (table, body_start) = read_header(bytes, universe) catch _ { return false }
+  has_positions(bytes[body_start..], table, positions_in(bytes, universe))
+}
+
+// Whether the bytes are a sound list of just these positions.
+pub spec fn is_list_of(bytes: [u8], universe: Count, positions: [Int]) -> Bool {
+  is_sound(bytes, universe) and positions_in(bytes, universe) == positions
+}
+
 // Compresses rising positions, which are all below `universe`, at the end of `out`. It reads the
 // list back, and panics rather than leave a wrong one.
 pub fn append(edit out: List<u8>, positions: [Position], universe: Count) {
   require not positions.is_empty()
+  claim (old out).is_prefix_of(out)
+  claim if is_rising(positions) { is_list_of(out[old out.size..], universe, positions) }
 
   split_table = Table.new(universe, positions.size, chunks: 2)
   ends = partition.chunk_ends(positions, split_table.entry_bits())
@@ -82,25 +154,47 @@ pub fn append(edit out: List<u8>, positions: [Position], universe: Count) {
 
   is_intact = decodes_to(out[start..], universe, positions) catch _ { false }
   if not is_intact { panic("a list didn't decode to the positions that went in") }
+  spec list = chunk.unpadded(out[start..])
   out.truncate(body_start + body_size)
+  prove out[start..] == list
 }
 
 // The list is followed by `bits.padding`.
 fn decodes_to(padded: [u8], universe: Count, positions: [Position]) -> Bool fails Damaged {
+  spec list = chunk.unpadded(padded)
+  claim if succeeds and result and is_rising(positions) { is_list_of(list, universe, positions) }
+
   (table, body_start) = read_header(padded[..padded.size - bits.padding], universe)
   body = padded[body_start..]
+  spec bare = list[body_start..]
+  prove chunk.unpadded(body) == bare and body[..body.size - bits.padding] == bare
   var rank: Size = 0
   for index in 0..table.chunks {
+    invariant if index < table.chunks or rank == positions.size {
+      every earlier in 0..index { has_chunk(bare, table, earlier, positions) }
+    }
+
     place = find_place(body[..body.size - bits.padding], table, index)
+    prove place_of(bare, table, index) == place
     expected = positions.slice(rank, rank + place.frame.size) else return false
     if place.rank != rank or not chunk.holds(body, place.start, place.frame, expected) {
       return false
     }
 
     rank += expected.size
+    prove if index < table.chunks - 1 or rank == positions.size {
+      has_chunk(bare, table, index, positions)
+    }
   }
 
-  rank == positions.size and rank == table.count
+  if rank != positions.size or rank != table.count { return false }
+  proof if is_rising(positions) {
+    prove has_positions(bare, table, positions)
+    unpacks_to(bare, table, positions, table.chunks)
+    prove positions_in(list, universe) == positions
+  }
+
+  true
 }
 
 // Moves forward through a list while it stays compressed. It's small, and cheap to copy.
@@ -122,6 +216,10 @@ pub fn open(bytes: [u8], universe: Count) -> Cursor fails Damaged {
 
 // Returns a list's table, and the byte at which that begins.
 fn read_header(bytes: [u8], universe: Count) -> (Table, Size) fails Damaged {
+  claim if succeeds {
+    result.1 <= bytes.size and result.0.chunks >= 1 and result.0.universe == universe
+  }
+
   var at = 0
   count = read_count(bytes, edit at)
   chunks = read_count(bytes, edit at)

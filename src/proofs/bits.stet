@@ -155,3 +155,59 @@ proof fn top_bits_compare(totals: u64, skipped: Int, passed: u64) {
 
   claim passed.count_ones() == range_list(0, 8).count(k => has_bit(passed, 8 * k + 7)) by bits
 }
+
+proof fn lowest_one_is_next(word: u64, passed: Int) {
+  spec left = word & ~low_bits.low_mask(passed)
+  spec offset = left.trailing_zeros()
+
+  require 0 <= passed <= 64, ones_below(word, passed) < word.count_ones()
+
+  claim offset < 64 by bits
+  claim ones_below(word, offset) == ones_below(word, passed) by bits
+  claim ones_below(word, offset + 1) == ones_below(word, passed) + 1 by bits
+  claim left & (left -% 1) == word & ~low_bits.low_mask(offset + 1) by bits
+}
+
+proof fn clearing_selects(word: u64, ones: Int) {
+  spec offset = cleared(word, ones).trailing_zeros()
+
+  require 0 <= ones < word.count_ones()
+  decreases ones
+
+  claim offset < 64
+    and ones_below(word, offset) == ones
+    and ones_below(word, offset + 1) == ones + 1
+  claim cleared(word, ones + 1) == word & ~low_bits.low_mask(offset + 1)
+
+  if ones == 0 {
+    lowest_one_is_next(word, 0)
+  } else {
+    clearing_selects(word, ones - 1)
+    lowest_one_is_next(word, cleared(word, ones - 1).trailing_zeros() + 1)
+  }
+}
+
+// Clearing a word's lowest 1s one at a time finds each of them in the bytes.
+pub proof fn clearing_finds_one(bytes: [u8], at: Int, width: Int, word: u64, ones: Int) {
+  spec offset = cleared(word, ones).trailing_zeros()
+
+  require 0 <= at, 0 <= width <= window, word == number_at(bytes, at, width)
+  require 0 <= ones < word.count_ones()
+
+  claim ones <= offset < width and one_at(bytes, ones_before(bytes, at) + ones) == at + offset
+
+  clearing_selects(word, ones)
+  low_bits.number_is_in_word(bytes, at, 0, width)
+  prove if offset >= width { ones_below(word, offset) == word.count_ones() } by {
+    nothing_above(word, width, offset)
+  }
+
+  start_has_ones(bytes, at, width, word, offset)
+  start_has_ones(bytes, at, width, word, offset + 1)
+  one_is_found(bytes, ones_before(bytes, at) + ones, at + offset, at + offset + 1)
+}
+
+proof fn nothing_above(word: u64, width: Int, offset: Int) {
+  require 0 <= width <= offset <= 64, word & low_bits.low_mask(width) == word
+  claim ones_below(word, offset) == word.count_ones() by bits
+}

@@ -108,3 +108,93 @@ proof fn high_bits_decide(high: Int, low: Int, width: Int, distance: Int) {
   require 0 <= width <= 48, 0 <= distance, 0 <= low < 1 << width, 0 <= high < distance >> width
   claim (high << width) + low < distance
 }
+
+proof fn load_is_number(bytes: [u8], at: Int, width: bits.Width) {
+  require 0 <= at, (at >> 3) + 8 <= bytes.size
+  claim (bytes.load_le64(at >> 3) >> (at & 7)) & bits.mask(width) == number_at(bytes, at, width)
+
+  low_bits.load_matches(bytes, at >> 3)
+  low_bits.number_is_in_word(bytes, 8 * (at >> 3), at & 7, width)
+}
+
+// The distance that `are_marked` works out from the mark that has `k` others before it in a window.
+spec fn distance_of(
+  marks: u64,
+  zeros: Int,
+  spacing: Int,
+  bytes: [u8],
+  low_at: Int,
+  low_width: bits.Width,
+  k: Int,
+) -> u64 {
+  opaque
+
+  high = u64.wrap(zeros - k * spacing) +% u64(bits.cleared(marks, k).trailing_zeros())
+  (high <<% low_width) | u64.wrap(number_at(bytes, low_at + k * low_width, low_width))
+}
+
+proof fn marked_as_read(
+  bytes: [u8],
+  start: Int,
+  frame: Frame,
+  scanned: Int,
+  width: Int,
+  marks: u64,
+  index: Int,
+  k: Int,
+  position: Position,
+) {
+  spec list = unpadded(bytes)
+  spec shape = frame.shape()
+  spec (marks_at, low_width) = (start + shape.low_bits, shape.low_width)
+  spec spacing = Int(shape.coding is :elias_fano)
+  spec (zeros, low_at) = (scanned - index * spacing, start + index * low_width)
+
+  require 0 <= start, marks_at + shape.mark_bits <= 8 * list.size, shape.coding is not :run
+  require 0 <= scanned, 0 <= width <= bits.window, scanned + width <= shape.mark_bits
+  require marks == number_at(list, marks_at + scanned, width)
+  require ones_before(list, marks_at + scanned) == ones_before(list, marks_at) + index
+  require 0 <= k < marks.count_ones(), index + k < frame.size - 1
+  require u64.wrap(position - frame.base)
+    == distance_of(marks, zeros, spacing, bytes, low_at, low_width, k)
+
+  claim position == position_at(list, start, frame, index + k)
+
+  bits.clearing_finds_one(list, marks_at + scanned, width, marks, k)
+  prove 0 <= index <= scanned
+  offset = bits.cleared(marks, k).trailing_zeros()
+  high = zeros - k * spacing + offset
+  prove 0 <= high < shape.mark_bits
+  marks_are_few(frame, high)
+  prove 0 <= (index + k) * low_width and (index + k + 1) * low_width <= shape.low_bits
+  low_bits.slice_has_same_number(bytes, 0, list.size, start + (index + k) * low_width, low_width)
+  low = number_at(list, start + (index + k) * low_width, low_width)
+  prove u64.wrap(zeros - k * spacing) +% u64(offset) == high
+  prove low == number_at(bytes, low_at + k * low_width, low_width)
+  nothing_wraps(high, low, low_width)
+  prove u64.wrap(position - frame.base) == (high << low_width) + low by {
+    unfold distance_of(marks, zeros, spacing, bytes, low_at, low_width, k)
+  }
+
+  prove position - frame.base == (high << low_width) + low
+  unfold position_at(list, start, frame, index + k)
+}
+
+proof fn marks_are_few(frame: Frame, high: Int) {
+  spec shape = frame.shape()
+
+  require shape.coding is not :run, 0 <= high < shape.mark_bits
+
+  claim shape.low_width <= 48 and high << shape.low_width < 1 << 60
+}
+
+proof fn nothing_wraps(high: Int, low: Int, width: Int) {
+  require 0 <= high < 1 << 60, 0 <= width <= 48, 0 <= low < 1 << width, high << width < 1 << 60
+  claim (u64(high) <<% width) | u64.wrap(low) == (high << width) + low
+
+  low_bits_add(high, low, width)
+}
+
+proof fn no_difference(earlier: u64, one: u64, other: u64) {
+  claim (earlier | (one ^ other) == 0) == (earlier == 0 and one == other) by bits
+}
