@@ -9,6 +9,7 @@
 // The table's fields have fixed widths, so a jump can search it in place. The widths depend on the
 // `universe`, which is the number of words on the shelf, and isn't stored in each list.
 import leb128
+import cursor/low_bits
 import ./bits
 import ./chunk { Damaged, Frame, Position, position_limit }
 import ./partition
@@ -52,9 +53,10 @@ inline fn Table.bit_size(self) -> Size { @last_at(@chunks) }
 pub spec fn is_rising(positions: [Int]) -> Bool {
   opaque
 
-  (every position in positions { position >= 0 }) and every j in 0..positions.size {
-    every i in 0..j { positions[i] < positions[j] }
-  }
+  (every position in positions { 0 <= position < position_limit })
+    and every j in 0..positions.size {
+      every i in 0..j { positions[i] < positions[j] }
+    }
 }
 
 // What the skip table says of a chunk, if it's one that can be read.
@@ -100,6 +102,7 @@ spec fn unpacked(body: [u8], table: Table, chunks: Int) -> [Int] {
 pub spec fn positions_in(bytes: [u8], universe: Count) -> [Int] {
   opaque
 
+  if bytes.size > Size.max_items() { return [] }
   (table, body_start) = read_header(bytes, universe) catch _ { return [] }
   unpacked(bytes[body_start..], table, table.chunks)
 }
@@ -108,6 +111,7 @@ pub spec fn positions_in(bytes: [u8], universe: Count) -> [Int] {
 pub spec fn is_sound(bytes: [u8], universe: Count) -> Bool {
   opaque
 
+  if bytes.size > Size.max_items() { return false }
   (table, body_start) = read_header(bytes, universe) catch _ { return false }
   has_positions(bytes[body_start..], table, positions_in(bytes, universe))
 }
@@ -197,6 +201,19 @@ fn decodes_to(padded: [u8], universe: Count, positions: [Position]) -> Bool fail
   true
 }
 
+// How many of the positions are below a limit.
+pub spec fn count_below(positions: [Int], limit: Int) -> Int {
+  opaque
+
+  decreases limit
+
+  if limit <= 0 {
+    0
+  } else {
+    count_below(positions, limit - 1) + Int(positions.has(limit - 1))
+  }
+}
+
 // Moves forward through a list while it stays compressed. It's small, and cheap to copy.
 pub type Cursor {
   body: [u8],
@@ -204,14 +221,59 @@ pub type Cursor {
   chunk_index: Count,  // the number of chunks, once it has finished
   chunk_rank: Count,   // how many positions are in earlier chunks
   reader: chunk.Reader,
+  pub readonly positions: ProofOnly<List<Int>>,  // all of the list's
+  pub readonly is_sound: ProofOnly<Bool>,
+}
+  claim if @is_sound { has_positions(@body, @table, @positions) }
+  claim if @is_sound and @chunk_index < @table.chunks {
+    is_in_chunk(@body, @table, @chunk_index, @chunk_rank, @reader)
+      and @positions.has(@reader.position)
+  }
+
+// Whether a reader is in step with the chunk that has this index and this rank.
+spec fn is_in_chunk(body: [u8], table: Table, index: Int, rank: Int, reader: chunk.Reader) -> Bool {
+  opaque
+
+  place_of(body, table, index) is some(place)
+    and (place.rank, place.start, place.frame) == (rank, reader.start, reader.frame)
+    and reader.is_in_step(body)
+}
+
+// Whether the list has no position in `from..to`.
+pub spec fn has_none_in(positions: [Int], from: Int, to: Int) -> Bool {
+  every position in from..to { not positions.has(position) }
 }
 
 // Returns a cursor at the list's first position.
 pub fn open(bytes: [u8], universe: Count) -> Cursor fails Damaged {
+  claim if is_sound(bytes, universe) {
+    succeeds
+      and result.is_sound
+      and result.positions == positions_in(bytes, universe)
+      and has_none_in(result.positions, 0, result.position())
+  }
+
+  spec all = positions_in(bytes, universe)
   (table, body_start) = read_header(bytes, universe)
   body = bytes[body_start..]
+  proof if is_sound(bytes, universe) {
+    prove has_positions(body, table, all)
+    prove every position in all { 0 <= position < position_limit }
+    chunk_is_sound(body, table, all, 0)
+  }
+
   (chunk_rank, reader) = open_chunk(body, table, 0, target: 0)
-  Cursor { body, table, chunk_index: 0, chunk_rank, reader }
+  prove if is_sound(bytes, universe) { is_in_chunk(body, table, 0, chunk_rank, reader) }
+  prove if is_sound(bytes, universe) {
+    all.has(reader.position) and has_none_in(all, 0, reader.position)
+  } by {
+    lands_first(body, table, all, 0, chunk_rank, reader, 0)
+  }
+
+  positions: ProofOnly<List<Int>> = proof_only(if is_sound(bytes, universe) { all } else { [] })
+  is_whole: ProofOnly<Bool> = proof_only(is_sound(bytes, universe))
+  prove if is_whole { is_sound(bytes, universe) and positions == all }
+  Cursor { body, table, chunk_index: 0, chunk_rank, reader, positions, is_sound: is_whole }
 }
 
 // Returns a list's table, and the byte at which that begins.
@@ -240,10 +302,22 @@ pub inline fn Cursor.position(self) -> Count {
 }
 
 // Returns how many positions the whole list has.
-pub fn Cursor.count(self) -> Count { @table.count }
+pub fn Cursor.count(self) -> Count {
+  claim if @is_sound { result == count_below(@positions, finished) }
+
+  proof if @is_sound { all_are_counted(@body, @table, @positions) }
+  @table.count
+}
 
 // Returns how many of the list's positions are behind the cursor.
 pub fn Cursor.rank(self) -> Int {
+  claim if @is_sound { result == count_below(@positions, @position()) }
+
+  proof if @is_sound and @position() != finished {
+    is_at_rank(@body, @table, @positions, @chunk_index, @chunk_rank, @reader)
+    rank_counts(@positions, @chunk_rank + @reader.index, @position())
+  }
+
   if @position() == finished { @count() } else { @chunk_rank + @reader.index }
 }
 
@@ -254,23 +328,67 @@ pub inline fn Cursor.next(edit self) fails Damaged {
     @position() > (old self).position() or @position() == finished
   }
 
-  if @position() < @reader.frame.last { @reader.step(@body) } else { @seek(@position() + 1) }
+  claim @positions == old @positions and @is_sound == old @is_sound
+  claim if @is_sound {
+    succeeds and has_none_in(@positions, (old self).position() + 1, @position())
+  }
+
+  if @position() >= @reader.frame.last {
+    @seek(@position() + 1)
+    return
+  }
+
+  spec target = @position() + 1
+  proof if @is_sound {
+    is_at_rank(@body, @table, @positions, @chunk_index, @chunk_rank, @reader)
+  }
+
+  @reader.step(@body)
+  proof if @is_sound {
+    lands_first(@body, @table, @positions, @chunk_index, @chunk_rank, @reader, target)
+  }
 }
 
 // Moves to the first position that's at or beyond the target, or to `finished`. It never goes back.
 pub fn Cursor.seek(edit self, target: Int) fails Damaged {
   claim @position() >= (old self).position()
   claim if succeeds { @position() >= target or @position() == finished }
+  claim @positions == old @positions and @is_sound == old @is_sound
+  claim if target <= (old self).position() { @position() == (old self).position() }
+
+  // In a sound list it skips nothing.
+  claim if @is_sound {
+    succeeds and has_none_in(@positions, max(target, (old self).position()), @position())
+  }
 
   if target <= @position() or @position() == finished { return }
+  proof if @is_sound {
+    is_at_rank(@body, @table, @positions, @chunk_index, @chunk_rank, @reader)
+  }
+
   if target <= @reader.frame.last {
     @reader.jump(@body, target)
+    proof if @is_sound {
+      lands_first(@body, @table, @positions, @chunk_index, @chunk_rank, @reader, target)
+    }
+
     return
   }
 
   index = @find_chunk(target)
+  proof if @is_sound { chunk_is_sound(@body, @table, @positions, index - 1) }
   if index < @table.chunks {
+    proof if @is_sound {
+      chunk_is_sound(@body, @table, @positions, index)
+      places_adjoin(@body, @table, index)
+    }
+
     (@chunk_rank, @reader) = open_chunk(@body, @table, index, target)
+    proof if @is_sound {
+      lands_first(@body, @table, @positions, index, @chunk_rank, @reader, target)
+    }
+  } else {
+    proof if @is_sound { ends_with_last_chunk(@body, @table, @positions) }
   }
 
   @chunk_index = index
@@ -279,14 +397,26 @@ pub fn Cursor.seek(edit self, target: Int) fails Damaged {
 // Returns the first later chunk that reaches the target, or the number of chunks if none does. Its
 // strides double and then halve, so a short jump only reads a few entries.
 fn Cursor.find_chunk(self, target: Int) -> Count {
+  proved require @chunk_index < @table.chunks
+  claim @chunk_index < result <= @table.chunks
+  claim result == @chunk_index + 1 or last_in(@body, @table, result - 1) < target
+  claim result == @table.chunks or last_in(@body, @table, result) >= target
+
   var low = @chunk_index + 1, high = low, stride = 1
   while high < @table.chunks and @last_of(high) < target {
+    invariant @chunk_index < low <= high <= @table.chunks and stride >= 1
+    invariant low == @chunk_index + 1 or last_in(@body, @table, low - 1) < target
+
     low = high + 1
     high = min(high + stride, @table.chunks)
     stride *= 2
   }
 
   while low < high {
+    invariant @chunk_index < low <= high <= @table.chunks
+    invariant low == @chunk_index + 1 or last_in(@body, @table, low - 1) < target
+    invariant high == @table.chunks or last_in(@body, @table, high) >= target
+
     middle = (low + high) / 2
     if @last_of(middle) < target { low = middle + 1 } else { high = middle }
   }
@@ -294,7 +424,15 @@ fn Cursor.find_chunk(self, target: Int) -> Count {
   low
 }
 
+// What the skip table says is a chunk's last position.
+spec fn last_in(body: [u8], table: Table, index: Int) -> Int {
+  opaque
+  low_bits.number_at(body, index * table.entry_bits(), table.last_width)
+}
+
 inline fn Cursor.last_of(self, index: Count) -> Size {
+  claim result == last_in(@body, @table, index)
+
   bits.get(@body, @table.last_at(index), @table.last_width)
 }
 
@@ -302,6 +440,13 @@ inline fn Cursor.last_of(self, index: Count) -> Size {
 fn open_chunk(body: [u8], table: Table, index: Count, target: Int) -> (Count, chunk.Reader)
     fails Damaged {
   claim if succeeds { result.1.position >= target }
+  claim if place_of(body, table, index) is some(place)
+      and chunk.is_sound(body, place.start, place.frame)
+      and target <= place.frame.last {
+    succeeds
+      and is_in_chunk(body, table, index, result.0, result.1)
+      and result.1.skipped_nothing(body, target)
+  }
 
   place = find_place(body, table, index)
   if place.frame.last < target { fail Damaged {} }

@@ -6,7 +6,7 @@ proof fn places_adjoin(body: [u8], table: Table, index: Int) {
   claim if place_of(body, table, index) is some(place) {
     0 <= index < table.chunks
       and place.frame.last < table.universe
-      and place.frame.last == bits.get(body, table.last_at(index), table.last_width)
+      and place.frame.last == last_in(body, table, index)
       and (index > 0 or place.rank == 0 and place.frame.base == 0)
   }
 
@@ -72,4 +72,137 @@ proof fn unpacks_to(body: [u8], table: Table, positions: [Int], chunks: Int) {
   prove range_list(0, place.frame.size)
       .map(i => chunk.position_at(body, place.start, place.frame, i))
     == positions[place.rank..end]
+}
+
+proof fn positions_rise(positions: [Int], i: Int, j: Int) {
+  require is_rising(positions), 0 <= i <= j < positions.size
+  claim 0 <= positions[i] <= positions[j], i == j or positions[i] < positions[j]
+
+  unfold is_rising(positions)
+}
+
+proof fn chunk_is_sound(body: [u8], table: Table, positions: [Int], index: Int) {
+  spec place = known_place(body, table, index)
+
+  require has_positions(body, table, positions), 0 <= index < table.chunks
+
+  claim place_of(body, table, index) == place and chunk.is_sound(body, place.start, place.frame)
+  claim place.frame.last == last_in(body, table, index)
+  claim if index == 0 { place.frame.base == 0 }
+  claim if place.rank > 0 {
+    place.rank <= positions.size and positions[place.rank - 1] == place.frame.base - 1
+  }
+
+  chunk_has_its_share(body, table, positions, index)
+  places_adjoin(body, table, index)
+  if index > 0 { chunk_has_its_share(body, table, positions, index - 1) }
+  positions_rise(positions, max(place.rank - 1, 0), place.rank)
+  prove every j in 0..place.frame.size {
+    every i in 0..j {
+      chunk.position_at(body, place.start, place.frame, i)
+        < chunk.position_at(body, place.start, place.frame, j)
+    }
+  } by {
+    unfold is_rising(positions)
+  }
+
+  unfold chunk.is_sound(body, place.start, place.frame)
+}
+
+proof fn is_at_rank(
+  body: [u8],
+  table: Table,
+  positions: [Int],
+  index: Int,
+  rank: Int,
+  reader: chunk.Reader,
+) {
+  require has_positions(body, table, positions), is_in_chunk(body, table, index, rank, reader)
+  claim is_rising(positions) and 0 <= rank <= rank + reader.index < positions.size
+  claim reader.position == positions[rank + reader.index]
+  claim reader.position == chunk.position_at(body, reader.start, reader.frame, reader.index)
+  claim reader.is_in_step(body) and reader.frame.last == last_in(body, table, index)
+
+  unfold is_in_chunk(body, table, index, rank, reader)
+  unfold reader.is_in_step(body)
+  places_adjoin(body, table, index)
+  chunk_has_its_share(body, table, positions, index)
+}
+
+// A rising list has nothing between two neighbors, or beyond either end.
+proof fn nothing_between(positions: [Int], rank: Int, from: Int, to: Int) {
+  require is_rising(positions), 0 <= rank <= positions.size
+  require rank == 0 or positions[rank - 1] < from, rank == positions.size or to <= positions[rank]
+  claim has_none_in(positions, from, to)
+
+  prove every i in 0..positions.size { positions[i] < from or to <= positions[i] } by {
+    if i < rank {
+      positions_rise(positions, i, rank - 1)
+    } else {
+      positions_rise(positions, rank, i)
+    }
+  }
+}
+
+// A reader that skipped nothing in its chunk skipped nothing in the list.
+proof fn lands_first(
+  body: [u8],
+  table: Table,
+  positions: [Int],
+  index: Int,
+  rank: Int,
+  reader: chunk.Reader,
+  target: Int,
+) {
+  require has_positions(body, table, positions), is_in_chunk(body, table, index, rank, reader)
+  require reader.skipped_nothing(body, target), reader.index > 0 or reader.frame.base <= target
+  claim positions.has(reader.position) and has_none_in(positions, target, reader.position)
+
+  is_at_rank(body, table, positions, index, rank, reader)
+  unfold is_in_chunk(body, table, index, rank, reader)
+  unfold reader.is_in_step(body)
+  places_adjoin(body, table, index)
+  chunk_has_its_share(body, table, positions, index)
+  chunk_is_sound(body, table, positions, index)
+  nothing_between(positions, rank + reader.index, target, reader.position)
+}
+
+proof fn ends_with_last_chunk(body: [u8], table: Table, positions: [Int]) {
+  spec last = last_in(body, table, table.chunks - 1)
+
+  require has_positions(body, table, positions)
+
+  claim is_rising(positions) and positions.size == table.count and positions.last() == last
+  claim last < table.universe and has_none_in(positions, last + 1, finished)
+
+  unfold has_positions(body, table, positions)
+  chunk_has_its_share(body, table, positions, table.chunks - 1)
+  places_adjoin(body, table, table.chunks - 1)
+  nothing_between(positions, positions.size, last + 1, finished)
+}
+
+proof fn rank_counts(positions: [Int], rank: Int, limit: Int) {
+  require is_rising(positions), 0 <= rank <= positions.size
+  require rank == 0 or positions[rank - 1] < limit,
+    rank == positions.size or limit <= positions[rank]
+  decreases limit
+  claim count_below(positions, limit) == rank
+
+  unfold count_below(positions, limit)
+  if rank > 0 { positions_rise(positions, max(rank - 2, 0), rank - 1) }
+  if limit <= 0 { return }
+  if rank > 0 and positions[rank - 1] == limit - 1 {
+    rank_counts(positions, rank - 1, limit - 1)
+  } else {
+    nothing_between(positions, rank, limit - 1, limit)
+    rank_counts(positions, rank, limit - 1)
+  }
+}
+
+proof fn all_are_counted(body: [u8], table: Table, positions: [Int]) {
+  require has_positions(body, table, positions)
+  claim count_below(positions, finished) == table.count
+
+  ends_with_last_chunk(body, table, positions)
+  rank_counts(positions, positions.size, finished)
 }
