@@ -3,7 +3,10 @@
 // Positions count words across the whole shelf, so the books lie end to end, and a search has to
 // know where each one ends.
 import ./chunk { Damaged }
-import ./postings { Count, Cursor, finished }
+import ./postings { Count, Cursor, finished, has_none_in }
+import ./reading { Question, Span, are_read_at, is_unbroken }
+
+part proofs/search
 
 // For each book in turn, the position after its last word. An empty book repeats the one before.
 pub type BookEnds = List<Count> where it.is_sorted()
@@ -16,17 +19,31 @@ pub data Range { from: Count, until: Count }
 
 pub const everywhere = Range { from: 0, until: finished }
 
+pub spec fn Match.span(self) -> Span { Span { first: @first, last: @last } }
+
 pub trait Search {
+  // Whether its lists are sound. If they aren't, nothing here says what it finds.
+  spec is_sound(self) -> Bool
+
+  // The matches that it hasn't yet returned.
+  spec left(self) -> SpecSet<Span>
+
   // Returns the next match in reading order.
   next(edit self) -> Match? fails Damaged
+    claim if (old self).is_sound() {
+      succeeds and @is_sound() and takes_first((old self).left(), result, @left())
+    }
 
   // Returns the number of matches, and uses them up.
   count(edit self) -> Int fails Damaged
 }
 
-// Whether no book ends between the two positions.
-spec fn is_unbroken(ends: [Count], first: Int, last: Int) -> Bool {
-  every end in ends { end <= first or last < end }
+// Whether `taken` is the first of the matches `had`, if there are any, and `rest` has the others.
+pub spec fn takes_first(had: SpecSet<Span>, taken: Match?, rest: SpecSet<Span>) -> Bool {
+  found = taken else return every span: Span { not had.has(span) and not rest.has(span) }
+  had.has(found.span())
+    and (every span: Span { not had.has(span) or not span.precedes(found.span()) })
+    and every span: Span { rest.has(span) == (had.has(span) and span != found.span()) }
 }
 
 // Whether the match lies in the book that it names.
@@ -52,22 +69,96 @@ pub type Phrase {
   terms: List<Term>,  // rarest first
   start: Count,       // no match that's left begins before this
   until: Count,
+  words: ProofOnly<List<List<Int>>>,  // each one's positions, in the phrase's order
 }
   claim @terms.size > 0
 
 type Term { offset: Size, cursor: Cursor }
 
+// Whether the terms are sound cursors on just these words, each with its offset in the phrase.
+spec fn are_terms_of(terms: [Term], words: [List<Int>]) -> Bool {
+  opaque
+
+  terms.size == words.size
+    and (every term in terms {
+      term.cursor.is_sound
+        and term.offset < words.size
+        and term.cursor.positions == words[term.offset]
+    })
+    and every offset in 0..words.size {
+      any term in terms { term.offset == offset }
+    }
+}
+
+// Whether no term has passed a place in `from..until` where the words are read.
+spec fn have_passed_none(terms: [Term], words: [List<Int>], from: Int, until: Int) -> Bool {
+  every first in from..until {
+    if are_read_at(words, first) {
+      every term in terms { term.cursor.position() <= first + term.offset }
+    }
+  }
+}
+
+// Whether the cursor is on a sound list, and has passed none of its positions.
+pub spec fn is_at_start(cursor: Cursor) -> Bool {
+  cursor.is_sound and has_none_in(cursor.positions, 0, cursor.position())
+}
+
+pub spec fn phrase_of(words: [Cursor], book_ends: [Count]) -> Question {
+  Question { sought: :phrase(words.map(cursor => cursor.positions)), book_ends }
+}
+
 // Takes a cursor for each word of the phrase. A word that's repeated needs one each time.
 pub fn phrase(words: [Cursor], book_ends: BookEnds, range: Range = everywhere) -> Phrase {
   require not words.is_empty()
+  claim if every cursor in words { is_at_start(cursor) } {
+    result.is_sound()
+      and result.left() == phrase_of(words, book_ends).matches(range.from, range.until)
+  }
 
   var terms = List<Term>()
-  for offset, cursor in words { terms.push(Term { offset, cursor }) }
+  for offset, cursor in words {
+    invariant terms.size == offset
+    invariant every i, term in terms { term.offset == i and identical(term.cursor, words[i]) }
+
+    terms.push(Term { offset, cursor })
+  }
+
+  spec unsorted = terms
   terms.sort_by(term => term.cursor.count())
-  Phrase { book_ends, terms, start: range.from, until: range.until }
+  prove every term in terms {
+    term.offset < words.size and identical(term.cursor, words[term.offset])
+  }
+
+  prove every offset in 0..words.size {
+    any term in terms { term.offset == offset }
+  } by {
+    prove unsorted[offset].offset == offset
+    prove terms.has(unsorted[offset])
+  }
+
+  prove if every cursor in words { is_at_start(cursor) } {
+    are_terms_of(terms, words.map(cursor => cursor.positions))
+  }
+
+  Phrase {
+    book_ends,
+    terms,
+    start: range.from,
+    until: range.until,
+    words: proof_only(words.map(cursor => cursor.positions)),
+  }
 }
 
 pub Phrase is Search {
+  spec fn is_sound(self) -> Bool {
+    are_terms_of(@terms, @words) and have_passed_none(@terms, @words, @start, @until)
+  }
+
+  spec fn left(self) -> SpecSet<Span> {
+    Question { sought: :phrase(@words), book_ends: @book_ends }.matches(@start, @until)
+  }
+
   fn next(edit self) -> Match? fails Damaged {
     claim @book_ends == old @book_ends
     claim if succeeds and result is some(found) {
@@ -77,7 +168,11 @@ pub Phrase is Search {
     }
 
     loop {
-      first = try align(edit @terms, @start, @until)
+      invariant if (old self).is_sound() {
+        @is_sound() and every span: Span { @left().has(span) == (old self).left().has(span) }
+      }
+
+      first = try align(edit @terms, @start, @until, @words)
       last = first + @terms.size - 1
       book = book_at(@book_ends, first)
       if last < @book_ends[book] {
@@ -98,18 +193,55 @@ pub Phrase is Search {
 
 // Returns the first place in `from..until` where each term is at its offset. The rarest term
 // proposes a place, and one that overshoots it sends the rarest leaping on.
-fn align(edit terms: [Term], from: Count, until: Count) -> Count? fails Damaged {
+fn align(edit terms: [Term], from: Count, until: Count, words: ProofOnly<List<List<Int>>>) -> Count?
+    fails Damaged {
+  spec is_sound = are_terms_of(old terms, words) and have_passed_none(old terms, words, from, until)
+  proved require terms.size > 0
+  claim if is_sound {
+    succeeds
+      and are_terms_of(terms, words)
+      and terms.size == words.size
+      and have_passed_none(terms, words, from, until)
+  }
+
+  claim if is_sound and succeeds {
+    every first in from..(result else until) {
+      first + words.size > finished or not are_read_at(words, first)
+    }
+  }
+
+  claim if is_sound and succeeds and result is some(first) {
+    from <= first < until and first + words.size <= finished and are_read_at(words, first)
+  }
+
   var start = from, index = 0
   while index < terms.size {
+    invariant from <= start and 0 <= index and (index == 0 or start < until)
+    invariant every i in 0..index {
+      terms[i].cursor.position() == start + terms[i].offset < finished
+    }
+
+    invariant if is_sound {
+      are_terms_of(terms, words) and have_passed_none(terms, words, from, until)
+    }
+
+    invariant if is_sound {
+      every first in from..start { not are_read_at(words, first) }
+    }
+
+    spec before = terms
+    proof if is_sound { is_term_of(terms, words, index) }
     edit term = terms[index]
     term.cursor.seek(start + term.offset)
-    if term.cursor.position() == finished { return none }
-    proposed = term.cursor.position() - term.offset
-    if proposed >= until { return none }
+    position = term.cursor.position()
+    proposed = position - term.offset
+    proof if is_sound { passes_none(before, terms, words, index, from, start, until) }
+    if position == finished or proposed >= until { return none }
     index = if index == 0 or proposed == start { index + 1 } else { 0 }
     start = proposed
   }
 
+  proof if is_sound { are_aligned(terms, words, start) }
   start
 }
 
@@ -163,6 +295,10 @@ pub fn near(
 }
 
 pub Near is Search {
+  // What it finds is only tested so far.
+  spec fn is_sound(self) -> Bool { false }
+  spec fn left(self) -> SpecSet<Span> { SpecSet<Span>() }
+
   fn next(edit self) -> Match? fails Damaged {
     claim @book_ends == old @book_ends and @within == old @within
     claim if succeeds and result is some(found) {
