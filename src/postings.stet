@@ -250,6 +250,7 @@ pub fn open(bytes: [u8], universe: Count) -> Cursor fails Damaged {
     succeeds
       and result.is_sound
       and result.positions == positions_in(bytes, universe)
+      and result.position() != finished
       and has_none_in(result.positions, 0, result.position())
   }
 

@@ -101,7 +101,9 @@ spec fn have_passed_none(terms: [Term], words: [List<Int>], from: Int, until: In
 
 // Whether the cursor is on a sound list, and has passed none of its positions.
 pub spec fn is_at_start(cursor: Cursor) -> Bool {
-  cursor.is_sound and has_none_in(cursor.positions, 0, cursor.position())
+  cursor.is_sound
+    and cursor.position() != finished
+    and has_none_in(cursor.positions, 0, cursor.position())
 }
 
 pub spec fn phrase_of(words: [Cursor], book_ends: [Count]) -> Question {
@@ -272,6 +274,82 @@ spec fn are_sound(pairs: Pairs, ends: [Count], within: Count) -> Bool {
     and (pairs.book == 0 or ends[pairs.book - 1] <= pairs.first)
 }
 
+// The pairs that haven't been listed yet.
+spec fn Pairs.left(self) -> SpecSet<Span> {
+  opaque
+
+  claim every span: Span {
+    result.has(span)
+      == (span.first == @first < span.last < @end and side_of(@partner).has(span.last))
+  }
+
+  reading.all_spans()
+    .filter(span => span.first == @first < span.last < @end and side_of(@partner).has(span.last))
+}
+
+// The positions that a cursor hasn't passed.
+spec data Side { positions: List<Int>, from: Int }
+
+spec fn side_of(cursor: Cursor) -> Side {
+  Side { positions: cursor.positions, from: cursor.position() }
+}
+
+spec fn Side.has(self, position: Int) -> Bool { position >= @from and @positions.has(position) }
+
+// What limits a search's pairs.
+spec data Reach { book_ends: List<Int>, within: Int, until: Int }
+
+spec fn Near.reach(self) -> Reach {
+  Reach { book_ends: @book_ends, within: @within, until: @until }
+}
+
+spec fn Reach.is_pair(self, one: Side, other: Side, span: Span) -> Bool {
+  Span { first, last } = span
+  0 <= first < last < finished
+    and first < @until
+    and last - first <= @within
+    and is_unbroken(@book_ends, first, last)
+    and (one.has(first) and other.has(last) or other.has(first) and one.has(last))
+}
+
+// The matches that have a word on each side.
+spec fn Reach.pairs(self, one: Side, other: Side) -> SpecSet<Span> {
+  opaque
+
+  claim every span: Span { result.has(span) == @is_pair(one, other, span) }
+
+  reading.all_spans().filter(span => @is_pair(one, other, span))
+}
+
+// The matches that come after the pairs that are being listed.
+spec fn Near.unlisted(self) -> SpecSet<Span> { @reach().pairs(side_of(@behind), side_of(@ahead)) }
+
+// Whether no position is in both lists, as none is if they're the lists of different words.
+pub spec fn are_disjoint(one: [Int], other: [Int]) -> Bool {
+  every position in 0..finished { not (one.has(position) and other.has(position)) }
+}
+
+spec fn are_two_words(one: Cursor, other: Cursor, is_one_word: Bool) -> Bool {
+  one.is_sound
+    and other.is_sound
+    and if is_one_word {
+      one.positions == other.positions
+    } else {
+      are_disjoint(one.positions, other.positions)
+    }
+}
+
+// Whether the cursors are at the starts of two words' lists, or both at the start of one.
+pub spec fn can_pair(one: Cursor, other: Cursor) -> Bool {
+  is_at_start(one)
+    and is_at_start(other)
+    and (one.positions == other.positions or are_disjoint(one.positions, other.positions))
+}
+
+pub spec fn nearness_of(one: Cursor, other: Cursor, within: Int, book_ends: [Count]) -> Question {
+  Question { sought: :near(one.positions, other.positions, within), book_ends }
+}
+
 // The two words may be the same. An occurrence is then paired with the others, and not with itself.
 pub fn near(
   take one: Cursor,
@@ -280,6 +358,13 @@ pub fn near(
   book_ends: BookEnds,
   range: Range = everywhere,
 ) -> Near fails Damaged {
+  claim if can_pair(one, other) {
+    succeeds
+      and result.is_sound()
+      and result.left()
+        == nearness_of(one, other, within, book_ends).matches(range.from, range.until)
+  }
+
   is_one_word = one.position() == other.position()
   one.seek(range.from)
   other.seek(range.from)
@@ -295,9 +380,16 @@ pub fn near(
 }
 
 pub Near is Search {
-  // What it finds is only tested so far.
-  spec fn is_sound(self) -> Bool { false }
-  spec fn left(self) -> SpecSet<Span> { SpecSet<Span>() }
+  spec fn is_sound(self) -> Bool {
+    are_two_words(@behind, @ahead, @is_one_word)
+      and if @pairs is some(pairs) {
+        pairs.partner.is_sound and pairs.first < min(@behind.position(), @ahead.position())
+      }
+  }
+
+  spec fn left(self) -> SpecSet<Span> {
+    if @pairs is some(pairs) { pairs.left().union(@unlisted()) } else { @unlisted() }
+  }
 
   fn next(edit self) -> Match? fails Damaged {
     claim @book_ends == old @book_ends and @within == old @within
@@ -308,6 +400,10 @@ pub Near is Search {
     }
 
     loop {
+      invariant if (old self).is_sound() {
+        @is_sound() and every span: Span { @left().has(span) == (old self).left().has(span) }
+      }
+
       if edit @pairs is some(pairs) and pairs.partner.position() < pairs.end {
         last = pairs.partner.position()
         pairs.partner.next()
@@ -375,8 +471,29 @@ fn Near.count_around(self, take leader: Cursor, take low: Cursor) -> Int fails D
 fn Near.next_pairs(edit self) -> Pairs? fails Damaged {
   claim @book_ends == old @book_ends and @within == old @within
   claim if succeeds and result is some(pairs) { are_sound(pairs, @book_ends, @within) }
+  claim identical(@pairs, old @pairs)
+  claim if (old self).is_sound() { succeeds and @is_sound() }
+
+  // It takes the pairs of the earliest word that has any out of those that are unlisted.
+  claim if (old self).is_sound() and succeeds {
+    if result is some(pairs) {
+      pairs.partner.is_sound
+        and pairs.first < min(@behind.position(), @ahead.position())
+        and every span: Span {
+          (old self).unlisted().has(span) == (pairs.left().has(span) or @unlisted().has(span))
+        }
+    } else {
+      every span: Span {
+        not (old self).unlisted().has(span) and not @unlisted().has(span)
+      }
+    }
+  }
 
   loop {
+    invariant if (old self).is_sound() {
+      @is_sound() and every span: Span { @unlisted().has(span) == (old self).unlisted().has(span) }
+    }
+
     if @behind.position() > @ahead.position() { swap(edit @behind, edit @ahead) }
 
     // Two cursors only meet if they're on the same word.
