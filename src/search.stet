@@ -36,6 +36,7 @@ pub trait Search {
 
   // Returns the number of matches, and uses them up.
   count(edit self) -> Int fails Damaged
+    claim if (old self).is_sound() { succeeds and result == (old self).left().size() }
 }
 
 // Whether `taken` is the first of the matches `had`, if there are any, and `rest` has the others.
@@ -188,8 +189,17 @@ pub Phrase is Search {
 
   fn count(edit self) -> Int fails Damaged {
     var total = 0
-    while @next() is not none { total += 1 }
-    total
+    loop {
+      invariant if (old self).is_sound() {
+        @is_sound() and total + @left().size() == (old self).left().size()
+      }
+
+      spec had = @left()
+      found = @next()
+      proof if (old self).is_sound() { taking_counts(had, found, @left()) }
+      if found is none { return total }
+      total += 1
+    }
   }
 }
 
@@ -418,9 +428,20 @@ pub Near is Search {
   fn count(edit self) -> Int fails Damaged {
     var total = 0
     if edit @pairs is some(pairs) {
+      spec from = pairs.partner.position()
       before = pairs.partner.rank()
       pairs.partner.seek(pairs.end)
       total = pairs.partner.rank() - before
+      proof if (old self).is_sound() {
+        pairs_are_counted(
+          (old self).left(),
+          (old self).unlisted(),
+          pairs.first,
+          pairs.partner.positions,
+          from,
+          pairs.partner.position(),
+        )
+      }
     }
 
     // The rarer word leads. Of two cursors on one word, the earlier does.
@@ -431,6 +452,7 @@ pub Near is Search {
     }
 
     if is_ahead_leading { swap(edit @behind, edit @ahead) }
+    proof if (old self).is_sound() { reading.same_size(@unlisted(), (old self).unlisted()) }
     total += @count_around(@behind, @ahead)
     @ahead.seek(finished)
     @behind.seek(finished)
@@ -440,31 +462,70 @@ pub Near is Search {
 
 // For each of the leader's positions, `low` and `high` move to either side of its partners.
 fn Near.count_around(self, take leader: Cursor, take low: Cursor) -> Int fails Damaged {
+  spec is_sound = are_two_words(old leader, old low, @is_one_word)
+    and (not @is_one_word or (old leader).position() <= (old low).position())
+  spec all = @reach().pairs(side_of(old leader), side_of(old low))
+  claim if is_sound { succeeds and result == all.size() }
+
   var high = copy low, range_end = copy low, total = 0, book_start = 0, book_end = 0
   range_end.seek(@until)
   while leader.position() != finished {
+    invariant book_start <= leader.position() and is_book(@book_ends, book_start, book_end)
+    invariant if is_sound {
+      are_two_words(leader, low, @is_one_word)
+        and (not @is_one_word or leader.position() <= low.position())
+        and total + @reach().pairs(side_of(leader), side_of(low)).size() == all.size()
+    }
+
+    invariant if is_sound {
+      high.is_sound
+        and high.positions == low.positions
+        and range_end.positions == low.positions
+        and has_none_in(
+          low.positions,
+          max(low.position(), min(leader.position() + @within + 1, book_end)),
+          high.position(),
+        )
+        and has_none_in(low.positions, max(low.position(), @until), range_end.position())
+    }
+
     at = leader.position()
     if at >= book_end {
       book = book_at(@book_ends, at)
       (book_start, book_end) = (@book_ends.get(book - 1) else 0, @book_ends[book])
+      prove is_book(@book_ends, book_start, book_end)
     }
 
     // Beyond the range, a word only ends pairs that began inside it.
     start = if @is_one_word { at + 1 } else { max(at - @within, book_start) }
     end = if at < @until { min(at + @within + 1, book_end) } else { @until }
-    if at >= @until and start >= end { break }
+    spec (leading, other) = (side_of(leader), side_of(low))
+    spec turn = Turn { reach: @reach(), is_one_word: @is_one_word, book_start, book_end }
+    if at >= @until and start >= end {
+      proof if is_sound { range_has_ended(turn, leading, other) }
+      return total
+    }
 
     low.seek(start)
+    proof if is_sound { passes_no_partner(turn, leading, other, low.position()) }
     if low.position() < end {
       high.seek(end)
       total += (if at < @until { high.rank() } else { range_end.rank() }) - low.rank()
       leader.next()
+      spec to = if at < @until { high.position() } else { range_end.position() }
+      proof if is_sound {
+        counts_partners(turn, leading, side_of(low), to, leader.position())
+      }
     } else {
       // Nothing is near, so leap to just short of the other word.
       leader.seek(max(at + 1, low.position() - @within))
+      proof if is_sound {
+        passes_no_pair(turn, leading, side_of(low), leader.position())
+      }
     }
   }
 
+  proof reading.same_size(@reach().pairs(side_of(leader), side_of(low)), SpecSet<Span>())
   total
 }
 

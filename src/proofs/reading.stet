@@ -31,3 +31,16 @@ pub spec fn all_spans() -> SpecSet<Span> {
 
   spans_below(finished)
 }
+
+pub proof fn same_size(one: SpecSet<Span>, other: SpecSet<Span>) {
+  require every span: Span { one.has(span) == other.has(span) }
+  claim one == other and one.size() == other.size()
+}
+
+pub proof fn one_more(all: SpecSet<Span>, rest: SpecSet<Span>, extra: Span) {
+  require not rest.has(extra),
+    every span: Span { all.has(span) == (rest.has(span) or span == extra) }
+  claim all.size() == rest.size() + 1
+
+  same_size(all, rest.with_key(extra))
+}
