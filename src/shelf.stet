@@ -16,13 +16,27 @@ pub type Shelf {
   label_columns: Int,
   format: Format,
 }
+  // The books lie end to end, each with as many words as the catalog says.
+  claim @word_count == @format.word_counts().sum() and @book_ends.size == @format.word_counts().size
+  claim every book, end in @book_ends { end == @format.word_counts()[..book + 1].sum() }
 
 type Format = first(old_index.Index) | second(index.Index, Decoder)
+
+spec fn Format.word_counts(self) -> [Int] {
+  match self {
+    :first(opened) => opened.books.map(book => book.word_count)
+    :second(opened, _) => opened.books.map(book => book.text.word_count)
+  }
+}
 
 pub fn open(file: sealed.File) -> Shelf {
   var book_ends = List<Count>(), word_count: Count = 0, label_columns = 0
   format = open_format(file)
   format.each_book((name, words, lines) => {
+    invariant book_ends.size <= format.word_counts().size
+    invariant word_count == format.word_counts()[..book_ends.size].sum()
+    invariant every book, end in book_ends { end == format.word_counts()[..book + 1].sum() }
+
     word_count = Count.of(word_count + words) else fail Damaged {}
     book_ends.push(word_count)
     label_columns = max(label_columns, layout.label_columns(name, lines))
