@@ -1,11 +1,14 @@
 // Runs a search on an index, and prints what it finds.
 import cores
 import io
-import ./postings { Cursor }
+import ./postings { Cursor, finished }
+import ./reading { Question, Span }
 import ./sealed
 import ./search { Match, Range, Search }
 import ./shelf { Shelf }
 import ./words
+
+part proofs/query
 
 pub type Query = phrase(keys: List<Text>) | near(one: Text, other: Text, within: Int)
 
@@ -35,7 +38,43 @@ fn only_key(text: Str) -> Text {
 // bytes.
 type Plan { query: Query, shelf: Shelf, lists: Map<Text, List<u8>> }
 
+spec fn Query.words(self) -> [Text] {
+  match self {
+    :phrase(all) => all
+    :near(one, other, _) => [one, other]
+  }
+}
+
+spec fn Plan.positions(self, key: Text) -> [Int] {
+  if @lists.get(key) is some(list) { postings.positions_in(list, @shelf.word_count) } else { [] }
+}
+
+// Whether each word has a sound list, and two different words never share a position.
+spec fn Plan.is_sound(self) -> Bool {
+  (every key in @query.words() {
+    @lists.get(key) is some(list) and postings.is_sound(list, @shelf.word_count)
+  })
+    and if @query is :near(one, other, _) {
+      one == other or search.are_disjoint(@positions(one), @positions(other))
+    }
+}
+
+spec fn Plan.question(self) -> Question {
+  Question {
+    sought: match @query {
+      :phrase(keys) => :phrase(keys.map(key => @positions(key)))
+      :near(one, other, within) => :near(@positions(one), @positions(other), within)
+    },
+    book_ends: @shelf.book_ends,
+  }
+}
+
+// All that reading word by word would find.
+spec fn Plan.matches(self) -> SpecSet<Span> { @question().matches(0, finished) }
+
 fn Query.keys(self) -> List<Text> {
+  claim result == @words()
+
   match self {
     :phrase(all) => all
     :near(one, other, _) => [one, other]
@@ -54,8 +93,7 @@ pub fn Query.answer(self, index: Path, output: Output, pace: Pace = Pace {}) -> 
       if output is :count { io.write_stdout("0\n") }
       return :absent_word(word)
     }
-    :counted(total) => print_count(total)
-    :counting(plan, ranges) => print_count(cores.map(ranges, range => plan.count_in(range)).sum())
+    :counting(counting) => print_count(counting.finish())
     :listing(plan, listing, first_lines) => {
       print(first_lines)
       plan.finish_listing(file, listing, pace)
@@ -67,11 +105,7 @@ pub fn Query.answer(self, index: Path, output: Output, pace: Pace = Pace {}) -> 
 }
 
 // What one core gets done while the others check the index. For most queries it's all the work.
-type Start =
-  | absent_word(Text)
-  | counted(Int)
-  | counting(Plan, List<Range>)
-  | listing(Plan, Listing, first_lines: List<u8>)
+type Start = absent_word(Text) | counting(Counting) | listing(Plan, Listing, first_lines: List<u8>)
 
 fn Query.begin(self, file: sealed.File, output: Output, pace: Pace) -> Start {
   var plan = Plan { query: self, shelf: shelf.open(file), lists: Map() }
@@ -80,7 +114,7 @@ fn Query.begin(self, file: sealed.File, output: Output, pace: Pace) -> Start {
     plan.lists[key] = plan.shelf.list(file, key) else return :absent_word(key)
   }
 
-  :passages(limit, columns) = output else return plan.begin_count(pace)
+  :passages(limit, columns) = output else return :counting(plan.begin_count(pace))
   var listing = Listing { columns, left: limit, batch_words: pace.first_batch_words }
   first_lines = plan.begin_listing(file, edit listing, pace)
   :listing(plan, listing, first_lines)
@@ -98,34 +132,115 @@ pub data Pace {
 type Positive = Size where it >= 1
 
 fn Plan.cursors(self) -> List<Cursor> {
+  claim if @is_sound() {
+    succeeds and result.size == @query.words().size and every i, cursor in result {
+      search.is_at_start(cursor) and cursor.positions == @positions(@query.words()[i])
+    }
+  }
+
   var cursors = List<Cursor>()
-  for key in @query.keys() { cursors.push(postings.open(@lists[key], @shelf.word_count)) }
+  for done, key in @query.keys() {
+    invariant cursors.size == done
+    invariant if @is_sound() {
+      every i, cursor in cursors {
+        search.is_at_start(cursor) and cursor.positions == @positions(@query.words()[i])
+      }
+    }
+
+    cursors.push(postings.open(@lists[key], @shelf.word_count))
+  }
+
   cursors
 }
 
 // No two words are further apart than the shelf is long.
 fn Plan.near(self, within: Int, range: Range) -> search.Near {
+  proved require @query is :near(_, _, asked) and asked == within
+  claim if @is_sound() {
+    succeeds and result.is_sound() and result.left() == @question().matches(range.from, range.until)
+  }
+
   cursors = @cursors()
+  proof if @is_sound() { ends_on_shelf(self) }
   search.near(cursors[0], cursors[1], min(within, @shelf.word_count), @shelf.book_ends, range)
 }
 
 fn Plan.phrase(self, range: Range) -> search.Phrase {
-  search.phrase(@cursors(), @shelf.book_ends, range)
+  proved require @query is :phrase(_)
+  claim if @is_sound() {
+    succeeds and result.is_sound() and result.left() == @question().matches(range.from, range.until)
+  }
+
+  cursors = @cursors()
+  prove if @is_sound() { search.phrase_of(cursors, @shelf.book_ends) == @question() }
+  search.phrase(cursors, @shelf.book_ends, range)
+}
+
+// A count that's done, or the ranges that the cores are to count in.
+type Counting { plan: Plan, progress: Progress }
+  claim match @progress {
+    :counted(total) => if @plan.is_sound() { total == @plan.matches().size() }
+    :divided(ranges) => are_seamless(ranges, @plan.shelf.word_count)
+  }
+
+type Progress = counted(Int) | divided(List<Range>)
+
+// Whether the ranges cover `0..size`, with no gap or overlap.
+spec fn are_seamless(ranges: [Range], size: Int) -> Bool {
+  ranges.last()?.until == size and every i, range in ranges {
+    range.from <= range.until and range.from == if i == 0 { 0 } else { ranges[i - 1].until }
+  }
 }
 
 const most_count_jobs = 64
 
-fn Plan.begin_count(take self, pace: Pace) -> Start {
-  counts = @cursors().map(cursor => cursor.count())
-  if counts is [only] { return :counted(only) }
+fn Plan.begin_count(take self, pace: Pace) -> Counting {
+  claim if succeeds { identical(result.plan, self) }
+  claim if @is_sound() { succeeds }
 
-  jobs = min((counts.min() else 0) / pace.positions_in_job + 1, most_count_jobs)
-  if jobs == 1 { return :counted(@count_in(search.everywhere)) }
-  size = @shelf.word_count
-  :counting(self, List.filled_by(jobs, job => Range {
-    from: size * job / jobs,
-    until: size * (job + 1) / jobs,
-  }))
+  cursors = @cursors()
+  if cursors is [only] {
+    proof if @is_sound() {
+      reading.word_is_counted(@question(), only.positions, finished)
+    }
+
+    progress = Progress.counted(only.count())
+    return Counting { plan: self, progress }
+  }
+
+  rarest = cursors.map(cursor => cursor.count()).min() else 0
+  jobs = min(rarest / pace.positions_in_job + 1, most_count_jobs)
+  progress: Progress = if jobs == 1 {
+    :counted(@count_in(search.everywhere))
+  } else {
+    :divided(divide(@shelf.word_count, jobs))
+  }
+
+  Counting { plan: self, progress }
+}
+
+fn divide(size: postings.Count, jobs: Positive) -> List<Range> {
+  claim are_seamless(result, size)
+
+  List.filled_by(jobs, job => Range { from: size * job / jobs, until: size * (job + 1) / jobs })
+}
+
+fn Counting.finish(self) -> Int {
+  claim if succeeds and @plan.is_sound() { result == @plan.matches().size() }
+
+  match @progress {
+    :counted(total) => total
+    :divided(ranges) => {
+      counts = cores.map(ranges, range => @plan.count_in(range))
+      proof if @plan.is_sound() {
+        counts_add_up(@plan.question(), ranges, counts, ranges.size)
+        ends_on_shelf(@plan)
+        reading.same_size(@plan.question().matches(0, @plan.shelf.word_count), @plan.matches())
+      }
+
+      counts.sum()
+    }
+  }
 }
 
 // Returns whether there were any matches.
@@ -135,6 +250,10 @@ fn print_count(total: Int) -> Bool {
 }
 
 fn Plan.count_in(self, range: Range) -> Int {
+  claim if @is_sound() {
+    succeeds and result == @question().matches(range.from, range.until).size()
+  }
+
   match @query {
     :phrase(_) => @phrase(range).count()
     :near(_, _, within) => @near(within, range).count()

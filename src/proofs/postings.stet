@@ -206,3 +206,14 @@ proof fn all_are_counted(body: [u8], table: Table, positions: [Int]) {
   ends_with_last_chunk(body, table, positions)
   rank_counts(positions, positions.size, finished)
 }
+
+pub proof fn stays_on_shelf(bytes: [u8], universe: Count) {
+  require is_sound(bytes, universe)
+  claim every position in positions_in(bytes, universe) { position < universe }
+
+  unfold is_sound(bytes, universe)
+  if read_header(bytes, universe) returns header {
+    ends_with_last_chunk(bytes[header.1..], header.0, positions_in(bytes, universe))
+    unfold is_rising(positions_in(bytes, universe))
+  }
+}

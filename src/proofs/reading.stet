@@ -44,3 +44,52 @@ pub proof fn one_more(all: SpecSet<Span>, rest: SpecSet<Span>, extra: Span) {
 
   same_size(all, rest.with_key(extra))
 }
+
+proof fn sizes_add_up(all: SpecSet<Span>, one: SpecSet<Span>, other: SpecSet<Span>) {
+  require every span: Span { all.has(span) == (one.has(span) or other.has(span)) }
+  require every span: Span { not (one.has(span) and other.has(span)) }
+  decreases other.size()
+  claim all.size() == one.size() + other.size()
+
+  if other.keys().first() is some(extra) {
+    one_more(all, all.without(extra), extra)
+    one_more(other, other.without(extra), extra)
+    sizes_add_up(all.without(extra), one, other.without(extra))
+  } else {
+    same_size(all, one)
+  }
+}
+
+pub proof fn ranges_add_up(question: Question, seam: Int, until: Int) {
+  spec (before, after) = (question.matches(0, seam), question.matches(seam, until))
+
+  require seam <= until
+
+  claim question.matches(0, until).size() == before.size() + after.size()
+
+  sizes_add_up(question.matches(0, until), before, after)
+}
+
+// A phrase of one word has a match for each of its positions.
+pub proof fn word_is_counted(question: Question, positions: [Int], until: Int) {
+  spec (all, earlier) = (question.matches(0, until), question.matches(0, until - 1))
+
+  require question.sought is :phrase(words) and words.size == 1 and words[0] == positions
+  require 0 <= until <= finished
+  decreases until
+
+  claim all.size() == postings.count_below(positions, until)
+
+  unfold postings.count_below(positions, until)
+  if until == 0 {
+    same_size(all, SpecSet<Span>())
+    return
+  }
+
+  word_is_counted(question, positions, until - 1)
+  if positions.has(until - 1) {
+    one_more(all, earlier, Span { first: until - 1, last: until - 1 })
+  } else {
+    same_size(all, earlier)
+  }
+}
