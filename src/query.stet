@@ -15,7 +15,8 @@ pub type Query = phrase(keys: List<Text>) | near(one: Text, other: Text, within:
 // The user's words can't be searched for.
 pub type Invalid = no_words | not_one_word(Text)
 
-pub type Output = count | passages(limit: Int?, context_columns: u16)
+pub type Limit = Int where it >= 1
+pub type Output = count | passages(limit: Limit?, context_columns: u16)
 
 pub type Outcome = found | not_found | absent_word(Text)
 
@@ -264,14 +265,53 @@ fn Plan.count_in(self, range: Range) -> Int {
 type Listing {
   columns: u16,
   left: Int?,  // how many more matches may be shown
-  batch_words: Size,
+  batch_words: Positive,
   words: Int = 0,  // about how many it has shown
   latest: Match? = none,
   is_finished: Bool = false,
 }
 
+// Whether a span is yet to come in a listing whose latest match is this one.
+spec fn is_after(latest: Match?, span: Span) -> Bool {
+  if latest is some(found) { found.span().precedes(span) }
+}
+
+// Whether `found` is the very next of all the matches after `latest`.
+spec fn comes_next(all: SpecSet<Span>, latest: Match?, found: Match) -> Bool {
+  all.has(found.span()) and is_after(latest, found.span()) and every span: Span {
+    if all.has(span) and is_after(latest, span) { not span.precedes(found.span()) }
+  }
+}
+
+// Whether a batch took the listing on from `before`, with no match lost or repeated.
+spec fn Listing.has_advanced(self, before: Listing, batch: [Match], all: SpecSet<Span>) -> Bool {
+  (every i, found in batch {
+    comes_next(all, if i == 0 { before.latest } else { batch[i - 1] }, found)
+  })
+    and @latest == (if batch.is_empty() { before.latest } else { batch[batch.size - 1] })
+    and if before.left is some(allowed) {
+      @left is some(left) and left == allowed - batch.size
+    } else {
+      @left is none
+    }
+}
+
+// Whether it has finished if it's at its limit, and otherwise only if no match is left.
+spec fn Listing.ends_rightly(self, all: SpecSet<Span>) -> Bool {
+  (@left else 0) >= 0
+    and if @left == 0 {
+      @is_finished
+    } else if @is_finished {
+      every span: Span { not (all.has(span) and is_after(@latest, span)) }
+    } else {
+      true
+    }
+}
+
 // Returns the first lines, and loads as much of the index as the rest seem likely to need.
 fn Plan.begin_listing(edit self, file: sealed.File, edit listing: Listing, pace: Pace) -> List<u8> {
+  proved require listing.latest is none and listing.ends_rightly(@matches())
+
   matches = @next_batch(edit listing, pace) else return []
   var batches = 1
   if not listing.is_finished and listing.latest is some(latest) {
@@ -300,11 +340,18 @@ fn Plan.finish_listing(self, file: sealed.File, take listing: Listing, pace: Pac
 fn print(lines: [u8]) { io.with_stdout(add => add(lines)) }
 
 fn Plan.next_batch(self, edit listing: Listing, pace: Pace) -> List<Match>? {
+  claim if @is_sound() and (old listing).ends_rightly(@matches()) {
+    succeeds
+      and listing.has_advanced(old listing, result else [], @matches())
+      and listing.ends_rightly(@matches())
+      and (result is not none or listing.is_finished)
+  }
+
   if listing.is_finished { return none }
   range = Range { ..search.everywhere, from: listing.latest?.first else 0 }
   matches = match @query {
-    :phrase(_) => listing.gather(@phrase(range))
-    :near(_, _, within) => listing.gather(@near(within, range))
+    :phrase(_) => listing.gather(@phrase(range), proof_only(@matches()))
+    :near(_, _, within) => listing.gather(@near(within, range), proof_only(@matches()))
   }
 
   // Small batches share a short listing evenly, and large ones make a long one cheaper.
@@ -312,10 +359,40 @@ fn Plan.next_batch(self, edit listing: Listing, pace: Pace) -> List<Match>? {
   if matches.is_empty() { none } else { matches }
 }
 
+// Whether a search has all the matches after the latest, and no others but those that begin with
+// it.
+spec fn resumes(left: SpecSet<Span>, all: SpecSet<Span>, latest: Match?) -> Bool {
+  every span: Span {
+    if left.has(span) {
+      all.has(span) and span.first >= (latest?.first else 0)
+    } else {
+      not (all.has(span) and is_after(latest, span))
+    }
+  }
+}
+
 // The search begins at the first word of the latest match, so it finds that one again.
-fn Listing.gather<S: Search>(edit self, take finder: S) -> List<Match> {
+fn Listing.gather<S: Search>(
+  edit self,
+  take finder: S,
+  all: ProofOnly<SpecSet<Span>>,
+) -> List<Match> {
+  spec is_ready = (old finder).is_sound()
+    and (old self).ends_rightly(all)
+    and resumes((old finder).left(), all, old @latest)
+  claim if is_ready {
+    succeeds
+      and @has_advanced(old self, result, all)
+      and @ends_rightly(all)
+      and (result.size > 0 or @is_finished)
+  }
+
   var matches = List<Match>(), size = 0
   while size < @batch_words and not @is_finished {
+    invariant size == 0 or matches.size > 0
+    invariant if is_ready { finder.is_sound() and resumes(finder.left(), all, @latest) }
+    invariant if is_ready { @has_advanced(old self, matches, all) and @ends_rightly(all) }
+
     found = finder.next() else {
       @is_finished = true
       break
