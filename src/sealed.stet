@@ -9,6 +9,7 @@ import cores
 import crc
 import file_changes
 import io
+import ./checksum
 import ./chunk { Damaged }
 
 // The first byte can't begin UTF-8 text, so an index is never taken for a book, or a book for one.
@@ -18,8 +19,6 @@ const version: u8 = 2
 const signature_size = 8
 const trailer_size = 8
 const checksum_size = 8
-
-const xz_crc = crc.Crc64.of(0xc96c_5795_d787_0f42)
 
 // Each core checks a segment at a time, through a buffer that stays in its cache.
 const buffer_size = 64 << 10
@@ -106,15 +105,15 @@ pub fn open_while<R: Copy + Owned>(
     :check(segment) => Done<R>.checked(segment_checksum(file, segment), segment.size)
   })
 
-  var checksum = u64(0), begun: R? = none
+  var total = u64(0), begun: R? = none
   for result in take results {
     match take result {
       :begun(value) => begun = some(value)
-      :checked(sum, size) => checksum = xz_crc.combine(checksum, sum, size)
+      :checked(sum, size) => total = checksum.join(total, sum, size)
     }
   }
 
-  if checksum != stored.load_le64(0) { fail Damaged {} }
+  if total != stored.load_le64(0) { fail Damaged {} }
   if not is_known { fail Foreign.other_version }
   value = begun.take() else begin(file)
   (file, value)
