@@ -84,8 +84,8 @@ fn Query.keys(self) -> List<Text> {
 
 // Nothing is printed until the whole index has been checked.
 pub fn Query.answer(self, index: Path, output: Output, pace: Pace = Pace {}) -> Outcome {
-  claim before io.write_stdout(_) { sealed.open_while returned _ }
-  claim before io.with_stdout(_) { sealed.open_while returned _ }
+  claim before io.write_stdout(_) { sealed.open_while(path: index) returned _ }
+  claim before io.with_stdout(_) { sealed.open_while(path: index) returned _ }
   claim never uses Stdout except [io.write_stdout, io.with_stdout]
 
   (file, start) = sealed.open_while(index, file => @begin(file, output, pace), pace.bytes_in_job)

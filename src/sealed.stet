@@ -12,6 +12,8 @@ import io
 import ./checksum
 import ./chunk { Damaged }
 
+part proofs/sealed
+
 // The first byte can't begin UTF-8 text, so an index is never taken for a book, or a book for one.
 const family: [u8; 7] = [0x89, 'C', 'O', 'N', 'C', 'R', 'D']
 pub const first_version: u8 = 1
@@ -78,6 +80,46 @@ pub fn has_signature(file: io.File) -> Bool {
 // An open file, whose contents end at `end`.
 pub type File { file: io.File, pub readonly end: Size, pub readonly version: u8 }
 
+// Whether each read of the disk so far has agreed with these contents.
+spec fn disk_holds(contents: [u8]) -> Bool {
+  every Disk.read_at(_, at, into) returned answer {
+    if answer is :ok(size) {
+      size <= into.size and appears_at(contents, into[..max(size, 0)], at)
+    }
+  }
+}
+
+// Whether all that has been read agrees with a file that has this name and these contents. It does
+// unless the file is changed in place meanwhile.
+pub spec fn reads_agree(name: Str, contents: [u8]) -> Bool {
+  io.holds(name, contents) and disk_holds(contents)
+}
+
+// Whether a file begins as an index does, and ends with the CRC-64 of all its other bytes.
+pub spec fn is_intact(contents: [u8]) -> Bool {
+  end = contents.size - checksum_size
+  end >= signature_size
+    and contents[..family.size] == family
+    and contents[end..].load_le64(0) == crc.crc64_of(0, contents[..end])
+}
+
+// So a file that's intact no longer is if any one of its bytes is changed.
+pub proof fn shows_any_changed_byte(contents: [u8], at: Int, byte: u8) {
+  require is_intact(contents), 0 <= at < contents.size, byte != contents[at]
+  claim not is_intact(contents.with_item_at(at, byte))
+
+  (changed, end) = (contents.with_item_at(at, byte), contents.size - checksum_size)
+  if at < end {
+    crc.crc64_shows_change(0, contents[..end], at, byte)
+    prove changed[..end] == contents[..end].with_item_at(at, byte)
+      and changed[end..] == contents[end..]
+  } else {
+    prove changed[..end] == contents[..end]
+      and changed[end..][at - end] != contents[end..][at - end]
+    loads_same(changed[end..], 0, contents[end..], 0)
+  }
+}
+
 // Returns the file and what `begin` made of it, but only if the checksum is right. One core runs
 // `begin` while the others check, so it can meet any bytes at all, and must do nothing but read.
 pub fn open_while<R: Copy + Owned>(
@@ -85,6 +127,11 @@ pub fn open_while<R: Copy + Owned>(
   begin: concurrent fn(File) -> R fails Damaged | io.Error,
   segment_size: Size,
 ) -> (File, R) {
+  claim never uses files except [files.read]
+  claim every contents: List<u8> {
+    if succeeds and reads_agree(path.display(), contents) { is_intact(contents) }
+  } except [begin]
+
   opened = io.open(path)
   if not has_signature(opened) { fail Foreign.not_an_index }
   end = opened.size() - checksum_size
@@ -97,6 +144,8 @@ pub fn open_while<R: Copy + Owned>(
   is_known = first_version <= file.version <= version
   var jobs: List<Job> = if is_known and end > segment_size { [:begin] } else { [] }
   for at in 0..end by segment_size {
+    invariant covers(jobs, at)
+
     jobs.push(:check(Extent { at, size: min(segment_size, end - at) }))
   }
 
@@ -105,8 +154,28 @@ pub fn open_while<R: Copy + Owned>(
     :check(segment) => Done<R>.checked(segment_checksum(file, segment), segment.size)
   })
 
+  prove results.size == jobs.size
+  prove every contents: List<u8> {
+    if disk_holds(contents) {
+      every i, job in jobs { is_done(job, results[i], contents) }
+    }
+  }
+
+  spec all = results
   var total = u64(0), begun: R? = none
-  for result in take results {
+  for i, result in take results {
+    invariant every contents: List<u8> {
+      if disk_holds(contents) { is_total_of(total, contents, size_of(jobs[..i])) }
+    }
+
+    prove every contents: List<u8> {
+      if disk_holds(contents) {
+        is_total_of(total_after(total, all[i]), contents, size_of(jobs[..i + 1]))
+      }
+    } by {
+      job_joins(jobs, end, i, all[i], total, contents)
+    }
+
     match take result {
       :begun(value) => begun = some(value)
       :checked(sum, size) => total = checksum.join(total, sum, size)
@@ -137,9 +206,18 @@ pub fn File.read_catalog(self) -> List<u8> {
 // Fills the buffer with the bytes from `at` on. It blocks the core, which has nothing else to do,
 // since the timer that lets `io.File.read_at` wait costs as much as a small read.
 pub fn File.read_into(self, at: Int, edit buffer: [u8]) {
+  claim every contents: List<u8> {
+    if succeeds and disk_holds(contents) and buffer.size > 0 { appears_at(contents, buffer, at) }
+  }
+
   if not (0 <= at <= @end - buffer.size) { fail Damaged {} }
   var filled: Size = 0
   while filled < buffer.size {
+    invariant filled <= buffer.size
+    invariant every contents: List<u8> {
+      if disk_holds(contents) and filled > 0 { appears_at(contents, buffer[..filled], at) }
+    }
+
     match Disk.read_at(@file.handle, at + filled, edit buffer[filled..]) {
       :ok(0) => fail Damaged {}
       :ok(size) => filled += size
@@ -170,12 +248,36 @@ pub fn Window.load(edit self, file: File, extent: Extent, ahead: Size) -> Size {
   extent.at - @held.at
 }
 
+spec fn is_checksum_of(sum: u64, contents: [u8], part: Extent) -> Bool {
+  part.at + part.size > contents.size
+    or sum == crc.crc64_of(0, contents[part.at..part.at + part.size])
+}
+
 fn segment_checksum(file: File, segment: Extent) -> u64 {
+  claim every contents: List<u8> {
+    if succeeds and disk_holds(contents) { is_checksum_of(result, contents, segment) }
+  }
+
   var buffer = List.filled(min(buffer_size, segment.size), u8(0)), sum = u64(0)
   for done in 0..segment.size by buffer_size {
+    invariant buffer.size == min(buffer_size, segment.size)
+    invariant every contents: List<u8> {
+      if disk_holds(contents) {
+        is_checksum_of(sum, contents, Extent { ..segment, size: done })
+      }
+    }
+
     size = min(buffer_size, segment.size - done)
     file.read_into(segment.at + done, edit buffer[..size])
+    spec before = sum
     sum = crc.crc64(sum, buffer[..size])
+    prove every contents: List<u8> {
+      if disk_holds(contents) {
+        is_checksum_of(sum, contents, Extent { ..segment, size: done + size })
+      }
+    } by {
+      carries_on(contents, Extent { ..segment, size: done }, before, buffer[..size])
+    }
   }
 
   sum
