@@ -15,6 +15,13 @@ data Book { path: Path, size: Size? }
 pub fn build(sources: [Path], out: Path) -> Summary {
   claim before io.save(path, _, _) { may_replace(path) returned true }
   claim before file_changes.save_by_writer(path, _, _) { may_replace(path) returned true }
+  claim never uses files except [
+    files.read,
+    io.save,
+    file_changes.save_by_writer,
+    file_changes.Writer.add,
+    file_changes.Writer.sync,
+  ]
 
   if not may_replace(out) { fail Refusal.would_overwrite(out.display()) }
 
@@ -41,9 +48,27 @@ pub fn build(sources: [Path], out: Path) -> Summary {
   saved else panic("an index was saved without being written")
 }
 
+// Whether all that has been seen of a path agrees with its being a file that has these contents.
+spec fn holds(path: Path, contents: [u8]) -> Bool {
+  io.holds(path.display(), contents)
+    and every io.stat(asked) returned found { asked != path or found?.size == contents.size }
+}
+
 // Only an index or an empty file is replaced. Otherwise a slip such as `-o novels/*.txt` would
 // destroy the first novel.
 fn may_replace(out: Path) -> Bool {
+  claim never uses files except [files.read]
+  claim every contents: List<u8> {
+    if succeeds and holds(out, contents) {
+      result == (contents.is_empty() or sealed.is_signed(contents))
+    }
+  }
+
+  // So no book that has any text is let through.
+  claim every contents: List<u8> {
+    if succeeds and holds(out, contents) and contents.size > 0 and is_utf8(contents) { not result }
+  }
+
   existing = io.stat(out) else return true
   existing.size == 0 or sealed.has_signature(io.open(out))
 }

@@ -3,6 +3,7 @@ import cli
 import io
 import system
 import ./chunk
+import ./compiling { Summary }
 import ./indexing
 import ./query { Query }
 import ./sealed
@@ -41,6 +42,10 @@ const exit_no_match: u8 = 1
 const exit_trouble: u8 = 2
 const exit_bad_index: u8 = 3
 
+// Nothing is written but the index, and no answer is printed but by a query that has checked one.
+claim never uses files except [files.read, indexing.build]
+claim never uses Stdout except [Query.answer, print_summary, cli.read, cli.report]
+
 fn main() -> u8 {
   command = cli.read<Command>("concord") catch e { return cli.report(e) }
   run(command) catch e {
@@ -58,8 +63,7 @@ fn main() -> u8 {
 fn run(command: Command) -> u8 {
   match command {
     :index(books, options) => {
-      summary = indexing.build(books.map(book => book.path()), options.out.path())
-      io.write_stdout("{summary.report()}\n")
+      print_summary(indexing.build(books.map(book => book.path()), options.out.path()))
       0
     }
     :phrase(file, words, showing) => ask(file, query.phrase(words.join(" ")), showing)
@@ -67,6 +71,8 @@ fn run(command: Command) -> u8 {
       ask(file, query.near(word, other, options.within), options.showing)
   }
 }
+
+fn print_summary(summary: Summary) { io.write_stdout("{summary.report()}\n") }
 
 fn ask(file: cli.File, question: Query, showing: Showing) -> u8 {
   output: query.Output = if showing.count {

@@ -72,8 +72,20 @@ pub fn Writer.finish(edit self, catalog: [u8]) {
 
 pub fn Writer.into_destination(take self) -> Destination { take @destination }
 
-// Whether the file begins as an index of any version does.
+// Whether the bytes begin as an index of any version does.
+pub spec fn is_signed(contents: [u8]) -> Bool { appears_at(contents, family, 0) }
+
+// A book has to be UTF-8, so none is taken for an index.
+pub proof fn no_text_is_signed(contents: [u8]) {
+  require is_utf8(contents)
+  claim not is_signed(contents)
+}
+
 pub fn has_signature(file: io.File) -> Bool {
+  claim every contents: List<u8> {
+    if succeeds and io.holds(file.name, contents) { result == is_signed(contents) }
+  }
+
   file.read_exact(0, family.size) is some(start) and start == family
 }
 
@@ -99,7 +111,7 @@ pub spec fn reads_agree(name: Str, contents: [u8]) -> Bool {
 pub spec fn is_intact(contents: [u8]) -> Bool {
   end = contents.size - checksum_size
   end >= signature_size
-    and contents[..family.size] == family
+    and is_signed(contents)
     and contents[end..].load_le64(0) == crc.crc64_of(0, contents[..end])
 }
 
