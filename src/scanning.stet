@@ -33,10 +33,33 @@ pub fn Tokens.take(edit self) -> Tokens { Tokens { packed: @packed.take(), aside
 
 pub inline fn Tokens.get(self, index: Size) -> Token { unpack(@packed[index], index, @aside) }
 
+// The token that was kept aside for an index, looking from one place on.
+spec fn kept_token(kept: [Aside], index: Int, place: Int) -> Token {
+  decreases kept.size - place
+
+  entry = kept.get(place) else return Token { spelling: 0, gap: 0 }
+  if entry.index == index { entry.token } else { kept_token(kept, index, place + spelling_limit) }
+}
+
+// What `unpack` returns, for claims.
+pub spec fn unpacked(packed: u32, index: Int, kept: [Aside]) -> Token {
+  opaque
+
+  if packed & aside == aside { return kept_token(kept, index, packed >> gap_bits) }
+  Token { spelling: packed >> gap_bits, gap: packed & aside }
+}
+
 pub inline fn unpack(packed: u32, index: Size, kept: [Aside]) -> Token {
+  claim result == unpacked(packed, index, kept)
+
   if packed & aside == aside {
     var place = Int(packed >> gap_bits)
-    while kept[place].index != index { place += spelling_limit }
+    while kept[place].index != index {
+      invariant kept_token(kept, index, place) == unpacked(packed, index, kept)
+
+      place += spelling_limit
+    }
+
     return kept[place].token
   }
 

@@ -8,14 +8,18 @@ import ./chunk { Position }
 import ./postings { Count }
 import ./scanning { Aside, Tokens }
 
+part proofs/sharding
+
 // A sorted token has its word's place in the shard, above its own place in the stretch.
 const place_bits = 16
 const place_mask: u32 = (1 << place_bits) - 1
 
+type Places = Int where 1 <= it <= 1 << place_bits
+
 // Tests pass smaller limits.
 pub data Limits {
-  stretch_size: Int where 1 <= it <= 1 << place_bits = 1 << place_bits,
-  shard_words: Int where 1 <= it <= 1 << place_bits = 1 << place_bits,
+  stretch_size: Places = 1 << place_bits,
+  shard_words: Places = 1 << place_bits,
   least_shard_size: Size = 1 << 14,
 }
 
@@ -35,7 +39,7 @@ pub type Sharding {
   routes: List<u32>,   // for each word, its shard above its place in that
   runs: List<Sorted>,
   universe: Count,
-  stretch_size: Size,
+  stretch_size: Places,
 }
 
 // Takes the number of times that each word occurs.
@@ -80,20 +84,71 @@ simd fn sort_stretch(
   routes: [u32],
   shard_count: Size,
 ) -> Bounds {
+  spec wanted = routes_of(old tokens, first, aside, routes)
+  proved require tokens.size <= 1 << place_bits
+  claim is_sorted_by_shard(tokens, result, wanted, shard_count)
+
   // Each shard's end begins at its start, and advances as it's filled.
   var ends = List.filled(shard_count + 2, u32(0)), routed = List.filled(tokens.size, u32(0))
+  spec all = by_shard(wanted, wanted.size)
   for index, packed in tokens {
+    invariant routed.size == tokens.size
+      and ends.size == shard_count + 2
+      and ends[0] == 0
+      and ends[1] == 0
+    invariant every i in 0..index {
+      routed[i] == wanted[i] and wanted[i] >> place_bits < shard_count
+    }
+
+    invariant every shard in 2..ends.size {
+      ends[shard] == bucket(by_shard(wanted, index), shard - 2).size
+    }
+
     scanning.fetch_ahead(tokens, index, routes)
     route = routes[scanning.unpack(packed, first + index, aside).spelling]
+    prove route == wanted[index]
     routed[index] = route
     ends[Int(route >> place_bits) + 2] += 1
+    proof buckets_grow(by_shard(wanted, index), sorted_entry(route, index))
   }
 
-  for shard in 2..ends.size { ends[shard] += ends[shard - 1] }
+  for shard in 2..ends.size {
+    invariant ends.size == shard_count + 2 and ends[0] == 0 and ends[1] == 0
+    invariant every k in 2..shard { ends[k] == ends[k - 1] + bucket(all, k - 2).size }
+    invariant every k in shard..ends.size { ends[k] == bucket(all, k - 2).size }
+
+    ends[shard] += ends[shard - 1]
+  }
+
+  spec starts = ends[1..]
+  proof nothing_is_dealt(tokens, starts, ends[1..shard_count + 1])
   for index, route in routed {
+    invariant ends.size == shard_count + 2 and ends[0] == 0
+    invariant is_dealt(tokens, starts, ends[1..shard_count + 1], by_shard(wanted, index))
+
+    spec (slots, was) = (tokens, ends[1..shard_count + 1])
     edit end = ends[Int(route >> place_bits) + 1]
     tokens[end] = (route <<% place_bits) | u32.wrap(index)
     end += 1
+    proof {
+      token_has_both(route, index)
+      deals_one(
+        slots,
+        was,
+        tokens,
+        ends[1..shard_count + 1],
+        starts,
+        by_shard(wanted, index),
+        sorted_entry(route, index),
+      )
+    }
+  }
+
+  proof all_are_dealt(tokens, starts, ends[1..shard_count + 1], all)
+  prove ends[..shard_count + 1] == starts by {
+    prove every k in 1..=shard_count { ends[k] == starts[k] } by {
+      prove ends[1..shard_count + 1][k - 1] == starts[k]
+    }
   }
 
   ends.truncate(shard_count + 1)
