@@ -106,8 +106,8 @@ proof fn all_are_dealt(slots: [Int], starts: [Int], ends: [Int], entries: [Entry
   unfold is_dealt(slots, starts, ends, entries)
 }
 
-// The route of each of some tokens, given that of each spelling.
-spec fn routes_of(packed: [u32], first: Int, aside: [Aside], routes: [u32]) -> [u32] {
+// What a table has for each of some tokens' spellings.
+spec fn looked_up(packed: [u32], first: Int, aside: [Aside], routes: [u32]) -> [u32] {
   opaque
 
   claim result.size == packed.size
@@ -117,6 +117,12 @@ spec fn routes_of(packed: [u32], first: Int, aside: [Aside], routes: [u32]) -> [
 
   range_list(0, packed.size)
     .map(i => routes.get(scanning.unpacked(packed[i], first + i, aside).spelling) else 0)
+}
+
+spec fn are_in_table(packed: [u32], first: Int, aside: [Aside], table: [u32]) -> Bool {
+  every i, token in packed {
+    scanning.unpacked(token, first + i, aside).spelling < table.size
+  }
 }
 
 // What the first pass deals for a token of a stretch.
@@ -138,9 +144,320 @@ proof fn token_has_both(route: u32, index: Int) {
 
 // Whether a stretch has each shard's tokens, in order, from that shard's bound up to the next.
 spec fn is_sorted_by_shard(tokens: [u32], bounds: [u32], routes: [u32], shard_count: Int) -> Bool {
-  spec all = by_shard(routes, routes.size)
+  opaque
+
+  all = by_shard(routes, routes.size)
   bounds.size == shard_count + 1 and every shard in 0..shard_count {
     bounds[shard + 1] == bounds[shard] + bucket(all, shard).size
       and is_at(tokens, bounds[shard], bucket(all, shard))
+  }
+}
+
+proof fn route_has_both(shard: Int, place: Int) {
+  require 0 <= shard, 0 <= place < 1 << place_bits
+  claim (shard << place_bits) | place == shard * (1 << place_bits) + place
+}
+
+// Whether each word's route has the number of the one shard that has it, and its place in that.
+spec fn leads_to_shards(routes: [u32], shards: [Shard]) -> Bool {
+  every word, route in routes {
+    route >> place_bits < shards.size
+      and every number, shard in shards { leads_to(route, word, number, shard) }
+  }
+}
+
+spec fn leads_to(route: u32, word: Int, number: Int, shard: Shard) -> Bool {
+  if shard.first <= word < shard.end {
+    route >> place_bits == number and route & place_mask == word - shard.first
+  } else {
+    route >> place_bits != number
+  }
+}
+
+spec fn size_of(runs: [Sorted]) -> Int { runs.sum(run => run.tokens.size) }
+
+// Whether these are the routes of the words at the positions from `first` on.
+spec fn are_routes(own: [u32], routes: [u32], words: [u32], first: Int) -> Bool {
+  every i, route in own {
+    words.get(first + i) is some(word) and routes.get(word) == route
+  }
+}
+
+// One of the stretches that some items are cut into.
+spec fn stretch_of(items: [u32], index: Int, size: Int) -> [u32] {
+  from = (index * size).clamp(0, items.size)
+  items[from..(index * size + size).clamp(from, items.size)]
+}
+
+spec fn Sorted.has_sorted(self, index: Int, size: Int, shard_count: Int) -> Bool {
+  @stretches.get(index) is some(bounds)
+    and is_sorted_by_shard(
+      stretch_of(@tokens, index, size),
+      bounds,
+      stretch_of(@routes, index, size),
+      shard_count,
+    )
+}
+
+spec fn Sorted.is_sorted(self, size: Places, shard_count: Int) -> Bool {
+  opaque
+
+  @routes.size == @tokens.size
+    and @stretches.size == @tokens.size.ceil_div(size)
+    and every index in 0..@stretches.size { @has_sorted(index, size, shard_count) }
+}
+
+proof fn stretch_has_routes(
+  packed: [u32],
+  aside: [Aside],
+  routes: [u32],
+  index: Int,
+  size: Places,
+) {
+  spec (from, to) = (index * size, min(index * size + size, packed.size))
+
+  require 0 <= index < packed.size.ceil_div(size)
+
+  claim 0 <= from < to and (index + 1) * size == from + size
+  claim stretch_of(looked_up(packed, 0, aside, routes), index, size)
+    == looked_up(packed[from..to], from, aside, routes)
+}
+
+// Whether the runs, end to end, have the routes of just these words.
+spec fn have_words(runs: [Sorted], routes: [u32], words: [u32]) -> Bool {
+  opaque
+
+  size_of(runs) == words.size and every number, run in runs {
+    are_routes(run.routes, routes, words, size_of(runs[..number]))
+  }
+}
+
+proof fn run_adds_words(runs: [Sorted], routes: [u32], words: [u32], run: Sorted, added: [u32]) {
+  spec (all_runs, all_words) = (runs + [run], words + added)
+
+  require have_words(runs, routes, words), run.tokens.size == run.routes.size == added.size
+  require every i, route in run.routes { routes.get(added[i]) == route }
+
+  claim have_words(all_runs, routes, all_words)
+
+  unfold have_words(runs, routes, words)
+  prove every number, each_run in all_runs {
+    are_routes(each_run.routes, routes, all_words, size_of(all_runs[..number]))
+  } by {
+    prove identical(all_runs[..number], runs[..number])
+    if number < runs.size {
+      prove are_routes(runs[number].routes, routes, words, size_of(runs[..number]))
+    }
+  }
+
+  unfold have_words(all_runs, routes, all_words)
+}
+
+// What the second pass deals for the positions below `end`: each one that's the shard's, to its
+// word.
+spec fn by_word(words: [u32], shard: Shard, end: Int) -> [Entry] {
+  decreases end
+
+  if not (0 < end <= words.size) { return [] }
+  word = words[end - 1]
+  earlier = by_word(words, shard, end - 1)
+  if not (shard.first <= word < shard.end) { return earlier }
+  earlier + [Entry { bucket: word - shard.first, value: end - 1 }]
+}
+
+// What it deals for some sorted tokens of a stretch that begins at `base`.
+spec fn gathered(tokens: [Int], base: Int) -> [Entry] {
+  tokens.map(token => Entry {
+    bucket: token / (1 << place_bits),
+    value: base + token % (1 << place_bits),
+  })
+}
+
+// Whether these are the routes of the words from `base` on, as far as one shard can tell.
+spec fn lead_to(routes: [u32], words: [u32], base: Int, number: Int, shard: Shard) -> Bool {
+  0 <= base <= words.size - routes.size
+    and every i, route in routes { leads_to(route, words[base + i], number, shard) }
+}
+
+// What the first pass dealt to a shard is what the second has to deal.
+proof fn passes_agree(
+  routes: [u32],
+  words: [u32],
+  base: Int,
+  number: Size,
+  shard: Shard,
+  count: Int,
+) {
+  spec own = bucket(by_shard(routes, count), number)
+
+  require lead_to(routes, words, base, number, shard), 0 <= count <= routes.size <= 1 << place_bits
+  decreases count
+
+  claim by_word(words, shard, base + count) == by_word(words, shard, base) + gathered(own, base)
+  claim every token in own {
+    0 <= token and token / (1 << place_bits) < shard.end - shard.first
+  }
+
+  if count == 0 {
+    prove own.size == 0
+    return
+  }
+
+  entry = sorted_entry(routes[count - 1], count - 1)
+  earlier = bucket(by_shard(routes, count - 1), number)
+  passes_agree(routes, words, base, number, shard, count - 1)
+  buckets_grow(by_shard(routes, count - 1), entry)
+  prove leads_to(routes[count - 1], words[base + count - 1], number, shard)
+  if entry.bucket == number {
+    prove own == earlier + [entry.value]
+    prove gathered(own, base)
+      == gathered(earlier, base)
+        + [Entry { bucket: words[base + count - 1] - shard.first, value: base + count - 1 }]
+  } else {
+    prove own == earlier
+  }
+}
+
+proof fn stretch_is_gathered(sharding: Sharding, number: Size, run_number: Int, index: Int) {
+  spec (run, shard, size) =
+    (sharding.runs[run_number], sharding.shards[number], sharding.stretch_size)
+  spec (bounds, first) = (run.stretches[index], index * size)
+  spec before = size_of(sharding.runs[..run_number])
+  spec tokens = run.tokens[first + bounds[number]..first + bounds[number + 1]]
+
+  require number < sharding.shards.size, 0 <= run_number < sharding.runs.size
+  require 0 <= index < run.stretches.size, number + 1 < bounds.size
+  require bounds[number] <= bounds[number + 1] <= run.tokens.size - first
+
+  claim first < run.tokens.size
+  claim by_word(sharding.words, shard, before + min(first + size, run.tokens.size))
+    == by_word(sharding.words, shard, before + first) + gathered(tokens, before + first)
+  claim every token in tokens { token >> place_bits < shard.end - shard.first }
+
+  unfold run.is_sorted(size, sharding.shards.size)
+  unfold have_words(sharding.runs, sharding.routes, sharding.words)
+  prove 0 <= first < run.tokens.size
+  routes = stretch_of(run.routes, index, size)
+  stretch = stretch_of(run.tokens, index, size)
+  prove routes.size == min(size, run.tokens.size - first)
+    and run.has_sorted(index, size, sharding.shards.size)
+  prove are_routes(run.routes, sharding.routes, sharding.words, before)
+  prove 0 <= before and before + run.tokens.size <= sharding.words.size
+  prove every i, route in routes {
+    leads_to(route, sharding.words[before + first + i], number, shard)
+  } by {
+    prove route == run.routes[first + i]
+    prove sharding.routes.get(sharding.words[before + first + i]) == route
+  }
+
+  passes_agree(routes, sharding.words, before + first, number, shard, routes.size)
+  unfold is_sorted_by_shard(stretch, bounds, routes, sharding.shards.size)
+  own = bucket(by_shard(routes, routes.size), number)
+  prove own.size == tokens.size and is_at(stretch, bounds[number], own)
+  prove every i, token in own { token == tokens[i] } by {
+    prove stretch.get(bounds[number] + i) == token
+  }
+
+  prove own == tokens
+}
+
+proof fn run_is_covered(run: Sorted, size: Places, shard_count: Int) {
+  require run.is_sorted(size, shard_count)
+  claim run.stretches.size * size >= run.tokens.size
+
+  unfold run.is_sorted(size, shard_count)
+}
+
+// A word's bucket has just the places where the word is.
+proof fn bucket_has_places(words: [u32], shard: Shard, place: Size, end: Int) {
+  require 0 <= end <= words.size, shard.first + place < shard.end
+  decreases end
+  claim bucket(by_word(words, shard, end), place) == places_of(shard.first + place, words, end)
+
+  if end == 0 {
+    prove bucket([], place).size == 0
+    return
+  }
+
+  bucket_has_places(words, shard, place, end - 1)
+  buckets_grow(by_word(words, shard, end - 1), Entry {
+    bucket: words[end - 1] - shard.first,
+    value: end - 1,
+  })
+}
+
+proof fn places_rise(word: Int, words: [u32], end: Int) {
+  spec places = places_of(word, words, end)
+
+  decreases end
+
+  claim every place in places { 0 <= place < end }
+  claim every j in 0..places.size {
+    every i in 0..j { places[i] < places[j] }
+  }
+
+  if 0 < end <= words.size { places_rise(word, words, end - 1) }
+}
+
+// Positions that were dealt to one word, and to no other, lie side by side.
+proof fn deals_to_one(
+  old_slots: [Int],
+  slots: [Int],
+  end: Int,
+  starts: [Int],
+  entries: [Entry],
+  more: [Entry],
+) {
+  require is_dealt(old_slots, starts, [end], entries), slots.size == old_slots.size
+  require 0 <= end <= slots.size - more.size, every i in 0..end { slots[i] == old_slots[i] }
+  require every i, entry in more { entry.bucket == 0 and slots[end + i] == entry.value }
+  claim is_dealt(slots, starts, [end + more.size], entries + more)
+
+  unfold is_dealt(old_slots, starts, [end], entries)
+  prove more.filter(entry => entry.bucket == 0) == more
+  prove bucket(entries + more, 0) == bucket(entries, 0) + more.map(entry => entry.value)
+  prove [end][0] == end
+  if end + more.size <= starts[1] {
+    prove is_at(old_slots, starts[0], bucket(entries, 0))
+    prove is_at(slots, starts[0], bucket(entries + more, 0))
+  }
+
+  unfold is_dealt(slots, starts, [end + more.size], entries + more)
+}
+
+proof fn word_is_gathered(
+  words: [u32],
+  shard: Shard,
+  positions: [Position],
+  start: Int,
+  place: Size,
+) {
+  spec own = bucket(by_word(words, shard, words.size), place)
+  spec places = places_of(shard.first + place, words, words.size)
+
+  require shard.first + place < shard.end,
+    0 <= start <= positions.size - own.size,
+    is_at(positions, start, own)
+
+  claim positions[start..start + own.size] == places and postings.is_rising(places)
+
+  bucket_has_places(words, shard, place, words.size)
+  places_rise(shard.first + place, words, words.size)
+  prove every i, position in places { position == positions[start + i] }
+  unfold postings.is_rising(places)
+}
+
+// Where a shard's words start among its positions, and what has been dealt to them so far.
+spec data Dealing { starts: List<Int>, done: List<Entry> }
+
+proof fn lists_grow(earlier: Lists, lists: Lists) {
+  require earlier.sizes.sum() == earlier.bytes.size, earlier.bytes.is_prefix_of(lists.bytes)
+  require lists.sizes == earlier.sizes + [lists.bytes.size - earlier.bytes.size]
+  claim every i in 0..earlier.sizes.size { lists.get(i) == earlier.get(i) }
+  claim lists.get(earlier.sizes.size) == lists.bytes[earlier.bytes.size..]
+
+  prove every i in 0..earlier.sizes.size { lists.get(i) == earlier.get(i) } by {
+    prove lists.sizes[..i] == earlier.sizes[..i]
+    prove 0 <= earlier.sizes[..i].sum() <= earlier.bytes.size - earlier.sizes[i]
   }
 }
