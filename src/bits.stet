@@ -57,7 +57,25 @@ pub const padding = 8
 // faster than `put`, since it never loads what it has just stored.
 pub type Writer { byte_at: Size, waiting: u64, waiting_bits: Int where 0 <= it < 8 }
 
+// Whether the bits that the writer holds are those that are before it in its byte.
+pub spec fn Writer.is_on(self, bytes: [u8]) -> Bool {
+  opaque
+  @waiting == number_at(bytes, 8 * @byte_at, @waiting_bits)
+}
+
+// Whether two runs of bytes have the same bits before an offset.
+pub spec fn agree_before(one: [u8], other: [u8], end: Int) -> Bool {
+  every at in 0..end { bit_at(one, at) == bit_at(other, at) }
+}
+
 pub inline fn Writer.at(bytes: [u8], at: Size) -> Writer {
+  claim result.is_on(bytes) and result.offset() == at
+
+  proof {
+    low_bits.byte_is_number(bytes, at / 8)
+    low_bits.number_is_in_word(bytes, 8 * (at / 8), 0, at % 8)
+  }
+
   Writer { byte_at: at / 8, waiting: u64(bytes[at / 8]) & mask(at % 8), waiting_bits: at % 8 }
 }
 
@@ -66,9 +84,19 @@ pub inline fn Writer.offset(self) -> Size { @byte_at * 8 + @waiting_bits }
 
 // The number has to fit its width.
 pub inline fn Writer.put(edit self, edit bytes: [u8], n: u64, width: Width) {
+  spec start = (old self).offset()
+  claim @offset() == start + width <= 8 * bytes.size
+  claim if (old self).is_on(old bytes) and n < 1 << width {
+    @is_on(bytes) and number_at(bytes, start, width) == n and agree_before(old bytes, bytes, start)
+  }
+
   word = @waiting | (n <<% @waiting_bits)
   filled = @waiting_bits + width
   bytes.store_le64(@byte_at, word)
+  proof if (old self).is_on(old bytes) and n < 1 << width {
+    store_keeps_bits(old bytes, bytes, self, n, width)
+  }
+
   @byte_at += filled >> 3
   @waiting = word >> (filled & 56)
   @waiting_bits = filled & 7

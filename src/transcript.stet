@@ -6,11 +6,14 @@
 //   each landmark  the bit offset of every 128th token, and the line that its gap begins on
 //
 // This module writes one, and replay.stet reads it.
-import ./bits
+import cursor/low_bits { number_at }
+import ./bits { agree_before }
 import ./lexicon
 import ./postings { Count }
 import ./prefix_code { Length }
 import ./scanning { Book, Tokens }
+
+part proofs/transcript
 
 pub const landmark_spacing = 128
 
@@ -87,6 +90,87 @@ data Cell {
 
 pub type Encoder { pub readonly symbols: List<Symbol>, cells: List<Cell>, gap_width: bits.Width }
 
+// For claims: a book's tokens are a scan's from `first` on, and this is what they stand for.
+pub spec data Source { tokens: Tokens, meanings: Meanings, first: Int }
+
+spec fn Source.token(self, number: Int) -> scanning.Token {
+  index = @first + number
+  scanning.unpacked(@tokens.packed.get(index) else 0, index, @tokens.aside)
+}
+
+pub spec fn Source.gap(self, number: Int) -> Gap {
+  opaque
+  @meanings.gaps.get(@token(number).gap) else Gap { rank: 0, row: 0, line_feeds: 0 }
+}
+
+pub spec fn Source.spelling(self, number: Int) -> Spelling {
+  opaque
+  @meanings.spellings.get(@token(number).spelling) else Spelling { place: 0, column: 0 }
+}
+
+// The line that's reached after this many tokens, which the last of them has its word on.
+pub spec fn Source.line_after(self, count: Int) -> Int {
+  decreases count
+
+  if count <= 0 { 1 } else { @line_after(count - 1) + @gap(count - 1).line_feeds }
+}
+
+spec fn Encoder.cell(self, gap: Gap, spelling: Spelling) -> Cell {
+  @cells.get(cell_of(gap, spelling)) else Cell { code: 0, length: 0, width: 0, needs_gap: true }
+}
+
+// The bit offset that's reached after this many tokens.
+spec fn Encoder.offset_after(self, source: Source, count: Int) -> Int {
+  decreases count
+  claim result >= 0
+
+  if count <= 0 { return 0 }
+  cell = @cell(source.gap(count - 1), source.spelling(count - 1))
+  @offset_after(source, count - 1) + cell.width + if cell.needs_gap { @gap_width } else { 0 }
+}
+
+// Whether a token's code, place and gap fit in the bits that they're given.
+spec fn Encoder.has_room(self, gap: Gap, spelling: Spelling) -> Bool {
+  cell = @cell(gap, spelling)
+  u64(cell.code) | (u64(spelling.place) <<% cell.length) < 1 << cell.width
+    and gap.rank < 1 << @gap_width
+}
+
+spec fn Encoder.has_room_for(self, meanings: Meanings) -> Bool {
+  every gap in meanings.gaps {
+    every spelling in meanings.spellings { @has_room(gap, spelling) }
+  }
+}
+
+// Whether a token is written at an offset, as the top of this file says.
+spec fn Encoder.has_token(self, bytes: [u8], offset: Int, gap: Gap, spelling: Spelling) -> Bool {
+  cell = @cell(gap, spelling)
+  number_at(bytes, offset, cell.width) == u64(cell.code) | (u64(spelling.place) <<% cell.length)
+    and (not cell.needs_gap or number_at(bytes, offset + cell.width, @gap_width) == gap.rank)
+}
+
+// Whether the bytes begin with this many of a book's tokens.
+spec fn Encoder.has_written(self, bytes: [u8], source: Source, count: Int) -> Bool {
+  opaque
+
+  decreases count
+
+  if count <= 0 { return true }
+  (gap, spelling) = (source.gap(count - 1), source.spelling(count - 1))
+  @has_written(bytes, source, count - 1)
+    and source.meanings.gaps.has(gap)
+    and source.meanings.spellings.has(spelling)
+    and @has_token(bytes, @offset_after(source, count - 1), gap, spelling)
+}
+
+// The bit offset and the line that a landmark has.
+pub spec fn Transcript.landmark(self, bytes: [u8], number: Int) -> (Int, Int) {
+  opaque
+
+  at = 8 * @bit_size.ceil_div(8) + number * (@offset_width() + @line_width())
+  (number_at(bytes, at, @offset_width()), number_at(bytes, at + @offset_width(), @line_width()))
+}
+
 // A cell gets a symbol if it's used this often, and has this share. So all the codes can be short.
 const least_uses = 4
 const most_symbols = 6000
@@ -145,14 +229,53 @@ pub fn Encoder.encode(
   tokens: Tokens,
   meanings: Meanings,
 ) -> (Transcript, List<u8>) {
+  spec source = Source { tokens, meanings, first: book.first }
+  spec fits = @has_room_for(meanings)
+  claim result.0.word_count == book.end - book.first
+  claim result.0.last_gap == meanings.gaps[book.last_gap].rank
+  claim if fits { @has_written(result.1, source, result.0.word_count) }
+  claim every number in 0..result.0.word_count.ceil_div(landmark_spacing) {
+    count = number * landmark_spacing
+    not fits
+      or result.0.landmark(result.1, number)
+        == (@offset_after(source, count), source.line_after(count))
+  }
+
   var bytes = List.filled(bits.padding, u8(0)), landmarks = List<(Size, Size)>()
   bytes.reserve(2 * (book.end - book.first) + landmark_spacing * most_token_bytes)
   var writer = bits.Writer.at(bytes, 0), line: Size = 1
   for start in book.first..book.end by landmark_spacing {
+    spec done = start - book.first
+
+    invariant landmarks.size == done.ceil_div(landmark_spacing)
+      and writer.offset() <= 8 * bytes.size
+    invariant writer.offset() == @offset_after(source, done) and line == source.line_after(done)
+    invariant if fits { writer.is_on(bytes) and @has_written(bytes, source, done) }
+    invariant every number, landmark in landmarks {
+      count = number * landmark_spacing
+      landmark.0 == @offset_after(source, count) <= writer.offset()
+        and landmark.1 == source.line_after(count) <= line
+    }
+
     landmarks.push((writer.offset(), line))
+    spec before = bytes
     bytes.grow_to(writer.offset() / 8 + landmark_spacing * most_token_bytes + bits.padding, 0)
+    proof if fits {
+      bits.same_bytes_agree(before, bytes, before.size)
+      bits.writer_stays_on(writer, before, bytes)
+      stays_written(self, before, bytes, source, done)
+    }
+
     end = min(start + landmark_spacing, book.end)
-    line += @put_tokens(tokens, start, end, meanings, edit writer, edit bytes)
+    line += @put_tokens(
+      tokens,
+      start,
+      end,
+      meanings,
+      edit writer,
+      edit bytes,
+      proof_only(book.first),
+    )
   }
 
   last_gap = meanings.gaps[book.last_gap]
@@ -163,7 +286,12 @@ pub fn Encoder.encode(
     last_gap: last_gap.rank,
   }
 
+  spec text = bytes
   append_landmarks(edit bytes, transcript, landmarks)
+  proof if fits {
+    stays_written(self, text, bytes, source, transcript.word_count)
+  }
+
   (transcript, bytes)
 }
 
@@ -176,17 +304,52 @@ fn Encoder.put_tokens(
   meanings: Meanings,
   edit writer: bits.Writer,
   edit bytes: [u8],
+  first: ProofOnly<Size>,
 ) -> Int {
+  spec source = Source { tokens, meanings, first }
+  spec is_ready = @has_room_for(meanings)
+    and (old writer).is_on(old bytes)
+    and @has_written(old bytes, source, start - first)
+  proved require first <= start <= end and writer.offset() == @offset_after(source, start - first)
+  proved require writer.offset() <= 8 * bytes.size
+  claim (old writer).offset() <= writer.offset() <= 8 * bytes.size
+  claim writer.offset() == @offset_after(source, end - first)
+  claim 0 <= result == source.line_after(end - first) - source.line_after(start - first)
+  claim if is_ready {
+    writer.is_on(bytes) and @has_written(bytes, source, end - first)
+  }
+
   (cells, gaps, spellings) = (@cells[..cell_count], meanings.gaps[..], meanings.spellings[..])
   var own_writer = writer, line_feeds = 0
   rest = tokens.packed[start..]
   for index, packed in rest[..end - start] {
+    spec done = start - first + index
+
+    invariant writer.offset() <= own_writer.offset() <= 8 * bytes.size
+    invariant own_writer.offset() == @offset_after(source, done)
+    invariant 0 <= line_feeds == source.line_after(done) - source.line_after(start - first)
+    invariant if is_ready {
+      own_writer.is_on(bytes) and @has_written(bytes, source, done)
+    }
+
     scanning.fetch_ahead(rest, index, spellings)
     token = scanning.unpack(packed, start + index, tokens.aside)
     (gap, spelling) = (gaps[token.gap], spellings[token.spelling])
+    prove gap == source.gap(done) and spelling == source.spelling(done)
+    prove meanings.gaps.has(gap) and meanings.spellings.has(spelling)
     cell = cells[cell_of(gap, spelling)]
+    prove cell == @cell(gap, spelling)
+    prove if is_ready { @has_room(gap, spelling) }
+    spec before = bytes
+    spec offset = own_writer.offset()
     own_writer.put(edit bytes, u64(cell.code) | (u64(spelling.place) << cell.length), cell.width)
+    spec between = bytes
     if cell.needs_gap { own_writer.put(edit bytes, gap.rank, @gap_width) }
+    proof if is_ready {
+      bits.same_number(between, bytes, offset + cell.width, offset, cell.width)
+      stays_written(self, before, bytes, source, done)
+      unfold @has_written(bytes, source, done + 1)
+    }
 
     line_feeds += gap.line_feeds
   }
@@ -196,14 +359,51 @@ fn Encoder.put_tokens(
 }
 
 fn append_landmarks(edit bytes: List<u8>, transcript: Transcript, landmarks: [(Size, Size)]) {
-  start = transcript.bit_size.ceil_div(8)
-  size = (landmarks.size * (transcript.offset_width() + transcript.line_width())).ceil_div(8)
-  bytes.grow_to(start + size + bits.padding, 0)
-  var writer = bits.Writer.at(bytes, start * 8)
-  for (offset, line) in landmarks {
-    writer.put(edit bytes, u64(offset), transcript.offset_width())
-    writer.put(edit bytes, u64(line), transcript.line_width())
+  proved require transcript.bit_size <= 8 * bytes.size
+  proved require every landmark in landmarks {
+    landmark.0 <= transcript.bit_size and landmark.1 <= transcript.line_count
   }
 
+  claim agree_before(old bytes, bytes, transcript.bit_size)
+  claim has_landmarks(transcript, bytes, landmarks, landmarks.size)
+
+  start = transcript.bit_size.ceil_div(8)
+  width = transcript.offset_width() + transcript.line_width()
+  size = (landmarks.size * width).ceil_div(8)
+  bytes.grow_to(start + size + bits.padding, 0)
+  proof bits.same_bytes_agree(old bytes, bytes, start)
+  var writer = bits.Writer.at(bytes, start * 8)
+  for number, (offset, line) in landmarks {
+    invariant writer.offset() == 8 * start + number * width and writer.is_on(bytes)
+    invariant bytes.size >= start + size and agree_before(old bytes, bytes, transcript.bit_size)
+    invariant has_landmarks(transcript, bytes, landmarks, number)
+
+    spec (before, at) = (bytes, writer.offset())
+    proof {
+      bits.fits_width(offset, transcript.bit_size)
+      bits.fits_width(line, transcript.line_count)
+    }
+
+    writer.put(edit bytes, u64(offset), transcript.offset_width())
+    spec between = bytes
+    writer.put(edit bytes, u64(line), transcript.line_width())
+    proof {
+      bits.same_number(
+        between,
+        bytes,
+        at + transcript.offset_width(),
+        at,
+        transcript.offset_width(),
+      )
+      landmarks_stay(transcript, before, bytes, landmarks, number)
+      prove transcript.landmark(bytes, number) == (offset, line)
+    }
+  }
+
+  spec padded = bytes
   bytes.truncate(start + size)
+  proof {
+    bits.same_bytes_agree(padded, bytes, start + size)
+    landmarks_stay(transcript, padded, bytes, landmarks, landmarks.size)
+  }
 }

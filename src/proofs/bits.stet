@@ -211,3 +211,71 @@ proof fn nothing_above(word: u64, width: Int, offset: Int) {
   require 0 <= width <= offset <= 64, word & low_bits.low_mask(width) == word
   claim ones_below(word, offset) == word.count_ones() by bits
 }
+
+pub proof fn same_number(one: [u8], other: [u8], end: Int, at: Int, width: Int) {
+  require agree_before(one, other, end), 0 <= at, at + width <= end
+  claim number_at(one, at, width) == number_at(other, at, width)
+
+  low_bits.same_bits_give_same_number(one, at, other, at, width)
+}
+
+// Bytes can be added or cut off beyond the bits that matter.
+pub proof fn same_bytes_agree(one: [u8], other: [u8], size: Int) {
+  require 0 <= size <= min(one.size, other.size), every i in 0..size { one[i] == other[i] }
+  claim agree_before(one, other, 8 * size)
+}
+
+pub proof fn writer_stays_on(writer: Writer, one: [u8], other: [u8]) {
+  require writer.is_on(one), agree_before(one, other, writer.offset())
+  claim writer.is_on(other)
+
+  same_number(one, other, writer.offset(), 8 * writer.byte_at, writer.waiting_bits)
+}
+
+proof fn word_has_both(waiting: u64, size: Int, n: u64, width: Int) {
+  spec word = waiting | (n <<% size)
+  spec filled = size + width
+
+  require 0 <= size < 8, 0 <= width <= window, waiting < 1 << size, n < 1 << width
+
+  claim (word >> size) & low_bits.low_mask(width) == n by bits
+  claim word & low_bits.low_mask(size) == waiting by bits
+  claim (word >> (filled & 56)) & low_bits.low_mask(filled & 7) == word >> (filled & 56) by bits
+}
+
+proof fn same_low_bits(one: u64, other: u64, size: Int, bit: Int) {
+  require 0 <= bit < size < 8, one & low_bits.low_mask(size) == other & low_bits.low_mask(size)
+  claim (one >> bit) & 1 == (other >> bit) & 1 by bits
+}
+
+proof fn store_keeps_bits(before: [u8], bytes: [u8], writer: Writer, n: u64, width: Width) {
+  spec at = 8 * writer.byte_at
+  spec size = writer.waiting_bits
+  spec word = writer.waiting | (n <<% size)
+  spec filled = size + width
+
+  require writer.is_on(before), n < 1 << width, writer.byte_at + 8 <= bytes.size == before.size
+  require bytes.load_le64(writer.byte_at) == word,
+    every i in 0..writer.byte_at { bytes[i] == before[i] }
+
+  claim number_at(bytes, at + size, width) == n and agree_before(before, bytes, at + size)
+  claim number_at(bytes, at + (filled & 56), filled & 7) == word >> (filled & 56)
+
+  unfold writer.is_on(before)
+  word_has_both(writer.waiting, size, n, width)
+  low_bits.load_matches(bytes, writer.byte_at)
+  low_bits.number_is_in_word(bytes, at, size, width)
+  low_bits.number_is_in_word(bytes, at, filled & 56, filled & 7)
+  low_bits.number_is_in_word(before, at, 0, size)
+  same_bytes_agree(before, bytes, writer.byte_at)
+  prove every bit in at..at + size { bit_at(before, bit) == bit_at(bytes, bit) } by {
+    low_bits.bit_is_in_word(before, at, bit - at)
+    low_bits.bit_is_in_word(bytes, at, bit - at)
+    same_low_bits(low_bits.word_at(before, at), word, size, bit - at)
+  }
+}
+
+pub proof fn fits_width(n: Size, largest: Size) {
+  require n <= largest
+  claim n < 1 << width_of(largest) by bits
+}
