@@ -107,8 +107,8 @@ fn plan_text(joined: Vocabulary) -> TextPlan {
   }
 
   TextPlan {
-    gaps: lexicon.rank(flattened, joined.gaps.counts, number => line_feeds[number]),
-    forms: lexicon.rank(joined.forms.pieces, joined.forms.counts, _ => 0),
+    gaps: lexicon.rank(flattened, joined.gaps.counts, line_feeds),
+    forms: lexicon.rank(joined.forms.pieces, joined.forms.counts, []),
     line_feeds,
   }
 }

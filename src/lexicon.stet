@@ -9,6 +9,8 @@ import ./flat
 import ./numbering { Pieces }
 import ./sealed { Extent }
 
+part proofs/lexicon
+
 // The columns are 0 unless `flat` calls the piece simple. The line feeds are those that a gap had
 // before it was flattened.
 pub data Shape { size: Size, columns: Size, line_feeds: Size }
@@ -20,39 +22,86 @@ fn Shape.is_possible(self) -> Bool {
 pub data Run { count: u32, shape: Shape }
 pub data Layout { at: Size, runs: List<Run> }
 
+// The shape of each piece, in the order of their ranks.
+pub spec fn shapes_of(runs: [Run]) -> [Shape] {
+  decreases runs.size
+
+  run = runs.last() else return []
+  shapes_of(runs[..runs.size - 1]) + range_list(0, run.count).map(_ => run.shape)
+}
+
+// Where the piece that has a rank begins, since they lie end to end.
+pub spec fn offset_of(shapes: [Shape], rank: Int) -> Int {
+  opaque
+  shapes[..rank.clamp(0, shapes.size)].sum(shape => shape.size)
+}
+
+// Whether a lexicon's bytes have a piece of text at a rank.
+pub spec fn has_piece(bytes: [u8], shapes: [Shape], rank: Int, text: [u8]) -> Bool {
+  shapes.get(rank)?.size == text.size and appears_at(bytes, text, offset_of(shapes, rank))
+}
+
 pub inline fn bucket_of(rank: u32) -> Int { (u64(rank) + 1).bit_width() - 1 }
 pub inline fn bucket_start(bucket: Int) -> Int { (1 << bucket) - 1 }
 
 // `ranks` has each piece's, though one that's never used is left out of the lexicon.
 pub data Ranking { ranks: List<u32>, count: u32, bytes: List<u8>, runs: List<Run> }
 
-pub fn rank(pieces: Pieces, counts: [Size], line_feeds: pure fn(u32) -> Size) -> Ranking {
+// Pieces beyond the end of `line_feeds` have none.
+pub fn rank(pieces: Pieces, counts: [Size], line_feeds: [Size]) -> Ranking {
+  claim result.ranks.size == counts.size
+
+  // Each piece that's used is at its rank.
+  claim every number, count in counts {
+    if count > 0 {
+      has_piece(result.bytes, shapes_of(result.runs), result.ranks[number], pieces.text(number))
+        and shapes_of(result.runs)[result.ranks[number]].line_feeds
+          == (line_feeds.get(number) else 0)
+    }
+  }
+
   var order = List<Entry>()
   order.reserve_exact(counts.size)
   for number, count in counts {
+    invariant every used in 0..number { counts[used] == 0 or numbers_in(order).has(used) }
+
     if count > 0 { order.push(Entry { key: -count, number: u32(number) }) }
   }
 
-  order.sort_by_int(entry => entry.key)
+  sort(edit order)
   shape_of = parallel.filled_by(counts.size, number => {
     piece = pieces.get(number)
     Shape {
       size: piece.size,
       columns: flat.simple_columns(piece),
-      line_feeds: line_feeds(u32(number)),
+      line_feeds: line_feeds.get(number) else 0,
     }
   })
 
+  spec sorted = numbers_in(order)
   for place in 0..order.size {
+    invariant numbers_in(order) == sorted
+
     edit entry = order[place]
     entry.key = (bucket_of(u32(place)) << 16) | shape_of[entry.number].likeness()
   }
 
-  order.sort_by_int(entry => entry.key)
+  sort(edit order)
 
   var ranks = List.filled(counts.size, u32(0)), bytes = List<u8>(), runs = List<Run>()
   bytes.reserve(pieces.bytes.size)
+  spec var placed = List<Shape>()
   for place, entry in order {
+    invariant ranks.size == counts.size and placed.size == place
+    invariant shapes_of(runs) == placed and bytes.size == offset_of(placed, place)
+    invariant every earlier in 0..place {
+      number = order[earlier].number
+      number < ranks.size
+        and has_piece(bytes, placed, ranks[number], pieces.text(number))
+        and placed[ranks[number]] == shape_of[number]
+    }
+
+    spec (old_bytes, old_runs) = (bytes, runs)
     ranks[entry.number] = u32(place)
     bytes.extend(pieces.get(entry.number))
     shape = shape_of[entry.number]
@@ -61,12 +110,34 @@ pub fn rank(pieces: Pieces, counts: [Size], line_feeds: pure fn(u32) -> Size) ->
     } else {
       runs.push(Run { count: 1, shape })
     }
+
+    proof runs_grow(old_runs, runs, shape)
+    proof pieces_grow(old_bytes, placed, shape, pieces.text(entry.number))
+    spec placed = placed + [shape]
   }
 
+  prove every number, count in counts {
+    count == 0
+      or has_piece(bytes, placed, ranks[number], pieces.text(number))
+        and placed[ranks[number]] == shape_of[number]
+  } by {
+    prove numbers_in(order).has(number)
+    if numbers_in(order).find(number) is some(place) { prove order[place].number == number }
+  }
+
+  prove every number, shape in shape_of { shape.line_feeds == (line_feeds.get(number) else 0) }
   Ranking { ranks, count: u32(order.size), bytes, runs }
 }
 
 data Entry { key: Int, number: u32 }
+
+spec fn numbers_in(order: [Entry]) -> [Int] { order.map(entry => entry.number) }
+
+fn sort(edit order: [Entry]) {
+  claim every number in numbers_in(old order) { numbers_in(order).has(number) }
+
+  order.sort_by_int(entry => entry.key)
+}
 
 // Sorting by these 16 bits brings like shapes together. Any that they confuse only make more runs.
 fn Shape.likeness(self) -> Int {
@@ -99,7 +170,11 @@ pub type Lexicon {
   small_spans: List<SmallSpan>,
   hints: List<u32>,  // for each slot, the run of its first rank
   loaded: List<u8>,  // the first pieces, with a block of padding on each side
+  pub readonly shapes: ProofOnly<List<Shape>>,
 }
+  claim are_spans_of(@spans, @hints, @shapes) and @count == @shapes.size
+  claim @small_spans.size == @spans.size
+    and every i, span in @spans { @small_spans[i].is_like(span) }
 
 // The first ranks have a slot each, and later ones share.
 const own_slots = 1024
@@ -108,9 +183,18 @@ const ranks_in_slot = 64
 inline fn slot_of(rank: u32) -> Int { min(Int(rank), own_slots + Int(rank) / ranks_in_slot) }
 
 pub fn open(file: sealed.File, layout: Layout) -> Lexicon fails Damaged {
+  claim if succeeds { result.shapes == shapes_of(layout.runs) }
+
   var spans = List<Span>(), hints = List<u32>(), count: u32 = 0, size: Size = 0
   spans.reserve_exact(layout.runs.size)
-  for run in layout.runs {
+  for done, run in layout.runs {
+    spec shapes = shapes_of(layout.runs[..done])
+
+    invariant are_spans_of(spans, hints, shapes)
+      and count == shapes.size
+      and size == offset_of(shapes, count)
+
+    spec (old_spans, old_hints) = (spans, hints)
     end = count.checked_add(run.count) else fail Damaged {}
     bytes = run.shape.size.checked_mul(run.count) else fail Damaged {}
 
@@ -119,13 +203,26 @@ pub fn open(file: sealed.File, layout: Layout) -> Lexicon fails Damaged {
     if run.count == 0 or not run.shape.is_possible() { fail Damaged {} }
     hints.grow_to(slot_of(end - 1) + 1, u32(spans.size))
     spans.push(Span { first: count, end, at: size, shape: run.shape })
+    proof spans_grow(old_spans, old_hints, shapes, run, spans, hints)
+    prove layout.runs[..done + 1][..done] == layout.runs[..done]
     (count, size) = (end, size + bytes)
   }
 
-  Lexicon { count, at: layout.at, spans, small_spans: spans.map(small_span), hints, loaded: [] }
+  prove layout.runs[..layout.runs.size] == layout.runs
+  Lexicon {
+    count,
+    at: layout.at,
+    spans,
+    small_spans: spans.map(small_span),
+    hints,
+    loaded: [],
+    shapes: proof_only(shapes_of(layout.runs)),
+  }
 }
 
 fn small_span(span: Span) -> SmallSpan {
+  claim result.is_like(span)
+
   origin = if SmallSize.of(span.shape.size) is some(size) {
     Small { at: span.at - Int(span.first) * size, size, columns: u8(span.shape.columns) }
   } else {
@@ -146,19 +243,42 @@ pub fn Lexicon.load(edit self, file: sealed.File, wanted: Size) {
 }
 
 pub fn Lexicon.find(self, rank: u32) -> Piece fails Damaged {
+  claim succeeds == (rank < @shapes.size)
+  claim if succeeds {
+    result.at == offset_of(@shapes, rank) and result.shape == @shapes[rank]
+  }
+
   span = @spans[@run_of(rank)]
   Piece { at: span.at + Int(rank - span.first) * span.shape.size, shape: span.shape }
 }
 
 pub inline fn Lexicon.find_small(self, rank: u32) -> Small fails Damaged {
+  claim succeeds == (rank < @shapes.size)
+  claim if succeeds and result.columns > 0 {
+    result.at == offset_of(@shapes, rank)
+      and result.size == @shapes[rank].size
+      and result.columns == @shapes[rank].columns
+  }
+
   origin = @small_spans[@run_of(rank)].origin
   Small { ..origin, at: origin.at + Int(rank) * origin.size }
 }
 
 inline fn Lexicon.run_of(self, rank: u32) -> Int fails Damaged {
+  claim succeeds == (rank < @count)
+  claim if succeeds {
+    0 <= result < @spans.size and @spans[result].has(@shapes, rank)
+  }
+
   if rank >= @count { fail Damaged {} }
   var run = Int(@hints[slot_of(rank)])
-  while @small_spans[run].end <= rank { run += 1 }
+  proof { unfold are_spans_of(@spans, @hints, @shapes) }
+  while @small_spans[run].end <= rank {
+    invariant 0 <= run and (run >= @spans.size or @spans[run].first <= rank)
+
+    run += 1
+  }
+
   run
 }
 

@@ -5,7 +5,8 @@ with Fs, Disk, FileInfo, FileControl = FakeDisk.new()
 fn ranking_of(counted: [(Text, u8)]) -> Ranking {
   var pieces = Pieces.new()
   for (text, _) in counted { pieces.push(text) }
-  rank(pieces, counted.map(((_, count)) => Size(count)), number => counted[number].0.count("\n"))
+  line_feeds = counted.map(((text, _)) => Size(text.count("\n")))
+  rank(pieces, counted.map(((_, count)) => Size(count)), line_feeds)
 }
 
 test "commoner pieces are in earlier buckets, and a bucket is sorted by shape" {

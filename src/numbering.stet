@@ -24,7 +24,19 @@ pub fn Pieces.new() -> Pieces { Pieces { bytes: [], bounds: [0] } }
 
 pub inline fn Pieces.count(self) -> Size { @bounds.size - 1 }
 
-pub inline fn Pieces.get(self, number: Int) -> [u8] { @bytes[@bounds[number]..@bounds[number + 1]] }
+// What `get` returns, for claims.
+pub spec fn Pieces.text(self, number: Int) -> [u8] {
+  opaque
+
+  (start, end) = (@bounds.get(number) else 0, @bounds.get(number + 1) else 0)
+  if start <= end <= @bytes.size { @bytes[start..end] } else { [] }
+}
+
+pub inline fn Pieces.get(self, number: Int) -> [u8] {
+  claim result == @text(number)
+
+  @bytes[@bounds[number]..@bounds[number + 1]]
+}
 
 pub inline fn Pieces.push(edit self, piece: [u8]) {
   @bytes.extend(piece)
