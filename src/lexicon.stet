@@ -252,6 +252,8 @@ pub fn Lexicon.find(self, rank: u32) -> Piece fails Damaged {
   Piece { at: span.at + Int(rank - span.first) * span.shape.size, shape: span.shape }
 }
 
+pub spec fn Lexicon.line_feeds_of(self, rank: Int) -> Int { @shapes.get(rank)?.line_feeds else 0 }
+
 pub inline fn Lexicon.find_small(self, rank: u32) -> Small fails Damaged {
   claim succeeds == (rank < @shapes.size)
   claim if succeeds and result.columns > 0 {

@@ -1,5 +1,5 @@
 // Reads tokens from the transcripts that transcript.stet writes.
-import cursor/low_bits
+import cursor/low_bits { number_at }
 import ./bits
 import ./chunk { Damaged }
 import ./lexicon { Lexicon }
@@ -8,19 +8,31 @@ import ./prefix_code
 import ./sealed { Extent, Window }
 import ./transcript { Symbol, Transcript, landmark_spacing }
 
+part proofs/replay
+
 // The ranks of a word's form and of the gap before it, and the line that the word is on.
 pub data Token { form: u32, gap: u32, is_capital: Bool, line: Int }
 
 // What a string of bits begins with. It has all that's needed to skip a token, unless `width` is 0.
 // Then the symbol stands for any gap, or doesn't exist.
-data Entry { width: u8, line_feeds: u8, symbol: u16 }
+data Entry { width: Width, line_feeds: u8, symbol: u16 }
 
-data Meaning { first_form: u32, place_mask: u32, gap: u8, is_capital: Bool, length: u8, width: u8 }
+data Meaning {
+  first_form: u32,
+  place_mask: u32,
+  gap: u8,
+  is_capital: Bool,
+  length: Length,
+  width: Width,
+}
+
+type Width = u8 where it <= bits.window
+type Length = u8 where it <= prefix_code.max_length
 
 pub type Decoder {
   entries: List<Entry>,  // a power of two
   meanings: List<Meaning>,
-  gap_width: bits.Width,
+  pub readonly gap_width: bits.Width,
 }
 
 pub fn Decoder.new(symbols: [Symbol], forms: Lexicon, gaps: Lexicon) -> Decoder fails Damaged {
@@ -51,6 +63,61 @@ pub fn Decoder.new(symbols: [Symbol], forms: Lexicon, gaps: Lexicon) -> Decoder 
   }
 
   Decoder { entries, meanings, gap_width: bits.width_of(gaps.count) }
+}
+
+// For claims: what a decoder makes of the bits at one offset, and how many of them it takes.
+pub spec data Reading { form: Int, gap: Int, is_capital: Bool, line_feeds: Int, size: Int }
+
+pub spec fn Decoder.reading_at(self, bytes: [u8], gaps: Lexicon, offset: Int) -> Reading {
+  opaque
+
+  word = u64.wrap(number_at(bytes, offset, bits.window))
+  entry = @entry_for(word)
+  meaning = @meaning_of(entry)
+  form = meaning.first_form +% (u32.wrap(word >> meaning.length) & meaning.place_mask)
+  is_capital = meaning.is_capital
+  if entry.width > 0 {
+    return Reading {
+      form,
+      gap: meaning.gap,
+      is_capital,
+      line_feeds: entry.line_feeds,
+      size: entry.width,
+    }
+  }
+
+  gap = number_at(bytes, offset + meaning.width, @gap_width)
+  line_feeds = entry.line_feeds + gaps.line_feeds_of(gap)
+  Reading { form, gap, is_capital, line_feeds, size: meaning.width + @gap_width }
+}
+
+// The bit offset and the line that are reached by reading this many tokens from others.
+pub spec fn Decoder.place_after(
+  self,
+  bytes: [u8],
+  gaps: Lexicon,
+  start: (Int, Int),
+  count: Int,
+) -> (Int, Int) {
+  decreases count
+
+  if count <= 0 { return start }
+  (offset, line) = @place_after(bytes, gaps, start, count - 1)
+  reading = @reading_at(bytes, gaps, offset)
+  (offset + reading.size, line + reading.line_feeds)
+}
+
+// The form, the gap, the capital and the line of the token that has `skipped` others before it.
+pub spec fn Decoder.token_after(
+  self,
+  bytes: [u8],
+  gaps: Lexicon,
+  start: (Int, Int),
+  skipped: Int,
+) -> (Int, Int, Bool, Int) {
+  (offset, line) = @place_after(bytes, gaps, start, skipped)
+  reading = @reading_at(bytes, gaps, offset)
+  (reading.form, reading.gap, reading.is_capital, line + reading.line_feeds)
 }
 
 // A query's matches are seldom far enough apart to need another read of landmarks after this much.
@@ -159,11 +226,20 @@ pub inline fn Reader.tokens_in(self, from: Count, to: Count) -> [Token] {
 }
 
 fn Decoder.skip(self, bytes: [u8], edit place: Landmark, gaps: Lexicon, count: Int) fails Damaged {
+  spec start = (old place.offset, old place.line)
+  claim if succeeds {
+    (place.offset, place.line) == @place_after(bytes, gaps, start, count)
+  }
+
   entries = @entries[..]
   var stream = Stream.at(bytes, place.offset), line = place.line
-  for _ in 0..count {
+  for _passed in 0..count {
+    invariant stream.is_on(bytes)
+      and (stream.at_bit(), line) == @place_after(bytes, gaps, start, _passed)
+
     stream.refill(bytes)
     entry = entries[Int.wrap(stream.waiting) & (entries.size - 1)]
+    proof reads_from_stream(self, bytes, gaps, stream)
     stream.drop(entry.width)
     line += entry.line_feeds
     if entry.width == 0 {
@@ -176,11 +252,30 @@ fn Decoder.skip(self, bytes: [u8], edit place: Landmark, gaps: Lexicon, count: I
 
 fn Decoder.decode(self, bytes: [u8], edit place: Landmark, gaps: Lexicon, edit tokens: [Token])
     fails Damaged {
+  spec start = (old place.offset, old place.line)
+  claim if succeeds {
+    (place.offset, place.line) == @place_after(bytes, gaps, start, tokens.size)
+  }
+
+  claim if succeeds {
+    every i, token in tokens {
+      (token.form, token.gap, token.is_capital, token.line) == @token_after(bytes, gaps, start, i)
+    }
+  }
+
   (entries, meanings) = (@entries[..], @meanings[..])
   var stream = Stream.at(bytes, place.offset), line = place.line
-  for edit token in tokens {
+  for _passed, edit token in tokens {
+    invariant stream.is_on(bytes)
+      and (stream.at_bit(), line) == @place_after(bytes, gaps, start, _passed)
+    invariant every i in 0.._passed {
+      (tokens[i].form, tokens[i].gap, tokens[i].is_capital, tokens[i].line)
+        == @token_after(bytes, gaps, start, i)
+    }
+
     stream.refill(bytes)
     entry = entries[Int.wrap(stream.waiting) & (entries.size - 1)]
+    proof reads_from_stream(self, bytes, gaps, stream)
     meaning = meanings.get(entry.symbol) else fail Damaged {}
     form =
       meaning.first_form +% (u32.wrap(stream.waiting >> (meaning.length & 63)) & meaning.place_mask)
@@ -206,9 +301,19 @@ inline fn Decoder.read_any_gap(
   gaps: Lexicon,
   edit line: Int,
 ) -> u32 fails Damaged {
+  spec at = (old stream).at_bit() + @meaning_of(entry).width
+  proved require stream.is_on(bytes) and stream.count >= bits.window
+  claim if succeeds {
+    stream.is_on(bytes)
+      and stream.at_bit() == at + @gap_width
+      and result == number_at(bytes, at, @gap_width)
+      and line == old line + gaps.line_feeds_of(result)
+  }
+
   meaning = @meanings.get(entry.symbol) else fail Damaged {}
   stream.drop(meaning.width)
   stream.refill(bytes)
+  proof stream_has_number(stream, bytes, @gap_width)
   gap = u32(stream.waiting & bits.mask(@gap_width))
   stream.drop(u8(@gap_width))
   line = Size.of(line + gaps.find(gap).shape.line_feeds) else fail Damaged {}
@@ -218,7 +323,17 @@ inline fn Decoder.read_any_gap(
 // The next bits wait in a register, so finding a token's size doesn't wait for a load of its bytes.
 type Stream { next: Int, waiting: u64, count: Int }
 
+spec fn Stream.at_bit(self) -> Int { @next * 8 - @count }
+
+// Whether the waiting bits are those that the bytes have at the stream's offset.
+spec fn Stream.is_on(self, bytes: [u8]) -> Bool {
+  0 <= @count < 64 and low_bits.is_buffer_at(@waiting, bytes, @at_bit(), @count)
+}
+
 inline fn Stream.at(bytes: [u8], offset: Size) -> Stream fails Damaged {
+  claim if succeeds { result.is_on(bytes) and result.at_bit() == offset }
+
+  proof low_bits.empty_buffer_is_valid(bytes, offset / 8 * 8)
   var stream = Stream { next: offset / 8, waiting: 0, count: 0 }
   stream.refill(bytes)
   stream.drop(u8(offset % 8))
@@ -229,11 +344,28 @@ inline fn Stream.offset(self) -> Size { @next * 8 - @count }
 
 // Afterward at least 56 bits are waiting, which is more than a code and a place take.
 inline fn Stream.refill(edit self, bytes: [u8]) fails Damaged {
+  claim if succeeds and (old self).is_on(bytes) {
+    @is_on(bytes) and @at_bit() == (old self).at_bit() and @count >= bits.window
+  }
+
   if @next > bytes.size - 8 { fail Damaged {} }
   low_bits.refill(bytes, edit @next, edit @waiting, edit @count)
 }
 
 inline fn Stream.drop(edit self, width: u8) {
+  claim @next == old @next and @count == old @count - width
+  claim every bytes: List<u8> {
+    if (old self).is_on(bytes) and width <= old @count { @is_on(bytes) }
+  }
+
+  prove every bytes: List<u8> {
+    if @is_on(bytes) and width <= @count {
+      low_bits.is_buffer_at(@waiting >> width, bytes, @at_bit() + width, @count - width)
+    }
+  } by {
+    low_bits.shift_keeps_buffer(@waiting, bytes, @at_bit(), @count, width)
+  }
+
   @waiting >>= width
   @count -= width
 }
