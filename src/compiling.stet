@@ -8,12 +8,12 @@ import tasks
 import ./dictionary
 import ./flat
 import ./index { Book, Catalog }
-import ./lexicon { Ranking }
+import ./lexicon { Lexicon, Ranking }
 import ./numbering { Pieces }
 import ./scanning { Scan, Tally, Tokens }
 import ./sealed { Destination, Writer }
 import ./sharding { Sharding }
-import ./transcript { Encoder, Gap, Meanings, Spelling }
+import ./transcript { Encoder, Gap, Meanings, Scribe, Spelling }
 import ./vocabulary { Vocabulary }
 
 pub data Summary {
@@ -96,7 +96,7 @@ data Run { books: List<scanning.Book>, tokens: Tokens }
 
 type Chore = syncing(Writer) | sorting(List<Run>) | sorted(Sharding)
 
-data TextPlan { gaps: Ranking, line_feeds: List<Size>, forms: Ranking }
+data TextPlan { gaps: Ranking, forms: Ranking }
 
 fn plan_text(joined: Vocabulary) -> TextPlan {
   var flattened = Pieces.new(), line_feeds = List<Size>()
@@ -109,7 +109,6 @@ fn plan_text(joined: Vocabulary) -> TextPlan {
   TextPlan {
     gaps: lexicon.rank(flattened, joined.gaps.counts, line_feeds),
     forms: lexicon.rank(joined.forms.pieces, joined.forms.counts, []),
-    line_feeds,
   }
 }
 
@@ -134,13 +133,17 @@ fn meanings_of(
   renumbering: vocabulary.Renumbering,
   joined: Vocabulary,
   plan: TextPlan,
+  gaps: Lexicon,
 ) -> Meanings {
   Meanings {
     spellings: renumbering.spellings.map(number => {
       spelling = joined.spellings[number]
       Spelling.new(plan.forms.ranks[spelling.form], spelling.is_capital)
     }),
-    gaps: renumbering.gaps.map(number => Gap.new(plan.gaps.ranks[number], plan.line_feeds[number])),
+    gaps: renumbering.gaps.map(number => {
+      rank = plan.gaps.ranks[number]
+      Gap.new(rank, gaps.line_feeds(rank))
+    }),
   }
 }
 
@@ -151,12 +154,14 @@ fn write_transcripts(
   joined: Vocabulary,
   plan: TextPlan,
 ) -> (Writer, List<Book>, List<transcript.Symbol>) {
-  meanings = parallel.map(joined.renumberings, each => meanings_of(each, joined, plan))
+  gaps = plan.gaps.open()
+  meanings = parallel.map(joined.renumberings, each => meanings_of(each, joined, plan, gaps))
   samples = parallel.filled_by(scans.size, run => {
     transcript.sample(scans[run].books, scans[run].tokens, meanings[run])
   })
 
   encoder = Encoder.new(samples, plan.forms.count, plan.gaps.count)
+  scribe = Scribe.new(encoder, meanings, plan.forms.open(), gaps)
   var jobs = List<(Size, scanning.Book)>()
   for run, scan in scans {
     for book in scan.books { jobs.push((run, book)) }
@@ -166,14 +171,14 @@ fn write_transcripts(
     jobs,
     :in_order,
     (out, List<Book>()),
-    ((run, book)) => encoder.encode(book, scans[run].tokens, meanings[run]),
+    ((run, book)) => scribe.write(run, book, scans[run].tokens),
     (edit so_far, take done) => {
       at = so_far.0.add(done.1)
       so_far.1.push(Book { name: names[so_far.1.size], at, text: done.0 })
     },
   )
 
-  (written, books, encoder.symbols)
+  (written, books, scribe.encoder.symbols)
 }
 
 fn shard(take scans: List<Run>, joined: Vocabulary, plan: WordPlan) -> Sharding {

@@ -50,3 +50,6 @@ test "the lists are the plain ones for words with several spellings, and for man
     [List.filled_by(300, n => "w{n}x W{n / 2}x é{n % 3} ").join("")],
   )
 }
+
+// A scan numbers the single space before it meets one.
+test "a shelf in which no gap is a single space" { check(["one\ntwo\nthree\n"], []) }

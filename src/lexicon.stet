@@ -185,6 +185,21 @@ inline fn slot_of(rank: u32) -> Int { min(Int(rank), own_slots + Int(rank) / ran
 pub fn open(file: sealed.File, layout: Layout) -> Lexicon fails Damaged {
   claim if succeeds { result.shapes == shapes_of(layout.runs) }
 
+  open_within(file.end, layout)
+}
+
+// Returns the lexicon that a query will open, though it has no file to read its pieces from.
+pub fn Ranking.open(self) -> Lexicon {
+  claim result.shapes == shapes_of(@runs)
+
+  open_within(@bytes.size + @count, Layout { at: 0, runs: @runs }) catch _ {
+    panic("a query would refuse a lexicon")
+  }
+}
+
+fn open_within(file_end: Size, layout: Layout) -> Lexicon fails Damaged {
+  claim if succeeds { result.shapes == shapes_of(layout.runs) }
+
   var spans = List<Span>(), hints = List<u32>(), count: u32 = 0, size: Size = 0
   spans.reserve_exact(layout.runs.size)
   for done, run in layout.runs {
@@ -199,7 +214,7 @@ pub fn open(file: sealed.File, layout: Layout) -> Lexicon fails Damaged {
     bytes = run.shape.size.checked_mul(run.count) else fail Damaged {}
 
     // Only a few gaps are empty, so a file can't hold more pieces than it has bytes.
-    if end > file.end or bytes > file.end - layout.at - size { fail Damaged {} }
+    if end > file_end or bytes > file_end - layout.at - size { fail Damaged {} }
     if run.count == 0 or not run.shape.is_possible() { fail Damaged {} }
     hints.grow_to(slot_of(end - 1) + 1, u32(spans.size))
     spans.push(Span { first: count, end, at: size, shape: run.shape })
@@ -253,6 +268,13 @@ pub fn Lexicon.find(self, rank: u32) -> Piece fails Damaged {
 }
 
 pub spec fn Lexicon.line_feeds_of(self, rank: Int) -> Int { @shapes.get(rank)?.line_feeds else 0 }
+
+// A rank that has no piece has none.
+pub fn Lexicon.line_feeds(self, rank: u32) -> Size {
+  claim result == @line_feeds_of(rank)
+
+  @find(rank).shape.line_feeds catch _ { 0 }
+}
 
 pub inline fn Lexicon.find_small(self, rank: u32) -> Small fails Damaged {
   claim succeeds == (rank < @shapes.size)

@@ -6,7 +6,7 @@ import ./lexicon { Lexicon }
 import ./postings { Count }
 import ./prefix_code
 import ./sealed { Extent, Window }
-import ./transcript { Symbol, Transcript, landmark_spacing }
+import ./transcript { Bucket, Symbol, Transcript, landmark_spacing }
 
 part proofs/replay
 
@@ -26,8 +26,8 @@ data Meaning {
   width: Width,
 }
 
-type Width = u8 where it <= bits.window
-type Length = u8 where it <= prefix_code.max_length
+pub type Width = u8 where it <= bits.window
+pub type Length = u8 where it <= prefix_code.max_length
 
 pub type Decoder {
   entries: List<Entry>,  // a power of two
@@ -118,6 +118,65 @@ pub spec fn Decoder.token_after(
   (offset, line) = @place_after(bytes, gaps, start, skipped)
   reading = @reading_at(bytes, gaps, offset)
   (reading.form, reading.gap, reading.is_capital, line + reading.line_feeds)
+}
+
+// A code that an encoder writes, and what it means by it. `width` counts the place after it too.
+pub data Code {
+  bits: u16,
+  length: Length,
+  width: Width,
+  bucket: Bucket,
+  is_capital: Bool,
+  gap: u8?,
+}
+
+// Whether the tables give the code's own meaning to every string of bits that begins with it.
+pub fn Decoder.knows(self, code: Code, gaps: Lexicon) -> Bool {
+  claim if result { @understands(code, gaps) }
+
+  (size, stride) = (@entries.size, 1 << code.length)
+  if size & (size - 1) != 0 or not (code.bits < stride <= size) { return false }
+  if not (1 <= code.length <= code.width <= Int(code.length) + code.bucket) { return false }
+
+  entry = @entries[code.bits]
+  meaning = Meaning {
+    first_form: u32(lexicon.bucket_start(code.bucket)),
+    place_mask: u32(bits.mask(code.width - code.length)),
+    gap: code.gap else 0,
+    is_capital: code.is_capital,
+    length: code.length,
+    width: code.width,
+  }
+
+  (width, line_feeds) = if code.gap is some(gap) {
+    (code.width, gaps.line_feeds(gap))
+  } else {
+    (u8(0), Size(0))
+  }
+
+  if @meanings.get(entry.symbol) != meaning
+      or (entry.width, entry.line_feeds) != (width, line_feeds) {
+    return false
+  }
+
+  for rest in 0..size >> code.length {
+    invariant every index, other in @entries {
+      index >> code.length >= rest or index & (stride - 1) != code.bits or other == entry
+    }
+
+    if @entries[(rest << code.length) + code.bits] != entry { return false }
+    prove every index, other in @entries {
+      index >> code.length != rest or index & (stride - 1) != code.bits or other == entry
+    } by {
+      is_on_stride(index, size, code.length)
+    }
+  }
+
+  prove every index in 0..size { index >> code.length < size >> code.length } by {
+    is_on_stride(index, size, code.length)
+  }
+
+  true
 }
 
 // A query's matches are seldom far enough apart to need another read of landmarks after this much.

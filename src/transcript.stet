@@ -8,12 +8,13 @@
 // This module writes one, and replay.stet reads it.
 import cursor/low_bits { number_at }
 import ./bits { agree_before }
-import ./lexicon
+import ./lexicon { Lexicon }
 import ./postings { Count }
 import ./prefix_code { Length }
+import ./replay { Decoder }
 import ./scanning { Book, Tokens }
 
-part proofs/transcript
+part scribe, proofs/transcript
 
 pub const landmark_spacing = 128
 
@@ -43,9 +44,16 @@ const cell_count = (other_gaps + 1) * columns
 pub data Meanings { spellings: List<Spelling>, gaps: List<Gap> }
 
 pub type Spelling { place: u32, column: u8 where it < columns }
-pub type Gap { rank: u32, row: u8, line_feeds: Size }
+
+pub type Gap { pub readonly rank: u32, row: u8, pub readonly line_feeds: Size }
+  claim @row == other_gaps or @row == @rank
+
+pub spec fn Spelling.rank(self) -> Int { (1 << (@column / 2)) - 1 + @place }
+pub spec fn Spelling.is_capital(self) -> Bool { @column % 2 == 1 }
 
 pub inline fn Spelling.new(rank: u32, is_capital: Bool) -> Spelling {
+  claim result.rank() == rank and result.is_capital() == is_capital
+
   bucket = lexicon.bucket_of(rank)
   Spelling {
     place: rank - u32(lexicon.bucket_start(bucket)),
@@ -55,6 +63,8 @@ pub inline fn Spelling.new(rank: u32, is_capital: Bool) -> Spelling {
 
 // A decoder's table has only a byte for a gap's line feeds.
 pub fn Gap.new(rank: u32, line_feeds: Size) -> Gap {
+  claim result.rank == rank and result.line_feeds == line_feeds
+
   row = if rank < other_gaps and line_feeds <= 255 { u8(rank) } else { other_gaps }
   Gap { rank, row, line_feeds }
 }

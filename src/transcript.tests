@@ -40,3 +40,42 @@ test place_width {
   3, 10  => 2
   3, 8   => 0
 }
+
+fn lexicon_of(tally: scanning.Tally) -> Lexicon {
+  runs = List.filled_by(tally.counts.size, number => {
+    line_feeds = tally.piece(number).count(byte => byte == '\n')
+    lexicon.Run { count: 1, shape: lexicon.Shape { size: 0, columns: 0, line_feeds } }
+  })
+
+  lexicon.Ranking { ranks: [], count: u32(runs.size), bytes: [], runs }.open()
+}
+
+test "an encoder that a query would misread is noticed" {
+  scan = scanning.scan_of(["a b c d\ne a b, c d e ".repeat(9)])
+  (good, gaps) = (encoder_of(scan), lexicon_of(scan.gaps))
+  decoder = Decoder.new(good.symbols, lexicon_of(scan.spellings), gaps)
+  expect good.is_known_to(decoder, gaps) and good.can_write(meanings_of(scan), gaps)
+
+  // One cell has a symbol of its own, and the others stand for any gap.
+  var bad = copy good
+  edit cell = bad.cells[each(0, 9 * columns, other_gaps * columns)]
+  match each(0..3) {
+    0 => cell.code ^= 1
+    1 => cell.width += 1
+    else => cell.needs_gap = not cell.needs_gap
+  }
+
+  expect not bad.is_known_to(decoder, gaps)
+}
+
+test "a word or a gap that the tables don't allow for is noticed" {
+  scan = scanning.scan_of(["a b\nc"])
+  var meanings = meanings_of(scan)
+  match each(0..3) {
+    0 => meanings.spellings.push(Spelling.new(3, false))
+    1 => meanings.gaps.push(Gap.new(4, 0))
+    else => meanings.gaps[0] = Gap.new(0, line_feeds: 1)
+  }
+
+  expect not encoder_of(scan).can_write(meanings, lexicon_of(scan.gaps))
+}

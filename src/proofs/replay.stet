@@ -54,3 +54,103 @@ proof fn reads_from_stream(decoder: Decoder, bytes: [u8], gaps: Lexicon, stream:
   window_is_enough(stream.waiting, decoder.entries.size, meaning.length)
   unfold decoder.reading_at(bytes, gaps, stream.at_bit())
 }
+
+// What `knows` finds.
+pub spec fn Decoder.understands(self, code: Code, gaps: Lexicon) -> Bool {
+  opaque
+
+  size = @entries.size
+  entry = @entries.get(code.bits) else return false
+  meaning = @meaning_of(entry)
+  size & (size - 1) == 0
+    and code.bits < 1 << code.length <= size
+    and 1 <= code.length <= code.width <= code.length + code.bucket
+    and meaning.first_form == (1 << code.bucket) - 1
+    and meaning.place_mask == (1 << (code.width - code.length)) - 1
+    and (meaning.is_capital, meaning.length, meaning.width)
+      == (code.is_capital, code.length, code.width)
+    and (if code.gap is some(gap) {
+      meaning.gap == gap
+        and entry.width == code.width
+        and entry.line_feeds == gaps.line_feeds_of(gap)
+    } else {
+      entry.width == 0 and entry.line_feeds == 0
+    })
+    and every index, other in @entries {
+      index & ((1 << code.length) - 1) != code.bits or other == entry
+    }
+}
+
+proof fn word_begins_with(word: u64, code: u16, length: Int, width: Int, place: u32) {
+  require 1 <= length <= 13,
+    length <= width <= length + 31,
+    code < 1 << length,
+    place < 1 << (width - length)
+  require word & low_bits.low_mask(width) == u64(code) | (u64(place) <<% length)
+  claim word & low_bits.low_mask(length) == code by { cases length }
+  claim u32.wrap(word >> length) & u32.wrap(low_bits.low_mask(width - length)) == place by {
+    cases length
+  }
+}
+
+proof fn index_begins_with(word: u64, size: Int, length: Int) {
+  spec index = Int.wrap(word) & (size - 1)
+
+  require 1 <= length <= 13, 1 << length <= size <= Size.max_items(), size & (size - 1) == 0
+
+  claim 0 <= index < size and index & ((1 << length) - 1) == word & low_bits.low_mask(length) by {
+    cases length
+  }
+}
+
+proof fn is_on_stride(index: Int, size: Int, length: Int) {
+  require 1 <= length <= 13,
+    1 << length <= size <= Size.max_items(),
+    size & (size - 1) == 0,
+    0 <= index < size
+  claim 0 <= index >> length < size >> length by { cases length }
+  claim index == ((index >> length) << length) + (index & ((1 << length) - 1)) by { cases length }
+}
+
+// A decoder that understands a code reads it, with its place and its gap, as they were written.
+pub proof fn reads_code(
+  decoder: Decoder,
+  bytes: [u8],
+  gaps: Lexicon,
+  offset: Int,
+  code: Code,
+  place: u32,
+  gap: u32,
+) {
+  spec reading = decoder.reading_at(bytes, gaps, offset)
+
+  require decoder.understands(code, gaps),
+    code.length <= code.width,
+    place < 1 << (code.width - code.length)
+  require number_at(bytes, offset, code.width) == u64(code.bits) | (u64(place) <<% code.length)
+  require if code.gap is some(own) {
+    own == gap
+  } else {
+    number_at(bytes, offset + code.width, decoder.gap_width) == gap
+  }
+
+  claim reading.form == (1 << code.bucket) - 1 + place and reading.is_capital == code.is_capital
+  claim reading.gap == gap and reading.line_feeds == gaps.line_feeds_of(gap)
+  claim reading.size == code.width + if code.gap is none { decoder.gap_width } else { 0 }
+
+  word = u64.wrap(number_at(bytes, offset, bits.window))
+  unfold decoder.understands(code, gaps)
+  low_bits.number_is_in_word(bytes, offset, 0, bits.window)
+  low_bits.number_is_in_word(bytes, offset, 0, code.width)
+  prove word & low_bits.low_mask(code.width) == number_at(bytes, offset, code.width)
+  word_begins_with(word, code.bits, code.length, code.width, place)
+  index_begins_with(word, decoder.entries.size, code.length)
+  index = Int.wrap(word) & (decoder.entries.size - 1)
+  prove index & ((1 << code.length) - 1) == code.bits
+  prove decoder.entry_for(word) == decoder.entries[code.bits]
+  meaning = decoder.meaning_of(decoder.entry_for(word))
+  prove meaning.place_mask == u32.wrap(low_bits.low_mask(code.width - code.length))
+  prove place < 1 << code.bucket <= 1 << 31
+  prove meaning.first_form +% place == (1 << code.bucket) - 1 + place
+  unfold decoder.reading_at(bytes, gaps, offset)
+}
