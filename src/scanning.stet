@@ -2,7 +2,7 @@
 //
 // Each core scans its own run, and numbers the spellings and the gaps in the order that it meets
 // them. vocabulary.stet then joins those numberings.
-import ./numbering { Numbering }
+import ./numbering { Numbering, is_clean }
 import ./words
 
 pub data Token { spelling: u32, gap: u32 }
@@ -88,6 +88,7 @@ pub fn Scanner.new(seed: u64, text_size: Size) -> Scanner {
 }
 
 pub fn Scanner.add(edit self, text: Str) {
+  proof numbering.text_is_clean(text)
   first = @tokens.packed.size
   var finder = words.Finder.new(text)
   var batch = Batch { spellings: [], gaps: [], odd: [], places: [] }
@@ -120,6 +121,8 @@ pub fn Scanner.finish(take self) -> Scan {
 data Batch { spellings: List<u32>, gaps: List<u32>, odd: List<Size>, places: List<u32> }
 
 simd fn Scanner.add_batch(edit self, text: [u8], edges: [Size], edit batch: Batch) {
+  proved require is_clean(text)
+
   size = edges.size / 2
   batch.spellings.grow_to(size, 0)
   batch.gaps.grow_to(size, 0)
@@ -172,12 +175,16 @@ fn find_odd_gaps(text: [u8], edges: [Size], edit odd: [Size], edit places: [u32]
 
 // Numbers and counts the pieces that run from each even edge to the next edge.
 inline fn Tally.count(edit self, text: [u8], edges: [Size], edit numbers: [u32]) {
+  proved require is_clean(text)
+
   @numbering.number(text, edges, 2, edit numbers)
   @counts.grow_to(@numbering.pieces.count(), 0)
   for number in numbers { @counts[number] += 1 }
 }
 
 fn Tally.count_one(edit self, piece: [u8]) -> u32 {
+  proved require is_clean(piece)
+
   var number = [u32(0)]
   @count(piece, [0, piece.size], edit number)
   number[0]
