@@ -116,7 +116,19 @@ fn plan_text(joined: Vocabulary) -> TextPlan {
 data WordPlan { words: List<Word>, word_of_key: List<u32> }
 data Word { home: dictionary.Home, key: u32, form: u32, count: Size }
 
+// Whether the list that a key's positions are sent to is filed under that key.
+spec fn WordPlan.files(self, key: u32, joined: Vocabulary) -> Bool {
+  @word_of_key.get(key) is some(number)
+    and @words.get(number) is some(word)
+    and word.key == key
+    and word.home
+      == dictionary.home(joined.forms.pieces.text(key), dictionary.group_count(@words.size))
+}
+
 fn plan_words(joined: Vocabulary) -> WordPlan {
+  claim result.words.size == joined.words.size
+  claim every word in joined.words { result.files(word.key, joined) }
+
   groups = dictionary.group_count(joined.words.size)
   var words = joined.words.map(word => {
     home = dictionary.home(joined.forms.pieces.get(word.key), groups)
@@ -125,7 +137,14 @@ fn plan_words(joined: Vocabulary) -> WordPlan {
 
   words.sort_by_int(word => word.home.group)
   var word_of_key = List.filled(joined.forms.pieces.count(), u32(0))
-  for number, word in words { word_of_key[word.key] = u32(number) }
+  for number, word in words {
+    invariant every i in 0..number {
+      word_of_key.get(words[i].key) is some(at) and words.get(at)?.key == words[i].key
+    }
+
+    word_of_key[word.key] = u32(number)
+  }
+
   WordPlan { words, word_of_key }
 }
 
@@ -135,6 +154,18 @@ fn meanings_of(
   plan: TextPlan,
   gaps: Lexicon,
 ) -> Meanings {
+  // Each of the scan's spellings and gaps is written as its own rank.
+  claim every own, number in renumbering.spellings {
+    joined.spellings.get(number) is some(spelling)
+      and result.spellings.get(own) is some(written)
+      and written.rank() == plan.forms.ranks.get(spelling.form)
+      and written.is_capital() == spelling.is_capital
+  }
+
+  claim every own, number in renumbering.gaps {
+    result.gaps.get(own) is some(gap) and gap.rank == plan.gaps.ranks.get(number)
+  }
+
   Meanings {
     spellings: renumbering.spellings.map(number => {
       spelling = joined.spellings[number]
@@ -181,13 +212,35 @@ fn write_transcripts(
   (written, books, scribe.encoder.symbols)
 }
 
+// The list for each token of the first few scans, in reading order.
+spec fn lists_of(scans: [Run], count: Int, joined: Vocabulary, plan: WordPlan) -> [u32] {
+  decreases count
+
+  if not (0 < count <= min(scans.size, joined.renumberings.size)) { return [] }
+  lists = joined.renumberings[count - 1].spellings.map(number => {
+    plan.word_of_key.get(joined.spellings.get(number)?.key else 0) else 0
+  })
+
+  lists_of(scans, count - 1, joined, plan) + sharding.words_of(scans[count - 1].tokens, lists)
+}
+
 fn shard(take scans: List<Run>, joined: Vocabulary, plan: WordPlan) -> Sharding {
+  claim result.words == lists_of(scans, scans.size, joined, plan)
+
   var sharding = Sharding.new(plan.words.map(word => word.count))
   var words = parallel.map(joined.renumberings, renumbering => {
     renumbering.spellings.map(number => plan.word_of_key[joined.spellings[number].key])
   })
 
-  for run, edit scan in scans { sharding.add(scan.tokens.take(), words[run].take()) }
+  spec (all_scans, all_words) = (scans, words)
+  for run, edit scan in scans {
+    invariant words.size == all_words.size
+      and every i in run..words.size { words[i] == all_words[i] }
+    invariant sharding.words == lists_of(all_scans, run, joined, plan)
+
+    sharding.add(scan.tokens.take(), words[run].take())
+  }
+
   sharding
 }
 

@@ -72,7 +72,12 @@ pub inline fn fetch_ahead<T>(packed: [u32], index: Size, items: [T]) {
   if packed.get(index + 48) is some(later) { items.prefetch(later >> gap_bits) }
 }
 
-pub type Scanner { books: List<Book>, tokens: Tokens, spellings: Numbering, gaps: Tally }
+pub type Scanner {
+  pub readonly books: List<Book>,
+  pub readonly tokens: Tokens,
+  spellings: Numbering,
+  gaps: Tally,
+}
 
 // The books' total size is only a guess, which saves growing the tables.
 pub fn Scanner.new(seed: u64, text_size: Size) -> Scanner {
@@ -88,12 +93,21 @@ pub fn Scanner.new(seed: u64, text_size: Size) -> Scanner {
 }
 
 pub fn Scanner.add(edit self, text: Str) {
+  // The new book has just the tokens that its text added, and the earlier books keep theirs.
+  claim @books.last() is some(book)
+    and @books == old @books + [book]
+    and book.first == old @tokens.packed.size
+    and book.end == @tokens.packed.size
+  claim @tokens.packed.starts_with(old @tokens.packed)
+
   proof numbering.text_is_clean(text)
   first = @tokens.packed.size
   var finder = words.Finder.new(text)
   var batch = Batch { spellings: [], gaps: [], odd: [], places: [] }
   var end: Size = 0
   while finder.advance() {
+    invariant @books == old @books and @tokens.packed.starts_with(old @tokens.packed)
+
     edges = finder.batch()
     @add_batch(text, edges, edit batch)
     end = edges[edges.size - 1]
@@ -122,6 +136,7 @@ data Batch { spellings: List<u32>, gaps: List<u32>, odd: List<Size>, places: Lis
 
 simd fn Scanner.add_batch(edit self, text: [u8], edges: [Size], edit batch: Batch) {
   proved require is_clean(text)
+  claim @books == old @books and @tokens.packed.starts_with(old @tokens.packed)
 
   size = edges.size / 2
   batch.spellings.grow_to(size, 0)

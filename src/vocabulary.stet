@@ -80,6 +80,15 @@ pub fn join(take spelling_tallies: List<Tally>, take gap_tallies: List<Tally>) -
   // Two keys that have the same text have the same number.
   claim result.forms.pieces.are_different()
 
+  // There's one word for each key.
+  claim every spelling in result.spellings {
+    any word in result.words { word.key == spelling.key }
+  }
+
+  claim every i, word in result.words {
+    every j in 0..i { result.words[j].key != word.key }
+  }
+
   var (merged, spelling_numbers) = merge(spelling_tallies)
   var (gaps, gap_numbers) = merge(gap_tallies)
   spec (all_spellings, all_gaps, met) = (spelling_numbers, gap_numbers, merged.numbering.pieces)
@@ -116,6 +125,13 @@ pub fn join(take spelling_tallies: List<Tally>, take gap_tallies: List<Tally>) -
     invariant every i in 0..number {
       i < keyed.size and spellings[i].stands_for(met.text(i), pieces)
     }
+
+    invariant every i, word in found { word_of_key.get(word.key) == some(some(u32(i))) }
+    invariant every key, word in word_of_key {
+      if word is some(i) { found.get(i)?.key == key }
+    }
+
+    invariant every i in 0..number { word_of_key.get(spellings[i].key) is some(some(_)) }
 
     key = spellings[number].key
     is_capital = spellings[number].is_capital and spellings.get(key)?.key == key
