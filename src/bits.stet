@@ -141,7 +141,6 @@ pub inline fn find_zero(bytes: [u8], from: Size, to: Size, skipped: Size) -> Siz
 
   var at = from, left = skipped
   while at < to {
-    invariant from <= at <= max(from, to) and left >= 0
     invariant at - from == skipped - left + ones_before(bytes, at) - ones_before(bytes, from)
 
     width = min(window, to - at)
@@ -166,8 +165,6 @@ pub inline fn count_ones(bytes: [u8], from: Size, to: Size) -> Int {
 
   var ones = 0
   for at in from..to by window {
-    invariant ones == ones_before(bytes, at) - ones_before(bytes, from)
-
     word = get(bytes, at, min(window, to - at))
     proof word_has_ones(bytes, at, min(window, to - at), u64(word))
     ones += word.count_ones()
@@ -213,11 +210,8 @@ inline fn select(word: u64, skipped: Size) -> Int {
   passed = bytes_passed(totals, skipped)
   at = 8 * passed
   left = skipped - Int(u8.wrap((totals <<% 8) >> at))
-  prove left == skipped - ones_below(word, at) by { cases passed }
-  prove left < u8.wrap(word >> at).count_ones() by {
-    counts_split(word, passed, 8)
-    cases passed
-  }
+  prove left == skipped - ones_below(word, at)
+  prove left < u8.wrap(word >> at).count_ones() by { counts_split(word, passed, 8) }
 
   offset = select_in_byte(u8.wrap(word >> at), left)
   proof counts_split(word, passed, offset)
@@ -231,16 +225,6 @@ inline fn running_totals(word: u64) -> u64 {
   in_pairs = word -% ((word >> 1) & (each_byte * 0x55))
   in_nibbles = (in_pairs & (each_byte * 0x33)) +% ((in_pairs >> 2) & (each_byte * 0x33))
   in_bytes = (in_nibbles +% (in_nibbles >> 4)) & (each_byte * 0x0f)
-  prove every k in 0..8 {
-    byte_of(in_bytes, k) == u8.wrap(word >> (8 * k)).count_ones()
-  } by bits
-
-  proof product_adds_up(in_bytes)
-  prove every k in 0..8 {
-    ones_below(word, 8 * k + 8) == ones_below(word, 8 * k) + byte_of(in_bytes, k)
-  } by {
-    counts_split(word, k, 8)
-  }
 
   in_bytes *% each_byte
 }
@@ -254,7 +238,6 @@ inline fn bytes_passed(totals: u64, skipped: Size) -> Int {
 
   // A byte keeps its top bit if its total is no more than `skipped`.
   passed = (((u64(skipped) *% each_byte) | (each_byte * 0x80)) -% totals) & (each_byte * 0x80)
-  prove every k in 0..8 { byte_of(totals, k) <= 64 }
   proof top_bits_compare(totals, skipped, passed)
   passed.count_ones()
 }

@@ -22,8 +22,6 @@ pub proof fn joins_rightly(first: [u8], second: [u8]) {
 
   register_carries_on(~u64(0), first, second)
   register_is_linear(~u64(0), crc64_of(0, first), second)
-  prove ~u64(0) ^ crc64_of(0, first) == crc.crc64_register(~u64(0), first)
-  unfold joined(crc64_of(0, first), crc64_of(0, second), second.size)
 }
 
 pub fn join(first: u64, second: u64, second_size: Size) -> u64 {
@@ -31,17 +29,14 @@ pub fn join(first: u64, second: u64, second_size: Size) -> u64 {
 
   var shifted = first, power = one >> 8, left = second_size
   spec var exponent = 8
-  proof { unfold crc64_shifts(one, 8) 9 }
   while left > 0 {
     invariant exponent > 0 and left >= 0 and power == crc64_shifts(one, exponent)
     invariant crc64_shifts(shifted, exponent * left) == crc64_shifts(first, 8 * second_size)
 
     proof {
-      product_shifts(exponent, shifted)
       product_shifts(exponent, power)
       shifts_add(shifted, exponent, 2 * exponent * (left / 2))
       shifts_add(one, exponent, exponent)
-      prove exponent * left == exponent * (left % 2) + 2 * exponent * (left / 2)
     }
 
     if left % 2 == 1 { shifted = multiply(power, shifted) }

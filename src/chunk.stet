@@ -187,7 +187,6 @@ pub fn holds(bytes: [u8], at: Size, frame: Frame, positions: [Position]) -> Bool
 
     width = min(bits.window, shape.mark_bits - scanned)
     marks = bits.get(bytes, marks_at + scanned, width)
-    proof low_bits.slice_has_same_number(bytes, 0, list.size, marks_at + scanned, width)
     proof bits.word_has_ones(list, marks_at + scanned, width, u64(marks))
     marked = stored.slice(index, index + marks.count_ones()) else return false
     zeros = scanned - index * spacing
@@ -210,14 +209,7 @@ pub fn holds(bytes: [u8], at: Size, frame: Frame, positions: [Position]) -> Bool
       marked_as_read(bytes, at, frame, scanned, width, u64(marks), index, k, marked[k])
     }
 
-    prove every i in index..index + marked.size {
-      stored[i] == position_at(list, at, frame, i)
-    } by {
-      prove stored[i] == stored[index + (i - index)]
-    }
-
     index += marked.size
-    prove ones_before(list, marks_at + scanned + width) == ones_before(list, marks_at) + index
   }
 
   index == stored.size
@@ -246,12 +238,6 @@ inline fn are_marked(
   for index, position in positions {
     invariant left == bits.cleared(marks, index) and at == low_at + index * low_width
     invariant high == u64.wrap(zeros - index * spacing)
-    invariant if differences == 0 {
-      every k in 0..index {
-        u64.wrap(positions[k] - base)
-          == distance_of(marks, zeros, spacing, bytes, low_at, low_width, k)
-      }
-    }
 
     low = (bytes.load_le64(at >> 3) >> (at & 7)) & bits.mask(low_width)
     proof load_is_number(bytes, at, low_width)
@@ -445,7 +431,6 @@ inline fn Reader.read_next(edit self, bytes: [u8], at_least: Int) fails Damaged 
   }
 
   position = @frame.base + distance
-  prove if is_ready { position == @at(bytes, @index) }
   if position < at_least or position >= @frame.last { fail Damaged {} }
   @position = position
 }

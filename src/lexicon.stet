@@ -111,7 +111,6 @@ pub fn rank(pieces: Pieces, counts: [Size], line_feeds: [Size]) -> Ranking {
       runs.push(Run { count: 1, shape })
     }
 
-    proof runs_grow(old_runs, runs, shape)
     proof pieces_grow(old_bytes, placed, shape, pieces.text(entry.number))
     spec placed = placed + [shape]
   }
@@ -125,7 +124,6 @@ pub fn rank(pieces: Pieces, counts: [Size], line_feeds: [Size]) -> Ranking {
     if numbers_in(order).find(number) is some(place) { prove order[place].number == number }
   }
 
-  prove every number, shape in shape_of { shape.line_feeds == (line_feeds.get(number) else 0) }
   Ranking { ranks, count: u32(order.size), bytes, runs }
 }
 
@@ -205,10 +203,6 @@ fn open_within(file_end: Size, layout: Layout) -> Lexicon fails Damaged {
   for done, run in layout.runs {
     spec shapes = shapes_of(layout.runs[..done])
 
-    invariant are_spans_of(spans, hints, shapes)
-      and count == shapes.size
-      and size == offset_of(shapes, count)
-
     spec (old_spans, old_hints) = (spans, hints)
     end = count.checked_add(run.count) else fail Damaged {}
     bytes = run.shape.size.checked_mul(run.count) else fail Damaged {}
@@ -219,11 +213,9 @@ fn open_within(file_end: Size, layout: Layout) -> Lexicon fails Damaged {
     hints.grow_to(slot_of(end - 1) + 1, u32(spans.size))
     spans.push(Span { first: count, end, at: size, shape: run.shape })
     proof spans_grow(old_spans, old_hints, shapes, run, spans, hints)
-    prove layout.runs[..done + 1][..done] == layout.runs[..done]
     (count, size) = (end, size + bytes)
   }
 
-  prove layout.runs[..layout.runs.size] == layout.runs
   Lexicon {
     count,
     at: layout.at,
@@ -296,12 +288,7 @@ inline fn Lexicon.run_of(self, rank: u32) -> Int fails Damaged {
 
   if rank >= @count { fail Damaged {} }
   var run = Int(@hints[slot_of(rank)])
-  proof { unfold are_spans_of(@spans, @hints, @shapes) }
-  while @small_spans[run].end <= rank {
-    invariant 0 <= run and (run >= @spans.size or @spans[run].first <= rank)
-
-    run += 1
-  }
+  while @small_spans[run].end <= rank { run += 1 }
 
   run
 }

@@ -98,8 +98,6 @@ pub type Numbering {
 pub fn Numbering.new(seed: u64, expected: Size) -> Numbering {
   slots = List.filled(2 << u64(expected + batch_size).bit_width(), free)
   pieces = Pieces.new()
-  prove slots.size & (slots.size - 1) == 0
-  proof starts_empty(slots, pieces, seed)
   Numbering { pieces, slots, seed, places: proof_only([]) }
 }
 
@@ -117,7 +115,6 @@ pub fn Numbering.number_all(edit self, pieces: Pieces) -> List<u32> {
     @find_all(pieces, job * job_size, edit part)
   })
 
-  prove unmet.size == bounds.size - 1 and numbers.size == pieces.count()
   prove every job, (indexes, new_pieces) in unmet {
     are_met_or_listed(
       @pieces,
@@ -128,15 +125,7 @@ pub fn Numbering.number_all(edit self, pieces: Pieces) -> List<u32> {
     ) and are_listed(pieces, indexes, new_pieces)
   }
 
-  prove every index, number in numbers {
-    @pieces.has(number, pieces.text(index)) or unmet[index / job_size].0.has(index)
-  } by {
-    job = index / job_size
-    prove numbers[bounds[job]..bounds[job + 1]][index % job_size] == number
-  }
-
   for job, (indexes, new_pieces) in unmet {
-    invariant @pieces.extends(old @pieces) and numbers.size == pieces.count()
     invariant every index, number in numbers {
       @pieces.has(number, pieces.text(index))
         or index / job_size >= job and unmet[index / job_size].0.has(index)
@@ -144,7 +133,6 @@ pub fn Numbering.number_all(edit self, pieces: Pieces) -> List<u32> {
 
     var added = List.filled(indexes.size, u32(0))
     @number(new_pieces.bytes, new_pieces.bounds, 1, edit added)
-    prove are_listed(pieces, indexes, new_pieces)
     prove every at, index in indexes { @pieces.has(added[at], pieces.text(index)) } by {
       unfold new_pieces.text(at)
       unfold piece_at(new_pieces.bytes, new_pieces.bounds, 1, at)
@@ -152,7 +140,6 @@ pub fn Numbering.number_all(edit self, pieces: Pieces) -> List<u32> {
 
     spec before = numbers
     for at, index in indexes {
-      invariant numbers.size == before.size
       invariant every done in 0..at {
         indexes[done] < numbers.size
           and @pieces.has(numbers[indexes[done]], pieces.text(indexes[done]))
@@ -186,9 +173,7 @@ fn Numbering.find_all(
   })
 
   var indexes = List<Size>(), new_pieces = Pieces.new()
-  prove every at, key in keys { key == key_for(pieces.text(first + at), @seed) }
   for at, key in keys {
-    invariant are_listed(pieces, indexes, new_pieces)
     invariant every done in 0..at {
       @pieces.has(numbers[done], pieces.text(first + done)) or indexes.has(first + done)
     }
@@ -236,15 +221,11 @@ pub inline fn Numbering.number(
 
   var batch = Batch {}
   for first in 0..numbers.size by batch_size {
-    invariant @pieces.extends(old @pieces)
-    invariant every i in 0..first { @pieces.has(numbers[i], piece_at(text, edges, stride, i)) }
-
     if 4 * (@pieces.count() + batch_size) > 3 * @slots.size { @grow() }
     end = min(first + batch_size, numbers.size)
     spans = edges[first * stride..(end - 1) * stride + 2]
     @number_batch(text, spans, stride, edit batch, edit numbers[first..end])
     prove every i in first..end { @pieces.has(numbers[i], piece_at(text, edges, stride, i)) } by {
-      prove numbers[first..end][i - first] == numbers[i]
       spans_have_pieces(text, edges, stride, first, end, i)
     }
   }
@@ -268,7 +249,6 @@ inline fn Numbering.number_batch(
     batch.sizes.fill(0)
   }
 
-  prove every i in 0..found.size { batch.is_loaded(i, text, spans, stride) }
   spec loaded = batch
   batch.make_keys(@seed, @slots.size)
   prove every i in 0..found.size {
@@ -296,7 +276,6 @@ inline fn Numbering.number_batch(
 
   spec tried = found
   for _done, i in batch.missed[..misses] {
-    invariant @pieces.extends(old @pieces) and @seed == old @seed
     invariant every k in 0.._done {
       missed[k] < found.size
         and @pieces.has(found[missed[k]], piece_at(text, spans, stride, missed[k]))
@@ -336,8 +315,6 @@ inline fn Batch.load(edit self, text: [u8], spans: [Size], stride: Size, count: 
   claim every i in 0..count { @is_loaded(i, text, spans, stride) }
 
   for i in 0..count {
-    invariant every done in 0..i { @is_loaded(done, text, spans, stride) }
-
     start = spans[i * stride]
     bytes = text[start..start + short_size]
     (@heads[i], @tails[i]) = (bytes.load_le64(0), bytes.load_le32(8))
@@ -349,9 +326,6 @@ simd fn Batch.make_keys(edit self, seed: u64, slot_count: Size) {
   claim every i in 0..batch_size { @key(i) == (old self).key_made(i) }
 
   for i in 0..batch_size {
-    invariant every done in 0..i { @key(done) == (old self).key_made(done) }
-    invariant every later in i..batch_size { @key(later) == (old self).key(later) }
-
     size = @sizes[i]
     is_short = (size >= 1) & (size <= short_size)
     key = short_key(@heads[i], @tails[i], size)
@@ -372,9 +346,6 @@ fn Batch.try_homes(edit self, slots: [Slot], edit numbers: [u32]) -> Size {
   var misses: Size = 0
   for i, edit number in numbers {
     invariant misses <= i and every k in 0..misses { @missed[k] < i }
-    invariant every done in 0..i {
-      @is_at_home(done, slots, numbers[done]) or @missed[..misses].has(done)
-    }
 
     spec listed = @missed[..misses]
     slot = slots[@homes[i]]
@@ -421,8 +392,6 @@ fn unusual_key(piece: [u8], seed: u64) -> Key {
 
   var padded = [u8(0xff); short_size]
   padded[..piece.size].copy_from(piece)
-  prove every i in 0..short_size { padded[i] == padded_byte(piece, i) }
-  proof pads_key(piece, padded, seed)
   Key { head: ~padded.load_le64(0), tail: ~padded.load_le32(8) }
 }
 
@@ -444,9 +413,9 @@ inline fn Numbering.find_slot(self, piece: [u8], key: Key, home: Int) -> Int {
     every number in 0..@pieces.count() { @pieces.text(number) != piece }
   }
 
-  proof home_is_a_slot(@slots, @places, @pieces, @seed, key)
   var at = home
   while @slots[at].head != 0 {
+    // The slots so far are full, and none of them has the piece.
     invariant 0 <= at < @slots.size and is_full_between(@slots, home, at)
     invariant is_not_passed(@places, @pieces, piece, home, at)
 
@@ -474,7 +443,6 @@ inline fn Numbering.find_or_add(edit self, piece: [u8], key: Key, home: Int) -> 
 
   number = u32(@pieces.count())
   @pieces.push(piece)
-  proof adds_piece(@slots, @places, old @pieces, @pieces, @seed)
   proof takes_slot(@slots, @places, @pieces, @seed, at)
   @slots[at] = Slot { head: key.head, tail: key.tail, number }
   @places = proof_only(@places + [at])
@@ -485,26 +453,18 @@ inline fn Numbering.find_or_add(edit self, piece: [u8], key: Key, home: Int) -> 
 fn Numbering.grow(edit self) {
   claim identical(@pieces, old @pieces) and @seed == old @seed
 
-  proof home_is_a_slot(@slots, @places, @pieces, @seed, no_key)
   size = 2 * @slots.size
-  prove size & (size - 1) == 0
   @slots = []
   @slots = List.filled(size, free)
   @places = proof_only([])
-  proof starts_empty(@slots, @pieces, @seed)
   for number in 0..@pieces.count() {
     invariant @slots.size == size
       and @places.size == number
       and is_table(@slots, @places, @pieces, @seed)
 
     key = key_of(@pieces.bytes, @pieces.bounds[number], @pieces.bounds[number + 1], @seed)
-    prove key == key_for(@pieces.text(number), @seed)
     var at = scatter(key, @seed) & (size - 1)
-    spec home = home_in(size, key, @seed)
-    prove at == home
     while @slots[at].head != 0 {
-      invariant 0 <= at < size and is_full_between(@slots, home, at)
-
       proof steps_round(at, size)
       at = (at + 1) & (size - 1)
     }

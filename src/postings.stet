@@ -158,9 +158,7 @@ pub fn append(edit out: List<u8>, positions: [Position], universe: Count) {
 
   is_intact = decodes_to(out[start..], universe, positions) catch _ { false }
   if not is_intact { panic("a list didn't decode to the positions that went in") }
-  spec list = chunk.unpadded(out[start..])
   out.truncate(body_start + body_size)
-  prove out[start..] == list
 }
 
 // The list is followed by `bits.padding`.
@@ -171,7 +169,6 @@ fn decodes_to(padded: [u8], universe: Count, positions: [Position]) -> Bool fail
   (table, body_start) = read_header(padded[..padded.size - bits.padding], universe)
   body = padded[body_start..]
   spec bare = list[body_start..]
-  prove chunk.unpadded(body) == bare and body[..body.size - bits.padding] == bare
   var rank: Size = 0
   for index in 0..table.chunks {
     invariant if index < table.chunks or rank == positions.size {
@@ -195,7 +192,6 @@ fn decodes_to(padded: [u8], universe: Count, positions: [Position]) -> Bool fail
   proof if is_rising(positions) {
     prove has_positions(bare, table, positions)
     unpacks_to(bare, table, positions, table.chunks)
-    prove positions_in(list, universe) == positions
   }
 
   true
@@ -259,12 +255,10 @@ pub fn open(bytes: [u8], universe: Count) -> Cursor fails Damaged {
   body = bytes[body_start..]
   proof if is_sound(bytes, universe) {
     prove has_positions(body, table, all)
-    prove every position in all { 0 <= position < position_limit }
     chunk_is_sound(body, table, all, 0)
   }
 
   (chunk_rank, reader) = open_chunk(body, table, 0, target: 0)
-  prove if is_sound(bytes, universe) { is_in_chunk(body, table, 0, chunk_rank, reader) }
   prove if is_sound(bytes, universe) {
     all.has(reader.position) and has_none_in(all, 0, reader.position)
   } by {
@@ -273,7 +267,6 @@ pub fn open(bytes: [u8], universe: Count) -> Cursor fails Damaged {
 
   positions: ProofOnly<List<Int>> = proof_only(if is_sound(bytes, universe) { all } else { [] })
   is_whole: ProofOnly<Bool> = proof_only(is_sound(bytes, universe))
-  prove if is_whole { is_sound(bytes, universe) and positions == all }
   Cursor { body, table, chunk_index: 0, chunk_rank, reader, positions, is_sound: is_whole }
 }
 
@@ -315,7 +308,6 @@ pub fn Cursor.rank(self) -> Int {
   claim if @is_sound { result == count_below(@positions, @position()) }
 
   proof if @is_sound and @position() != finished {
-    is_at_rank(@body, @table, @positions, @chunk_index, @chunk_rank, @reader)
     rank_counts(@positions, @chunk_rank + @reader.index, @position())
   }
 
@@ -340,9 +332,6 @@ pub inline fn Cursor.next(edit self) fails Damaged {
   }
 
   spec target = @position() + 1
-  proof if @is_sound {
-    is_at_rank(@body, @table, @positions, @chunk_index, @chunk_rank, @reader)
-  }
 
   @reader.step(@body)
   proof if @is_sound {
@@ -377,12 +366,8 @@ pub fn Cursor.seek(edit self, target: Int) fails Damaged {
   }
 
   index = @find_chunk(target)
-  proof if @is_sound { chunk_is_sound(@body, @table, @positions, index - 1) }
   if index < @table.chunks {
-    proof if @is_sound {
-      chunk_is_sound(@body, @table, @positions, index)
-      places_adjoin(@body, @table, index)
-    }
+    proof if @is_sound { chunk_is_sound(@body, @table, @positions, index) }
 
     (@chunk_rank, @reader) = open_chunk(@body, @table, index, target)
     proof if @is_sound {
@@ -406,7 +391,6 @@ fn Cursor.find_chunk(self, target: Int) -> Count {
   var low = @chunk_index + 1, high = low, stride = 1
   while high < @table.chunks and @last_of(high) < target {
     invariant @chunk_index < low <= high <= @table.chunks and stride >= 1
-    invariant low == @chunk_index + 1 or last_in(@body, @table, low - 1) < target
 
     low = high + 1
     high = min(high + stride, @table.chunks)
@@ -415,6 +399,8 @@ fn Cursor.find_chunk(self, target: Int) -> Count {
 
   while low < high {
     invariant @chunk_index < low <= high <= @table.chunks
+
+    // The chunks before `low` end short of the target, and the one at `high` doesn't.
     invariant low == @chunk_index + 1 or last_in(@body, @table, low - 1) < target
     invariant high == @table.chunks or last_in(@body, @table, high) >= target
 

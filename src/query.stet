@@ -142,11 +142,6 @@ fn Plan.cursors(self) -> List<Cursor> {
   var cursors = List<Cursor>()
   for done, key in @query.keys() {
     invariant cursors.size == done
-    invariant if @is_sound() {
-      every i, cursor in cursors {
-        search.is_at_start(cursor) and cursor.positions == @positions(@query.words()[i])
-      }
-    }
 
     cursors.push(postings.open(@lists[key], @shelf.word_count))
   }
@@ -173,7 +168,6 @@ fn Plan.phrase(self, range: Range) -> search.Phrase {
   }
 
   cursors = @cursors()
-  prove if @is_sound() { search.phrase_of(cursors, @shelf.book_ends) == @question() }
   search.phrase(cursors, @shelf.book_ends, range)
 }
 

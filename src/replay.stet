@@ -165,16 +165,9 @@ pub fn Decoder.knows(self, code: Code, gaps: Lexicon) -> Bool {
     }
 
     if @entries[(rest << code.length) + code.bits] != entry { return false }
-    prove every index, other in @entries {
-      index >> code.length != rest or index & (stride - 1) != code.bits or other == entry
-    } by {
-      is_on_stride(index, size, code.length)
-    }
   }
 
-  prove every index in 0..size { index >> code.length < size >> code.length } by {
-    is_on_stride(index, size, code.length)
-  }
+  prove every index in 0..size { index >> code.length < size >> code.length }
 
   true
 }
@@ -327,10 +320,6 @@ fn Decoder.decode(self, bytes: [u8], edit place: Landmark, gaps: Lexicon, edit t
   for _passed, edit token in tokens {
     invariant stream.is_on(bytes)
       and (stream.at_bit(), line) == @place_after(bytes, gaps, start, _passed)
-    invariant every i in 0.._passed {
-      (tokens[i].form, tokens[i].gap, tokens[i].is_capital, tokens[i].line)
-        == @token_after(bytes, gaps, start, i)
-    }
 
     stream.refill(bytes)
     entry = entries[Int.wrap(stream.waiting) & (entries.size - 1)]
@@ -392,7 +381,6 @@ spec fn Stream.is_on(self, bytes: [u8]) -> Bool {
 inline fn Stream.at(bytes: [u8], offset: Size) -> Stream fails Damaged {
   claim if succeeds { result.is_on(bytes) and result.at_bit() == offset }
 
-  proof low_bits.empty_buffer_is_valid(bytes, offset / 8 * 8)
   var stream = Stream { next: offset / 8, waiting: 0, count: 0 }
   stream.refill(bytes)
   stream.drop(u8(offset % 8))
@@ -415,14 +403,6 @@ inline fn Stream.drop(edit self, width: u8) {
   claim @next == old @next and @count == old @count - width
   claim every bytes: List<u8> {
     if (old self).is_on(bytes) and width <= old @count { @is_on(bytes) }
-  }
-
-  prove every bytes: List<u8> {
-    if @is_on(bytes) and width <= @count {
-      low_bits.is_buffer_at(@waiting >> width, bytes, @at_bit() + width, @count - width)
-    }
-  } by {
-    low_bits.shift_keeps_buffer(@waiting, bytes, @at_bit(), @count, width)
   }
 
   @waiting >>= width

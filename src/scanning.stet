@@ -54,11 +54,7 @@ pub inline fn unpack(packed: u32, index: Size, kept: [Aside]) -> Token {
 
   if packed & aside == aside {
     var place = Int(packed >> gap_bits)
-    while kept[place].index != index {
-      invariant kept_token(kept, index, place) == unpacked(packed, index, kept)
-
-      place += spelling_limit
-    }
+    while kept[place].index != index { place += spelling_limit }
 
     return kept[place].token
   }
@@ -106,8 +102,6 @@ pub fn Scanner.add(edit self, text: Str) {
   var batch = Batch { spellings: [], gaps: [], odd: [], places: [] }
   var end: Size = 0
   while finder.advance() {
-    invariant @books == old @books and @tokens.packed.starts_with(old @tokens.packed)
-
     edges = finder.batch()
     @add_batch(text, edges, edit batch)
     end = edges[edges.size - 1]

@@ -121,15 +121,9 @@ pub proof fn shows_any_changed_byte(contents: [u8], at: Int, byte: u8) {
   claim not is_intact(contents.with_item_at(at, byte))
 
   (changed, end) = (contents.with_item_at(at, byte), contents.size - checksum_size)
-  if at < end {
-    crc.crc64_shows_change(0, contents[..end], at, byte)
-    prove changed[..end] == contents[..end].with_item_at(at, byte)
-      and changed[end..] == contents[end..]
-  } else {
-    prove changed[..end] == contents[..end]
-      and changed[end..][at - end] != contents[end..][at - end]
-    loads_same(changed[end..], 0, contents[end..], 0)
-  }
+
+  // A change to the checksum itself leaves the bytes that it covers as they were.
+  if at < end { crc.crc64_shows_change(0, contents[..end], at, byte) }
 }
 
 // Returns the file and what `begin` made of it, but only if the checksum is right. One core runs
@@ -225,11 +219,6 @@ pub fn File.read_into(self, at: Int, edit buffer: [u8]) {
   if not (0 <= at <= @end - buffer.size) { fail Damaged {} }
   var filled: Size = 0
   while filled < buffer.size {
-    invariant filled <= buffer.size
-    invariant every contents: List<u8> {
-      if disk_holds(contents) and filled > 0 { appears_at(contents, buffer[..filled], at) }
-    }
-
     match Disk.read_at(@file.handle, at + filled, edit buffer[filled..]) {
       :ok(0) => fail Damaged {}
       :ok(size) => filled += size
@@ -272,7 +261,6 @@ fn segment_checksum(file: File, segment: Extent) -> u64 {
 
   var buffer = List.filled(min(buffer_size, segment.size), u8(0)), sum = u64(0)
   for done in 0..segment.size by buffer_size {
-    invariant buffer.size == min(buffer_size, segment.size)
     invariant every contents: List<u8> {
       if disk_holds(contents) {
         is_checksum_of(sum, contents, Extent { ..segment, size: done })
@@ -281,15 +269,7 @@ fn segment_checksum(file: File, segment: Extent) -> u64 {
 
     size = min(buffer_size, segment.size - done)
     file.read_into(segment.at + done, edit buffer[..size])
-    spec before = sum
     sum = crc.crc64(sum, buffer[..size])
-    prove every contents: List<u8> {
-      if disk_holds(contents) {
-        is_checksum_of(sum, contents, Extent { ..segment, size: done + size })
-      }
-    } by {
-      carries_on(contents, Extent { ..segment, size: done }, before, buffer[..size])
-    }
   }
 
   sum

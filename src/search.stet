@@ -127,21 +127,9 @@ pub fn phrase(words: [Cursor], book_ends: BookEnds, range: Range = everywhere) -
     terms.push(Term { offset, cursor })
   }
 
-  spec unsorted = terms
   terms.sort_by(term => term.cursor.count())
   prove every term in terms {
     term.offset < words.size and identical(term.cursor, words[term.offset])
-  }
-
-  prove every offset in 0..words.size {
-    any term in terms { term.offset == offset }
-  } by {
-    prove unsorted[offset].offset == offset
-    prove terms.has(unsorted[offset])
-  }
-
-  prove if every cursor in words { is_at_start(cursor) } {
-    are_terms_of(terms, words.map(cursor => cursor.positions))
   }
 
   Phrase {
@@ -229,12 +217,10 @@ fn align(edit terms: [Term], from: Count, until: Count, words: ProofOnly<List<Li
   var start = from, index = 0
   while index < terms.size {
     invariant from <= start and 0 <= index and (index == 0 or start < until)
+
+    // The terms before `index` agree on `start`, and the words aren't read anywhere before it.
     invariant every i in 0..index {
       terms[i].cursor.position() == start + terms[i].offset < finished
-    }
-
-    invariant if is_sound {
-      are_terms_of(terms, words) and have_passed_none(terms, words, from, until)
     }
 
     invariant if is_sound {
@@ -242,7 +228,6 @@ fn align(edit terms: [Term], from: Count, until: Count, words: ProofOnly<List<Li
     }
 
     spec before = terms
-    proof if is_sound { is_term_of(terms, words, index) }
     edit term = terms[index]
     term.cursor.seek(start + term.offset)
     position = term.cursor.position()

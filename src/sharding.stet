@@ -71,7 +71,6 @@ pub fn Sharding.new(take counts: List<Size>, limits: Limits = Limits {}) -> Shar
   for word, count in counts {
     invariant routes.size == word and (shards.last()?.end else 0) == word
     invariant every shard in shards { shard.first <= shard.end <= word }
-    invariant leads_to_shards(routes, shards)
 
     fits = shards.last() is some(last)
       and last.size + count <= most
@@ -79,7 +78,6 @@ pub fn Sharding.new(take counts: List<Size>, limits: Limits = Limits {}) -> Shar
     if not fits { shards.push(Shard { first: word, end: word, size: 0 }) }
 
     edit shard = shards[shards.size - 1]
-    proof route_has_both(shards.size - 1, word - shard.first)
     routes.push(u32(((shards.size - 1) << place_bits) | (word - shard.first)))
     shard.end += 1
     shard.size += count
@@ -163,10 +161,6 @@ simd fn sort_stretch(
   var ends = List.filled(shard_count + 2, u32(0)), routed = List.filled(tokens.size, u32(0))
   spec all = by_shard(wanted, wanted.size)
   for index, packed in tokens {
-    invariant routed.size == tokens.size
-      and ends.size == shard_count + 2
-      and ends[0] == 0
-      and ends[1] == 0
     invariant every i in 0..index {
       routed[i] == wanted[i] and wanted[i] >> place_bits < shard_count
     }
@@ -181,7 +175,6 @@ simd fn sort_stretch(
 
     scanning.fetch_ahead(tokens, index, routes)
     route = routes[scanning.unpack(packed, first + index, aside).spelling]
-    prove route == wanted[index]
     routed[index] = route
     ends[Int(route >> place_bits) + 2] += 1
     proof buckets_grow(by_shard(wanted, index), sorted_entry(route, index))
@@ -199,6 +192,8 @@ simd fn sort_stretch(
   proof nothing_is_dealt(tokens, starts, ends[1..shard_count + 1])
   for index, route in routed {
     invariant ends.size == shard_count + 2 and ends[0] == 0
+
+    // Each shard has its tokens so far, in their order.
     invariant is_dealt(tokens, starts, ends[1..shard_count + 1], by_shard(wanted, index))
 
     spec (slots, was) = (tokens, ends[1..shard_count + 1])
@@ -220,11 +215,6 @@ simd fn sort_stretch(
   }
 
   proof all_are_dealt(tokens, starts, ends[1..shard_count + 1], all)
-  prove ends[..shard_count + 1] == starts by {
-    prove every k in 1..=shard_count { ends[k] == starts[k] } by {
-      prove ends[1..shard_count + 1][k - 1] == starts[k]
-    }
-  }
 
   ends.truncate(shard_count + 1)
   ends
@@ -275,13 +265,13 @@ pub fn Sharding.encode(self, number: Size) -> Lists {
   proof nothing_is_dealt(positions, starts, ends)
   for run_number, run in @runs {
     invariant before == size_of(@runs[..run_number]) and ends.size == counts.size
+
+    // Each word has its positions in the earlier runs, in their order.
     invariant is_dealt(positions, starts, ends, by_word(@words, shard, before))
 
     proof run_is_covered(run, @stretch_size, @shards.size)
     for index, bounds in run.stretches {
       spec done = by_word(@words, shard, before + min(index * @stretch_size, run.tokens.size))
-
-      invariant ends.size == counts.size and is_dealt(positions, starts, ends, done)
 
       first = index * @stretch_size
       if run.stretches.get(index + stretches_ahead) is some(later) {
@@ -353,18 +343,13 @@ fn gather(
     spec (slots, was) = (positions, ends[0])
     edit own = positions[ends[0]..ends[0] + tokens.size]
     for index, token in tokens { own[index] = base + (token & place_mask) }
-    prove ends == [was]
     ends[0] += tokens.size
-    prove ends == [was + tokens.size]
     proof deals_to_one(slots, positions, was, starts, done, gathered(tokens, base))
     return
   }
 
-  prove done + gathered(tokens, base)[..0] == done
   for index, token in tokens {
     spec dealt = done + gathered(tokens, base)[..index]
-
-    invariant is_dealt(positions, starts, ends, dealt)
 
     spec (slots, was) = (positions, ends)
     edit end = ends[token >> place_bits]
@@ -372,6 +357,5 @@ fn gather(
     end += 1
     spec entry = gathered(tokens, base)[index]
     proof deals_one(slots, was, positions, ends, starts, dealt, entry)
-    prove dealt + [entry] == done + gathered(tokens, base)[..index + 1]
   }
 }

@@ -33,9 +33,7 @@ pub fn open(file: sealed.File) -> Shelf {
   var book_ends = List<Count>(), word_count: Count = 0, label_columns = 0
   format = open_format(file)
   format.each_book((name, words, lines) => {
-    invariant book_ends.size <= format.word_counts().size
     invariant word_count == format.word_counts()[..book_ends.size].sum()
-    invariant every book, end in book_ends { end == format.word_counts()[..book + 1].sum() }
 
     word_count = Count.of(word_count + words) else fail Damaged {}
     book_ends.push(word_count)

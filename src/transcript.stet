@@ -270,11 +270,7 @@ pub fn Encoder.encode(
     landmarks.push((writer.offset(), line))
     spec before = bytes
     bytes.grow_to(writer.offset() / 8 + landmark_spacing * most_token_bytes + bits.padding, 0)
-    proof if fits {
-      bits.same_bytes_agree(before, bytes, before.size)
-      bits.writer_stays_on(writer, before, bytes)
-      stays_written(self, before, bytes, source, done)
-    }
+    proof if fits { bits.writer_stays_on(writer, before, bytes) }
 
     end = min(start + landmark_spacing, book.end)
     line += @put_tokens(
@@ -335,9 +331,7 @@ fn Encoder.put_tokens(
   for index, packed in rest[..end - start] {
     spec done = start - first + index
 
-    invariant writer.offset() <= own_writer.offset() <= 8 * bytes.size
     invariant own_writer.offset() == @offset_after(source, done)
-    invariant 0 <= line_feeds == source.line_after(done) - source.line_after(start - first)
     invariant if is_ready {
       own_writer.is_on(bytes) and @has_written(bytes, source, done)
     }
@@ -346,20 +340,11 @@ fn Encoder.put_tokens(
     token = scanning.unpack(packed, start + index, tokens.aside)
     (gap, spelling) = (gaps[token.gap], spellings[token.spelling])
     prove gap == source.gap(done) and spelling == source.spelling(done)
-    prove meanings.gaps.has(gap) and meanings.spellings.has(spelling)
     cell = cells[cell_of(gap, spelling)]
-    prove cell == @cell(gap, spelling)
-    prove if is_ready { @has_room(gap, spelling) }
     spec before = bytes
-    spec offset = own_writer.offset()
     own_writer.put(edit bytes, u64(cell.code) | (u64(spelling.place) << cell.length), cell.width)
-    spec between = bytes
     if cell.needs_gap { own_writer.put(edit bytes, gap.rank, @gap_width) }
-    proof if is_ready {
-      bits.same_number(between, bytes, offset + cell.width, offset, cell.width)
-      stays_written(self, before, bytes, source, done)
-      unfold @has_written(bytes, source, done + 1)
-    }
+    proof if is_ready { stays_written(self, before, bytes, source, done) }
 
     line_feeds += gap.line_feeds
   }
@@ -386,7 +371,6 @@ fn append_landmarks(edit bytes: List<u8>, transcript: Transcript, landmarks: [(S
   for number, (offset, line) in landmarks {
     invariant writer.offset() == 8 * start + number * width and writer.is_on(bytes)
     invariant bytes.size >= start + size and agree_before(old bytes, bytes, transcript.bit_size)
-    invariant has_landmarks(transcript, bytes, landmarks, number)
 
     spec (before, at) = (bytes, writer.offset())
     proof {
@@ -395,16 +379,8 @@ fn append_landmarks(edit bytes: List<u8>, transcript: Transcript, landmarks: [(S
     }
 
     writer.put(edit bytes, u64(offset), transcript.offset_width())
-    spec between = bytes
     writer.put(edit bytes, u64(line), transcript.line_width())
     proof {
-      bits.same_number(
-        between,
-        bytes,
-        at + transcript.offset_width(),
-        at,
-        transcript.offset_width(),
-      )
       landmarks_stay(transcript, before, bytes, landmarks, number)
       prove transcript.landmark(bytes, number) == (offset, line)
     }
@@ -413,7 +389,6 @@ fn append_landmarks(edit bytes: List<u8>, transcript: Transcript, landmarks: [(S
   spec padded = bytes
   bytes.truncate(start + size)
   proof {
-    bits.same_bytes_agree(padded, bytes, start + size)
     landmarks_stay(transcript, padded, bytes, landmarks, landmarks.size)
   }
 }

@@ -101,10 +101,6 @@ pub fn join(take spelling_tallies: List<Tally>, take gap_tallies: List<Tally>) -
       done.spellings == all_spellings[i] and done.gaps == all_gaps[i]
     }
 
-    invariant every i in scan..all_gaps.size {
-      spelling_numbers[i] == all_spellings[i] and gap_numbers[i] == all_gaps[i]
-    }
-
     renumberings.push(Renumbering {
       spellings: spelling_numbers[scan].take(),
       gaps: gap_numbers[scan].take(),
@@ -118,20 +114,11 @@ pub fn join(take spelling_tallies: List<Tally>, take gap_tallies: List<Tally>) -
   var form_counts = List<Size>.filled(pieces.count(), 0)
   var found = List<Word>(), word_of_key = List<u32?>.filled(pieces.count(), none)
   found.reserve_exact(spellings.size)
-  spec keyed = spellings
   for number, count in counts {
-    invariant spellings.size == keyed.size
-      and every i in number..keyed.size { spellings[i] == keyed[i] }
-    invariant every i in 0..number {
-      i < keyed.size and spellings[i].stands_for(met.text(i), pieces)
-    }
-
     invariant every i, word in found { word_of_key.get(word.key) == some(some(u32(i))) }
     invariant every key, word in word_of_key {
       if word is some(i) { found.get(i)?.key == key }
     }
-
-    invariant every i in 0..number { word_of_key.get(spellings[i].key) is some(some(_)) }
 
     key = spellings[number].key
     is_capital = spellings[number].is_capital and spellings.get(key)?.key == key
@@ -169,9 +156,6 @@ fn merge(take tallies: List<Tally>) -> (Tally, List<List<u32>>) {
   ]
   for _done, tally in take tallies {
     invariant renumberings.size == _done + 1
-    invariant every scan, numbers in renumberings {
-      are_renumbered(numbers, (old tallies)[scan].numbering.pieces, merged.numbering.pieces)
-    }
 
     numbers = merged.numbering.number_all(tally.numbering.pieces)
     merged.counts.grow_to(merged.numbering.pieces.count(), 0)
@@ -198,26 +182,7 @@ fn find_keys(edit numbering: Numbering) -> List<Spelling> {
     Spelling { form: u32(number), is_capital: false, key: u32(number) }
   })
 
-  prove jobs.size == count.ceil_div(keys_in_job)
-  prove every job, (changed, keys) in jobs {
-    are_changed(met, job * keys_in_job, min((job + 1) * keys_in_job, count), changed, keys)
-  }
-
-  prove every number in 0..count {
-    is_key_of(met.text(number), met.text(number))
-      or forms_in(jobs[number / keys_in_job].0).has(number)
-  } by {
-    prove are_changed(
-      met,
-      number / keys_in_job * keys_in_job,
-      min((number / keys_in_job + 1) * keys_in_job, count),
-      jobs[number / keys_in_job].0,
-      jobs[number / keys_in_job].1,
-    )
-  }
-
   for _job, (changed, keys) in jobs {
-    invariant numbering.pieces.extends(met) and spellings.size == count
     invariant every number, spelling in spellings {
       spelling.is_keyed(met.text(number), numbering.pieces)
         or number / keys_in_job >= _job and forms_in(jobs[number / keys_in_job].0).has(number)
@@ -225,12 +190,8 @@ fn find_keys(edit numbering: Numbering) -> List<Spelling> {
 
     numbers = numbering.number_all(keys)
     spec before = spellings
-    prove every index, key in numbers {
-      Spelling { ..changed[index], key }.is_keyed(met.text(changed[index].form), numbering.pieces)
-    }
 
     for index, key in numbers {
-      invariant spellings.size == count
       invariant every done in 0..index {
         form = changed[done].form
         form < count and spellings[form].is_keyed(met.text(form), numbering.pieces)

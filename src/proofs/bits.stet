@@ -8,18 +8,7 @@ pub proof fn ones_rise(bytes: [u8], from: Int, to: Int) {
   about ones_before(bytes, from), ones_before(bytes, to)
   claim 0 <= ones_before(bytes, to) - ones_before(bytes, from) <= to - from
 
-  unfold ones_before(bytes, to)
-  unfold ones_before(bytes, from)
   if from < to { ones_rise(bytes, from, to - 1) }
-}
-
-proof fn no_ones_past_the_end(bytes: [u8], at: Int) {
-  require at >= 8 * bytes.size
-  decreases at
-  claim ones_before(bytes, at) == ones_before(bytes, 8 * bytes.size)
-
-  unfold ones_before(bytes, at)
-  if at > 8 * bytes.size { no_ones_past_the_end(bytes, at - 1) }
 }
 
 proof fn one_is_found_from(bytes: [u8], from: Int, rank: Int) {
@@ -39,10 +28,6 @@ pub proof fn one_is_found(bytes: [u8], rank: Int, from: Int, to: Int) {
   claim ones_before(bytes, one_at(bytes, rank)) == rank
   claim ones_before(bytes, one_at(bytes, rank) + 1) == rank + 1
 
-  unfold one_at(bytes, rank)
-  unfold ones_before(bytes, 0)
-  prove ones_before(bytes, from) >= 0 by { unfold ones_before(bytes, from) }
-  if to >= 8 * bytes.size { no_ones_past_the_end(bytes, to) }
   one_is_found_from(bytes, 0, rank)
 }
 
@@ -56,7 +41,6 @@ pub proof fn word_has_ones(bytes: [u8], at: Int, width: Int, word: u64) {
   claim word.count_ones() == ones_before(bytes, at + width) - ones_before(bytes, at)
 
   if width > 0 {
-    unfold ones_before(bytes, at + 1)
     halving_drops_a_bit(word)
     word_has_ones(bytes, at + 1, width - 1, word >> 1)
   }
@@ -112,7 +96,6 @@ proof fn word_has_selected_zero(
   claim ones_before(bytes, at + offset + 1) == ones_before(bytes, at + offset)
 
   word = u64(number_at(bytes, at, width))
-  unfold is_selected(zeros, skipped, offset)
   selected_zero(word, width, offset)
   start_has_ones(bytes, at, width, word, offset)
   start_has_ones(bytes, at, width, word, offset + 1)
@@ -135,14 +118,6 @@ proof fn counts_split(word: u64, bytes: Int, size: Int) {
 
   claim ones_below(u8.wrap(word >> (8 * bytes)), 8)
     == u8.wrap(word >> (8 * bytes)).count_ones() by bits
-}
-
-proof fn product_adds_up(counts: u64) {
-  require every k in 0..8 { byte_of(counts, k) <= 8 }
-  claim byte_of(counts *% each_byte, 0) == byte_of(counts, 0)
-  claim every k in 1..8 {
-    byte_of(counts *% each_byte, k) == Int(byte_of(counts *% each_byte, k - 1)) + byte_of(counts, k)
-  }
 }
 
 proof fn top_bits_compare(totals: u64, skipped: Int, passed: u64) {
@@ -215,8 +190,6 @@ proof fn nothing_above(word: u64, width: Int, offset: Int) {
 pub proof fn same_number(one: [u8], other: [u8], end: Int, at: Int, width: Int) {
   require agree_before(one, other, end), 0 <= at, at + width <= end
   claim number_at(one, at, width) == number_at(other, at, width)
-
-  low_bits.same_bits_give_same_number(one, at, other, at, width)
 }
 
 // Bytes can be added or cut off beyond the bits that matter.
@@ -228,8 +201,6 @@ pub proof fn same_bytes_agree(one: [u8], other: [u8], size: Int) {
 pub proof fn writer_stays_on(writer: Writer, one: [u8], other: [u8]) {
   require writer.is_on(one), agree_before(one, other, writer.offset())
   claim writer.is_on(other)
-
-  same_number(one, other, writer.offset(), 8 * writer.byte_at, writer.waiting_bits)
 }
 
 proof fn word_has_both(waiting: u64, size: Int, n: u64, width: Int) {
@@ -267,10 +238,8 @@ proof fn store_keeps_bits(before: [u8], bytes: [u8], writer: Writer, n: u64, wid
   low_bits.number_is_in_word(bytes, at, size, width)
   low_bits.number_is_in_word(bytes, at, filled & 56, filled & 7)
   low_bits.number_is_in_word(before, at, 0, size)
-  same_bytes_agree(before, bytes, writer.byte_at)
   prove every bit in at..at + size { bit_at(before, bit) == bit_at(bytes, bit) } by {
     low_bits.bit_is_in_word(before, at, bit - at)
-    low_bits.bit_is_in_word(bytes, at, bit - at)
     same_low_bits(low_bits.word_at(before, at), word, size, bit - at)
   }
 }

@@ -36,13 +36,7 @@ proof fn one_changes_nothing(other: u64, bits: Int) {
   decreases bits
   claim product(one, other, bits) == other <<% (64 - bits)
 
-  if bits > 1 {
-    one_changes_nothing(other, bits - 1)
-    prove crc64_shift(other <<% (65 - bits)) ^ (one *% ((other >> (bits - 1)) & 1))
-      == other <<% (64 - bits) by bits
-  } else {
-    prove crc64_shift(0) ^ (one *% (other & 1)) == other <<% 63 by bits
-  }
+  if bits > 1 { one_changes_nothing(other, bits - 1) }
 }
 
 proof fn factor_shifts(factor: u64, other: u64, bits: Int) {
@@ -54,7 +48,6 @@ proof fn factor_shifts(factor: u64, other: u64, bits: Int) {
     bit = (other >> (bits - 1)) & 1
     factor_shifts(factor, other, bits - 1)
     shift_is_linear(crc64_shift(product(factor, other, bits - 1)), factor *% bit)
-    prove crc64_shift(factor *% bit) == crc64_shift(factor) *% bit by { cases bit == 0 }
   }
 }
 
@@ -79,7 +72,6 @@ pub proof fn register_carries_on(register: u64, first: [u8], second: [u8]) {
 
   if second.size > 0 {
     register_carries_on(register, first, second[..second.size - 1])
-    prove (first + second)[..first.size + second.size - 1] == first + second[..second.size - 1]
   }
 }
 

@@ -30,8 +30,6 @@ proof fn read_as(bytes: [u8], start: Int, frame: Frame, index: Int) {
       and ones_before(bytes, mark + 1) == rank + 1
   }
 
-  unfold is_sound(bytes, start, frame)
-  unfold position_at(bytes, start, frame, index)
   unfold position_at(bytes, start, frame, frame.size - 1)
   if index < frame.size - 1 and shape.coding is not :run {
     bits.one_is_found(bytes, rank, marks, marks + shape.mark_bits)
@@ -43,8 +41,6 @@ pub proof fn positions_rise(bytes: [u8], start: Int, frame: Frame, i: Int, j: In
 
   about position_at(bytes, start, frame, i), position_at(bytes, start, frame, j)
   claim position_at(bytes, start, frame, i) < position_at(bytes, start, frame, j)
-
-  unfold is_sound(bytes, start, frame)
 }
 
 proof fn low_bits_add(high: Int, low: Int, width: Int) {
@@ -76,8 +72,6 @@ proof fn has_room_to_skip(reader: Reader, bytes: [u8], target: Int) {
       <= (reader.frame.last - reader.frame.base - 1) >> reader.shape.low_width
   }
 
-  unfold reader.is_in_step(bytes)
-  read_as(bytes, reader.start, reader.frame, reader.frame.size - 1)
   read_as(bytes, reader.start, reader.frame, max(reader.index, 0))
 }
 
@@ -161,23 +155,15 @@ proof fn marked_as_read(
   claim position == position_at(list, start, frame, index + k)
 
   bits.clearing_finds_one(list, marks_at + scanned, width, marks, k)
-  prove 0 <= index <= scanned
   offset = bits.cleared(marks, k).trailing_zeros()
   high = zeros - k * spacing + offset
-  prove 0 <= high < shape.mark_bits
   marks_are_few(frame, high)
-  prove 0 <= (index + k) * low_width and (index + k + 1) * low_width <= shape.low_bits
   low_bits.slice_has_same_number(bytes, 0, list.size, start + (index + k) * low_width, low_width)
   low = number_at(list, start + (index + k) * low_width, low_width)
   prove u64.wrap(zeros - k * spacing) +% u64(offset) == high
-  prove low == number_at(bytes, low_at + k * low_width, low_width)
   nothing_wraps(high, low, low_width)
-  prove u64.wrap(position - frame.base) == (high << low_width) + low by {
-    unfold distance_of(marks, zeros, spacing, bytes, low_at, low_width, k)
-  }
 
   prove position - frame.base == (high << low_width) + low
-  unfold position_at(list, start, frame, index + k)
 }
 
 proof fn marks_are_few(frame: Frame, high: Int) {

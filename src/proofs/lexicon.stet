@@ -1,35 +1,10 @@
 // Lemmas for the claims in lexicon.stet.
 part of lexicon
 
-proof fn runs_grow(old_runs: [Run], runs: [Run], shape: Shape) {
-  spec last = runs.size - 1
-
-  require runs == old_runs + [Run { count: 1, shape }]
-    or runs.size == old_runs.size > 0
-      and runs[..last] == old_runs[..last]
-      and runs[last].shape == old_runs[last].shape == shape
-      and runs[last].count == old_runs[last].count + 1
-
-  claim shapes_of(runs) == shapes_of(old_runs) + [shape]
-
-  unfold shapes_of(runs)
-  if runs.size == old_runs.size {
-    unfold shapes_of(old_runs)
-  } else {
-    prove runs[..last] == old_runs
-  }
-}
-
 // More pieces move none of those before them.
 proof fn offsets_stay(shapes: [Shape], more: [Shape]) {
   claim every rank in 0..shapes.size + 1 {
     offset_of(shapes + more, rank) == offset_of(shapes, rank)
-  }
-
-  prove every rank in 0..shapes.size + 1 {
-    offset_of(shapes + more, rank) == offset_of(shapes, rank)
-  } by {
-    prove (shapes + more)[..rank] == shapes[..rank]
   }
 }
 
@@ -41,8 +16,6 @@ proof fn pieces_grow(bytes: [u8], shapes: [Shape], shape: Shape, text: [u8]) {
   claim every rank in 0..shapes.size { offset_of(all, rank) == offset_of(shapes, rank) }
   claim has_piece(bytes + text, all, shapes.size, text)
     and offset_of(all, all.size) == bytes.size + text.size
-
-  offsets_stay(shapes, [shape])
 }
 
 spec fn Span.has(self, shapes: [Shape], rank: Int) -> Bool {
@@ -86,12 +59,7 @@ proof fn run_is_even(shapes: [Shape], run: Run, count: Int) {
 
   claim offset_of(all, shapes.size + count) == offset_of(all, shapes.size) + count * run.shape.size
 
-  if count > 0 {
-    run_is_even(shapes, run, count - 1)
-    prove all[..shapes.size + count] == all[..shapes.size + count - 1] + [run.shape]
-    unfold offset_of(all, shapes.size + count)
-    unfold offset_of(all, shapes.size + count - 1)
-  }
+  if count > 0 { run_is_even(shapes, run, count - 1) }
 }
 
 proof fn spans_grow(
@@ -115,18 +83,8 @@ proof fn spans_grow(
   claim are_spans_of(spans, hints, shapes + more)
   claim offset_of(shapes + more, new.end) == new.at + run.count * run.shape.size
 
-  unfold are_spans_of(old_spans, old_hints, shapes)
   offsets_stay(shapes, more)
-  run_is_even(shapes, run, run.count)
   prove every rank in new.first..new.end { new.has(shapes + more, rank) } by {
     run_is_even(shapes, run, rank - new.first)
   }
-
-  prove every span in old_spans {
-    every rank in span.first..span.end { span.has(shapes + more, rank) }
-  } by {
-    prove span.has(shapes, rank)
-  }
-
-  unfold are_spans_of(spans, hints, shapes + more)
 }

@@ -22,25 +22,12 @@ spec fn key_for(piece: [u8], seed: u64) -> Key {
   Key { head: u64(quarter(piece, 0)) | (u64(quarter(piece, 4)) <<% 32), tail: quarter(piece, 8) }
 }
 
-proof fn pads_key(piece: [u8], padded: [u8], seed: u64) {
-  require 1 <= piece.size <= short_size == padded.size
-  require every i in 0..short_size { padded[i] == padded_byte(piece, i) }
-  claim key_for(piece, seed) == Key { head: ~padded.load_le64(0), tail: ~padded.load_le32(8) }
-
-  unfold key_for(piece, seed)
-}
-
 proof fn loads_key(text: [u8], start: Int, size: Int, seed: u64) {
   spec piece = text[start..start + size]
 
   require 0 <= start, 1 <= size <= short_size, start + short_size <= text.size
 
-  claim key_for(piece, seed)
-      == short_key(text.load_le64(start), text.load_le32(start + 8), size) by {
-    cases size
-  }
-
-  unfold key_for(piece, seed)
+  claim key_for(piece, seed) == short_key(text.load_le64(start), text.load_le32(start + 8), size)
 }
 
 // No key is taken for a free slot's or for `no_key`, and a whole one is just one piece's.
@@ -52,16 +39,10 @@ proof fn keys_tell_apart(one: [u8], other: [u8], seed: u64) {
   claim key.head != 0 and key != no_key
   claim if key.is_whole() and key == key_for(other, seed) { one == other }
 
-  unfold key_for(one, seed)
-  unfold key_for(other, seed)
   prove key.is_whole() == (1 <= one.size <= short_size)
   prove key_for(other, seed).is_whole() == (1 <= other.size <= short_size)
   if key.is_whole() and key == key_for(other, seed) {
-    prove every i in 0..short_size { padded_byte(one, i) == padded_byte(other, i) } by { cases i }
-    prove one.size == other.size by {
-      prove padded_byte(one, min(one.size, other.size))
-        == padded_byte(other, min(one.size, other.size))
-    }
+    prove every i in 0..short_size { padded_byte(one, i) == padded_byte(other, i) }
   }
 }
 
@@ -103,23 +84,6 @@ spec fn is_not_passed(places: [Size], pieces: Pieces, piece: [u8], home: Int, at
   }
 }
 
-proof fn starts_empty(slots: [Slot], pieces: Pieces, seed: u64) {
-  require 1 <= slots.size <= Size.max_items(),
-    slots.size & (slots.size - 1) == 0,
-    every slot in slots { slot.head == 0 }
-  claim is_table(slots, [], pieces, seed)
-
-  unfold is_table(slots, [], pieces, seed)
-}
-
-proof fn home_is_a_slot(slots: [Slot], places: [Size], pieces: Pieces, seed: u64, key: Key) {
-  require is_table(slots, places, pieces, seed)
-  claim 0 <= home_in(slots.size, key, seed) < slots.size and slots.size & (slots.size - 1) == 0
-
-  unfold is_table(slots, places, pieces, seed)
-  unfold home_in(slots.size, key, seed)
-}
-
 proof fn steps_round(at: Int, size: Int) {
   require 0 <= at < size <= Size.max_items(), size & (size - 1) == 0
   claim (at + 1) & (size - 1) == if at + 1 == size { 0 } else { at + 1 } by bits
@@ -144,8 +108,6 @@ proof fn slot_has_piece(
     pieces.has(slot.number, piece)
   }
 
-  unfold is_table(slots, places, pieces, seed)
-  keys_tell_apart(piece, pieces.text(slot.number), seed)
   keys_tell_apart(pieces.text(slot.number), piece, seed)
 }
 
@@ -171,33 +133,6 @@ proof fn probes(slots: [Slot], places: [Size], pieces: Pieces, seed: u64, piece:
   }
 
   slot_has_piece(slots, places, pieces, seed, piece, at)
-  home_is_a_slot(slots, places, pieces, seed, key)
-  steps_round(at, slots.size)
-  unfold is_table(slots, places, pieces, seed)
-  prove every number, place in places {
-    if pieces.text(number) == piece {
-      is_full_between(slots, home, place)
-        and place < slots.size
-        and slots[place].head == key.head
-        and slots[place].tail == key.tail
-        and slots[place].number == number
-    }
-  }
-}
-
-proof fn adds_piece(slots: [Slot], places: [Size], earlier: Pieces, pieces: Pieces, seed: u64) {
-  require is_table(slots, places, earlier, seed), earlier.are_different()
-  require pieces.extends(earlier), pieces.count() == earlier.count() + 1
-  require every number in 0..earlier.count() {
-    earlier.text(number) != pieces.text(earlier.count())
-  }
-
-  claim is_table(slots, places, pieces, seed) and pieces.are_different()
-
-  unfold is_table(slots, places, earlier, seed)
-  unfold is_table(slots, places, pieces, seed)
-  unfold earlier.are_different()
-  unfold pieces.are_different()
 }
 
 proof fn takes_slot(slots: [Slot], places: [Size], pieces: Pieces, seed: u64, at: Size) {
@@ -212,14 +147,9 @@ proof fn takes_slot(slots: [Slot], places: [Size], pieces: Pieces, seed: u64, at
   }
 
   if places.size > u32.max_value() { return }
-  taken = slots.with_item_at(at, Slot { head: key.head, tail: key.tail, number: u32(places.size) })
-  unfold is_table(slots, places, pieces, seed)
-  keys_tell_apart(pieces.text(places.size), [], seed)
   prove every number, place in places { place != at } by {
     keys_tell_apart(pieces.text(number), [], seed)
   }
-
-  unfold is_table(taken, places + [at], pieces, seed)
 }
 
 // Whether each of the pieces from `first` on has its number among those met, or its index is
@@ -247,11 +177,6 @@ proof fn spans_have_pieces(text: [u8], edges: [Size], stride: Size, first: Int, 
   require 0 <= first <= i < end, (end - 1) * stride + 2 <= edges.size
 
   claim piece_at(text, spans, stride, i - first) == piece_at(text, edges, stride, i)
-
-  prove 0 <= first * stride <= i * stride <= (end - 1) * stride
-    and (i - first) * stride == i * stride - first * stride
-  unfold piece_at(text, spans, stride, i - first)
-  unfold piece_at(text, edges, stride, i)
 }
 
 spec fn Batch.key(self, i: Int) -> Key {
@@ -284,9 +209,7 @@ proof fn makes_key(batch: Batch, i: Int, text: [u8], spans: [Size], stride: Size
   claim is_whole_key(batch.key_made(i), piece, seed)
 
   if 1 <= batch.sizes[i] <= short_size {
-    unfold piece_at(text, spans, stride, i)
     loads_key(text, spans.get(i * stride) else 0, batch.sizes[i], seed)
-    prove key_for(piece, seed).is_whole() by { unfold key_for(piece, seed) }
   }
 }
 

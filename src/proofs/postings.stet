@@ -14,9 +14,6 @@ proof fn places_adjoin(body: [u8], table: Table, index: Int) {
       and place_of(body, table, index - 1) is some(earlier) {
     place.rank == earlier.rank + earlier.frame.size and place.frame.base == earlier.frame.last + 1
   }
-
-  unfold place_of(body, table, index)
-  unfold place_of(body, table, index - 1)
 }
 
 // Returns what `place_of` does, for a chunk that's known to be there.
@@ -42,13 +39,7 @@ proof fn chunk_has_its_share(body: [u8], table: Table, positions: [Int], index: 
 
   claim positions[end - 1] == place.frame.last
 
-  unfold has_positions(body, table, positions)
   unfold has_chunk(body, table, index, positions)
-  prove place_of(body, table, index) == place and end <= positions.size
-  share = positions[place.rank..end]
-  prove chunk.decodes_to(body, place.start, place.frame, share)
-  prove every i in 0..place.frame.size { share[i] == positions[place.rank + i] }
-  unfold chunk.position_at(body, place.start, place.frame, place.frame.size - 1)
 }
 
 proof fn unpacks_to(body: [u8], table: Table, positions: [Int], chunks: Int) {
@@ -63,22 +54,7 @@ proof fn unpacks_to(body: [u8], table: Table, positions: [Int], chunks: Int) {
 
   chunk_has_its_share(body, table, positions, chunks - 1)
   places_adjoin(body, table, chunks - 1)
-  if chunks > 1 {
-    chunk_has_its_share(body, table, positions, chunks - 2)
-    unpacks_to(body, table, positions, chunks - 1)
-  }
-
-  prove unpacked(body, table, chunks - 1) == positions[..place.rank]
-  prove range_list(0, place.frame.size)
-      .map(i => chunk.position_at(body, place.start, place.frame, i))
-    == positions[place.rank..end]
-}
-
-proof fn positions_rise(positions: [Int], i: Int, j: Int) {
-  require is_rising(positions), 0 <= i <= j < positions.size
-  claim 0 <= positions[i] <= positions[j], i == j or positions[i] < positions[j]
-
-  unfold is_rising(positions)
+  if chunks > 1 { unpacks_to(body, table, positions, chunks - 1) }
 }
 
 proof fn chunk_is_sound(body: [u8], table: Table, positions: [Int], index: Int) {
@@ -96,17 +72,6 @@ proof fn chunk_is_sound(body: [u8], table: Table, positions: [Int], index: Int) 
   chunk_has_its_share(body, table, positions, index)
   places_adjoin(body, table, index)
   if index > 0 { chunk_has_its_share(body, table, positions, index - 1) }
-  positions_rise(positions, max(place.rank - 1, 0), place.rank)
-  prove every j in 0..place.frame.size {
-    every i in 0..j {
-      chunk.position_at(body, place.start, place.frame, i)
-        < chunk.position_at(body, place.start, place.frame, j)
-    }
-  } by {
-    unfold is_rising(positions)
-  }
-
-  unfold chunk.is_sound(body, place.start, place.frame)
 }
 
 proof fn is_at_rank(
@@ -123,25 +88,7 @@ proof fn is_at_rank(
   claim reader.position == chunk.position_at(body, reader.start, reader.frame, reader.index)
   claim reader.is_in_step(body) and reader.frame.last == last_in(body, table, index)
 
-  unfold is_in_chunk(body, table, index, rank, reader)
-  unfold reader.is_in_step(body)
-  places_adjoin(body, table, index)
   chunk_has_its_share(body, table, positions, index)
-}
-
-// A rising list has nothing between two neighbors, or beyond either end.
-proof fn nothing_between(positions: [Int], rank: Int, from: Int, to: Int) {
-  require is_rising(positions), 0 <= rank <= positions.size
-  require rank == 0 or positions[rank - 1] < from, rank == positions.size or to <= positions[rank]
-  claim has_none_in(positions, from, to)
-
-  prove every i in 0..positions.size { positions[i] < from or to <= positions[i] } by {
-    if i < rank {
-      positions_rise(positions, i, rank - 1)
-    } else {
-      positions_rise(positions, rank, i)
-    }
-  }
 }
 
 // A reader that skipped nothing in its chunk skipped nothing in the list.
@@ -158,13 +105,8 @@ proof fn lands_first(
   require reader.skipped_nothing(body, target), reader.index > 0 or reader.frame.base <= target
   claim positions.has(reader.position) and has_none_in(positions, target, reader.position)
 
-  is_at_rank(body, table, positions, index, rank, reader)
-  unfold is_in_chunk(body, table, index, rank, reader)
-  unfold reader.is_in_step(body)
-  places_adjoin(body, table, index)
   chunk_has_its_share(body, table, positions, index)
   chunk_is_sound(body, table, positions, index)
-  nothing_between(positions, rank + reader.index, target, reader.position)
 }
 
 proof fn ends_with_last_chunk(body: [u8], table: Table, positions: [Int]) {
@@ -174,11 +116,6 @@ proof fn ends_with_last_chunk(body: [u8], table: Table, positions: [Int]) {
 
   claim is_rising(positions) and positions.size == table.count and positions.last() == last
   claim last < table.universe and has_none_in(positions, last + 1, finished)
-
-  unfold has_positions(body, table, positions)
-  chunk_has_its_share(body, table, positions, table.chunks - 1)
-  places_adjoin(body, table, table.chunks - 1)
-  nothing_between(positions, positions.size, last + 1, finished)
 }
 
 proof fn rank_counts(positions: [Int], rank: Int, limit: Int) {
@@ -188,13 +125,10 @@ proof fn rank_counts(positions: [Int], rank: Int, limit: Int) {
   decreases limit
   claim count_below(positions, limit) == rank
 
-  unfold count_below(positions, limit)
-  if rank > 0 { positions_rise(positions, max(rank - 2, 0), rank - 1) }
   if limit <= 0 { return }
   if rank > 0 and positions[rank - 1] == limit - 1 {
     rank_counts(positions, rank - 1, limit - 1)
   } else {
-    nothing_between(positions, rank, limit - 1, limit)
     rank_counts(positions, rank, limit - 1)
   }
 }
@@ -203,17 +137,10 @@ proof fn all_are_counted(body: [u8], table: Table, positions: [Int]) {
   require has_positions(body, table, positions)
   claim count_below(positions, finished) == table.count
 
-  ends_with_last_chunk(body, table, positions)
   rank_counts(positions, positions.size, finished)
 }
 
 pub proof fn stays_on_shelf(bytes: [u8], universe: Count) {
   require is_sound(bytes, universe)
   claim every position in positions_in(bytes, universe) { position < universe }
-
-  unfold is_sound(bytes, universe)
-  if read_header(bytes, universe) returns header {
-    ends_with_last_chunk(bytes[header.1..], header.0, positions_in(bytes, universe))
-    unfold is_rising(positions_in(bytes, universe))
-  }
 }

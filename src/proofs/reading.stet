@@ -52,11 +52,7 @@ proof fn sizes_add_up(all: SpecSet<Span>, one: SpecSet<Span>, other: SpecSet<Spa
   claim all.size() == one.size() + other.size()
 
   if other.keys().first() is some(extra) {
-    one_more(all, all.without(extra), extra)
-    one_more(other, other.without(extra), extra)
     sizes_add_up(all.without(extra), one, other.without(extra))
-  } else {
-    same_size(all, one)
   }
 }
 
@@ -80,11 +76,7 @@ pub proof fn word_is_counted(question: Question, positions: [Int], until: Int) {
 
   claim all.size() == postings.count_below(positions, until)
 
-  unfold postings.count_below(positions, until)
-  if until == 0 {
-    same_size(all, SpecSet<Span>())
-    return
-  }
+  if until == 0 { return }
 
   word_is_counted(question, positions, until - 1)
   if positions.has(until - 1) {

@@ -87,10 +87,8 @@ proof fn word_begins_with(word: u64, code: u16, length: Int, width: Int, place: 
     code < 1 << length,
     place < 1 << (width - length)
   require word & low_bits.low_mask(width) == u64(code) | (u64(place) <<% length)
-  claim word & low_bits.low_mask(length) == code by { cases length }
-  claim u32.wrap(word >> length) & u32.wrap(low_bits.low_mask(width - length)) == place by {
-    cases length
-  }
+  claim word & low_bits.low_mask(length) == code
+  claim u32.wrap(word >> length) & u32.wrap(low_bits.low_mask(width - length)) == place
 }
 
 proof fn index_begins_with(word: u64, size: Int, length: Int) {
@@ -98,18 +96,7 @@ proof fn index_begins_with(word: u64, size: Int, length: Int) {
 
   require 1 <= length <= 13, 1 << length <= size <= Size.max_items(), size & (size - 1) == 0
 
-  claim 0 <= index < size and index & ((1 << length) - 1) == word & low_bits.low_mask(length) by {
-    cases length
-  }
-}
-
-proof fn is_on_stride(index: Int, size: Int, length: Int) {
-  require 1 <= length <= 13,
-    1 << length <= size <= Size.max_items(),
-    size & (size - 1) == 0,
-    0 <= index < size
-  claim 0 <= index >> length < size >> length by { cases length }
-  claim index == ((index >> length) << length) + (index & ((1 << length) - 1)) by { cases length }
+  claim 0 <= index < size and index & ((1 << length) - 1) == word & low_bits.low_mask(length)
 }
 
 // A decoder that understands a code reads it, with its place and its gap, as they were written.
@@ -139,18 +126,11 @@ pub proof fn reads_code(
   claim reading.size == code.width + if code.gap is none { decoder.gap_width } else { 0 }
 
   word = u64.wrap(number_at(bytes, offset, bits.window))
-  unfold decoder.understands(code, gaps)
   low_bits.number_is_in_word(bytes, offset, 0, bits.window)
   low_bits.number_is_in_word(bytes, offset, 0, code.width)
   prove word & low_bits.low_mask(code.width) == number_at(bytes, offset, code.width)
   word_begins_with(word, code.bits, code.length, code.width, place)
   index_begins_with(word, decoder.entries.size, code.length)
-  index = Int.wrap(word) & (decoder.entries.size - 1)
-  prove index & ((1 << code.length) - 1) == code.bits
-  prove decoder.entry_for(word) == decoder.entries[code.bits]
   meaning = decoder.meaning_of(decoder.entry_for(word))
   prove meaning.place_mask == u32.wrap(low_bits.low_mask(code.width - code.length))
-  prove place < 1 << code.bucket <= 1 << 31
-  prove meaning.first_form +% place == (1 << code.bucket) - 1 + place
-  unfold decoder.reading_at(bytes, gaps, offset)
 }

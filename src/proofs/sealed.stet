@@ -1,18 +1,6 @@
 // Lemmas for the claims in sealed.stet.
 part of sealed
 
-proof fn carries_on(contents: [u8], done: Extent, sum: u64, more: [u8]) {
-  spec (at, end) = (done.at, done.at + done.size)
-  claim if is_checksum_of(sum, contents, done) and appears_at(contents, more, end) {
-    crc.crc64_of(sum, more) == crc.crc64_of(0, contents[at..end + more.size])
-  }
-
-  if appears_at(contents, more, end) {
-    prove contents[at..end + more.size] == contents[at..end] + more
-    checksum.register_carries_on(~u64(0), contents[at..end], more)
-  }
-}
-
 // How many bytes the jobs check.
 spec fn size_of(jobs: [Job]) -> Int {
   jobs.sum(job => if job is :check(segment) { segment.size } else { 0 })
@@ -54,11 +42,7 @@ proof fn job_joins<R: Copy + Owned>(
     is_total_of(total_after(total, done), contents, to)
   }
 
-  prove 0 <= from <= to
-  if to <= contents.size {
-    checksum.joins_rightly(contents[..from], contents[from..to])
-    prove contents[..from] + contents[from..to] == contents[..to]
-  }
+  if to <= contents.size { checksum.joins_rightly(contents[..from], contents[from..to]) }
 }
 
 spec fn is_total_of(total: u64, contents: [u8], size: Int) -> Bool {

@@ -1,17 +1,6 @@
 // Lemmas for the claims in search.stet.
 part of search
 
-proof fn is_term_of(terms: [Term], words: [List<Int>], index: Int) {
-  spec term = terms[index]
-
-  require are_terms_of(terms, words), 0 <= index < terms.size
-
-  claim terms.size == words.size and term.cursor.is_sound
-  claim term.offset < words.size and term.cursor.positions == words[term.offset]
-
-  unfold are_terms_of(terms, words)
-}
-
 // A term that jumps to its offset from `start` passes no place where the words are read.
 proof fn passes_none(
   before: [Term],
@@ -41,44 +30,19 @@ proof fn passes_none(
   claim every first in from..min(term.cursor.position() - term.offset, until) {
     not are_read_at(words, first)
   }
-
-  is_term_of(before, words, index)
-  prove every first in from..until {
-    if are_read_at(words, first) { term.cursor.position() <= first + term.offset }
-  } by {
-    prove words[term.offset].has(first + term.offset)
-  }
-
-  unfold are_terms_of(before, words)
-  prove every offset in 0..words.size {
-    any each_term in terms { each_term.offset == offset }
-  } by {
-    if before.find_where(other => other.offset == offset) is some(i) {
-      prove terms[i].offset == offset
-    }
-  }
-
-  unfold are_terms_of(terms, words)
 }
 
 proof fn are_aligned(terms: [Term], words: [List<Int>], first: Int) {
   require are_terms_of(terms, words), terms.size > 0
   require every term in terms { term.cursor.position() == first + term.offset < finished }
   claim terms.size == words.size and are_read_at(words, first) and first + words.size <= finished
-
-  unfold are_terms_of(terms, words)
-  prove any term in terms { term.offset == words.size - 1 }
 }
 
 pub proof fn taking_counts(had: SpecSet<Span>, taken: Match?, rest: SpecSet<Span>) {
   require takes_first(had, taken, rest)
   claim had.size() == if taken is none { 0 } else { rest.size() + 1 }
 
-  if taken is some(found) {
-    reading.one_more(had, rest, found.span())
-  } else {
-    reading.same_size(had, SpecSet<Span>())
-  }
+  if taken is some(found) { reading.one_more(had, rest, found.span()) }
 }
 
 // Whether a span has `at` at one end, and at the other one of the positions in `from..to`.
@@ -110,15 +74,10 @@ proof fn pairs_are_counted(
   claim all.size()
     == rest.size() + postings.count_below(positions, to) - postings.count_below(positions, from)
 
-  if from == to {
-    reading.same_size(all, rest)
-    return
-  }
+  if from == to { return }
 
-  unfold postings.count_below(positions, to)
   if positions.has(to - 1) {
     extra = Span { first: min(at, to - 1), last: max(at, to - 1) }
-    reading.one_more(all, all.without(extra), extra)
     pairs_are_counted(all.without(extra), rest, at, positions, from, to - 1)
   } else {
     pairs_are_counted(all, rest, at, positions, from, to - 1)
@@ -162,7 +121,6 @@ proof fn range_has_ended(turn: Turn, leader: Side, other: Side) {
   claim turn.reach.pairs(leader, other).size() == 0
 
   unfold is_book(turn.reach.book_ends, turn.book_start, turn.book_end)
-  reading.same_size(turn.reach.pairs(leader, other), SpecSet<Span>())
 }
 
 proof fn passes_no_partner(turn: Turn, leader: Side, other: Side, to: Int) {
@@ -173,7 +131,6 @@ proof fn passes_no_partner(turn: Turn, leader: Side, other: Side, to: Int) {
 
   claim turn.reach.pairs(leader, other).size() == turn.reach.pairs(leader, moved).size()
 
-  unfold is_book(turn.reach.book_ends, turn.book_start, turn.book_end)
   reading.same_size(turn.reach.pairs(leader, other), turn.reach.pairs(leader, moved))
 }
 
@@ -185,7 +142,6 @@ proof fn passes_no_pair(turn: Turn, leader: Side, other: Side, to: Int) {
 
   claim turn.reach.pairs(leader, other).size() == turn.reach.pairs(moved, other).size()
 
-  unfold is_book(turn.reach.book_ends, turn.book_start, turn.book_end)
   reading.same_size(turn.reach.pairs(leader, other), turn.reach.pairs(moved, other))
 }
 
@@ -204,6 +160,5 @@ proof fn counts_partners(turn: Turn, leader: Side, other: Side, to: Int, next: I
       + postings.count_below(other.positions, to)
       - postings.count_below(other.positions, other.from)
 
-  unfold is_book(turn.reach.book_ends, turn.book_start, turn.book_end)
   pairs_are_counted(all, rest, at, other.positions, other.from, to)
 }

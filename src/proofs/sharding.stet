@@ -35,28 +35,10 @@ spec fn is_at(slots: [Int], start: Int, values: [Int]) -> Bool {
   every i, value in values { slots.get(start + i) == value }
 }
 
-proof fn starts_rise(starts: [Int], i: Int, j: Int) {
-  require 0 <= i <= j < starts.size, every k in 1..starts.size { starts[k - 1] <= starts[k] }
-  decreases j
-  claim starts[i] <= starts[j]
-
-  if i < j { starts_rise(starts, i, j - 1) }
-}
-
 proof fn nothing_is_dealt(slots: [Int], starts: [Int], ends: [Int]) {
   require starts.size == ends.size + 1, every k, end in ends { end == starts[k] }
   require every k in 1..starts.size { starts[k - 1] <= starts[k] }
   claim is_dealt(slots, starts, ends, [])
-
-  prove every j in 0..starts.size {
-    every i in 0..j { starts[i] <= starts[j] }
-  } by {
-    starts_rise(starts, i, j)
-  }
-
-  prove every number in 0..ends.size { bucket([], number).size == 0 }
-
-  unfold is_dealt(slots, starts, ends, [])
 }
 
 proof fn deals_one(
@@ -76,23 +58,6 @@ proof fn deals_one(
   require ends == old_ends.with_item_at(own, old_ends[own] + 1)
 
   claim is_dealt(slots, starts, ends, more)
-
-  unfold is_dealt(old_slots, starts, old_ends, entries)
-  buckets_grow(entries, entry)
-  prove every number, end in ends { end == starts[number] + bucket(more, number).size }
-  if every number, end in ends { end <= starts[number + 1] } {
-    prove every number, end in old_ends { end <= starts[number + 1] } by {
-      prove ends[number] >= end
-    }
-
-    prove every number in 0..ends.size { is_at(slots, starts[number], bucket(more, number)) } by {
-      prove is_at(old_slots, starts[number], bucket(entries, number))
-      prove number >= own or ends[number] <= starts[number + 1] <= starts[own]
-      prove number <= own or ends[own] <= starts[own + 1] <= starts[number]
-    }
-  }
-
-  unfold is_dealt(slots, starts, ends, more)
 }
 
 // Buckets that were given just the room that they need are full.
@@ -102,8 +67,6 @@ proof fn all_are_dealt(slots: [Int], starts: [Int], ends: [Int], entries: [Entry
   claim if every number, end in ends { end <= starts[number + 1] } {
     every number in 0..ends.size { is_at(slots, starts[number], bucket(entries, number)) }
   }
-
-  unfold is_dealt(slots, starts, ends, entries)
 }
 
 // What a table has for each of some tokens' spellings.
@@ -151,11 +114,6 @@ spec fn is_sorted_by_shard(tokens: [u32], bounds: [u32], routes: [u32], shard_co
     bounds[shard + 1] == bounds[shard] + bucket(all, shard).size
       and is_at(tokens, bounds[shard], bucket(all, shard))
   }
-}
-
-proof fn route_has_both(shard: Int, place: Int) {
-  require 0 <= shard, 0 <= place < 1 << place_bits
-  claim (shard << place_bits) | place == shard * (1 << place_bits) + place
 }
 
 // Whether each word's route has the number of the one shard that has it, and its place in that.
@@ -239,18 +197,6 @@ proof fn run_adds_words(runs: [Sorted], routes: [u32], words: [u32], run: Sorted
   require every i, route in run.routes { routes.get(added[i]) == route }
 
   claim have_words(all_runs, routes, all_words)
-
-  unfold have_words(runs, routes, words)
-  prove every number, each_run in all_runs {
-    are_routes(each_run.routes, routes, all_words, size_of(all_runs[..number]))
-  } by {
-    prove identical(all_runs[..number], runs[..number])
-    if number < runs.size {
-      prove are_routes(runs[number].routes, routes, words, size_of(runs[..number]))
-    }
-  }
-
-  unfold have_words(all_runs, routes, all_words)
 }
 
 // What the second pass deals for the positions below `end`: each one that's the shard's, to its
@@ -298,24 +244,11 @@ proof fn passes_agree(
     0 <= token and token / (1 << place_bits) < shard.end - shard.first
   }
 
-  if count == 0 {
-    prove own.size == 0
-    return
-  }
+  if count == 0 { return }
 
   entry = sorted_entry(routes[count - 1], count - 1)
-  earlier = bucket(by_shard(routes, count - 1), number)
   passes_agree(routes, words, base, number, shard, count - 1)
   buckets_grow(by_shard(routes, count - 1), entry)
-  prove leads_to(routes[count - 1], words[base + count - 1], number, shard)
-  if entry.bucket == number {
-    prove own == earlier + [entry.value]
-    prove gathered(own, base)
-      == gathered(earlier, base)
-        + [Entry { bucket: words[base + count - 1] - shard.first, value: base + count - 1 }]
-  } else {
-    prove own == earlier
-  }
 }
 
 proof fn stretch_is_gathered(sharding: Sharding, number: Size, run_number: Int, index: Int) {
@@ -334,38 +267,17 @@ proof fn stretch_is_gathered(sharding: Sharding, number: Size, run_number: Int, 
     == by_word(sharding.words, shard, before + first) + gathered(tokens, before + first)
   claim every token in tokens { token >> place_bits < shard.end - shard.first }
 
-  unfold run.is_sorted(size, sharding.shards.size)
-  unfold have_words(sharding.runs, sharding.routes, sharding.words)
   prove 0 <= first < run.tokens.size
   routes = stretch_of(run.routes, index, size)
-  stretch = stretch_of(run.tokens, index, size)
   prove routes.size == min(size, run.tokens.size - first)
     and run.has_sorted(index, size, sharding.shards.size)
-  prove are_routes(run.routes, sharding.routes, sharding.words, before)
-  prove 0 <= before and before + run.tokens.size <= sharding.words.size
-  prove every i, route in routes {
-    leads_to(route, sharding.words[before + first + i], number, shard)
-  } by {
-    prove route == run.routes[first + i]
-    prove sharding.routes.get(sharding.words[before + first + i]) == route
-  }
 
   passes_agree(routes, sharding.words, before + first, number, shard, routes.size)
-  unfold is_sorted_by_shard(stretch, bounds, routes, sharding.shards.size)
-  own = bucket(by_shard(routes, routes.size), number)
-  prove own.size == tokens.size and is_at(stretch, bounds[number], own)
-  prove every i, token in own { token == tokens[i] } by {
-    prove stretch.get(bounds[number] + i) == token
-  }
-
-  prove own == tokens
 }
 
 proof fn run_is_covered(run: Sorted, size: Places, shard_count: Int) {
   require run.is_sorted(size, shard_count)
   claim run.stretches.size * size >= run.tokens.size
-
-  unfold run.is_sorted(size, shard_count)
 }
 
 // A word's bucket has just the places where the word is.
@@ -374,16 +286,9 @@ proof fn bucket_has_places(words: [u32], shard: Shard, place: Size, end: Int) {
   decreases end
   claim bucket(by_word(words, shard, end), place) == places_of(shard.first + place, words, end)
 
-  if end == 0 {
-    prove bucket([], place).size == 0
-    return
-  }
+  if end == 0 { return }
 
   bucket_has_places(words, shard, place, end - 1)
-  buckets_grow(by_word(words, shard, end - 1), Entry {
-    bucket: words[end - 1] - shard.first,
-    value: end - 1,
-  })
 }
 
 proof fn places_rise(word: Int, words: [u32], end: Int) {
@@ -412,17 +317,6 @@ proof fn deals_to_one(
   require 0 <= end <= slots.size - more.size, every i in 0..end { slots[i] == old_slots[i] }
   require every i, entry in more { entry.bucket == 0 and slots[end + i] == entry.value }
   claim is_dealt(slots, starts, [end + more.size], entries + more)
-
-  unfold is_dealt(old_slots, starts, [end], entries)
-  prove more.filter(entry => entry.bucket == 0) == more
-  prove bucket(entries + more, 0) == bucket(entries, 0) + more.map(entry => entry.value)
-  prove [end][0] == end
-  if end + more.size <= starts[1] {
-    prove is_at(old_slots, starts[0], bucket(entries, 0))
-    prove is_at(slots, starts[0], bucket(entries + more, 0))
-  }
-
-  unfold is_dealt(slots, starts, [end + more.size], entries + more)
 }
 
 proof fn word_is_gathered(
@@ -443,8 +337,6 @@ proof fn word_is_gathered(
 
   bucket_has_places(words, shard, place, words.size)
   places_rise(shard.first + place, words, words.size)
-  prove every i, position in places { position == positions[start + i] }
-  unfold postings.is_rising(places)
 }
 
 // Where a shard's words start among its positions, and what has been dealt to them so far.
@@ -455,9 +347,4 @@ proof fn lists_grow(earlier: Lists, lists: Lists) {
   require lists.sizes == earlier.sizes + [lists.bytes.size - earlier.bytes.size]
   claim every i in 0..earlier.sizes.size { lists.get(i) == earlier.get(i) }
   claim lists.get(earlier.sizes.size) == lists.bytes[earlier.bytes.size..]
-
-  prove every i in 0..earlier.sizes.size { lists.get(i) == earlier.get(i) } by {
-    prove lists.sizes[..i] == earlier.sizes[..i]
-    prove 0 <= earlier.sizes[..i].sum() <= earlier.bytes.size - earlier.sizes[i]
-  }
 }

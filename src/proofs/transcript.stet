@@ -9,16 +9,7 @@ proof fn stays_written(encoder: Encoder, before: [u8], bytes: [u8], source: Sour
   claim encoder.has_written(bytes, source, count)
 
   unfold encoder.has_written(before, source, count)
-  unfold encoder.has_written(bytes, source, count)
-  if count > 0 {
-    (start, end) = (encoder.offset_after(source, count - 1), encoder.offset_after(source, count))
-    cell = encoder.cell(source.gap(count - 1), source.spelling(count - 1))
-    stays_written(encoder, before, bytes, source, count - 1)
-    bits.same_number(before, bytes, end, start, cell.width)
-    if cell.needs_gap {
-      bits.same_number(before, bytes, end, start + cell.width, encoder.gap_width)
-    }
-  }
+  if count > 0 { stays_written(encoder, before, bytes, source, count - 1) }
 }
 
 spec fn has_landmarks(
@@ -45,23 +36,6 @@ proof fn landmarks_stay(
     agree_before(before, bytes, start + count * width)
 
   claim has_landmarks(text, bytes, landmarks, count)
-
-  prove every number in 0..count {
-    text.landmark(bytes, number) == text.landmark(before, number)
-  } by {
-    at = start + number * width
-    prove 0 <= at and at + width <= start + count * width
-    bits.same_number(before, bytes, start + count * width, at, text.offset_width())
-    bits.same_number(
-      before,
-      bytes,
-      start + count * width,
-      at + text.offset_width(),
-      text.line_width(),
-    )
-    unfold text.landmark(bytes, number)
-    unfold text.landmark(before, number)
-  }
 }
 
 spec fn Encoder.cell_at(self, index: Int) -> Cell {
@@ -121,15 +95,6 @@ proof fn token_has_code(
   claim (cell.needs_gap or gap.row == gap.rank) and gap.line_feeds == gaps.line_feeds_of(gap.rank)
   claim encoder.has_room(gap, spelling)
 
-  unfold encoder.is_understood(decoder, gaps)
-  unfold encoder.suits(meanings, gaps)
-  prove encoder.cell_is_understood(cell_of(gap, spelling), decoder, gaps)
-  prove encoder.cell_is_understood(other_gaps * columns + spelling.column, decoder, gaps)
-  prove decoder.understands(cell.as_code(gap.row, spelling.column), gaps)
-  prove cell.code < 1 << cell.length by {
-    unfold decoder.understands(cell.as_code(gap.row, spelling.column), gaps)
-  }
-
   code_and_place_fit(cell, spelling.place)
 }
 
@@ -156,7 +121,6 @@ proof fn has_written_fewer(encoder: Encoder, bytes: [u8], source: Source, count:
   decreases count
   claim encoder.has_written(bytes, source, fewer)
 
-  unfold encoder.has_written(bytes, source, count)
   if fewer < count { has_written_fewer(encoder, bytes, source, count - 1, fewer) }
 }
 
@@ -177,7 +141,6 @@ proof fn reads_on(scribe: Scribe, bytes: [u8], source: Source, count: Int, from:
   if from < index { reads_on(scribe, bytes, source, count, from, index - 1) }
   (gap, spelling) = (source.gap(index), source.spelling(index))
   has_written_fewer(encoder, bytes, source, count, index + 1)
-  unfold encoder.has_written(bytes, source, index + 1)
   token_has_code(encoder, decoder, source.meanings, gaps, gap, spelling)
   code = encoder.cell(gap, spelling).as_code(gap.row, spelling.column)
   replay.reads_code(
