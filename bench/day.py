@@ -1,4 +1,4 @@
-"""Times a concordance maker's day, as TICKET.md describes it.
+"""Times a concordance maker's day: indexing a shelf of novels, and 500 queries.
 
     python3 bench/day.py FOLDER PROGRAM [PROGRAM ...]
 
