@@ -32,6 +32,13 @@ expect_text out 'words  10 (7 different)'
 expect_exit 2 index -o shelf/*.txt
 expect_text shelf/a.txt 'The grey sea'
 
+# The pipe only opens once indexing has begun to read it, so the novel is written after that.
+mkfifo slow
+{ echo 'my only copy' > novel.txt; echo 'a slow book'; } > slow &
+expect_exit 2 index slow -o novel.txt
+wait
+expect_text novel.txt 'my only copy'
+
 expect_exit 0 phrase shelf.idx 'sea, and' --width 9
 expect_text out 'shelf/a.txt:1  The grey [sea and] the last'
 expect_exit 0 near shelf.idx sea ship --width 0
