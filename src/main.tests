@@ -3,6 +3,7 @@ import server/scenarios {
   CommandResult, check_all_or_nothing, check_concurrent, read_file, read_file_bytes, run_command,
   write_file,
 }
+import sim
 import ./old_index
 
 const voyage =
@@ -61,6 +62,36 @@ test "an index or an empty file is replaced, and a book never is" with scenarios
     write_file("i", "")
     expect run_command("index shelf -o i").exit_code == 0
     expect run_command("index shelf/a.txt -o i").stdout.starts_with("books  1\n")
+  })
+}
+
+// No program can see a file that comes between its last look and its rename. So that look has to
+// wait until the rest of the work is done.
+test "a book that takes the index's name is kept, unless the index was all written" with scenarios {
+  set_time_limit(120s)
+  with_books(() => {
+    expect run_command("index shelf -o i").exit_code == 0
+    whole = read_file_bytes("i") else panic("it was just saved")
+    scenarios.main_host().edit_disk(disk => { _ = disk.files.swap_remove("i") })
+    if each(false, true) { expect run_command("index shelf/a.txt -o i").exit_code == 0 }
+
+    operation = each(1..=60)
+    (result, was_written) = sim.pause_at_file_operation(
+      operation,
+      1m,
+      () => run_command("index shelf -o i"),
+      _ => {
+        is_written = scenarios.main_host().edit_disk(disk => disk.files.values().has(whole))
+        write_file("i", harbor)
+        is_written
+      },
+    )
+
+    if operation == 60 { expect was_written is none }  // So no operation was left out.
+    if was_written == false {
+      expect result == trouble("i: it isn't an index, so it won't be overwritten")
+      expect read_file("i") == harbor
+    }
   })
 }
 
