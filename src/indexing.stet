@@ -43,6 +43,11 @@ pub fn build(sources: [Path], out: Path) -> Summary {
     :file(file) = take written else panic("a destination changed its kind")
     writer = file
     saved = summary
+
+    // Another file may have taken the name meanwhile. With the wait for the disk done first, the
+    // rename follows this look at once.
+    writer.sync()
+    if not may_replace(out) { fail Refusal.would_overwrite(out.display()) }
   })
 
   saved else panic("an index was saved without being written")
