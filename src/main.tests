@@ -65,6 +65,15 @@ test "an index or an empty file is replaced, and a book never is" with scenarios
   })
 }
 
+test "a device isn't taken for an empty file, though it has no size" with scenarios {
+  with_books(() => {
+    write_file("/dev/disk", harbor)
+    expect run_command("index shelf -o /dev/disk")
+      == trouble("/dev/disk: it isn't an index, so it won't be overwritten")
+    expect read_file("/dev/disk") == harbor
+  })
+}
+
 // No program can see a file that comes between its last look and its rename. So that look has to
 // wait until the rest of the work is done.
 test "a book that takes the index's name is kept, unless the index was all written" with scenarios {

@@ -29,6 +29,11 @@ expect_exit 0 index shelf/*.txt -o shelf.idx
 expect_exit 0 index shelf -o /dev/null
 expect_text out 'words  10 (7 different)'
 
+# In a pipe, the summary would follow the index and spoil it.
+{ "$PROGRAM" index shelf -o /dev/stdout 2> err || echo "$?" > code; } | cat > out
+[ ! -s out ] || { echo "an index was written to a pipe"; exit 1; }
+expect_text code 2
+
 expect_exit 2 index -o shelf/*.txt
 expect_text shelf/a.txt 'The grey sea'
 
