@@ -13,11 +13,12 @@ data Book { path: Path, size: Size? }
 
 // Each source is a book, or a folder with books in it.
 pub fn build(sources: [Path], out: Path) -> Summary {
-  claim before io.save(path, _, _) { may_replace(path) returned true }
-  claim before file_changes.save_by_writer(path, _, _) { may_replace(path) returned true }
+  claim before file_changes.save_by_writer(path, _, _) {
+    path == out and may_replace(path) returned true
+  }
+
   claim never uses files except [
     files.read,
-    io.save,
     file_changes.save_by_writer,
     file_changes.Writer.add,
     file_changes.Writer.sync,
@@ -72,6 +73,11 @@ fn may_replace(out: Path) -> Bool {
   // So no book that has any text is let through.
   claim every contents: List<u8> {
     if succeeds and holds(out, contents) and contents.size > 0 and is_utf8(contents) { not result }
+  }
+
+  // Nor is a pipe or a device, whose size says nothing of what it holds.
+  claim if succeeds and result {
+    any io.stat(asked) returned found { asked == out and (found?.kind else :file) is :file }
   }
 
   existing = io.stat(out) else return true
