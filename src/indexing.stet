@@ -11,7 +11,7 @@ pub type Refusal = would_overwrite(Text) | no_books(Text)
 // The size is none unless it's an ordinary file.
 data Book { path: Path, size: Size? }
 
-// Each source is a book, or a folder with books in it.
+// Each source is a book, or a folder with books in it. An index for /dev/null is only measured.
 pub fn build(sources: [Path], out: Path) -> Summary {
   claim before file_changes.save_by_writer(path, _, _) {
     path == out and may_replace(path) returned true
@@ -24,19 +24,13 @@ pub fn build(sources: [Path], out: Path) -> Summary {
     file_changes.Writer.sync,
   ]
 
-  if not may_replace(out) { fail Refusal.would_overwrite(out.display()) }
+  is_discarded = out.display() == "/dev/null"
+  if not is_discarded and not may_replace(out) { fail Refusal.would_overwrite(out.display()) }
 
   books = list_books(sources)
   var scans = scan_books(books, seed: Random.bytes(8).load_le64(0))
   names = books.map(book => book.path.display())
-
-  // Only `io.save` can write to a device, such as /dev/null.
-  if io.stat(out) is some(existing) and existing.kind is not :file {
-    (written, summary) = compiling.write(:memory([]), names, scans)
-    :memory(file) = written else panic("a destination changed its kind")
-    io.save(out, file)
-    return summary
-  }
+  if is_discarded { return compiling.write(:memory([]), names, scans).1 }
 
   var saved: Summary? = none
   file_changes.save_by_writer(out, (edit writer) => {
@@ -54,10 +48,12 @@ pub fn build(sources: [Path], out: Path) -> Summary {
   saved else panic("an index was saved without being written")
 }
 
-// Whether all that has been seen of a path agrees with its being a file that has these contents.
+// Whether all that has been seen of a path agrees with its being an ordinary file with these
+// contents.
 spec fn holds(path: Path, contents: [u8]) -> Bool {
-  io.holds(path.display(), contents)
-    and every io.stat(asked) returned found { asked != path or found?.size == contents.size }
+  io.holds(path.display(), contents) and every io.stat(asked) returned found {
+    asked != path or found is some(stat) and stat.kind is :file and stat.size == contents.size
+  }
 }
 
 // Only an index or an empty file is replaced. Otherwise a slip such as `-o novels/*.txt` would
@@ -81,7 +77,7 @@ fn may_replace(out: Path) -> Bool {
   }
 
   existing = io.stat(out) else return true
-  existing.size == 0 or sealed.has_signature(io.open(out))
+  existing.kind is :file and (existing.size == 0 or sealed.has_signature(io.open(out)))
 }
 
 fn list_books(sources: [Path]) -> List<Book> {
