@@ -62,6 +62,17 @@ expect_exit 0 index numbers.txt -o numbers.idx
 expect_exit 0 phrase numbers.idx 2097152 2097153 --width 9
 expect_text out 'numbers.txt:2097152  …2097151 [2097152 2097153] 2097154…'
 
+# The listing waits for its reader, as it does for a pager, while the index is written over.
+yes 'the sea ship' | head -n 300000 > long.txt
+expect_exit 0 index long.txt -o long.idx
+{ echo 'the sea ship'; yes 'the ship sea' | head -n 299999; } > long.txt
+expect_exit 0 index long.txt -o other.idx
+echo 0 > code
+{ "$PROGRAM" phrase long.idx sea --width 0 2> err || echo "$?" > code; } |
+  { read -r _; dd if=other.idx of=long.idx conv=notrunc 2> /dev/null; cat > out; }
+if grep -F -m 1 '[ship]' out; then echo "a search for sea showed that"; exit 1; fi
+expect_text code 3
+
 printf x >> shelf.idx
 expect_exit 3 phrase shelf.idx sea
 expect_text err damaged
