@@ -206,6 +206,35 @@ test "a query during indexing sees the old index or the new one" with scenarios 
   })
 }
 
+// The two indexes have the same layout, so a mixture of them needn't look damaged.
+test "an index that's written over in place gives no mixed answer" with scenarios {
+  set_time_limit(120s)
+  with_books(() => {
+    command = each("phrase i sea --width 2000", "near i sea ship -w 1 --count")
+    write_file("a.txt", "ship sea ship ship\n".repeat(15))
+    expect run_command("index a.txt -o i").exit_code == 0
+    (replacement, new_answer) = (read_file_bytes("i") else [], run_command(command))
+    write_file("a.txt", "sea ship ship ship\n".repeat(15))
+    expect run_command("index a.txt -o i").exit_code == 0
+    old_answer = run_command(command)
+
+    operation = each(1..=60)
+    (result, change) = sim.pause_at_file_operation(
+      operation,
+      1m,
+      () => run_command(command),
+      _ => write_file("i", replacement),
+    )
+
+    if operation == 60 { expect change is none }  // So no operation was left out.
+    if result.exit_code == 3 {
+      expect old_answer.stdout.starts_with(result.stdout)
+    } else {
+      expect result == old_answer or result == new_answer
+    }
+  })
+}
+
 // This was written by concord before it had a second format.
 const first_format: [u8] = embed "../test/first_format.idx"
 const samples = embed "../sample/"
