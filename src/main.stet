@@ -84,6 +84,7 @@ fn ask(file: cli.File, question: Query, showing: Showing) -> u8 {
   outcome = question.answer(file.path(), output) catch e {
     return match e {
       chunk.Damaged(_) => complain(exit_bad_index, "{file.text()}: the index is damaged")
+      sealed.Changed(_) => complain(exit_bad_index, "{file.text()}: it changed while it was read")
       sealed.Foreign(reason) => complain(exit_bad_index, "{file.text()}: {reason.message}")
       io.Error(error) => complain(exit_trouble, error.unquoted())
     }

@@ -326,7 +326,11 @@ fn Plan.finish_listing(self, file: sealed.File, take listing: Listing, pace: Pac
     (edit progress) => @next_batch(edit progress, pace),
     :in_order,
     0,
-    (take matches) => @shelf.show(file, matches, columns),
+    (take matches) => {
+      lines = @shelf.show(file, matches, columns)
+      file.check_unchanged()
+      lines
+    },
     (edit _, take lines) => print(lines),
   )
 }

@@ -30,6 +30,9 @@ pub table Foreign | message: Str {
   other_version   | "another version of concord made this index"
 }
 
+// The file was written to while it was open, so what was read may not be what was checked.
+pub data Changed {}
+
 // Some bytes of the file.
 pub data Extent { at: Size, size: Size }
 
@@ -90,7 +93,12 @@ pub fn has_signature(file: io.File) -> Bool {
 }
 
 // An open file, whose contents end at `end`.
-pub type File { file: io.File, pub readonly end: Size, pub readonly version: u8 }
+pub type File {
+  file: io.File,
+  as_opened: io.Stat,
+  pub readonly end: Size,
+  pub readonly version: u8,
+}
 
 // Whether each read of the disk so far has agreed with these contents.
 spec fn disk_holds(contents: [u8]) -> Bool {
@@ -139,12 +147,13 @@ pub fn open_while<R: Copy + Owned>(
   } except [begin]
 
   opened = io.open(path)
+  as_opened = opened.stat()
   if not has_signature(opened) { fail Foreign.not_an_index }
   end = opened.size() - checksum_size
   if end < signature_size { fail Damaged {} }
   stored = opened.read_exact(end, checksum_size) else fail Damaged {}
   signature = opened.read_exact(0, signature_size) else fail Damaged {}
-  file = File { file: opened, end, version: signature[family.size] }
+  file = File { file: opened, as_opened, end, version: signature[family.size] }
 
   // A small file takes less time than starting the other cores.
   is_known = first_version <= file.version <= version
@@ -191,7 +200,14 @@ pub fn open_while<R: Copy + Owned>(
   if total != stored.load_le64(0) { fail Damaged {} }
   if not is_known { fail Foreign.other_version }
   value = begun.take() else begin(file)
+  file.check_unchanged()
   (file, value)
+}
+
+// Whatever is read after `open_while` has returned has to be followed by this before it's let out.
+pub fn File.check_unchanged(self) {
+  now = @file.stat()
+  if now.size != @as_opened.size or now.modified != @as_opened.modified { fail Changed {} }
 }
 
 type Job = begin | check(Extent)
