@@ -29,6 +29,15 @@ expect_exit 0 index shelf/*.txt -o shelf.idx
 expect_exit 0 index shelf -o /dev/null
 expect_text out 'words  10 (7 different)'
 
+mkdir linking
+echo 'The grey sky' > linking/c.txt
+ln -s ../shelf linking/more
+expect_exit 0 index linking -o linking.idx
+expect_text err 'linking/more: it leads out of the folder'
+expect_exit 0 index linking linking/more -o linking.idx
+expect_text out 'books  3'
+[ ! -s err ] || { echo "a link that was named was warned of: $(cat err)"; exit 1; }
+
 # In a pipe, the summary would follow the index and spoil it.
 { "$PROGRAM" index shelf -o /dev/stdout 2> err || echo "$?" > code; } | cat > out
 [ ! -s out ] || { echo "an index was written to a pipe"; exit 1; }
