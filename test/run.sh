@@ -38,6 +38,26 @@ expect_exit 0 index linking linking/more -o linking.idx
 expect_text out 'books  3'
 [ ! -s err ] || { echo "a link that was named was warned of: $(cat err)"; exit 1; }
 
+# Wherever a link is and however it leads to a book, the link is named if the book is left out.
+for link in tree/link tree/deep/link tree/deep/.link tree/link.txt; do
+  for target in "$PWD/shelf" "$PWD/shelf/a.txt" ../shelf ../../shelf .. ../.. . hop "${link##*/}"; do
+    rm -rf tree
+    mkdir -p tree/deep
+    echo 'a book' > tree/c.txt
+    ln -s "$target" "$link"
+    [ "$target" != hop ] || ln -s "$PWD/shelf" "${link%/*}/hop"
+    code=0
+    "$PROGRAM" index tree -o tree.idx > out 2> err || code=$?
+    if [ -e "$link/a.txt" ] || [ -e "$link/shelf/a.txt" ] || [ -f "$link" ]; then
+      expect_text err "$link: "
+    fi
+
+    # Only a link that has a book's name stops the indexing.
+    case $link in *.txt) expected=2 ;; *) expected=0 ;; esac
+    [ "$code" = "$expected" ] || { echo "$link to $target gave exit code $code"; exit 1; }
+  done
+done
+
 # In a pipe, the summary would follow the index and spoil it.
 { "$PROGRAM" index shelf -o /dev/stdout 2> err || echo "$?" > code; } | cat > out
 [ ! -s out ] || { echo "an index was written to a pipe"; exit 1; }
