@@ -26,6 +26,8 @@
   twice is indexed twice.
 - Indexing saves nothing if a book can't be read or isn't UTF-8, if a folder has no .txt files, or
   if one of a folder's books is a link that leads out of it.
+- Inside a folder, a link that isn't named .txt isn't followed, and gets a warning. To index the
+  books that it leads to, name the link on the command line too.
 - An index is only saved as an ordinary file, and never to a pipe or a device. `-o /dev/null` prints
   the summary and saves nothing.
 - An index whose first seven bytes are damaged looks like any other file, so it has to be removed

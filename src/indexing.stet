@@ -2,6 +2,7 @@
 import cores
 import file_changes
 import io
+import system
 import ./compiling { Summary }
 import ./scanning { Scan, Scanner }
 import ./sealed
@@ -83,7 +84,7 @@ fn may_replace(out: Path) -> Bool {
 fn list_books(sources: [Path]) -> List<Book> {
   var books = List<Book>()
   for source in sources {
-    books.append(books_in(source) catch e {
+    books.append(books_in(source, sources) catch e {
       // Trouble with an earlier book is reported first.
       for book in books { _ = io.read_text(book.path) }
       fail e
@@ -93,15 +94,28 @@ fn list_books(sources: [Path]) -> List<Book> {
   books
 }
 
-fn books_in(source: Path) -> List<Book> {
+fn books_in(source: Path, sources: [Path]) -> List<Book> {
   stat = io.stat(source)
   if not (stat is some(found) and found.kind is :folder) { return [Book.new(source, stat)] }
-  books = io
-    .walk(source, enter: _ => true)
-    .filter(entry => entry.stat.kind is not :folder and entry.name.ends_with_no_case_ascii(".txt"))
-    .map(entry => Book.new(entry.path, entry.stat))
+  entries = io.walk(source, enter: _ => true)
+  for entry in entries {
+    if entry.stat.kind is :link and not is_book(entry) { warn_of_link(entry.path, sources) }
+  }
+
+  books = entries.filter(is_book).map(entry => Book.new(entry.path, entry.stat))
   if books.is_empty() { fail Refusal.no_books(source.display()) }
   books
+}
+
+fn is_book(entry: io.WalkEntry) -> Bool {
+  entry.stat.kind is not :folder and entry.name.ends_with_no_case_ascii(".txt")
+}
+
+// A link may lead to a folder of books, but the limits in package.stet don't let us look.
+fn warn_of_link(link: Path, sources: [Path]) {
+  name = link.display()
+  if sources.any(source => source.display().trim_suffix("/") == name) { return }
+  Log.line("concord: {system.unquoted_line(name)}: it's a link, so name it too if it has books")
 }
 
 fn Book.new(path: Path, stat: io.Stat?) -> Book {

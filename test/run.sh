@@ -33,7 +33,7 @@ mkdir linking
 echo 'The grey sky' > linking/c.txt
 ln -s ../shelf linking/more
 expect_exit 0 index linking -o linking.idx
-expect_text err 'linking/more: it leads out of the folder'
+expect_text err "linking/more: it's a link"
 expect_exit 0 index linking linking/more -o linking.idx
 expect_text out 'books  3'
 [ ! -s err ] || { echo "a link that was named was warned of: $(cat err)"; exit 1; }
