@@ -56,6 +56,12 @@ test "labels are padded to the widest, and context stops at a book's edges" {
   expect line_of(shelf, Match { book: 1, first: 2, last: 2 }, 8) == "b:1                  [three]\n"
 }
 
+test "names that differ only in their spaces are told apart" {
+  shelf = saved(each(1, 2), ["a b", "a  b"], ["one", "two"])
+  expect line_of(shelf, Match { book: 0, first: 0, last: 0 }, 0) == "a b:1   [one]\n"
+  expect line_of(shelf, Match { book: 1, first: 1, last: 1 }, 0) == "a  b:1  [two]\n"
+}
+
 // Each word is four columns and gives its own number, and there are seven to a line.
 test "every match is shown with its own words and line, on either side of a landmark" {
   size = each(127, 128, 129, 256, 300)
