@@ -1,5 +1,6 @@
 import io
 import system { FakeDisk }
+import unicode
 import ./compiling
 
 with Fs, Disk, FileInfo, FileControl = FakeDisk.new()
@@ -60,6 +61,26 @@ test "names that differ only in their spaces are told apart" {
   shelf = saved(each(1, 2), ["a b", "a  b"], ["one", "two"])
   expect line_of(shelf, Match { book: 0, first: 0, last: 0 }, 0) == "a b:1   [one]\n"
   expect line_of(shelf, Match { book: 1, first: 1, last: 1 }, 0) == "a  b:1  [two]\n"
+}
+
+type Names = List<Text> where it.size <= 4
+
+// The middle word's passage is a simple one, and the first word's isn't.
+test "a label is its book's name, and the passages line up" (names: Names, spaces: u8) {
+  all = names + ["a{" ".repeat(spaces % 4)}\u{a0}b", " ".repeat(spaces % 5)]
+  shelf = saved(each(1, 2), all, all.map(_ => "one two three"))
+  var widths = Set<Int>()
+  for book, name in all {
+    safe = name.char_list().map(c => if c.is_unsafe_to_print() { "\u{fffd}" } else { "{c}" })
+    for at in [3 * book, 3 * book + 1] {
+      line = line_of(shelf, Match { book, first: at, last: at }, 0)
+      label = line.cut_last('[').0
+      expect label.trim_end() == "{safe.join("")}:1"
+      widths.add(unicode.display_width(label))
+    }
+  }
+
+  expect widths.size == 1
 }
 
 // Each word is four columns and gives its own number, and there are seven to a line.
