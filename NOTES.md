@@ -36,4 +36,5 @@
   concord refuses as another version's.
 - The summary's figure for the books' text is the room that it takes in the index, compressed.
 - Lines are counted by line feeds. A passage shows each run of white space as one space, and each
-  control character as U+FFFD.
+  control character as U+FFFD. A book's name keeps its spaces, and has U+FFFD for each control
+  character and each byte that isn't UTF-8.

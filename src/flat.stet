@@ -7,7 +7,7 @@ pub fn one_line(text: Str) -> Text {
   for c in text.chars {
     if c is '\u{feff}' { continue }  // a byte-order mark
     if not c.is_space() {
-      shown.push_char(if c.is_unsafe_to_print() { '\u{fffd}' } else { c })
+      shown.push_char(safe_char(c))
     } else if not is_after_space {
       shown.push(' ')
     }
@@ -16,6 +16,17 @@ pub fn one_line(text: Str) -> Text {
   }
 
   shown
+}
+
+// A book's name keeps its spaces as they are, since they tell it from another's.
+pub fn safe_name(name: Str) -> Text {
+  var shown = ""
+  for c in name.chars { shown.push_char(safe_char(c)) }
+  shown
+}
+
+inline fn safe_char(c: Char) -> Char {
+  if c.is_unsafe_to_print() { '\u{fffd}' } else { c }
 }
 
 // Returns the number of characters if they're all simple, and otherwise 0. Each simple character

@@ -12,7 +12,7 @@ pub fn label_columns(name: Str, line: Int) -> Int {
 
 pub inline fn digits(line: Int) -> Int { u64(max(line, 1)).ilog10() + 1 }
 
-fn label(name: Str, line: Int) -> Text { "{one_line(name)}:{line}" }
+fn label(name: Str, line: Int) -> Text { "{flat.safe_name(name)}:{line}" }
 
 // Returns how many words to take on each side of a match. A word and the gap after it take two
 // columns or more, so this many overfill a side.

@@ -124,7 +124,7 @@ type Label { bytes: List<u8>, number_at: Size }
 const margin = 2
 
 fn Label.new(name: Str, plan: Layout) -> Label {
-  var bytes = concat([flat.one_line(name), ":"])
+  var bytes = concat([flat.safe_name(name), ":"])
   number_at = bytes.size
   bytes.grow_by(plan.label_columns - (layout.label_columns(name, 0) - 1) + margin, ' ')
   Label { bytes, number_at }
