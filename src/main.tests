@@ -181,6 +181,13 @@ test "a query that makes no sense exits with 2" with scenarios {
   })
 }
 
+test "a word that's typed in Latin-1 isn't dropped from a phrase" with scenarios {
+  with_index(() => {
+    accented_a = system.decode_file_name([0xe0])
+    expect run_command("phrase i '{accented_a}' the --count") == trouble("the query isn't UTF-8")
+  })
+}
+
 test "a damaged index is refused, even if the query wouldn't read the damage" with scenarios {
   with_index(() => {
     var file = read_file_bytes("i") else panic("it was just saved")
