@@ -54,6 +54,7 @@ fn main() -> u8 {
       indexing.Refusal(:would_overwrite(name)) =>
         complain(exit_trouble, "{name}: it isn't an index, so it won't be overwritten")
       indexing.Refusal(:no_books(name)) => complain(exit_trouble, "{name}: it has no .txt files")
+      query.Invalid(:not_utf8) => complain(exit_trouble, "the query isn't UTF-8")
       query.Invalid(:no_words) => complain(exit_trouble, "the phrase has no words in it")
       query.Invalid(:not_one_word(text)) => complain(exit_trouble, "\"{text}\" isn't a single word")
     }

@@ -13,7 +13,7 @@ part proofs/query
 pub type Query = phrase(keys: List<Text>) | near(one: Text, other: Text, within: Int)
 
 // The user's words can't be searched for.
-pub type Invalid = no_words | not_one_word(Text)
+pub type Invalid = not_utf8 | no_words | not_one_word(Text)
 
 pub type Limit = Int where it >= 1
 pub type Output = count | passages(limit: Limit?, context_columns: u16)

@@ -11,6 +11,18 @@ fn printed(question: Query, output: Output, pace: Pace) -> (Outcome, List<u8>) {
   (outcome, stdout.out)
 }
 
+test "a query is refused as not UTF-8 just when it isn't" (before: Text, middle: List<u8>) {
+  typed = concat([before, middle, "a"])
+  text = system.decode_file_name(typed)
+  if typed.utf8() is none {
+    expect phrase(text) fails Invalid.not_utf8
+    expect near(text, "sea", 5) fails Invalid.not_utf8
+    expect near("sea", text, 5) fails Invalid.not_utf8
+  } else {
+    expect phrase(text) is :phrase(_)
+  }
+}
+
 type Small = Int where 1 <= it <= 30
 
 test "dividing the work changes no answer" (seed: u32, small: Small, limit: Small?) {
