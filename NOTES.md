@@ -21,6 +21,7 @@
 - A script that's written without spaces isn't split into words, so each run of its letters is one.
 - A word that's searched for near itself pairs with its other occurrences, once for each pair.
 - Each of `near`'s two operands has to be one word, so `well-known` is refused.
+- A query that isn't UTF-8 is refused.
 - `--count` prints 0 when nothing matches, and can't be used with `--limit`.
 - Books are in the order that they were given, and a folder's are sorted by name. One that's given
   twice is indexed twice.

@@ -1,6 +1,7 @@
 // Runs a search on an index, and prints what it finds.
 import cores
 import io
+import system
 import ./postings { Cursor, finished }
 import ./reading { Question, Span }
 import ./sealed
@@ -21,7 +22,7 @@ pub type Output = count | passages(limit: Limit?, context_columns: u16)
 pub type Outcome = found | not_found | absent_word(Text)
 
 pub fn phrase(text: Str) -> Query {
-  keys = words.keys(text)
+  keys = typed_keys(text)
   if keys.is_empty() { fail Invalid.no_words }
   :phrase(keys)
 }
@@ -31,8 +32,14 @@ pub fn near(one: Str, other: Str, within: Int) -> Query {
 }
 
 fn only_key(text: Str) -> Text {
-  [key] = words.keys(text) else fail Invalid.not_one_word(text)
+  [key] = typed_keys(text) else fail Invalid.not_one_word(text)
   key
+}
+
+// An argument's bad bytes arrive as escapes, which would pass for punctuation.
+fn typed_keys(argument: Str) -> List<Text> {
+  if system.raw_name_bytes(argument).utf8() is none { fail Invalid.not_utf8 }
+  words.keys(argument)
 }
 
 // A query with its words' lists. A word that's repeated is read once, and its cursors share the
