@@ -5,6 +5,14 @@
   close enough counts, in either order, so "sea sea ship" has two matches for `sea` and `ship`.
 - **Does a phrase stop at punctuation?** The spec speaks only of words, so it doesn't: `sea the`
   matches "…the sea. The ship…". Only the end of a book stops a match.
+- **Are these worth a third format?** Each would change which words an index holds.
+  - A soft hyphen or a zero-width joiner ends its word unless a letter or a digit comes straight
+    after it. So one before an apostrophe or an accent splits the word, as in the Bengali spelling
+    U+09B0 U+200D U+09CD U+09AF. They could be ignored wherever they are.
+  - Case follows Unicode's default rules, so `istanbul` doesn't find the Turkish "İstanbul".
+  - U+02BC counts as a letter, so `don't` doesn't find "donʼt".
+- **Should a book with NUL bytes be refused?** English in UTF-16 with no byte-order mark is valid
+  UTF-8, so it's indexed, with each letter as a word.
 
 ## Rules that must always hold
 1. Every list gives back exactly the positions that went in, whether I step through it or jump.
@@ -17,7 +25,7 @@
 
 ## Other rules
 - "Ahab's" is a different word from "Ahab", and "café" from "cafe". Straight and curly apostrophes
-  are the same, and soft hyphens are ignored.
+  are the same, and a soft hyphen between two letters is ignored.
 - A script that's written without spaces isn't split into words, so each run of its letters is one.
 - A word that's searched for near itself pairs with its other occurrences, once for each pair.
 - Each of `near`'s two operands has to be one word, so `well-known` is refused.
