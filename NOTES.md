@@ -1,18 +1,7 @@
 # Notes
 
 ## Open questions about the spec
-- **What is one match of two nearby words?** The spec doesn't say. Every pair of occurrences that's
-  close enough counts, in either order, so "sea sea ship" has two matches for `sea` and `ship`.
-- **Does a phrase stop at punctuation?** The spec speaks only of words, so it doesn't: `sea the`
-  matches "…the sea. The ship…". Only the end of a book stops a match.
-- **Are these worth a third format?** Each would change which words an index holds.
-  - A soft hyphen or a zero-width joiner ends its word unless a letter or a digit comes straight
-    after it. So one before an apostrophe or an accent splits the word, as in the Bengali spelling
-    U+09B0 U+200D U+09CD U+09AF. They could be ignored wherever they are.
-  - Case follows Unicode's default rules, so `istanbul` doesn't find the Turkish "İstanbul".
-  - U+02BC counts as a letter, so `don't` doesn't find "donʼt".
-- **Should a book with NUL bytes be refused?** English in UTF-16 with no byte-order mark is valid
-  UTF-8, so it's indexed, with each letter as a word.
+None.
 
 ## Rules that must always hold
 1. Every list gives back exactly the positions that went in, whether I step through it or jump.
@@ -22,13 +11,28 @@
 4. A damaged index is refused, wherever the damage is. It never gives me an answer.
 5. The passage that I'm shown is the one that matched, with the right book and line.
 6. Indexing never destroys a book, and never leaves me half an index.
+7. A pattern finds just what I'd find by reading word by word, each match once however its
+   alternatives or terms overlap, and none runs from one book into the next.
+8. The whole tally adds up to `--count`, and each line counts just the matches with that wording.
 
 ## Other rules
 - "Ahab's" is a different word from "Ahab", and "café" from "cafe". Straight and curly apostrophes
   are the same, and a soft hyphen between two letters is ignored.
 - A script that's written without spaces isn't split into words, so each run of its letters is one.
-- A word that's searched for near itself pairs with its other occurrences, once for each pair.
-- Each of `near`'s two operands has to be one word, so `well-known` is refused.
+- Each word of a query is a term. `*` stands for any characters within one word, or none, and `|`
+  joins alternatives. A lone `*` is any one word of the same book.
+- Terms and words are compared case-folded, with straight apostrophes, no invisible joiners, and
+  accents composed. So `stras*` finds "Straße", and `cafe*` doesn't find "café".
+- In cutting a query into words, a star counts as a letter. A `|` without a word directly on each
+  side is refused, as in `dogs'|cats`, where the apostrophe is no part of the word.
+- If no word fits a whole term, the message names the first such term, spelled as it's compared.
+- A phrase runs across punctuation, so `sea the` matches "…the sea. The ship…".
+- `near` counts every close pair of two different occurrences, so "sea sea ship" has two matches for
+  `sea` and `ship`. A pair is one match even if both of its words fit both terms.
+- Each of `near`'s two operands has to be one term, so `well-known` and `well-kn*` are refused.
+- `--forms` prints a count, a tab and a wording on each line, with the highest count first and ties
+  in the order of their code points. `--limit` keeps the first lines of the whole tally, `--width`
+  has no effect, and `--count` is refused. With no matches it prints nothing, and exits with 1.
 - A query that isn't UTF-8 is refused.
 - `--count` prints 0 when nothing matches, and can't be used with `--limit`.
 - Books are in the order that they were given, and a folder's are sorted by name. One that's given
