@@ -1,0 +1,55 @@
+import unicode
+
+fn spaced_terms(query: Str) -> Text { parse(query).join(" ") }
+
+test spaced_terms {
+  "Lov* *NESS s*ng*"       => "lov* *ness s*ng*"
+  "as * as"                => "as * as"
+  "Go|GOES|gon*, home"     => "go|goes|gon* home"
+  "*’S darcy'* '*'"        => "*'s darcy'* *"
+  "well-kn*|a-b"           => "well kn*|a b"
+  "Straß* CAFE\u{301}*"    => "strass* café*"
+  "a\u{ad}* *\u{200d}b"    => "a* *b"
+  "who? [a]* \\* *\u{301}" => "who a * * *\u{301}"
+}
+
+test "a bar needs a word directly on each side" {
+  query = each("|", "a|", "|a", "a||b", "a |b", "a| b", "dogs'|cats", "a|'tis", "a|\u{301}b", "*|.")
+  expect parse(query) fails StrayBar {}
+}
+
+test "a query with no star or bar is cut as a book is" (text: Text) {
+  plain = text.replace("*", "").replace("|", "")
+  expect parse(plain) == words.keys(plain)
+}
+
+test "a key is composed, and has no character that a pattern treats specially" {
+  for code in 0..0x3100 {
+    c = Char.of(u32(code)) else continue
+    for key in words.keys("{c} A{c} {c}\u{301}") {
+      expect key == unicode.nfc(key) and not key.bytes.any(byte => `*|?\`.bytes.has(byte))
+    }
+  }
+}
+
+fn fits(typed: Str, word: Str) -> Bool {
+  alternatives(parse(typed)[0]).fits_starred(words.key(word))
+}
+
+test fits {
+  "lov*", "Lov"                => true
+  "lov*", "glove"              => false
+  "*ness", "nesses"            => false
+  "s*ng*", "singing"           => true
+  "a*a", "a"                   => false
+  "*'s", "Darcy’s"             => true
+  "stras*", "Straße"           => true
+  "cafe*", "café"              => false
+  "cafe*", "cafe\u{301}"       => false
+  "*e\u{301}", "CAFÉ"          => true
+  "ΟΔΟΣ*", "οδοστρωτήρας"      => true
+  "x*|*y", "Darcy"             => true
+  "conc*", "con\u{ad}cordance" => true
+}
+
+expect alternatives("a|**").has_lone_star() and not alternatives("a|*a*").has_lone_star()
