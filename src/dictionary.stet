@@ -64,20 +64,53 @@ pub fn find<E>(
   wanted = home(key, layout.group_count)
   table_at = layout.groups.at + layout.groups.size + Int(wanted.group) * offset_size
   offsets = file.read(extent(table_at, 2 * offset_size))
-  start = Size.of(offsets.load_le64(0)) else fail Damaged {}
-  end = Size.of(offsets.load_le64(offset_size)) else fail Damaged {}
+  (start, end) = bounds(offsets)
   group = file.read(extent(layout.groups.at + start, end - start))
 
-  var at = 0
-  var list = extent(read_size(group, edit at), 0)
-  while at < group.size {
-    tagged = read_size(group, edit at)
-    list = extent(list.at + list.size, read_size(group, edit at))
-    form = u32.of(tagged >> tag_bits) else fail Damaged {}
-    if tagged % (1 << tag_bits) == wanted.tag and has_key(form) { return list }
+  var reader = GroupReader.new(group)
+  while reader.next() is some(word) {
+    if word.tag == wanted.tag and has_key(word.form) { return word.list }
   }
 
   none
+}
+
+// Passes the rank of a form of each word, and where its list is, in the order of the lists.
+pub fn each_word<E>(file: sealed.File, layout: Layout, f: fn(u32, Extent) fails E) {
+  groups = file.read(layout.groups)
+  table_size = (Int(layout.group_count) + 1) * offset_size
+  offsets = file.read(extent(layout.groups.at + layout.groups.size, table_size))
+  for number in 0..Int(layout.group_count) {
+    (start, end) = bounds(offsets[number * offset_size..])
+    var reader = GroupReader.new(groups.slice(start, end) else fail Damaged {})
+    while reader.next() is some(word) { f(word.form, word.list) }
+  }
+}
+
+// Returns where a group begins and ends, from its part of the table.
+fn bounds(offsets: [u8]) -> (Size, Size) fails Damaged {
+  start = Size.of(offsets.load_le64(0)) else fail Damaged {}
+  end = Size.of(offsets.load_le64(offset_size)) else fail Damaged {}
+  (start, end)
+}
+
+data Word { form: u32, tag: u8, list: Extent }
+
+type GroupReader { group: [u8], at: Int, list_at: Int }
+
+fn GroupReader.new(group: [u8]) -> GroupReader fails Damaged {
+  var at = 0
+  list_at = read_size(group, edit at)
+  GroupReader { group, at, list_at }
+}
+
+fn GroupReader.next(edit self) -> Word? fails Damaged {
+  if @at >= @group.size { return none }
+  tagged = read_size(@group, edit @at)
+  list = extent(@list_at, read_size(@group, edit @at))
+  @list_at = list.at + list.size
+  form = u32.of(tagged >> tag_bits) else fail Damaged {}
+  Word { form, tag: u8(tagged % (1 << tag_bits)), list }
 }
 
 fn extent(at: Int, size: Int) -> Extent fails Damaged {

@@ -11,7 +11,7 @@ import bytes { Bytes }
 import ./chunk { Damaged }
 import ./dictionary
 import ./lexicon { Lexicon }
-import ./sealed
+import ./sealed { Extent }
 import ./transcript { Symbol, Transcript }
 import ./words
 
@@ -50,11 +50,19 @@ pub fn open(file: sealed.File) -> Index {
 
 // Returns a word's list, still compressed, or none if no book has it. The word has to be a key.
 pub fn Index.list(self, file: sealed.File, word: Str) -> List<u8>? {
-  extent = try dictionary.find(file, @dictionary, word, rank => {
-    var form = List<u8>()
-    @forms.append(file, @forms.find(rank), edit form)
-    words.key(form.utf8() else fail Damaged {}) == word
-  })
-
+  extent = try dictionary.find(file, @dictionary, word, rank => key_of(file, @forms, rank) == word)
   file.read(extent)
+}
+
+// Passes each word's key, and where its list is, in the order of the lists.
+pub fn Index.each_word<E>(self, file: sealed.File, f: fn(Str, Extent) fails E) {
+  var forms = copy @forms
+  forms.load(file, forms.count)
+  dictionary.each_word(file, @dictionary, (rank, list) => f(key_of(file, forms, rank), list))
+}
+
+fn key_of(file: sealed.File, forms: Lexicon, rank: u32) -> Text {
+  var form = List<u8>()
+  forms.append(file, forms.find(rank), edit form)
+  words.key(form.utf8() else fail Damaged {})
 }

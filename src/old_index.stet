@@ -43,7 +43,7 @@ pub fn Index.list(self, file: sealed.File, word: Str) -> List<u8>? {
   later = @groups.partition_point(group => group.first_word <= word)
   if later == 0 { return none }
   group = @groups[later - 1]
-  headings = bytes.try_decode<Headings>(file.read(group.headings)) else fail Damaged {}
+  headings = group.read_headings(file)
 
   var at = group.lists_at
   for heading in headings.words {
@@ -52,6 +52,21 @@ pub fn Index.list(self, file: sealed.File, word: Str) -> List<u8>? {
   }
 
   none
+}
+
+// Passes each word's key, and where its list is, in the order of the lists.
+pub fn Index.each_word<E>(self, file: sealed.File, f: fn(Str, Extent) fails E) {
+  for group in @groups {
+    var at = group.lists_at
+    for heading in group.read_headings(file).words {
+      f(heading.word, Extent { at, size: heading.list_size })
+      at = Size.of(at + heading.list_size) else fail Damaged {}
+    }
+  }
+}
+
+fn Group.read_headings(self, file: sealed.File) -> Headings {
+  bytes.try_decode<Headings>(file.read(@headings)) else fail Damaged {}
 }
 
 // Some of a book's text. It begins on `line`, and its first word is the book's `first_word`.

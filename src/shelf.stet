@@ -9,6 +9,7 @@ import ./postings { Count }
 import ./replay { Decoder }
 import ./sealed
 import ./search { BookEnds, Match }
+import ./terms { Alternatives }
 
 pub type Shelf {
   pub readonly book_ends: BookEnds,
@@ -65,6 +66,34 @@ pub fn Shelf.list(self, file: sealed.File, word: Str) -> List<u8>? {
   match @format {
     :first(opened) => opened.list(file, word)
     :second(opened, _) => opened.list(file, word)
+  }
+}
+
+// Neighboring words' lists are mostly small, so one read serves many.
+const lists_ahead = 4096
+
+// Returns the key of each word that fits a term, with its list, still compressed.
+pub fn Shelf.lists_fitting(self, file: sealed.File, term: Alternatives) -> Map<Text, List<u8>> {
+  var lists = Map<Text, List<u8>>(), window = sealed.Window.new()
+  for key in term.exact {
+    if @list(file, key) is some(list) { lists[key] = list }
+  }
+
+  if term.starred.is_empty() { return lists }
+  @format.each_word(file, (key, list) => {
+    if term.fits_starred(key) {
+      at = window.load(file, list, lists_ahead)
+      lists[key] = window.bytes[at..at + list.size]
+    }
+  })
+
+  lists
+}
+
+fn Format.each_word<E>(self, file: sealed.File, f: fn(Str, sealed.Extent) fails E) {
+  match self {
+    :first(opened) => opened.each_word(file, f)
+    :second(opened, _) => opened.each_word(file, f)
   }
 }
 

@@ -26,6 +26,19 @@ test "the books' ends are worked out" {
   expect opened.book_ends == [3, 3, 4] and opened.word_count == 4
 }
 
+test "a term is fitted to the words' keys, and finds each word once" {
+  (file, opened) = saved(each(1, 2), ["a"], ["LOVED love Love glove Straße cafe\u{301} Darcy’s"])
+  term = terms.alternatives("lov*|love|*ved|strass*|cafe*|*'s|whale")
+  expect opened.lists_fitting(file, term).keys().sorted() == ["darcy's", "love", "loved", "strasse"]
+}
+
+test "a star finds every word's list, however many groups they fill" {
+  keys = List.filled_by(each(0, 1, 64, 65, 2000), n => "w{n}")
+  (file, opened) = saved(each(1, 2), ["a"], [keys.join(" ")])
+  lists = opened.lists_fitting(file, terms.alternatives("w*"))
+  expect lists.size == keys.size and keys.all(key => opened.list(file, key) == lists[key])
+}
+
 test "a sealed file that has no catalog is refused" {
   var file = concat([sealed.begin()[..7], [each(u8(1), 2)]])
   file.grow_by(each(0, 7, 8, 20), each(u8(0), 255))
