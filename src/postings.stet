@@ -50,6 +50,26 @@ inline fn Table.offset_at(self, index: Count) -> Size { @rank_at(index) + @rank_
 
 inline fn Table.bit_size(self) -> Size { @last_at(@chunks) }
 
+inline fn Table.put_header(self, edit out: List<u8>) {
+  leb128.put(edit out, u64(@count))
+  leb128.put(edit out, u64(@chunks))
+}
+
+inline fn Table.put_entry(
+  self,
+  edit body: [u8],
+  index: Count,
+  last: Size,
+  end: Size,
+  offset: Size,
+) {
+  bits.put(edit body, @last_at(index), last)
+  if @chunks > 1 {
+    bits.put(edit body, @rank_at(index), end)
+    bits.put(edit body, @offset_at(index), offset)
+  }
+}
+
 pub spec fn is_rising(positions: [Int]) -> Bool {
   opaque
 
@@ -136,8 +156,7 @@ pub fn append(edit out: List<u8>, positions: [Position], universe: Count) {
   })
 
   start = out.size
-  leb128.put(edit out, u64(positions.size))
-  leb128.put(edit out, u64(ends.size))
+  table.put_header(edit out)
   body_start = out.size
   body_size = (table.bit_size() + frames.sum(frame => frame.bit_size())).ceil_div(8)
   out.grow_by(body_size + bits.padding, 0)
@@ -146,12 +165,7 @@ pub fn append(edit out: List<u8>, positions: [Position], universe: Count) {
   var offset: Size = 0
   for index, frame in frames {
     end = ends[index]
-    bits.put(edit body, table.last_at(index), frame.last)
-    if table.chunks > 1 {
-      bits.put(edit body, table.rank_at(index), end)
-      bits.put(edit body, table.offset_at(index), offset)
-    }
-
+    table.put_entry(edit body, index, frame.last, end, offset)
     chunk.write(edit body, table.bit_size() + offset, frame, positions[end - frame.size..end])
     offset += frame.bit_size()
   }
@@ -195,6 +209,38 @@ fn decodes_to(padded: [u8], universe: Count, positions: [Position]) -> Bool fail
   }
 
   true
+}
+
+// Returns the list that has every position. Its chunks are all runs, which take no room, so only
+// its table has to be written. Like `append`, it reads the list back.
+pub fn full(universe: Count) -> List<u8> {
+  require universe > 0
+
+  table = Table.new(universe, universe, universe.ceil_div(chunk.max_size))
+  var body = List.filled(table.bit_size().ceil_div(8) + bits.padding, u8(0)), list = List<u8>()
+  for index in 0..table.chunks {
+    end = min((index + 1) * chunk.max_size, universe)
+    table.put_entry(edit body, index, end - 1, end, offset: 0)
+  }
+
+  table.put_header(edit list)
+  list.extend(body[..body.size - bits.padding])
+  is_intact = is_all_runs(list, universe) catch _ { false }
+  if not is_intact { panic("a full list didn't have every position") }
+  list
+}
+
+fn is_all_runs(list: [u8], universe: Count) -> Bool fails Damaged {
+  (table, body_start) = read_header(list, universe)
+  body = list[body_start..]
+  for index in 0..table.chunks {
+    place = find_place(body, table, index)
+    end = place.rank + place.frame.size
+    if place.frame.base != place.rank or place.frame.last != end - 1 { return false }
+    if index == table.chunks - 1 and end != universe { return false }
+  }
+
+  table.count == universe
 }
 
 // How many of the positions are below a limit.

@@ -45,6 +45,11 @@ test "a list decodes to the positions that went in" (stretches: Stretches, seed:
   expect decode(encode(positions, universe), universe) == positions
 }
 
+test "a full list has every position, wherever its last chunk ends" {
+  size = each(1, 2, 511, 512, 513, 1024, 1025, 70_000)
+  expect decode(full(size), size) == List<Position>.filled_by(size, position => position)
+}
+
 test "the smallest and the largest positions" {
   expect decode(encode([0], 1), 1) == [0]
   far: List<Position> =
