@@ -246,6 +246,9 @@ fn align(edit terms: [Term], from: Count, until: Count, words: ProofOnly<List<Li
 //
 // Whichever list is behind leaps to just short of the other. So the rarer word sets the pace, and
 // the commoner one is only read around it.
+//
+// Two patterns' lists may overlap. A position that's in both pairs with those of `either`, which is
+// their union, so no pair is found twice.
 pub type Near {
   book_ends: BookEnds,
   within: Count,
@@ -253,6 +256,7 @@ pub type Near {
   is_one_word: Bool,
   behind: Cursor,
   ahead: Cursor,
+  either: Cursor?,
   pairs: Pairs?,  // those that are being listed
 }
   claim if @pairs is some(pairs) { are_sound(pairs, @book_ends, @within) }
@@ -346,12 +350,14 @@ pub spec fn nearness_of(one: Cursor, other: Cursor, within: Int, book_ends: [Cou
 }
 
 // The two words may be the same. An occurrence is then paired with the others, and not with itself.
+// Two different lists that overlap need a cursor on their union too.
 pub fn near(
   take one: Cursor,
   take other: Cursor,
   within: Count,
   book_ends: BookEnds,
   range: Range = everywhere,
+  either: Cursor? = none,
 ) -> Near fails Damaged {
   claim if can_pair(one, other) {
     succeeds
@@ -360,7 +366,7 @@ pub fn near(
         == nearness_of(one, other, within, book_ends).matches(range.from, range.until)
   }
 
-  is_one_word = one.position() == other.position()
+  is_one_word = either is none and one.position() == other.position()
   one.seek(range.from)
   other.seek(range.from)
   Near {
@@ -370,6 +376,7 @@ pub fn near(
     is_one_word,
     behind: one,
     ahead: other,
+    either,
     pairs: none,
   }
 }
@@ -411,23 +418,8 @@ pub Near is Search {
 
   // There can be far more pairs than words, so this counts each word's pairs with two jumps.
   fn count(edit self) -> Int fails Damaged {
-    var total = 0
-    if edit @pairs is some(pairs) {
-      spec from = pairs.partner.position()
-      before = pairs.partner.rank()
-      pairs.partner.seek(pairs.end)
-      total = pairs.partner.rank() - before
-      proof if (old self).is_sound() {
-        pairs_are_counted(
-          (old self).left(),
-          (old self).unlisted(),
-          pairs.first,
-          pairs.partner.positions,
-          from,
-          pairs.partner.position(),
-        )
-      }
-    }
+    var total = @count_listed()
+    if @either is not none { return total + @count_by_first_word() }
 
     // The rarer word leads. Of two cursors on one word, the earlier does.
     is_ahead_leading = if @is_one_word {
@@ -443,6 +435,25 @@ pub Near is Search {
     @behind.seek(finished)
     total
   }
+}
+
+// Counts the pairs that are being listed, and uses them up.
+fn Near.count_listed(edit self) -> Int fails Damaged {
+  edit pairs = @pairs else return 0
+  before = pairs.partner.rank()
+  pairs.partner.seek(pairs.end)
+  pairs.partner.rank() - before
+}
+
+// It's slower than `count_around`, which would count a pair twice if both words were in both lists.
+fn Near.count_by_first_word(edit self) -> Int fails Damaged {
+  var total = 0
+  while @next_pairs() is some(pairs) {
+    @pairs = pairs
+    total += @count_listed()
+  }
+
+  total
 }
 
 // For each of the leader's positions, `low` and `high` move to either side of its partners.
@@ -542,8 +553,12 @@ fn Near.next_pairs(edit self) -> Pairs? fails Damaged {
 
     if @behind.position() > @ahead.position() { swap(edit @behind, edit @ahead) }
 
-    // Two cursors only meet if they're on the same word.
-    if @behind.position() == @ahead.position() { @ahead.next() }
+    // Two cursors only meet if they're on the same list, or on two that overlap.
+    if @behind.position() == @ahead.position() {
+      if @either is not none and @behind.position() < @until { return @pairs_of_both() }
+      @ahead.next()
+    }
+
     if @ahead.position() == finished or @behind.position() >= @until { return none }
 
     first = @behind.position()
@@ -561,4 +576,15 @@ fn Near.next_pairs(edit self) -> Pairs? fails Damaged {
 
     @behind.seek(book_end)
   }
+}
+
+// Takes the pairs of the position that both cursors are at. There may be none.
+fn Near.pairs_of_both(edit self) -> Pairs fails Damaged {
+  first = @behind.position()
+  book = book_at(@book_ends, first)
+  @behind.next()
+  @ahead.next()
+  edit either = @either else panic("two lists overlap, and have no union")
+  either.seek(first + 1)
+  Pairs { book, first, partner: either, end: min(first + @within + 1, @book_ends[book]) }
 }

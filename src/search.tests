@@ -195,3 +195,56 @@ test "a search of a range finds just the matches that begin in it" (
     == read_for_near(books, query[0], query[last], within)
       .filter(found => range.from <= found.first < range.until)
 }
+
+fn list_fitting(books: [Book], term: [Word]) -> List<u8>? {
+  all = books.flat_map(book => book)
+  positions = List<chunk.Position>.filled_by(all.size, at => at).filter(at => term.has(all[at]))
+  if positions.is_empty() { none } else { postings.encode(positions, all.size) }
+}
+
+fn check_terms(books: [Book], one: [Word], other: [Word], within: Count, range: Range) {
+  shelf = shelf_of(books)
+  [some(ones), some(others), some(either)] = [
+    list_fitting(books, one),
+    list_fitting(books, other),
+    list_fitting(books, one + other),
+  ] else return
+
+  var expected = List<Match>()
+  for word in one {
+    for partner in other { expected.append(read_for_near(books, word, partner, within)) }
+  }
+
+  expected.sort_by(found => (found.first, found.last))
+  expected.dedup()
+  search = near(
+    postings.open(ones, shelf.size),
+    postings.open(others, shelf.size),
+    within,
+    shelf.ends,
+    range,
+    postings.open(either, shelf.size),
+  )
+  expect matches_of(search) == expected.filter(found => range.from <= found.first < range.until)
+}
+
+test "terms that overlap find each pair once" (
+  books: List<Book>,
+  one: Query,
+  other: Query,
+  within: Distance,
+) {
+  check_terms(books, one, other, within, everywhere)
+}
+
+test "terms that overlap find each pair once, in a range of long books" (
+  seed: u32,
+  one: Query,
+  other: Query,
+  within: Distance,
+  from: u16,
+  size: u16,
+) {
+  range = Range { from: from % 2000, until: Int(from % 2000) + size % 2000 }
+  check_terms(long_books(seed), Set.of(one).keys(), Set.of(other).keys(), within, range)
+}
