@@ -1,7 +1,11 @@
 # Notes
 
 ## Open questions about the spec
-None.
+- **Should context that's cut just after an accented letter lose the accent?** The patterns ticket's
+  case `near i.idx 'lov*' '*ed' -w 3 --width 10` ends with "the cafe…", where the book has "café",
+  typed as e and U+0301. But that ticket also says that matches are shown as before, and concord has
+  always shown that passage with "the café…". The accent is kept, so the output differs from that
+  case by that one code point.
 
 ## Rules that must always hold
 1. Every list gives back exactly the positions that went in, whether I step through it or jump.

@@ -8,7 +8,8 @@ import ./indexing
 import ./query { Query }
 import ./sealed
 
-// Indexes a shelf of novels, and finds phrases and nearby words in it.
+// Indexes a shelf of novels, and finds phrases and nearby words in it. In a search, * stands for
+// any characters within a word, and | joins alternatives, as in 'lov*' or 'go|went'.
 type Command =
   | index(books: Books, Indexing)  // index text files, and the .txt files in folders
   | phrase(index: cli.File, words: Words, Showing)  // find words that follow one another
@@ -55,6 +56,8 @@ fn main() -> u8 {
         complain(exit_trouble, "{name}: it isn't an index, so it won't be overwritten")
       indexing.Refusal(:no_books(name)) => complain(exit_trouble, "{name}: it has no .txt files")
       query.Invalid(:not_utf8) => complain(exit_trouble, "the query isn't UTF-8")
+      query.Invalid(:stray_bar) =>
+        complain(exit_trouble, "\"|\" needs a word directly on each side")
       query.Invalid(:no_words) => complain(exit_trouble, "the phrase has no words in it")
       query.Invalid(:not_one_word(text)) => complain(exit_trouble, "\"{text}\" isn't a single word")
     }

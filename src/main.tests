@@ -169,10 +169,88 @@ test "a search that finds nothing exits with 1, as one across two books does" wi
   })
 }
 
+// Runs a scene on each format.
+fn with_darcy(scene: fn()) {
+  with_books(() => {
+    texts: List<Text> = [
+      "Darcy loved her. Darcy’s love was as deep as\n"
+        + "the sea, and she loved, LOVED the cafe\u{301}, as well she might, as\n",
+      "Good as gold, said the Darcys. A beloved glove\n"
+        + "lay in the cafeteria, as lovely as Darcy's café.\n",
+    ]
+    write_file("a.txt", texts[0])
+    write_file("b.txt", texts[1])
+    expect run_command("index a.txt b.txt -o i") == printed([
+      "books  2",
+      "words  40 (26 different)",
+      "lists  88 bytes (17.6 bits a position; plain integers would take 160 bytes)",
+      "file   821 bytes (177 of them the books' text)",
+    ])
+    if each(false, true) { write_file("i", old_index.encode(["a.txt", "b.txt"], texts)) }
+    scene()
+  })
+}
+
+test "a pattern finds a word in all its forms" with scenarios {
+  with_darcy(() => {
+    expect run_command("phrase i 'darcy*' --width 10") == printed([
+      "a.txt:1            [Darcy] loved he…",
+      "a.txt:1  …ved her. [Darcy’s] love was…",
+      "b.txt:1  …said the [Darcys]. A belov…",
+      "b.txt:2  …ovely as [Darcy's] café.",
+    ])
+    expect run_command("phrase i 'love|whale|LOVE|glove' --count") == printed(["2"])
+  })
+}
+
+test "a lone star needs a real word in the same book" with scenarios {
+  with_darcy(() => {
+    expect run_command("phrase i as '*' as --width 10") == printed([
+      "a.txt:1  …love was [as deep as] the sea,…",
+      "b.txt:2  …feteria, [as lovely as] Darcy's …",
+    ])
+    expect run_command("phrase i '* good'").exit_code == 1
+    expect run_command("phrase i 'might as *'").exit_code == 1
+    expect run_command("phrase i '* *' --count") == printed(["38"])
+  })
+}
+
+test "a pair is one match, even if both of its words fit both terms" with scenarios {
+  with_darcy(() => {
+    expect run_command("near i 'lov*' '*ed' -w 3 --width 10") == printed([
+      "a.txt:1      Darcy [loved her. Darcy’s love] was as d…",
+      "a.txt:2  … and she [loved, LOVED] the cafe\u{301}…",
+    ])
+
+    // The context is cut just as it is without a pattern, so the accent stays with its letter.
+    expect run_command("near i loved loved --width 10")
+      == printed(["a.txt:2  … and she [loved, LOVED] the cafe\u{301}…"])
+  })
+}
+
+test "the first term that no word fits is named" with scenarios {
+  with_darcy(() => {
+    expect run_command("phrase i 'the Whal* kraken|squid' --count") == CommandResult {
+      exit_code: 1,
+      stdout: "0\n",
+      stderr: "concord: no matches: no book has the word \"whal*\"\n",
+    }
+
+    write_file("empty.txt", "...")
+    expect run_command("index empty.txt -o i").exit_code == 0
+    expect run_command("phrase i '*'").stderr == "concord: no matches: no book has the word \"*\"\n"
+  })
+}
+
 test "a query that makes no sense exits with 2" with scenarios {
   with_index(() => {
     expect run_command("phrase i ...") == trouble("the phrase has no words in it")
     expect run_command("near i grey-sea ship") == trouble("\"grey-sea\" isn't a single word")
+    expect run_command("near i 'well-kn*' ship") == trouble("\"well-kn*\" isn't a single word")
+    for stray in ["phrase i 'love | loved'", "phrase i 'sea|' ship", "near i sea '|'"] {
+      expect run_command(stray) == trouble("\"|\" needs a word directly on each side")
+    }
+
     expect run_command("phrase gone sea") == trouble("gone: no such file or folder")
     for wrong in ["phrase i", "near i sea", "near i sea ship -w 0", "phrase i sea -c -n 1"] {
       result = run_command(wrong)
@@ -256,6 +334,8 @@ test "an index of the first format gives the same answers as a new one" with sce
       ("phrase", "the"),
       ("phrase", "ship’s log"),
       ("near", "the a -w 9"),
+      ("phrase", "'the|a * s*'"),
+      ("near", "'*e' 't*' -w 3"),
     ] {
       for options in ["", "--count", "--width 9", "--width 300"] {
         expect run_command("{command} new {operands} {options}")
@@ -332,6 +412,51 @@ test "the commands print what reading the books finds" (novels: Novels, sought: 
   })
 }
 
+// A term as it's typed, and the keys of the spellings that a reader would say fit it.
+table Term    | typed: Str         | keys: Str {
+  sea         | "Sea"              | "sea"
+  any_word    | "*"                | "sea café can’t"
+  prefix      | "CA*"              | "café can’t"
+  unaccented  | "*e*"              | "sea"
+  accented    | "*e\u{301}"        | "café"
+  overlapping | "sea|s*|*’t|whale" | "sea can’t"
+  listed      | "café|sea"         | "sea café"
+  absent      | "cafe*|whale"      | ""
+}
+
+fn Term.fits(self, word: Spelling) -> Bool { @keys.words().has(word.key) }
+
+type Terms = List<Term> where 1 <= it.size <= 3
+
+test "patterns find what reading the books finds" (novels: Novels, terms: Terms, is_old: Bool)
+    with scenarios {
+  with_books(() => {
+    names = List.filled_by(novels.size, number => "s/{number}.txt")
+    texts = novels.map(novel => novel.map(((word, gap)) => "{word.text}{gap.text}").join(""))
+    for number, text in texts { write_file(names[number], text) }
+    expect run_command("index s -o i").exit_code == 0
+    if is_old { write_file("i", old_index.encode(names, texts)) }
+
+    check_search(novels, "phrase i '{terms.map(term => term.typed).join(" ")}'", span => {
+      span.size == terms.size
+        and List.filled_by(span.size, at => terms[at].fits(span[at].0)).all(fits => fits)
+    })
+
+    (one, other) = (terms[0], terms[terms.size - 1])
+    check_search(novels, "near i '{one.typed}' '{other.typed}' -w 3", span => {
+      (first, last) = (span[0].0, span[span.size - 1].0)
+      2 <= span.size <= 4
+        and (one.fits(first) and other.fits(last) or other.fits(first) and one.fits(last))
+    })
+  })
+}
+
+fn check_search(novels: Novels, command: Str, is_match: fn([(Spelling, Gap)]) -> Bool) {
+  lines = read_through(novels, is_match)
+  expect unpadded(command) == lines
+  expect run_command("{command} --count").stdout == "{lines.size}\n"
+}
+
 // Such a file may give wrong answers, since nothing can tell it from a real one.
 test "an index that's forged to pass its checksum never causes a panic" with scenarios {
   set_time_limit(120s)
@@ -350,6 +475,9 @@ test "an index that's forged to pass its checksum never causes a panic" with sce
       write_file("i", forged)
       expect run_command(
         if at % 2 == 0 { "phrase i the grey" } else { "near i the grey" }
+      ).exit_code is 0 | 1 | 3
+      expect run_command(
+        if at % 2 == 0 { "phrase i '* *e*'" } else { "near i 's*' '*a*'" }
       ).exit_code is 0 | 1 | 3
     }
   })

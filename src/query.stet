@@ -2,19 +2,21 @@
 import cores
 import io
 import system
+import ./merging
 import ./postings { Cursor, finished }
 import ./reading { Question, Span }
 import ./sealed
 import ./search { Match, Range, Search }
 import ./shelf { Shelf }
-import ./words
+import ./terms
 
 part proofs/query
 
+// Each of its words is a term, as terms.stet spells it.
 pub type Query = phrase(keys: List<Text>) | near(one: Text, other: Text, within: Int)
 
 // The user's words can't be searched for.
-pub type Invalid = not_utf8 | no_words | not_one_word(Text)
+pub type Invalid = not_utf8 | stray_bar | no_words | not_one_word(Text)
 
 pub type Limit = Int where it >= 1
 pub type Output = count | passages(limit: Limit?, context_columns: u16)
@@ -39,12 +41,17 @@ fn only_key(text: Str) -> Text {
 // An argument's bad bytes arrive as escapes, which would pass for punctuation.
 fn typed_keys(argument: Str) -> List<Text> {
   if system.raw_name_bytes(argument).utf8() is none { fail Invalid.not_utf8 }
-  words.keys(argument)
+  terms.parse(argument) catch terms.StrayBar(_) { fail Invalid.stray_bar }
 }
 
-// A query with its words' lists. A word that's repeated is read once, and its cursors share the
+// A query with its terms' lists. A term that's repeated is read once, and its cursors share the
 // bytes.
-type Plan { query: Query, shelf: Shelf, lists: Map<Text, List<u8>> }
+type Plan {
+  query: Query,
+  shelf: Shelf,
+  lists: Map<Text, List<u8>>,
+  either: List<u8>? = none,  // the union of `near`'s two lists, if they overlap
+}
 
 spec fn Query.words(self) -> [Text] {
   match self {
@@ -119,13 +126,21 @@ fn Query.begin(self, file: sealed.File, output: Output, pace: Pace) -> Start {
   var plan = Plan { query: self, shelf: shelf.open(file), lists: Map() }
   for key in @keys() {
     if plan.lists.has(key) { continue }
-    plan.lists[key] = plan.shelf.list(file, key) else return :absent_word(key)
+    plan.lists[key] = plan.shelf.term_list(file, key) else return :absent_word(key)
   }
 
+  if @keys().any(key => terms.is_pattern(key)) { plan.merge_overlap() }
   :passages(limit, columns) = output else return :counting(plan.begin_count(pace))
   var listing = Listing { columns, left: limit, batch_words: pace.first_batch_words }
   first_lines = plan.begin_listing(file, edit listing, pace)
   :listing(plan, listing, first_lines)
+}
+
+fn Plan.merge_overlap(edit self) {
+  :near(one, other, _) = @query else return
+  if one != other and merging.overlap(@lists[one], @lists[other], @shelf.word_count) {
+    @either = merging.union([@lists[one], @lists[other]], @shelf.word_count)
+  }
 }
 
 // How the work is divided among the cores. It changes no answer, and tests pass smaller numbers.
@@ -164,8 +179,15 @@ fn Plan.near(self, within: Int, range: Range) -> search.Near {
   }
 
   cursors = @cursors()
+  either: Cursor? = if @either is some(list) {
+    postings.open(list, @shelf.word_count)
+  } else {
+    none
+  }
+
   proof if @is_sound() { ends_on_shelf(self) }
-  search.near(cursors[0], cursors[1], min(within, @shelf.word_count), @shelf.book_ends, range)
+  distance = min(within, @shelf.word_count)
+  search.near(cursors[0], cursors[1], distance, @shelf.book_ends, range, either)
 }
 
 fn Plan.phrase(self, range: Range) -> search.Phrase {

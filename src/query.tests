@@ -18,6 +18,9 @@ test "a query is refused as not UTF-8 just when it isn't" (before: Text, middle:
     expect phrase(text) fails Invalid.not_utf8
     expect near(text, "sea", 5) fails Invalid.not_utf8
     expect near("sea", text, 5) fails Invalid.not_utf8
+  } else if text.has('|') {
+    _ = phrase(text) catch e { expect e is :stray_bar }
+    expect phrase(text.replace("|", "a|a")) is :phrase(_)
   } else {
     expect phrase(text) is :phrase(_)
   }
@@ -39,7 +42,14 @@ test "dividing the work changes no answer" (seed: u32, small: Small, limit: Smal
     most_batch_words: small + 2,
   }
 
-  for question in [phrase("w0"), phrase("w1 w1"), near("w0", "w1", 6), near("w2", "w2", 9)] {
+  for question in [
+    phrase("w0"),
+    phrase("w1 w1"),
+    phrase("* w0|w1"),
+    near("w0", "w1", 6),
+    near("w2", "w2", 9),
+    near("w0|w1", "*1|w2", 3),
+  ] {
     for output in [Output.count, :passages(limit, 4)] {
       expect printed(question, output, divided) == printed(question, output, whole)
     }
@@ -57,7 +67,7 @@ test "damage anywhere is refused, and nothing is printed" {
     var bad = good
     bad[at] ^= flipped_bits
     Fs.files["2.idx"] = bad
-    for question in [phrase("the grey"), near("sea", "the", 9)] {
+    for question in [phrase("the grey"), near("sea", "the", 9), near("*e*", "*", 2)] {
       var stdout = FakeStdout.new()
       with Stdout, Console = edit stdout {
         expect question.answer("2.idx", :passages(none, 8), Pace {

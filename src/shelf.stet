@@ -2,6 +2,7 @@
 import ./chunk { Damaged }
 import ./index
 import ./layout { Layout }
+import ./merging
 import ./old_index
 import ./old_passage
 import ./passage
@@ -41,6 +42,8 @@ pub fn open(file: sealed.File) -> Shelf {
     label_columns = max(label_columns, layout.label_columns(name, lines))
   })
 
+  // Each word takes a bit or more, so the file's size bounds the memory that a pattern takes.
+  if word_count / 8 > file.end { fail Damaged {} }
   Shelf { book_ends, word_count, label_columns, format }
 }
 
@@ -67,6 +70,16 @@ pub fn Shelf.list(self, file: sealed.File, word: Str) -> List<u8>? {
     :first(opened) => opened.list(file, word)
     :second(opened, _) => opened.list(file, word)
   }
+}
+
+// Returns one list for all the words that fit a term, or none if no word does.
+pub fn Shelf.term_list(self, file: sealed.File, term: Str) -> List<u8>? {
+  if not terms.is_pattern(term) { return @list(file, term) }
+
+  alternatives = terms.alternatives(term)
+  if alternatives.has_lone_star() and @word_count > 0 { return postings.full(@word_count) }
+  lists = @lists_fitting(file, alternatives).values()
+  if lists.is_empty() { none } else { merging.union(lists, @word_count) }
 }
 
 // Neighboring words' lists are mostly small, so one read serves many.
