@@ -25,9 +25,12 @@ data Indexing {
 
 data Showing {
   count: Bool,       // print only the number of matches
-  limit: Positive?,  // show only the first N matches
+  forms: Bool,       // print how many matches have each wording
+  limit: Positive?,  // show only the first N matches or wordings
   width: u16 = 32,   // columns of context on each side
-} where not count or limit is none, "--count and --limit can't be used together"
+}
+  where not count or limit is none, "--count and --limit can't be used together",
+    not (count and forms), "--count and --forms can't be used together"
 
 data Nearness {
   within: Positive = 5,  // how far apart the words may be, where neighbors are 1 apart
@@ -81,6 +84,8 @@ fn print_summary(summary: Summary) { io.write_stdout("{summary.report()}\n") }
 fn ask(file: cli.File, question: Query, showing: Showing) -> u8 {
   output: query.Output = if showing.count {
     :count
+  } else if showing.forms {
+    :forms(showing.limit)
   } else {
     :passages(showing.limit, showing.width)
   }

@@ -228,6 +228,29 @@ test "a pair is one match, even if both of its words fit both terms" with scenar
   })
 }
 
+test "a tally has the commonest wording first, and ties in the order of their code points"
+    with scenarios {
+  with_darcy(() => {
+    expect run_command("phrase i 'lov*|loved|cafe*|*’S|whale' --forms")
+      == printed(["3\tloved", "2\tdarcy's", "1\tcafeteria", "1\tlove", "1\tlovely"])
+    expect run_command("near i 'caf*|sea' '*' -w 1 --forms --limit 4")
+      == printed(["1\tcafeteria as", "1\tcafé as", "1\tdarcy's café", "1\tsea and"])
+    expect run_command("phrase i '*' --forms -n 3 --width 1")
+      == printed(["7\tas", "4\tthe", "3\tloved"])
+    expect run_command("near i the sea --forms -n {Int.max_value()}")
+      == printed(["1\tsea the", "1\tthe sea"])
+  })
+}
+
+test "a tally of no matches prints nothing, and one with a count is refused" with scenarios {
+  with_darcy(() => {
+    for (operands, exit_code) in [("'whal*'", 1), ("'* good'", 1), ("'lov*' --count", 2)] {
+      result = run_command("phrase i {operands} --forms")
+      expect result.exit_code == exit_code and result.stdout == ""
+    }
+  })
+}
+
 test "the first term that no word fits is named" with scenarios {
   with_darcy(() => {
     expect run_command("phrase i 'the Whal* kraken|squid' --count") == CommandResult {
@@ -295,7 +318,8 @@ test "a query during indexing sees the old index or the new one" with scenarios 
 test "an index that's written over in place gives no mixed answer" with scenarios {
   set_time_limit(120s)
   with_books(() => {
-    command = each("phrase i sea --width 2000", "near i sea ship -w 1 --count")
+    command =
+      each("phrase i sea --width 2000", "near i sea ship -w 1 --count", "phrase i 's* *' --forms")
     write_file("a.txt", "ship sea ship ship\n".repeat(15))
     expect run_command("index a.txt -o i").exit_code == 0
     (replacement, new_answer) = (read_file_bytes("i") else [], run_command(command))
@@ -337,7 +361,7 @@ test "an index of the first format gives the same answers as a new one" with sce
       ("phrase", "'the|a * s*'"),
       ("near", "'*e' 't*' -w 3"),
     ] {
-      for options in ["", "--count", "--width 9", "--width 300"] {
+      for options in ["", "--count", "--forms", "--width 9", "--width 300"] {
         expect run_command("{command} new {operands} {options}")
           == run_command("{command} old {operands} {options}")
       }
@@ -455,6 +479,22 @@ fn check_search(novels: Novels, command: Str, is_match: fn([(Spelling, Gap)]) ->
   lines = read_through(novels, is_match)
   expect unpadded(command) == lines
   expect run_command("{command} --count").stdout == "{lines.size}\n"
+
+  var counts = Map<Text, Int>()
+  for novel in novels {
+    keys = novel.map(((word, _)) => word.key.replace("’", "'"))
+    for first in 0..novel.size {
+      for last in first..novel.size {
+        if not is_match(novel[first..last + 1]) { continue }
+        (pair, phrase) = ("{keys[first]} {keys[last]}", keys[first..last + 1].join(" "))
+        counts.increment(if command.starts_with("near") { pair } else { phrase })
+      }
+    }
+  }
+
+  rows = counts.entry_list().sorted_by(row => (-row.value, row.key.char_list()))
+  expect run_command("{command} --forms").stdout
+    == rows.map(row => "{row.value}\t{row.key}\n").join("")
 }
 
 // Such a file may give wrong answers, since nothing can tell it from a real one.
@@ -476,9 +516,10 @@ test "an index that's forged to pass its checksum never causes a panic" with sce
       expect run_command(
         if at % 2 == 0 { "phrase i the grey" } else { "near i the grey" }
       ).exit_code is 0 | 1 | 3
-      expect run_command(
-        if at % 2 == 0 { "phrase i '* *e*'" } else { "near i 's*' '*a*'" }
-      ).exit_code is 0 | 1 | 3
+      pattern = ["phrase i '* *e*'", "near i 's*' '*a*'", "phrase i '*'"][at % 3]
+      for options in ["", "--forms"] {
+        expect run_command("{pattern} {options}").exit_code is 0 | 1 | 3
+      }
     }
   })
 }

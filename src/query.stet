@@ -8,6 +8,7 @@ import ./reading { Question, Span }
 import ./sealed
 import ./search { Match, Range, Search }
 import ./shelf { Shelf }
+import ./tally
 import ./terms
 
 part proofs/query
@@ -19,7 +20,7 @@ pub type Query = phrase(keys: List<Text>) | near(one: Text, other: Text, within:
 pub type Invalid = not_utf8 | stray_bar | no_words | not_one_word(Text)
 
 pub type Limit = Int where it >= 1
-pub type Output = count | passages(limit: Limit?, context_columns: u16)
+pub type Output = count | forms(limit: Limit?) | passages(limit: Limit?, context_columns: u16)
 
 pub type Outcome = found | not_found | absent_word(Text)
 
@@ -109,6 +110,11 @@ pub fn Query.answer(self, index: Path, output: Output, pace: Pace = Pace {}) -> 
       return :absent_word(word)
     }
     :counting(counting) => print_count(counting.finish())
+    :tallying(plan, lists, limit) => {
+      counts = plan.count_wordings(tally.Words.new(lists, plan.shelf.word_count))
+      print(tally.report(counts, limit))
+      not counts.is_empty()
+    }
     :listing(plan, listing, first_lines) => {
       print(first_lines)
       plan.finish_listing(file, listing, pace)
@@ -120,7 +126,11 @@ pub fn Query.answer(self, index: Path, output: Output, pace: Pace = Pace {}) -> 
 }
 
 // What one core gets done while the others check the index. For most queries it's all the work.
-type Start = absent_word(Text) | counting(Counting) | listing(Plan, Listing, first_lines: List<u8>)
+type Start =
+  | absent_word(Text)
+  | counting(Counting)
+  | tallying(Plan, word_lists: Map<Text, List<u8>>, limit: Limit?)
+  | listing(Plan, Listing, first_lines: List<u8>)
 
 fn Query.begin(self, file: sealed.File, output: Output, pace: Pace) -> Start {
   var plan = Plan { query: self, shelf: shelf.open(file), lists: Map() }
@@ -130,6 +140,11 @@ fn Query.begin(self, file: sealed.File, output: Output, pace: Pace) -> Start {
   }
 
   if @keys().any(key => terms.is_pattern(key)) { plan.merge_overlap() }
+  if output is :forms(limit) {
+    lists = plan.shelf.lists_fitting(file, terms.alternatives(@keys().join("|")))
+    return :tallying(plan, lists, limit)
+  }
+
   :passages(limit, columns) = output else return :counting(plan.begin_count(pace))
   var listing = Listing { columns, left: limit, batch_words: pace.first_batch_words }
   first_lines = plan.begin_listing(file, edit listing, pace)
@@ -281,6 +296,13 @@ fn Plan.count_in(self, range: Range) -> Int {
   match @query {
     :phrase(_) => @phrase(range).count()
     :near(_, _, within) => @near(within, range).count()
+  }
+}
+
+fn Plan.count_wordings(self, words: tally.Words) -> Map<Text, Int> {
+  match @query {
+    :phrase(_) => tally.count(@phrase(search.everywhere), words, :phrase)
+    :near(_, _, within) => tally.count(@near(within, search.everywhere), words, :pair)
   }
 }
 

@@ -50,7 +50,7 @@ test "dividing the work changes no answer" (seed: u32, small: Small, limit: Smal
     near("w2", "w2", 9),
     near("w0|w1", "*1|w2", 3),
   ] {
-    for output in [Output.count, :passages(limit, 4)] {
+    for output in [Output.count, :forms(limit), :passages(limit, 4)] {
       expect printed(question, output, divided) == printed(question, output, whole)
     }
   }
