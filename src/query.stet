@@ -111,7 +111,7 @@ pub fn Query.answer(self, index: Path, output: Output, pace: Pace = Pace {}) -> 
     }
     :counting(counting) => print_count(counting.finish())
     :tallying(plan, lists, limit) => {
-      counts = plan.count_wordings(tally.Words.new(lists, plan.shelf.word_count))
+      counts = plan.count_wordings(lists)
       print(tally.report(counts, limit))
       not counts.is_empty()
     }
@@ -299,7 +299,10 @@ fn Plan.count_in(self, range: Range) -> Int {
   }
 }
 
-fn Plan.count_wordings(self, words: tally.Words) -> Map<Text, Int> {
+fn Plan.count_wordings(self, word_lists: Map<Text, List<u8>>) -> Map<Text, Int> {
+  if @query is :phrase([_]) { return tally.count_words(word_lists, @shelf.word_count) }
+
+  words = tally.Words.new(word_lists, @shelf.word_count)
   match @query {
     :phrase(_) => tally.count(@phrase(search.everywhere), words, :phrase)
     :near(_, _, within) => tally.count(@near(within, search.everywhere), words, :pair)

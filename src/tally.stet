@@ -54,6 +54,13 @@ pub fn count<S: Search>(take finder: S, words: Words, kind: Kind) -> Map<Text, I
   counts
 }
 
+// Returns the tally for a phrase of one term. Each word's list says how often it's used.
+pub fn count_words(lists: Map<Text, List<u8>>, universe: Count) -> Map<Text, Int> fails Damaged {
+  var counts = Map<Text, Int>()
+  for key, list in lists { counts[key] = postings.open(list, universe).count() }
+  counts
+}
+
 // Returns the first lines of the tally. The order of UTF-8's bytes is that of its code points.
 pub fn report(counts: Map<Text, Int>, limit: Int?) -> Text {
   var rows = counts.entry_list(), lines = ""
