@@ -1,6 +1,7 @@
 #!/usr/bin/env python3
 """Indexes made-up novels of ten million words, and checks the built program's answers, sizes and
 times. The expected answers come from reading the words one by one, and share no code with it."""
+import collections
 import filecmp
 import itertools
 import os
@@ -13,7 +14,7 @@ PROGRAM = os.environ["PROGRAM"]
 BOOKS, WORDS_IN_BOOK, WORDS_IN_CHAPTER, WORDS_IN_LINE = 100, 100_000, 4_000, 10
 
 # These are far above the usual times, since other tests run on the machine too.
-MAX_INDEX_SECONDS, MAX_QUERY_SECONDS = 30, 0.25
+MAX_INDEX_SECONDS, MAX_QUERY_SECONDS, MAX_WIDE_PATTERN_SECONDS = 30, 0.25, 5
 
 rng = random.Random(1851)
 syllables = [c + v for c in "bdfghklmnprstvw" for v in "aeiou"]
@@ -73,7 +74,39 @@ def read_near(one, other, within):
                     yield name, first, last
 
 
-def check(arguments, matches):
+def fitting(term):
+    pattern = re.compile(term.replace("*", ".*"))
+    return {word for word in word_counts if pattern.fullmatch(word)}
+
+
+def read_pattern_phrase(terms):
+    opening, *rest = map(fitting, terms)
+    for name, words in books.items():
+        for at in [at for at, word in enumerate(words[:len(words) - len(rest)]) if word in opening]:
+            if all(words[at + offset] in fits for offset, fits in enumerate(rest, 1)):
+                yield name, at, at + len(rest)
+
+
+def read_pattern_near(one, other, within):
+    ones, others = fitting(one), fitting(other)
+    for name, words in books.items():
+        yield from sorted({
+            (name, min(at, partner), max(at, partner))
+            for at, word in enumerate(words) if word in ones
+            for partner in range(max(at - within, 0), min(at + within + 1, len(words)))
+            if partner != at and words[partner] in others
+        })
+
+
+def check_tally(arguments, counts):
+    result, seconds = run(*arguments, "--forms")
+    rows = sorted(counts.items(), key=lambda row: (-row[1], row[0]))
+    assert result.stdout == "".join(f"{count}\t{wording}\n" for wording, count in rows), arguments
+    print(f"{' '.join(arguments)}: {len(rows)} wordings, tallied in {seconds * 1000:.1f} ms")
+    assert rows and seconds < MAX_WIDE_PATTERN_SECONDS
+
+
+def check(arguments, matches, max_seconds=MAX_QUERY_SECONDS):
     """Compares each passage's book, line and words, and then the count."""
     expected = [
         (name, first // WORDS_IN_LINE + 1, books[name][first:last + 1])
@@ -92,7 +125,7 @@ def check(arguments, matches):
     seconds = min(seconds for _, seconds in counts)
     print(f"{' '.join(arguments)}: {len(expected)} matches, "
           f"counted in {seconds * 1000:.1f} ms, shown in {listing_seconds * 1000:.1f} ms")
-    assert seconds < MAX_QUERY_SECONDS
+    assert seconds < max_seconds
 
 
 os.mkdir("shelf")
@@ -139,6 +172,32 @@ pairs = sum(words.count("the") * words.count("and") for words in books.values())
 result, seconds = run("near", "i", "the", "and", "-w", str(WORDS_IN_BOOK), "--count")
 print(f"{pairs} pairs counted in {seconds * 1000:.1f} ms")
 assert result.stdout == f"{pairs}\n"
+
+word_counts = collections.Counter(itertools.chain(*books.values()))
+check_tally(["phrase", "i", "*"], word_counts)
+for terms, max_seconds in [
+    (["dov*"], MAX_QUERY_SECONDS),
+    (["no", "*", "no"], MAX_QUERY_SECONDS),
+    (["*é"], MAX_WIDE_PATTERN_SECONDS),
+    (["she|he|sh*", "*a*"], MAX_WIDE_PATTERN_SECONDS),
+]:
+    arguments, matches = ["phrase", "i", *terms], list(read_pattern_phrase(terms))
+    check(arguments, matches, max_seconds)
+    check_tally(arguments, collections.Counter(
+        " ".join(books[name][first:last + 1]) for name, first, last in matches))
+
+for one, other, within in [("dov*", "*", 2), ("*é", "d*", 3)]:
+    arguments = ["near", "i", one, other, "-w", str(within)]
+    matches = list(read_pattern_near(one, other, within))
+    check(arguments, matches, MAX_WIDE_PATTERN_SECONDS)
+    check_tally(arguments, collections.Counter(
+        f"{books[name][first]} {books[name][last]}" for name, first, last in matches))
+
+# Every "the" pairs with every other word in its book, and two of them make only one pair.
+uses = [words.count("the") for words in books.values()]
+pairs = sum(used * (WORDS_IN_BOOK - used) + used * (used - 1) // 2 for used in uses)
+result, seconds = run("near", "i", "the", "*", "-w", str(WORDS_IN_BOOK), "--count")
+assert result.stdout == f"{pairs}\n" and seconds < MAX_WIDE_PATTERN_SECONDS
 
 # One flipped bit is noticed in each part of the file, whichever core checks it.
 size = os.path.getsize("i")
