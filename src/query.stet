@@ -65,14 +65,28 @@ spec fn Plan.positions(self, key: Text) -> [Int] {
   if @lists.get(key) is some(list) { postings.positions_in(list, @shelf.word_count) } else { [] }
 }
 
-// Whether each word has a sound list, and two different words never share a position.
+// Whether each term has a sound list, and `near`'s two share no position unless they're the same or
+// the plan has their union.
 spec fn Plan.is_sound(self) -> Bool {
-  (every key in @query.words() {
-    @lists.get(key) is some(list) and postings.is_sound(list, @shelf.word_count)
-  })
+  @has_sound_lists()
     and if @query is :near(one, other, _) {
-      one == other or search.are_disjoint(@positions(one), @positions(other))
+      if @either is some(list) {
+        postings.is_sound(list, @shelf.word_count)
+          and search.is_union(
+            postings.positions_in(list, @shelf.word_count),
+            @positions(one),
+            @positions(other),
+          )
+      } else {
+        one == other or search.are_disjoint(@positions(one), @positions(other))
+      }
     }
+}
+
+spec fn Plan.has_sound_lists(self) -> Bool {
+  every key in @query.words() {
+    @lists.get(key) is some(list) and postings.is_sound(list, @shelf.word_count)
+  }
 }
 
 spec fn Plan.question(self) -> Question {

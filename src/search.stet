@@ -338,11 +338,32 @@ spec fn are_two_words(one: Cursor, other: Cursor, is_one_word: Bool) -> Bool {
     }
 }
 
-// Whether the cursors are at the starts of two words' lists, or both at the start of one.
-pub spec fn can_pair(one: Cursor, other: Cursor) -> Bool {
+pub spec fn is_union(either: [Int], one: [Int], other: [Int]) -> Bool {
+  every position in 0..finished {
+    either.has(position) == (one.has(position) or other.has(position))
+  }
+}
+
+// Whether a cursor is on the union of two others' lists, and has passed no more than they both
+// have.
+spec fn covers_both(either: Cursor, one: Cursor, other: Cursor) -> Bool {
+  either.is_sound
+    and one.is_sound
+    and other.is_sound
+    and is_union(either.positions, one.positions, other.positions)
+    and has_none_in(either.positions, min(one.position(), other.position()), either.position())
+}
+
+// Whether the cursors are at the starts of two words' lists, or both at the start of one. Given
+// their union, any two lists will do.
+pub spec fn can_pair(one: Cursor, other: Cursor, either: Cursor?) -> Bool {
   is_at_start(one)
     and is_at_start(other)
-    and (one.positions == other.positions or are_disjoint(one.positions, other.positions))
+    and if either is some(union) {
+      covers_both(union, one, other)
+    } else {
+      one.positions == other.positions or are_disjoint(one.positions, other.positions)
+    }
 }
 
 pub spec fn nearness_of(one: Cursor, other: Cursor, within: Int, book_ends: [Count]) -> Question {
@@ -359,7 +380,7 @@ pub fn near(
   range: Range = everywhere,
   either: Cursor? = none,
 ) -> Near fails Damaged {
-  claim if can_pair(one, other) {
+  claim if can_pair(one, other, either) {
     succeeds
       and result.is_sound()
       and result.left()
@@ -381,9 +402,17 @@ pub fn near(
   }
 }
 
+spec fn Near.has_sound_lists(self) -> Bool {
+  if @either is some(either) {
+    covers_both(either, @behind, @ahead)
+  } else {
+    are_two_words(@behind, @ahead, @is_one_word)
+  }
+}
+
 pub Near is Search {
   spec fn is_sound(self) -> Bool {
-    are_two_words(@behind, @ahead, @is_one_word)
+    @has_sound_lists()
       and if @pairs is some(pairs) {
         pairs.partner.is_sound and pairs.first < min(@behind.position(), @ahead.position())
       }
@@ -439,21 +468,45 @@ pub Near is Search {
 
 // Counts the pairs that are being listed, and uses them up.
 fn Near.count_listed(edit self) -> Int fails Damaged {
+  claim @unlisted() == (old self).unlisted()
+  claim if (old self).is_sound() {
+    succeeds and @is_sound() and result + @unlisted().size() == (old self).left().size()
+  }
+
   edit pairs = @pairs else return 0
+  spec from = pairs.partner.position()
   before = pairs.partner.rank()
   pairs.partner.seek(pairs.end)
+  proof if (old self).is_sound() {
+    pairs_are_counted(
+      (old self).left(),
+      (old self).unlisted(),
+      pairs.first,
+      pairs.partner.positions,
+      from,
+      pairs.partner.position(),
+    )
+  }
+
   pairs.partner.rank() - before
 }
 
 // It's slower than `count_around`, which would count a pair twice if both words were in both lists.
 fn Near.count_by_first_word(edit self) -> Int fails Damaged {
+  claim if (old self).is_sound() { succeeds and result == (old self).unlisted().size() }
+
   var total = 0
-  while @next_pairs() is some(pairs) {
+  loop {
+    invariant if (old self).is_sound() {
+      @is_sound() and total + @unlisted().size() == (old self).unlisted().size()
+    }
+
+    spec had = @unlisted()
+    pairs = @next_pairs() else return total
     @pairs = pairs
+    proof if (old self).is_sound() { reading.same_size(had, @left()) }
     total += @count_listed()
   }
-
-  total
 }
 
 // For each of the leader's positions, `low` and `high` move to either side of its partners.
@@ -525,20 +578,24 @@ fn Near.count_around(self, take leader: Cursor, take low: Cursor) -> Int fails D
   total
 }
 
+// Whether `taken` has the pairs of the earliest word among those that it `had` unlisted, and the
+// others still are.
+spec fn Near.has_taken(self, taken: Pairs, had: SpecSet<Span>) -> Bool {
+  taken.partner.is_sound
+    and taken.first < min(@behind.position(), @ahead.position())
+    and every span: Span {
+      had.has(span) == (taken.left().has(span) or @unlisted().has(span))
+    }
+}
+
 fn Near.next_pairs(edit self) -> Pairs? fails Damaged {
   claim @book_ends == old @book_ends and @within == old @within
   claim if succeeds and result is some(pairs) { are_sound(pairs, @book_ends, @within) }
   claim identical(@pairs, old @pairs)
   claim if (old self).is_sound() { succeeds and @is_sound() }
-
-  // It takes the pairs of the earliest word that has any out of those that are unlisted.
   claim if (old self).is_sound() and succeeds {
     if result is some(pairs) {
-      pairs.partner.is_sound
-        and pairs.first < min(@behind.position(), @ahead.position())
-        and every span: Span {
-          (old self).unlisted().has(span) == (pairs.left().has(span) or @unlisted().has(span))
-        }
+      @has_taken(pairs, (old self).unlisted())
     } else {
       every span: Span {
         not (old self).unlisted().has(span) and not @unlisted().has(span)
@@ -580,6 +637,14 @@ fn Near.next_pairs(edit self) -> Pairs? fails Damaged {
 
 // Takes the pairs of the position that both cursors are at. There may be none.
 fn Near.pairs_of_both(edit self) -> Pairs fails Damaged {
+  proved require @behind.position() == @ahead.position() < @until
+  claim @book_ends == old @book_ends and @within == old @within
+  claim if succeeds { are_sound(result, @book_ends, @within) }
+  claim identical(@pairs, old @pairs)
+  claim if (old self).is_sound() {
+    succeeds and @is_sound() and @has_taken(result, (old self).unlisted())
+  }
+
   first = @behind.position()
   book = book_at(@book_ends, first)
   @behind.next()
