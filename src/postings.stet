@@ -215,6 +215,7 @@ fn decodes_to(padded: [u8], universe: Count, positions: [Position]) -> Bool fail
 // its table has to be written. Like `append`, it reads the list back.
 pub fn full(universe: Count) -> List<u8> {
   require universe > 0
+  claim is_list_of(result, universe, range_list(0, universe))
 
   table = Table.new(universe, universe, universe.ceil_div(chunk.max_size))
   var body = List.filled(table.bit_size().ceil_div(8) + bits.padding, u8(0)), list = List<u8>()
@@ -231,16 +232,27 @@ pub fn full(universe: Count) -> List<u8> {
 }
 
 fn is_all_runs(list: [u8], universe: Count) -> Bool fails Damaged {
+  spec all = range_list(0, universe)
+  claim if succeeds and result { is_list_of(list, universe, all) }
+
   (table, body_start) = read_header(list, universe)
+  if table.count != universe { return false }
   body = list[body_start..]
   for index in 0..table.chunks {
+    invariant every earlier in 0..index { has_chunk(body, table, earlier, all) }
+
     place = find_place(body, table, index)
+    prove place_of(body, table, index) == place
     end = place.rank + place.frame.size
     if place.frame.base != place.rank or place.frame.last != end - 1 { return false }
     if index == table.chunks - 1 and end != universe { return false }
+    proof chunk.run_decodes(body, place.start, place.frame, all[place.rank..end])
+    prove has_chunk(body, table, index, all)
   }
 
-  table.count == universe
+  prove has_positions(body, table, all)
+  proof unpacks_to(body, table, all, table.chunks)
+  true
 }
 
 // How many of the positions are below a limit.

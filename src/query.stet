@@ -166,6 +166,10 @@ fn Query.begin(self, file: sealed.File, output: Output, pace: Pace) -> Start {
 }
 
 fn Plan.merge_overlap(edit self) {
+  claim if (old self).has_sound_lists() and old @either is none {
+    succeeds and @is_sound() and @question() == (old self).question()
+  }
+
   :near(one, other, _) = @query else return
   if one != other and merging.overlap(@lists[one], @lists[other], @shelf.word_count) {
     @either = merging.union([@lists[one], @lists[other]], @shelf.word_count)

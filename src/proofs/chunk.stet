@@ -184,3 +184,10 @@ proof fn nothing_wraps(high: Int, low: Int, width: Int) {
 proof fn no_difference(earlier: u64, one: u64, other: u64) {
   claim (earlier | (one ^ other) == 0) == (earlier == 0 and one == other) by bits
 }
+
+// A frame with no room to spare has each position in it, whatever the bytes are.
+pub proof fn run_decodes(bytes: [u8], start: Int, frame: Frame, positions: [Int]) {
+  require positions.size == frame.size == frame.last - frame.base + 1
+  require every index, position in positions { position == frame.base + index }
+  claim decodes_to(bytes, start, frame, positions)
+}

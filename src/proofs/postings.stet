@@ -144,3 +144,27 @@ pub proof fn stays_on_shelf(bytes: [u8], universe: Count) {
   require is_sound(bytes, universe)
   claim every position in positions_in(bytes, universe) { position < universe }
 }
+
+// A list that has as many positions as the shelf has words has them all.
+pub proof fn has_all_if_full(bytes: [u8], universe: Count) {
+  spec positions = positions_in(bytes, universe)
+
+  require is_sound(bytes, universe), count_below(positions, finished) == universe
+
+  claim every position in 0..universe { positions.has(position) }
+
+  stays_on_shelf(bytes, universe)
+  gaps_are_missed(positions, universe, finished)
+}
+
+proof fn gaps_are_missed(positions: [Int], universe: Int, limit: Int) {
+  spec end = min(limit, universe)
+
+  require 0 <= end, every position in positions { position < universe }
+  decreases limit
+
+  claim count_below(positions, limit) <= end
+  claim count_below(positions, limit) < end or every position in 0..end { positions.has(position) }
+
+  if limit > 0 { gaps_are_missed(positions, universe, limit - 1) }
+}
