@@ -320,10 +320,18 @@ fn Plan.count_in(self, range: Range) -> Int {
 fn Plan.count_wordings(self, word_lists: Map<Text, List<u8>>) -> Map<Text, Int> {
   if @query is :phrase([_]) { return tally.count_words(word_lists, @shelf.word_count) }
 
-  words = tally.Words.new(word_lists, @shelf.word_count)
+  @tally_matches(tally.Words.new(word_lists, @shelf.word_count))
+}
+
+fn Plan.tally_matches(self, words: tally.Words) -> Map<Text, Int> {
+  claim if @is_sound() and succeeds {
+    tally.is_tally_of(result, @matches(), words, if @query is :phrase(_) { :phrase } else { :pair })
+  }
+
   match @query {
-    :phrase(_) => tally.count(@phrase(search.everywhere), words, :phrase)
-    :near(_, _, within) => tally.count(@near(within, search.everywhere), words, :pair)
+    :phrase(_) => tally.count(@phrase(search.everywhere), words, :phrase, proof_only(@matches()))
+    :near(_, _, within) =>
+      tally.count(@near(within, search.everywhere), words, :pair, proof_only(@matches()))
   }
 }
 
