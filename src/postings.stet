@@ -239,6 +239,7 @@ fn is_all_runs(list: [u8], universe: Count) -> Bool fails Damaged {
   if table.count != universe { return false }
   body = list[body_start..]
   for index in 0..table.chunks {
+    // In each chunk so far, every position is its own rank.
     invariant every earlier in 0..index { has_chunk(body, table, earlier, all) }
 
     place = find_place(body, table, index)
@@ -247,10 +248,8 @@ fn is_all_runs(list: [u8], universe: Count) -> Bool fails Damaged {
     if place.frame.base != place.rank or place.frame.last != end - 1 { return false }
     if index == table.chunks - 1 and end != universe { return false }
     proof chunk.run_decodes(body, place.start, place.frame, all[place.rank..end])
-    prove has_chunk(body, table, index, all)
   }
 
-  prove has_positions(body, table, all)
   proof unpacks_to(body, table, all, table.chunks)
   true
 }

@@ -38,7 +38,6 @@ pub fn Words.new(lists: Map<Text, List<u8>>, universe: Count) -> Words fails Dam
   keys = lists.keys()
   var numbers = List.filled(universe, u32(0))
   for number, key in keys {
-    invariant numbers.size == universe
     invariant if are_sound(lists, universe) {
       every earlier in 0..number {
         every position in 0..universe {
