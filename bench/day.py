@@ -1,4 +1,4 @@
-"""Times a concordance maker's day: indexing a shelf of novels, and 500 queries.
+"""Times a concordance maker's day: indexing a shelf of novels, and 560 queries.
 
     python3 bench/day.py FOLDER PROGRAM [PROGRAM ...]
 
@@ -89,12 +89,20 @@ def make_queries(books, names):
             return ["phrase", *rng.choices(ranked[:12], k=rng.randint(2, 3)), "--count"]
         return ["near", *rng.sample(ranked[:12], 2), "-w", rng.choice(["5", "10"]), "--count"]
 
+    def pattern():
+        one, other = (rng.choice(middling)[:3] + "*" for _ in range(2))
+        common = rng.choice(ranked[:30])
+        return rng.choice([["phrase", one], ["phrase", f"{one}|{word()}"], ["near", one, other],
+                           ["phrase", common, "*", common], ["near", one, "*"]])
+
     return {
         "words": [["phrase", word()] for _ in range(200)],
         "phrases": [["phrase", *phrase()] for _ in range(150)],
         "pairs": [["near", *pair()] for _ in range(100)],
         "counts": [count() for _ in range(45)],
         "listings": [["phrase", word] for word in ranked if 100_000 <= counts[word] <= 500_000][:5],
+        "patterns": [pattern() for _ in range(50)],
+        "tallies": [[*pattern(), "--forms"] for _ in range(10)],
     }
 
 
