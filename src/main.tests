@@ -523,3 +523,14 @@ test "an index that's forged to pass its checksum never causes a panic" with sce
     }
   })
 }
+
+test "a forged word with a control character isn't printed in a tally" with scenarios {
+  with_darcy(() => {
+    good = read_file_bytes("i") else panic("it was just saved")
+    var forged = good[..good.size - 8].replace("glove", "g\u{1b}[2J")
+    sealed.finish(edit forged)
+    write_file("i", forged)
+    expect run_command("phrase i '*' --forms")
+      == CommandResult { exit_code: 3, stderr: "concord: i: the index is damaged\n" }
+  })
+}

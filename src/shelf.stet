@@ -95,6 +95,8 @@ pub fn Shelf.lists_fitting(self, file: sealed.File, term: Alternatives) -> Map<T
   if term.starred.is_empty() { return lists }
   @format.each_word(file, (key, list) => {
     if term.fits_starred(key) {
+      // A tally prints the key, which a forged index could fill with commands for a terminal.
+      if key.chars.any(c => c.is_unsafe_to_print()) { fail Damaged {} }
       at = window.load(file, list, lists_ahead)
       lists[key] = window.bytes[at..at + list.size]
     }

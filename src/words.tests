@@ -39,6 +39,13 @@ test "any text has only words that aren't empty" (text: Text) {
   expect keys(text).all(word => not word.is_empty())
 }
 
+test "no key has a character that's unsafe to print" {
+  for code in 0..=0x10ffff {
+    c = Char.of(u32(code)) else continue
+    if c.is_unsafe_to_print() { expect keys("a{c}b").join("") == "ab" }
+  }
+}
+
 fn edges_one_by_one(text: Str) -> List<Size> {
   var edges: List<Size> = [0]
   while next(text, edges[edges.size - 1]) is some(word) { edges.extend([word.start, word.end]) }
