@@ -1,11 +1,11 @@
 # Notes
 
 ## Open questions about the spec
-- **Should context that's cut just after an accented letter lose the accent?** The patterns ticket's
-  case `near i.idx 'lov*' '*ed' -w 3 --width 10` ends with "the cafe…", where the book has "café",
-  typed as e and U+0301. But that ticket also says that matches are shown as before, and concord has
-  always shown that passage with "the café…". The accent is kept, so the output differs from that
-  case by that one code point.
+- **Which files should `--contents` refuse to replace?** Its ticket says that FILE is replaced
+  without asking, but rule 6 says that indexing never destroys a book. The rule wins where FILE is
+  one of the books being indexed, or is a .txt file that holds anything but an earlier list, as
+  after the slip `--contents novels/*.txt`. So a notes.txt is kept too, while a novel.md that isn't
+  being indexed is replaced. Keeping every file but an earlier list would be safer, and stricter.
 
 ## Rules that must always hold
 1. Every list gives back exactly the positions that went in, whether I step through it or jump.
@@ -18,6 +18,9 @@
 7. A pattern finds just what I'd find by reading word by word, each match once however its
    alternatives or terms overlap, and none runs from one book into the next.
 8. The whole tally adds up to `--count`, and each line counts just the matches with that wording.
+9. Each line of the list of books gives just the number of words that the index has for that book,
+   so the lines add up to the summary's total.
+10. The saved index and the summary are the same, byte for byte, with `--contents` or without it.
 
 ## Other rules
 - "Ahab's" is a different word from "Ahab", and "café" from "cafe". Straight and curly apostrophes
@@ -47,11 +50,18 @@
   books that it leads to, name the link on the command line too.
 - An index is only saved as an ordinary file, and never to a pipe or a device. `-o /dev/null` prints
   the summary and saves nothing.
+- The list of books is also only saved as an ordinary file, whole or not at all, and after the
+  index. `--contents /dev/null` saves none.
+- If `--contents` names a book or the index, by any path or link, the command exits with 2 and saves
+  nothing. If that only comes to be so during the indexing, the index is saved and the list isn't.
+- An earlier list is a file whose first line is `words`, a tab and `book`. One that's named .txt
+  inside an indexed folder is a book from then on, so it's indexed, and can't be replaced.
 - An index whose first seven bytes are damaged looks like any other file, so it has to be removed
   by hand before a new one can take its name.
 - An index of the first format can still be searched. A new one has the second, which an older
   concord refuses as another version's.
 - The summary's figure for the books' text is the room that it takes in the index, compressed.
+- Context that's cut just after an accented letter keeps the accent.
 - Lines are counted by line feeds. A passage shows each run of white space as one space, and each
   control character as U+FFFD. A book's name keeps its spaces, and has U+FFFD for each control
   character and each byte that isn't UTF-8.
