@@ -17,7 +17,7 @@ import ./transcript { Encoder, Gap, Meanings, Scribe, Spelling }
 import ./vocabulary { Vocabulary }
 
 pub data Summary {
-  books: Size,
+  books: List<Book>,  // as the catalog has them
   words: Size,
   distinct_words: Size,
   text_bytes: Int,
@@ -30,7 +30,7 @@ pub fn Summary.report(self) -> Text {
   plain_bytes = @words * if @words <= 1 << 32 { 4 } else { 8 }
   bits_each = if @words == 0 { 0.0 } else { F64(@list_bytes) * 8.0 / F64(@words) }
   """
-    books  {@books.with_commas()}
+    books  {@books.size.with_commas()}
     words  {@words.with_commas()} ({@distinct_words.with_commas()} different)
     lists  {@list_bytes.with_commas()} bytes ({bits_each.to_fixed(1)} bits a position; plain integers would take {plain_bytes.with_commas()} bytes)
     file   {@file_bytes.with_commas()} bytes ({@text_bytes.with_commas()} of them the books' text)
@@ -80,7 +80,7 @@ pub fn write(
   lists_end = finishing.add(headings)
   finishing.finish(bytes.encode(Catalog { books, gaps, forms, symbols, dictionary: layout }))
   summary = Summary {
-    books: books.size,
+    books,
     words: books.sum(book => book.text.word_count),
     distinct_words: entries.size,
     text_bytes: lists_at - text_at,

@@ -1,4 +1,5 @@
 import system { FakeDisk }
+import ./contents
 import ./inversion
 
 with Fs, Disk, FileInfo, FileControl = FakeDisk.new()
@@ -35,6 +36,8 @@ fn check(first: [Text], second: [Text]) {
   expect (summary.words, summary.distinct_words) == (plain.word_count, plain.entries.size)
   expect summary.list_bytes == plain.entries.sum(entry => entry.list.size)
   expect summary.file_bytes == file_bytes.size
+  rows = List.filled_by(texts.size, at => "{plain.outlines[at].word_count}\tbook {at}\n")
+  expect contents.text(summary.books) == "words\tbook\n" + rows.join("")
 }
 
 test "the lists are the plain ones, however the books are divided" (
