@@ -53,7 +53,8 @@
 - The list of books is also only saved as an ordinary file, whole or not at all, and after the
   index. `--contents /dev/null` saves none.
 - If `--contents` names a book or the index, by any path or link, the command exits with 2 and saves
-  nothing. If that only comes to be so during the indexing, the index is saved and the list isn't.
+  nothing. If that only comes to be so during the indexing, as with a link to an index that isn't
+  there yet, the index is saved and the list isn't.
 - An earlier list is a file whose first line is `words`, a tab and `book`. One that's named .txt
   inside an indexed folder is a book from then on, so it's indexed, and can't be replaced.
 - An index whose first seven bytes are damaged looks like any other file, so it has to be removed

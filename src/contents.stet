@@ -1,6 +1,11 @@
 // The list of a shelf's books, with the number of words in each.
+import file_changes
+import file_details
+import io
 import ./flat
 import ./index { Book }
+
+pub type Refusal = is_book(Text) | is_index(Text)
 
 const heading = "words\tbook\n"
 
@@ -12,3 +17,38 @@ pub fn text(books: [Book]) -> Text {
 
   list
 }
+
+// The books were read from `sources`, and their index was saved as `index_file`.
+pub fn save(file: Path, books: [Book], sources: [Path], index_file: Path) {
+  file_changes.save_by_writer(file, (edit writer) => {
+    writer.add(text(books))
+
+    // As for the index, the last look comes just before the rename.
+    writer.sync()
+    check_place(file, sources, index_file)
+  })
+}
+
+// The list replaces any file but a book or the index that it goes with.
+pub fn check_place(file: Path, sources: [Path], index_file: Path) {
+  if is_same_place(file, index_file) { fail Refusal.is_index(file.display()) }
+  if sources.any(source => io.is_same_file(file, source)) or is_other_book(file) {
+    fail Refusal.is_book(file.display())
+  }
+}
+
+// Neither file has to exist yet.
+fn is_same_place(one: Path, other: Path) -> Bool {
+  io.is_same_file(one, other) or io.is_within(one, other) and io.is_within(other, one)
+}
+
+// A slip such as `--contents novels/*.txt` names a novel that isn't among the sources.
+fn is_other_book(file: Path) -> Bool {
+  existing = io.stat(file) else return false
+  existing.kind is :file
+    and existing.size > 0
+    and (has_book_name(file) or has_book_name(file_details.resolve_link(file)))
+    and not (io.open(file).read_exact(0, heading.size) is some(start) and start == heading.bytes)
+}
+
+fn has_book_name(file: Path) -> Bool { file.display().ends_with_no_case_ascii(".txt") }

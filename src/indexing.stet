@@ -4,6 +4,7 @@ import file_changes
 import io
 import system
 import ./compiling { Summary }
+import ./contents
 import ./scanning { Scan, Scanner }
 import ./sealed
 
@@ -13,9 +14,10 @@ pub type Refusal = would_overwrite(Text) | no_books(Text)
 data Book { path: Path, size: Size? }
 
 // Each source is a book, or a folder with books in it. An index for /dev/null is only measured.
-pub fn build(sources: [Path], out: Path) -> Summary {
+pub fn build(sources: [Path], out: Path, list_file: Path?) -> Summary {
   claim before file_changes.save_by_writer(path, _, _) {
     path == out and may_replace(path) returned true
+      or path == list_file and contents.check_place(path, _, _) returned _
   }
 
   claim never uses files except [
@@ -25,13 +27,25 @@ pub fn build(sources: [Path], out: Path) -> Summary {
     file_changes.Writer.sync,
   ]
 
-  is_discarded = out.display() == "/dev/null"
-  if not is_discarded and not may_replace(out) { fail Refusal.would_overwrite(out.display()) }
+  if not is_discarded(out) and not may_replace(out) { fail Refusal.would_overwrite(out.display()) }
 
   books = list_books(sources)
+  file = list_file else return save_index(books, out)
+  if is_discarded(file) { return save_index(books, out) }
+
+  paths = books.map(book => book.path)
+  contents.check_place(file, paths, out)
+  summary = save_index(books, out)
+  contents.save(file, summary.books, paths, out)
+  summary
+}
+
+fn is_discarded(file: Path) -> Bool { file.display() == "/dev/null" }
+
+fn save_index(books: [Book], out: Path) -> Summary {
   var scans = scan_books(books, seed: Random.bytes(8).load_le64(0))
   names = books.map(book => book.path.display())
-  if is_discarded { return compiling.write(:memory([]), names, scans).1 }
+  if is_discarded(out) { return compiling.write(:memory([]), names, scans).1 }
 
   var saved: Summary? = none
   file_changes.save_by_writer(out, (edit writer) => {

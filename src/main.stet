@@ -4,6 +4,7 @@ import io
 import system
 import ./chunk
 import ./compiling { Summary }
+import ./contents
 import ./indexing
 import ./query { Query }
 import ./sealed
@@ -20,7 +21,8 @@ type Words = List<Text> where it.size > 0
 type Positive = Int where it >= 1
 
 data Indexing {
-  out: cli.File,  // where to save the index
+  out: cli.File,        // where to save the index
+  contents: cli.File?,  // also save a list of the books, with the number of words in each
 }
 
 data Showing {
@@ -38,7 +40,7 @@ data Nearness {
 }
 
 Command is cli.Cli
-Indexing is cli.Cli { out as "-o --out INDEX" }
+Indexing is cli.Cli { out as "-o --out INDEX", contents as "--contents FILE" }
 Showing is cli.Cli { count as "-c --count", limit as "-n --limit N" }
 Nearness is cli.Cli { within as "-w --within N" }
 
@@ -46,7 +48,8 @@ const exit_no_match: u8 = 1
 const exit_trouble: u8 = 2
 const exit_bad_index: u8 = 3
 
-// Nothing is written but the index, and no answer is printed but by a query that has checked one.
+// Nothing is written but by indexing, and no answer is printed but by a query that has checked its
+// index.
 claim never uses files except [files.read, indexing.build]
 claim never uses Stdout except [Query.answer, print_summary, cli.read, cli.report]
 
@@ -58,6 +61,10 @@ fn main() -> u8 {
       indexing.Refusal(:would_overwrite(name)) =>
         complain(exit_trouble, "{name}: it isn't an index, so it won't be overwritten")
       indexing.Refusal(:no_books(name)) => complain(exit_trouble, "{name}: it has no .txt files")
+      contents.Refusal(:is_book(name)) =>
+        complain(exit_trouble, "{name}: it's a book, so it won't be overwritten")
+      contents.Refusal(:is_index(name)) =>
+        complain(exit_trouble, "{name}: the index and the list can't be the same file")
       query.Invalid(:not_utf8) => complain(exit_trouble, "the query isn't UTF-8")
       query.Invalid(:stray_bar) =>
         complain(exit_trouble, "\"|\" needs a word directly on each side")
@@ -70,7 +77,8 @@ fn main() -> u8 {
 fn run(command: Command) -> u8 {
   match command {
     :index(books, options) => {
-      print_summary(indexing.build(books.map(book => book.path()), options.out.path()))
+      sources = books.map(book => book.path())
+      print_summary(indexing.build(sources, options.out.path(), options.contents?.path()))
       0
     }
     :phrase(file, words, showing) => ask(file, query.phrase(words.join(" ")), showing)

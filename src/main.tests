@@ -111,6 +111,111 @@ test "whatever fails, the index is the old one or the new one" with scenarios {
   })
 }
 
+fn with_ticket_shelf(scene: fn()) {
+  files: List<(Str, [u8])> = [
+    ("shelf/voyage.txt", "No wind. The grey sea lies flat,\nand the ship’s log is well-kept.\n"),
+    ("shelf/harbor lights.txt", "Mara had never trusted the grey sea.\n"),
+    ("shelf/blank.txt", "* * *\n"),
+    ("extra.txt", "In 1851 the lamp went out.\n"),
+  ]
+  scenarios.run(main, autostart: false, files: files, scene)
+}
+
+const ticket_rows = "0\tshelf/blank.txt\n7\tshelf/harbor lights.txt\n14\tshelf/voyage.txt\n"
+
+test "the list of books is saved, replaced, and kept when indexing fails" with scenarios {
+  with_ticket_shelf(() => {
+    expect run_command("index shelf -o i.idx --contents list.tsv") == printed([
+      "books  3",
+      "words  21 (17 different)",
+      "lists  54 bytes (20.6 bits a position; plain integers would take 84 bytes)",
+      "file   658 bytes (102 of them the books' text)",
+    ])
+    expect read_file("list.tsv") == "words\tbook\n{ticket_rows}"
+    expect run_command("phrase i.idx '*' --count") == printed(["21"])
+
+    expect run_command("index extra.txt shelf extra.txt -o i.idx --contents list.tsv") == printed([
+      "books  5",
+      "words  33 (22 different)",
+      "lists  76 bytes (18.4 bits a position; plain integers would take 132 bytes)",
+      "file   816 bytes (129 of them the books' text)",
+    ])
+    expect run_command("index shelf gone.txt -o i.idx --contents list.tsv")
+      == trouble("gone.txt: no such file or folder")
+    expect run_command("index shelf -o extra.txt --contents list.tsv")
+      == trouble("extra.txt: it isn't an index, so it won't be overwritten")
+    expect run_command("index shelf -o nowhere/i.idx --contents list.tsv")
+      == trouble("nowhere/i.idx: no such file or folder")
+    expect run_command("index shelf -o j.idx --contents nowhere/list.tsv")
+      == trouble("nowhere/list.tsv: no such file or folder")
+    expect read_file("list.tsv") == "words\tbook\n6\textra.txt\n{ticket_rows}6\textra.txt\n"
+
+    expect run_command("index list.tsv -o list.idx") == printed([
+      "books  1",
+      "words  21 (13 different)",
+      "lists  44 bytes (16.8 bits a position; plain integers would take 84 bytes)",
+      "file   473 bytes (74 of them the books' text)",
+    ])
+    middle = "0 shelf/blank.txt 7 shelf/harbor lights.txt 14 shelf/voyage.txt 6"
+    expect run_command("phrase list.idx 'words|extra' --width 110") == printed([
+      "list.tsv:1  {"".pad_start(110)}[words] book 6 extra.txt {middle} extra.txt",
+      "list.tsv:2  {"words book 6 ".pad_start(110)}[extra].txt {middle} extra.txt",
+      "list.tsv:6  {"words book 6 extra.txt {middle} ".pad_start(110)}[extra].txt",
+    ])
+  })
+}
+
+const shelf_list = "words\tbook\n15\tshelf/a.txt\n7\tshelf/more/b.TXT\n"
+
+test "the index or the list can go to /dev/null, and the other is still saved" with scenarios {
+  with_books(() => {
+    summary = run_command("index shelf -o plain")
+    expect run_command("index shelf -o /dev/null --contents list") == summary
+    expect read_file("list") == shelf_list
+    expect run_command("index shelf -o i --contents /dev/null") == summary
+    expect read_file_bytes("i") == read_file_bytes("plain")
+    expect run_command("index shelf -o /dev/null --contents /dev/null") == summary
+  })
+}
+
+test "the list replaces any file that isn't a book" with scenarios {
+  with_books(() => {
+    (name, before) =
+      each(("list.tsv", harbor), ("list.txt", ""), ("list.txt", "words\tbook\n9\tgone.txt\n"))
+    write_file(name, before)
+    expect run_command("index shelf -o i --contents {name}").exit_code == 0
+    expect read_file(name) == shelf_list
+  })
+}
+
+test "the list never replaces a book, whether or not it's being indexed" with scenarios {
+  with_books(() => {
+    write_file("novel", harbor)
+    write_file("shelf/list.txt", shelf_list)
+    (name, sources) = each(
+      ("shelf/a.txt", "shelf"),
+      ("shelf/more/../../novel", "shelf novel"),
+      ("shelf/list.txt", "shelf"),
+      ("shelf/more/b.TXT", "shelf/a.txt"),
+    )
+
+    files = scenarios.main_host().edit_disk(disk => disk.files)
+    expect run_command("index --contents {name} {sources} -o {each("i", "/dev/null")}")
+      == trouble("{name}: it's a book, so it won't be overwritten")
+    expect scenarios.main_host().edit_disk(disk => disk.files) == files
+  })
+}
+
+test "the list never replaces its own index" with scenarios {
+  with_books(() => {
+    if each(false, true) { expect run_command("index shelf/a.txt -o i").exit_code == 0 }
+    (name, before) = (each("i", "shelf/../i"), read_file_bytes("i"))
+    expect run_command("index shelf -o i --contents {name}")
+      == trouble("{name}: the index and the list can't be the same file")
+    expect read_file_bytes("i") == before
+  })
+}
+
 fn with_index(scene: fn()) {
   with_books(() => {
     expect run_command("index shelf -o i").exit_code == 0

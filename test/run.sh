@@ -73,6 +73,34 @@ expect_exit 2 index slow -o novel.txt
 wait
 expect_text novel.txt 'my only copy'
 
+expect_exit 0 index shelf -o /dev/null --contents list.tsv
+printf 'words\tbook\n6\tshelf/a.txt\n4\tshelf/b.txt\n' > expected.tsv
+cmp list.tsv expected.tsv
+
+# The list is saved through a link, but no link leads it to a book or to its own index.
+echo stale > list.tsv
+ln -s list.tsv to_list
+expect_exit 0 index shelf -o /dev/null --contents to_list
+cmp list.tsv expected.tsv
+
+echo 'a draft' > draft
+ln draft hard_link
+ln -s draft to_draft
+ln -s novel.txt to_novel
+ln -s to_novel to_link
+ln -s new.idx to_index
+mkfifo pipe.txt
+for file in hard_link to_draft to_link to_index pipe.txt shelf /dev/stdout; do
+  expect_exit 2 index shelf draft -o new.idx --contents "$file"
+  expect_text err "concord: $file"
+  [ ! -s out ] || { echo "the list couldn't be $file, but this was printed: $(cat out)"; exit 1; }
+  if [ "$file" = to_index ]; then expect_exit 0 phrase new.idx draft; fi
+done
+expect_exit 2 index --contents shelf/*.txt -o new.idx
+expect_text shelf/a.txt 'The grey sea'
+expect_text draft 'a draft'
+expect_text novel.txt 'my only copy'
+
 expect_exit 0 phrase shelf.idx 'sea, and' --width 9
 expect_text out 'shelf/a.txt:1  The grey [sea and] the last'
 expect_exit 0 near shelf.idx sea ship --width 0
