@@ -216,6 +216,69 @@ test "the list never replaces its own index" with scenarios {
   })
 }
 
+test "a book that takes the list's name is kept, unless the list was all written" with scenarios {
+  set_time_limit(120s)
+  with_books(() => {
+    operation = each(1..=100)
+    (result, was_written) = sim.pause_at_file_operation(
+      operation,
+      1m,
+      () => run_command("index shelf -o i --contents list.txt"),
+      _ => {
+        is_written =
+          scenarios.main_host().edit_disk(disk => disk.files.values().has(copy shelf_list.bytes))
+        write_file("list.txt", harbor)
+        is_written
+      },
+    )
+
+    if operation == 100 { expect was_written is none }  // So no operation was left out.
+    if was_written == false {
+      expect result == trouble("list.txt: it's a book, so it won't be overwritten")
+      expect read_file("list.txt") == harbor
+    }
+  })
+}
+
+test "whatever fails, the list is the old one or the new one" with scenarios {
+  with_books(() => {
+    expect run_command("index shelf/a.txt -o /dev/null --contents list").exit_code == 0
+    check_all_or_nothing("index shelf -o /dev/null --contents list")
+  })
+}
+
+test "a failing disk is reported, and the list is never newer than the index" with scenarios {
+  set_time_limit(120s)
+  with_books(() => {
+    summary = run_command("index shelf -o whole")
+    write_file("list", "old")
+    change = each(0..=30)
+    scenarios.main_host().edit_disk(disk => { disk.failing_changes = [change] })
+    result = run_command("index shelf -o i --contents list")
+    is_indexed = read_file_bytes("i") == read_file_bytes("whole")
+    if change == 30 { expect result == summary }  // So no change was left out.
+    if result == summary {
+      expect is_indexed and read_file("list") == shelf_list
+    } else {
+      expect result.exit_code == 2 and result.stdout == ""
+      if result.stderr.starts_with("concord: list: ") {
+        expect is_indexed and (read_file("list") == "old" or read_file("list") == shelf_list)
+      } else {
+        expect result.stderr.starts_with("concord: i: ") and read_file("list") == "old"
+      }
+    }
+  })
+}
+
+test "two runs that save the same list leave one of them whole" with scenarios {
+  with_books(() => {
+    check_concurrent(
+      "index shelf -o /dev/null --contents list.txt",
+      "index shelf/more -o /dev/null --contents list.txt",
+    )
+  })
+}
+
 fn with_index(scene: fn()) {
   with_books(() => {
     expect run_command("index shelf -o i").exit_code == 0
@@ -538,6 +601,24 @@ test "the commands print what reading the books finds" (novels: Novels, sought: 
       ends = (span[0].0.key, span[span.size - 1].0.key)
       2 <= span.size <= 4 and (ends == (one.key, other.key) or ends == (other.key, one.key))
     })
+  })
+}
+
+test "the list has each book's words, and changes neither the index nor the summary" (
+  novels: Novels,
+) with scenarios {
+  with_books(() => {
+    var list = "words\tbook\n"
+    for number, novel in novels {
+      write_file("s/{number}.txt", novel.map(((word, gap)) => "{word.text}{gap.text}").join(""))
+      list.add("{novel.size}\ts/{number}.txt\n")
+    }
+
+    summary = run_command("index s -o plain")
+    expect summary.stdout.contains("\nwords  {novels.sum(novel => novel.size).with_commas()} (")
+    expect run_command("index s -o i --contents list") == summary
+    expect read_file_bytes("i") == read_file_bytes("plain")
+    expect read_file("list") == list
   })
 }
 

@@ -141,6 +141,12 @@ assert seconds < MAX_INDEX_SECONDS
 list_bytes = int(re.search(r"lists  ([\d,]+)", result.stdout)[1].replace(",", ""))
 assert list_bytes < 0.45 * 4 * BOOKS * WORDS_IN_BOOK
 
+listed, _ = run("index", "shelf", "-o", "listed", "--contents", "list.tsv")
+assert listed.stdout == result.stdout and filecmp.cmp("i", "listed", shallow=False)
+with open("list.tsv", encoding="utf-8", newline="") as file:
+    assert file.read() == "words\tbook\n" + "".join(
+        f"{len(words)}\t{name}\n" for name, words in books.items())
+
 # The cores divide the books between them, which changes neither the index nor which trouble is told.
 subprocess.run([PROGRAM, "index", "shelf", "-o", "j"], env={"STET_CORES": "1"}, capture_output=True)
 assert filecmp.cmp("i", "j", shallow=False)
