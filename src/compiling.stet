@@ -43,6 +43,18 @@ pub fn write(
   names: [Text],
   take scanned: List<Scan>,
 ) -> (Destination, Summary) {
+  // The summary has the books that were put in the file, and its total is theirs.
+  claim if succeeds {
+    Writer.finish.calls.size == 1
+      and any Writer.finish(_, written) returned _ {
+        bytes.try_decode<Catalog>(written)?.books == result.1.books
+      }
+  }
+
+  claim if succeeds {
+    result.1.words == result.1.books.sum(book => book.text.word_count)
+  }
+
   var out = Writer.new(destination)
   var scans = List<Run>(), spellings = List<Tally>(), gap_tallies = List<Tally>()
   for scan in take scanned {

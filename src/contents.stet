@@ -4,12 +4,19 @@ import file_details
 import io
 import ./flat
 import ./index { Book }
+import ./indexing
 
 pub type Refusal = is_book(Text) | is_index(Text)
 
 const heading = "words\tbook\n"
 
+spec fn line_for(book: Book) -> [u8] {
+  "{book.text.word_count}\t".bytes + flat.safe_name(book.name).bytes + ['\n']
+}
+
 pub fn text(books: [Book]) -> Text {
+  claim result.bytes == "words\tbook\n".bytes + books.flat_map(book => line_for(book))
+
   var list: Text = heading
   for book in books {
     list.add("{book.text.word_count}\t{flat.safe_name(book.name)}\n")
@@ -20,6 +27,10 @@ pub fn text(books: [Book]) -> Text {
 
 // The books were read from `sources`, and their index was saved as `index_file`.
 pub fn save(file: Path, books: [Book], sources: [Path], index_file: Path) {
+  claim before file_changes.save_by_writer(path, _, _) { path == file }
+  claim before file_changes.Writer.add(_, added) { added == text(books).bytes }
+  claim if succeeds { file_changes.Writer.add.calls.size == 1 }
+
   file_changes.save_by_writer(file, (edit writer) => {
     writer.add(text(books))
 
@@ -31,10 +42,27 @@ pub fn save(file: Path, books: [Book], sources: [Path], index_file: Path) {
 
 // The list replaces any file but a book or the index that it goes with.
 pub fn check_place(file: Path, sources: [Path], index_file: Path) {
-  if is_same_place(file, index_file) { fail Refusal.is_index(file.display()) }
-  if sources.any(source => io.is_same_file(file, source)) or is_other_book(file) {
-    fail Refusal.is_book(file.display())
+  claim never uses files except [files.read]
+
+  // Neither the index nor a book that's being indexed is let through, under any name.
+  claim if succeeds { io.is_same_file(file, index_file) returned false }
+  claim if succeeds {
+    every source in sources { io.is_same_file(file, source) returned false }
   }
+
+  // Nor is a .txt file let through with any text but an earlier list.
+  claim every held: List<u8> {
+    if succeeds and has_book_name(file) and indexing.holds(file, held) {
+      held.is_empty() or held.starts_with("words\tbook\n")
+    }
+  }
+
+  if is_same_place(file, index_file) { fail Refusal.is_index(file.display()) }
+  for source in sources {
+    if io.is_same_file(file, source) { fail Refusal.is_book(file.display()) }
+  }
+
+  if is_other_book(file) { fail Refusal.is_book(file.display()) }
 }
 
 // Neither file has to exist yet.

@@ -20,6 +20,9 @@ pub fn one_line(text: Str) -> Text {
 
 // A book's name keeps its spaces as they are, since they tell it from another's.
 pub fn safe_name(name: Str) -> Text {
+  // So no name can add a line or a column to the list of books.
+  claim not result.bytes.has('\n') and not result.bytes.has('\t')
+
   var shown = ""
   for c in name.chars { shown.push_char(safe_char(c)) }
   shown

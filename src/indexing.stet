@@ -20,6 +20,11 @@ pub fn build(sources: [Path], out: Path, list_file: Path?) -> Summary {
       or path == list_file and contents.check_place(path, _, _) returned _
   }
 
+  // The list is only saved once the index has been, and it's of that index's books.
+  claim before contents.save(_, listed, _, _) {
+    any save_index(_, _) returned summary { summary.books == listed }
+  }
+
   claim never uses files except [
     files.read,
     file_changes.save_by_writer,
@@ -43,6 +48,8 @@ pub fn build(sources: [Path], out: Path, list_file: Path?) -> Summary {
 fn is_discarded(file: Path) -> Bool { file.display() == "/dev/null" }
 
 fn save_index(books: [Book], out: Path) -> Summary {
+  claim before file_changes.save_by_writer(path, _, _) { path == out }
+
   var scans = scan_books(books, seed: Random.bytes(8).load_le64(0))
   names = books.map(book => book.path.display())
   if is_discarded(out) { return compiling.write(:memory([]), names, scans).1 }
@@ -65,7 +72,7 @@ fn save_index(books: [Book], out: Path) -> Summary {
 
 // Whether all that has been seen of a path agrees with its being an ordinary file with these
 // contents.
-spec fn holds(path: Path, contents: [u8]) -> Bool {
+pub spec fn holds(path: Path, contents: [u8]) -> Bool {
   io.holds(path.display(), contents) and every io.stat(asked) returned found {
     asked != path or found is some(stat) and stat.kind is :file and stat.size == contents.size
   }
