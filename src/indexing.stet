@@ -20,6 +20,9 @@ pub fn build(sources: [Path], out: Path, list_file: Path?) -> Summary {
       or path == list_file and contents.check_place(path, _, _) returned _
   }
 
+  // The list's check can't stand in for the index's, even if they have the same name.
+  claim before save_index(_, path) { is_discarded(path) or may_replace(path) returned true }
+
   // The list is only saved once the index has been, and it's of that index's books.
   claim before contents.save(_, listed, _, _) {
     any save_index(_, _) returned summary { summary.books == listed }
@@ -48,7 +51,7 @@ pub fn build(sources: [Path], out: Path, list_file: Path?) -> Summary {
 fn is_discarded(file: Path) -> Bool { file.display() == "/dev/null" }
 
 fn save_index(books: [Book], out: Path) -> Summary {
-  claim before file_changes.save_by_writer(path, _, _) { path == out }
+  claim before file_changes.save_by_writer(path, _, _) { path == out and not is_discarded(path) }
 
   var scans = scan_books(books, seed: Random.bytes(8).load_le64(0))
   names = books.map(book => book.path.display())
