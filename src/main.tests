@@ -206,6 +206,30 @@ test "the list never replaces a book, whether or not it's being indexed" with sc
   })
 }
 
+fn all_files() -> Map<Text, List<u8>> { scenarios.main_host().edit_disk(disk => disk.files) }
+
+// The command has to name the file, print no summary, and leave every file as it was.
+fn expect_refusal(command: Str, name: Str) {
+  files = all_files()
+  result = run_command(command)
+  expect result.exit_code == 2 and result.stdout == ""
+  expect result.stderr.starts_with("concord: {name}: ")
+  expect all_files() == files
+}
+
+test "the list doesn't replace a novel of any name, an index, notes or a folder" with scenarios {
+  with_books(() => {
+    write_file("novels/a.md", "The grey sea.\n")
+    write_file("novels/b.md", "A ship came home.\n")
+    write_file("novel", harbor)
+    write_file("noted.txt", "words\tbook\n3\tnovels/a.md\nCheck the second edition.\n")
+    write_file("/dev/disk", "")
+    expect run_command("index shelf -o i.idx").exit_code == 0
+    name = each("novels/a.md", "novel", "i.idx", "noted.txt", "shelf", "/dev/disk")
+    expect_refusal("index --contents {name} novels/b.md -o {each("j.idx", "/dev/null")}", name)
+  })
+}
+
 test "the list never replaces its own index" with scenarios {
   with_books(() => {
     if each(false, true) { expect run_command("index shelf/a.txt -o i").exit_code == 0 }
