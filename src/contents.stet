@@ -40,6 +40,20 @@ pub fn save(file: Path, books: [Book], sources: [Path], index_file: Path) {
   })
 }
 
+// Whether a file has the heading, and then only lines of digits, a tab and a name with no tab.
+spec fn is_list(held: [u8]) -> Bool {
+  held.starts_with("words\tbook\n") and every start in 1..held.size {
+    if held[start - 1] == '\n' { is_row(held[start..][..held[start..].find_or_end('\n')]) }
+  }
+}
+
+spec fn is_row(line: [u8]) -> Bool {
+  tab = line.find_or_end('\t')
+  0 < tab < line.size - 1
+    and (every byte in line[..tab] { '0' <= byte <= '9' })
+    and not line[tab + 1..].has('\t')
+}
+
 // The list replaces any file but a book or the index that it goes with.
 pub fn check_place(file: Path, sources: [Path], index_file: Path) {
   claim never uses files except [files.read]
@@ -50,11 +64,14 @@ pub fn check_place(file: Path, sources: [Path], index_file: Path) {
     every source in sources { io.is_same_file(file, source) returned false }
   }
 
-  // Nor is a .txt file let through with any text but an earlier list.
+  // Nor is any file that holds anything but an earlier list, whatever it's named.
   claim every held: List<u8> {
-    if succeeds and has_book_name(file) and indexing.holds(file, held) {
-      held.is_empty() or held.starts_with("words\tbook\n")
-    }
+    if succeeds and indexing.holds(file, held) { held.is_empty() or is_list(held) }
+  }
+
+  // Nor is a folder, a pipe or a device.
+  claim if succeeds {
+    any io.stat(asked) returned found { asked == file and (found?.kind else :file) is :file }
   }
 
   if is_same_place(file, index_file) { fail Refusal.is_index(file.display()) }

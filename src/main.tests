@@ -230,6 +230,45 @@ test "the list doesn't replace a novel of any name, an index, notes or a folder"
   })
 }
 
+// A line that someone might have in a file, and whether a list of books could have it.
+table Line    | text: Str                    | is_row: Bool {
+  row         | "67\tshelf/a.txt"            | true
+  spaced_row  | "0\t war and  peace 2"       | true
+  long_row    | "99999999999999999999999\té" | true
+  heading     | "words\tbook"                | false
+  note        | "Check the second edition."  | false
+  blank       | ""                           | false
+  noted_row   | "67\ta.txt\tcheck this"      | false
+  no_count    | "\ta.txt"                    | false
+  no_name     | "67\t"                       | false
+  no_tab      | "67 a.txt"                   | false
+  with_commas | "1,067\ta.txt"               | false
+  signed      | "+67\ta.txt"                 | false
+}
+
+test "the list replaces just an empty file or an earlier list, under any name" (
+  rows: List<Line>,
+  other: Line?,
+  at: u8,
+  has_last_line_feed: Bool,
+) with scenarios {
+  with_books(() => {
+    var lines = [Line.heading].list() + rows.filter(line => line.is_row)
+    if other is some(line) { lines.insert(Int(at) % (lines.size + 1), line) }
+    is_ended = has_last_line_feed or lines.size == 1 or lines.last() == :blank
+    name = ["list.tsv", "list.txt", "list", "shelf/list.md"][at / 64]
+    write_file(name, lines.map(line => line.text).join("\n") + if is_ended { "\n" } else { "" })
+
+    command = "index shelf -o i --contents {name}"
+    if lines[0] is :heading and lines[1..].all(line => line.is_row) {
+      expect run_command(command).exit_code == 0
+      expect read_file(name) == shelf_list
+    } else {
+      expect_refusal(command, name)
+    }
+  })
+}
+
 test "the list never replaces its own index" with scenarios {
   with_books(() => {
     if each(false, true) { expect run_command("index shelf/a.txt -o i").exit_code == 0 }
