@@ -1,11 +1,7 @@
 # Notes
 
 ## Open questions about the spec
-- **Which files should `--contents` refuse to replace?** Its ticket says that FILE is replaced
-  without asking, but rule 6 says that indexing never destroys a book. The rule wins where FILE is
-  one of the books being indexed, or is a .txt file that holds anything but an earlier list, as
-  after the slip `--contents novels/*.txt`. So a notes.txt is kept too, while a novel.md that isn't
-  being indexed is replaced. Keeping every file but an earlier list would be safer, and stricter.
+None.
 
 ## Rules that must always hold
 1. Every list gives back exactly the positions that went in, whether I step through it or jump.
@@ -14,7 +10,8 @@
 3. No match runs from one book into the next.
 4. A damaged index is refused, wherever the damage is. It never gives me an answer.
 5. The passage that I'm shown is the one that matched, with the right book and line.
-6. Indexing never destroys a book, and never leaves me half an index.
+6. The only files that indexing ever replaces are empty ones, an index by an index, and a list by a
+   list, and never a book that's being indexed. It never leaves me half an index.
 7. A pattern finds just what I'd find by reading word by word, each match once however its
    alternatives or terms overlap, and none runs from one book into the next.
 8. The whole tally adds up to `--count`, and each line counts just the matches with that wording.
@@ -52,11 +49,11 @@
   the summary and saves nothing.
 - The list of books is also only saved as an ordinary file, whole or not at all, and after the
   index. `--contents /dev/null` saves none.
-- If `--contents` names a book or the index, by any path or link, the command exits with 2 and saves
-  nothing. If that only comes to be so during the indexing, as with a link to an index that isn't
-  there yet, the index is saved and the list isn't.
-- An earlier list is a file whose first line is `words`, a tab and `book`. One that's named .txt
-  inside an indexed folder is a book from then on, so it's indexed, and can't be replaced.
+- If `--contents` names a file that it may not replace, by any path or link, the command exits with
+  2 and saves nothing. If that only comes to be so during the indexing, as with a link to an index
+  that isn't there yet, the index is saved and the list isn't.
+- An earlier list's last row may lack its line feed. A blank line, a row with no name, a byte-order
+  mark or a carriage return after the heading means that the file isn't a list, so it's kept.
 - An index whose first seven bytes are damaged looks like any other file, so it has to be removed
   by hand before a new one can take its name.
 - An index of the first format can still be searched. A new one has the second, which an older

@@ -1,12 +1,11 @@
 // The list of a shelf's books, with the number of words in each.
 import file_changes
-import file_details
 import io
 import ./flat
 import ./index { Book }
 import ./indexing
 
-pub type Refusal = is_book(Text) | is_index(Text)
+pub type Refusal = is_book(Text) | is_index(Text) | not_a_list(Text)
 
 const heading = "words\tbook\n"
 
@@ -54,7 +53,7 @@ spec fn is_row(line: [u8]) -> Bool {
     and not line[tab + 1..].has('\t')
 }
 
-// The list replaces any file but a book or the index that it goes with.
+// The list replaces only an empty file or an earlier list, and never a book that's being indexed.
 pub fn check_place(file: Path, sources: [Path], index_file: Path) {
   claim never uses files except [files.read]
 
@@ -79,7 +78,7 @@ pub fn check_place(file: Path, sources: [Path], index_file: Path) {
     if io.is_same_file(file, source) { fail Refusal.is_book(file.display()) }
   }
 
-  if is_other_book(file) { fail Refusal.is_book(file.display()) }
+  if not may_replace(file) { fail Refusal.not_a_list(file.display()) }
 }
 
 // Neither file has to exist yet.
@@ -87,13 +86,31 @@ fn is_same_place(one: Path, other: Path) -> Bool {
   io.is_same_file(one, other) or io.is_within(one, other) and io.is_within(other, one)
 }
 
-// A slip such as `--contents novels/*.txt` names a novel that isn't among the sources.
-fn is_other_book(file: Path) -> Bool {
-  existing = io.stat(file) else return false
-  existing.kind is :file
-    and existing.size > 0
-    and (has_book_name(file) or has_book_name(file_details.resolve_link(file)))
-    and not (io.open(file).read_exact(0, heading.size) is some(start) and start == heading.bytes)
+// Otherwise a slip such as `--contents novels/*.md` would destroy the first novel.
+fn may_replace(file: Path) -> Bool {
+  existing = io.stat(file) else return true
+  if existing.kind is not :file { return false }
+  if existing.size == 0 { return true }
+
+  // The heading comes first, so that a large book or index isn't read to its end.
+  opened = io.open(file)
+  opened.read_exact(0, heading.size) is some(start)
+    and start == heading.bytes
+    and has_only_rows(opened.read_all())
 }
 
-fn has_book_name(file: Path) -> Bool { file.display().ends_with_no_case_ascii(".txt") }
+// Whether each line after the first is a row of the list.
+fn has_only_rows(held: [u8]) -> Bool {
+  claim result == every start in 1..held.size {
+    if held[start - 1] == '\n' { is_row(held[start..][..held[start..].find_or_end('\n')]) }
+  }
+
+  for start in 1..held.size {
+    if held[start - 1] != '\n' { continue }
+    (count, some(name)) = held[start..].cut('\n').0.cut('\t') else return false
+    if count.is_empty() or not count.all(byte => byte.is_digit()) { return false }
+    if name.is_empty() or name.has('\t') { return false }
+  }
+
+  true
+}

@@ -24,3 +24,9 @@ test "each book has one line of two fields, and the name that a passage shows" (
       == "{shown}:1  [sea]\n"
   }
 }
+
+test "a list that was saved can be replaced, whatever its books are named" (
+  books: List<(Text, Count)>,
+) {
+  expect has_only_rows(text(books.map(((name, words)) => book_of("a{name}", words))))
+}

@@ -65,6 +65,8 @@ fn main() -> u8 {
         complain(exit_trouble, "{name}: it's a book, so it won't be overwritten")
       contents.Refusal(:is_index(name)) =>
         complain(exit_trouble, "{name}: the index and the list can't be the same file")
+      contents.Refusal(:not_a_list(name)) =>
+        complain(exit_trouble, "{name}: it isn't a list of books, so it won't be overwritten")
       query.Invalid(:not_utf8) => complain(exit_trouble, "the query isn't UTF-8")
       query.Invalid(:stray_bar) =>
         complain(exit_trouble, "\"|\" needs a word directly on each side")

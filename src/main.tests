@@ -178,10 +178,9 @@ test "the index or the list can go to /dev/null, and the other is still saved" w
   })
 }
 
-test "the list replaces any file that isn't a book" with scenarios {
+test "the list replaces an empty file or an earlier list" with scenarios {
   with_books(() => {
-    (name, before) =
-      each(("list.tsv", harbor), ("list.txt", ""), ("list.txt", "words\tbook\n9\tgone.txt\n"))
+    (name, before) = (each("list.tsv", "list.txt"), each("", "words\tbook\n9\tgone.txt\n"))
     write_file(name, before)
     expect run_command("index shelf -o i --contents {name}").exit_code == 0
     expect read_file(name) == shelf_list
@@ -192,17 +191,19 @@ test "the list never replaces a book, whether or not it's being indexed" with sc
   with_books(() => {
     write_file("novel", harbor)
     write_file("shelf/list.txt", shelf_list)
-    (name, sources) = each(
-      ("shelf/a.txt", "shelf"),
-      ("shelf/more/../../novel", "shelf novel"),
-      ("shelf/list.txt", "shelf"),
-      ("shelf/more/b.TXT", "shelf/a.txt"),
+    write_file("blank", "")
+    (name, sources, reason) = each(
+      ("shelf/a.txt", "shelf", "it's a book"),
+      ("shelf/more/../../novel", "shelf novel", "it's a book"),
+      ("shelf/list.txt", "shelf", "it's a book"),
+      ("blank", "shelf blank", "it's a book"),
+      ("shelf/more/b.TXT", "shelf/a.txt", "it isn't a list of books"),
     )
 
-    files = scenarios.main_host().edit_disk(disk => disk.files)
+    files = all_files()
     expect run_command("index --contents {name} {sources} -o {each("i", "/dev/null")}")
-      == trouble("{name}: it's a book, so it won't be overwritten")
-    expect scenarios.main_host().edit_disk(disk => disk.files) == files
+      == trouble("{name}: {reason}, so it won't be overwritten")
+    expect all_files() == files
   })
 }
 
@@ -297,7 +298,7 @@ test "a book that takes the list's name is kept, unless the list was all written
 
     if operation == 100 { expect was_written is none }  // So no operation was left out.
     if was_written == false {
-      expect result == trouble("list.txt: it's a book, so it won't be overwritten")
+      expect result == trouble("list.txt: it isn't a list of books, so it won't be overwritten")
       expect read_file("list.txt") == harbor
     }
   })
@@ -314,7 +315,8 @@ test "a failing disk is reported, and the list is never newer than the index" wi
   set_time_limit(120s)
   with_books(() => {
     summary = run_command("index shelf -o whole")
-    write_file("list", "old")
+    earlier = "words\tbook\n9\tgone.txt\n"
+    write_file("list", earlier)
     change = each(0..=30)
     scenarios.main_host().edit_disk(disk => { disk.failing_changes = [change] })
     result = run_command("index shelf -o i --contents list")
@@ -325,9 +327,9 @@ test "a failing disk is reported, and the list is never newer than the index" wi
     } else {
       expect result.exit_code == 2 and result.stdout == ""
       if result.stderr.starts_with("concord: list: ") {
-        expect is_indexed and (read_file("list") == "old" or read_file("list") == shelf_list)
+        expect is_indexed and (read_file("list") == earlier or read_file("list") == shelf_list)
       } else {
-        expect result.stderr.starts_with("concord: i: ") and read_file("list") == "old"
+        expect result.stderr.starts_with("concord: i: ") and read_file("list") == earlier
       }
     }
   })

@@ -78,7 +78,7 @@ printf 'words\tbook\n6\tshelf/a.txt\n4\tshelf/b.txt\n' > expected.tsv
 cmp list.tsv expected.tsv
 
 # The list is saved through a link, but no link leads it to a book or to its own index.
-echo stale > list.tsv
+printf 'words\tbook\n9\tgone.txt\n' > list.tsv
 ln -s list.tsv to_list
 expect_exit 0 index shelf -o /dev/null --contents to_list
 cmp list.tsv expected.tsv
@@ -94,7 +94,10 @@ for file in hard_link to_draft to_link to_index pipe.txt shelf /dev/stdout; do
   expect_exit 2 index shelf draft -o new.idx --contents "$file"
   expect_text err "concord: $file"
   [ ! -s out ] || { echo "the list couldn't be $file, but this was printed: $(cat out)"; exit 1; }
-  if [ "$file" = to_index ]; then expect_exit 0 phrase new.idx draft; fi
+
+  # These two pass the check, as a free name and an empty file, and fail once the index is saved.
+  case $file in to_index | /dev/stdout) expect_exit 0 phrase new.idx draft; rm new.idx ;; esac
+  [ ! -e new.idx ] || { echo "the list couldn't be $file, but the index was saved"; exit 1; }
 done
 expect_exit 2 index --contents shelf/*.txt -o new.idx
 expect_text shelf/a.txt 'The grey sea'
