@@ -40,6 +40,39 @@ test "a folder's .txt files are indexed, and the sizes are reported" with scenar
   })
 }
 
+test "a folder's hidden files aren't books" with scenarios {
+  with_books(() => {
+    write_file("shelf/.Trash-1000/a.txt", voyage)
+    if each(false, true) { write_file("shelf/more/._b.txt", [0, 5, 0x16, 7, 0xff]) }
+    result = run_command("index shelf -o i")
+    expect result.stderr == "" and result.stdout.starts_with("books  2\n")
+    expect run_command("phrase i grey sea --count") == printed(["1"])
+  })
+}
+
+test "a folder that has only hidden books is refused" with scenarios {
+  with_books(() => {
+    for name in [".a.txt", ".txt", ".old/a.txt", "new/.a.txt"] { write_file("art/{name}", harbor) }
+    expect run_command("index shelf art -o i") == trouble("art: it has no .txt files")
+  })
+}
+
+test "whatever is named is indexed, even if it's hidden" with scenarios {
+  with_books(() => {
+    write_file("shelf/.old/a.txt", harbor)
+    write_file("shelf/.old/.b.txt", voyage)
+    (source, rows) = each(
+      ("shelf/.old", "7\tshelf/.old/a.txt\n"),
+      ("shelf/.old/.b.txt", "15\tshelf/.old/.b.txt\n"),
+      (".", "15\t./shelf/a.txt\n7\t./shelf/more/b.TXT\n"),
+      ("../here/shelf", "15\t../here/shelf/a.txt\n7\t../here/shelf/more/b.TXT\n"),
+    )
+
+    expect run_command("index {source} -o i --contents list").exit_code == 0
+    expect read_file("list") == "words\tbook\n{rows}"
+  })
+}
+
 test "a book that can't be read stops the indexing, and nothing is saved" with scenarios {
   with_books(() => {
     write_file("latin.txt", [0x63, 0xe9])
