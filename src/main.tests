@@ -1,4 +1,5 @@
 // These tests run the real main on a simulated machine.
+import file_details
 import server/scenarios {
   CommandResult, check_all_or_nothing, check_concurrent, read_file, read_file_bytes, run_command,
   write_file,
@@ -70,6 +71,47 @@ test "whatever is named is indexed, even if it's hidden" with scenarios {
 
     expect run_command("index {source} -o i --contents list").exit_code == 0
     expect read_file("list") == "words\tbook\n{rows}"
+  })
+}
+
+fn make_link(at: Str, target: Str) {
+  scenarios.main_host().edit_disk(disk => {
+    with Fs, Disk, FileInfo, FileControl = edit disk {
+      file_details.make_symlink(system.any_path(target), system.any_path(at))
+    }
+  })
+}
+
+// Each would change what indexing does, if it weren't hidden.
+type Clutter = book | not_utf8 | folder | locked_folder | dangling_link | folder_link
+
+test "hidden things change nothing, wherever they are" (clutter: List<(Clutter, u8)>)
+    with scenarios {
+  with_books(() => {
+    write_file("shelf/more/vol. 2/c..txt", harbor)
+    (summary, saved) = (run_command("index shelf -o i --contents list"), all_files())
+    expect summary.stdout.starts_with("books  3\n")
+    for number, (kind, place) in clutter {
+      folder = ["shelf", "shelf/more", "shelf/more/vol. 2"][place % 3]
+      name = "{folder}/{[".", "._", ".#", ".."][place / 3 % 4]}{number}"
+      match kind {
+        :book => write_file("{name}.txt", voyage)
+        :not_utf8 => write_file("{name}.txt", [0xff])
+        :folder => {
+          write_file("{name}/files/a.txt", voyage)
+          make_link("{name}/files/link", "..")
+        }
+        :locked_folder => {
+          write_file("{name}/a.txt", voyage)
+          scenarios.main_host().edit_disk(disk => disk.denied.push(name))
+        }
+        :dangling_link => make_link("{name}.txt", "mara@desk.1851")
+        :folder_link => make_link(name, "..")
+      }
+    }
+
+    expect run_command("index shelf -o i --contents list") == summary
+    expect read_file_bytes("i") == saved["i"] and read_file_bytes("list") == saved["list"]
   })
 }
 
