@@ -18,6 +18,7 @@ None.
 9. Each line of the list of books gives just the number of words that the index has for that book,
    so the lines add up to the summary's total.
 10. The saved index and the summary are the same, byte for byte, with `--contents` or without it.
+11. A shelf gives the same counts and tallies with hidden files in its folders or without them.
 
 ## Other rules
 - "Ahab's" is a different word from "Ahab", and "café" from "cafe". Straight and curly apostrophes
@@ -41,10 +42,11 @@ None.
 - `--count` prints 0 when nothing matches, and can't be used with `--limit`.
 - Books are in the order that they were given, and a folder's are sorted by name. One that's given
   twice is indexed twice.
-- Indexing saves nothing if a book can't be read or isn't UTF-8, if a folder has no .txt files, or
-  if one of a folder's books is a link that leads out of it.
-- Inside a folder, a link that isn't named .txt isn't followed, and gets a warning. To index the
-  books that it leads to, name the link on the command line too.
+- Indexing saves nothing if a book can't be read or isn't UTF-8, if a folder has no .txt files but
+  hidden ones, or if one of a folder's books is a link that leads out of it.
+- Inside a folder, a link that isn't named .txt isn't followed, and gets a warning unless it's
+  hidden. To index the books that it leads to, name the link on the command line too.
+- Only a link's own name can hide it, so a.txt is a book even if it leads to a hidden file.
 - An index is only saved as an ordinary file, and never to a pipe or a device. `-o /dev/null` prints
   the summary and saves nothing.
 - The list of books is also only saved as an ordinary file, whole or not at all, and after the

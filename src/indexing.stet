@@ -121,7 +121,7 @@ fn list_books(sources: [Path]) -> List<Book> {
 fn books_in(source: Path, sources: [Path]) -> List<Book> {
   stat = io.stat(source)
   if not (stat is some(found) and found.kind is :folder) { return [Book.new(source, stat)] }
-  entries = io.walk(source, enter: _ => true)
+  entries = visible_entries(source)
   for entry in entries {
     if entry.stat.kind is :link and not is_book(entry) { warn_of_link(entry.path, sources) }
   }
@@ -129,6 +129,27 @@ fn books_in(source: Path, sources: [Path]) -> List<Book> {
   books = entries.filter(is_book).map(entry => Book.new(entry.path, entry.stat))
   if books.is_empty() { fail Refusal.no_books(source.display()) }
   books
+}
+
+// Returns what `io.walk` would, less all that's hidden. That looks up even what it doesn't enter,
+// so it would stop at a hidden mount that can't be reached, such as another user's .gvfs.
+fn visible_entries(top: Path) -> List<io.WalkEntry> {
+  var entries = List<io.WalkEntry>(), folders: List<(Text, Path)> = [("", top)]
+  while folders.pop() is some((prefix, folder)) {
+    // What has been removed since it was listed is passed over.
+    opened = io.Folder.open_to_read(folder) catch io.Error { reason: :missing, .. } { continue }
+    for own_name in opened.list_names() {
+      if own_name.starts_with(".") { continue }
+      name = prefix + own_name
+      path = top.inside(name) else panic("a folder listed an impossible name")
+      stat = opened.stat(own_name) else continue
+      if stat.kind is :folder { folders.push(("{name}/", path)) }
+      entries.push(io.WalkEntry { name, path, stat })
+    }
+  }
+
+  entries.sort_by(entry => entry.name[..])
+  entries
 }
 
 fn is_book(entry: io.WalkEntry) -> Bool {

@@ -39,7 +39,7 @@ expect_text out 'books  3'
 [ ! -s err ] || { echo "a link that was named was warned of: $(cat err)"; exit 1; }
 
 # Wherever a link is and however it leads to a book, the link is named if the book is left out.
-for link in tree/link tree/deep/link tree/deep/.link tree/link.txt; do
+for link in tree/link tree/deep/link tree/link.txt; do
   for target in "$PWD/shelf" "$PWD/shelf/a.txt" ../shelf ../../shelf .. ../.. . hop "${link##*/}"; do
     rm -rf tree
     mkdir -p tree/deep
@@ -57,6 +57,16 @@ for link in tree/link tree/deep/link tree/deep/.link tree/link.txt; do
     [ "$code" = "$expected" ] || { echo "$link to $target gave exit code $code"; exit 1; }
   done
 done
+
+# A hidden link gets no warning, and is only followed if it's named.
+rm linking/more
+ln -s ../shelf linking/.more
+ln -s mara@desk.1851 'linking/.#c.txt'
+expect_exit 0 index linking -o linking.idx
+expect_text out 'books  1'
+[ ! -s err ] || { echo "a hidden link was warned of: $(cat err)"; exit 1; }
+expect_exit 0 index linking linking/.more -o linking.idx
+expect_text out 'books  3'
 
 # In a pipe, the summary would follow the index and spoil it.
 { "$PROGRAM" index shelf -o /dev/stdout 2> err || echo "$?" > code; } | cat > out
