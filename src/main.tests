@@ -573,6 +573,26 @@ test "the first term that no word fits is named" with scenarios {
   })
 }
 
+const whale = "The _Pequod_’s crew was _un_happy.\nA happy ship, the _Pequod_, went out.\n"
+
+test "italics don't split a word, and a passage shows every underscore" with scenarios {
+  with_books(() => {
+    write_file("whale.txt", whale)
+    expect run_command("index whale.txt -o i --contents list").exit_code == 0
+    expect read_file("list") == "words\tbook\n12\twhale.txt\n"
+    expect run_command("phrase i \"pequod's|unhappy|happy\" --width 10") == printed([
+      "whale.txt:1       The _[Pequod_’s] crew was…",
+      "whale.txt:1  …rew was _[un_happy]. A happy…",
+      "whale.txt:2  …happy. A [happy] ship, th…",
+    ])
+    expect run_command("near i _un_happy _Pequod_ -w 5 --width 3")
+      == printed(["whale.txt:1  … _[un_happy. A happy ship, the _Pequod]_,…"])
+    expect run_command("phrase i '_peq*_|_u_*' --forms")
+      == printed(["1\tpequod", "1\tpequod's", "1\tunhappy"])
+    expect run_command("phrase i __") == trouble("the phrase has no words in it")
+  })
+}
+
 test "a query that makes no sense exits with 2" with scenarios {
   with_index(() => {
     expect run_command("phrase i ...") == trouble("the phrase has no words in it")
