@@ -700,6 +700,33 @@ test "an index of the first format gives the same answers as a new one" with sce
   })
 }
 
+// These were written while an underscore split a word. Their books are `whale`, and rows.txt, which
+// has the lines "_a0_b0" to "_a69_b69".
+const italics_first_format: [u8] = embed "../test/italics_first_format.idx"
+const italics_second_format: [u8] = embed "../test/italics_second_format.idx"
+
+test "an older index's books stay cut as they were, until they're indexed again" with scenarios {
+  with_books(() => {
+    write_file("i", each(italics_first_format, italics_second_format))
+    expect run_command("phrase i 'happy|s|b63|a64|b69' --width 10") == printed([
+      "whale.txt:1  …_Pequod_’[s] crew was…",
+      "whale.txt:1  … was _un_[happy]. A happy…",
+      "whale.txt:2  …happy. A [happy] ship, th…",
+      "rows.txt:64  …b62 _a63_[b63] _a64_b64…",
+      "rows.txt:65  …a63_b63 _[a64]_b64 _a65…",
+      "rows.txt:70  …b68 _a69_[b69]",
+    ])
+    expect unpadded("phrase i 'a* b*'")
+      == List.filled_by(70, row => "rows.txt:{row + 1} [a{row}_b{row}]")
+    expect run_command("phrase i '*' --count") == printed(["154"])
+    expect run_command("phrase i 'un*|peq*' --forms") == printed(["2\tpequod", "1\tun"])
+
+    write_file("whale.txt", whale)
+    expect run_command("index whale.txt -o i").exit_code == 0
+    expect unpadded("phrase i unhappy") == ["whale.txt:1 [un_happy]"]
+  })
+}
+
 // Different spellings share a word, and `key` is what a reader would call it.
 table Spelling | text: Str     | key: Str {
   sea          | "sea"         | "sea"
@@ -841,6 +868,47 @@ fn check_search(novels: Novels, command: Str, is_match: fn([(Spelling, Gap)]) ->
   rows = counts.entry_list().sorted_by(row => (-row.value, row.key.char_list()))
   expect run_command("{command} --forms").stdout
     == rows.map(row => "{row.value}\t{row.key}\n").join("")
+}
+
+// Puts an underscore at each of the places, which may be inside a word or beside another.
+fn underscored(text: Str, places: [u8]) -> Text {
+  var chars = text.char_list()
+  for place in places { chars.insert(Int(place) % (chars.size + 1), '_') }
+  chars.map(c => "{c}").join("")
+}
+
+test "underscores change no count, tally or list, and a passage shows them all" (
+  novel: Novel,
+  terms: Terms,
+  places: List<u8>,
+) with scenarios {
+  with_books(() => {
+    plain = novel.map(((word, gap)) => "{word.text}{gap.text}").join("")
+    write_file("a.txt", plain)
+    expect run_command("index a.txt -o plain --contents plain.tsv").exit_code == 0
+    text = underscored(plain, places)
+    write_file("a.txt", text)
+    expect run_command("index a.txt -o i --contents i.tsv").exit_code == 0
+    expect read_file("i.tsv") == read_file("plain.tsv")
+
+    (one, other) = (terms[0].typed, terms[terms.size - 1].typed)
+    for (command, operands) in [
+      ("phrase", [terms.map(term => term.typed).join(" ")].list()),
+      ("near", ["{one}", "{other}"].list()),
+    ] {
+      typed = operands.map(operand => "'{operand}'").join(" ")
+      marked = operands.map(operand => "'{underscored(operand, places)}'").join(" ")
+      for option in ["--count", "--forms"] {
+        expect run_command("{command} i {marked} {option}")
+          == run_command("{command} plain {typed} {option}")
+      }
+    }
+
+    for line in run_command("phrase i '*' --width {text.size}").stdout.lines() {
+      expect line.replace("[", "").replace("]", "").words().list()[1..] == text.words().list()
+      expect not line.contains("[_") and not line.contains("_]")
+    }
+  })
 }
 
 // Such a file may give wrong answers, since nothing can tell it from a real one.

@@ -33,6 +33,33 @@ table Piece  | text: Str {
   curly      | "’"
   space      | " "
   dash       | "—"
+  joiner     | "\u{ad}"
+  underscore | "_"
+}
+
+fn spellings(text: Str) -> List<Text> {
+  var found = List<Text>(), at: Size = 0
+  while next(text, at) is some(word) {
+    found.push(text[word.start..word.end])
+    at = word.end
+  }
+
+  found
+}
+
+test "underscores change no word, and none is at a word's end, in every short text" {
+  var texts: List<Text> = [""]
+  for _ in 0..5 {
+    texts = texts.flat_map(text => Piece.all.map(piece => text + piece.text))
+  }
+
+  for text in texts {
+    plain = text.replace("_", "")
+    expect keys(text) == keys(plain)
+    expect spellings(text).map(word => word.replace("_", "")) == spellings(plain)
+    expect spellings(text).all(word => word == word.trim_chars("_"))
+    expect edges_in_batches(text) == edges_one_by_one(text)
+  }
 }
 
 test "any text has only words that aren't empty" (text: Text) {
@@ -82,4 +109,12 @@ test "batches treat each character as `next` does" {
     text = "a{c}b {c} a{c}"
     expect edges_in_batches(text) == edges_one_by_one(text)
   }
+}
+
+// Looking ahead from each of these underscores in turn would take hours.
+test "a long run of underscores is crossed once" {
+  run = "_".repeat(each(63, 64, 1_000_000))
+  text = "{run}a{run}'{run}b{run} c{run}'{run}"
+  expect keys(text) == ["a'b", "c"]
+  expect edges_in_batches(text) == edges_one_by_one(text)
 }
