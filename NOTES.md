@@ -9,7 +9,8 @@ None.
    a word or two matches overlap.
 3. No match runs from one book into the next.
 4. A damaged index is refused, wherever the damage is. It never gives me an answer.
-5. The passage that I'm shown is the one that matched, with the right book and line.
+5. The passage that I'm shown is the one that matched, with the right book and line, even in an
+   index that I saved before.
 6. The only files that indexing ever replaces are empty ones, an index by an index, and a list by a
    list, and never a book that's being indexed. It never leaves me half an index.
 7. A pattern finds just what I'd find by reading word by word, each match once however its
@@ -18,7 +19,8 @@ None.
 9. Each line of the list of books gives just the number of words that the index has for that book,
    so the lines add up to the summary's total.
 10. The saved index and the summary are the same, byte for byte, with `--contents` or without it.
-11. A shelf gives the same counts and tallies with hidden files in its folders or without them.
+11. A shelf gives the same counts and tallies with its underscores or without them, and with hidden
+    files in its folders or without them.
 
 ## Other rules
 - "Ahab's" is a different word from "Ahab", and "café" from "cafe". Straight and curly apostrophes
@@ -26,8 +28,8 @@ None.
 - A script that's written without spaces isn't split into words, so each run of its letters is one.
 - Each word of a query is a term. `*` stands for any characters within one word, or none, and `|`
   joins alternatives. A lone `*` is any one word of the same book.
-- Terms and words are compared case-folded, with straight apostrophes, no invisible joiners, and
-  accents composed. So `stras*` finds "Straße", and `cafe*` doesn't find "café".
+- Terms and words are compared case-folded, with straight apostrophes, no underscores or invisible
+  joiners, and accents composed. So `stras*` finds "Straße", and `cafe*` doesn't find "café".
 - In cutting a query into words, a star counts as a letter. A `|` without a word directly on each
   side is refused, as in `dogs'|cats`, where the apostrophe is no part of the word.
 - If no word fits a whole term, the message names the first such term, spelled as it's compared.
@@ -58,8 +60,9 @@ None.
   mark or a carriage return after the heading means that the file isn't a list, so it's kept.
 - An index whose first seven bytes are damaged looks like any other file, so it has to be removed
   by hand before a new one can take its name.
-- An index of the first format can still be searched. A new one has the second, which an older
-  concord refuses as another version's.
+- Every older index can still be searched, and an older concord refuses a new one as another
+  version's. A query's underscores are ignored whatever the index, so in an older one `_un_happy` is
+  found by `un happy`, and not by `un_happy`.
 - The summary's figure for the books' text is the room that it takes in the index, compressed.
 - Context that's cut just after an accented letter keeps the accent.
 - Lines are counted by line feeds. A passage shows each run of white space as one space, and each

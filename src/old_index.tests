@@ -9,7 +9,7 @@ const group_size = 64
 pub fn encode(names: [Text], texts: [Text]) -> List<u8> {
   require names.size == texts.size
 
-  inverted = inversion.invert(texts)
+  inverted = inversion.invert(texts.map(text => text.replace("_", " ")))
   var out = sealed.begin(), books = List<Book>(), groups = List<Group>()
   for number, outline in inverted.outlines {
     var table = List<u8>()

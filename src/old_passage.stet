@@ -33,17 +33,20 @@ pub fn show(
 fn locate(excerpt: Excerpt, first: Int, last: Int, spare: Int) -> Passage {
   from excerpt
 
-  text = excerpt.text[..]
+  // When this format was written, an underscore separated words as a space does.
+  (text, spaced) = (excerpt.text[..], excerpt.text.replace("_", " "))
   var before_start: Size = 0, start: Size = 0, end: Size = 0
   for number in excerpt.first_word..=last {
-    word = words.next(text, end) else fail Damaged {}
+    word = words.next(spaced, end) else fail Damaged {}
     if number == first - spare { before_start = word.start }
     if number == first { start = word.start }
     end = word.end
   }
 
   var after_end = end
-  for _ in 0..spare { after_end = words.next(text, after_end)?.end else text.size }
+  for _ in 0..spare {
+    after_end = words.next(spaced, after_end)?.end else text.size
+  }
 
   Passage {
     line: excerpt.line + text.bytes[..start].count(byte => byte == '\n'),

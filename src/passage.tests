@@ -3,8 +3,22 @@ import system { FakeDisk }
 import ./compiling
 import ./sealed
 import ./shelf
+import ./words
 
 with Fs, Disk, FileInfo, FileControl = FakeDisk.new()
+
+// The first format ends a word at an underscore, so it's given this letter for those inside one.
+const stand_in = "ǂ"
+
+fn with_stand_ins(text: Str) -> Text {
+  var changed = "", at: Size = 0
+  while words.next(text, at) is some(word) {
+    changed.add(text[at..word.start] + text[word.start..word.end].replace("_", stand_in))
+    at = word.end
+  }
+
+  changed + text[at..]
+}
 
 // Expects the same lines as the first format gives, which cuts them from the books' own text.
 fn check(
@@ -15,7 +29,7 @@ fn check(
 ) {
   names =
     List.filled_by(texts.size, number => ["a", "日本\t語", "café"][number % 3].repeat(number + 1))
-  (plain_file, plain) = shelf.saved(1, names, texts)
+  (plain_file, plain) = shelf.saved(1, names, texts.map(text => with_stand_ins(text)))
   var (file, fast) = shelf.saved(2, names, texts)
   fast.expect_words(file, expected_words)
 
@@ -28,18 +42,18 @@ fn check(
     start = end
   }
 
-  expect fast.show(file, matches, columns).utf8_lossy().lines()
-    == plain.show(plain_file, matches, columns).utf8_lossy().lines()
+  expect fast.show(file, matches, columns).utf8_lossy().replace(stand_in, "_").lines()
+    == plain.show(plain_file, matches, columns).utf8_lossy().replace(stand_in, "_").lines()
 }
 
 fn every_word(size: Count) -> List<(Int, Int)> { List.filled_by(size, at => (at, at)) }
 
 const simple_words = [
   "a", "A", "the", "The", "sea", "Mara’s", "café", "Café", "Война", "incomprehensibilities",
-  "достопримечательности", "ḁḁḁḁḁḁḁḁḁḁ",
+  "достопримечательности", "ḁḁḁḁḁḁḁḁḁḁ", "un_happy", "Mara_’s",
 ]
 
-const simple_gaps = [" ", " ", " ", "\n", ", ", ".”\r\n\r\n  “", "—", "\u{1b}", " \u{feff} "]
+const simple_gaps = [" ", " ", " ", "\n", ", ", ".”\r\n\r\n  “", "—", "\u{1b}", " \u{feff} ", "_ _"]
 
 const odd_words = [
   "cafe\u{301}",

@@ -17,7 +17,9 @@ part proofs/sealed
 // The first byte can't begin UTF-8 text, so an index is never taken for a book, or a book for one.
 const family: [u8; 7] = [0x89, 'C', 'O', 'N', 'C', 'R', 'D']
 pub const first_version: u8 = 1
-const version: u8 = 2
+
+// The second and third versions have the same format, but only the third's words have underscores.
+const version: u8 = 3
 const signature_size = 8
 const trailer_size = 8
 const checksum_size = 8

@@ -8,7 +8,10 @@ import ./words
 pub data StrayBar {}
 
 // Cuts a query into its terms.
-pub fn parse(query: Str) -> List<Text> {
+pub fn parse(typed: Str) -> List<Text> {
+  // An underscore doesn't come between a word and its bar, as in `_sea_|_ship_`.
+  query = typed.replace("_", "")
+
   // A star counts as a letter, and takes one byte as this one does.
   lettered = query.replace("*", "a")
   var terms = List<Text>(), at: Size = 0

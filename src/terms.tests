@@ -8,6 +8,7 @@ test spaced_terms {
   "Go|GOES|gon*, home"     => "go|goes|gon* home"
   "*’S darcy'* '*'"        => "*'s darcy'* *"
   "well-kn*|a-b"           => "well kn*|a b"
+  "_Sea_|_un_hap*_ _*_"    => "sea|unhap* *"
   "Straß* CAFE\u{301}*"    => "strass* café*"
   "a\u{ad}* *\u{200d}b"    => "a* *b"
   "who? [a]* \\* *\u{301}" => "who a * * *\u{301}"

@@ -4,6 +4,9 @@
 // accents. An apostrophe or an invisible joiner stays inside it if a letter or a digit follows, so
 // "don't" is one word. Everything else, hyphens included, separates words.
 //
+// Underscores mark italics, so a text has the same words with them or without them. A word keeps
+// those that are inside it, and those at its ends belong to the gaps.
+//
 // An index records where words fall, so a change to these rules needs a new format version.
 import masks
 import unicode
@@ -29,19 +32,35 @@ pub fn next(text: Str, from: Size) -> Word? {
   var end = start
   loop {
     end = text.skip(end, ascii_letters)
-    if end == text.size { break }
-    (role, size) = role_at(text, end)
-    continues = match role {
-      :letter | :accent => true
-      :joiner => end + size < text.size and role_at(text, end + size).0 is :letter
-      :separator => false
-    }
-
-    if not continues { break }
-    end += size
+    end = extended(text, end) else break
   }
 
   Word { start, end }
+}
+
+// Takes a word that has reached `end` past its next character, or returns none if it has no more.
+inline fn extended(text: Str, end: Size) -> Size? {
+  at = past_underscores(text, end)
+  if at == text.size { return none }
+  (role, size) = role_at(text, at)
+  continues = match role {
+    :letter | :accent => true
+    :joiner => is_letter_next(text, at + size)
+    :separator => false
+  }
+
+  if continues { at + size } else { none }
+}
+
+inline fn is_letter_next(text: Str, from: Size) -> Bool {
+  at = past_underscores(text, from)
+  at < text.size and role_at(text, at).0 is :letter
+}
+
+inline fn past_underscores(text: Str, from: Size) -> Size {
+  var at = from
+  while text.get(at) == '_' { at += 1 }
+  at
 }
 
 // Finds the same words as `next` does, 64 bytes at a time.
@@ -115,7 +134,7 @@ inline fn sort_bytes(block: [u8]) -> (u64, u64) {
   require block.size == block_size + lookahead
 
   letters = masks.bitmask_x64(k => ((block[k] | 0x20) -% 'a' < 26) | (block[k] -% '0' < 10))
-  others = masks.bitmask_x64(k => (block[k] >= 0xc0) | (block[k] == '\''))
+  others = masks.bitmask_x64(k => (block[k] >= 0xc0) | (block[k] == '\'') | (block[k] == '_'))
   punctuation = masks.bitmask_x64(k => {
     (block[k] == 0xe2)
       & (block[k + 1] == 0x80)
@@ -128,11 +147,16 @@ inline fn sort_bytes(block: [u8]) -> (u64, u64) {
 
 // Returns the size of the character at a byte if it's part of a word, and otherwise 0.
 inline fn size_in_word(text: Str, at: Size, follows_word: Bool) -> Size {
+  // Only the first underscore of a run has to look past it.
+  if text[at] == '_' {
+    return Int(follows_word and (text[at - 1] == '_' or extended(text, at) is not none))
+  }
+
   (role, size) = role_at(text, at)
   is_inside = match role {
     :letter => true
     :accent => follows_word
-    :joiner => follows_word and at + size < text.size and role_at(text, at + size).0 is :letter
+    :joiner => follows_word and is_letter_next(text, at + size)
     :separator => false
   }
 
@@ -158,13 +182,13 @@ inline fn list_bits(set: u64, base: Size, edit offsets: [Size]) {
 }
 
 // Returns the form in which a word is indexed and looked up. It ignores case, how an accent was
-// typed, the style of an apostrophe, and invisible joiners.
+// typed, the style of an apostrophe, invisible joiners, and underscores.
 pub fn key(word: Str) -> Text {
-  if word.is_ascii() { return word.lower_ascii() }
+  if word.is_ascii() and not word.has('_') { return word.lower_ascii() }
 
   var plain = ""
   for c in word.chars {
-    if not invisible_joiners.has(c) {
+    if c != '_' and not invisible_joiners.has(c) {
       plain.push_char(if c == '’' { '\'' } else { c })
     }
   }

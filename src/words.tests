@@ -1,18 +1,20 @@
 fn spaced_keys(text: Str) -> Text { keys(text).join(" ") }
 
 test spaced_keys {
-  ""                               => ""
-  " ... -- "                       => ""
-  "Call me ISHMAEL."               => "call me ishmael"
-  "a well-known _fact_\r\nin 1851" => "a well known fact in 1851"
-  "'Tis the dogs' day, isn't it'"  => "tis the dogs day isn't it"
-  "“Don’t”—o’clock’"               => "don't o'clock"
-  "chapter Ⅳ, page ٤٢"             => "chapter ⅳ page ٤٢"
-  "a''b"                           => "a b"
-  "\u{feff}Война и МИР"            => "война и мир"
-  "CAFÉ cafe\u{301} cafe"          => "café café cafe"
-  "con\u{ad}cord"                  => "concord"
-  "\u{301}a ❤\u{fe0f} b"           => "a b"
+  ""                                       => ""
+  " ... -- "                               => ""
+  "Call me ISHMAEL."                       => "call me ishmael"
+  "a well-known _fact_\r\nin 1851"         => "a well known fact in 1851"
+  "'Tis the dogs' day, isn't it'"          => "tis the dogs day isn't it"
+  "“Don’t”—o’clock’"                       => "don't o'clock"
+  "chapter Ⅳ, page ٤٢"                     => "chapter ⅳ page ٤٢"
+  "_Pequod_’s _un_happy _dogs_' e_\u{301}" => "pequod's unhappy dogs é"
+  "extra-\nordinary don‘t don´t"           => "extra ordinary don t don t"
+  "a''b"                                   => "a b"
+  "\u{feff}Война и МИР"                    => "война и мир"
+  "CAFÉ cafe\u{301} cafe"                  => "café café cafe"
+  "con\u{ad}cord"                          => "concord"
+  "\u{301}a ❤\u{fe0f} b"                   => "a b"
 }
 
 // A passage is found by scanning from a saved word's start, up to another's.
@@ -106,7 +108,7 @@ test "batches have the same words in a long text" {
 test "batches treat each character as `next` does" {
   for code in 0..0x3100 {
     c = Char.of(u32(code)) else continue
-    text = "a{c}b {c} a{c}"
+    text = "a{c}b {c} a_{c}_b a'_{c} a{c}"
     expect edges_in_batches(text) == edges_one_by_one(text)
   }
 }
