@@ -610,6 +610,29 @@ test "a query that makes no sense exits with 2" with scenarios {
   })
 }
 
+fn not_a_regex(query: Str) -> CommandResult {
+  trouble("\"{query}\": queries aren't regular expressions, so use * alone for any letters")
+}
+
+test "a query in grep's style is refused" with scenarios {
+  with_index(() => {
+    (query, option) = (each("ship.*", `ship\w*`, `ship\|sea`), each("", "--count", "--forms"))
+    expect run_command("phrase i '{query}' {option}") == not_a_regex(query)
+    expect run_command("phrase i the '{query}' {option}") == not_a_regex("the {query}")
+    expect run_command("near i '{query}' sea {option}") == not_a_regex(query)
+    expect run_command("near i well-known '{query}' {option}") == not_a_regex(query)
+  })
+}
+
+test "a star after other punctuation is any word" with scenarios {
+  with_books(() => {
+    write_file("a.txt", "Mr. Darcy is well-known.\n")
+    expect run_command("index a.txt -o i").exit_code == 0
+    expect run_command("phrase i {each("'Mr. *'", "Mr. '*'")} --forms") == printed(["1\tmr darcy"])
+    expect run_command("phrase i 'well-*' --forms") == printed(["1\twell known"])
+  })
+}
+
 test "a word that's typed in Latin-1 isn't dropped from a phrase" with scenarios {
   with_index(() => {
     accented_a = system.decode_file_name([0xe0])
