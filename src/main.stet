@@ -68,6 +68,10 @@ fn main() -> u8 {
       contents.Refusal(:not_a_list(name)) =>
         complain(exit_trouble, "{name}: it isn't a list of books, so it won't be overwritten")
       query.Invalid(:not_utf8) => complain(exit_trouble, "the query isn't UTF-8")
+      query.Invalid(:like_grep(text)) => complain(
+        exit_trouble,
+        "\"{text}\": queries aren't regular expressions, so use * alone for any letters",
+      )
       query.Invalid(:stray_bar) =>
         complain(exit_trouble, "\"|\" needs a word directly on each side")
       query.Invalid(:no_words) => complain(exit_trouble, "the phrase has no words in it")

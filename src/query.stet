@@ -17,7 +17,7 @@ part proofs/query
 pub type Query = phrase(keys: List<Text>) | near(one: Text, other: Text, within: Int)
 
 // The user's words can't be searched for.
-pub type Invalid = not_utf8 | stray_bar | no_words | not_one_word(Text)
+pub type Invalid = not_utf8 | like_grep(Text) | stray_bar | no_words | not_one_word(Text)
 
 pub type Limit = Int where it >= 1
 pub type Output = count | forms(limit: Limit?) | passages(limit: Limit?, context_columns: u16)
