@@ -32,6 +32,8 @@ None.
   joiners, and accents composed. So `stras*` finds "Straße", and `cafe*` doesn't find "café".
 - In cutting a query into words, a star counts as a letter. A `|` without a word directly on each
   side is refused, as in `dogs'|cats`, where the apostrophe is no part of the word.
+- A query is checked for `.*` and backslashes as it's typed, so `_Mr._*` is "Mr" and any word. The
+  message quotes the whole of a phrase, or the first such operand of `near`.
 - If no word fits a whole term, the message names the first such term, spelled as it's compared.
 - A phrase runs across punctuation, so `sea the` matches "…the sea. The ship…".
 - `near` counts every close pair of two different occurrences, so "sea sea ship" has two matches for

@@ -25,12 +25,15 @@ pub type Output = count | forms(limit: Limit?) | passages(limit: Limit?, context
 pub type Outcome = found | not_found | absent_word(Text)
 
 pub fn phrase(text: Str) -> Query {
+  check_typing(text)
   keys = typed_keys(text)
   if keys.is_empty() { fail Invalid.no_words }
   :phrase(keys)
 }
 
 pub fn near(one: Str, other: Str, within: Int) -> Query {
+  check_typing(one)
+  check_typing(other)
   :near(only_key(one), only_key(other), within)
 }
 
@@ -39,9 +42,14 @@ fn only_key(text: Str) -> Text {
   key
 }
 
-// An argument's bad bytes arrive as escapes, which would pass for punctuation.
-fn typed_keys(argument: Str) -> List<Text> {
+// Refuses what would pass for punctuation, and so change the question: grep's syntax, and the
+// escapes that an argument's bad bytes arrive as.
+fn check_typing(argument: Str) {
   if system.raw_name_bytes(argument).utf8() is none { fail Invalid.not_utf8 }
+  if argument.contains(".*") or argument.has('\\') { fail Invalid.like_grep(argument) }
+}
+
+fn typed_keys(argument: Str) -> List<Text> {
   terms.parse(argument) catch terms.StrayBar(_) { fail Invalid.stray_bar }
 }
 

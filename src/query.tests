@@ -18,6 +18,8 @@ test "a query is refused as not UTF-8 just when it isn't" (before: Text, middle:
     expect phrase(text) fails Invalid.not_utf8
     expect near(text, "sea", 5) fails Invalid.not_utf8
     expect near("sea", text, 5) fails Invalid.not_utf8
+  } else if text.contains(".*") or text.has('\\') {
+    expect phrase(text) fails Invalid.like_grep(_)
   } else if text.has('|') {
     _ = phrase(text) catch e { expect e is :stray_bar }
     expect phrase(text.replace("|", "a|a")) is :phrase(_)
