@@ -140,6 +140,16 @@ test "an index or an empty file is replaced, and a book never is" with scenarios
   })
 }
 
+test "the index doesn't replace an empty book, or take a book's name" with scenarios {
+  with_books(() => {
+    write_file("shelf/blank.txt", "")
+    expect_refusal("index shelf -o shelf/blank.txt", "shelf/blank.txt")
+    expect_refusal("index -o shelf/blank.txt shelf/a.txt", "shelf/blank.txt")
+    expect_refusal("index shelf -o shelf/new.TXT --contents list", "shelf/new.TXT")
+    expect run_command("index shelf -o i").stdout.starts_with("books  3\n")
+  })
+}
+
 test "a device isn't taken for an empty file, though it has no size" with scenarios {
   with_books(() => {
     write_file("/dev/disk", harbor)
