@@ -1,6 +1,7 @@
 // Reads a shelf of books, and saves their index.
 import cores
 import file_changes
+import file_details
 import io
 import system
 import ./compiling { Summary }
@@ -52,6 +53,20 @@ fn is_discarded(file: Path) -> Bool { file.display() == "/dev/null" }
 
 fn save_index(books: [Book], out: Path) -> Summary {
   claim before file_changes.save_by_writer(path, _, _) { path == out and not is_discarded(path) }
+
+  // An empty file is only replaced if it's none of the books, under any name.
+  claim before file_changes.save_by_writer(_, _, _) {
+    (any io.stat(asked) returned found { asked == out and found?.size != 0 })
+      or every book in books { io.is_same_file(out, book.path) returned false }
+  }
+
+  // No index gets a name that would make it one of a folder's books.
+  claim before file_changes.save_by_writer(_, _, _) {
+    not out.display().ends_with_no_case_ascii(".txt")
+      and any file_details.resolve_link(asked) returned target {
+        asked == out and not target.display().ends_with_no_case_ascii(".txt")
+      }
+  }
 
   var scans = scan_books(books, seed: Random.bytes(8).load_le64(0))
   names = books.map(book => book.path.display())

@@ -150,6 +150,63 @@ test "the index doesn't replace an empty book, or take a book's name" with scena
   })
 }
 
+type Route = direct | roundabout | link | two_links | folder_link
+
+// Returns a path that leads to a file in shelf/.
+fn Route.to(self, name: Str) -> Text {
+  make_link("link", "shelf/{name}")
+  make_link("two_links", "link")
+  make_link("folder_link", "shelf")
+  match self {
+    :direct => "shelf/{name}"
+    :roundabout => "./shelf/more/../{name}"
+    :link | :two_links => "{@name}"
+    :folder_link => "folder_link/{name}"
+  }
+}
+
+test "by any route, the index takes just the names that aren't a book's" with scenarios {
+  with_books(() => {
+    (name, is_free) =
+      each(("x.txt", false), ("x.TxT", false), (".txt", false), ("xtxt", true), ("x.txt.i", true))
+    expect run_command("index shelf/more -o whole").exit_code == 0
+    match each("missing", "empty", "index") {
+      "empty" => write_file("shelf/{name}", "")
+      "index" => write_file("shelf/{name}", all_files()["whole"])
+      else => {}
+    }
+
+    out = each(Route.all).to(name)
+    if is_free {
+      expect run_command("index shelf/more -o {out}").exit_code == 0
+      expect read_file_bytes("shelf/{name}") == read_file_bytes("whole")
+    } else {
+      expect_refusal("index shelf/more -o {out} --contents list", out)
+    }
+  })
+}
+
+test "by any route, neither output replaces an empty book that's being indexed" with scenarios {
+  with_books(() => {
+    write_file("shelf/draft", "")
+    out = each(Route.all).to("draft")
+    source = each("shelf/draft", "two_links", "shelf")
+    if source == "shelf" { make_link("shelf/draft.txt", "draft") }
+    expect_refusal("index shelf/more {source} -o {out} --contents list", out)
+    expect_refusal("index shelf/more {source} -o i --contents {out}", out)
+  })
+}
+
+test "the index isn't saved through a link that has a book's name" with scenarios {
+  with_books(() => {
+    write_file("shelf/draft", "")
+    make_link("shelf/draft.txt", "draft")
+    make_link("link", "shelf/draft.txt")
+    out = each("shelf/draft.txt", "link")
+    expect_refusal("index shelf/more -o {out}", out)
+  })
+}
+
 test "a device isn't taken for an empty file, though it has no size" with scenarios {
   with_books(() => {
     write_file("/dev/disk", harbor)
