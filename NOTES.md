@@ -1,7 +1,9 @@
 # Notes
 
 ## Open questions about the spec
-None.
+- **Should `-o` be refused if only a link far down a chain is named .txt?** With a → b → c.txt → d,
+  `-o a` saves the index as d, if d is free, empty or an index, and isn't being indexed. Seeing the
+  name c.txt would take leave to read any file, which the limits in package.stet don't give.
 
 ## Rules that must always hold
 1. Every list gives back exactly the positions that went in, whether I step through it or jump.
@@ -53,6 +55,7 @@ None.
 - Only a link's own name can hide it, so a.txt is a book even if it leads to a hidden file.
 - An index is only saved as an ordinary file, and never to a pipe or a device. `-o /dev/null` prints
   the summary and saves nothing.
+- An index that's already named .txt can be searched, but not replaced.
 - The list of books is also only saved as an ordinary file, whole or not at all, and after the
   index. `--contents /dev/null` saves none.
 - If `--contents` names a file that it may not replace, by any path or link, the command exits with
@@ -60,6 +63,7 @@ None.
   that isn't there yet, the index is saved and the list isn't.
 - An earlier list's last row may lack its line feed. A blank line, a row with no name, a byte-order
   mark or a carriage return after the heading means that the file isn't a list, so it's kept.
+- A hidden .txt file in an indexed folder isn't a book, so an earlier list there can be replaced.
 - An index whose first seven bytes are damaged looks like any other file, so it has to be removed
   by hand before a new one can take its name.
 - Every older index can still be searched, and an older concord refuses a new one as another

@@ -9,7 +9,7 @@ import ./contents
 import ./scanning { Scan, Scanner }
 import ./sealed
 
-pub type Refusal = would_overwrite(Text) | no_books(Text)
+pub type Refusal = would_overwrite(Text) | is_book(Text) | book_name(Text) | no_books(Text)
 
 // The size is none unless it's an ordinary file.
 data Book { path: Path, size: Size? }
@@ -68,6 +68,7 @@ fn save_index(books: [Book], out: Path) -> Summary {
       }
   }
 
+  if not is_discarded(out) { check_not_book(out, books) }
   var scans = scan_books(books, seed: Random.bytes(8).load_le64(0))
   names = books.map(book => book.path.display())
   if is_discarded(out) { return compiling.write(:memory([]), names, scans).1 }
@@ -82,6 +83,7 @@ fn save_index(books: [Book], out: Path) -> Summary {
     // Another file may have taken the name meanwhile. With the wait for the disk done first, the
     // rename follows this look at once.
     writer.sync()
+    check_not_book(out, books)
     if not may_replace(out) { fail Refusal.would_overwrite(out.display()) }
   })
 
@@ -118,6 +120,24 @@ fn may_replace(out: Path) -> Bool {
 
   existing = io.stat(out) else return true
   existing.kind is :file and (existing.size == 0 or sealed.has_signature(io.open(out)))
+}
+
+// An index in a book's place would stop its folder from being indexed again.
+fn check_not_book(out: Path, books: [Book]) {
+  if leads_to_book_name(out) { fail Refusal.book_name(out.display()) }
+
+  // A book that has any text isn't replaceable, so most runs needn't look at each one.
+  if io.stat(out)?.size != 0 { return }
+  for book in books {
+    if io.is_same_file(out, book.path) { fail Refusal.is_book(out.display()) }
+  }
+}
+
+// Of a chain of links, the limits in package.stet only let us see the first target and the last.
+fn leads_to_book_name(out: Path) -> Bool {
+  is_book_name(out.display())
+    or is_book_name(file_details.resolve_link(out).display())
+    or io.stat_no_follow(out)?.kind == :link and is_book_name(file_details.link_target(out))
 }
 
 fn list_books(sources: [Path]) -> List<Book> {
@@ -168,8 +188,10 @@ fn visible_entries(top: Path) -> List<io.WalkEntry> {
 }
 
 fn is_book(entry: io.WalkEntry) -> Bool {
-  entry.stat.kind is not :folder and entry.name.ends_with_no_case_ascii(".txt")
+  entry.stat.kind is not :folder and is_book_name(entry.name)
 }
+
+fn is_book_name(name: [u8]) -> Bool { name.ends_with_no_case_ascii(".txt") }
 
 // A link may lead to a folder of books, but the limits in package.stet don't let us look.
 fn warn_of_link(link: Path, sources: [Path]) {

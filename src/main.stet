@@ -61,7 +61,9 @@ fn main() -> u8 {
       indexing.Refusal(:would_overwrite(name)) =>
         complain(exit_trouble, "{name}: it isn't an index, so it won't be overwritten")
       indexing.Refusal(:no_books(name)) => complain(exit_trouble, "{name}: it has no .txt files")
-      contents.Refusal(:is_book(name)) =>
+      indexing.Refusal(:book_name(name)) =>
+        complain(exit_trouble, "{name}: an index can't be saved as a .txt file")
+      indexing.Refusal(:is_book(name)) | contents.Refusal(:is_book(name)) =>
         complain(exit_trouble, "{name}: it's a book, so it won't be overwritten")
       contents.Refusal(:is_index(name)) =>
         complain(exit_trouble, "{name}: the index and the list can't be the same file")

@@ -76,12 +76,32 @@ expect_text code 2
 expect_exit 2 index -o shelf/*.txt
 expect_text shelf/a.txt 'The grey sea'
 
+# No link leads an index to an empty book, or to a book's name.
+: > blank
+ln blank same_as_blank
+ln -s blank to_blank
+ln -s shelf/new.txt to_new
+ln -s to_new far_from_new
+for file in same_as_blank to_blank to_new far_from_new; do
+  expect_exit 2 index shelf blank -o "$file"
+  expect_text err "concord: $file: "
+done
+expect_exit 2 index /dev/stdin -o blank < blank
+if [ -s blank ] || [ -e shelf/new.txt ]; then echo "an index took a book's place"; exit 1; fi
+expect_exit 0 index shelf -o to_blank
+
 # The pipe only opens once indexing has begun to read it, so the novel is written after that.
 mkfifo slow
-{ echo 'my only copy' > novel.txt; echo 'a slow book'; } > slow &
-expect_exit 2 index slow -o novel.txt
+{ echo 'my only copy' > novel.md; echo 'a slow book'; } > slow &
+expect_exit 2 index slow -o novel.md
 wait
-expect_text novel.txt 'my only copy'
+expect_text novel.md 'my only copy'
+
+# So is this link, to a name that was free.
+{ ln -s late.txt late; echo 'a slow book'; } > slow &
+expect_exit 2 index slow -o late
+wait
+[ ! -e late.txt ] || { echo "an index was saved as late.txt"; exit 1; }
 
 expect_exit 0 index shelf -o /dev/null --contents list.tsv
 printf 'words\tbook\n6\tshelf/a.txt\n4\tshelf/b.txt\n' > expected.tsv
@@ -94,6 +114,7 @@ expect_exit 0 index shelf -o /dev/null --contents to_list
 cmp list.tsv expected.tsv
 
 echo 'a draft' > draft
+cp novel.md novel.txt
 ln draft hard_link
 ln -s draft to_draft
 ln -s novel.txt to_novel
