@@ -660,6 +660,47 @@ test "italics don't split a word, and a passage shows every underscore" with sce
   })
 }
 
+test "a cluttered shelf is indexed and searched, and no slip loses a file" with scenarios {
+  files: List<(Str, [u8])> = [
+    ("shelf/whale.txt", whale),
+    ("shelf/blank.txt", ""),
+    ("shelf/._whale.txt", "Mac OS X ATTR\n"),
+    ("shelf/.Trash/whale.txt", "A happy ship went out.\n"),
+    ("novels/a.md", "The grey sea.\n"),
+    ("novels/b.md", "A ship came home.\n"),
+    ("noted.txt", "words\tbook\n3\tnovels/a.md\nCheck the second edition.\n"),
+    ("earlier.tsv", "words\tbook\n3\tnovels/a.md\n"),
+  ]
+  scenarios.run(main, autostart: false, files: files, () => {
+    expect run_command("index shelf -o i.idx") == printed([
+      "books  2",
+      "words  12 (11 different)",
+      "lists  33 bytes (22.0 bits a position; plain integers would take 48 bytes)",
+      "file   502 bytes (75 of them the books' text)",
+    ])
+    expect_refusal("index --contents novels/a.md novels/b.md -o j.idx", "novels/a.md")
+    expect_refusal("index novels/b.md -o j.idx --contents i.idx", "i.idx")
+    expect_refusal("index novels/b.md -o j.idx --contents noted.txt", "noted.txt")
+    expect_refusal("index shelf -o shelf/blank.txt", "shelf/blank.txt")
+    expect run_command("phrase i.idx \"pequod's|un_happy|happy\" --width 10") == printed([
+      "shelf/whale.txt:1       The _[Pequod_’s] crew was…",
+      "shelf/whale.txt:1  …rew was _[un_happy]. A happy…",
+      "shelf/whale.txt:2  …happy. A [happy] ship, th…",
+    ])
+    expect run_command("phrase i.idx 'ship.*' --count") == not_a_regex("ship.*")
+
+    books = "novels/a.md noted.txt shelf/blank.txt shelf/.Trash"
+    expect run_command("index {books} -o j.idx --contents earlier.tsv") == printed([
+      "books  4",
+      "words  18 (16 different)",
+      "lists  50 bytes (22.2 bits a position; plain integers would take 72 bytes)",
+      "file   656 bytes (91 of them the books' text)",
+    ])
+    expect read_file("earlier.tsv")
+      == "words\tbook\n3\tnovels/a.md\n10\tnoted.txt\n0\tshelf/blank.txt\n5\tshelf/.Trash/whale.txt\n"
+  })
+}
+
 test "a query that makes no sense exits with 2" with scenarios {
   with_index(() => {
     expect run_command("phrase i ...") == trouble("the phrase has no words in it")

@@ -147,6 +147,23 @@ with open("list.tsv", encoding="utf-8", newline="") as file:
     assert file.read() == "words\tbook\n" + "".join(
         f"{len(words)}\t{name}\n" for name, words in books.items())
 
+# Underscores, wherever they fall, and a hidden copy of a book change no count or tally.
+os.makedirs("italics/.Trash")
+marker = random.Random(1)
+for name in books:
+    with open(name, encoding="utf-8") as file:
+        text = file.read()
+    cuts = sorted(marker.choices(range(len(text) + 1), k=WORDS_IN_BOOK // 10))
+    with open(name.replace("shelf", "italics"), "w", encoding="utf-8") as file:
+        file.write("_".join(text[start:end] for start, end in zip([0, *cuts], [*cuts, None])))
+os.link("shelf/000.txt", "italics/.Trash/000.txt")
+marked, seconds = run("index", "italics", "-o", "marked")
+assert marked.stdout.splitlines()[:3] == result.stdout.splitlines()[:3], marked
+assert seconds < MAX_INDEX_SECONDS
+for query in "*", "she|he d*":
+    assert (run("phrase", "marked", query, "--forms")[0].stdout
+            == run("phrase", "i", query, "--forms")[0].stdout), query
+
 # The cores divide the books between them, which changes neither the index nor which trouble is told.
 subprocess.run([PROGRAM, "index", "shelf", "-o", "j"], env={"STET_CORES": "1"}, capture_output=True)
 assert filecmp.cmp("i", "j", shallow=False)
