@@ -62,7 +62,7 @@
   2 and saves nothing. If that only comes to be so during the indexing, as with a link to an index
   that isn't there yet, the index is saved and the list isn't.
 - An earlier list's last row may lack its line feed. A blank line, a row with no name, a byte-order
-  mark or a carriage return after the heading means that the file isn't a list, so it's kept.
+  mark or a heading that ends in CR LF means that the file isn't a list, so it's kept.
 - A hidden .txt file in an indexed folder isn't a book, so an earlier list there can be replaced.
 - An index whose first seven bytes are damaged looks like any other file, so it has to be removed
   by hand before a new one can take its name.

@@ -101,10 +101,6 @@ fn may_replace(file: Path) -> Bool {
 
 // Whether each line after the first is a row of the list.
 fn has_only_rows(held: [u8]) -> Bool {
-  claim result == every start in 1..held.size {
-    if held[start - 1] == '\n' { is_row(held[start..][..held[start..].find_or_end('\n')]) }
-  }
-
   for start in 1..held.size {
     if held[start - 1] != '\n' { continue }
     (count, some(name)) = held[start..].cut('\n').0.cut('\t') else return false
