@@ -1079,3 +1079,72 @@ test "a forged word with a control character isn't printed in a tally" with scen
       == CommandResult { exit_code: 3, stderr: "concord: i: the index is damaged\n" }
   })
 }
+
+test "a small shelf is indexed, and its searches and refusals change no file" with scenarios {
+  files: List<(Str, [u8])> = [
+    ("shelf/a.txt", "“No, no, NO!” she said.\r\nThe Straße ran to the sea. No"),
+    ("shelf/more/b.TXT", "No sea is well-known,\nand no STRASSE ran there.\n"),
+    ("shelf/cover.md", "No, no: this isn't a book.\n"),
+    ("notes.md", "Ask about the sea.\n"),
+  ]
+  scenarios.run(main, autostart: false, files: files, () => {
+    summary = printed([
+      "books  2",
+      "words  22 (13 different)",
+      "lists  45 bytes (16.4 bits a position; plain integers would take 88 bytes)",
+      "file   594 bytes (101 of them the books' text)",
+    ])
+    expect run_command("index shelf -o i.idx") == summary
+    saved = all_files()
+
+    expect run_command("phrase i.idx no no --width 8") == printed([
+      "shelf/a.txt:1              “[No, no], NO!” …",
+      "shelf/a.txt:1          “No, [no, NO]!” she …",
+    ])
+    expect run_command("near i.idx no NO --within 6 --count") == printed(["4"])
+    expect run_command("phrase i.idx 'stras*|sea' '*' --forms")
+      == printed(["2\tstrasse ran", "1\tsea is", "1\tsea no"])
+    expect run_command("near i.idx well-known sea") == trouble("\"well-known\" isn't a single word")
+    expect run_command("phrase notes.md sea") == CommandResult {
+      exit_code: 3,
+      stderr: "concord: notes.md: it isn't an index, or its start is damaged\n",
+    }
+
+    expect_refusal("index shelf -o new.txt --contents notes.md", "notes.md")
+    expect run_command("index shelf -o /dev/null --contents /dev/null") == summary
+    expect all_files() == saved
+  })
+}
+
+// Each command mends the fault that was reported for the one before it.
+test "of several faults in an indexing, the same one is always reported" with scenarios {
+  with_books(() => {
+    write_file("notes", "Ask about the sea.\n")
+    write_file("blank", "")
+    write_file("latin", [0x63, 0xe9])
+    write_file("art/a.png", "x")
+    make_link("blank.txt", "blank")
+    files = all_files()
+    kept = "so it won't be overwritten"
+    for (operands, message) in [
+      ("art blank latin -o notes --contents notes", "notes: it isn't an index, {kept}"),
+      ("art blank latin -o blank.txt --contents blank", "art: it has no .txt files"),
+      (
+        "blank latin -o blank.txt --contents blank",
+        "blank: the index and the list can't be the same file",
+      ),
+      ("blank latin -o blank.txt --contents latin", "latin: it's a book, {kept}"),
+      ("blank latin -o blank.txt --contents notes", "notes: it isn't a list of books, {kept}"),
+      (
+        "blank latin -o blank.txt --contents list",
+        "blank.txt: an index can't be saved as a .txt file",
+      ),
+      ("blank latin -o blank --contents list", "blank: it's a book, {kept}"),
+      ("blank latin -o i --contents list", "latin: it isn't UTF-8 text"),
+    ] {
+      expect run_command("index {operands}") == trouble(message)
+    }
+
+    expect all_files() == files
+  })
+}
