@@ -5,6 +5,7 @@ import system
 import ./chunk
 import ./compiling { Summary }
 import ./contents
+import ./finding
 import ./indexing
 import ./query { Query }
 import ./sealed
@@ -60,7 +61,7 @@ fn main() -> u8 {
       io.Error(error) => complain(exit_trouble, error.unquoted())
       indexing.Refusal(:would_overwrite(name)) =>
         complain(exit_trouble, "{name}: it isn't an index, so it won't be overwritten")
-      indexing.Refusal(:no_books(name)) => complain(exit_trouble, "{name}: it has no .txt files")
+      finding.NoBooks { folder } => complain(exit_trouble, "{folder}: it has no .txt files")
       indexing.Refusal(:book_name(name)) =>
         complain(exit_trouble, "{name}: an index can't be saved as a .txt file")
       indexing.Refusal(:is_book(name)) | contents.Refusal(:is_book(name)) =>
