@@ -4,10 +4,10 @@ import io
 import system
 import ./chunk
 import ./compiling { Summary }
-import ./contents
 import ./finding
 import ./indexing
 import ./query { Query }
+import ./replacing
 import ./sealed
 
 // Indexes a shelf of novels, and finds phrases and nearby words in it. In a search, * stands for
@@ -59,17 +59,8 @@ fn main() -> u8 {
   run(command) catch e {
     match e {
       io.Error(error) => complain(exit_trouble, error.unquoted())
-      indexing.Refusal(:would_overwrite(name)) =>
-        complain(exit_trouble, "{name}: it isn't an index, so it won't be overwritten")
       finding.NoBooks { folder } => complain(exit_trouble, "{folder}: it has no .txt files")
-      indexing.Refusal(:book_name(name)) =>
-        complain(exit_trouble, "{name}: an index can't be saved as a .txt file")
-      indexing.Refusal(:is_book(name)) | contents.Refusal(:is_book(name)) =>
-        complain(exit_trouble, "{name}: it's a book, so it won't be overwritten")
-      contents.Refusal(:is_index(name)) =>
-        complain(exit_trouble, "{name}: the index and the list can't be the same file")
-      contents.Refusal(:not_a_list(name)) =>
-        complain(exit_trouble, "{name}: it isn't a list of books, so it won't be overwritten")
+      replacing.Refusal { name, reason } => complain(exit_trouble, "{name}: {reason.message}")
       query.Invalid(:not_utf8) => complain(exit_trouble, "the query isn't UTF-8")
       query.Invalid(:like_grep(text)) => complain(
         exit_trouble,
