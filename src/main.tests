@@ -12,13 +12,17 @@ const voyage =
 
 const harbor = "Ship after ship left the grey harbor.\n"
 
-fn with_books(scene: fn()) {
-  files: List<(Str, [u8])> = [
-    ("shelf/a.txt", voyage),
-    ("shelf/more/b.TXT", harbor),
-    ("shelf/cover.png", "x"),
-  ]
+fn with_files(files: [(Str, [u8])], scene: fn()) {
   scenarios.run(main, autostart: false, files: files, scene)
+}
+
+fn with_no_files(scene: fn()) { with_files([], scene) }
+
+fn with_books(scene: fn()) {
+  with_files(
+    [("shelf/a.txt", voyage), ("shelf/more/b.TXT", harbor), ("shelf/cover.png", "x")],
+    scene,
+  )
 }
 
 fn trouble(message: Str) -> CommandResult {
@@ -216,8 +220,29 @@ test "a device isn't taken for an empty file, though it has no size" with scenar
   })
 }
 
-// No program can see a file that comes between its last look and its rename. So that look has to
-// wait until the rest of the work is done.
+// Puts a book at an output's name during each of the command's file operations in turn. No program
+// can see a file that comes between its last look and its rename. So that look has to wait until
+// the `whole` output has been written.
+fn check_late_book(command: Str, name: Str, whole: List<u8>, operations: Int, reason: Str) {
+  operation = each(1..=operations)
+  (result, was_written) = sim.pause_at_file_operation(
+    operation,
+    1m,
+    () => run_command(command),
+    _ => {
+      is_written = all_files().values().has(whole)
+      write_file(name, harbor)
+      is_written
+    },
+  )
+
+  if operation == operations { expect was_written is none }  // So no operation was left out.
+  if was_written == false {
+    expect result == trouble("{name}: {reason}, so it won't be overwritten")
+    expect read_file(name) == harbor
+  }
+}
+
 test "a book that takes the index's name is kept, unless the index was all written" with scenarios {
   set_time_limit(120s)
   with_books(() => {
@@ -225,24 +250,7 @@ test "a book that takes the index's name is kept, unless the index was all writt
     whole = read_file_bytes("i") else panic("it was just saved")
     scenarios.main_host().edit_disk(disk => { _ = disk.files.swap_remove("i") })
     if each(false, true) { expect run_command("index shelf/a.txt -o i").exit_code == 0 }
-
-    operation = each(1..=60)
-    (result, was_written) = sim.pause_at_file_operation(
-      operation,
-      1m,
-      () => run_command("index shelf -o i"),
-      _ => {
-        is_written = scenarios.main_host().edit_disk(disk => disk.files.values().has(whole))
-        write_file("i", harbor)
-        is_written
-      },
-    )
-
-    if operation == 60 { expect was_written is none }  // So no operation was left out.
-    if was_written == false {
-      expect result == trouble("i: it isn't an index, so it won't be overwritten")
-      expect read_file("i") == harbor
-    }
+    check_late_book("index shelf -o i", "i", whole, operations: 60, reason: "it isn't an index")
   })
 }
 
@@ -253,27 +261,22 @@ test "whatever fails, the index is the old one or the new one" with scenarios {
   })
 }
 
-fn with_ticket_shelf(scene: fn()) {
+test "the list of books is saved, replaced, and kept when indexing fails" with scenarios {
   files: List<(Str, [u8])> = [
     ("shelf/voyage.txt", "No wind. The grey sea lies flat,\nand the ship’s log is well-kept.\n"),
     ("shelf/harbor lights.txt", "Mara had never trusted the grey sea.\n"),
     ("shelf/blank.txt", "* * *\n"),
     ("extra.txt", "In 1851 the lamp went out.\n"),
   ]
-  scenarios.run(main, autostart: false, files: files, scene)
-}
-
-const ticket_rows = "0\tshelf/blank.txt\n7\tshelf/harbor lights.txt\n14\tshelf/voyage.txt\n"
-
-test "the list of books is saved, replaced, and kept when indexing fails" with scenarios {
-  with_ticket_shelf(() => {
+  shelf_rows = "0\tshelf/blank.txt\n7\tshelf/harbor lights.txt\n14\tshelf/voyage.txt\n"
+  with_files(files, () => {
     expect run_command("index shelf -o i.idx --contents list.tsv") == printed([
       "books  3",
       "words  21 (17 different)",
       "lists  54 bytes (20.6 bits a position; plain integers would take 84 bytes)",
       "file   658 bytes (102 of them the books' text)",
     ])
-    expect read_file("list.tsv") == "words\tbook\n{ticket_rows}"
+    expect read_file("list.tsv") == "words\tbook\n{shelf_rows}"
     expect run_command("phrase i.idx '*' --count") == printed(["21"])
 
     expect run_command("index extra.txt shelf extra.txt -o i.idx --contents list.tsv") == printed([
@@ -290,7 +293,7 @@ test "the list of books is saved, replaced, and kept when indexing fails" with s
       == trouble("nowhere/i.idx: no such file or folder")
     expect run_command("index shelf -o j.idx --contents nowhere/list.tsv")
       == trouble("nowhere/list.tsv: no such file or folder")
-    expect read_file("list.tsv") == "words\tbook\n6\textra.txt\n{ticket_rows}6\textra.txt\n"
+    expect read_file("list.tsv") == "words\tbook\n6\textra.txt\n{shelf_rows}6\textra.txt\n"
 
     expect run_command("index list.tsv -o list.idx") == printed([
       "books  1",
@@ -425,24 +428,13 @@ test "the list never replaces its own index" with scenarios {
 test "a book that takes the list's name is kept, unless the list was all written" with scenarios {
   set_time_limit(120s)
   with_books(() => {
-    operation = each(1..=100)
-    (result, was_written) = sim.pause_at_file_operation(
-      operation,
-      1m,
-      () => run_command("index shelf -o i --contents list.txt"),
-      _ => {
-        is_written =
-          scenarios.main_host().edit_disk(disk => disk.files.values().has(copy shelf_list.bytes))
-        write_file("list.txt", harbor)
-        is_written
-      },
+    check_late_book(
+      "index shelf -o i --contents list.txt",
+      "list.txt",
+      copy shelf_list.bytes,
+      operations: 100,
+      reason: "it isn't a list of books",
     )
-
-    if operation == 100 { expect was_written is none }  // So no operation was left out.
-    if was_written == false {
-      expect result == trouble("list.txt: it isn't a list of books, so it won't be overwritten")
-      expect read_file("list.txt") == harbor
-    }
   })
 }
 
@@ -546,7 +538,7 @@ test "a search that finds nothing exits with 1, as one across two books does" wi
 
 // Runs a scene on each format.
 fn with_darcy(scene: fn()) {
-  with_books(() => {
+  with_no_files(() => {
     texts: List<Text> = [
       "Darcy loved her. Darcy’s love was as deep as\n"
         + "the sea, and she loved, LOVED the cafe\u{301}, as well she might, as\n",
@@ -643,7 +635,7 @@ test "the first term that no word fits is named" with scenarios {
 const whale = "The _Pequod_’s crew was _un_happy.\nA happy ship, the _Pequod_, went out.\n"
 
 test "italics don't split a word, and a passage shows every underscore" with scenarios {
-  with_books(() => {
+  with_no_files(() => {
     write_file("whale.txt", whale)
     expect run_command("index whale.txt -o i --contents list").exit_code == 0
     expect read_file("list") == "words\tbook\n12\twhale.txt\n"
@@ -671,7 +663,7 @@ test "a cluttered shelf is indexed and searched, and no slip loses a file" with 
     ("noted.txt", "words\tbook\n3\tnovels/a.md\nCheck the second edition.\n"),
     ("earlier.tsv", "words\tbook\n3\tnovels/a.md\n"),
   ]
-  scenarios.run(main, autostart: false, files: files, () => {
+  with_files(files, () => {
     expect run_command("index shelf -o i.idx") == printed([
       "books  2",
       "words  12 (11 different)",
@@ -733,7 +725,7 @@ test "a query in grep's style is refused" with scenarios {
 }
 
 test "a star after other punctuation is any word" with scenarios {
-  with_books(() => {
+  with_no_files(() => {
     write_file("a.txt", "Mr. Darcy is well-known.\n")
     expect run_command("index a.txt -o i").exit_code == 0
     expect run_command("phrase i {each("'Mr. *'", "Mr. '*'")} --forms") == printed(["1\tmr darcy"])
@@ -776,7 +768,7 @@ test "a query during indexing sees the old index or the new one" with scenarios 
 // The two indexes have the same layout, so a mixture of them needn't look damaged.
 test "an index that's written over in place gives no mixed answer" with scenarios {
   set_time_limit(120s)
-  with_books(() => {
+  with_no_files(() => {
     command =
       each("phrase i sea --width 2000", "near i sea ship -w 1 --count", "phrase i 's* *' --forms")
     write_file("a.txt", "ship sea ship ship\n".repeat(15))
@@ -808,7 +800,7 @@ const first_format: [u8] = embed "../test/first_format.idx"
 const samples = embed "../sample/"
 
 test "an index of the first format gives the same answers as a new one" with scenarios {
-  with_books(() => {
+  with_no_files(() => {
     for (name, text) in samples { write_file("sample/{name}", text) }
     write_file("old", first_format)
     expect run_command("index sample -o new").exit_code == 0
@@ -837,7 +829,7 @@ const italics_first_format: [u8] = embed "../test/italics_first_format.idx"
 const italics_second_format: [u8] = embed "../test/italics_second_format.idx"
 
 test "an older index's books stay cut as they were, until they're indexed again" with scenarios {
-  with_books(() => {
+  with_no_files(() => {
     write_file("i", each(italics_first_format, italics_second_format))
     expect run_command("phrase i 'happy|s|b63|a64|b69' --width 10") == printed([
       "whale.txt:1  …_Pequod_’[s] crew was…",
@@ -877,6 +869,8 @@ type Novel = List<(Spelling, Gap)>
 type Novels = List<Novel> where 1 <= it.size <= 3
 type Sought = List<Spelling> where 1 <= it.size <= 3
 
+fn text_of(novel: Novel) -> Text { novel.map(((word, gap)) => "{word.text}{gap.text}").join("") }
+
 // Reads each novel word by word, and prints the spans that `is_match` accepts.
 fn read_through(novels: Novels, is_match: fn([(Spelling, Gap)]) -> Bool) -> List<Text> {
   var lines = List<Text>()
@@ -903,10 +897,8 @@ fn unpadded(command: Str) -> List<Text> {
 
 test "the commands print what reading the books finds" (novels: Novels, sought: Sought)
     with scenarios {
-  with_books(() => {
-    for number, novel in novels {
-      write_file("s/{number}.txt", novel.map(((word, gap)) => "{word.text}{gap.text}").join(""))
-    }
+  with_no_files(() => {
+    for number, novel in novels { write_file("s/{number}.txt", text_of(novel)) }
 
     expect run_command("index s -o i").exit_code == 0
     typed = sought.map(word => word.text).join(" ")
@@ -925,10 +917,10 @@ test "the commands print what reading the books finds" (novels: Novels, sought: 
 test "the list has each book's words, and changes neither the index nor the summary" (
   novels: Novels,
 ) with scenarios {
-  with_books(() => {
+  with_no_files(() => {
     var list = "words\tbook\n"
     for number, novel in novels {
-      write_file("s/{number}.txt", novel.map(((word, gap)) => "{word.text}{gap.text}").join(""))
+      write_file("s/{number}.txt", text_of(novel))
       list.add("{novel.size}\ts/{number}.txt\n")
     }
 
@@ -958,9 +950,9 @@ type Terms = List<Term> where 1 <= it.size <= 3
 
 test "patterns find what reading the books finds" (novels: Novels, terms: Terms, is_old: Bool)
     with scenarios {
-  with_books(() => {
+  with_no_files(() => {
     names = List.filled_by(novels.size, number => "s/{number}.txt")
-    texts = novels.map(novel => novel.map(((word, gap)) => "{word.text}{gap.text}").join(""))
+    texts = novels.map(novel => text_of(novel))
     for number, text in texts { write_file(names[number], text) }
     expect run_command("index s -o i").exit_code == 0
     if is_old { write_file("i", old_index.encode(names, texts)) }
@@ -1013,8 +1005,8 @@ test "underscores change no count, tally or list, and a passage shows them all" 
   terms: Terms,
   places: List<u8>,
 ) with scenarios {
-  with_books(() => {
-    plain = novel.map(((word, gap)) => "{word.text}{gap.text}").join("")
+  with_no_files(() => {
+    plain = text_of(novel)
     write_file("a.txt", plain)
     expect run_command("index a.txt -o plain --contents plain.tsv").exit_code == 0
     text = underscored(plain, places)
@@ -1087,7 +1079,7 @@ test "a small shelf is indexed, and its searches and refusals change no file" wi
     ("shelf/cover.md", "No, no: this isn't a book.\n"),
     ("notes.md", "Ask about the sea.\n"),
   ]
-  scenarios.run(main, autostart: false, files: files, () => {
+  with_files(files, () => {
     summary = printed([
       "books  2",
       "words  22 (13 different)",

@@ -20,16 +20,6 @@ fn made_up_text(edit rng: random.Rng, size: Int) -> Text {
   text
 }
 
-// Returns a lexicon whose ranks are the pieces' numbers. Only its shapes are used.
-fn lexicon_of(file: sealed.File, tally: scanning.Tally) -> Lexicon {
-  runs = List.filled_by(tally.counts.size, number => {
-    line_feeds = tally.piece(number).count(byte => byte == '\n')
-    lexicon.Run { count: 1, shape: lexicon.Shape { size: 0, columns: 0, line_feeds } }
-  })
-
-  lexicon.open(file, lexicon.Layout { at: 0, runs })
-}
-
 test "any part of a book reads back, in steps of any size" (seed: u32) {
   var rng = random.new(seed)
   size = rng.choice([1, 127, 128, 129, 256, 1500]) else 1
@@ -38,8 +28,8 @@ test "any part of a book reads back, in steps of any size" (seed: u32) {
   (book, bytes) = encoder.encode(scan.books[0], scan.tokens, transcript.meanings_of(scan))
   Fs.files["a"] = sealed.sealing(bytes)
   file = sealed.open("a")
-  gaps = lexicon_of(file, scan.gaps)
-  decoder = Decoder.new(encoder.symbols, lexicon_of(file, scan.spellings), gaps)
+  gaps = transcript.lexicon_of(scan.gaps)
+  decoder = Decoder.new(encoder.symbols, transcript.lexicon_of(scan.spellings), gaps)
 
   var line = 1
   expected = List.filled_by(size, index => {

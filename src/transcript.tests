@@ -13,6 +13,16 @@ pub fn encoder_of(scan: scanning.Scan) -> Encoder {
   Encoder.new([counts], u32(scan.spellings.counts.size), u32(scan.gaps.counts.size))
 }
 
+// Returns a lexicon whose ranks are the pieces' numbers. Only its shapes are used.
+pub fn lexicon_of(tally: scanning.Tally) -> Lexicon {
+  runs = List.filled_by(tally.counts.size, number => {
+    line_feeds = tally.piece(number).count(byte => byte == '\n')
+    lexicon.Run { count: 1, shape: lexicon.Shape { size: 0, columns: 0, line_feeds } }
+  })
+
+  lexicon.Ranking { ranks: [], count: u32(runs.size), bytes: [], runs }.open()
+}
+
 test "a transcript, worked by hand" {
   scan = scanning.scan_of([" a a a a\na."])
   encoder = encoder_of(scan)
@@ -39,15 +49,6 @@ test place_width {
   3, 100 => 3
   3, 10  => 2
   3, 8   => 0
-}
-
-fn lexicon_of(tally: scanning.Tally) -> Lexicon {
-  runs = List.filled_by(tally.counts.size, number => {
-    line_feeds = tally.piece(number).count(byte => byte == '\n')
-    lexicon.Run { count: 1, shape: lexicon.Shape { size: 0, columns: 0, line_feeds } }
-  })
-
-  lexicon.Ranking { ranks: [], count: u32(runs.size), bytes: [], runs }.open()
 }
 
 test "an encoder that a query would misread is noticed" {
