@@ -1,135 +1,14 @@
-// These tests run the real main on a simulated machine.
-import file_details
+// Whole sessions with the real main. The tests of each subject are in commands/.
+import sim
 import server/scenarios {
   CommandResult, check_all_or_nothing, check_concurrent, read_file, read_file_bytes, run_command,
   write_file,
 }
-import sim
+import ./commands/helpers {
+  all_files, expect_refusal, harbor, make_link, not_a_regex, printed, shelf_list, trouble, unpadded,
+  voyage, whale, with_books, with_darcy, with_files, with_index, with_no_files,
+}
 import ./old_index
-
-const voyage =
-  "“The sea!” cried Mara. “The grey,\ngrey sea.” No ship\n\nanswered her but the last\n"
-
-const harbor = "Ship after ship left the grey harbor.\n"
-
-fn with_files(files: [(Str, [u8])], scene: fn()) {
-  scenarios.run(main, autostart: false, files: files, scene)
-}
-
-fn with_no_files(scene: fn()) { with_files([], scene) }
-
-fn with_books(scene: fn()) {
-  with_files(
-    [("shelf/a.txt", voyage), ("shelf/more/b.TXT", harbor), ("shelf/cover.png", "x")],
-    scene,
-  )
-}
-
-fn trouble(message: Str) -> CommandResult {
-  CommandResult { exit_code: 2, stderr: "concord: {message}\n" }
-}
-
-test "a folder's .txt files are indexed, and the sizes are reported" with scenarios {
-  with_books(() => {
-    result = run_command("index shelf -o i")
-    size = (read_file_bytes("i") else []).size
-    expect result == CommandResult {
-      stdout: """
-        books  2
-        words  22 (14 different)
-        lists  47 bytes (17.1 bits a position; plain integers would take 88 bytes)
-        file   {size} bytes (106 of them the books' text)
-
-        """,
-    }
-  })
-}
-
-test "a folder's hidden files aren't books" with scenarios {
-  with_books(() => {
-    write_file("shelf/.Trash-1000/a.txt", voyage)
-    if each(false, true) { write_file("shelf/more/._b.txt", [0, 5, 0x16, 7, 0xff]) }
-    result = run_command("index shelf -o i")
-    expect result.stderr == "" and result.stdout.starts_with("books  2\n")
-    expect run_command("phrase i grey sea --count") == printed(["1"])
-  })
-}
-
-test "a folder that has only hidden books is refused" with scenarios {
-  with_books(() => {
-    for name in [".a.txt", ".txt", ".old/a.txt", "new/.a.txt"] { write_file("art/{name}", harbor) }
-    expect run_command("index shelf art -o i") == trouble("art: it has no .txt files")
-  })
-}
-
-test "whatever is named is indexed, even if it's hidden" with scenarios {
-  with_books(() => {
-    write_file("shelf/.old/a.txt", harbor)
-    write_file("shelf/.old/.b.txt", voyage)
-    (source, rows) = each(
-      ("shelf/.old", "7\tshelf/.old/a.txt\n"),
-      ("shelf/.old/.b.txt", "15\tshelf/.old/.b.txt\n"),
-      (".", "15\t./shelf/a.txt\n7\t./shelf/more/b.TXT\n"),
-      ("../here/shelf", "15\t../here/shelf/a.txt\n7\t../here/shelf/more/b.TXT\n"),
-    )
-
-    expect run_command("index {source} -o i --contents list").exit_code == 0
-    expect read_file("list") == "words\tbook\n{rows}"
-  })
-}
-
-fn make_link(at: Str, target: Str) {
-  scenarios.main_host().edit_disk(disk => {
-    with Fs, Disk, FileInfo, FileControl = edit disk {
-      file_details.make_symlink(system.any_path(target), system.any_path(at))
-    }
-  })
-}
-
-// Each would change what indexing does, if it weren't hidden.
-type Clutter = book | not_utf8 | folder | locked_folder | dangling_link | folder_link
-
-test "hidden things change nothing, wherever they are" (clutter: List<(Clutter, u8)>)
-    with scenarios {
-  with_books(() => {
-    write_file("shelf/more/vol. 2/c..txt", harbor)
-    (summary, saved) = (run_command("index shelf -o i --contents list"), all_files())
-    expect summary.stdout.starts_with("books  3\n")
-    for number, (kind, place) in clutter {
-      folder = ["shelf", "shelf/more", "shelf/more/vol. 2"][place % 3]
-      name = "{folder}/{[".", "._", ".#", ".."][place / 3 % 4]}{number}"
-      match kind {
-        :book => write_file("{name}.txt", voyage)
-        :not_utf8 => write_file("{name}.txt", [0xff])
-        :folder => {
-          write_file("{name}/files/a.txt", voyage)
-          make_link("{name}/files/link", "..")
-        }
-        :locked_folder => {
-          write_file("{name}/a.txt", voyage)
-          scenarios.main_host().edit_disk(disk => disk.denied.push(name))
-        }
-        :dangling_link => make_link("{name}.txt", "mara@desk.1851")
-        :folder_link => make_link(name, "..")
-      }
-    }
-
-    expect run_command("index shelf -o i --contents list") == summary
-    expect read_file_bytes("i") == saved["i"] and read_file_bytes("list") == saved["list"]
-  })
-}
-
-test "a book that can't be read stops the indexing, and nothing is saved" with scenarios {
-  with_books(() => {
-    write_file("latin.txt", [0x63, 0xe9])
-    write_file("art/a.png", "x")
-    expect run_command("index shelf gone.txt -o i") == trouble("gone.txt: no such file or folder")
-    expect run_command("index latin.txt -o i") == trouble("latin.txt: it isn't UTF-8 text")
-    expect run_command("index art -o i") == trouble("art: it has no .txt files")
-    expect run_command("index latin.txt art -o i") == trouble("latin.txt: it isn't UTF-8 text")
-    expect read_file_bytes("i") is none
-  })
-}
 
 test "an index or an empty file is replaced, and a book never is" with scenarios {
   with_books(() => {
@@ -310,8 +189,6 @@ test "the list of books is saved, replaced, and kept when indexing fails" with s
   })
 }
 
-const shelf_list = "words\tbook\n15\tshelf/a.txt\n7\tshelf/more/b.TXT\n"
-
 test "the index or the list can go to /dev/null, and the other is still saved" with scenarios {
   with_books(() => {
     summary = run_command("index shelf -o plain")
@@ -350,17 +227,6 @@ test "the list never replaces a book, whether or not it's being indexed" with sc
       == trouble("{name}: {reason}, so it won't be overwritten")
     expect all_files() == files
   })
-}
-
-fn all_files() -> Map<Text, List<u8>> { scenarios.main_host().edit_disk(disk => disk.files) }
-
-// The command has to name the file, print no summary, and leave every file as it was.
-fn expect_refusal(command: Str, name: Str) {
-  files = all_files()
-  result = run_command(command)
-  expect result.exit_code == 2 and result.stdout == ""
-  expect result.stderr.starts_with("concord: {name}: ")
-  expect all_files() == files
 }
 
 test "the list doesn't replace a novel of any name, an index, notes or a folder" with scenarios {
@@ -478,15 +344,6 @@ test "two runs that save the same list leave one of them whole" with scenarios {
   })
 }
 
-fn with_index(scene: fn()) {
-  with_books(() => {
-    expect run_command("index shelf -o i").exit_code == 0
-    scene()
-  })
-}
-
-fn printed(lines: [Str]) -> CommandResult { CommandResult { stdout: lines.join("\n") + "\n" } }
-
 test "a phrase is shown in context, whatever its case and punctuation" with scenarios {
   with_index(() => {
     expect run_command("phrase i THE Grey --width 12") == printed([
@@ -533,28 +390,6 @@ test "a search that finds nothing exits with 1, as one across two books does" wi
       stdout: "0\n",
       stderr: "concord: no matches: no book has the word \"kraken\"\n",
     }
-  })
-}
-
-// Runs a scene on each format.
-fn with_darcy(scene: fn()) {
-  with_no_files(() => {
-    texts: List<Text> = [
-      "Darcy loved her. Darcy’s love was as deep as\n"
-        + "the sea, and she loved, LOVED the cafe\u{301}, as well she might, as\n",
-      "Good as gold, said the Darcys. A beloved glove\n"
-        + "lay in the cafeteria, as lovely as Darcy's café.\n",
-    ]
-    write_file("a.txt", texts[0])
-    write_file("b.txt", texts[1])
-    expect run_command("index a.txt b.txt -o i") == printed([
-      "books  2",
-      "words  40 (26 different)",
-      "lists  88 bytes (17.6 bits a position; plain integers would take 160 bytes)",
-      "file   821 bytes (177 of them the books' text)",
-    ])
-    if each(false, true) { write_file("i", old_index.encode(["a.txt", "b.txt"], texts)) }
-    scene()
   })
 }
 
@@ -632,8 +467,6 @@ test "the first term that no word fits is named" with scenarios {
   })
 }
 
-const whale = "The _Pequod_’s crew was _un_happy.\nA happy ship, the _Pequod_, went out.\n"
-
 test "italics don't split a word, and a passage shows every underscore" with scenarios {
   with_no_files(() => {
     write_file("whale.txt", whale)
@@ -708,10 +541,6 @@ test "a query that makes no sense exits with 2" with scenarios {
       expect result.exit_code == 2 and result.stdout == ""
     }
   })
-}
-
-fn not_a_regex(query: Str) -> CommandResult {
-  trouble("\"{query}\": queries aren't regular expressions, so use * alone for any letters")
 }
 
 test "a query in grep's style is refused" with scenarios {
@@ -886,13 +715,6 @@ fn read_through(novels: Novels, is_match: fn([(Spelling, Gap)]) -> Bool) -> List
   }
 
   lines
-}
-
-// Returns the lines that a command prints, without their padding.
-fn unpadded(command: Str) -> List<Text> {
-  result = run_command("{command} --width 0")
-  expect result.exit_code == if result.stdout.is_empty() { 1 } else { 0 }
-  result.stdout.lines().map(line => line.words().list().join(" "))
 }
 
 test "the commands print what reading the books finds" (novels: Novels, sought: Sought)
