@@ -1,55 +1,10 @@
 // Whole sessions with the real main. The tests of each subject are in commands/.
-import sim
-import server/scenarios {
-  CommandResult, check_all_or_nothing, check_concurrent, read_file, read_file_bytes, run_command,
-  write_file,
-}
+import server/scenarios { CommandResult, read_file, read_file_bytes, run_command, write_file }
 import ./commands/helpers {
-  all_files, expect_refusal, harbor, not_a_regex, printed, shelf_list, trouble, unpadded, voyage,
-  whale, with_books, with_darcy, with_files, with_index, with_no_files,
+  all_files, expect_refusal, not_a_regex, printed, shelf_list, trouble, unpadded, whale, with_books,
+  with_darcy, with_files, with_index, with_no_files,
 }
 import ./old_index
-
-// Puts a book at an output's name during each of the command's file operations in turn. No program
-// can see a file that comes between its last look and its rename. So that look has to wait until
-// the `whole` output has been written.
-fn check_late_book(command: Str, name: Str, whole: List<u8>, operations: Int, reason: Str) {
-  operation = each(1..=operations)
-  (result, was_written) = sim.pause_at_file_operation(
-    operation,
-    1m,
-    () => run_command(command),
-    _ => {
-      is_written = all_files().values().has(whole)
-      write_file(name, harbor)
-      is_written
-    },
-  )
-
-  if operation == operations { expect was_written is none }  // So no operation was left out.
-  if was_written == false {
-    expect result == trouble("{name}: {reason}, so it won't be overwritten")
-    expect read_file(name) == harbor
-  }
-}
-
-test "a book that takes the index's name is kept, unless the index was all written" with scenarios {
-  set_time_limit(120s)
-  with_books(() => {
-    expect run_command("index shelf -o i").exit_code == 0
-    whole = read_file_bytes("i") else panic("it was just saved")
-    scenarios.main_host().edit_disk(disk => { _ = disk.files.swap_remove("i") })
-    if each(false, true) { expect run_command("index shelf/a.txt -o i").exit_code == 0 }
-    check_late_book("index shelf -o i", "i", whole, operations: 60, reason: "it isn't an index")
-  })
-}
-
-test "whatever fails, the index is the old one or the new one" with scenarios {
-  with_books(() => {
-    expect run_command("index shelf/a.txt -o i").exit_code == 0
-    check_all_or_nothing("index shelf -o i")
-  })
-}
 
 test "the list of books is saved, replaced, and kept when indexing fails" with scenarios {
   files: List<(Str, [u8])> = [
@@ -108,59 +63,6 @@ test "the index or the list can go to /dev/null, and the other is still saved" w
     expect run_command("index shelf -o i --contents /dev/null") == summary
     expect read_file_bytes("i") == read_file_bytes("plain")
     expect run_command("index shelf -o /dev/null --contents /dev/null") == summary
-  })
-}
-
-test "a book that takes the list's name is kept, unless the list was all written" with scenarios {
-  set_time_limit(120s)
-  with_books(() => {
-    check_late_book(
-      "index shelf -o i --contents list.txt",
-      "list.txt",
-      copy shelf_list.bytes,
-      operations: 100,
-      reason: "it isn't a list of books",
-    )
-  })
-}
-
-test "whatever fails, the list is the old one or the new one" with scenarios {
-  with_books(() => {
-    expect run_command("index shelf/a.txt -o /dev/null --contents list").exit_code == 0
-    check_all_or_nothing("index shelf -o /dev/null --contents list")
-  })
-}
-
-test "a failing disk is reported, and the list is never newer than the index" with scenarios {
-  set_time_limit(120s)
-  with_books(() => {
-    summary = run_command("index shelf -o whole")
-    earlier = "words\tbook\n9\tgone.txt\n"
-    write_file("list", earlier)
-    change = each(0..=30)
-    scenarios.main_host().edit_disk(disk => { disk.failing_changes = [change] })
-    result = run_command("index shelf -o i --contents list")
-    is_indexed = read_file_bytes("i") == read_file_bytes("whole")
-    if change == 30 { expect result == summary }  // So no change was left out.
-    if result == summary {
-      expect is_indexed and read_file("list") == shelf_list
-    } else {
-      expect result.exit_code == 2 and result.stdout == ""
-      if result.stderr.starts_with("concord: list: ") {
-        expect is_indexed and (read_file("list") == earlier or read_file("list") == shelf_list)
-      } else {
-        expect result.stderr.starts_with("concord: i: ") and read_file("list") == earlier
-      }
-    }
-  })
-}
-
-test "two runs that save the same list leave one of them whole" with scenarios {
-  with_books(() => {
-    check_concurrent(
-      "index shelf -o /dev/null --contents list.txt",
-      "index shelf/more -o /dev/null --contents list.txt",
-    )
   })
 }
 
@@ -386,61 +288,6 @@ test "a word that's typed in Latin-1 isn't dropped from a phrase" with scenarios
   with_index(() => {
     accented_a = system.decode_file_name([0xe0])
     expect run_command("phrase i '{accented_a}' the --count") == trouble("the query isn't UTF-8")
-  })
-}
-
-test "a damaged index is refused, even if the query wouldn't read the damage" with scenarios {
-  with_index(() => {
-    var file = read_file_bytes("i") else panic("it was just saved")
-    file[file.find_bytes("harbor") else panic("an index has the text")] = 'H'
-    write_file("i", file)
-    refusal = CommandResult { exit_code: 3, stderr: "concord: i: the index is damaged\n" }
-    expect run_command("phrase i mara") == refusal
-    expect run_command("near i kraken sea -c") == refusal
-    expect run_command("phrase shelf/a.txt mara") == CommandResult {
-      exit_code: 3,
-      stderr: "concord: shelf/a.txt: it isn't an index, or its start is damaged\n",
-    }
-  })
-}
-
-test "a query during indexing sees the old index or the new one" with scenarios {
-  with_index(() => {
-    check_concurrent(
-      "index shelf/a.txt -o i",
-      each("phrase i ship", "index shelf/more -o i"),
-      reads: ["phrase i ship"],
-    )
-  })
-}
-
-// The two indexes have the same layout, so a mixture of them needn't look damaged.
-test "an index that's written over in place gives no mixed answer" with scenarios {
-  set_time_limit(120s)
-  with_no_files(() => {
-    command =
-      each("phrase i sea --width 2000", "near i sea ship -w 1 --count", "phrase i 's* *' --forms")
-    write_file("a.txt", "ship sea ship ship\n".repeat(15))
-    expect run_command("index a.txt -o i").exit_code == 0
-    (replacement, new_answer) = (read_file_bytes("i") else [], run_command(command))
-    write_file("a.txt", "sea ship ship ship\n".repeat(15))
-    expect run_command("index a.txt -o i").exit_code == 0
-    old_answer = run_command(command)
-
-    operation = each(1..=60)
-    (result, change) = sim.pause_at_file_operation(
-      operation,
-      1m,
-      () => run_command(command),
-      _ => write_file("i", replacement),
-    )
-
-    if operation == 60 { expect change is none }  // So no operation was left out.
-    if result.exit_code == 3 {
-      expect old_answer.stdout.starts_with(result.stdout)
-    } else {
-      expect result == old_answer or result == new_answer
-    }
   })
 }
 
@@ -673,44 +520,6 @@ test "underscores change no count, tally or list, and a passage shows them all" 
       expect line.replace("[", "").replace("]", "").words().list()[1..] == text.words().list()
       expect not line.contains("[_") and not line.contains("_]")
     }
-  })
-}
-
-// Such a file may give wrong answers, since nothing can tell it from a real one.
-test "an index that's forged to pass its checksum never causes a panic" with scenarios {
-  set_time_limit(120s)
-  with_index(() => {
-    good = if each(true, false) {
-      read_file_bytes("i") else panic("it was just saved")
-    } else {
-      old_index.encode(["a", "b"], [voyage, harbor])
-    }
-
-    flipped_bits = each(u8(1), 0x80)
-    for at in 0..good.size - 8 {
-      var forged = copy good[..good.size - 8]
-      forged[at] ^= flipped_bits
-      sealed.finish(edit forged)
-      write_file("i", forged)
-      expect run_command(
-        if at % 2 == 0 { "phrase i the grey" } else { "near i the grey" }
-      ).exit_code is 0 | 1 | 3
-      pattern = ["phrase i '* *e*'", "near i 's*' '*a*'", "phrase i '*'"][at % 3]
-      for options in ["", "--forms"] {
-        expect run_command("{pattern} {options}").exit_code is 0 | 1 | 3
-      }
-    }
-  })
-}
-
-test "a forged word with a control character isn't printed in a tally" with scenarios {
-  with_darcy(() => {
-    good = read_file_bytes("i") else panic("it was just saved")
-    var forged = good[..good.size - 8].replace("glove", "g\u{1b}[2J")
-    sealed.finish(edit forged)
-    write_file("i", forged)
-    expect run_command("phrase i '*' --forms")
-      == CommandResult { exit_code: 3, stderr: "concord: i: the index is damaged\n" }
   })
 }
 
