@@ -9,6 +9,7 @@ import ./indexing
 import ./query { Query }
 import ./replacing
 import ./sealed
+import ./terms
 
 // Indexes a shelf of novels, and finds phrases and nearby words in it. In a search, * stands for
 // any characters within a word, and | joins alternatives, as in 'lov*' or 'go|went'.
@@ -61,15 +62,15 @@ fn main() -> u8 {
       io.Error(error) => complain(exit_trouble, error.unquoted())
       finding.NoBooks { folder } => complain(exit_trouble, "{folder}: it has no .txt files")
       replacing.Refusal { name, reason } => complain(exit_trouble, "{name}: {reason.message}")
-      query.Invalid(:not_utf8) => complain(exit_trouble, "the query isn't UTF-8")
-      query.Invalid(:like_grep(text)) => complain(
+      terms.Invalid(:not_utf8) => complain(exit_trouble, "the query isn't UTF-8")
+      terms.Invalid(:like_grep(text)) => complain(
         exit_trouble,
         "\"{text}\": queries aren't regular expressions, so use * alone for any letters",
       )
-      query.Invalid(:stray_bar) =>
+      terms.Invalid(:stray_bar) =>
         complain(exit_trouble, "\"|\" needs a word directly on each side")
-      query.Invalid(:no_words) => complain(exit_trouble, "the phrase has no words in it")
-      query.Invalid(:not_one_word(text)) => complain(exit_trouble, "\"{text}\" isn't a single word")
+      terms.Invalid(:no_terms) => complain(exit_trouble, "the phrase has no words in it")
+      terms.Invalid(:not_one_term(text)) => complain(exit_trouble, "\"{text}\" isn't a single word")
     }
   }
 }
@@ -110,7 +111,7 @@ fn ask(file: cli.File, question: Query, showing: Showing) -> u8 {
   match outcome {
     :found => 0
     :not_found => complain(exit_no_match, "no matches")
-    :absent_word(word) => complain(exit_no_match, "no matches: no book has the word \"{word}\"")
+    :absent_term(term) => complain(exit_no_match, "no matches: no book has the word \"{term}\"")
   }
 }
 

@@ -1,7 +1,6 @@
 // Runs a search on an index, and prints what it finds.
 import cores
 import io
-import system
 import ./merging
 import ./postings { Cursor, finished }
 import ./reading { Question, Span }
@@ -13,44 +12,19 @@ import ./terms
 
 part proofs/query
 
-// Each of its words is a term, as terms.stet spells it.
-pub type Query = phrase(keys: List<Text>) | near(one: Text, other: Text, within: Int)
-
-// The user's words can't be searched for.
-pub type Invalid = not_utf8 | like_grep(Text) | stray_bar | no_words | not_one_word(Text)
+// Its terms are spelled as terms.stet says.
+pub type Query = phrase(terms: List<Text>) | near(one: Text, other: Text, within: Int)
 
 pub type Limit = Int where it >= 1
 pub type Output = count | forms(limit: Limit?) | passages(limit: Limit?, context_columns: u16)
 
-pub type Outcome = found | not_found | absent_word(Text)
+pub type Outcome = found | not_found | absent_term(Text)
 
-pub fn phrase(text: Str) -> Query {
-  check_typing(text)
-  keys = typed_keys(text)
-  if keys.is_empty() { fail Invalid.no_words }
-  :phrase(keys)
-}
+pub fn phrase(typed: Str) -> Query { :phrase(terms.of_phrase(typed)) }
 
-pub fn near(one: Str, other: Str, within: Int) -> Query {
-  check_typing(one)
-  check_typing(other)
-  :near(only_key(one), only_key(other), within)
-}
-
-fn only_key(text: Str) -> Text {
-  [key] = typed_keys(text) else fail Invalid.not_one_word(text)
-  key
-}
-
-// Refuses what would pass for punctuation, and so change the question: grep's syntax, and the
-// escapes that an argument's bad bytes arrive as.
-fn check_typing(argument: Str) {
-  if system.raw_name_bytes(argument).utf8() is none { fail Invalid.not_utf8 }
-  if argument.contains(".*") or argument.has('\\') { fail Invalid.like_grep(argument) }
-}
-
-fn typed_keys(argument: Str) -> List<Text> {
-  terms.parse(argument) catch terms.StrayBar(_) { fail Invalid.stray_bar }
+pub fn near(typed_one: Str, typed_other: Str, within: Int) -> Query {
+  (one, other) = terms.of_pair(typed_one, typed_other)
+  :near(one, other, within)
 }
 
 // A query with its terms' lists. A term that's repeated is read once, and its cursors share the
@@ -62,15 +36,15 @@ type Plan {
   either: List<u8>? = none,  // the union of `near`'s two lists, if they overlap
 }
 
-spec fn Query.words(self) -> [Text] {
+spec fn Query.terms(self) -> [Text] {
   match self {
     :phrase(all) => all
     :near(one, other, _) => [one, other]
   }
 }
 
-spec fn Plan.positions(self, key: Text) -> [Int] {
-  if @lists.get(key) is some(list) { postings.positions_in(list, @shelf.word_count) } else { [] }
+spec fn Plan.positions(self, term: Text) -> [Int] {
+  if @lists.get(term) is some(list) { postings.positions_in(list, @shelf.word_count) } else { [] }
 }
 
 // Whether each term has a sound list, and `near`'s two share no position unless they're the same or
@@ -92,15 +66,15 @@ spec fn Plan.is_sound(self) -> Bool {
 }
 
 spec fn Plan.has_sound_lists(self) -> Bool {
-  every key in @query.words() {
-    @lists.get(key) is some(list) and postings.is_sound(list, @shelf.word_count)
+  every term in @query.terms() {
+    @lists.get(term) is some(list) and postings.is_sound(list, @shelf.word_count)
   }
 }
 
 spec fn Plan.question(self) -> Question {
   Question {
     sought: match @query {
-      :phrase(keys) => :phrase(keys.map(key => @positions(key)))
+      :phrase(all) => :phrase(all.map(term => @positions(term)))
       :near(one, other, within) => :near(@positions(one), @positions(other), within)
     },
     book_ends: @shelf.book_ends,
@@ -110,8 +84,8 @@ spec fn Plan.question(self) -> Question {
 // All that reading word by word would find.
 spec fn Plan.matches(self) -> SpecSet<Span> { @question().matches(0, finished) }
 
-fn Query.keys(self) -> List<Text> {
-  claim result == @words()
+fn Query.list_terms(self) -> List<Text> {
+  claim result == @terms()
 
   match self {
     :phrase(all) => all
@@ -127,9 +101,9 @@ pub fn Query.answer(self, index: Path, output: Output, pace: Pace = Pace {}) -> 
 
   (file, start) = sealed.open_while(index, file => @begin(file, output, pace), pace.bytes_in_job)
   is_found = match take start {
-    :absent_word(word) => {
+    :absent_term(term) => {
       if output is :count { io.write_stdout("0\n") }
-      return :absent_word(word)
+      return :absent_term(term)
     }
     :counting(counting) => print_count(counting.finish())
     :tallying(plan, lists, limit) => {
@@ -149,21 +123,21 @@ pub fn Query.answer(self, index: Path, output: Output, pace: Pace = Pace {}) -> 
 
 // What one core gets done while the others check the index. For most queries it's all the work.
 type Start =
-  | absent_word(Text)
+  | absent_term(Text)
   | counting(Counting)
   | tallying(Plan, word_lists: Map<Text, List<u8>>, limit: Limit?)
   | listing(Plan, Listing, first_lines: List<u8>)
 
 fn Query.begin(self, file: sealed.File, output: Output, pace: Pace) -> Start {
   var plan = Plan { query: self, shelf: shelf.open(file), lists: Map() }
-  for key in @keys() {
-    if plan.lists.has(key) { continue }
-    plan.lists[key] = plan.shelf.term_list(file, key) else return :absent_word(key)
+  for term in @list_terms() {
+    if plan.lists.has(term) { continue }
+    plan.lists[term] = plan.shelf.term_list(file, term) else return :absent_term(term)
   }
 
-  if @keys().any(key => terms.is_pattern(key)) { plan.merge_overlap() }
+  if @list_terms().any(term => terms.is_pattern(term)) { plan.merge_overlap() }
   if output is :forms(limit) {
-    lists = plan.shelf.lists_fitting(file, terms.alternatives(@keys().join("|")))
+    lists = plan.shelf.lists_fitting(file, terms.alternatives_of_all(@list_terms()))
     return :tallying(plan, lists, limit)
   }
 
@@ -197,16 +171,16 @@ type Positive = Size where it >= 1
 
 fn Plan.cursors(self) -> List<Cursor> {
   claim if @is_sound() {
-    succeeds and result.size == @query.words().size and every i, cursor in result {
-      search.is_at_start(cursor) and cursor.positions == @positions(@query.words()[i])
+    succeeds and result.size == @query.terms().size and every i, cursor in result {
+      search.is_at_start(cursor) and cursor.positions == @positions(@query.terms()[i])
     }
   }
 
   var cursors = List<Cursor>()
-  for done, key in @query.keys() {
+  for done, term in @query.list_terms() {
     invariant cursors.size == done
 
-    cursors.push(postings.open(@lists[key], @shelf.word_count))
+    cursors.push(postings.open(@lists[term], @shelf.word_count))
   }
 
   cursors

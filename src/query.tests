@@ -11,51 +11,6 @@ fn printed(question: Query, output: Output, pace: Pace) -> (Outcome, List<u8>) {
   (outcome, stdout.out)
 }
 
-test "a query is refused as not UTF-8 just when it isn't" (before: Text, middle: List<u8>) {
-  typed = concat([before, middle, "a"])
-  text = system.decode_file_name(typed)
-  if typed.utf8() is none {
-    expect phrase(text) fails Invalid.not_utf8
-    expect near(text, "sea", 5) fails Invalid.not_utf8
-    expect near("sea", text, 5) fails Invalid.not_utf8
-  } else if text.contains(".*") or text.has('\\') {
-    expect phrase(text) fails Invalid.like_grep(_)
-  } else if text.has('|') {
-    _ = phrase(text) catch e { expect e is :stray_bar }
-    expect phrase(text.replace("|", "a|a")) is :phrase(_)
-  } else {
-    expect phrase(text) is :phrase(_)
-  }
-}
-
-// Pieces of a query. Those that only grep has a meaning for would be taken for punctuation.
-table Piece | text: Str | is_greps: Bool {
-  word      | "ship"    | false
-  star      | "a*"      | false
-  any_word  | " *"      | false
-  hyphened  | "-*"      | false
-  full_stop | ". "      | false
-  bar       | "a|a"     | false
-  anything  | ".*"      | true
-  letters   | `\w*`     | true
-  boundary  | `\b`      | true
-  start     | `\<`      | true
-  either    | `\|`      | true
-  escape    | `\`       | true
-}
-
-test "both searches refuse a query just when some of it is grep's" (pieces: List<Piece>) {
-  text = pieces.map(piece => piece.text).join("") + "a"
-  if pieces.any(piece => piece.is_greps) {
-    expect phrase(text) fails Invalid.like_grep(_)
-    expect near(text, "sea", 5) fails Invalid.like_grep(_)
-    expect near("sea", text, 5) fails Invalid.like_grep(_)
-  } else {
-    expect phrase(text) is :phrase(_)
-    _ = near(text, text, 5) catch e { expect e is :not_one_word(_) }
-  }
-}
-
 type Small = Int where 1 <= it <= 30
 
 test "dividing the work changes no answer" (seed: u32, small: Small, limit: Small?) {

@@ -85,16 +85,20 @@ pub fn Shelf.term_list(self, file: sealed.File, term: Str) -> List<u8>? {
 // Neighboring words' lists are mostly small, so one read serves many.
 const lists_ahead = 4096
 
-// Returns the key of each word that fits a term, with its list, still compressed.
-pub fn Shelf.lists_fitting(self, file: sealed.File, term: Alternatives) -> Map<Text, List<u8>> {
+// Returns the key of each word that fits one of the alternatives, with its list, still compressed.
+pub fn Shelf.lists_fitting(
+  self,
+  file: sealed.File,
+  alternatives: Alternatives,
+) -> Map<Text, List<u8>> {
   var lists = Map<Text, List<u8>>(), window = sealed.Window.new()
-  for key in term.exact {
+  for key in alternatives.exact {
     if @list(file, key) is some(list) { lists[key] = list }
   }
 
-  if term.starred.is_empty() { return lists }
+  if alternatives.starred.is_empty() { return lists }
   @format.each_word(file, (key, list) => {
-    if term.fits_starred(key) {
+    if alternatives.fits_starred(key) {
       // A tally prints the key, which a forged index could fill with commands for a terminal.
       if key.chars.any(c => c.is_unsafe_to_print()) { fail Damaged {} }
       at = window.load(file, list, lists_ahead)

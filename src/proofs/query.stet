@@ -3,14 +3,14 @@ part of query
 
 proof fn ends_on_shelf(plan: Plan) {
   require plan.is_sound()
-  claim every key in plan.query.words() {
-    every position in plan.positions(key) { position < plan.shelf.word_count }
+  claim every term in plan.query.terms() {
+    every position in plan.positions(term) { position < plan.shelf.word_count }
   }
 
-  prove every key in plan.query.words() {
-    every position in plan.positions(key) { position < plan.shelf.word_count }
+  prove every term in plan.query.terms() {
+    every position in plan.positions(term) { position < plan.shelf.word_count }
   } by {
-    postings.stays_on_shelf(plan.lists[key], plan.shelf.word_count)
+    postings.stays_on_shelf(plan.lists[term], plan.shelf.word_count)
   }
 }
 
