@@ -2,6 +2,7 @@
 import cli
 import io
 import system
+import ./answering
 import ./chunk
 import ./compiling { Summary }
 import ./finding
@@ -53,7 +54,7 @@ const exit_bad_index: u8 = 3
 // Nothing is written but by indexing, and no answer is printed but by a query that has checked its
 // index.
 claim never uses files except [files.read, indexing.build]
-claim never uses Stdout except [Query.answer, print_summary, cli.read, cli.report]
+claim never uses Stdout except [answering.answer, print_summary, cli.read, cli.report]
 
 fn main() -> u8 {
   command = cli.read<Command>("concord") catch e { return cli.report(e) }
@@ -91,7 +92,7 @@ fn run(command: Command) -> u8 {
 fn print_summary(summary: Summary) { io.write_stdout("{summary.report()}\n") }
 
 fn ask(file: cli.File, question: Query, showing: Showing) -> u8 {
-  output: query.Output = if showing.count {
+  output: answering.Output = if showing.count {
     :count
   } else if showing.forms {
     :forms(showing.limit)
@@ -99,7 +100,7 @@ fn ask(file: cli.File, question: Query, showing: Showing) -> u8 {
     :passages(showing.limit, showing.width)
   }
 
-  outcome = question.answer(file.path(), output) catch e {
+  outcome = answering.answer(question, file.path(), output) catch e {
     return match e {
       chunk.Damaged(_) => complain(exit_bad_index, "{file.text()}: the index is damaged")
       sealed.Changed(_) => complain(exit_bad_index, "{file.text()}: it changed while it was read")

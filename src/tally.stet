@@ -1,6 +1,7 @@
 // Counts a search's matches by their wording.
 import ./chunk { Damaged }
 import ./postings { Count, Cursor, finished, positions_in }
+import ./query { Plan }
 import ./reading { Span }
 import ./search { Match, Search }
 
@@ -8,7 +9,7 @@ part proofs/tally
 
 // The word at each position that a match can have. It comes from the lists and not from the books'
 // text, so it's the same for both formats.
-pub type Words { keys: List<Text>, numbers: List<u32> }
+type Words { keys: List<Text>, numbers: List<u32> }
 
 spec fn Words.key_at(self, position: Int) -> [u8] {
   number = @numbers.get(position) else return []
@@ -26,7 +27,7 @@ spec fn are_sound(lists: Map<Text, List<u8>>, universe: Count) -> Bool {
 }
 
 // Takes the list of each word that fits one of a query's terms.
-pub fn Words.new(lists: Map<Text, List<u8>>, universe: Count) -> Words fails Damaged {
+fn Words.new(lists: Map<Text, List<u8>>, universe: Count) -> Words fails Damaged {
   claim if are_sound(lists, universe) {
     succeeds and every key, list in lists {
       every position in 0..universe {
@@ -83,7 +84,7 @@ inline fn Words.at(self, position: Int) -> Str fails Damaged {
 }
 
 // A phrase's wording is all of its words, and a pair's is the two at its ends.
-pub type Kind = phrase | pair
+type Kind = phrase | pair
 
 // The word at `first`, and then those at `from..to`, each after a space.
 spec fn Words.joined(self, first: Int, from: Int, to: Int) -> [u8] {
@@ -127,7 +128,7 @@ spec fn Words.worded(self, kind: Kind, matches: SpecSet<Span>, wording: [u8]) ->
 }
 
 // Whether the counts add up to the number of matches, and each is that of its own wording.
-pub spec fn is_tally_of(
+spec fn is_tally_of(
   counts: Map<Text, Int>,
   matches: SpecSet<Span>,
   words: Words,
@@ -142,8 +143,32 @@ pub spec fn is_tally_of(
     }
 }
 
+// Takes the plan's `word_lists`, and returns how many of its matches have each wording.
+pub fn count_wordings(plan: Plan, word_lists: Map<Text, List<u8>>) -> Map<Text, Int> {
+  if plan.query is :phrase([_]) { return count_words(word_lists, plan.shelf.word_count) }
+
+  count_matches(plan, Words.new(word_lists, plan.shelf.word_count))
+}
+
+fn count_matches(plan: Plan, words: Words) -> Map<Text, Int> {
+  claim if plan.is_sound() and succeeds {
+    is_tally_of(
+      result,
+      plan.matches(),
+      words,
+      if plan.query is :phrase(_) { :phrase } else { :pair },
+    )
+  }
+
+  match plan.query {
+    :phrase(_) => count(plan.phrase(search.everywhere), words, :phrase, proof_only(plan.matches()))
+    :near(_, _, within) =>
+      count(plan.near(within, search.everywhere), words, :pair, proof_only(plan.matches()))
+  }
+}
+
 // Returns how many of the matches have each wording.
-pub fn count<S: Search>(
+fn count<S: Search>(
   take finder: S,
   words: Words,
   kind: Kind,
@@ -196,7 +221,7 @@ pub fn count<S: Search>(
 }
 
 // Returns the tally for a phrase of one term. Each word's list says how often it's used.
-pub fn count_words(lists: Map<Text, List<u8>>, universe: Count) -> Map<Text, Int> fails Damaged {
+fn count_words(lists: Map<Text, List<u8>>, universe: Count) -> Map<Text, Int> fails Damaged {
   claim if are_sound(lists, universe) {
     succeeds and every key: Text {
       if lists.get(key) is some(list) {

@@ -1,12 +1,14 @@
 import random
 import system { FakeDisk, FakeStdout }
 import ./chunk
+import ./query { near, phrase }
+import ./shelf
 
 with Fs, Disk, FileInfo, FileControl = FakeDisk.new()
 
 fn printed(question: Query, output: Output, pace: Pace) -> (Outcome, List<u8>) {
   var stdout = FakeStdout.new()
-  outcome = with Stdout, Console = edit stdout { question.answer("2.idx", output, pace) }
+  outcome = with Stdout, Console = edit stdout { answer(question, "2.idx", output, pace) }
 
   (outcome, stdout.out)
 }
@@ -55,7 +57,7 @@ test "damage anywhere is refused, and nothing is printed" {
     for question in [phrase("the grey"), near("sea", "the", 9), near("*e*", "*", 2)] {
       var stdout = FakeStdout.new()
       with Stdout, Console = edit stdout {
-        expect question.answer("2.idx", :passages(none, 8), Pace {
+        expect answer(question, "2.idx", :passages(none, 8), Pace {
           bytes_in_job: 200,
         }) fails chunk.Damaged {}
       }
