@@ -1,4 +1,5 @@
-// The index file. It has all that a passage shows, so it still works if the books move or change.
+// An index of version 2 or 3 (see versions.stet). It has all that a passage shows, so it still
+// works if the books move or change.
 //
 // A sealed file holds these. Every query checks all of it, so it's kept as small as it can be.
 //

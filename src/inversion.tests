@@ -1,8 +1,8 @@
 // The plain way to turn the books' texts into a list for each word, which the fast way is compared
-// with. It's how indexes of the first format were made.
+// with. It's how indexes of version 1 were made.
 import parallel
 import ./chunk { Position }
-import ./old_index { Landmark, landmark_spacing }
+import ./index_v1 { Landmark, landmark_spacing }
 import ./postings { Count }
 import ./words
 

@@ -1,4 +1,4 @@
-// Shows matches in their context, from the books' transcripts.
+// Shows matches in their context, from the books' transcripts in an index of version 2 or 3.
 //
 // Nearly every passage is made of simple characters, and has more than enough on each side. Its
 // pieces are copied straight to the output, and cut by counting. Any other goes through

@@ -3,24 +3,11 @@ import system { FakeDisk }
 import ./compiling
 import ./sealed
 import ./shelf
-import ./words
+import ./versions { with_stand_ins, without_stand_ins }
 
 with Fs, Disk, FileInfo, FileControl = FakeDisk.new()
 
-// The first format ends a word at an underscore, so it's given this letter for those inside one.
-const stand_in = "ǂ"
-
-fn with_stand_ins(text: Str) -> Text {
-  var changed = "", at: Size = 0
-  while words.next(text, at) is some(word) {
-    changed.add(text[at..word.start] + text[word.start..word.end].replace("_", stand_in))
-    at = word.end
-  }
-
-  changed + text[at..]
-}
-
-// Expects the same lines as the first format gives, which cuts them from the books' own text.
+// Expects the same lines as version 1 gives, which cuts them from the books' own text.
 fn check(
   texts: [Text],
   columns: u16,
@@ -29,8 +16,8 @@ fn check(
 ) {
   names =
     List.filled_by(texts.size, number => ["a", "日本\t語", "café"][number % 3].repeat(number + 1))
-  (plain_file, plain) = shelf.saved(1, names, texts.map(text => with_stand_ins(text)))
-  var (file, fast) = shelf.saved(2, names, texts)
+  (plain_file, plain) = shelf.saved(versions.v1, names, texts.map(text => with_stand_ins(text)))
+  var (file, fast) = shelf.saved(versions.current, names, texts)
   fast.expect_words(file, expected_words)
 
   var matches = List<Match>(), start = 0
@@ -42,8 +29,8 @@ fn check(
     start = end
   }
 
-  expect fast.show(file, matches, columns).utf8_lossy().replace(stand_in, "_").lines()
-    == plain.show(plain_file, matches, columns).utf8_lossy().replace(stand_in, "_").lines()
+  expect without_stand_ins(fast.show(file, matches, columns).utf8_lossy()).lines()
+    == without_stand_ins(plain.show(plain_file, matches, columns).utf8_lossy()).lines()
 }
 
 fn every_word(size: Count) -> List<(Int, Int)> { List.filled_by(size, at => (at, at)) }

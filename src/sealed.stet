@@ -1,6 +1,6 @@
 // A file that's checked from end to end before anything that's read from it is let out.
 //
-//   8 bytes  the signature, whose last byte is the format's version
+//   8 bytes  the signature, whose last byte is one of the versions in versions.stet
 //   ...      the contents
 //   ...      a catalog of the contents
 //   8 bytes  where the catalog is
@@ -11,15 +11,12 @@ import file_changes
 import io
 import ./checksum
 import ./chunk { Damaged }
+import ./versions
 
 part proofs/sealed
 
 // The first byte can't begin UTF-8 text, so an index is never taken for a book, or a book for one.
 const family: [u8; 7] = [0x89, 'C', 'O', 'N', 'C', 'R', 'D']
-pub const first_version: u8 = 1
-
-// The second and third versions have the same format, but only the third's words have underscores.
-const version: u8 = 3
 const signature_size = 8
 const trailer_size = 8
 const checksum_size = 8
@@ -45,7 +42,7 @@ pub type Writer { destination: Destination, pub readonly size: Size = 0, checksu
 
 pub fn Writer.new(take destination: Destination) -> Writer {
   var writer = Writer { destination }
-  writer.add(concat([family, [version]]))
+  writer.add(concat([family, [versions.current]]))
   writer
 }
 
@@ -158,7 +155,7 @@ pub fn open_while<R: Copy + Owned>(
   file = File { file: opened, as_opened, end, version: signature[family.size] }
 
   // A small file takes less time than starting the other cores.
-  is_known = first_version <= file.version <= version
+  is_known = versions.is_known(file.version)
   var jobs: List<Job> = if is_known and end > segment_size { [:begin] } else { [] }
   for at in 0..end by segment_size {
     invariant covers(jobs, at)

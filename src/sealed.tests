@@ -3,14 +3,14 @@ import system { FakeDisk }
 with Fs, Disk, FileInfo, FileControl = FakeDisk.new()
 
 // Returns the start of a file, to which the caller adds the contents.
-pub fn begin() -> List<u8> { concat([family, [first_version]]) }
+pub fn begin(version: u8) -> List<u8> { concat([family, [version]]) }
 
 pub fn finish(edit bytes: List<u8>) { bytes.put_le64(crc.crc64(0, bytes)) }
 
 pub fn open(path: Path) -> File { open_while(path, _ => true, 1 << 20).0 }
 
 pub fn sealing(contents: [u8]) -> List<u8> {
-  var bytes = begin()
+  var bytes = begin(versions.current)
   bytes.extend(contents)
   finish(edit bytes)
   bytes
@@ -54,7 +54,7 @@ test "a file that's cut short or added to is refused" {
 }
 
 test "a sound file of another version isn't called damaged" {
-  var bytes = concat([family, [version + 1]])
+  var bytes = begin(versions.current + 1)
   finish(edit bytes)
   Fs.files["a"] = bytes
   expect open("a") fails Foreign.other_version

@@ -1,41 +1,43 @@
-// What a query needs from an index, whichever format it has.
+// What a query needs from an index, whichever version it has.
 import ./chunk { Damaged }
 import ./index
+import ./index_v1
 import ./layout { Layout }
 import ./merging
-import ./old_index
-import ./old_passage
 import ./passage
+import ./passage_v1
 import ./postings { Count }
 import ./replay { Decoder }
 import ./sealed
 import ./search { BookEnds, Match }
 import ./terms { Alternatives }
+import ./versions
 
 pub type Shelf {
   pub readonly book_ends: BookEnds,
   pub readonly word_count: Count,
   label_columns: Int,
-  format: Format,
+  parts: Parts,
 }
   // The books lie end to end, each with as many words as the catalog says.
-  claim @word_count == @format.word_counts().sum() and @book_ends.size == @format.word_counts().size
-  claim every book, end in @book_ends { end == @format.word_counts()[..book + 1].sum() }
+  claim @word_count == @parts.word_counts().sum() and @book_ends.size == @parts.word_counts().size
+  claim every book, end in @book_ends { end == @parts.word_counts()[..book + 1].sum() }
 
-type Format = first(old_index.Index) | second(index.Index, Decoder)
+// Versions 2 and 3 have the same parts, as versions.stet says.
+type Parts = v1(index_v1.Index) | since_v2(index.Index, Decoder)
 
-spec fn Format.word_counts(self) -> [Int] {
+spec fn Parts.word_counts(self) -> [Int] {
   match self {
-    :first(opened) => opened.books.map(book => book.word_count)
-    :second(opened, _) => opened.books.map(book => book.text.word_count)
+    :v1(opened) => opened.books.map(book => book.word_count)
+    :since_v2(opened, _) => opened.books.map(book => book.text.word_count)
   }
 }
 
 pub fn open(file: sealed.File) -> Shelf {
   var book_ends = List<Count>(), word_count: Count = 0, label_columns = 0
-  format = open_format(file)
-  format.each_book((name, words, lines) => {
-    invariant word_count == format.word_counts()[..book_ends.size].sum()
+  parts = open_parts(file)
+  parts.each_book((name, words, lines) => {
+    invariant word_count == parts.word_counts()[..book_ends.size].sum()
 
     word_count = Count.of(word_count + words) else fail Damaged {}
     book_ends.push(word_count)
@@ -44,21 +46,21 @@ pub fn open(file: sealed.File) -> Shelf {
 
   // Each word takes a bit or more, so the file's size bounds the memory that a pattern takes.
   if word_count / 8 > file.end { fail Damaged {} }
-  Shelf { book_ends, word_count, label_columns, format }
+  Shelf { book_ends, word_count, label_columns, parts }
 }
 
-fn open_format(file: sealed.File) -> Format {
-  if file.version == sealed.first_version { return :first(old_index.open(file)) }
+fn open_parts(file: sealed.File) -> Parts {
+  if file.version == versions.v1 { return :v1(index_v1.open(file)) }
   opened = index.open(file)
   decoder = Decoder.new(opened.symbols, opened.forms, opened.gaps)
-  :second(opened, decoder)
+  :since_v2(opened, decoder)
 }
 
 // Passes each book's name, and how many words and lines it has.
-fn Format.each_book<E>(self, f: fn(Str, Count, Size) fails E) {
+fn Parts.each_book<E>(self, f: fn(Str, Count, Size) fails E) {
   match self {
-    :first(opened) => for book in opened.books { f(book.name, book.word_count, book.line_count) }
-    :second(opened, _) => for book in opened.books {
+    :v1(opened) => for book in opened.books { f(book.name, book.word_count, book.line_count) }
+    :since_v2(opened, _) => for book in opened.books {
       f(book.name, book.text.word_count, book.text.line_count)
     }
   }
@@ -66,9 +68,9 @@ fn Format.each_book<E>(self, f: fn(Str, Count, Size) fails E) {
 
 // Returns a word's list, still compressed, or none if no book has it. The word has to be a key.
 pub fn Shelf.list(self, file: sealed.File, word: Str) -> List<u8>? {
-  match @format {
-    :first(opened) => opened.list(file, word)
-    :second(opened, _) => opened.list(file, word)
+  match @parts {
+    :v1(opened) => opened.list(file, word)
+    :since_v2(opened, _) => opened.list(file, word)
   }
 }
 
@@ -97,7 +99,7 @@ pub fn Shelf.lists_fitting(
   }
 
   if alternatives.starred.is_empty() { return lists }
-  @format.each_word(file, (key, list) => {
+  @parts.each_word(file, (key, list) => {
     if alternatives.fits_starred(key) {
       // A tally prints the key, which a forged index could fill with commands for a terminal.
       if key.chars.any(c => c.is_unsafe_to_print()) { fail Damaged {} }
@@ -109,10 +111,10 @@ pub fn Shelf.lists_fitting(
   lists
 }
 
-fn Format.each_word<E>(self, file: sealed.File, f: fn(Str, sealed.Extent) fails E) {
+fn Parts.each_word<E>(self, file: sealed.File, f: fn(Str, sealed.Extent) fails E) {
   match self {
-    :first(opened) => opened.each_word(file, f)
-    :second(opened, _) => opened.each_word(file, f)
+    :v1(opened) => opened.each_word(file, f)
+    :since_v2(opened, _) => opened.each_word(file, f)
   }
 }
 
@@ -121,7 +123,7 @@ const pieces_for_word = 5
 
 // Gets ready to show about this many words. It only makes that faster.
 pub fn Shelf.expect_words(edit self, file: sealed.File, words: Size) {
-  if edit @format is :second(opened, _) {
+  if edit @parts is :since_v2(opened, _) {
     wanted = min(words, Int(u32.max_value())) * pieces_for_word
     opened.gaps.load(file, wanted)
     opened.forms.load(file, wanted)
@@ -131,9 +133,9 @@ pub fn Shelf.expect_words(edit self, file: sealed.File, words: Size) {
 // Returns a line for each match. They're in reading order.
 pub fn Shelf.show(self, file: sealed.File, matches: [Match], context_columns: u16) -> List<u8> {
   plan = Layout { label_columns: @label_columns, context_columns }
-  match @format {
-    :first(opened) => old_passage.show(file, opened, @book_ends, plan, matches)
-    :second(opened, decoder) => {
+  match @parts {
+    :v1(opened) => passage_v1.show(file, opened, @book_ends, plan, matches)
+    :since_v2(opened, decoder) => {
       source = passage.Source { file, index: opened, decoder, book_ends: @book_ends, layout: plan }
       passage.show(source, matches)
     }

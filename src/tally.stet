@@ -8,7 +8,7 @@ import ./search { Match, Search }
 part proofs/tally
 
 // The word at each position that a match can have. It comes from the lists and not from the books'
-// text, so it's the same for both formats.
+// text, so it's the same for every version.
 type Words { keys: List<Text>, numbers: List<u32> }
 
 spec fn Words.key_at(self, position: Int) -> [u8] {

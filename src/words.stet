@@ -7,7 +7,8 @@
 // Underscores mark italics, so a text has the same words with them or without them. A word keeps
 // those that are inside it, and those at its ends belong to the gaps.
 //
-// An index records where words fall, so a change to these rules needs a new format version.
+// An index records where words fall, so a change to these rules needs a new version in
+// versions.stet.
 import masks
 import unicode
 

@@ -2,7 +2,7 @@
 import sim
 import server/scenarios { CommandResult, read_file_bytes, run_command, write_file }
 import ./helpers { harbor, voyage, with_darcy, with_index, with_no_files }
-import ../old_index
+import ../index_v1
 import ../sealed
 
 test "a damaged index is refused, even if the query wouldn't read the damage" with scenarios {
@@ -57,7 +57,7 @@ test "an index that's forged to pass its checksum never causes a panic" with sce
     good = if each(true, false) {
       read_file_bytes("i") else panic("it was just saved")
     } else {
-      old_index.encode(["a", "b"], [voyage, harbor])
+      index_v1.encode(["a", "b"], [voyage, harbor])
     }
 
     flipped_bits = each(u8(1), 0x80)

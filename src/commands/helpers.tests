@@ -3,7 +3,7 @@ import file_details
 import system
 import server/scenarios { CommandResult, run_command, write_file }
 import ../main
-import ../old_index
+import ../index_v1
 
 pub const voyage =
   "“The sea!” cried Mara. “The grey,\ngrey sea.” No ship\n\nanswered her but the last\n"
@@ -45,7 +45,7 @@ pub fn not_a_regex(query: Str) -> CommandResult {
   trouble("\"{query}\": queries aren't regular expressions, so use * alone for any letters")
 }
 
-// Runs a scene on an index of each format, named i.
+// Runs a scene on an index named i, of the current version and of version 1.
 pub fn with_darcy(scene: fn()) {
   with_no_files(() => {
     texts: List<Text> = [
@@ -62,7 +62,7 @@ pub fn with_darcy(scene: fn()) {
       "lists  88 bytes (17.6 bits a position; plain integers would take 160 bytes)",
       "file   821 bytes (177 of them the books' text)",
     ])
-    if each(false, true) { write_file("i", old_index.encode(["a.txt", "b.txt"], texts)) }
+    if each(false, true) { write_file("i", index_v1.encode(["a.txt", "b.txt"], texts)) }
     scene()
   })
 }

@@ -2,7 +2,7 @@
 import server/scenarios { CommandResult, run_command, write_file }
 import ./helpers { printed, unpadded, with_darcy, with_no_files }
 import ./novels { Gap, Novels, Spelling, Terms, read_through, text_of }
-import ../old_index
+import ../index_v1
 
 test "a pattern finds a word in all its forms" with scenarios {
   with_darcy(() => {
@@ -100,14 +100,14 @@ fn check_search(novels: Novels, command: Str, is_match: fn([(Spelling, Gap)]) ->
     == rows.map(row => "{row.value}\t{row.key}\n").join("")
 }
 
-test "patterns find what reading the books finds" (novels: Novels, terms: Terms, is_old: Bool)
+test "patterns find what reading the books finds" (novels: Novels, terms: Terms, is_v1: Bool)
     with scenarios {
   with_no_files(() => {
     names = List.filled_by(novels.size, number => "s/{number}.txt")
     texts = novels.map(novel => text_of(novel))
     for number, text in texts { write_file(names[number], text) }
     expect run_command("index s -o i").exit_code == 0
-    if is_old { write_file("i", old_index.encode(names, texts)) }
+    if is_v1 { write_file("i", index_v1.encode(names, texts)) }
 
     check_search(novels, "phrase i '{terms.map(term => term.typed).join(" ")}'", span => {
       span.size == terms.size

@@ -1,15 +1,15 @@
-// Searching the indexes that older builds of concord saved.
+// Searching the indexes that older builds of concord saved. versions.stet says how they differ.
 import server/scenarios { read_file_bytes, run_command, write_file }
 import ./helpers { printed, unpadded, whale, with_no_files }
 
-// This was written by concord before it had a second format.
-const first_format: [u8] = embed "../../test/first_format.idx"
+// Its books are those in sample/.
+const sample_v1: [u8] = embed "../../test/sample_v1.idx"
 const samples = embed "../../sample/"
 
-test "an index of the first format gives the same answers as a new one" with scenarios {
+test "an index of version 1 gives the same answers as a new one" with scenarios {
   with_no_files(() => {
     for (name, text) in samples { write_file("sample/{name}", text) }
-    write_file("old", first_format)
+    write_file("old", sample_v1)
     expect run_command("index sample -o new").exit_code == 0
     expect run_command("phrase old no no -c") == printed(["2"])
     for (command, operands) in [
@@ -30,14 +30,13 @@ test "an index of the first format gives the same answers as a new one" with sce
   })
 }
 
-// These were written while an underscore split a word. Their books are `whale`, and rows.txt, which
-// has the lines "_a0_b0" to "_a69_b69".
-const italics_first_format: [u8] = embed "../../test/italics_first_format.idx"
-const italics_second_format: [u8] = embed "../../test/italics_second_format.idx"
+// Their books are `whale`, and rows.txt, which has the lines "_a0_b0" to "_a69_b69".
+const italics_v1: [u8] = embed "../../test/italics_v1.idx"
+const italics_v2: [u8] = embed "../../test/italics_v2.idx"
 
 test "an older index's books stay cut as they were, until they're indexed again" with scenarios {
   with_no_files(() => {
-    write_file("i", each(italics_first_format, italics_second_format))
+    write_file("i", each(italics_v1, italics_v2))
     expect run_command("phrase i 'happy|s|b63|a64|b69' --width 10") == printed([
       "whale.txt:1  …_Pequod_’[s] crew was…",
       "whale.txt:1  … was _un_[happy]. A happy…",

@@ -1,16 +1,17 @@
 import system { FakeDisk }
 import ./inversion
+import ./versions
 
 with Fs, Disk, FileInfo, FileControl = FakeDisk.new()
 
 const group_size = 64
 
-// Returns the whole file, as concord used to write it.
+// Returns the whole file, as concord wrote it in version 1.
 pub fn encode(names: [Text], texts: [Text]) -> List<u8> {
   require names.size == texts.size
 
-  inverted = inversion.invert(texts.map(text => text.replace("_", " ")))
-  var out = sealed.begin(), books = List<Book>(), groups = List<Group>()
+  inverted = inversion.invert(texts.map(text => versions.as_v1_read(text)))
+  var out = sealed.begin(versions.v1), books = List<Book>(), groups = List<Group>()
   for number, outline in inverted.outlines {
     var table = List<u8>()
     for landmark in outline.landmarks {

@@ -1,10 +1,11 @@
-// Shows a match in its context, from the books' text in an index of the first format.
+// Shows a match in its context, from the books' text in an index of version 1.
 import ./chunk { Damaged }
 import ./layout { Layout, Passage }
-import ./old_index { Excerpt, Index }
+import ./index_v1 { Excerpt, Index }
 import ./postings { Count }
 import ./sealed
 import ./search { Match }
+import ./versions
 import ./words
 
 // Returns a line for each match.
@@ -22,7 +23,7 @@ pub fn show(
     book_start = book_ends[found.book] - book.word_count
     (first, last) = (found.first - book_start, found.last - book_start)
     excerpt =
-      old_index.excerpt(file, book, max(first - spare, 0), min(last + 1 + spare, book.word_count))
+      index_v1.excerpt(file, book, max(first - spare, 0), min(last + 1 + spare, book.word_count))
     out.extend(plan.show(book.name, locate(excerpt, first, last, spare)))
   }
 
@@ -33,8 +34,7 @@ pub fn show(
 fn locate(excerpt: Excerpt, first: Int, last: Int, spare: Int) -> Passage {
   from excerpt
 
-  // When this format was written, an underscore separated words as a space does.
-  (text, spaced) = (excerpt.text[..], excerpt.text.replace("_", " "))
+  (text, spaced) = (excerpt.text[..], versions.spaced_as_v1(excerpt.text))
   var before_start: Size = 0, start: Size = 0, end: Size = 0
   for number in excerpt.first_word..=last {
     word = words.next(spaced, end) else fail Damaged {}

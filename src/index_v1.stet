@@ -1,4 +1,5 @@
-// An index of the first format, which can still be read, though it's no longer written.
+// An index of version 1 (see versions.stet), which can still be read, though it's no longer
+// written.
 //
 // A sealed file holds these, and a query only reads the catalog and the parts that it needs:
 //
