@@ -10,7 +10,7 @@ import ./flat
 import ./index { Book, Catalog }
 import ./lexicon { Lexicon, Ranking }
 import ./numbering { Pieces }
-import ./scanning { Scan, Tally, Tokens }
+import ./scanning { Scan, Census, Tokens }
 import ./sealed { Destination, Writer }
 import ./sharding { Sharding }
 import ./transcript { Encoder, Gap, Meanings, Scribe, Spelling }
@@ -56,14 +56,14 @@ pub fn write(
   }
 
   var out = Writer.new(destination)
-  var scans = List<Run>(), spellings = List<Tally>(), gap_tallies = List<Tally>()
+  var scans = List<Run>(), spellings = List<Census>(), gap_censuses = List<Census>()
   for scan in take scanned {
     scans.push(Run { books: take scan.books, tokens: take scan.tokens })
     spellings.push(take scan.spellings)
-    gap_tallies.push(take scan.gaps)
+    gap_censuses.push(take scan.gaps)
   }
 
-  joined = vocabulary.join(spellings, gap_tallies)
+  joined = vocabulary.join(spellings, gap_censuses)
   (text_plan, word_plan) = parallel.both_complete(() => plan_text(joined), () => plan_words(joined))
 
   text_at = out.size
@@ -103,7 +103,7 @@ pub fn write(
   (finishing.into_destination(), summary)
 }
 
-// What's left of a scan once its tallies have been joined.
+// What's left of a scan once its censuses have been joined.
 data Run { books: List<scanning.Book>, tokens: Tokens }
 
 type Chore = syncing(Writer) | sorting(List<Run>) | sorted(Sharding)

@@ -59,8 +59,8 @@ pub fn show(source: Source, matches: [Match]) -> List<u8> {
 }
 
 // A side is overfull by a gap and a word at most.
-inline fn side_size(plan: Layout) -> Size {
-  flat.most_simple_size * Int(plan.context_columns) + 2 * block_size
+inline fn side_size(layout: Layout) -> Size {
+  flat.most_simple_size * Int(layout.context_columns) + 2 * block_size
 }
 
 const page_step = 2048
@@ -73,7 +73,7 @@ fn Page.show_in_book(edit self, source: Source, number: Size, matches: [Match]) 
   book = source.index.books[number]
   (size, spare) = (book.text.word_count, source.layout.spare_words())
   start = source.book_ends[number] - size
-  label = Label.new(book.name, source.layout)
+  label = Label.new(book.name, source.layout.label_columns)
   var loaded_to = 0
   for at, found in matches {
     (first, last) = (found.first - start, found.last - start)
@@ -123,10 +123,10 @@ type Label { bytes: List<u8>, number_at: Size }
 
 const margin = 2
 
-fn Label.new(name: Str, plan: Layout) -> Label {
+fn Label.new(name: Str, columns: Int) -> Label {
   var bytes = concat([flat.safe_name(name), ":"])
   number_at = bytes.size
-  bytes.grow_by(plan.label_columns - (layout.label_columns(name, 0) - 1) + margin, ' ')
+  bytes.grow_by(columns - (layout.label_columns(name, 0) - 1) + margin, ' ')
   Label { bytes, number_at }
 }
 

@@ -13,18 +13,18 @@ pub fn show(
   file: sealed.File,
   index: Index,
   book_ends: [Count],
-  plan: Layout,
+  layout: Layout,
   matches: [Match],
 ) -> List<u8> {
   var out = List<u8>()
-  spare = plan.spare_words()
+  spare = layout.spare_words()
   for found in matches {
     book = index.books[found.book]
     book_start = book_ends[found.book] - book.word_count
     (first, last) = (found.first - book_start, found.last - book_start)
     excerpt =
       index_v1.excerpt(file, book, max(first - spare, 0), min(last + 1 + spare, book.word_count))
-    out.extend(plan.show(book.name, locate(excerpt, first, last, spare)))
+    out.extend(layout.show(book.name, locate(excerpt, first, last, spare)))
   }
 
   out

@@ -20,11 +20,11 @@ const space = 0
 pub data Book { first: Size, end: Size, last_gap: u32, text_size: Size }
 
 // The different spellings or gaps, and how often each was met.
-pub data Tally { numbering: Numbering, counts: List<Size> }
+pub data Census { numbering: Numbering, counts: List<Size> }
 
-pub inline fn Tally.piece(self, number: Int) -> [u8] { @numbering.pieces.get(number) }
+pub inline fn Census.piece(self, number: Int) -> [u8] { @numbering.pieces.get(number) }
 
-pub data Scan { books: List<Book>, tokens: Tokens, spellings: Tally, gaps: Tally }
+pub data Scan { books: List<Book>, tokens: Tokens, spellings: Census, gaps: Census }
 
 pub data Tokens { packed: List<u32>, aside: List<Aside> }
 pub data Aside { index: Size, token: Token }
@@ -72,7 +72,7 @@ pub type Scanner {
   pub readonly books: List<Book>,
   pub readonly tokens: Tokens,
   spellings: Numbering,
-  gaps: Tally,
+  gaps: Census,
 }
 
 // The books' total size is only a guess, which saves growing the tables.
@@ -82,7 +82,7 @@ pub fn Scanner.new(seed: u64, text_size: Size) -> Scanner {
 
   // By Heaps' law, a vocabulary grows as the square root of its text.
   spellings = Numbering.new(seed, 32 * text_size.isqrt())
-  var gaps = Tally { numbering: Numbering.new(seed, 0), counts: [] }
+  var gaps = Census { numbering: Numbering.new(seed, 0), counts: [] }
   _ = gaps.count_one(" ")
   gaps.counts[space] = 0
   Scanner { books: [], tokens: Tokens { packed, aside: [] }, spellings, gaps }
@@ -122,7 +122,7 @@ pub fn Scanner.finish(take self) -> Scan {
     counts[unpack(packed, index, tokens.aside).spelling] += 1
   }
 
-  Scan { books, tokens, spellings: Tally { numbering: spellings, counts }, gaps }
+  Scan { books, tokens, spellings: Census { numbering: spellings, counts }, gaps }
 }
 
 // Scratch space. `odd` has the edges of the gaps that aren't one space, and `places` their words.
@@ -183,7 +183,7 @@ fn find_odd_gaps(text: [u8], edges: [Size], edit odd: [Size], edit places: [u32]
 }
 
 // Numbers and counts the pieces that run from each even edge to the next edge.
-inline fn Tally.count(edit self, text: [u8], edges: [Size], edit numbers: [u32]) {
+inline fn Census.count(edit self, text: [u8], edges: [Size], edit numbers: [u32]) {
   proved require is_clean(text)
 
   @numbering.number(text, edges, 2, edit numbers)
@@ -191,7 +191,7 @@ inline fn Tally.count(edit self, text: [u8], edges: [Size], edit numbers: [u32])
   for number in numbers { @counts[number] += 1 }
 }
 
-fn Tally.count_one(edit self, piece: [u8]) -> u32 {
+fn Census.count_one(edit self, piece: [u8]) -> u32 {
   proved require is_clean(piece)
 
   var number = [u32(0)]

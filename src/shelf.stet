@@ -132,11 +132,11 @@ pub fn Shelf.expect_words(edit self, file: sealed.File, words: Size) {
 
 // Returns a line for each match. They're in reading order.
 pub fn Shelf.show(self, file: sealed.File, matches: [Match], context_columns: u16) -> List<u8> {
-  plan = Layout { label_columns: @label_columns, context_columns }
+  layout = Layout { label_columns: @label_columns, context_columns }
   match @parts {
-    :v1(opened) => passage_v1.show(file, opened, @book_ends, plan, matches)
+    :v1(opened) => passage_v1.show(file, opened, @book_ends, layout, matches)
     :since_v2(opened, decoder) => {
-      source = passage.Source { file, index: opened, decoder, book_ends: @book_ends, layout: plan }
+      source = passage.Source { file, index: opened, decoder, book_ends: @book_ends, layout }
       passage.show(source, matches)
     }
   }

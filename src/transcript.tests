@@ -14,9 +14,9 @@ pub fn encoder_of(scan: scanning.Scan) -> Encoder {
 }
 
 // Returns a lexicon whose ranks are the pieces' numbers. Only its shapes are used.
-pub fn lexicon_of(tally: scanning.Tally) -> Lexicon {
-  runs = List.filled_by(tally.counts.size, number => {
-    line_feeds = tally.piece(number).count(byte => byte == '\n')
+pub fn lexicon_of(census: scanning.Census) -> Lexicon {
+  runs = List.filled_by(census.counts.size, number => {
+    line_feeds = census.piece(number).count(byte => byte == '\n')
     lexicon.Run { count: 1, shape: lexicon.Shape { size: 0, columns: 0, line_feeds } }
   })
 

@@ -3,7 +3,7 @@
 // The numbers depend only on the books' order, and not on how the books were divided among scans.
 import parallel
 import ./numbering { Numbering, Pieces }
-import ./scanning { Tally }
+import ./scanning { Census }
 import ./words
 
 part proofs/vocabulary
@@ -61,17 +61,17 @@ spec fn are_renumbered(numbers: [u32], own: Pieces, all: Pieces) -> Bool {
 }
 
 // Takes each scan's spellings, and each one's gaps.
-pub fn join(take spelling_tallies: List<Tally>, take gap_tallies: List<Tally>) -> Vocabulary {
-  require spelling_tallies.size == gap_tallies.size > 0
-  claim result.renumberings.size == spelling_tallies.size
+pub fn join(take spelling_censuses: List<Census>, take gap_censuses: List<Census>) -> Vocabulary {
+  require spelling_censuses.size == gap_censuses.size > 0
+  claim result.renumberings.size == spelling_censuses.size
 
   // Each scan's spellings and gaps keep their text.
   claim every scan, renumbering in result.renumberings {
-    are_renumbered(renumbering.gaps, gap_tallies[scan].numbering.pieces, result.gaps.pieces)
+    are_renumbered(renumbering.gaps, gap_censuses[scan].numbering.pieces, result.gaps.pieces)
       and every own, number in renumbering.spellings {
         result.spellings.get(number) is some(spelling)
           and spelling.stands_for(
-            spelling_tallies[scan].numbering.pieces.text(own),
+            spelling_censuses[scan].numbering.pieces.text(own),
             result.forms.pieces,
           )
       }
@@ -89,8 +89,8 @@ pub fn join(take spelling_tallies: List<Tally>, take gap_tallies: List<Tally>) -
     every j in 0..i { result.words[j].key != word.key }
   }
 
-  var (merged, spelling_numbers) = merge(spelling_tallies)
-  var (gaps, gap_numbers) = merge(gap_tallies)
+  var (merged, spelling_numbers) = merge(spelling_censuses)
+  var (gaps, gap_numbers) = merge(gap_censuses)
   spec (all_spellings, all_gaps, met) = (spelling_numbers, gap_numbers, merged.numbering.pieces)
   var renumberings = List<Renumbering>()
   for scan in 0..gap_numbers.size {
@@ -108,7 +108,7 @@ pub fn join(take spelling_tallies: List<Tally>, take gap_tallies: List<Tally>) -
   }
 
   var spellings = find_keys(edit merged.numbering)
-  Tally { numbering, counts } = take merged
+  Census { numbering, counts } = take merged
   pieces = numbering.into_pieces()
 
   var form_counts = List<Size>.filled(pieces.count(), 0)
@@ -144,22 +144,22 @@ pub fn join(take spelling_tallies: List<Tally>, take gap_tallies: List<Tally>) -
 }
 
 // Adds the others to the first, and returns the new numbers of each one's pieces.
-fn merge(take tallies: List<Tally>) -> (Tally, List<List<u32>>) {
-  claim result.1.size == tallies.size
+fn merge(take censuses: List<Census>) -> (Census, List<List<u32>>) {
+  claim result.1.size == censuses.size
   claim every scan, numbers in result.1 {
-    are_renumbered(numbers, tallies[scan].numbering.pieces, result.0.numbering.pieces)
+    are_renumbered(numbers, censuses[scan].numbering.pieces, result.0.numbering.pieces)
   }
 
-  var merged = tallies.remove(0)
+  var merged = censuses.remove(0)
   var renumberings: List<List<u32>> = [
     List.filled_by(merged.numbering.pieces.count(), number => u32(number)),
   ]
-  for _done, tally in take tallies {
+  for _done, census in take censuses {
     invariant renumberings.size == _done + 1
 
-    numbers = merged.numbering.number_all(tally.numbering.pieces)
+    numbers = merged.numbering.number_all(census.numbering.pieces)
     merged.counts.grow_to(merged.numbering.pieces.count(), 0)
-    for index, number in numbers { merged.counts[number] += tally.counts[index] }
+    for index, number in numbers { merged.counts[number] += census.counts[index] }
     renumberings.push(numbers)
   }
 
