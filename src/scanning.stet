@@ -17,12 +17,10 @@ const aside: u32 = (1 << gap_bits) - 1
 const space = 0
 
 // A book's tokens are `first..end` in its scan, and its text ends with one more gap.
-pub data Book { first: Size, end: Size, last_gap: u32, text_size: Size }
+pub data Book { first: Size, end: Size, last_gap: u32 }
 
 // The different spellings or gaps, and how often each was met.
 pub data Census { numbering: Numbering, counts: List<Size> }
-
-pub inline fn Census.piece(self, number: Int) -> [u8] { @numbering.pieces.get(number) }
 
 pub data Scan { books: List<Book>, tokens: Tokens, spellings: Census, gaps: Census }
 
@@ -108,7 +106,7 @@ pub fn Scanner.add(edit self, text: Str) {
   }
 
   last_gap = @gaps.count_one(text.bytes[end..])
-  @books.push(Book { first, end: @tokens.packed.size, last_gap, text_size: text.size })
+  @books.push(Book { first, end: @tokens.packed.size, last_gap })
 }
 
 pub fn Scanner.finish(take self) -> Scan {

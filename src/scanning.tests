@@ -4,6 +4,8 @@ pub fn scan_of(texts: [Text], seed: u64 = 1) -> Scan {
   scanner.finish()
 }
 
+pub fn piece(census: Census, number: Int) -> [u8] { census.numbering.pieces.get(number) }
+
 // Puts each book together again, and expects the words and the counts to be right on the way.
 fn check(texts: [Text]) {
   scan = scan_of(texts)
@@ -13,18 +15,18 @@ fn check(texts: [Text]) {
     var text = List<u8>()
     for index in book.first..book.end {
       token = scan.tokens.get(index)
-      start = text.size + scan.gaps.piece(token.gap).size
-      spelling = scan.spellings.piece(token.spelling)
+      start = text.size + piece(scan.gaps, token.gap).size
+      spelling = piece(scan.spellings, token.spelling)
       expect words.next(texts[number], text.size)
         == words.Word { start, end: start + spelling.size }
-      text.extend(scan.gaps.piece(token.gap))
+      text.extend(piece(scan.gaps, token.gap))
       text.extend(spelling)
       spellings_left[token.spelling] -= 1
       gaps_left[token.gap] -= 1
     }
 
     expect words.next(texts[number], text.size) is none
-    text.extend(scan.gaps.piece(book.last_gap))
+    text.extend(piece(scan.gaps, book.last_gap))
     gaps_left[book.last_gap] -= 1
     expect text == texts[number].bytes
   }

@@ -8,7 +8,7 @@ fn check(runs: [List<Text>], limits: Limits) {
   var positions = Map<List<u8>, List<Position>>(), universe = 0
   for scan in scans {
     for index in 0..scan.tokens.packed.size {
-      spelling = scan.spellings.piece(scan.tokens.get(index).spelling)
+      spelling = scanning.piece(scan.spellings, scan.tokens.get(index).spelling)
       positions.get_or_insert(copy spelling, []).push(universe)
       universe += 1
     }

@@ -3,7 +3,7 @@ pub fn meanings_of(scan: scanning.Scan) -> Meanings {
   Meanings {
     spellings: List.filled_by(scan.spellings.counts.size, n => Spelling.new(u32(n), n % 2 == 1)),
     gaps: List.filled_by(scan.gaps.counts.size, n => {
-      Gap.new(u32(n), scan.gaps.piece(n).count(byte => byte == '\n'))
+      Gap.new(u32(n), scanning.piece(scan.gaps, n).count(byte => byte == '\n'))
     }),
   }
 }
@@ -16,7 +16,7 @@ pub fn encoder_of(scan: scanning.Scan) -> Encoder {
 // Returns a lexicon whose ranks are the pieces' numbers. Only its shapes are used.
 pub fn lexicon_of(census: scanning.Census) -> Lexicon {
   runs = List.filled_by(census.counts.size, number => {
-    line_feeds = census.piece(number).count(byte => byte == '\n')
+    line_feeds = scanning.piece(census, number).count(byte => byte == '\n')
     lexicon.Run { count: 1, shape: lexicon.Shape { size: 0, columns: 0, line_feeds } }
   })
 

@@ -197,17 +197,6 @@ pub fn key(word: Str) -> Text {
   unicode.name_key(plain)
 }
 
-// Returns the key of each word in the text.
-pub fn keys(text: Str) -> List<Text> {
-  var found = List<Text>(), at: Size = 0
-  while next(text, at) is some(word) {
-    found.push(key(text[word.start..word.end]))
-    at = word.end
-  }
-
-  found
-}
-
 // Returns the role of the character that begins at a byte, and its size in bytes.
 inline fn role_at(text: Str, at: Size) -> (Role, Size) {
   byte = text[at]

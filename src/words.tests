@@ -1,3 +1,14 @@
+// Returns the key of each word in the text.
+pub fn keys(text: Str) -> List<Text> {
+  var found = List<Text>(), at: Size = 0
+  while next(text, at) is some(word) {
+    found.push(key(text[word.start..word.end]))
+    at = word.end
+  }
+
+  found
+}
+
 fn spaced_keys(text: Str) -> Text { keys(text).join(" ") }
 
 test spaced_keys {
